@@ -1,0 +1,38 @@
+# Notes
+
+## Open questions
+The brief is silent on these. Each says what the app does until the owner decides otherwise.
+
+- **Is a task reported if there's no choice above it?** Yes, so that a newcomer misses nothing. To hear of only a few folders, ignore the whole project and watch those.
+- **What shows when you start watching a folder?** All that's different there since you last saw it, or since you joined. Those changes were never on your screen, so no catch-up has covered them.
+- **Are your own edits reported to you?** Yes, as made by "you". The brief says "everything".
+- **Does opening the page count as a visit?** No. Only marking changes as seen does.
+- **Is there more than one project?** No. A server has one, and people join it by invitation.
+
+## Rules that always hold
+
+| Who | May |
+|-|-|
+| A visitor | Sign in or ask for a new password, and see nothing of the project |
+| A member | Read every task, folder and history, choose what to watch, and catch up |
+| An editor | Also add, rename, move, delete and restore tasks and folders, and set a task's status |
+| An admin | Also invite people, give them roles, disable them and see their email addresses |
+
+1. The nearest folder above a task that you've chosen to watch or ignore decides whether it's reported to you.
+2. A task that differs from when you last saw it is reported, with its values before and after, if you watch where it was or where it is. That includes one that entered or left because a folder above it was moved.
+3. A value that was changed and then changed back produces no entry.
+4. Catching up covers only the changes that were on your screen. A colleague's edit in the meantime still appears next time, even if it's to the same task.
+5. What you've marked as seen stays seen, even if an older screen is marked afterward.
+6. Nobody else can see or change what you watch or what you've seen, not even an admin.
+7. Only editors and admins change tasks and folders.
+8. Every edit is recorded under the name of whoever made it, and that record is never changed.
+9. Everything is in a folder that exists, and no folder is ever inside itself.
+10. Nobody overwrites a colleague's edit that they haven't been shown.
+
+## Other rules
+- A folder is reported as a task is, and its own choice is the nearest. Renaming or moving it makes one entry. What's inside gets entries only if it entered or left what you watch.
+- Today's choices judge both the before and the after, so changing a choice never makes a task "enter" or "leave".
+- A newcomer's catch-up starts from when they were invited.
+- Only an empty folder can be deleted. Something that's restored goes back to its folder, or to the top if that has gone.
+- Two folders in the same place can't share a name, whatever its capitals. Tasks can.
+- Folders are listed before tasks, and each by name. There's no order to set by hand.
