@@ -1,11 +1,10 @@
 // The project's tasks and folders.
 import ../../src/outline
-import ./layout { Layout }
+import ./layout { Shell }
 
-view TasksScreen() at "/" in Layout {
+view TasksScreen() at "/" in Shell {
   live everything = await Server.outline.list()
 
-  <button on.click={Server.sign_out("/")}>"Sign out"</button>
   <ul class="list">
     for listed in @everything { <li>{listed.item.name}</li> }
   </ul>
