@@ -1,7 +1,10 @@
+import calls { Seen }
 import server/access_test { Customer }
-import server/scenarios { anonymous }
+import server/scenarios { TestClient, anonymous }
 import server/two_worlds
+import ../share/item { root_id }
 import ./account { joined, signed_in }
+import ./items
 import ./main { play }
 import ./people { invited }
 
@@ -29,7 +32,14 @@ test "only an admin can tell what a member's email address is" with scenarios {
       () => admin.post_call(Server.people.invite("Ann", "ann@example.com", :member)),
       () => admin.post_call(Server.people.invite("Ann", "amy@example.com", :member)),
     )
+    try_deleting(bo)
   })
+}
+
+// two_worlds can't make up the arguments for this call.
+fn try_deleting(outsider: TestClient) {
+  folder = Item { name: "Design", folder_id: root_id, kind: :folder }
+  _ = outsider.post_call(Server.items.delete("nothing", Seen.of(folder)))
 }
 
 // This is called for each of two users, on one server. If the test can't make an export work, it
@@ -42,7 +52,7 @@ fn set_up_users(name: Str) -> Customer {
   Customer {
     people: [user],
     staff: [copy admin],  // They may see every user's data.
-    staff_only: ["/_calls/people/*"],
+    staff_only: ["/_calls/people/*", "/_calls/items/*"],
     refused: [(signed_out, "/_calls/account/my_name"), (editor, "/_calls/people/*")],
     leavers: [(leaver, admin.new_call(Server.people.set_disabled(leaver_id, true)))],
   }

@@ -1,9 +1,31 @@
 // These tests break each rule in `State.rules` on purpose. The mutations never do, so nothing else
-// would notice if a rule were weakened or removed. The same works for a rule that you add.
+// would notice if a rule were weakened or removed.
+
+const editor = Role.editor.rank()
+
+fn folder_in(folder_id: Str) -> Item { Item { name: "In {folder_id}", folder_id, kind: :folder } }
+fn task_in(folder_id: Str) -> Item { Item { name: "Logo", folder_id, kind: :task(:to_do) } }
+
+// The task "logo" is in the folder "inner", which is in "outer".
+fn sample() -> State {
+  var db = State {}
+  db.items.put("outer", folder_in(root_id))
+  db.items.put("inner", folder_in("outer"))
+  db.items.put("logo", task_in("inner"))
+  db
+}
+
+fn may_save(id: Str, saved: Item?, role: Int = editor) -> Bool {
+  is_allowed("ann", role, db => if saved is some(row) {
+    db.items.put(id, row)
+  } else {
+    db.items.remove(id)
+  })
+}
 
 // Returns whether the rules let `user_id` make this edit.
 fn is_allowed(user_id: Str, role: Int = 0, make_edit: fn(edit State)) -> Bool {
-  before = State {}
+  before = sample()
   var after = copy before, tx = saved_state.fake_tx(user_id, Moment.epoch(), role)
   make_edit(edit after)
   saved_state.run_rules(before, after, edit tx)
@@ -18,4 +40,21 @@ test "only an admin can set someone else's name" {
     current => current.names.put("ann", "Ann"),
   )
   expect is_allowed("bo", Role.admin.rank(), current => current.names.put("ann", "Ann"))
+}
+
+test "only editors change tasks and folders" {
+  saved = each(none, some(task_in("outer")))
+  expect may_save("logo", saved)
+  expect not may_save("logo", saved, role: Role.member.rank())
+}
+
+test "everything is in a folder that exists" {
+  expect may_save("new", task_in(root_id))
+  expect not may_save("new", task_in(each("logo", "nowhere")))
+  expect not may_save("inner", each(none, some(task_in("outer"))))
+}
+
+test "no folder is inside itself" {
+  expect not may_save("outer", folder_in("inner"))
+  expect not may_save("inner", folder_in("inner"))
 }

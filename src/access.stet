@@ -1,0 +1,20 @@
+// Who may see and do what. Only invited people have accounts, and each may read the whole project.
+import calls
+import server/backend { Tx, User }
+import ../share/item { Item }
+import ./roles { Role }
+import ./state { State }
+
+pub fn may_edit(user: User) -> Bool { user.role >= Role.editor.rank() }
+
+// A mutation goes by its transaction, as `State.rules` does.
+pub fn check_may_edit(tx: Tx) {
+  if tx.role < Role.editor.rank() {
+    fail calls.forbidden("Only editors can change tasks and folders. An admin can make you one.")
+  }
+}
+
+pub fn item_to_edit(db: State, tx: Tx, id: Str) -> Item {
+  check_may_edit(tx)
+  db.items.get(id) else fail calls.not_found("Someone has deleted that.")
+}

@@ -1,0 +1,70 @@
+// What editors do to tasks and folders. Each edit names the value that the editor was shown, and is
+// refused if a colleague has changed that since. Edits to different values don't clash.
+import calls { Edit, Seen }
+import unicode
+import server/backend { Tx }
+import ../share/item { Item, Kind, Name, Status }
+import ./access
+import ./state { State }
+
+export mutation add(edit db: State, edit tx: Tx, folder_id: Text, kind: Kind, name: Name) -> Text {
+  access.check_may_edit(tx)
+  id = tx.new_id()
+  place(edit db, id, Item { name: trimmed(name), folder_id, kind })
+  id
+}
+
+export mutation rename(edit db: State, edit tx: Tx, id: Text, name: Edit<Name>) -> Name {
+  saved = access.item_to_edit(db, tx, id)
+  new_name = trimmed(name.over(saved.name))
+  place(edit db, id, Item { ..saved, name: new_name })
+  new_name
+}
+
+export mutation move(edit db: State, edit tx: Tx, id: Text, from: Seen<Text>, folder_id: Text) {
+  saved = access.item_to_edit(db, tx, id)
+  from.check_unchanged(saved.folder_id, message: "Someone has just moved that. Look again first.")
+  place(edit db, id, Item { ..saved, folder_id })
+}
+
+export mutation set_status(edit db: State, edit tx: Tx, id: Text, from: Seen<Status>, to: Status) {
+  saved = access.item_to_edit(db, tx, id)
+  status = saved.status() else fail calls.invalid("A folder has no status.")
+  from.check_unchanged(status, message: "Someone has just set that task to “{status.label}”.")
+  place(edit db, id, Item { ..saved, kind: :task(to) })
+}
+
+// allow(mass-assignment): `seen` is only compared with the saved row.
+export mutation delete(edit db: State, edit tx: Tx, id: Text, seen: Seen<Item>) {
+  seen.check_unchanged(access.item_to_edit(db, tx, id))
+  if db.items.count_by(it => it.folder, id) > 0 {
+    fail calls.invalid("That folder isn't empty. Move or delete what's in it first.")
+  }
+
+  db.items.remove(id)
+}
+
+// Saves an item, if it can go in its folder.
+fn place(edit db: State, id: Str, placed: Item) {
+  if not db.has_folder(placed.folder_id) { fail calls.invalid("That folder no longer exists.") }
+  if placed.is_folder() { check_folder_fits(db, id, placed) }
+  db.items.put(id, placed)
+}
+
+fn check_folder_fits(db: State, id: Str, folder: Item) {
+  var above = copy folder.folder_id
+  while db.items.get(above) is some(next) {
+    if above == id { fail calls.invalid("A folder can't go inside itself.") }
+    above = next.folder_id
+  }
+
+  namesake = db.items.find(it => it.folder_name, state.folder_name_key(folder))
+  if namesake is some((other_id, other)) and other_id != id {
+    fail calls.invalid("There's already a folder called “{other.name}” there.")
+  }
+}
+
+// A space at either end can't be seen, so it mustn't count as a change of name.
+fn trimmed(name: Name) -> Name {
+  Name.of(unicode.trim(name)) else fail calls.invalid("Enter a name.")
+}

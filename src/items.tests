@@ -1,0 +1,142 @@
+import tasks
+import server/scenarios { TestClient, anonymous, kill, start }
+import ../share/item { root_id }
+import ./account { joined }
+import ./main { play }
+import ./outline
+import ./people { invited }
+
+with scenarios
+
+// ## Helpers, each of which acts from a screen that's up to date
+
+pub fn editor(name: Str) -> TestClient { invited(name, :editor).0 }
+
+pub fn current(reader: TestClient, id: Str) -> Item {
+  everything = reader.send(Server.outline.list())
+  copy (everything.first_where(it => it.id == id) else panic("not listed")).item
+}
+
+pub fn add_folder(by: TestClient, name: Str, folder_id: Str = root_id) -> Text {
+  by.send(Server.items.add(folder_id, :folder, name))
+}
+
+pub fn add_task(by: TestClient, name: Str, folder_id: Str = root_id) -> Text {
+  by.send(Server.items.add(folder_id, :task(:to_do), name))
+}
+
+pub fn rename_to(by: TestClient, id: Str, name: Name) {
+  _ = by.send(Server.items.rename(id, Edit.of(current(by, id).name, name)))
+}
+
+pub fn move_to(by: TestClient, id: Str, folder_id: Str) {
+  by.send(Server.items.move(id, Seen.of(current(by, id).folder_id), folder_id))
+}
+
+pub fn set_to(by: TestClient, id: Str, status: Status) {
+  by.send(Server.items.set_status(id, Seen.of(current(by, id).status() else :to_do), status))
+}
+
+pub fn remove(by: TestClient, id: Str) {
+  by.send(Server.items.delete(id, Seen.of(current(by, id))))
+}
+
+// ## Tests
+
+test "an editor adds a task, renames it, moves it, finishes it and deletes it" {
+  play(() => {
+    ann = editor("ann")
+    (design, logo) = (add_folder(ann, "Design"), add_task(ann, "Logo"))
+    rename_to(ann, logo, " New logo ")
+    move_to(ann, logo, design)
+    set_to(ann, logo, :done)
+    expect current(ann, logo) == Item { name: "New logo", folder_id: design, kind: :task(:done) }
+    remove(ann, logo)
+    expect ann.send(Server.outline.list()).map(it => it.id) == [design]
+  })
+}
+
+test "a member or a visitor can't change anything" {
+  play(() => {
+    ann = editor("ann")
+    (design, logo) = (add_folder(ann, "Design"), add_task(ann, "Logo"))
+    shown = current(ann, logo)
+    for (caller, status) in [(joined("bo"), 403), (anonymous(), 401)] {
+      replies = [
+        caller.post_call(Server.items.add(root_id, :folder, "Mine")),
+        caller.post_call(Server.items.rename(logo, Edit.of(shown.name, "Mine"))),
+        caller.post_call(Server.items.move(logo, Seen.of(shown.folder_id), design)),
+        caller.post_call(Server.items.set_status(logo, Seen.of(Status.to_do), :done)),
+        caller.post_call(Server.items.delete(logo, Seen.of(shown))),
+      ]
+      expect replies.all(reply => reply.status() == status)
+    }
+  })
+}
+
+test "each mistake is refused with its reason" {
+  play(() => {
+    ann = editor("ann")
+    design = add_folder(ann, "Design")
+    (icons, logo) = (add_folder(ann, "Icons", design), add_task(ann, "Logo"))
+    for inside in [copy design, add_folder(ann, "Small", icons)] {
+      expect move_to(ann, design, inside) fails e and e.message.contains("inside itself")
+    }
+
+    expect add_task(ann, "Sketch", logo) fails e and e.message.contains("no longer exists")
+    expect add_folder(ann, "DESIGN") fails e and e.message.contains("already a folder")
+    expect remove(ann, design) fails e and e.message.contains("isn't empty")
+    expect set_to(ann, design, :done) fails e and e.message.contains("has no status")
+    blank_name = `{"folder_id":"project","kind":"folder","name":" \u2003"}`
+    expect ann.post("/_calls/items/add", blank_name).contains("Enter a name")
+    rename_to(ann, design, "DESIGN")
+    rename_to(ann, icons, "Design")
+  })
+}
+
+test "an edit from a screen that's behind is refused only if that value has changed" {
+  play(() => {
+    (ann, bo) = (editor("ann"), editor("bo"))
+    (design, logo) = (add_folder(ann, "Design"), add_task(ann, "Logo"))
+    shown = current(bo, logo)
+    set_to(ann, logo, :blocked)
+    move_to(ann, logo, design)
+
+    expect bo.send(Server.items.set_status(logo, Seen.of(Status.to_do), :done)) fails e
+      and e.message == "Someone has just set that task to “Blocked”."
+    expect bo.send(Server.items.move(logo, Seen.of(shown.folder_id), root_id)) fails e
+      and e.code == "changed_elsewhere"
+    expect bo.send(Server.items.delete(logo, Seen.of(shown))) fails e
+      and e.code == "changed_elsewhere"
+    _ = bo.send(Server.items.rename(logo, Edit.of(shown.name, "Mark")))
+    expect ann.send(Server.items.rename(logo, Edit.of(shown.name, "Badge"))) fails e
+      and e.code == "changed_elsewhere"
+    expect current(bo, logo) == Item { name: "Mark", folder_id: design, kind: :task(:blocked) }
+  })
+}
+
+test "of two editors who move two folders into each other at once, just one succeeds" {
+  play(() => {
+    (ann, bo) = (editor("ann"), editor("bo"))
+    (folders, editors) = ([add_folder(ann, "A"), add_folder(ann, "B")], [ann, bo])
+    simulate(only: [], () => {
+      replies = tasks.map_index(2, i => {
+        editors[i].post_call(Server.items.move(folders[i], Seen.of(Text(root_id)), folders[1 - i]))
+      })
+
+      expect replies.count(reply => reply.status() == 200) == 1
+      expect replies.count(reply => reply.contains("inside itself")) == 1
+    })
+  })
+}
+
+test "a task is added once, even if it's sent again after the server is killed" {
+  play(() => {
+    same_call = editor("ann").with_header("idempotency-key", "first")
+    id = add_task(same_call, "Logo")
+    kill()
+    start([])
+    expect add_task(same_call, "Logo") == id
+    expect joined("bo").send(Server.outline.list()).size == 1
+  })
+}
