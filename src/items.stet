@@ -3,35 +3,36 @@
 import calls { Edit, Seen }
 import unicode
 import server/backend { Tx }
-import ../share/item { Item, Kind, Name, Status }
+import ../share/item { Item, Kind, Name, Status, root_id }
 import ./access
+import ./history
 import ./state { State }
 
 export mutation add(edit db: State, edit tx: Tx, folder_id: Text, kind: Kind, name: Name) -> Text {
   access.check_may_edit(tx)
   id = tx.new_id()
-  place(edit db, id, Item { name: trimmed(name), folder_id, kind })
+  place(edit db, tx, id, Item { name: trimmed(name), folder_id, kind })
   id
 }
 
 export mutation rename(edit db: State, edit tx: Tx, id: Text, name: Edit<Name>) -> Name {
   saved = access.item_to_edit(db, tx, id)
   new_name = trimmed(name.over(saved.name))
-  place(edit db, id, Item { ..saved, name: new_name })
+  place(edit db, tx, id, Item { ..saved, name: new_name })
   new_name
 }
 
 export mutation move(edit db: State, edit tx: Tx, id: Text, from: Seen<Text>, folder_id: Text) {
   saved = access.item_to_edit(db, tx, id)
   from.check_unchanged(saved.folder_id, message: "Someone has just moved that. Look again first.")
-  place(edit db, id, Item { ..saved, folder_id })
+  place(edit db, tx, id, Item { ..saved, folder_id })
 }
 
 export mutation set_status(edit db: State, edit tx: Tx, id: Text, from: Seen<Status>, to: Status) {
   saved = access.item_to_edit(db, tx, id)
   status = saved.status() else fail calls.invalid("A folder has no status.")
   from.check_unchanged(status, message: "Someone has just set that task to “{status.label}”.")
-  place(edit db, id, Item { ..saved, kind: :task(to) })
+  place(edit db, tx, id, Item { ..saved, kind: :task(to) })
 }
 
 // allow(mass-assignment): `seen` is only compared with the saved row.
@@ -41,14 +42,22 @@ export mutation delete(edit db: State, edit tx: Tx, id: Text, seen: Seen<Item>) 
     fail calls.invalid("That folder isn't empty. Move or delete what's in it first.")
   }
 
-  db.items.remove(id)
+  db.save(tx, id, none)
+}
+
+export mutation restore(edit db: State, edit tx: Tx, id: Text) {
+  access.check_may_edit(tx)
+  var restored =
+    history.last_known(db, id)?.item else fail calls.not_found("There's no such task or folder.")
+  if not db.has_folder(restored.folder_id) { restored.folder_id = root_id }
+  place(edit db, tx, id, restored)
 }
 
 // Saves an item, if it can go in its folder.
-fn place(edit db: State, id: Str, placed: Item) {
+fn place(edit db: State, tx: Tx, id: Str, placed: Item) {
   if not db.has_folder(placed.folder_id) { fail calls.invalid("That folder no longer exists.") }
   if placed.is_folder() { check_folder_fits(db, id, placed) }
-  db.items.put(id, placed)
+  db.save(tx, id, placed)
 }
 
 fn check_folder_fits(db: State, id: Str, folder: Item) {

@@ -1,6 +1,5 @@
 import tasks
 import server/scenarios { TestClient, anonymous, kill, start }
-import ../share/item { root_id }
 import ./account { joined }
 import ./main { play }
 import ./outline
@@ -56,6 +55,22 @@ test "an editor adds a task, renames it, moves it, finishes it and deletes it" {
   })
 }
 
+test "a restored task goes back to its folder, or to the top if that has gone" {
+  play(() => {
+    ann = editor("ann")
+    design = add_folder(ann, "Design")
+    logo = add_task(ann, "Logo", design)
+    remove(ann, logo)
+    ann.send(Server.items.restore(logo))
+    expect current(ann, logo).folder_id == design
+
+    remove(ann, logo)
+    remove(ann, design)
+    ann.send(Server.items.restore(logo))
+    expect current(ann, logo).folder_id == root_id
+  })
+}
+
 test "a member or a visitor can't change anything" {
   play(() => {
     ann = editor("ann")
@@ -68,6 +83,7 @@ test "a member or a visitor can't change anything" {
         caller.post_call(Server.items.move(logo, Seen.of(shown.folder_id), design)),
         caller.post_call(Server.items.set_status(logo, Seen.of(Status.to_do), :done)),
         caller.post_call(Server.items.delete(logo, Seen.of(shown))),
+        caller.post_call(Server.items.restore(logo)),
       ]
       expect replies.all(reply => reply.status() == status)
     }

@@ -25,10 +25,19 @@ pub fn folder_name_key(folder: Item) -> (Text, Text) {
   (folder.folder_id, unicode.name_key(folder.name))
 }
 
+// What one edit did to one item, which is none before it's added and after it's deleted.
+pub data Change { before: Item?, after: Item?, author_id: Text, at: Moment }
+
 pub type State {
   // By user id. Show these to others, and not email addresses.
   pub names: store.Table<Text, UserName> = store.Table(),
   pub items: store.Table<Text, Item, store.InMemory, ItemIndexes> = store.Table(),  // by id
+
+  // How many edits there have been. The project "at revision 7" is as its seventh edit left it.
+  pub revision: Int = 0,
+
+  // By the item's id, and the revision that the edit made.
+  pub changes: store.Table<(Text, Int), Change> = store.Table(),
 }
 
 pub State is store.Tables
@@ -54,7 +63,7 @@ pub State is saved_state.Stored {
   // This runs after every change, whichever mutation, job or sign-up made it. If a rule is broken,
   // nothing is saved.
   fn rules(before: State, after: State, edit tx: saved_state.Tx) {
-    State { names, items } = after
+    State { names, items, revision, changes } = after
 
     only_own_name = names.all_changes(before.names, (member_id, _, _) => member_id == tx.user_id)
     tx.guard_rule(
@@ -66,6 +75,34 @@ pub State is saved_state.Stored {
     by_editors = items.all_changes(before.items, (_, _, _) => is_editor)
     kept_by_editors = tx.keeps_rule("only editors change tasks and folders", by_editors)
     proved require kept_by_editors
+
+    is_recorded = items.all_changes(before.items, (id, was, now) => {
+      was == now
+        or (revision > before.revision
+          and changes.get((id, revision)) is some(change)
+          and change.after == now)
+    })
+
+    kept_recorded = tx.keeps_rule("every edit is recorded", is_recorded)
+    proved require kept_recorded
+
+    is_true = changes.all_changes(before.changes, (key, old_change, new_change) => {
+      (id, made) = key
+      truth = Change {
+        before: before.items.get(id),
+        after: items.get(id),
+        author_id: tx.user_id,
+        at: tx.now,
+      }
+
+      old_change is none and made > before.revision and made == revision and new_change == truth
+    })
+
+    kept_true = tx.keeps_rule(
+      "the history only gains true records, at its end",
+      is_true and revision >= before.revision,
+    )
+    proved require kept_true
   }
 
   fn invariants(before: State, after: State, edit checks: saved_state.Checks) {
@@ -83,6 +120,17 @@ pub State is saved_state.Stored {
     no_loops = items.all_changes(before.items, (id, _, _) => not after.is_in_a_loop(id))
     checks.guard_rule("no folder is inside itself", no_loops)
   }
+}
+
+// Saves an item, or deletes it if `edited` is none, and records that in the history.
+pub fn State.save(edit self, tx: saved_state.Tx, id: Str, edited: Item?) {
+  saved = @items.get(id)
+  if saved == edited { return }
+
+  @revision += 1
+  change = Change { before: saved, after: edited, author_id: tx.user_id, at: tx.now }
+  @changes.insert((id, @revision), change)
+  if edited is some(row) { @items.put(id, row) } else { @items.remove(id) }
 }
 
 pub fn State.has_folder(self, id: Str) -> Bool {

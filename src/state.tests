@@ -9,18 +9,16 @@ fn task_in(folder_id: Str) -> Item { Item { name: "Logo", folder_id, kind: :task
 // The task "logo" is in the folder "inner", which is in "outer".
 fn sample() -> State {
   var db = State {}
-  db.items.put("outer", folder_in(root_id))
-  db.items.put("inner", folder_in("outer"))
-  db.items.put("logo", task_in("inner"))
+  db.save(tx_of("ann"), "outer", folder_in(root_id))
+  db.save(tx_of("ann"), "inner", folder_in("outer"))
+  db.save(tx_of("ann"), "logo", task_in("inner"))
   db
 }
 
+fn tx_of(user_id: Str) -> saved_state.Tx { saved_state.fake_tx(user_id, Moment.epoch()) }
+
 fn may_save(id: Str, saved: Item?, role: Int = editor) -> Bool {
-  is_allowed("ann", role, db => if saved is some(row) {
-    db.items.put(id, row)
-  } else {
-    db.items.remove(id)
-  })
+  is_allowed("ann", role, db => db.save(tx_of("ann"), id, saved))
 }
 
 // Returns whether the rules let `user_id` make this edit.
@@ -57,4 +55,20 @@ test "everything is in a folder that exists" {
 test "no folder is inside itself" {
   expect not may_save("outer", folder_in("inner"))
   expect not may_save("inner", folder_in("inner"))
+}
+
+test "every edit is recorded, in its author's name" {
+  expect not is_allowed("ann", editor, db => db.items.remove("logo"))
+  expect not is_allowed("ann", editor, db => db.items.put("logo", task_in("outer")))
+  expect not is_allowed("ann", editor, db => db.save(tx_of("bo"), "logo", none))
+}
+
+test "the history can't be rewritten, or given an edit that wasn't made" {
+  made_up = Change { before: task_in("inner"), after: none, author_id: "ann", at: Moment.epoch() }
+  expect not is_allowed("ann", editor, db => db.changes.remove(("logo", 3)))
+  expect not is_allowed("ann", editor, db => { db.revision -= 1 })
+  expect not is_allowed("ann", editor, db => {
+    db.revision += 1
+    db.changes.put(("logo", each(2, 3, 4, 5)), made_up)
+  })
 }

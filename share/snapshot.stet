@@ -1,0 +1,40 @@
+// An item as it was at one time, with the folders that were above it then.
+import ./item { Item, Status }
+
+pub data Crumb { key id: Text, name: Text }
+
+// `path` has the outermost folder first, and leaves out the root.
+pub data Snapshot { id: Text, item: Item, path: List<Crumb> }
+
+pub fn path_text(path: [Crumb]) -> Text {
+  if path.is_empty() { "Top level" } else { path.map(crumb => crumb.name).join(" / ") }
+}
+
+// One value that isn't what it was.
+pub type Difference =
+  | name(was: Text, now: Text)
+  | status(was: Status, now: Status)
+  | folder(was: Text, now: Text)
+
+// Only the two ends are compared, so whatever was changed and changed back in between can't show.
+pub fn differences(before: Snapshot, after: Snapshot) -> List<Difference> {
+  claim if before.item == after.item { result.is_empty() }
+  claim result.any(it => it is :name(_, _)) == (before.item.name != after.item.name)
+  claim result.any(it => it is :folder(_, _)) == (before.item.folder_id != after.item.folder_id)
+  claim if before.item.kind is :task(was) and after.item.kind is :task(now) {
+    result.any(it => it is :status(_, _)) == (was != now)
+  }
+
+  var found = List<Difference>()
+  if before.item.name != after.item.name { found.push(:name(before.item.name, after.item.name)) }
+  if before.item.kind is :task(was) and after.item.kind is :task(now) and was != now {
+    found.push(:status(was, now))
+  }
+
+  if before.item.folder_id != after.item.folder_id { found.push(move_between(before, after)) }
+  found
+}
+
+pub fn move_between(before: Snapshot, after: Snapshot) -> Difference {
+  :folder(path_text(before.path), path_text(after.path))
+}
