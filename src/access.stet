@@ -1,6 +1,8 @@
 // Who may see and do what. Only invited people have accounts, and each may read the whole project.
 import calls
 import server/backend { Tx, User }
+import server/private_rows { Private }
+import ../share/choices { Choices }
 import ../share/item { Item }
 import ./roles { Role }
 import ./state { State }
@@ -17,4 +19,18 @@ pub fn check_may_edit(tx: Tx) {
 pub fn item_to_edit(db: State, tx: Tx, id: Str) -> Item {
   check_may_edit(tx)
   db.items.get(id) else fail calls.not_found("Someone has deleted that.")
+}
+
+// Returns none if the row is someone else's. Nothing else lets a query look inside a private row.
+pub fn own<T>(user: User, stored: Private<T>) -> read T? {
+  from stored
+
+  claim if result is not none { stored.owner == user.id }
+
+  stored.read(private_rows.read_as(user.id))
+}
+
+pub fn own_choices(db: State, user: User) -> Choices {
+  stored = db.choices.get(user.id) else return Choices()
+  own(user, stored) else panic("choices are saved under their owner's id")
 }

@@ -2,8 +2,10 @@
 // synced to a log on disk before the reply is sent.
 import unicode
 import server/members
+import server/private_rows { Private }
 import server/saved_state
 import server/store
+import ../share/choices { Choices }
 import ../share/item { Item, root_id }
 import ./roles { Role }
 
@@ -38,6 +40,8 @@ pub type State {
 
   // By the item's id, and the revision that the edit made.
   pub changes: store.Table<(Text, Int), Change> = store.Table(),
+
+  pub choices: store.Table<Text, Private<Choices>> = store.Table(),  // by user id
 }
 
 pub State is store.Tables
@@ -63,7 +67,7 @@ pub State is saved_state.Stored {
   // This runs after every change, whichever mutation, job or sign-up made it. If a rule is broken,
   // nothing is saved.
   fn rules(before: State, after: State, edit tx: saved_state.Tx) {
-    State { names, items, revision, changes } = after
+    State { names, items, revision, changes, choices: chosen } = after
 
     only_own_name = names.all_changes(before.names, (member_id, _, _) => member_id == tx.user_id)
     tx.guard_rule(
@@ -103,6 +107,11 @@ pub State is saved_state.Stored {
       is_true and revision >= before.revision,
     )
     proved require kept_true
+
+    own_choices =
+      chosen.all_changes(before.choices, (id, _, row) => id == tx.user_id and row?.owner == id)
+    kept_own_choices = tx.keeps_rule("only you choose what you watch", own_choices)
+    proved require kept_own_choices
   }
 
   fn invariants(before: State, after: State, edit checks: saved_state.Checks) {

@@ -72,3 +72,10 @@ test "the history can't be rewritten, or given an edit that wasn't made" {
     db.changes.put(("logo", each(2, 3, 4, 5)), made_up)
   })
 }
+
+test "only you choose what you watch" {
+  role = each(0, Role.admin.rank())
+  expect is_allowed("bo", role, db => db.choices.put("bo", Private("bo", Choices())))
+  expect not is_allowed("bo", role, db => db.choices.put("bo", Private("ann", Choices())))
+  expect not is_allowed("ann", role, db => db.choices.put("bo", Private("bo", Choices())))
+}
