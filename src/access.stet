@@ -4,8 +4,10 @@ import server/backend { Tx, User }
 import server/private_rows { Private }
 import ../share/choices { Choices }
 import ../share/item { Item }
+import ./bookmark { Bookmark }
 import ./roles { Role }
 import ./state { State }
+import ./unseen { Reader }
 
 pub fn may_edit(user: User) -> Bool { user.role >= Role.editor.rank() }
 
@@ -33,4 +35,18 @@ pub fn own<T>(user: User, stored: Private<T>) -> read T? {
 pub fn own_choices(db: State, user: User) -> Choices {
   stored = db.choices.get(user.id) else return Choices()
   own(user, stored) else panic("choices are saved under their owner's id")
+}
+
+fn own_bookmark(db: State, user: User) -> Bookmark {
+  stored = db.bookmarks.get(user.id) else return Bookmark {}
+  own(user, stored) else panic("a bookmark is saved under its owner's id")
+}
+
+pub fn reader(db: State, user: User) -> Reader {
+  profile = db.profiles.get(user.id) else panic("every account has a profile")
+  Reader {
+    choices: own_choices(db, user),
+    bookmark: own_bookmark(db, user),
+    joined: profile.joined,
+  }
 }

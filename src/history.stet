@@ -3,6 +3,11 @@ import ../share/item { Item }
 import ../share/snapshot { Crumb, Snapshot }
 import ./state { Change, State }
 
+// This includes the items that have been deleted.
+pub fn every_id(db: State) -> Set<Text> {
+  Set.of(db.changes.all_by(it => it.added).keys().map(key => key.0))
+}
+
 // Returns the changes to an item since `revision`, oldest first.
 pub fn changes_since(db: State, id: Str, revision: Int) -> List<Change> {
   db.changes.all().under(id).after((id, revision)).values()

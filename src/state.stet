@@ -7,11 +7,15 @@ import server/saved_state
 import server/store
 import ../share/choices { Choices }
 import ../share/item { Item, root_id }
+import ./bookmark { Bookmark }
 import ./roles { Role }
 
 // A form shows the message that follows each `where`.
 pub type UserName = Text
   where not it.is_blank() and it.char_count() <= 100, "Enter a name of up to 100 characters."
+
+// `joined` is the revision that the project had reached when they were invited.
+pub data Profile { name: UserName, joined: Int }
 
 pub data ItemIndexes { folder: store.Index<Text>, folder_name: store.Index<(Text, Text)> }
 
@@ -30,18 +34,27 @@ pub fn folder_name_key(folder: Item) -> (Text, Text) {
 // What one edit did to one item, which is none before it's added and after it's deleted.
 pub data Change { before: Item?, after: Item?, author_id: Text, at: Moment }
 
+pub data ChangeIndexes { added: store.Index<Int> }
+
+pub ChangeIndexes is store.Indexes<(Text, Int), Change> {
+  fn add_keys(edit self, key: (Text, Int), change: Change) {
+    if change.before is none { @added.add(key.1) }
+  }
+}
+
 pub type State {
-  // By user id. Show these to others, and not email addresses.
-  pub names: store.Table<Text, UserName> = store.Table(),
+  // By user id. Show their names to others, and not email addresses.
+  pub profiles: store.Table<Text, Profile> = store.Table(),
   pub items: store.Table<Text, Item, store.InMemory, ItemIndexes> = store.Table(),  // by id
 
   // How many edits there have been. The project "at revision 7" is as its seventh edit left it.
   pub revision: Int = 0,
 
   // By the item's id, and the revision that the edit made.
-  pub changes: store.Table<(Text, Int), Change> = store.Table(),
+  pub changes: store.Table<(Text, Int), Change, store.InMemory, ChangeIndexes> = store.Table(),
 
-  pub choices: store.Table<Text, Private<Choices>> = store.Table(),  // by user id
+  pub choices: store.Table<Text, Private<Choices>> = store.Table(),     // by user id
+  pub bookmarks: store.Table<Text, Private<Bookmark>> = store.Table(),  // by user id
 }
 
 pub State is store.Tables
@@ -67,9 +80,10 @@ pub State is saved_state.Stored {
   // This runs after every change, whichever mutation, job or sign-up made it. If a rule is broken,
   // nothing is saved.
   fn rules(before: State, after: State, edit tx: saved_state.Tx) {
-    State { names, items, revision, changes, choices: chosen } = after
+    State { profiles, items, revision, changes, choices: chosen, bookmarks } = after
 
-    only_own_name = names.all_changes(before.names, (member_id, _, _) => member_id == tx.user_id)
+    only_own_name =
+      profiles.all_changes(before.profiles, (member_id, _, _) => member_id == tx.user_id)
     tx.guard_rule(
       "only an admin can set someone else's name",
       only_own_name or tx.role >= Role.admin.rank(),
@@ -112,6 +126,18 @@ pub State is saved_state.Stored {
       chosen.all_changes(before.choices, (id, _, row) => id == tx.user_id and row?.owner == id)
     kept_own_choices = tx.keeps_rule("only you choose what you watch", own_choices)
     proved require kept_own_choices
+
+    own_bookmark =
+      bookmarks.all_changes(before.bookmarks, (id, _, row) => id == tx.user_id and row?.owner == id)
+    kept_own_bookmark = tx.keeps_rule("only you mark what you've seen", own_bookmark)
+    proved require kept_own_bookmark
+
+    moves_on = bookmarks.all_changes(before.bookmarks, (id, was, now) => {
+      owner = private_rows.read_as(id)
+      now?.read(owner) is some(later) and later.follows(was?.read(owner) else Bookmark {}, revision)
+    })
+
+    tx.guard_rule("what's seen stays seen, and nothing is seen before it happens", moves_on)
   }
 
   fn invariants(before: State, after: State, edit checks: saved_state.Checks) {
@@ -129,6 +155,10 @@ pub State is saved_state.Stored {
     no_loops = items.all_changes(before.items, (id, _, _) => not after.is_in_a_loop(id))
     checks.guard_rule("no folder is inside itself", no_loops)
   }
+}
+
+pub fn State.add_profile(edit self, user_id: Str, name: UserName) {
+  @profiles.put(user_id, Profile { name, joined: @revision })
 }
 
 // Saves an item, or deletes it if `edited` is none, and records that in the history.

@@ -6,12 +6,14 @@ const editor = Role.editor.rank()
 fn folder_in(folder_id: Str) -> Item { Item { name: "In {folder_id}", folder_id, kind: :folder } }
 fn task_in(folder_id: Str) -> Item { Item { name: "Logo", folder_id, kind: :task(:to_do) } }
 
-// The task "logo" is in the folder "inner", which is in "outer".
+// The task "logo" is in the folder "inner", which is in "outer". Bo has seen two of the three
+// edits.
 fn sample() -> State {
   var db = State {}
   db.save(tx_of("ann"), "outer", folder_in(root_id))
   db.save(tx_of("ann"), "inner", folder_in("outer"))
   db.save(tx_of("ann"), "logo", task_in("inner"))
+  mark_logo(edit db, "bo", 2)
   db
 }
 
@@ -31,13 +33,9 @@ fn is_allowed(user_id: Str, role: Int = 0, make_edit: fn(edit State)) -> Bool {
 }
 
 test "only an admin can set someone else's name" {
-  expect is_allowed("ann", current => current.names.put("ann", "Ann"))
-  expect not is_allowed(
-    "bo",
-    each(0, Role.editor.rank()),
-    current => current.names.put("ann", "Ann"),
-  )
-  expect is_allowed("bo", Role.admin.rank(), current => current.names.put("ann", "Ann"))
+  expect is_allowed("ann", db => db.add_profile("ann", "Ann"))
+  expect not is_allowed("bo", each(0, Role.editor.rank()), db => db.add_profile("ann", "Ann"))
+  expect is_allowed("bo", Role.admin.rank(), db => db.add_profile("ann", "Ann"))
 }
 
 test "only editors change tasks and folders" {
@@ -78,4 +76,21 @@ test "only you choose what you watch" {
   expect is_allowed("bo", role, db => db.choices.put("bo", Private("bo", Choices())))
   expect not is_allowed("bo", role, db => db.choices.put("bo", Private("ann", Choices())))
   expect not is_allowed("ann", role, db => db.choices.put("bo", Private("bo", Choices())))
+}
+
+fn mark_logo(edit db: State, user_id: Str, revision: Int, caught_up: Int = 2) {
+  var marked = Bookmark { caught_up }
+  marked.seen["logo"] = revision
+  db.bookmarks.put(user_id, Private(user_id, marked))
+}
+
+test "only you mark what you've seen" {
+  expect is_allowed("bo", db => mark_logo(edit db, "bo", 3))
+  expect not is_allowed("ann", Role.admin.rank(), db => mark_logo(edit db, "bo", 3))
+}
+
+test "what's seen stays seen, and nothing is seen before it happens" {
+  expect not is_allowed("bo", db => mark_logo(edit db, "bo", each(1, 4)))
+  expect not is_allowed("bo", db => mark_logo(edit db, "bo", 3, caught_up: each(1, 4)))
+  expect not is_allowed("bo", db => db.bookmarks.remove("bo"))
 }

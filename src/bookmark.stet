@@ -1,0 +1,33 @@
+// How far one member has caught up. Each item has a mark of its own, so that catching up on some
+// can't cover the others.
+
+pub data Bookmark {
+  // By item id, the revision that was on the screen when its entry was marked as seen.
+  seen: Map<Text, Int> = Map(),
+
+  // The latest revision of which they'd seen every entry, and when that was.
+  caught_up: Int = 0,
+  caught_up_at: Moment? = none,
+}
+
+pub fn Bookmark.seen_at(self, id: Str) -> Int { @seen.get(id) else 0 }
+
+// Records that the entries for `shown` were read on a screen that had the project at `revision`.
+pub fn Bookmark.mark(edit self, shown: [Text], revision: Int) {
+  claim every id in shown { @seen_at(id) == max((old self).seen_at(id), revision) }
+
+  // Nothing that was off the screen is covered, and nothing that was seen comes back.
+  claim every id: Text { shown.has(id) or @seen_at(id) == (old self).seen_at(id) }
+  claim every id: Text { @seen_at(id) >= (old self).seen_at(id) }
+
+  for id in shown {
+    if revision > @seen_at(id) { @seen[id] = revision }
+  }
+}
+
+// Whether each mark has stayed where it was in `earlier`, or moved on to no further than `latest`.
+pub fn Bookmark.follows(self, earlier: Bookmark, latest: Int) -> Bool {
+  earlier.seen.all((id, revision) => revision <= @seen_at(id))
+    and @seen.all((_, revision) => revision <= latest)
+    and earlier.caught_up <= @caught_up <= latest
+}

@@ -1,0 +1,86 @@
+// A member's list of what's different, and marking that as seen.
+import calls
+import unicode
+import server/backend { Tx, User }
+import server/private_rows { Private }
+import ../share/item { Item }
+import ../share/snapshot { Crumb, Difference }
+import ./access
+import ./net_effect
+import ./state { State }
+import ./unseen { Unseen }
+
+pub type Effect = net_effect.Effect
+
+// `subject` is the item as it is, or as it was if it has been deleted. `listed_in` is the watched
+// folder that it's in, or that it went from.
+pub data Entry {
+  key id: Text,
+  effect: Effect,
+  subject: Item,
+  listed_in: List<Crumb>,
+  differences: List<Difference>,
+}
+
+// `total` also counts any entries that didn't fit. They follow once these have been seen.
+pub data Report { revision: Int, entries: List<Entry>, total: Int, caught_up_at: Moment? }
+
+const max_entries = 200
+
+export query report(user: User, db: State) -> Report {
+  reader = access.reader(db, user)
+  var entries = unseen.up_to(db, reader, db.revision).map(describe)
+  total = entries.size
+  entries.sort_by(reading_order)
+  entries.truncate(max_entries)
+  Report { revision: db.revision, entries, total, caught_up_at: reader.bookmark.caught_up_at }
+}
+
+// `revision` is that of the report on the member's screen, and `shown` has the entries' ids. Going
+// by the latest revision instead would cover edits that they've never been shown.
+export mutation mark_seen(
+  user: User,
+  edit db: State,
+  edit tx: Tx,
+  revision: Int,
+  shown: List<Text>,
+) {
+  if revision > db.revision or shown.any(id => db.changes.count_under(id) == 0) {
+    fail calls.invalid("That list doesn't match the project. Reload the page, and try again.")
+  }
+
+  var reader = access.reader(db, user)
+  reader.bookmark.mark(shown, revision)
+  if revision >= reader.bookmark.caught_up and unseen.up_to(db, reader, revision).is_empty() {
+    reader.bookmark.caught_up = revision
+    reader.bookmark.caught_up_at = tx.now
+  }
+
+  db.bookmarks.put(tx.user_id, Private(tx.user_id, reader.bookmark))
+}
+
+fn describe(news: Unseen) -> Entry {
+  latest = news.after else news.before else panic("an entry is about something that existed")
+  watched = if news.effect is :left { news.before else latest } else { latest }
+  Entry {
+    id: news.id,
+    effect: news.effect,
+    subject: latest.item,
+    listed_in: watched.path,
+    differences: differences_in(news),
+  }
+}
+
+fn differences_in(news: Unseen) -> List<Difference> {
+  before = news.before else return []
+  after = news.after else return []
+  var found = snapshot.differences(before, after)
+  if news.was_carried() { found.push(snapshot.move_between(before, after)) }
+  found
+}
+
+// This keeps each folder's entries together, with its subfolders' after them.
+fn reading_order(entry: Entry) -> (List<Text>, Bool, Text) {
+  folders = entry.listed_in.map(crumb => unicode.lower(crumb.name))
+  (folders, not entry.subject.is_folder(), unicode.lower(entry.subject.name))
+}
