@@ -4,9 +4,11 @@ import server/scenarios { TestClient, anonymous }
 import server/two_worlds
 import ../share/item { root_id }
 import ./account { joined, signed_in }
-import ./items
+import ./catch_up { mark_all, report_for }
+import ./items { add_folder }
 import ./main { play }
 import ./people { invited }
+import ./watching { set_choice }
 
 // This fails if a user can see or change what's another's, or use what's only for admins. It finds
 // each export by itself, so what the whole project shares has to be listed.
@@ -16,12 +18,13 @@ test "each route keeps users apart" with scenarios {
     :shared("/_calls/account/join"),
     :shared("/_calls/reset/*"),
     :shared("/_calls/outline/*"),
+    // This names shared tasks. The third test shows that it has nothing private of anyone else's.
+    :shared("/_calls/catch_up/report"),
   ])
 }
 
 // The test above lets a `:shared` route send anything. This one plays a scene twice, changing only
-// a secret, and fails if any route then sends an outsider something different. Copy it for each
-// thing that your app hides, such as a private title or a bid.
+// a secret, and fails if any route then sends an outsider something different.
 test "only an admin can tell what a member's email address is" with scenarios {
   set_time_limit(5m)
   two_worlds.run(play, worlds => {
@@ -32,14 +35,30 @@ test "only an admin can tell what a member's email address is" with scenarios {
       () => admin.post_call(Server.people.invite("Ann", "ann@example.com", :member)),
       () => admin.post_call(Server.people.invite("Ann", "amy@example.com", :member)),
     )
-    try_deleting(bo)
+    try_remaining_calls(bo)
   })
 }
 
-// two_worlds can't make up the arguments for this call.
-fn try_deleting(outsider: TestClient) {
+test "not even an admin can tell what a member watches, or what they've seen" with scenarios {
+  set_time_limit(5m)
+  two_worlds.run(play, worlds => {
+    (admin, bo, cy) = (signed_in("admin"), joined("bo"), joined("cy"))
+    design = add_folder(admin, "Design")
+    _ = worlds.secretly(owner: bo, outsiders: [admin, cy], () => {
+      set_choice(bo, design, :ignore)
+      bo.post_call(Server.catch_up.mark_seen(1, [design]))
+    })
+
+    try_remaining_calls(admin)
+  })
+}
+
+// two_worlds can't make up the arguments for these calls.
+fn try_remaining_calls(outsider: TestClient) {
   folder = Item { name: "Design", folder_id: root_id, kind: :folder }
   _ = outsider.post_call(Server.items.delete("nothing", Seen.of(folder)))
+  _ = outsider.post_call(Server.items.move("nothing", Seen.of(folder.folder_id), root_id))
+  mark_all(outsider, report_for(outsider))
 }
 
 // This is called for each of two users, on one server. If the test can't make an export work, it
@@ -49,6 +68,7 @@ fn set_up_users(name: Str) -> Customer {
   expect signed_out.post("/_calls/sign_out", "").status() == 204
   ((editor, _), (leaver, leaver_id)) =
     (invited("editor-{name}", :editor), invited("left-{name}", :editor))
+  mark_all(user, report_for(user))
   Customer {
     people: [user],
     staff: [copy admin],  // They may see every user's data.

@@ -1,0 +1,128 @@
+// Compares the server with a plain model, over generated edits, choices and catch-ups. The model
+// has no history and no revisions. It keeps a whole copy of the project for each screen that was
+// shown.
+import server/scenarios { TestClient }
+import ../share/choices { Choice }
+import ../share/item { Item, Status, root_id }
+import ./account { joined }
+import ./catch_up { Report, report_for }
+import ./items { add_folder, add_task, editor, move_to, remove, rename_to, set_to }
+import ./main { play }
+import ./outline
+import ./watching { set_choice }
+
+type Project = Map<Text, Item>
+
+data Model {
+  screens: List<Project>,
+  last_read: Map<Text, Int> = Map(),  // by item id, a position in `screens`
+  chosen: Map<Text, Choice> = Map(),
+}
+
+fn Model.watches(self, project: Project, id: Str) -> Bool {
+  if id != root_id and not project.has(id) { return false }
+  if @chosen.get(id) is some(choice) { return choice is :watch }
+  @watches(project, project.get(id)?.folder_id else return true)
+}
+
+fn Model.effect(self, now: Project, id: Str) -> Effect? {
+  then = @screens[@last_read.get(id) else 0]
+  match (@watches(then, id), @watches(now, id)) {
+    (false, false) => none
+    (false, true) => if then.has(id) { :entered } else { :added }
+    (true, false) => if now.has(id) { :left } else { :deleted }
+    (true, true) => if then.get(id) == now.get(id) { none } else { :changed }
+  }
+}
+
+fn Model.check(self, now: Project, ids: [Text], report: Report) {
+  for id in ids[1..] {
+    entry = report.entries.first_where(it => it.id == id)
+    expect entry?.effect == @effect(now, id)
+    if entry is some(changed) and changed.effect is :changed {
+      (was, current) =
+        (@screens[@last_read.get(id) else 0].get(id) else never, now.get(id) else never)
+      expect changed.differences.has(:name(was.name, current.name)) == (was.name != current.name)
+      expect changed.differences.any(it => it is :folder(_, _))
+        == (was.folder_id != current.folder_id)
+      if was.kind is :task(from) and current.kind is :task(to) {
+        expect changed.differences.has(:status(from, to)) == (from != to)
+      }
+    }
+  }
+}
+
+// These are positions in the list from `set_up`. There are few, so that edits often undo each
+// other.
+type AnyFolder = Int where 0 <= it <= 3
+type AnyItem = Int where 1 <= it <= 5
+
+type Step =
+  | rename(AnyItem, Bool)
+  | set_status(AnyItem, Status)
+  | move(AnyItem, AnyFolder)
+  | delete_or_restore(AnyItem)
+  | choose(AnyFolder, Choice?)
+  | mark(screens_ago: ScreensAgo, except: AnyItem?)
+
+type ScreensAgo = Int where 0 <= it <= 3
+type Steps = List<Step> where 20 <= it.size <= 30
+
+fn set_up(ann: TestClient) -> List<Text> {
+  (a, b) = (add_folder(ann, "A"), add_folder(ann, "B"))
+  c = add_folder(ann, "C", a)
+  [root_id, a, b, c, add_task(ann, "In B", b), add_task(ann, "In C", c)]
+}
+
+fn project_for(member: TestClient) -> Project {
+  Map.of(member.send(Server.outline.list()), it => (it.id, it.item))
+}
+
+fn make_edit(ann: TestClient, now: Project, ids: [Text], step: Step) {
+  match step {
+    :rename(i, is_x) if now.has(ids[i]) => rename_to(ann, ids[i], if is_x { "X" } else { "Y" })
+    :set_status(i, status) if now.has(ids[i]) => set_to(ann, ids[i], status)
+    :move(i, to) if now.has(ids[i]) => move_to(ann, ids[i], ids[to])
+    :delete_or_restore(i) if now.has(ids[i]) => remove(ann, ids[i])
+    :delete_or_restore(i) => ann.send(Server.items.restore(ids[i]))
+    else => {}
+  }
+}
+
+test "every report matches the model's" (steps: Steps) with scenarios {
+  set_time_limit(5m)
+  play(() => {
+    ann = editor("ann")
+    (ids, bo) = (set_up(ann), joined("bo"))
+    var now = project_for(bo), reports: List<Report> = [report_for(bo)]
+    var model = Model { screens: [now] }
+    for step in steps {
+      match step {
+        :choose(i, choice) if i == 0 or now.has(ids[i]) => {
+          set_choice(bo, ids[i], choice)
+          if choice is some(made) {
+            model.chosen[ids[i]] = made
+          } else {
+            _ = model.chosen.swap_remove(ids[i])
+          }
+        }
+        :mark(screens_ago, except) => {
+          screen = max(0, reports.size - 1 - screens_ago)
+          shown = reports[screen].entries.map(it => it.id).filter(id => id != ids[except else 0])
+          bo.send(Server.catch_up.mark_seen(reports[screen].revision, shown))
+          for id in shown {
+            model.last_read[id] = max(screen, model.last_read.get(id) else 0)
+          }
+        }
+        // Some edits are mistakes, such as moving a folder into itself.
+        else => make_edit(ann, now, ids, step) catch refusal { expect refusal.kind is :invalid }
+      }
+
+      now = project_for(bo)
+      report = report_for(bo)
+      model.check(now, ids, report)
+      model.screens.push(now)
+      reports.push(report)
+    }
+  })
+}
