@@ -5,7 +5,7 @@ import server/two_worlds
 import ../share/item { root_id }
 import ./account { joined, signed_in }
 import ./catch_up { mark_all, report_for }
-import ./items { add_folder }
+import ./items { add_folder, add_task }
 import ./main { play }
 import ./people { invited }
 import ./watching { set_choice }
@@ -20,6 +20,8 @@ test "each route keeps users apart" with scenarios {
     :shared("/_calls/outline/*"),
     // This names shared tasks. The third test shows that it has nothing private of anyone else's.
     :shared("/_calls/catch_up/report"),
+    // Any member may mark any task, in their own bookmark.
+    :shared_input("POST /_calls/catch_up/mark_seen", "shown"),
   ])
 }
 
@@ -68,6 +70,7 @@ fn set_up_users(name: Str) -> Customer {
   expect signed_out.post("/_calls/sign_out", "").status() == 204
   ((editor, _), (leaver, leaver_id)) =
     (invited("editor-{name}", :editor), invited("left-{name}", :editor))
+  for _ in 0..2 { _ = add_task(admin, "Logo") }
   mark_all(user, report_for(user))
   Customer {
     people: [user],

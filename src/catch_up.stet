@@ -6,8 +6,10 @@ import server/private_rows { Private }
 import ../share/item { Item }
 import ../share/snapshot { Crumb, Difference }
 import ./access
+import ./account
+import ./credit
 import ./net_effect
-import ./state { State }
+import ./state { Change, State }
 import ./unseen { Unseen }
 
 pub type Effect = net_effect.Effect
@@ -20,6 +22,8 @@ pub data Entry {
   subject: Item,
   listed_in: List<Crumb>,
   differences: List<Difference>,
+  authors: List<Text>,
+  at: Moment,
 }
 
 // `total` also counts any entries that didn't fit. They follow once these have been seen.
@@ -29,11 +33,13 @@ const max_entries = 200
 
 export query report(user: User, db: State) -> Report {
   reader = access.reader(db, user)
-  var entries = unseen.up_to(db, reader, db.revision).map(describe)
-  total = entries.size
-  entries.sort_by(reading_order)
-  entries.truncate(max_entries)
-  Report { revision: db.revision, entries, total, caught_up_at: reader.bookmark.caught_up_at }
+  found = unseen.up_to(db, reader, db.revision).sorted_by(reading_order)
+  Report {
+    revision: db.revision,
+    entries: found[..min(found.size, max_entries)].map(news => describe(db, user, news)),
+    total: found.size,
+    caught_up_at: reader.bookmark.caught_up_at,
+  }
 }
 
 // `revision` is that of the report on the member's screen, and `shown` has the entries' ids. Going
@@ -59,16 +65,34 @@ export mutation mark_seen(
   db.bookmarks.put(tx.user_id, Private(tx.user_id, reader.bookmark))
 }
 
-fn describe(news: Unseen) -> Entry {
-  latest = news.after else news.before else panic("an entry is about something that existed")
-  watched = if news.effect is :left { news.before else latest } else { latest }
+fn describe(db: State, user: User, news: Unseen) -> Entry {
+  causes = credit.causes(db, news)
   Entry {
     id: news.id,
     effect: news.effect,
-    subject: latest.item,
-    listed_in: watched.path,
+    subject: news.latest().item,
+    listed_in: listed_in(news),
     differences: differences_in(news),
+    authors: author_names(db, user, causes),
+    at: causes.last()?.at else panic("nothing differs without an edit"),
   }
+}
+
+fn listed_in(news: Unseen) -> List<Crumb> {
+  if news.effect is :left and news.before is some(before) {
+    before.path
+  } else {
+    news.latest().path
+  }
+}
+
+fn author_names(db: State, user: User, causes: [Change]) -> List<Text> {
+  var names = List<Text>()
+  for id in Set.of(causes.map(change => change.author_id)) {
+    names.push(if id == user.id { "you" } else { account.name_of(db, id) })
+  }
+
+  names
 }
 
 fn differences_in(news: Unseen) -> List<Difference> {
@@ -80,7 +104,8 @@ fn differences_in(news: Unseen) -> List<Difference> {
 }
 
 // This keeps each folder's entries together, with its subfolders' after them.
-fn reading_order(entry: Entry) -> (List<Text>, Bool, Text) {
-  folders = entry.listed_in.map(crumb => unicode.lower(crumb.name))
-  (folders, not entry.subject.is_folder(), unicode.lower(entry.subject.name))
+fn reading_order(news: Unseen) -> (List<Text>, Bool, Text) {
+  subject = news.latest().item
+  folders = listed_in(news).map(crumb => unicode.lower(crumb.name))
+  (folders, not subject.is_folder(), unicode.lower(subject.name))
 }

@@ -12,6 +12,10 @@ pub data Reader { choices: Choices, bookmark: Bookmark, joined: Int }
 // `before` is the item at the revision `since`.
 pub data Unseen { id: Text, effect: Effect, since: Int, before: Snapshot?, after: Snapshot? }
 
+pub fn Unseen.latest(self) -> Snapshot {
+  @after else @before else panic("an entry is about something that has existed")
+}
+
 // Whether it entered or left only because a folder above it was moved.
 pub fn Unseen.was_carried(self) -> Bool {
   @effect is :entered | :left and @before?.item.folder_id == @after?.item.folder_id

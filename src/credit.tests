@@ -1,0 +1,39 @@
+import server/scenarios { TestClient, wait }
+import ./catch_up { Team, report_for, team }
+import ./items { editor, move_to, remove, rename_to, set_to }
+import ./main { play }
+
+with scenarios
+
+fn authors_for(member: TestClient) -> List<Text> {
+  report_for(member).entries.map(entry => entry.authors.join(" "))
+}
+
+test "an entry names only those whose edits lasted, and has the time of the last" {
+  play(() => {
+    (Team { ann, bo, logo, .. }, cy, di) = (team(), editor("cy"), editor("di"))
+    set_to(di, logo, :blocked)
+    set_to(cy, logo, :done)
+    wait(1h)
+    rename_to(ann, logo, "Mark")
+    renamed = Clock.now()
+    wait(1h)
+    remove(di, logo)
+    di.send(Server.items.restore(logo))
+    expect authors_for(bo) == ["cy ann"]
+    expect renamed - 1m < report_for(bo).entries[0].at < renamed + 1m
+    expect authors_for(cy) == ["you ann"]
+    remove(di, logo)
+    expect authors_for(bo) == ["di"]
+  })
+}
+
+test "a task that left with its folder names whoever moved the folder" {
+  play(() => {
+    (Team { ann, bo, design, legal, logo, .. }, cy) = (team(), editor("cy"))
+    rename_to(ann, logo, "Mark")
+    rename_to(ann, logo, "Logo")
+    move_to(cy, design, legal)
+    expect authors_for(bo) == ["cy", "cy"]
+  })
+}
