@@ -2,14 +2,16 @@
 
 @palette { color: #4f52b8; gray: cool }
 
-:root { --font-heading: "Iowan Old Style", Charter, "Bitstream Charter", Georgia, serif }
+:root {
+  --font-heading: "Iowan Old Style", Charter, "Bitstream Charter", Georgia, serif;
+  --sunrise: light-dark(#c2610c, #f6ad55);
+}
 
 .brand { font-family: var(--font-heading) }
-.brand svg { color: light-dark(#c2610c, #f6ad55) }
 
 .doorway > hgroup { margin-top: 6vh; text-align: center }
 .doorway .brand { display: grid; justify-items: center; font-size: 2rem; font-weight: 600; color: var(--foreground) }
-.doorway .brand svg { width: 3rem; height: 3rem }
+.doorway .brand svg { width: 3rem; height: 3rem; color: var(--sunrise) }
 
 .sign-in { width: 100%; max-width: 24rem; margin-inline: auto }
 .signed-out { visibility: hidden }

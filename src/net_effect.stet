@@ -3,7 +3,7 @@
 import ../share/choices { Choices, is_watched }
 import ../share/snapshot { Snapshot }
 
-pub type Effect = added | deleted | entered | left | changed
+pub type Effect = changed | added | entered | left | deleted
 
 pub fn between(before: Snapshot?, after: Snapshot?, chosen: Choices) -> Effect? {
   spec was_in = before is some(found) and is_watched(chosen, found)

@@ -3,10 +3,11 @@ import calls { CallError }
 import site
 import ./layout { Doorway }
 import ./account_screen
-import ./tasks_screen
+import ./catch_up_screen
 import ./people_screen
 import ./reset_screens
 import ./sign_in { SignInForm }
+import ./tasks_screen
 
 // The page's settings, which an ordinary app leaves as they are.
 const config = site.Config {}

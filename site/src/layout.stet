@@ -4,7 +4,9 @@ import icons { Icon }
 import router
 import widgets/menus
 import widgets/toasts
+import widgets/tooltips
 import ../../src/account
+import ../../src/catch_up
 import ./sign_in { SignInAgain }
 
 // Goes around every screen.
@@ -16,6 +18,7 @@ pub view Layout(children: view()) {
   <div class.signed-out={Server.session_ended}>
     children()
     <toasts.ToastList/>
+    <tooltips.Tooltips/>
   </div>
 
   // The last title wins, and the screen's may be private.
@@ -44,7 +47,8 @@ pub view Shell(children: view()) in Layout {
     <header>
       <a class="brand" href="/"><Icon name={icons.sunrise}/>"While Away"</a>
       <nav>
-        <NavLink section=""><Icon name={icons.list_tree}/>"Tasks"</NavLink>
+        <NavLink section=""><Icon name={icons.inbox}/>"Catch up" <UnseenCount/></NavLink>
+        <NavLink section="tasks"><Icon name={icons.list_tree}/>"Tasks"</NavLink>
         if @is_admin {
           <NavLink section="people"><Icon name={icons.users}/>"People"</NavLink>
         }
@@ -61,6 +65,14 @@ view NavLink(section: Str, children: view()) {
   <a href="/{section}" aria-current={if @is_current { "page" }}>
     children()
   </a>
+}
+
+view UnseenCount() {
+  live report = Server.catch_up.report()
+
+  if @report is some(report) and report.total > 0 {
+    <span class="badge primary unseen-count">{report.total.with_commas()}</span>
+  }
 }
 
 view AccountMenu(name: Str) {

@@ -2,7 +2,7 @@
 import ../../src/outline
 import ./layout { Shell }
 
-view TasksScreen() at "/" in Shell {
+view TasksScreen() at "/tasks" in Shell {
   live everything = await Server.outline.list()
 
   <ul class="list">

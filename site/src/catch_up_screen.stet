@@ -1,0 +1,130 @@
+// What's different since a member last caught up.
+import icons { Icon }
+import widgets/relative_time { RelativeTime }
+import ../../src/catch_up { Effect, Entry, Report }
+import ./entry_list { EntryList }
+import ./layout { Shell }
+
+view CatchUpScreen() at "/" in Shell {
+  live latest = await Server.catch_up.report()
+
+  // The list holds still until the reader asks for more. If it followed the server, an entry could
+  // arrive just before they pressed the button, and be marked as seen unread.
+  var held = @latest
+  var only: Effect? = none
+  live shown = @held.entries.filter(entry => @only is none or @only == entry.effect)
+
+  action mark_seen(revision: Int, ids: List<Text>) {
+    queue if running
+
+    await Server.catch_up.mark_seen(revision, ids)
+    @held.entries.retain(entry => not ids.has(entry.id))
+    if @shown.is_empty() { @only = none }
+  }
+
+  <title>"Catch up"</title>
+  <main class="flow">
+    <header>
+      <hgroup>
+        <h1>"What changed while you were away"</h1>
+        <Since caught_up_at={@latest.caught_up_at}/>
+      </hgroup>
+      if not @shown.is_empty() {
+        <button
+          class="primary"
+          disabled={mark_seen.running}
+          on.click={mark_seen(@held.revision, @shown.map(entry => entry.id))}
+        >
+          <Icon name={icons.check_check}/>
+          if @only is none { "Mark all as seen" } else { "Mark the {@shown.size} shown as seen" }
+        </button>
+      }
+    </header>
+    if @held.entries.is_empty() {
+      <NothingLeft has_more={@latest.total > 0}/>
+    } else {
+      <EffectFilter entries={@held.entries} only={edit @only}/>
+      <EntryList entries={@shown} on.mark={mark_seen(@held.revision, [value])}/>
+    }
+    <div class="more" role="status">
+      if not mark_seen.running {
+        <MoreNotice
+          held={@held.entries}
+          latest={@latest}
+          on.show={(@held, @only) = (@latest, none)}
+        />
+      }
+    </div>
+  </main>
+}
+
+view Since(caught_up_at: Moment?) {
+  <p>
+    "The net effect in the folders you watch"
+    if caught_up_at is some(at) {
+      ". Last caught up: " <RelativeTime at={at} is_past={true}/> "."
+    } else {
+      ", since you joined."
+    }
+  </p>
+}
+
+table label_of(effect: Effect) -> Str {
+  :changed => "Changed"
+  :added   => "New"
+  :entered => "Entered"
+  :left    => "Left"
+  :deleted => "Deleted"
+}
+
+view EffectFilter(entries: [Entry], edit only: Effect?) {
+  <div class="filter">
+    <div class="segmented" role="group" aria-label="Show">
+      <button aria-pressed={@only is none} on.click={@only = none}>
+        "All " <b>"{entries.size}"</b>
+      </button>
+      for effect in Effect.all key effect {
+        count = entries.count(entry => entry.effect == effect)
+        if count > 0 {
+          <button aria-pressed={@only == effect} on.click={@only = effect}>
+            "{label_of(effect)} " <b>"{count}"</b>
+          </button>
+        }
+      }
+    </div>
+  </div>
+}
+
+view NothingLeft(has_more: Bool) {
+  <div class="empty">
+    <Icon name={icons.sunrise} class="sun"/>
+    if has_more {
+      <h2>"There's more to see"</h2>
+      <p>"You've seen everything that was on this screen."</p>
+    } else {
+      <h2>"You're all caught up"</h2>
+      <p>"Nothing is different in the folders that you watch."</p>
+      <a class="button" href="/tasks">"Go to the tasks"</a>
+    }
+  </div>
+}
+
+// Says how the list on the screen differs from the server's, if it does.
+view MoreNotice(held: [Entry], latest: Report, on.show) {
+  live more = latest.total - latest.entries.count(entry => held.has(entry))
+
+  if held != latest.entries {
+    <div class="card row">
+      if @more > 0 {
+        <p>"{@more.with_noun("more change is", "more changes are")} waiting."</p>
+      } else {
+        <p>"Some of these no longer apply."</p>
+      }
+      <button class="small" on.click={on.show()}>
+        <Icon name={icons.refresh_cw}/>"Update the list"
+      </button>
+    </div>
+  } else if @more > 0 {
+    <p class="card">"{@more.with_commas()} more will follow once you've seen these."</p>
+  }
+}

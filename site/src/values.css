@@ -1,0 +1,14 @@
+.kind { flex: none }
+.folder { color: light-dark(#b7791f, #e5b567) }
+.to-do { color: var(--muted-foreground) }
+.in-progress { color: var(--primary-text) }
+.blocked { color: var(--destructive) }
+.done { color: var(--success) }
+
+.values { display: grid; gap: .375rem; margin: 0 }
+.values > div { display: grid; grid-template-columns: 3.5rem minmax(0, 1fr); align-items: baseline }
+dt { font-size: .8125rem; font-weight: 400; color: var(--muted-foreground) }
+dd { margin: 0; overflow-wrap: anywhere }
+del { color: var(--muted-foreground); background: none; text-decoration-color: color-mix(in srgb, currentColor 45%, transparent) }
+ins { color: inherit; background: none; font-weight: 500; text-decoration: none }
+.arrow { padding-inline: .25rem; color: var(--muted-foreground) }

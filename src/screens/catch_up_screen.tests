@@ -1,0 +1,130 @@
+import test_tabs { BrowserTab, css }
+import server/scenarios { becomes_true, kill, start, wait }
+import ../catch_up { mark_all, news_for, report_for }
+import ../items { add_task, set_to }
+import ../main { play }
+import ../sample { busy_week }
+
+with scenarios, test_tabs
+
+fn listed(tab: BrowserTab) -> List<Text> { tab.texts(css(".entry a")) }
+
+test "a week's edits are shown as before and after values, by folder" {
+  play(() => {
+    tab = busy_week().maya.open_tab("/")
+    expect tab.texts(css("main h2"))
+      == ["Operations / Legal", "Website / Checkout", "Website / Content"]
+    expect listed(tab) == [
+      "Review the privacy policy", "Accept card payments", "Coupon codes", "Gift cards",
+      "Handle refunds", "Translate the blog", "Write the help center",
+    ]
+    expect tab.texts(css(".entry dd")) == [
+      "To do → Blocked",
+      "To do → Done",
+      "Website / Checkout → Backlog",
+      "Backlog → Website / Checkout",
+      "To do",
+      "To do",
+      "Write the FAQ → Write the help center",
+      "To do → In progress",
+    ]
+    expect tab.texts(css(".effect"))
+      == ["Left your watched folders", "Entered your watched folders", "New task", "Deleted task"]
+    expect tab.texts(css(".entry small"))[5..]
+      == ["By Ines · 5 hours ago", "By Ines, Tom · 2 hours ago"]
+    expect tab.texts(css(".filter button"))
+      == ["All 7", "Changed 3", "New 1", "Entered 1", "Left 1", "Deleted 1"]
+    expect tab.texts(css(".unseen-count")) == ["7"]
+  })
+}
+
+test "marking all as seen clears the list, and that outlasts a restart" {
+  play(() => {
+    tab = busy_week().maya.open_tab("/")
+    tab.click("Mark all as seen")
+    expect tab.is_visible("You're all caught up") and tab.count(css(".unseen-count")) == 0
+    kill()
+    start([])
+    wait(5m)
+    tab.reload()
+    expect tab.is_visible("You're all caught up")
+    expect tab.has_text(css("hgroup"), "Last caught up: 5 minutes ago.")
+  })
+}
+
+test "a colleague's edits wait off the screen, and aren't marked with the rest" {
+  play(() => {
+    week = busy_week()
+    tab = week.maya.open_tab("/")
+    set_to(week.tom, week.id("Accept card payments"), :blocked)
+    _ = add_task(week.tom, "Call the bank")
+    expect becomes_true(15s, () => tab.is_visible("2 more changes are waiting."))
+    expect listed(tab).size == 7 and tab.texts(css(".entry dd"))[1] == "To do → Done"
+
+    tab.click("Mark all as seen")
+    expect tab.is_visible("There's more to see")
+    tab.click("Update the list")
+    expect listed(tab) == ["Call the bank", "Accept card payments"]
+    expect tab.texts(css(".entry dd")) == ["To do", "Done → Blocked"]
+  })
+}
+
+test "a catch-up that's late or sent twice doesn't cover an edit made meanwhile" {
+  play(() => {
+    week = busy_week()
+    tab = week.maya.open_tab("/")
+    tab.set_network(each(:late_request(5s), :lost_reply(1), :repeat(5s)))
+    tab.click("Mark all as seen")
+    set_to(week.tom, week.id("Accept card payments"), :blocked)
+    wait(45s)
+    expect news_for(week.maya) == ["changed Accept card payments, Done > Blocked"]
+    expect tab.is_visible("1 more change is waiting.")
+  })
+}
+
+test "if the server can't be reached, the list stays and the reader is told" {
+  play(() => {
+    tab = busy_week().maya.open_tab("/")
+    tab.set_network(:offline)
+    tab.click("Mark all as seen")
+    wait(1m)
+    expect listed(tab).size == 7 and tab.has_text(css("body"), "The server can't be reached")
+  })
+}
+
+test "marking one entry, or a filtered list, leaves the others" {
+  play(() => {
+    tab = busy_week().maya.open_tab("/")
+    tab.click("Mark Gift cards as seen")
+    tab.click("Changed 3")
+    tab.click("Mark the 3 shown as seen")
+    left: List<Text> = ["Coupon codes", "Handle refunds", "Translate the blog"]
+    expect listed(tab) == left and not tab.is_visible("Update the list")
+    tab.reload()
+    expect listed(tab) == left
+  })
+}
+
+test "a list that has been seen on another device says so" {
+  play(() => {
+    maya = busy_week().maya
+    tab = maya.open_tab("/")
+    mark_all(maya, report_for(maya))
+    expect becomes_true(15s, () => tab.is_visible("Some of these no longer apply."))
+    tab.click("Update the list")
+    expect tab.is_visible("You're all caught up")
+  })
+}
+
+test "a list that's too long says how many follow" {
+  set_time_limit(2m)
+  play(() => {
+    week = busy_week()
+    for number in 0..195 { _ = add_task(week.tom, "Task {number}") }
+    tab = week.maya.open_tab("/")
+    expect tab.is_visible("2 more will follow once you've seen these.")
+    tab.click("Mark all as seen")
+    tab.click("Update the list")
+    expect listed(tab) == ["Translate the blog", "Write the help center"]
+  })
+}
