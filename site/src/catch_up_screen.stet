@@ -60,7 +60,7 @@ view CatchUpScreen() at "/" in Shell {
 
 view Since(caught_up_at: Moment?) {
   <p>
-    "The net effect in the folders you watch"
+    "The net effect in " <a href="/watching">"the folders you watch"</a>
     if caught_up_at is some(at) {
       ". Last caught up: " <RelativeTime at={at} is_past={true}/> "."
     } else {

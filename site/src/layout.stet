@@ -49,6 +49,7 @@ pub view Shell(children: view()) in Layout {
       <nav>
         <NavLink section=""><Icon name={icons.inbox}/>"Catch up" <UnseenCount/></NavLink>
         <NavLink section="tasks"><Icon name={icons.list_tree}/>"Tasks"</NavLink>
+        <NavLink section="watching"><Icon name={icons.eye}/>"Watching"</NavLink>
         if @is_admin {
           <NavLink section="people"><Icon name={icons.users}/>"People"</NavLink>
         }
