@@ -1,10 +1,17 @@
 // An item as it was at one time, with the folders that were above it then.
-import ./item { Item, Status }
+import ./item { Item, Status, root_id, root_name }
 
 pub data Crumb { key id: Text, name: Text }
 
 // `path` has the outermost folder first, and leaves out the root.
 pub data Snapshot { id: Text, item: Item, path: List<Crumb> }
+
+// The page draws the root as a folder like any other.
+pub const root = Snapshot {
+  id: root_id,
+  item: Item { name: root_name, folder_id: "", kind: :folder },
+  path: [],
+}
 
 pub fn path_text(path: [Crumb]) -> Text {
   if path.is_empty() { "Top level" } else { path.map(crumb => crumb.name).join(" / ") }

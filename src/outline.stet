@@ -1,12 +1,12 @@
 // The project's tasks and folders, and how each came to be as it is.
 import calls
 import server/backend { User }
-import ../share/item { Item }
+import ../share/item { Item, root_id }
 import ../share/snapshot { Difference, Snapshot }
 import ./access
 import ./account
 import ./history
-import ./state { Change, State }
+import ./state { State }
 
 pub data Listed { key id: Text, item: Item }
 
@@ -23,6 +23,10 @@ export query list(_: User, db: State) -> List<Listed> {
 }
 
 export query details(_: User, db: State, id: Text) -> Details {
+  if id == root_id {
+    return Details { snapshot: snapshot.root, is_deleted: false, events: [] }
+  }
+
   latest = history.last_known(db, id) else fail calls.not_found("There's no such task or folder.")
   var events = List<Event>()
   for row in db.changes.all().under(id) {

@@ -1,15 +1,8 @@
 // Arranges the server's flat list of items for the screens.
 import locale
-import ../../share/item { Item, root_id, root_name }
+import ../../share/item { Item, root_id }
 import ../../share/snapshot { Crumb, Snapshot }
 import ../../src/outline { Listed }
-
-// The page draws the root as a folder like any other.
-pub const root = Snapshot {
-  id: root_id,
-  item: Item { name: root_name, folder_id: "", kind: :folder },
-  path: [],
-}
 
 // Gives each item its path. Folders come before tasks, and each are in order of name.
 pub fn locate(everything: [Listed]) -> List<Snapshot> {
@@ -41,7 +34,7 @@ pub fn tasks_in(everything: [Snapshot], folder_id: Str) -> List<Snapshot> {
 
 // Returns the root and the other folders, each followed by those that are inside it.
 pub fn in_order(everything: [Snapshot]) -> List<Snapshot> {
-  with_subfolders(root, everything.filter(it => it.item.is_folder()))
+  with_subfolders(snapshot.root, everything.filter(it => it.item.is_folder()))
 }
 
 fn with_subfolders(folder: Snapshot, all: [Snapshot]) -> List<Snapshot> {

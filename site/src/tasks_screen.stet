@@ -1,11 +1,69 @@
-// The project's tasks and folders.
-import ../../src/outline
+// The project's tree, beside the task or folder that's open.
+import icons { Icon }
+import ../../share/choices { is_watched }
+import ../../share/item { root_id, root_name }
+import ../../share/snapshot { Snapshot }
+import ../../src/outline { Details }
+import ../../src/watching
+import ./folder_contents { FolderContents }
+import ./folders
+import ./item_history { ItemHistory }
 import ./layout { Shell }
+import ./project_tree { ProjectTree }
+import ./values { StatusBadge }
 
-view TasksScreen() at "/tasks" in Shell {
-  live everything = await Server.outline.list()
+// The id is in the query string so that the tree stays as it is when another item is opened.
+view TasksScreen(id: Text = root_id) at "/tasks" in Shell {
+  live listed = await Server.outline.list()
+  live details = await Server.outline.details(id)
+  live chosen = await Server.watching.mine()
+  live everything = folders.locate(@listed)
 
-  <ul class="list">
-    for listed in @everything { <li>{listed.item.name}</li> }
-  </ul>
+  <title>{@details.snapshot.item.name}</title>
+  <main>
+    <aside><ProjectTree everything={@everything} selected={id}/></aside>
+    <OpenItem
+      key={id}
+      details={@details}
+      everything={@everything}
+      is_reported={is_watched(@chosen, @details.snapshot)}
+    />
+  </main>
+}
+
+view OpenItem(details: Details, everything: [Snapshot], is_reported: Bool) {
+  live open = details.snapshot
+
+  <article class="stack">
+    <header>
+      <Heading open={@open} is_reported={is_reported}/>
+    </header>
+    if details.is_deleted {
+      <p class="alert warning">"This has been deleted."</p>
+    } else if @open.item.status() is some(status) {
+      <p class="current-status"><StatusBadge status={status}/></p>
+    } else {
+      <FolderContents folder_id={@open.id} everything={everything}/>
+    }
+    if not details.events.is_empty() { <ItemHistory events={details.events}/> }
+  </article>
+}
+
+view Heading(open: Snapshot, is_reported: Bool) {
+  <div class="heading">
+    if open.id != root_id {
+      <nav aria-label="Folders above">
+        <a href="/tasks">{root_name}</a>
+        for crumb in open.path { " / " <a href="/tasks?id={crumb.id}">{crumb.name}</a> }
+      </nav>
+    }
+    <h1>{open.item.name}</h1>
+    <a class="reported" href="/watching">
+      if is_reported {
+        <Icon name={icons.eye}/>"Reported in your catch-up"
+      } else {
+        <Icon name={icons.eye_off}/>"Not reported in your catch-up"
+      }
+    </a>
+  </div>
 }

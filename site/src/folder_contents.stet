@@ -1,0 +1,70 @@
+// A folder's subfolders, and all of the tasks that are in it or in them.
+import fields
+import extra/data_table
+import ../../share/item { Status }
+import ../../share/snapshot { Snapshot, path_text }
+import ./folders
+import ./values { KindIcon, StatusBadge }
+
+pub view FolderContents(folder_id: Str, everything: [Snapshot]) {
+  live subfolders = everything.filter(it => it.item.is_folder() and it.item.folder_id == folder_id)
+  live tasks = folders.tasks_in(everything, folder_id)
+
+  if not @subfolders.is_empty() {
+    <ul class="subfolders">
+      for folder in @subfolders key folder.id {
+        <li><FolderCard folder={folder} tasks={folders.tasks_in(@tasks, folder.id)}/></li>
+      }
+    </ul>
+  }
+  if @tasks.is_empty() {
+    <p class="empty">"There are no tasks here yet."</p>
+  } else {
+    <TaskTable tasks={@tasks}/>
+  }
+}
+
+view FolderCard(folder: Snapshot, tasks: [Snapshot]) {
+  live done = tasks.count(it => it.item.kind is :task(:done))
+
+  <a class="card" href="/tasks?id={folder.id}" aria-label="Open {folder.item.name}">
+    <strong><KindIcon kind={:folder}/>{folder.item.name}</strong>
+    <progress value={@done} max={max(tasks.size, 1)} aria-hidden="true"></progress>
+    <small class="muted">
+      if tasks.is_empty() { "No tasks" } else { "{@done} of {tasks.size} done" }
+    </small>
+  </a>
+}
+
+pub data TaskRow { id: Text, name: Text, status: Status, folder: Text }
+pub TaskRow is fields.Fields
+
+fn row_of(found: Snapshot) -> TaskRow? {
+  TaskRow {
+    id: found.id,
+    name: found.item.name,
+    status: try found.item.status(),
+    folder: path_text(found.path),
+  }
+}
+
+view TaskTable(tasks: [Snapshot]) {
+  live statuses = Status.all.map(it => data_table.FilterOption { value: it.name, label: it.label })
+  live columns = [
+    data_table.column("name", "Task", cell_class: "wrap"),
+    data_table.column("status", "Status", options: @statuses, cell_class: "card-top"),
+    data_table.column("folder", "Folder", cell_class: "wrap"),
+  ]
+  live rows = tasks.filter_map(row_of)
+  live table = data_table.table(@rows, row => row.id, @columns, default_sort: "folder")
+
+  <data_table.DataTable table={@table} label="Tasks in this folder">
+    view cell(row, field) {
+      match field {
+        "name" => <a class="row-link" href="/tasks?id={row.id}">{row.name}</a>
+        "status" => <StatusBadge status={row.status}/>
+        else => <span class="muted">{row.folder}</span>
+      }
+    }
+  </data_table.DataTable>
+}
