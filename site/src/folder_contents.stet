@@ -4,9 +4,11 @@ import extra/data_table
 import ../../share/item { Status }
 import ../../share/snapshot { Snapshot, path_text }
 import ./folders
+import ./new_item_form { NewItemForm }
+import ./status_controls { StatusMenu }
 import ./values { KindIcon, StatusBadge }
 
-pub view FolderContents(folder_id: Str, everything: [Snapshot]) {
+pub view FolderContents(folder_id: Str, everything: [Snapshot], may_edit: Bool) {
   live subfolders = everything.filter(it => it.item.is_folder() and it.item.folder_id == folder_id)
   live tasks = folders.tasks_in(everything, folder_id)
 
@@ -17,10 +19,11 @@ pub view FolderContents(folder_id: Str, everything: [Snapshot]) {
       }
     </ul>
   }
+  if may_edit { <NewItemForm folder_id={folder_id}/> }
   if @tasks.is_empty() {
     <p class="empty">"There are no tasks here yet."</p>
   } else {
-    <TaskTable tasks={@tasks}/>
+    <TaskTable tasks={@tasks} may_edit={may_edit}/>
   }
 }
 
@@ -48,7 +51,7 @@ fn row_of(found: Snapshot) -> TaskRow? {
   }
 }
 
-view TaskTable(tasks: [Snapshot]) {
+view TaskTable(tasks: [Snapshot], may_edit: Bool) {
   live statuses = Status.all.map(it => data_table.FilterOption { value: it.name, label: it.label })
   live columns = [
     data_table.column("name", "Task", cell_class: "wrap"),
@@ -62,6 +65,7 @@ view TaskTable(tasks: [Snapshot]) {
     view cell(row, field) {
       match field {
         "name" => <a class="row-link" href="/tasks?id={row.id}">{row.name}</a>
+        "status" if may_edit => <StatusMenu id={row.id} name={row.name} status={row.status}/>
         "status" => <StatusBadge status={row.status}/>
         else => <span class="muted">{row.folder}</span>
       }

@@ -10,6 +10,7 @@ import ./folders
 import ./item_history { ItemHistory }
 import ./layout { Shell }
 import ./project_tree { ProjectTree }
+import ./status_controls { StatusButtons }
 import ./values { StatusBadge }
 
 // The id is in the query string so that the tree stays as it is when another item is opened.
@@ -17,6 +18,7 @@ view TasksScreen(id: Text = root_id) at "/tasks" in Shell {
   live listed = await Server.outline.list()
   live details = await Server.outline.details(id)
   live chosen = await Server.watching.mine()
+  live may_edit = await Server.outline.may_edit()
   live everything = folders.locate(@listed)
 
   <title>{@details.snapshot.item.name}</title>
@@ -26,12 +28,13 @@ view TasksScreen(id: Text = root_id) at "/tasks" in Shell {
       key={id}
       details={@details}
       everything={@everything}
+      may_edit={@may_edit}
       is_reported={is_watched(@chosen, @details.snapshot)}
     />
   </main>
 }
 
-view OpenItem(details: Details, everything: [Snapshot], is_reported: Bool) {
+view OpenItem(details: Details, everything: [Snapshot], may_edit: Bool, is_reported: Bool) {
   live open = details.snapshot
 
   <article class="stack">
@@ -41,9 +44,13 @@ view OpenItem(details: Details, everything: [Snapshot], is_reported: Bool) {
     if details.is_deleted {
       <p class="alert warning">"This has been deleted."</p>
     } else if @open.item.status() is some(status) {
-      <p class="current-status"><StatusBadge status={status}/></p>
+      if may_edit {
+        <StatusButtons id={@open.id} status={status}/>
+      } else {
+        <p class="current-status"><StatusBadge status={status}/></p>
+      }
     } else {
-      <FolderContents folder_id={@open.id} everything={everything}/>
+      <FolderContents folder_id={@open.id} everything={everything} may_edit={may_edit}/>
     }
     if not details.events.is_empty() { <ItemHistory events={details.events}/> }
   </article>
