@@ -3,10 +3,12 @@ import icons { Icon }
 import ../../share/choices { is_watched }
 import ../../share/item { root_id, root_name }
 import ../../share/snapshot { Snapshot }
+import ../../src/items
 import ../../src/outline { Details }
 import ../../src/watching
 import ./folder_contents { FolderContents }
 import ./folders
+import ./item_actions { ItemActions }
 import ./item_history { ItemHistory }
 import ./layout { Shell }
 import ./project_tree { ProjectTree }
@@ -23,7 +25,7 @@ view TasksScreen(id: Text = root_id) at "/tasks" in Shell {
 
   <title>{@details.snapshot.item.name}</title>
   <main>
-    <aside><ProjectTree everything={@everything} selected={id}/></aside>
+    <aside><ProjectTree everything={@everything} selected={id} may_edit={@may_edit}/></aside>
     <OpenItem
       key={id}
       details={@details}
@@ -40,9 +42,17 @@ view OpenItem(details: Details, everything: [Snapshot], may_edit: Bool, is_repor
   <article class="stack">
     <header>
       <Heading open={@open} is_reported={is_reported}/>
+      if may_edit and @open.id != root_id and not details.is_deleted {
+        <ItemActions open={@open} everything={everything}/>
+      }
     </header>
     if details.is_deleted {
-      <p class="alert warning">"This has been deleted."</p>
+      <div class="alert warning row">
+        <p>"This has been deleted."</p>
+        if may_edit {
+          <button class="end" on.click={await Server.items.restore(@open.id)}>"Restore"</button>
+        }
+      </div>
     } else if @open.item.status() is some(status) {
       if may_edit {
         <StatusButtons id={@open.id} status={status}/>

@@ -1,7 +1,7 @@
 import test_tabs { css }
 import server/scenarios { becomes_true, wait }
 import ../catch_up { news_for }
-import ../items { current, editor, set_to }
+import ../items { current, editor, rename_to, set_to }
 import ../main { play }
 import ../sample { busy_week }
 
@@ -53,5 +53,78 @@ test "the slower of two editors is told what the other set" {
       () => tab.has_text(css("body"), "Someone has just set that task to “Blocked”."),
     )
     expect current(week.tom, id).kind is :task(:blocked)
+  })
+}
+
+test "a rename doesn't overwrite a colleague's until the editor says so" {
+  play(() => {
+    week = busy_week()
+    id = week.id("Dark mode")
+    tab = week.tom.open_tab("/tasks?id={id}")
+    tab.click("Rename")
+    tab.type("New name", "Night mode")
+    rename_to(week.ines, id, "Dark theme")
+    tab.click("Save")
+    expect tab.has_text(css("dialog"), "This changed to “Dark theme” while you were editing")
+    expect current(week.tom, id).name == "Dark theme"
+    tab.click("Keep mine")
+    tab.click("Save")
+    expect tab.texts(css("h1")) == ["Night mode"] and tab.count(css("dialog")) == 0
+  })
+}
+
+test "a folder can be moved anywhere but into itself" {
+  play(() => {
+    week = busy_week()
+    tab = week.tom.open_tab("/tasks?id={week.id("Website")}")
+    tab.click("Move")
+    tab.press_in("To folder", "arrowdown")
+    expect tab.texts(css("[role=option]")) == ["Backlog", "Operations", "Operations / Legal"]
+    tab.type("To folder", "leg")
+    expect tab.texts(css("[role=option]")) == ["Operations / Legal"]
+    tab.click(css("[role=option]", text: "Operations / Legal"))
+    tab.click("Move it")
+    expect tab.texts(css("article nav a"))[..3] == ["Whole project", "Operations", "Legal"]
+  })
+}
+
+test "dragging a task onto a folder moves it there" {
+  play(() => {
+    week = busy_week()
+    tab = week.tom.open_tab("/tasks")
+    tab.drag(css("[role=treeitem]", text: "Dark mode"), css("[role=treeitem]", text: "Content"))
+    expect becomes_true(
+      5s,
+      () => news_for(week.maya).has("entered Dark mode, Backlog > Website / Content"),
+    )
+  })
+}
+
+test "a task is deleted and restored, but a folder with tasks in it stays" {
+  play(() => {
+    week = busy_week()
+    tab = week.tom.open_tab("/tasks?id={week.id("Email receipts")}")
+    tab.click("Delete")
+    expect news_for(week.maya).has("deleted Email receipts")
+    tab.click("Restore")
+    expect not news_for(week.maya).any(line => line.contains("Email receipts"))
+    tab.click(css("article nav a", text: "Checkout"))
+    tab.click("Delete")
+    expect tab.has_text(css("body"), "That folder isn't empty.")
+  })
+}
+
+// items.tests shows that the server refuses these calls too.
+test "a member isn't offered any way to edit" {
+  play(() => {
+    week = busy_week()
+    tab = week.maya.open_tab("/")
+    for name in ["Checkout", "Gift cards", "Translate the blog"] {
+      tab.visit("/tasks?id={week.id(name)}")
+      expect tab.texts(css("h1")) == [name] and tab.count(css(".status-menu, .segmented")) == 0
+      expect not ["Add", "Rename", "Move", "Delete", "Restore", "People"].any(
+        it => tab.is_visible(it)
+      )
+    }
   })
 }
