@@ -1,0 +1,81 @@
+#!/usr/bin/env node
+// Gives the built server 3,000 tasks, in folders five deep, and catches up on them a screen at a
+// time. Each has to be shown exactly once. It prints how long a report takes.
+import assert from "node:assert/strict";
+import { spawn } from "node:child_process";
+import { setTimeout as sleep } from "node:timers/promises";
+
+const { PROGRAM, URL: site } = process.env;
+const admin = { email: "admin@example.com", password: "a-long-test-password" };
+let cookie = "";
+
+async function call(path, parameters = {}) {
+  const reply = await fetch(new URL(`/_calls/${path}`, site), {
+    method: "POST",
+    headers: { "content-type": "application/json", cookie },
+    body: JSON.stringify(parameters),
+  });
+  const body = await reply.text();
+  assert.equal(reply.status, 200, `${path}: ${body}`);
+  cookie ||= reply.headers.getSetCookie().map((line) => line.split(";")[0]).join("; ");
+  return JSON.parse(body);
+}
+
+async function waitForServer() {
+  for (let tries = 0; tries < 300; tries++) {
+    if (await fetch(new URL("/healthz", site)).then((reply) => reply.ok, () => false)) return;
+    await sleep(100);
+  }
+  assert.fail("the server didn't start");
+}
+
+async function addItems() {
+  const ids = [];
+  for (let branch = 0; branch < 30; branch++) {
+    let folder_id = "project";
+    for (let depth = 0; depth < 5; depth++) {
+      folder_id = await call("items/add", { folder_id, kind: "folder", name: `Folder ${branch}` });
+      const tasks = Array.from({ length: 20 }, (_, i) =>
+        call("items/add", { folder_id, kind: { task: "to_do" }, name: `Task ${i}`.padEnd(200, "é") }));
+      ids.push(folder_id, ...(await Promise.all(tasks)));
+    }
+  }
+  return ids;
+}
+
+async function timedReport(label) {
+  const start = performance.now();
+  const report = await call("catch_up/report");
+  console.log(`A report with ${label} took ${Math.round(performance.now() - start)} ms.`);
+  return report;
+}
+
+async function catchUp() {
+  const seen = [];
+  let report = await timedReport("everything new");
+  for (let screens = 0; report.total > 0 && screens < 100; screens++) {
+    const shown = report.entries.map((entry) => entry.id);
+    await call("catch_up/mark_seen", { revision: report.revision, shown });
+    seen.push(...shown);
+    report = await call("catch_up/report");
+  }
+  return seen;
+}
+
+const server = spawn(PROGRAM, {
+  env: { ...process.env, ADMIN_EMAIL: admin.email, ADMIN_PASSWORD: admin.password },
+  stdio: "ignore",
+  timeout: 120_000,
+});
+
+try {
+  await waitForServer();
+  await call("account/sign_in", admin);
+  const ids = await addItems();
+  assert.deepEqual((await catchUp()).sort(), ids.sort());
+
+  await call("items/add", { folder_id: "project", kind: "folder", name: "One more" });
+  assert.equal((await timedReport("one change")).total, 1);
+} finally {
+  server.kill();
+}
