@@ -32,6 +32,9 @@ The brief is silent on these. Each says what the app does until the owner decide
 ## Other rules
 - A folder is reported as a task is, and its own choice is the nearest. Renaming or moving it makes one entry. What's inside gets entries only if it entered or left what you watch.
 - Today's choices judge both the before and the after, so changing a choice never makes a task "enter" or "leave".
+- A task that comes in from an ignored folder is compared with how it was when you last marked everything as seen.
+- The catch-up list holds still while it's open, and says when more is waiting. It has up to 200 entries, and the rest follow. With a filter on, the button marks only those shown.
+- An entry names only the people whose edits lasted.
 - A newcomer's catch-up starts from when they were invited.
 - Only an empty folder can be deleted. Something that's restored goes back to its folder, or to the top if that has gone.
 - Two folders in the same place can't share a name, whatever its capitals. Tasks can.

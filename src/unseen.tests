@@ -16,6 +16,7 @@ type Project = Map<Text, Item>
 data Model {
   screens: List<Project>,
   last_read: Map<Text, Int> = Map(),  // by item id, a position in `screens`
+  caught_up: Int = 0,                 // the latest screen on which nothing was left unread
   chosen: Map<Text, Choice> = Map(),
 }
 
@@ -25,8 +26,21 @@ fn Model.watches(self, project: Project, id: Str) -> Bool {
   @watches(project, project.get(id)?.folder_id else return true)
 }
 
+fn Model.baseline(self, id: Str) -> Project {
+  last = @last_read.get(id) else 0
+  was_out_of_sight = not @watches(@screens[last], id) and not @watches(@screens[@caught_up], id)
+  @screens[if was_out_of_sight { max(last, @caught_up) } else { last }]
+}
+
+fn Model.mark(edit self, screen: Int, shown: [Text], ids: [Text]) {
+  for id in shown { @last_read[id] = max(screen, @last_read.get(id) else 0) }
+  is_all_read =
+    ids.all(id => (@last_read.get(id) else 0) >= screen or @effect(@screens[screen], id) is none)
+  if is_all_read { @caught_up = max(@caught_up, screen) }
+}
+
 fn Model.effect(self, now: Project, id: Str) -> Effect? {
-  then = @screens[@last_read.get(id) else 0]
+  then = @baseline(id)
   match (@watches(then, id), @watches(now, id)) {
     (false, false) => none
     (false, true) => if then.has(id) { :entered } else { :added }
@@ -40,8 +54,7 @@ fn Model.check(self, now: Project, ids: [Text], report: Report) {
     entry = report.entries.first_where(it => it.id == id)
     expect entry?.effect == @effect(now, id)
     if entry is some(changed) and changed.effect is :changed {
-      (was, current) =
-        (@screens[@last_read.get(id) else 0].get(id) else never, now.get(id) else never)
+      (was, current) = (@baseline(id).get(id) else never, now.get(id) else never)
       expect changed.differences.has(:name(was.name, current.name)) == (was.name != current.name)
       expect changed.differences.any(it => it is :folder(_, _))
         == (was.folder_id != current.folder_id)
@@ -110,9 +123,7 @@ test "every report matches the model's" (steps: Steps) with scenarios {
           screen = max(0, reports.size - 1 - screens_ago)
           shown = reports[screen].entries.map(it => it.id).filter(id => id != ids[except else 0])
           bo.send(Server.catch_up.mark_seen(reports[screen].revision, shown))
-          for id in shown {
-            model.last_read[id] = max(screen, model.last_read.get(id) else 0)
-          }
+          model.mark(screen, shown, ids)
         }
         // Some edits are mistakes, such as moving a folder into itself.
         else => make_edit(ann, now, ids, step) catch refusal { expect refusal.kind is :invalid }
