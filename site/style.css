@@ -10,6 +10,7 @@
 .brand { font-family: var(--font-heading) }
 .unseen-count { color: var(--primary-foreground); background: var(--primary); border-radius: 1rem }
 
+.doorway { max-width: 28rem }
 .doorway > hgroup { margin-top: 6vh; text-align: center }
 .doorway .brand { display: grid; justify-items: center; font-size: 2rem; font-weight: 600; color: var(--foreground) }
 .doorway .brand svg { width: 3rem; height: 3rem; color: var(--sunrise) }

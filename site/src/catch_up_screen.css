@@ -1,4 +1,4 @@
-.filter { overflow-x: auto }
+.filter .segmented { flex-wrap: wrap; height: auto }
 .filter b { font-variant-numeric: tabular-nums; color: var(--muted-foreground) }
 
 .empty { padding-block: 4rem }

@@ -25,8 +25,9 @@ pub view Layout(children: view()) {
   if Server.session_ended { <title>"Sign in again"</title> }
 }
 
-// Goes around the screens that a visitor can reach.
-pub view Doorway(children: view()) in Layout {
+// Goes around the screens that a visitor can reach. It isn't a layout, since the error page only
+// gets those of the screen that it stands in for.
+pub view Doorway(children: view()) {
   <main class="flow narrow doorway">
     <hgroup>
       <p class="brand"><Icon name={icons.sunrise}/>"While Away"</p>

@@ -72,6 +72,7 @@ view PersonMenu(person: Person) {
 view InvitationForm() {
   <form
     class="card"
+    style.max-width="none"
     on.submit={
       await Server.people.invite(form)
       form.reset()
