@@ -6,7 +6,7 @@ import ../share/choices { Choices }
 import ../share/item { Item }
 import ./bookmark { Bookmark }
 import ./roles { Role }
-import ./state { State }
+import ./state { Profile, State }
 import ./unseen { Reader }
 
 pub fn may_edit(user: User) -> Bool { user.role >= Role.editor.rank() }
@@ -42,11 +42,14 @@ fn own_bookmark(db: State, user: User) -> Bookmark {
   own(user, stored) else panic("a bookmark is saved under its owner's id")
 }
 
+pub fn own_profile(db: State, user: User) -> Profile {
+  db.profiles.get(user.id) else panic("every account has a profile")
+}
+
 pub fn reader(db: State, user: User) -> Reader {
-  profile = db.profiles.get(user.id) else panic("every account has a profile")
   Reader {
     choices: own_choices(db, user),
     bookmark: own_bookmark(db, user),
-    joined: profile.joined,
+    joined: own_profile(db, user).joined,
   }
 }

@@ -1,7 +1,8 @@
 // Joining, signing in, and a user's own account.
-import calls
+import calls { Edit }
 import server/backend { Password, Session, User }
 import ../share/joining { anyone_may_join }
+import ./access
 import ./account_mail
 import ./roles { Role }
 import ./state { database, State }
@@ -10,7 +11,14 @@ pub type UserName = state.UserName
 
 pub fn name_of(db: State, user_id: Str) -> Text { db.profiles.get(user_id)?.name else "" }
 
-export query my_name(user: User, db: State) -> Text { name_of(db, user.id) }
+export query my_name(user: User, db: State) -> UserName { access.own_profile(db, user).name }
+
+export mutation rename(user: User, edit db: State, name: Edit<UserName>) -> UserName {
+  var profile = access.own_profile(db, user)
+  profile.name = name.over(profile.name)
+  db.profiles.put(user.id, profile)
+  profile.name
+}
 
 export query is_admin(user: User) -> Bool { user.role >= Role.admin.rank() }
 

@@ -1,3 +1,4 @@
+import test_tabs
 import server/scenarios { TestClient, wait }
 import ./catch_up { Team, report_for, team }
 import ./items { editor, move_to, remove, rename_to, set_to }
@@ -35,5 +36,17 @@ test "a task that left with its folder names whoever moved the folder" {
     rename_to(ann, logo, "Logo")
     move_to(cy, design, legal)
     expect authors_for(bo) == ["cy", "cy"]
+  })
+}
+
+test "someone who changes their name is credited by the new one, and keeps their place"
+    with test_tabs {
+  play(() => {
+    Team { ann, bo, logo, .. } = team()
+    set_to(ann, logo, :done)
+    tab = ann.open_tab("/account")
+    tab.type("The name shown beside your edits", "Annika")
+    tab.click("Save name")
+    expect authors_for(bo) == ["Annika"] and report_for(ann).total == 4
   })
 }
