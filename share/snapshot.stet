@@ -32,6 +32,14 @@ pub fn differences(before: Snapshot, after: Snapshot) -> List<Difference> {
     result.any(it => it is :status(_, _)) == (was != now)
   }
 
+  claim every it in result {
+    match it {
+      :name(was, now) => was == before.item.name and now == after.item.name
+      :status(was, now) => before.item.kind == :task(was) and after.item.kind == :task(now)
+      :folder(_, _) => true
+    }
+  }
+
   var found = List<Difference>()
   if before.item.name != after.item.name { found.push(:name(before.item.name, after.item.name)) }
   if before.item.kind is :task(was) and after.item.kind is :task(now) and was != now {

@@ -1,6 +1,7 @@
 // Compares the server with a plain model, over generated edits, choices and catch-ups. The model
 // has no history and no revisions. It keeps a whole copy of the project for each screen that was
 // shown.
+import random
 import server/scenarios { TestClient }
 import ../share/choices { Choice }
 import ../share/item { Item, Status, root_id }
@@ -104,6 +105,33 @@ fn make_edit(ann: TestClient, now: Project, ids: [Text], step: Step) {
 
 test "every report matches the model's" (steps: Steps) with scenarios {
   set_time_limit(5m)
+  compare_over(steps)
+}
+
+// Generated lists start out simple, and a quick run of them seldom has an edit race a catch-up.
+test "and does so through a long, busy run" with scenarios {
+  set_time_limit(5m)
+  compare_over(busy_run(each(1..=8)))
+}
+
+fn busy_run(seed: Int) -> List<Step> {
+  var rng = random.new(u64(seed)), steps = List<Step>()
+  for _ in 0..250 {
+    (item_at, folder_at, is_heads) = (1 + rng.below(5), rng.below(4), rng.below(2) == 0)
+    steps.push(match rng.below(9) {
+      0 => :rename(item_at, is_heads)
+      1 => :set_status(item_at, if is_heads { :done } else { :to_do })
+      2 | 3 => :move(item_at, folder_at)
+      4 => :delete_or_restore(item_at)
+      5 | 6 => :choose(folder_at, Choice.all.get(rng.below(3)))
+      else => :mark(rng.below(4), if is_heads { item_at } else { none })
+    })
+  }
+
+  steps
+}
+
+fn compare_over(steps: [Step]) {
   play(() => {
     ann = editor("ann")
     (ids, bo) = (set_up(ann), joined("bo"))

@@ -1,5 +1,6 @@
 import test_tabs { BrowserTab, css }
 import server/scenarios { becomes_true, kill, start, wait }
+import ../account { signed_in }
 import ../catch_up { mark_all, news_for, report_for }
 import ../items { add_task, set_to }
 import ../main { play }
@@ -97,11 +98,24 @@ test "marking one entry, or a filtered list, leaves the others" {
     tab = busy_week().maya.open_tab("/")
     tab.click("Mark Gift cards as seen")
     tab.click("Changed 3")
+    expect listed(tab)
+      == ["Review the privacy policy", "Accept card payments", "Write the help center"]
     tab.click("Mark the 3 shown as seen")
     left: List<Text> = ["Coupon codes", "Handle refunds", "Translate the blog"]
     expect listed(tab) == left and not tab.is_visible("Update the list")
     tab.reload()
     expect listed(tab) == left
+  })
+}
+
+test "marking one entry doesn't cover a newer edit to that task" {
+  play(() => {
+    week = busy_week()
+    tab = week.maya.open_tab("/")
+    set_to(week.tom, week.id("Gift cards"), :done)
+    expect becomes_true(15s, () => tab.is_visible("1 more change is waiting."))
+    tab.click("Mark Gift cards as seen")
+    expect news_for(week.maya).has("changed Gift cards, To do > Done")
   })
 }
 
@@ -113,6 +127,17 @@ test "a list that has been seen on another device says so" {
     expect becomes_true(15s, () => tab.is_visible("Some of these no longer apply."))
     tab.click("Update the list")
     expect tab.is_visible("You're all caught up")
+  })
+}
+
+test "a member who signs in after two months away still gets every change" {
+  set_time_limit(2m)
+  play(() => {
+    _ = busy_week()
+    kill()
+    wait(24h * 60)
+    start([])
+    expect listed(signed_in("Maya").open_tab("/")).size == 7
   })
 }
 

@@ -20,6 +20,8 @@ test "a member browses the folders, and sees how far along each is" {
       "Book the launch venue",
     ]
     expect tab.texts(css(".subfolders small")) == ["0 of 2 done", "1 of 2 done", "1 of 6 done"]
+    bar = css(".subfolders li:last-child progress")
+    expect tab.attribute(bar, "value") == "1" and tab.attribute(bar, "max") == "6"
     expect tab.count(css("tbody tr")) == 10
 
     tab.click("Open Operations")
