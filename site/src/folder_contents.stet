@@ -31,7 +31,7 @@ view FolderCard(folder: Snapshot, tasks: [Snapshot]) {
   live done = tasks.count(it => it.item.kind is :task(:done))
 
   <a class="card" href="/tasks?id={folder.id}" aria-label="Open {folder.item.name}">
-    <strong><KindIcon kind={:folder}/>{folder.item.name}</strong>
+    <strong><KindIcon kind={:folder}/><span>{folder.item.name}</span></strong>
     <progress value={@done} max={max(tasks.size, 1)} aria-hidden="true"></progress>
     <small class="muted">
       if tasks.is_empty() { "No tasks" } else { "{@done} of {tasks.size} done" }
