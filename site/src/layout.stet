@@ -48,11 +48,11 @@ pub view Shell(children: view()) in Layout {
     <header>
       <a class="brand" href="/"><Icon name={icons.sunrise}/>"While Away"</a>
       <nav>
-        <NavLink section=""><Icon name={icons.inbox}/>"Catch up" <UnseenCount/></NavLink>
-        <NavLink section="tasks"><Icon name={icons.list_tree}/>"Tasks"</NavLink>
-        <NavLink section="watching"><Icon name={icons.eye}/>"Watching"</NavLink>
+        <NavLink href="/"><Icon name={icons.inbox}/>"Catch up" <UnseenCount/></NavLink>
+        <NavLink href="/tasks"><Icon name={icons.list_tree}/>"Tasks"</NavLink>
+        <NavLink href="/watching"><Icon name={icons.eye}/>"Watching"</NavLink>
         if @is_admin {
-          <NavLink section="people"><Icon name={icons.users}/>"People"</NavLink>
+          <NavLink href="/people"><Icon name={icons.users}/>"People"</NavLink>
         }
       </nav>
       <div class="row"><AccountMenu name={@name}/></div>
@@ -61,10 +61,10 @@ pub view Shell(children: view()) in Layout {
   </div>
 }
 
-view NavLink(section: Str, children: view()) {
-  live is_current = (router.segments().first() else "") == section
+view NavLink(href: Href, children: view()) {
+  live is_current = "/{router.segments().join("/")}" == "{href}"
 
-  <a href="/{section}" aria-current={if @is_current { "page" }}>
+  <a href={href} aria-current={if @is_current { "page" }}>
     children()
   </a>
 }
