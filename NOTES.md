@@ -1,14 +1,5 @@
 # Notes
 
-## Open questions
-The brief is silent on these. Each says what the app does until the owner decides otherwise.
-
-- **Is a task reported if there's no choice above it?** Yes, so that a newcomer misses nothing. To hear of only a few folders, ignore the whole project and watch those.
-- **What shows when you start watching a folder?** All that's different there since you last saw it, or since you joined. Those changes were never on your screen, so no catch-up has covered them.
-- **Are your own edits reported to you?** Yes, as made by "you". The brief says "everything".
-- **Does opening the page count as a visit?** No. Only marking changes as seen does.
-- **Is there more than one project?** No. A server has one, and people join it by invitation.
-
 ## Rules that always hold
 
 | Who | May |
@@ -30,6 +21,11 @@ The brief is silent on these. Each says what the app does until the owner decide
 10. Nobody overwrites a colleague's edit that they haven't been shown.
 
 ## Other rules
+- A task with no choice above it is reported. To hear of only a few folders, ignore the whole project and watch those.
+- Watching a folder shows all that's different there since you last saw it, or since you joined.
+- Your own edits are reported to you, as made by "you".
+- Only marking changes as seen counts as a visit. Opening the page doesn't.
+- A server has one project, and people join it by invitation.
 - A folder is reported as a task is, and its own choice is the nearest. Renaming or moving it makes one entry. What's inside gets entries only if it entered or left what you watch.
 - Today's choices judge both the before and the after, so changing a choice never makes a task "enter" or "leave".
 - A task that comes in from an ignored folder is compared with how it was when you last marked everything as seen.
