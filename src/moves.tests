@@ -1,0 +1,103 @@
+// What a member is told about tasks and folders that move, once they've marked some as seen.
+import server/scenarios { TestClient }
+import ./account { joined }
+import ./catch_up { mark_all, news_for, report_for }
+import ./items { add_folder, add_task, editor, move_to, remove, rename_to, set_to }
+import ./main { play }
+import ./watching { set_choice }
+
+with scenarios
+
+// Ann is an editor. Maya joined after she'd added the rest, and has made no choices.
+pub data Studio {
+  ann: TestClient,
+  maya: TestClient,
+  website: Text,
+  archive: Text,
+  backlog: Text,
+  logo: Text,    // a task in Website
+  sprint: Text,  // a folder in Website
+  menu: Text,    // a task in Sprint 1
+  extras: Text,  // a folder in Sprint 1
+  icons: Text,   // a task in Extras
+}
+
+pub fn studio() -> Studio {
+  ann = editor("ann")
+  (website, archive) = (add_folder(ann, "Website"), add_folder(ann, "Archive"))
+  (logo, sprint) = (add_task(ann, "Logo", website), add_folder(ann, "Sprint 1", website))
+  (menu, extras) = (add_task(ann, "Menu", sprint), add_folder(ann, "Extras", sprint))
+  (icons, backlog) = (add_task(ann, "Icons", extras), add_folder(ann, "Backlog"))
+  Studio { ann, maya: joined("maya"), website, archive, backlog, logo, sprint, menu, extras, icons }
+}
+
+fn mark_everything(member: TestClient) { mark_all(member, report_for(member)) }
+
+// ## Coming back into sight
+
+test "a task that comes back is compared with the last entry for it that was marked" {
+  is_undone = each(false, true)
+  play(() => {
+    Studio { ann, maya, website, backlog, logo, menu, .. } = studio()
+    set_choice(maya, backlog, :ignore)
+    move_to(ann, logo, backlog)
+    mark_everything(maya)
+    rename_to(ann, logo, "Brand")
+    set_to(ann, logo, :blocked)
+    set_to(ann, menu, :done)
+    mark_everything(maya)
+    if is_undone {
+      rename_to(ann, logo, "Logo")
+      set_to(ann, logo, :to_do)
+    }
+
+    move_to(ann, logo, website)
+    if is_undone {
+      expect news_for(maya) == ["entered Logo, Backlog > Website"]
+    } else {
+      expect news_for(maya) == ["entered Brand, Logo > Brand, To do > Blocked, Backlog > Website"]
+    }
+  })
+}
+
+test "what enters and was never marked is compared with how it was when they joined" {
+  play(() => {
+    Studio { ann, maya, website, logo, sprint, extras, icons, .. } = studio()
+    set_choice(maya, sprint, :ignore)
+    rename_to(ann, extras, "Spares")
+    set_to(ann, icons, :done)
+    remove(ann, icons)
+    set_to(ann, logo, :done)
+    mark_everything(maya)
+    ann.send(Server.items.restore(icons))
+    move_to(ann, extras, website)
+    expect news_for(maya) == [
+      "entered Spares, Extras > Spares, Website / Sprint 1 > Website",
+      "entered Icons, To do > Done, Website / Sprint 1 / Extras > Website / Spares",
+    ]
+  })
+}
+
+test "a task that was added out of sight is compared with how it was at the last catch-up" {
+  play(() => {
+    Studio { ann, maya, website, backlog, menu, .. } = studio()
+    set_choice(maya, backlog, :ignore)
+    lease = add_task(ann, "Draft", backlog)
+    rename_to(ann, lease, "Lease")
+    set_to(ann, menu, :done)
+    mark_everything(maya)
+    move_to(ann, lease, website)
+    expect news_for(maya) == ["entered Lease, Backlog > Website"]
+  })
+}
+
+test "the folder that a task left has the name that it had at the last catch-up" {
+  play(() => {
+    Studio { ann, maya, website, backlog, logo, .. } = studio()
+    set_choice(maya, backlog, :ignore)
+    rename_to(ann, website, "Site")
+    mark_everything(maya)
+    move_to(ann, logo, backlog)
+    expect news_for(maya) == ["left Logo, Site > Backlog"]
+  })
+}
