@@ -31,6 +31,11 @@ pub fn up_to(db: State, reader: Reader, revision: Int) -> List<Unseen> {
 }
 
 fn of_item(db: State, reader: Reader, id: Str, revision: Int) -> Unseen? {
+  spec seen = history.snapshot_at(db, id, max(reader.bookmark.seen_at(id), reader.joined))
+
+  // An entry starts from the values that they last saw, whatever else they've marked since.
+  claim if result is some(entry) and seen is some(known) { entry.before?.item == some(known.item) }
+
   last_seen = max(reader.bookmark.seen_at(id), reader.joined)
   news = try compare(db, reader, id, last_seen, revision)
 

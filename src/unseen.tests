@@ -5,6 +5,7 @@ import random
 import server/scenarios { TestClient }
 import ../share/choices { Choice }
 import ../share/item { Item, Status, root_id }
+import ../share/snapshot { Difference }
 import ./account { joined }
 import ./catch_up { Report, report_for }
 import ./items { add_folder, add_task, editor, move_to, remove, rename_to, set_to }
@@ -27,10 +28,11 @@ fn Model.watches(self, project: Project, id: Str) -> Bool {
   @watches(project, project.get(id)?.folder_id else return true)
 }
 
+// An item is compared with how they last saw it, unless it has since been added out of their sight.
 fn Model.baseline(self, id: Str) -> Project {
   last = @last_read.get(id) else 0
-  was_out_of_sight = not @watches(@screens[last], id) and not @watches(@screens[@caught_up], id)
-  @screens[if was_out_of_sight { max(last, @caught_up) } else { last }]
+  was_added_unseen = not @screens[last].has(id) and not @watches(@screens[@caught_up], id)
+  @screens[if was_added_unseen { max(last, @caught_up) } else { last }]
 }
 
 fn Model.mark(edit self, screen: Int, shown: [Text], ids: [Text]) {
@@ -54,14 +56,17 @@ fn Model.check(self, now: Project, ids: [Text], report: Report) {
   for id in ids[1..] {
     entry = report.entries.first_where(it => it.id == id)
     expect entry?.effect == @effect(now, id)
-    if entry is some(changed) and changed.effect is :changed {
+    if entry is some(listed) and listed.effect is :changed | :entered | :left {
       (was, current) = (@baseline(id).get(id) else never, now.get(id) else never)
-      expect changed.differences.has(:name(was.name, current.name)) == (was.name != current.name)
-      expect changed.differences.any(it => it is :folder(_, _))
-        == (was.folder_id != current.folder_id)
-      if was.kind is :task(from) and current.kind is :task(to) {
-        expect changed.differences.has(:status(from, to)) == (from != to)
+      var values = List<Difference>()
+      if was.name != current.name { values.push(:name(was.name, current.name)) }
+      if was.kind is :task(from) and current.kind is :task(to) and from != to {
+        values.push(:status(from, to))
       }
+
+      expect listed.differences.filter(it => it is not :folder(_, _)) == values
+      expect listed.differences.any(it => it is :folder(_, _))
+        == (was.folder_id != current.folder_id or listed.effect is not :changed)
     }
   }
 }
@@ -69,7 +74,7 @@ fn Model.check(self, now: Project, ids: [Text], report: Report) {
 // These are positions in the list from `set_up`. There are few, so that edits often undo each
 // other.
 type AnyFolder = Int where 0 <= it <= 3
-type AnyItem = Int where 1 <= it <= 5
+type AnyItem = Int where 1 <= it <= 6
 
 type Step =
   | rename(AnyItem, Bool)
@@ -85,7 +90,9 @@ type Steps = List<Step> where 20 <= it.size <= 30
 fn set_up(ann: TestClient) -> List<Text> {
   (a, b) = (add_folder(ann, "A"), add_folder(ann, "B"))
   c = add_folder(ann, "C", a)
-  [root_id, a, b, c, add_task(ann, "In B", b), add_task(ann, "In C", c)]
+  unborn = add_task(ann, "Unborn", c)
+  remove(ann, unborn)  // To someone who joins after this, restoring it adds it.
+  [root_id, a, b, c, add_task(ann, "In B", b), add_task(ann, "In C", c), unborn]
 }
 
 fn project_for(member: TestClient) -> Project {
@@ -117,7 +124,7 @@ test "and does so through a long, busy run" with scenarios {
 fn busy_run(seed: Int) -> List<Step> {
   var rng = random.new(u64(seed)), steps = List<Step>()
   for _ in 0..250 {
-    (item_at, folder_at, is_heads) = (1 + rng.below(5), rng.below(4), rng.below(2) == 0)
+    (item_at, folder_at, is_heads) = (1 + rng.below(6), rng.below(4), rng.below(2) == 0)
     steps.push(match rng.below(9) {
       0 => :rename(item_at, is_heads)
       1 => :set_status(item_at, if is_heads { :done } else { :to_do })
