@@ -28,7 +28,7 @@
 - A server has one project, and people join it by invitation.
 - A folder is reported as a task is, and its own choice is the nearest. Renaming or moving it makes one entry. What's inside gets entries only if it entered or left what you watch.
 - Today's choices judge both the before and the after, so changing a choice never makes a task "enter" or "leave".
-- A task that comes in from an ignored folder is compared with how it was when you last marked everything as seen.
+- A task or folder that enters is compared with how you last saw it: as in the last entry for it that you marked, or else as it was when you joined. If it didn't exist then, it's compared with how it was in an ignored folder when you last marked everything as seen, and otherwise it's new.
 - The catch-up list holds still while it's open, and says when more is waiting. It has up to 200 entries, and the rest follow. With a filter on, the button marks only those shown.
 - An entry names only the people whose edits lasted.
 - A newcomer's catch-up starts from when they were invited.

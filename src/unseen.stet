@@ -38,15 +38,22 @@ fn of_item(db: State, reader: Reader, id: Str, revision: Int) -> Unseen? {
 
   last_seen = max(reader.bookmark.seen_at(id), reader.joined)
   news = try compare(db, reader, id, last_seen, revision)
-
-  // If the item was out of sight at their last catch-up, that's the better "before". Otherwise an
-  // old task that comes in from an ignored folder would be called new.
   caught_up = reader.bookmark.caught_up
-  if last_seen < caught_up and compare(db, reader, id, last_seen, caught_up) is none {
-    return compare(db, reader, id, caught_up, revision)
-  }
+  if caught_up <= last_seen { return news }
 
-  news
+  recent = compare(db, reader, id, caught_up, revision) else return news
+  if recent.may_replace(news) { recent } else { news }
+}
+
+// Whether this entry, which starts from the last catch-up, tells `news` better and loses nothing.
+fn Unseen.may_replace(self, news: Unseen) -> Bool {
+  match news.effect {
+    // An old task that comes in from an ignored folder shouldn't be called new.
+    :added => @effect is :added | :entered
+    :entered => false
+    // Its folders then have the names that the reader knows them by.
+    else => @effect == news.effect and @before?.item == news.before?.item
+  }
 }
 
 fn compare(db: State, reader: Reader, id: Str, since: Int, until: Int) -> Unseen? {
