@@ -101,3 +101,76 @@ test "the folder that a task left has the name that it had at the last catch-up"
     expect news_for(maya) == ["left Logo, Site > Backlog"]
   })
 }
+
+// ## Marking a folder's move
+
+fn mark_one(member: TestClient, id: Str) {
+  member.send(Server.catch_up.mark_seen(report_for(member).revision, [id]))
+}
+
+const sprint_left: List<Text> = [
+  "left Sprint 1, Website > Archive",
+  "left Extras, Website / Sprint 1 > Archive / Sprint 1",
+  "left Menu, Website / Sprint 1 > Archive / Sprint 1",
+  "left Icons, Website / Sprint 1 / Extras > Archive / Sprint 1 / Extras",
+]
+
+test "a move that was marked doesn't come back when either end is ignored" {
+  play(() => {
+    Studio { ann, maya, website, archive, sprint, .. } = studio()
+    move_to(ann, sprint, archive)
+    mark_everything(maya)
+    set_choice(maya, archive, :ignore)
+    expect news_for(maya) == []
+    set_choice(maya, archive, none)
+    set_choice(maya, website, :ignore)
+    expect news_for(maya) == []
+  })
+}
+
+test "nor does one that was marked alone" {
+  play(() => {
+    Studio { ann, maya, archive, logo, sprint, .. } = studio()
+    move_to(ann, sprint, archive)
+    set_to(ann, logo, :done)
+    mark_one(maya, sprint)
+    set_choice(maya, archive, :ignore)
+    expect news_for(maya) == ["changed Logo, To do > Done"]
+  })
+}
+
+test "an edit inside the folder that wasn't shown still waits" {
+  play(() => {
+    Studio { ann, maya, website, archive, sprint, extras, icons, .. } = studio()
+    set_choice(maya, extras, :ignore)
+    set_to(ann, icons, :done)
+    move_to(ann, sprint, archive)
+    mark_everything(maya)
+    set_choice(maya, website, :ignore)
+    set_choice(maya, extras, none)
+    expect news_for(maya) == ["changed Icons, To do > Done"]
+  })
+}
+
+test "entries inside the folder that weren't marked stay" {
+  play(() => {
+    Studio { ann, maya, archive, sprint, .. } = studio()
+    set_choice(maya, archive, :ignore)
+    move_to(ann, sprint, archive)
+    expect news_for(maya) == sprint_left
+    mark_one(maya, sprint)
+    expect news_for(maya) == sprint_left[1..]
+  })
+}
+
+test "a move that's made while the list is on the screen isn't covered" {
+  play(() => {
+    Studio { ann, maya, archive, logo, sprint, .. } = studio()
+    set_to(ann, logo, :done)
+    screen = report_for(maya)
+    move_to(ann, sprint, archive)
+    mark_all(maya, screen)
+    set_choice(maya, archive, :ignore)
+    expect news_for(maya) == sprint_left
+  })
+}
