@@ -15,49 +15,110 @@ import ./watching { set_choice }
 
 type Project = Map<Text, Item>
 
+// An item's id and then its folders', out to the root. It's empty if the item doesn't exist.
+type Trail = List<Text>
+
+fn trail_in(project: Project, id: Str) -> Trail {
+  if id == root_id { return [id] }
+  found = project.get(id) else return []
+  [Text(id)] + trail_in(project, found.folder_id)
+}
+
+// `listed` has the items that had an entry then, and `swept` those of them that were listed as
+// entering or leaving with a folder.
+data MarkedMove { folder: Text, screen: Int, listed: List<Text>, swept: List<Text> }
+
 data Model {
   screens: List<Project>,
   last_read: Map<Text, Int> = Map(),  // by item id, a position in `screens`
   caught_up: Int = 0,                 // the latest screen on which nothing was left unread
   chosen: Map<Text, Choice> = Map(),
+  moves: List<MarkedMove> = [],
 }
 
-fn Model.watches(self, project: Project, id: Str) -> Bool {
-  if id != root_id and not project.has(id) { return false }
-  if @chosen.get(id) is some(choice) { return choice is :watch }
-  @watches(project, project.get(id)?.folder_id else return true)
+fn Model.watches(self, trail: [Text]) -> Bool {
+  for id in trail {
+    if @chosen.get(id) is some(choice) { return choice is :watch }
+  }
+
+  not trail.is_empty()
+}
+
+fn Model.last_screen(self, id: Str) -> Int { @last_read.get(id) else 0 }
+
+// Where they know an item to be on `screen`, if they saw it on `start`.
+fn Model.known_trail(self, id: Str, start: Int, screen: Int) -> Trail {
+  var known = trail_in(@screens[start], id)
+  for move in @moves.filter(it => start < it.screen <= screen).sorted_by(it => it.screen) {
+    depth = known.find(move.folder) else continue
+    moved = known[..depth] + trail_in(@screens[move.screen], move.folder)
+    actual = trail_in(@screens[move.screen], id)
+    is_covered = actual.has(move.folder)
+      and not move.listed.has(id)
+      and [@watches(known), @watches(actual)].has(@watches(moved))
+    is_otherwise_as_seen = @screens[screen].get(id) == @screens[start].get(id)
+      and trail_in(@screens[screen], id).starts_with(known[..depth + 1])
+    if is_covered or (is_otherwise_as_seen and not move.swept.has(id)) { known = moved }
+  }
+
+  known
 }
 
 // An item is compared with how they last saw it, unless it has since been added out of their sight.
-fn Model.baseline(self, id: Str) -> Project {
-  last = @last_read.get(id) else 0
-  was_added_unseen = not @screens[last].has(id) and not @watches(@screens[@caught_up], id)
-  @screens[if was_added_unseen { max(last, @caught_up) } else { last }]
+fn Model.start(self, id: Str, screen: Int) -> Int {
+  last = @last_screen(id)
+  was_added_unseen = last < @caught_up < screen
+    and not @screens[last].has(id)
+    and not @watches(@known_trail(id, @caught_up, screen))
+  if was_added_unseen { @caught_up } else { last }
 }
 
-fn Model.mark(edit self, screen: Int, shown: [Text], ids: [Text]) {
-  for id in shown { @last_read[id] = max(screen, @last_read.get(id) else 0) }
-  is_all_read =
-    ids.all(id => (@last_read.get(id) else 0) >= screen or @effect(@screens[screen], id) is none)
-  if is_all_read { @caught_up = max(@caught_up, screen) }
-}
+fn Model.baseline(self, id: Str, screen: Int) -> Item? { @screens[@start(id, screen)].get(id) }
 
-fn Model.effect(self, now: Project, id: Str) -> Effect? {
-  then = @baseline(id)
-  match (@watches(then, id), @watches(now, id)) {
+fn Model.effect(self, id: Str, screen: Int) -> Effect? {
+  if @last_screen(id) >= screen { return none }
+
+  (then, now) = (@baseline(id, screen), @screens[screen].get(id))
+  known = @known_trail(id, @start(id, screen), screen)
+  match (@watches(known), @watches(trail_in(@screens[screen], id))) {
     (false, false) => none
-    (false, true) => if then.has(id) { :entered } else { :added }
-    (true, false) => if now.has(id) { :left } else { :deleted }
-    (true, true) => if then.get(id) == now.get(id) { none } else { :changed }
+    (false, true) => if then is none { :added } else { :entered }
+    (true, false) => if now is none { :deleted } else { :left }
+    (true, true) => if then == now { none } else { :changed }
   }
 }
 
-fn Model.check(self, now: Project, ids: [Text], report: Report) {
+fn Model.has_crossed(self, id: Str, screen: Int) -> Bool {
+  @effect(id, screen) is some(:entered | :left)
+}
+
+fn Model.mark(edit self, screen: Int, shown: [Text], ids: [Text]) {
+  project = copy @screens[screen]
+  moved = shown.filter(id => {
+    last = @screens[@last_screen(id)].get(id)
+    @last_screen(id) < screen
+      and project.get(id) is some(now)
+      and (@has_crossed(id, screen) or (last is some(then) and then.folder_id != now.folder_id))
+  })
+
+  for id in shown { @last_read[id] = max(screen, @last_screen(id)) }
+
+  listed = ids.filter(id => @effect(id, screen) is not none)
+  swept = listed.filter(id => {
+    @has_crossed(id, screen) and @baseline(id, screen)?.folder_id == project.get(id)?.folder_id
+  })
+
+  for folder in moved { @moves.push(MarkedMove { folder, screen, listed, swept }) }
+  if listed.is_empty() { @caught_up = max(@caught_up, screen) }
+}
+
+fn Model.check(self, ids: [Text], report: Report) {
+  screen = @screens.size - 1
   for id in ids[1..] {
     entry = report.entries.first_where(it => it.id == id)
-    expect entry?.effect == @effect(now, id)
+    expect entry?.effect == @effect(id, screen)
     if entry is some(listed) and listed.effect is :changed | :entered | :left {
-      (was, current) = (@baseline(id).get(id) else never, now.get(id) else never)
+      (was, current) = (@baseline(id, screen) else never, @screens[screen].get(id) else never)
       var values = List<Difference>()
       if was.name != current.name { values.push(:name(was.name, current.name)) }
       if was.kind is :task(from) and current.kind is :task(to) and from != to {
@@ -71,10 +132,40 @@ fn Model.check(self, now: Project, ids: [Text], report: Report) {
   }
 }
 
+// ## The harms, which are checked without the model's rules
+
+// Marking takes away no other entry for an edited item. On a list that's up to date, it leaves
+// every other entry just as it was.
+fn Model.check_nothing_hidden(self, screen: Report, shown: [Text], before: Report, after: Report) {
+  others = before.entries.filter(it => not shown.has(it.id))
+  if screen.revision == before.revision { expect after.entries == others }
+  for entry in others {
+    is_edited = @screens[@last_screen(entry.id)].get(entry.id) != @screens.last()?.get(entry.id)
+    expect not is_edited or after.entries.any(it => it.id == entry.id)
+  }
+}
+
+// Returns the items that had no entry on `screen`, which is up to date, and that have sat still in
+// a folder whose move was marked there.
+fn Model.passengers(self, screen: Report, shown: [Text], ids: [Text]) -> List<Text> {
+  moved = screen.entries.filter(entry => {
+    shown.has(entry.id) and entry.differences.any(it => it is :folder(_, _))
+  })
+
+  ids.filter(id => {
+    trails = @screens[@last_screen(id)..].map(project => trail_in(project, id))
+    depth = trails[0].find_where(above => moved.any(it => it.id == above)) else return false
+    trails.all(it => it.starts_with(trails[0][..depth + 1]))
+      and not screen.entries.any(it => it.id == id)
+  })
+}
+
+// ## The runs
+
 // These are positions in the list from `set_up`. There are few, so that edits often undo each
 // other.
-type AnyFolder = Int where 0 <= it <= 3
-type AnyItem = Int where 1 <= it <= 6
+type AnyFolder = Int where 0 <= it <= 4
+type AnyItem = Int where 1 <= it <= 8
 
 type Step =
   | rename(AnyItem, Bool)
@@ -90,9 +181,11 @@ type Steps = List<Step> where 20 <= it.size <= 30
 fn set_up(ann: TestClient) -> List<Text> {
   (a, b) = (add_folder(ann, "A"), add_folder(ann, "B"))
   c = add_folder(ann, "C", a)
-  unborn = add_task(ann, "Unborn", c)
+  (d, unborn) = (add_folder(ann, "D", c), add_task(ann, "Unborn", c))
   remove(ann, unborn)  // To someone who joins after this, restoring it adds it.
-  [root_id, a, b, c, add_task(ann, "In B", b), add_task(ann, "In C", c), unborn]
+  (in_b, in_c, in_d) =
+    (add_task(ann, "In B", b), add_task(ann, "In C", c), add_task(ann, "In D", d))
+  [root_id, a, b, c, d, in_b, in_c, in_d, unborn]
 }
 
 fn project_for(member: TestClient) -> Project {
@@ -124,7 +217,7 @@ test "and does so through a long, busy run" with scenarios {
 fn busy_run(seed: Int) -> List<Step> {
   var rng = random.new(u64(seed)), steps = List<Step>()
   for _ in 0..250 {
-    (item_at, folder_at, is_heads) = (1 + rng.below(6), rng.below(4), rng.below(2) == 0)
+    (item_at, folder_at, is_heads) = (1 + rng.below(8), rng.below(5), rng.below(2) == 0)
     steps.push(match rng.below(9) {
       0 => :rename(item_at, is_heads)
       1 => :set_status(item_at, if is_heads { :done } else { :to_do })
@@ -143,7 +236,7 @@ fn compare_over(steps: [Step]) {
     ann = editor("ann")
     (ids, bo) = (set_up(ann), joined("bo"))
     var now = project_for(bo), reports: List<Report> = [report_for(bo)]
-    var model = Model { screens: [now] }
+    var model = Model { screens: [now] }, settled = List<Text>()
     for step in steps {
       match step {
         :choose(i, choice) if i == 0 or now.has(ids[i]) => {
@@ -158,16 +251,24 @@ fn compare_over(steps: [Step]) {
           screen = max(0, reports.size - 1 - screens_ago)
           shown = reports[screen].entries.map(it => it.id).filter(id => id != ids[except else 0])
           bo.send(Server.catch_up.mark_seen(reports[screen].revision, shown))
+          latest = reports[reports.size - 1]
+          model.check_nothing_hidden(reports[screen], shown, latest, report_for(bo))
+          if reports[screen] == latest { settled += model.passengers(latest, shown, ids) }
           model.mark(screen, shown, ids)
         }
         // Some edits are mistakes, such as moving a folder into itself.
         else => make_edit(ann, now, ids, step) catch refusal { expect refusal.kind is :invalid }
       }
 
-      now = project_for(bo)
+      earlier = replace(edit now, project_for(bo))
       report = report_for(bo)
-      model.check(now, ids, report)
+
+      // What a marked move carried neither enters nor leaves until it's moved again.
+      settled.retain(id => trail_in(now, id) == trail_in(earlier, id))
+      expect not report.entries.any(it => settled.has(it.id) and it.effect is :entered | :left)
+
       model.screens.push(now)
+      model.check(ids, report)
       reports.push(report)
     }
   })
