@@ -1,5 +1,8 @@
 # Notes
 
+## Open questions
+- **Should a marked move also cover a task inside that has an unmarked entry of its own?** The ticket covers only those that had none, so today it doesn't. Say Menu is set to Done, Sprint 1 moves to Archive, and you mark only the move and then ignore Archive. Menu's entry stays, and now says that it left too. If that edit is undone, the entry goes.
+
 ## Rules that always hold
 
 | Who | May |
@@ -10,10 +13,10 @@
 | An admin | Also invite people, give them roles, disable them and see their email addresses |
 
 1. The nearest folder above a task that you've chosen to watch or ignore decides whether it's reported to you.
-2. A task that differs from when you last saw it is reported, with its values before and after, if you watch where it was or where it is. That includes one that entered or left because a folder above it was moved.
+2. A task that differs from when you last saw it is reported, with its values before and after, if you watch where it was or where it is. That includes one that entered or left because a folder above it was moved, unless you've marked that move.
 3. A value that was changed and then changed back produces no entry.
-4. Catching up covers only the changes that were on your screen. A colleague's edit in the meantime still appears next time, even if it's to the same task.
-5. What you've marked as seen stays seen, even if an older screen is marked afterward.
+4. Marking as seen never hides a change that wasn't on your screen. A colleague's edit in the meantime still appears next time, even if it's to the same task.
+5. What you've marked as seen stays seen, even if an older screen is marked afterward. A move that you've marked never comes back as news, whatever you later watch or ignore.
 6. Nobody else can see or change what you watch or what you've seen, not even an admin.
 7. Only editors and admins change tasks and folders.
 8. Every edit is recorded under the name of whoever made it, and that record is never changed.
@@ -27,7 +30,9 @@
 - Only marking changes as seen counts as a visit. Opening the page doesn't.
 - A server has one project, and people join it by invitation.
 - A folder is reported as a task is, and its own choice is the nearest. Renaming or moving it makes one entry. What's inside gets entries only if it entered or left what you watch.
-- Today's choices judge both the before and the after, so changing a choice never makes a task "enter" or "leave".
+- Marking a folder's move, alone or with the rest, covers that move for everything inside it, at any depth, that had no entry of its own. That goes by the project as it was on your screen, and by your choices when you mark. Edits inside that you weren't shown still wait, and entries that you didn't mark stay.
+- A folder that's listed as entering or leaving with a folder above it counts as having moved too. Marking just its new name covers no move for what's inside.
+- Today's choices judge both ends of a move that you haven't marked. Changing a choice never makes anything else "enter" or "leave", and nor does marking.
 - A task or folder that enters is compared with how you last saw it: as in the last entry for it that you marked, or else as it was when you joined. If it didn't exist then, it's compared with how it was in an ignored folder when you last marked everything as seen, and otherwise it's new.
 - The catch-up list holds still while it's open, and says when more is waiting. It has up to 200 entries, and the rest follow. With a filter on, the button marks only those shown.
 - An entry names only the people whose edits lasted.

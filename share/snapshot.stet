@@ -6,6 +6,14 @@ pub data Crumb { key id: Text, name: Text }
 // `path` has the outermost folder first, and leaves out the root.
 pub data Snapshot { id: Text, item: Item, path: List<Crumb> }
 
+pub fn Snapshot.is_inside(self, folder_id: Str) -> Bool { @path.any(it => it.id == folder_id) }
+
+// Returns the part of the path that begins with that folder, or none if the item isn't inside it.
+pub fn Snapshot.path_from(self, folder_id: Str) -> [Crumb]? {
+  depth = try @path.find_where(it => it.id == folder_id)
+  @path[depth..]
+}
+
 // The page draws the root as a folder like any other.
 pub const root = Snapshot {
   id: root_id,

@@ -1,5 +1,6 @@
 // How far one member has caught up. Each item has a mark of its own, so that catching up on some
 // can't cover the others.
+import ./seen_move { SeenMove }
 
 pub data Bookmark {
   // By item id, the revision that was on the screen when its entry was marked as seen.
@@ -8,6 +9,9 @@ pub data Bookmark {
   // The latest revision of which they'd seen every entry, and when that was.
   caught_up: Int = 0,
   caught_up_at: Moment? = none,
+
+  // The folders' moves that they've marked, in the order of their revisions.
+  moves: List<SeenMove> = [],
 }
 
 pub fn Bookmark.seen_at(self, id: Str) -> Int { @seen.get(id) else 0 }
@@ -23,11 +27,23 @@ pub fn Bookmark.mark(edit self, shown: [Text], revision: Int) {
   for id in shown {
     if revision > @seen_at(id) { @seen[id] = revision }
   }
+
+  // A move has no bearing on an item that's been seen since, so its entry needn't be kept.
+  for edit move in @moves {
+    move.unmarked.retain((id, _) => (@seen.get(id) else 0) < move.revision)
+  }
+}
+
+pub fn Bookmark.add_move(edit self, take move: SeenMove) {
+  @moves.insert(@moves.partition_point(it => it.revision <= move.revision), move)
 }
 
 // Whether each mark has stayed where it was in `earlier`, or moved on to no further than `latest`.
 pub fn Bookmark.follows(self, earlier: Bookmark, latest: Int) -> Bool {
+  kept = Set.of(@moves.map(move => (move.folder_id, move.revision)))
   earlier.seen.all((id, revision) => revision <= @seen_at(id))
     and @seen.all((_, revision) => revision <= latest)
     and earlier.caught_up <= @caught_up <= latest
+    and earlier.moves.all(move => kept.has((move.folder_id, move.revision)))
+    and @moves.all(move => move.revision <= @seen_at(move.folder_id))
 }

@@ -8,6 +8,7 @@ import ../share/snapshot { Crumb, Difference }
 import ./access
 import ./account
 import ./credit
+import ./marking
 import ./net_effect
 import ./state { Change, State }
 import ./unseen { Unseen }
@@ -56,12 +57,7 @@ export mutation mark_seen(
   }
 
   var reader = access.reader(db, user)
-  reader.bookmark.mark(shown, revision)
-  if revision >= reader.bookmark.caught_up and unseen.up_to(db, reader, revision).is_empty() {
-    reader.bookmark.caught_up = revision
-    reader.bookmark.caught_up_at = tx.now
-  }
-
+  marking.mark(db, edit reader, shown, revision, tx.now)
   db.bookmarks.put(tx.user_id, Private(tx.user_id, reader.bookmark))
 }
 

@@ -1,6 +1,6 @@
 // Finds the edits that are behind an entry. One that was later overwritten or undone isn't, so its
 // author isn't named.
-import ../share/item { Item }
+import ../share/item { Item, root_id }
 import ./history
 import ./state { Change, State }
 import ./unseen { Unseen }
@@ -12,23 +12,30 @@ pub fn causes(db: State, news: Unseen) -> List<Change> {
   if news.effect is :deleted {
     found.push(own.last())
   } else {
-    found.push(last_to_set(own, it => it.name))
-    found.push(last_to_set(own, it => it.kind))
-    found.push(last_to_set(own, it => it.folder_id))
+    found.push(last_to_set(own, news.before?.item.name, it => it.name))
+    found.push(last_to_set(own, news.before?.item.kind, it => it.kind))
+    found.push(last_to_set(own, news.before?.item.folder_id, it => it.folder_id))
   }
 
   if news.was_carried() and news.before is some(before) {
+    // The path has each folder where the reader knows it to be, which may be later than `since`.
+    var above = Text(root_id)
     for folder in before.path {
-      found.push(last_to_set(history.changes_since(db, folder.id, news.since), it => it.folder_id))
+      changes = history.changes_since(db, folder.id, news.since)
+      found.push(last_to_set(changes, some(above), it => it.folder_id))
+      above = folder.id
     }
   }
 
   found.filter_map(change => change).sorted_by(change => change.at)
 }
 
-// Returns the change that gave a field its final value, or none if it ended as it began.
-fn last_to_set<V: Equal + Copy + Owned>(changes: [Change], field: fn(Item) -> V) -> Change? {
-  original = (try changes.first()).before.map(it => field(it))
+// Returns the change that gave a field its final value, or none if that's `original`.
+fn last_to_set<V: Equal + Copy + Owned>(
+  changes: [Change],
+  original: V?,
+  field: fn(Item) -> V,
+) -> Change? {
   var value = copy original, found: Change? = none
   for change in changes {
     if change.after is some(saved) and value != some(field(saved)) {

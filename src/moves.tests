@@ -174,3 +174,97 @@ test "a move that's made while the list is on the screen isn't covered" {
     expect news_for(maya) == sprint_left
   })
 }
+
+test "a later move starts where the marked one ended, and names only its own author" {
+  play(() => {
+    (Studio { ann, maya, website, archive, sprint, .. }, cy) = (studio(), editor("cy"))
+    move_to(ann, sprint, archive)
+    screen = report_for(maya)
+    move_to(cy, sprint, website)
+    mark_all(maya, screen)
+    set_choice(maya, archive, :ignore)
+    expect news_for(maya).has("entered Menu, Archive / Sprint 1 > Website / Sprint 1")
+    expect report_for(maya).entries.flat_map(it => it.authors) == ["cy", "cy", "cy", "cy"]
+  })
+}
+
+test "a move is covered even if its folder was ignored after the list was shown" {
+  play(() => {
+    Studio { ann, maya, archive, sprint, .. } = studio()
+    move_to(ann, sprint, archive)
+    screen = report_for(maya)
+    set_choice(maya, sprint, :ignore)
+    mark_all(maya, screen)
+    set_choice(maya, sprint, none)
+    set_choice(maya, archive, :ignore)
+    expect news_for(maya) == []
+  })
+}
+
+test "marking a folder's new name doesn't cover the move of a folder above it" {
+  play(() => {
+    Studio { ann, maya, archive, sprint, extras, icons, .. } = studio()
+    move_to(ann, sprint, archive)
+    rename_to(ann, extras, "Spares")
+    mark_one(maya, extras)
+    set_choice(maya, archive, :ignore)
+    expect report_for(maya).entries.any(it => it.id == icons and it.effect is :left)
+  })
+}
+
+test "an unmarked edit's entry stays, but doesn't outlive the edit to repeat the move" {
+  play(() => {
+    Studio { ann, maya, archive, sprint, menu, .. } = studio()
+    move_to(ann, sprint, archive)
+    set_to(ann, menu, :done)
+    mark_one(maya, sprint)
+    set_choice(maya, archive, :ignore)
+    expect news_for(maya) == ["left Menu, To do > Done, Website / Sprint 1 > Archive / Sprint 1"]
+    set_to(ann, menu, :to_do)
+    expect news_for(maya) == []
+  })
+}
+
+test "a task that had gone from the folder unseen isn't covered unless it's put back" {
+  play(() => {
+    Studio { ann, maya, archive, sprint, extras, icons, .. } = studio()
+    set_choice(maya, extras, :ignore)
+    remove(ann, icons)
+    move_to(ann, sprint, archive)
+    mark_everything(maya)
+    set_choice(maya, extras, none)
+    set_choice(maya, archive, :ignore)
+    expect news_for(maya) == ["deleted Icons"]
+    ann.send(Server.items.restore(icons))
+    expect news_for(maya) == []
+  })
+}
+
+test "a task's unseen move within the folder waits, and doesn't make it enter or leave" {
+  play(() => {
+    Studio { ann, maya, website, archive, sprint, menu, extras, .. } = studio()
+    set_choice(maya, website, :ignore)
+    set_choice(maya, extras, :ignore)
+    move_to(ann, menu, extras)
+    move_to(ann, sprint, archive)
+    mark_everything(maya)
+    expect news_for(maya) == []
+    set_choice(maya, extras, none)
+    expect news_for(maya) == ["changed Menu, Archive / Sprint 1 > Archive / Sprint 1 / Extras"]
+  })
+}
+
+test "a task that was added inside the folder unseen is still new" {
+  play(() => {
+    Studio { ann, maya, website, archive, logo, sprint, extras, .. } = studio()
+    set_choice(maya, extras, :ignore)
+    _ = add_task(ann, "Fonts", extras)
+    mark_everything(maya)
+    move_to(ann, sprint, archive)
+    set_to(ann, logo, :done)
+    mark_one(maya, sprint)
+    set_choice(maya, website, :ignore)
+    set_choice(maya, extras, none)
+    expect news_for(maya) == ["added Fonts"]
+  })
+}

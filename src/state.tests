@@ -1,5 +1,6 @@
 // These tests break each rule in `State.rules` on purpose. The mutations never do, so nothing else
 // would notice if a rule were weakened or removed.
+import ./seen_move { SeenMove }
 
 const editor = Role.editor.rank()
 
@@ -93,4 +94,16 @@ test "what's seen stays seen, and nothing is seen before it happens" {
   expect not is_allowed("bo", db => mark_logo(edit db, "bo", each(1, 4)))
   expect not is_allowed("bo", db => mark_logo(edit db, "bo", 3, caught_up: each(1, 4)))
   expect not is_allowed("bo", db => db.bookmarks.remove("bo"))
+}
+
+test "a marked move is never forgotten, and never runs ahead of its folder's mark" {
+  var plain = Bookmark {}
+  plain.mark(["inner"], 2)
+  moved = Bookmark {
+    ..plain,
+    moves: [SeenMove { folder_id: "inner", revision: 2, unmarked: Map() }],
+  }
+
+  expect moved.follows(plain, 3) and not plain.follows(moved, 3)
+  expect not Bookmark { moves: moved.moves }.follows(Bookmark {}, 3)
 }

@@ -9,7 +9,7 @@ import ./state { State }
 // `joined` is the revision that the project had reached when they were invited.
 pub data Reader { choices: Choices, bookmark: Bookmark, joined: Int }
 
-// `before` is the item at the revision `since`.
+// `before` is the item at the revision `since`, in the place where any marked moves have taken it.
 pub data Unseen { id: Text, effect: Effect, since: Int, before: Snapshot?, after: Snapshot? }
 
 pub fn Unseen.latest(self) -> Snapshot {
@@ -30,7 +30,7 @@ pub fn up_to(db: State, reader: Reader, revision: Int) -> List<Unseen> {
   found
 }
 
-fn of_item(db: State, reader: Reader, id: Str, revision: Int) -> Unseen? {
+pub fn of_item(db: State, reader: Reader, id: Str, revision: Int) -> Unseen? {
   spec seen = history.snapshot_at(db, id, max(reader.bookmark.seen_at(id), reader.joined))
 
   // An entry starts from the values that they last saw, whatever else they've marked since.
@@ -59,7 +59,35 @@ fn Unseen.may_replace(self, news: Unseen) -> Bool {
 fn compare(db: State, reader: Reader, id: Str, since: Int, until: Int) -> Unseen? {
   if since >= until { return none }
 
-  (before, after) = (history.snapshot_at(db, id, since), history.snapshot_at(db, id, until))
+  after = history.snapshot_at(db, id, until)
+  before = as_known(db, reader, id, since, until, after)
   effect = try net_effect.between(before, after, reader.choices)
   Unseen { id, effect, since, before, after }
+}
+
+// Returns an item as it was at `since`, apart from the later moves of folders that they've marked.
+fn as_known(
+  db: State,
+  reader: Reader,
+  id: Str,
+  since: Int,
+  until: Int,
+  now: Snapshot?,
+) -> Snapshot? {
+  var known = try history.snapshot_at(db, id, since)
+  for move in reader.bookmark.moves {
+    if since < move.revision <= until and known.is_inside(move.folder_id) {
+      folder = history.snapshot_at(db, move.folder_id, move.revision)
+        else panic("a folder that moved existed")
+      known = move.apply(
+        folder,
+        known,
+        now,
+        reader.choices,
+        () => history.snapshot_at(db, id, move.revision),
+      )
+    }
+  }
+
+  known
 }

@@ -1,6 +1,7 @@
 #!/usr/bin/env node
 // Gives the built server 3,000 tasks, in folders five deep, and catches up on them a screen at a
-// time. Each has to be shown exactly once. It prints how long a report takes.
+// time. Each has to be shown exactly once. Then it archives them all, and ignores the archive. It
+// prints how long a report takes.
 import assert from "node:assert/strict";
 import { spawn } from "node:child_process";
 import { setTimeout as sleep } from "node:timers/promises";
@@ -62,6 +63,14 @@ async function catchUp() {
   return seen;
 }
 
+async function archiveEverything() {
+  const tops = (await call("outline/list")).filter((it) => it.item.folder_id === "project");
+  const folder_id = await call("items/add", { folder_id: "project", kind: "folder", name: "Archive" });
+  for (const { id } of tops) await call("items/move", { id, from: "project", folder_id });
+  assert.equal((await catchUp()).length, tops.length + 1);
+  return folder_id;
+}
+
 const server = spawn(PROGRAM, {
   env: { ...process.env, ADMIN_EMAIL: admin.email, ADMIN_PASSWORD: admin.password },
   stdio: "ignore",
@@ -76,6 +85,9 @@ try {
 
   await call("items/add", { folder_id: "project", kind: "folder", name: "One more" });
   assert.equal((await timedReport("one change")).total, 1);
+
+  await call("watching/choose", { folder_id: await archiveEverything(), choice: "ignore" });
+  assert.equal((await timedReport("every folder's move marked")).total, 0);
 } finally {
   server.kill();
 }

@@ -2,9 +2,11 @@ import test_tabs { BrowserTab, css }
 import server/scenarios { becomes_true, kill, start, wait }
 import ../account { signed_in }
 import ../catch_up { mark_all, news_for, report_for }
-import ../items { add_task, set_to }
+import ../items { add_task, move_to, rename_to, set_to }
 import ../main { play }
+import ../moves { Studio, studio }
 import ../sample { busy_week }
+import ../watching { set_choice }
 
 with scenarios, test_tabs
 
@@ -116,6 +118,28 @@ test "marking one entry doesn't cover a newer edit to that task" {
     expect becomes_true(15s, () => tab.is_visible("1 more change is waiting."))
     tab.click("Mark Gift cards as seen")
     expect news_for(week.maya).has("changed Gift cards, To do > Done")
+  })
+}
+
+test "an archived sprint stays seen, and a task that comes back shows what happened to it" {
+  play(() => {
+    Studio { ann, maya, website, archive, logo, sprint, menu, .. } = studio()
+    move_to(ann, sprint, archive)
+    set_to(ann, logo, :done)
+    tab = maya.open_tab("/")
+    tab.click("Mark Sprint 1 as seen")
+    set_choice(maya, archive, :ignore)
+    rename_to(ann, menu, "Navigation")
+    set_to(ann, menu, :blocked)
+    tab.reload()
+    expect listed(tab) == ["Logo"]
+
+    tab.click("Mark all as seen")
+    move_to(ann, menu, website)
+    tab.reload()
+    expect tab.texts(css(".effect")) == ["Entered your watched folders"]
+    expect tab.texts(css(".entry dd"))
+      == ["Menu → Navigation", "To do → Blocked", "Archive / Sprint 1 → Website"]
   })
 }
 

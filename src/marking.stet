@@ -1,0 +1,44 @@
+// Records what a member has marked as seen.
+import ../share/choices { Choices }
+import ./seen_move { SeenMove }
+import ./state { State }
+import ./unseen { Reader, Unseen }
+
+// Marks the entries for `shown`, which were read on a screen that had the project at `revision`.
+pub fn mark(db: State, edit reader: Reader, shown: [Text], revision: Int, now: Moment) {
+  moved = moved_folders(db, reader, shown, revision)
+  reader.bookmark.mark(shown, revision)
+  waiting = unseen.up_to(db, reader, revision)
+  for id in moved { reader.bookmark.add_move(move_except(waiting, id, revision)) }
+
+  if revision >= reader.bookmark.caught_up and waiting.is_empty() {
+    reader.bookmark.caught_up = revision
+    reader.bookmark.caught_up_at = now
+  }
+}
+
+fn moved_folders(db: State, reader: Reader, shown: [Text], revision: Int) -> Set<Text> {
+  // They may have ignored the folder since its entry was put on the screen.
+  watching_all = Reader { ..reader, choices: Choices() }
+  Set.of(shown.filter(id => {
+    shows_move(db, reader, id, revision) or shows_move(db, watching_all, id, revision)
+  }))
+}
+
+fn shows_move(db: State, reader: Reader, id: Str, revision: Int) -> Bool {
+  news = unseen.of_item(db, reader, id, revision) else return false
+  before = news.before else return false
+  after = news.after else return false
+  after.item.is_folder() and (before.item.folder_id != after.item.folder_id or news.was_carried())
+}
+
+fn move_except(waiting: [Unseen], folder_id: Str, revision: Int) -> SeenMove {
+  var move = SeenMove { folder_id, revision, unmarked: Map() }
+  for news in waiting {
+    if news.before?.is_inside(folder_id) == true or news.after?.is_inside(folder_id) == true {
+      move.unmarked[news.id] = if news.was_carried() { :carried } else { :edited }
+    }
+  }
+
+  move
+}

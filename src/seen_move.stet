@@ -1,0 +1,83 @@
+// A folder's move that a member has marked as seen, and what that covers for the items inside.
+// Their own marks stay where they are, since moving those would cover their edits too.
+import ../share/choices { Choices, is_watched }
+import ../share/snapshot { Crumb, Snapshot }
+
+// What an item's own entry told: that it entered or left with a folder, or that it was edited.
+pub type OwnEntry = carried | edited
+
+// `revision` was on the screen. `unmarked` has the entries inside the folder that were left
+// waiting, by item id.
+pub data SeenMove { folder_id: Text, revision: Int, unmarked: Map<Text, OwnEntry> }
+
+// Returns an item as its reader knows it after this move, given how they knew it before. `folder`
+// is as it was at the move's revision, and `then` looks up the item there, which is seldom needed.
+pub fn SeenMove.apply(
+  self,
+  folder: Snapshot,
+  known: Snapshot,
+  now: Snapshot?,
+  chosen: Choices,
+  then: fn() -> Snapshot?,
+) -> Snapshot {
+  // It covers only the move, and none of the item's own values.
+  claim result.id == known.id and result.item == known.item
+
+  // It takes along an item that had no entry, and that's as it was within the folder.
+  claim if not @unmarked.has(known.id)
+    and known.path_from(@folder_id) is some(way)
+    and now is some(current)
+    and current.item == known.item
+    and current.path_from(@folder_id) == some(way) {
+    result.path.starts_with(folder.path) and result.path.size == folder.path.size + way.size
+  }
+
+  // It leaves alone an item whose entry wasn't marked, for as long as that has something to tell.
+  claim if @unmarked.get(known.id) == some(:carried) { result == known }
+  claim if @unmarked.has(known.id) and now?.item != some(known.item) { result == known }
+
+  way_down = known.path_from(@folder_id) else return known
+  moved = Snapshot {
+    ..known,
+    path: folder.path + [Crumb { id: @folder_id, name: folder.item.name }] + way_down[1..],
+  }
+
+  // If nothing else differs, an entry would only repeat the move.
+  is_otherwise_as_known = now is some(current)
+    and current.item == known.item
+    and current.path_from(@folder_id) is some(current_way)
+    and are_same_folders(current_way, way_down)
+
+  is_covered = match @unmarked.get(known.id) {
+    some(:carried) => false
+    some(:edited) => is_otherwise_as_known
+    none => is_otherwise_as_known or @took_along(known, moved, then(), chosen)
+  }
+
+  if is_covered { moved } else { known }
+}
+
+// If the item was also moved within the folder, it has never really been at `moved`. That mustn't
+// make it enter or leave.
+fn SeenMove.took_along(
+  self,
+  known: Snapshot,
+  moved: Snapshot,
+  then: Snapshot?,
+  chosen: Choices,
+) -> Bool {
+  actual = then else return false
+  is_in = is_watched(chosen, moved)
+  actual.is_inside(@folder_id)
+    and (is_in == is_watched(chosen, known) or is_in == is_watched(chosen, actual))
+}
+
+fn are_same_folders(a: [Crumb], b: [Crumb]) -> Bool {
+  if a.size != b.size { return false }
+
+  for i, crumb in a {
+    if crumb.id != b[i].id { return false }
+  }
+
+  true
+}
