@@ -5,6 +5,7 @@ import server/private_rows { Private }
 import ../share/choices { Choices }
 import ../share/item { Item }
 import ./bookmark { Bookmark }
+import ./marking
 import ./roles { Role }
 import ./state { Profile, State }
 import ./unseen { Reader }
@@ -37,7 +38,7 @@ pub fn own_choices(db: State, user: User) -> Choices {
   own(user, stored) else panic("choices are saved under their owner's id")
 }
 
-fn own_bookmark(db: State, user: User) -> Bookmark {
+pub fn own_bookmark(db: State, user: User) -> Bookmark {
   stored = db.bookmarks.get(user.id) else return Bookmark {}
   own(user, stored) else panic("a bookmark is saved under its owner's id")
 }
@@ -47,9 +48,12 @@ pub fn own_profile(db: State, user: User) -> Profile {
 }
 
 pub fn reader(db: State, user: User) -> Reader {
-  Reader {
+  var found = Reader {
     choices: own_choices(db, user),
     bookmark: own_bookmark(db, user),
     joined: own_profile(db, user).joined,
   }
+
+  if not found.bookmark.lists_moves { marking.recover_moves(db, edit found) }
+  found
 }

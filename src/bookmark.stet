@@ -12,6 +12,9 @@ pub data Bookmark {
 
   // The folders' moves that they've marked, in the order of their revisions.
   moves: List<SeenMove> = [],
+
+  // This is false in a bookmark that was saved before there was such a list.
+  lists_moves: Bool = false,
 }
 
 pub fn Bookmark.seen_at(self, id: Str) -> Int { @seen.get(id) else 0 }

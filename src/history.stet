@@ -13,8 +13,20 @@ pub fn changes_since(db: State, id: Str, revision: Int) -> List<Change> {
   db.changes.all().under(id).after((id, revision)).values()
 }
 
+// Returns the revision that last moved an item, after `since` and up to `until`.
+pub fn last_move(db: State, id: Str, since: Int, until: Int) -> Int? {
+  for row in db.changes.all().under(id).after((id, since)).through((id, until)).reversed() {
+    change = row.value()
+    if change.before is some(was) and change.after is some(now) and was.folder_id != now.folder_id {
+      return row.key().1
+    }
+  }
+
+  none
+}
+
 // This is none if the item hadn't been added by then, or had been deleted.
-fn item_at(db: State, id: Str, revision: Int) -> Item? {
+pub fn item_at(db: State, id: Str, revision: Int) -> Item? {
   for row in db.changes.all().under(id).through((id, revision)).reversed() {
     return row.value().after
   }

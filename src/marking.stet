@@ -1,5 +1,6 @@
 // Records what a member has marked as seen.
 import ../share/choices { Choices }
+import ./history
 import ./seen_move { SeenMove }
 import ./state { State }
 import ./unseen { Reader, Unseen }
@@ -15,6 +16,31 @@ pub fn mark(db: State, edit reader: Reader, shown: [Text], revision: Int, now: M
     reader.bookmark.caught_up = revision
     reader.bookmark.caught_up_at = now
   }
+}
+
+// Fills in the moves of a bookmark that was saved without them, from its folders' marks.
+pub fn recover_moves(db: State, edit reader: Reader) {
+  var marked_alone = List<(Text, Int)>()
+  for id, seen_at in copy reader.bookmark.seen {
+    revision = history.last_move(db, id, reader.joined, seen_at) else continue
+    if history.item_at(db, id, revision)?.kind is not some(:folder) { continue }
+
+    if seen_at <= reader.bookmark.caught_up {
+      reader.bookmark.add_move(move_except([], id, revision))
+    } else {
+      marked_alone.push((id, revision))
+    }
+  }
+
+  // Nothing says which entries were left unmarked beside these, so every one that's listed stays.
+  if not marked_alone.is_empty() {
+    waiting = unseen.up_to(db, reader, db.revision)
+    for (id, revision) in marked_alone {
+      reader.bookmark.add_move(move_except(waiting, id, revision))
+    }
+  }
+
+  reader.bookmark.lists_moves = true
 }
 
 fn moved_folders(db: State, reader: Reader, shown: [Text], revision: Int) -> Set<Text> {

@@ -1,0 +1,58 @@
+// Bookmarks that were saved before they listed moves. No call can make one, so these use the State.
+import server/backend { Tx, User }
+import server/private_rows { Private }
+import server/saved_state
+import ../share/item { Item, root_id }
+import ./access
+import ./bookmark { Bookmark }
+import ./watching
+
+fn maya() -> User { backend.fake_user("maya") }
+fn mayas_tx() -> Tx { saved_state.fake_tx("maya", Moment.epoch()) }
+
+// Maya has marked the sprint's move to the archive. Menu is in the sprint.
+fn older_project(is_caught_up: Bool, ignores_archive: Bool) -> State {
+  var db = State {}
+  for id in ["website", "archive"] {
+    db.save(mayas_tx(), id, Item { name: id, folder_id: root_id, kind: :folder })
+  }
+
+  move_sprint(edit db, "website")
+  db.save(mayas_tx(), "menu", Item { name: "Menu", folder_id: "sprint", kind: :task(:to_do) })
+  db.add_profile("maya", "Maya")
+  move_sprint(edit db, "archive")
+
+  var marked = Bookmark { caught_up: if is_caught_up { db.revision } else { 0 } }
+  marked.seen["sprint"] = db.revision
+  db.bookmarks.put("maya", Private("maya", marked))
+
+  var chosen = Choices()
+  if ignores_archive { chosen["archive"] = :ignore }
+  db.choices.put("maya", Private("maya", chosen))
+  db
+}
+
+fn move_sprint(edit db: State, folder_id: Str) {
+  db.save(mayas_tx(), "sprint", Item { name: "Sprint 1", folder_id, kind: :folder })
+}
+
+fn news_in(db: State) -> List<Text> {
+  unseen.up_to(db, access.reader(db, maya()), db.revision).map(it => "{it.effect.name} {it.id}")
+}
+
+test "a move that was marked with everything else is covered, but a later one isn't" {
+  var db = older_project(is_caught_up: true, ignores_archive: true)
+  expect news_in(db) == []
+  move_sprint(edit db, "website")
+  expect news_in(db) == ["entered sprint", "entered menu"]
+}
+
+test "a move that was marked alone doesn't come back" {
+  var db = older_project(is_caught_up: false, ignores_archive: false), tx = mayas_tx()
+  watching.choose(maya(), edit db, edit tx, "archive", :ignore)
+  expect news_in(db) == []
+}
+
+test "an entry that may have been left unmarked stays" {
+  expect news_in(older_project(is_caught_up: false, ignores_archive: true)) == ["left menu"]
+}
