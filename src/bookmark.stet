@@ -30,8 +30,10 @@ pub fn Bookmark.mark(edit self, shown: [Text], revision: Int) {
   for id in shown {
     if revision > @seen_at(id) { @seen[id] = revision }
   }
+}
 
-  // A move has no bearing on an item that's been seen since, so its entry needn't be kept.
+// A move has no bearing on an item that's been seen since, so it needn't keep that item's entry.
+pub fn Bookmark.trim_moves(edit self) {
   for edit move in @moves {
     move.unmarked.retain((id, _) => (@seen.get(id) else 0) < move.revision)
   }

@@ -9,6 +9,8 @@ import ./unseen { Reader, Unseen }
 pub fn mark(db: State, edit reader: Reader, shown: [Text], revision: Int, now: Moment) {
   moved = moved_folders(db, reader, shown, revision)
   reader.bookmark.mark(shown, revision)
+  reader.bookmark.trim_moves()
+
   waiting = unseen.up_to(db, reader, revision)
   for id in moved { reader.bookmark.add_move(move_except(waiting, id, revision)) }
 

@@ -25,10 +25,10 @@ pub fn SeenMove.apply(
 
   // It takes along an item that had no entry, and that's as it was within the folder.
   claim if not @unmarked.has(known.id)
-    and known.path_from(@folder_id) is some(way)
-    and now is some(current)
-    and current.item == known.item
-    and current.path_from(@folder_id) == some(way) {
+      and known.path_from(@folder_id) is some(way)
+      and now is some(current)
+      and current.item == known.item
+      and current.path_from(@folder_id) == some(way) {
     result.path.starts_with(folder.path) and result.path.size == folder.path.size + way.size
   }
 
