@@ -14,6 +14,19 @@ pub fn Snapshot.path_from(self, folder_id: Str) -> [Crumb]? {
   @path[depth..]
 }
 
+// Whether both are inside that folder, by way of the same folders, whatever those are called.
+pub fn Snapshot.has_same_place_in(self, folder_id: Str, other: Snapshot) -> Bool {
+  way = @path_from(folder_id) else return false
+  other_way = other.path_from(folder_id) else return false
+  if way.size != other_way.size { return false }
+
+  for i, crumb in way {
+    if crumb.id != other_way[i].id { return false }
+  }
+
+  true
+}
+
 // The page draws the root as a folder like any other.
 pub const root = Snapshot {
   id: root_id,

@@ -1,6 +1,7 @@
 // Records what a member has marked as seen.
 import ../share/choices { Choices }
 import ./history
+import ./net_effect { Effect }
 import ./seen_move { SeenMove }
 import ./state { State }
 import ./unseen { Reader, Unseen }
@@ -12,7 +13,9 @@ pub fn mark(db: State, edit reader: Reader, shown: [Text], revision: Int, now: M
   reader.bookmark.trim_moves()
 
   waiting = unseen.up_to(db, reader, revision)
-  for id in moved { reader.bookmark.add_move(move_except(waiting, id, revision)) }
+  for id, effect in moved {
+    reader.bookmark.add_move(move_except(waiting, id, revision, it => crossed_with(it, id, effect)))
+  }
 
   if revision >= reader.bookmark.caught_up and waiting.is_empty() {
     reader.bookmark.caught_up = revision
@@ -28,7 +31,7 @@ pub fn recover_moves(db: State, edit reader: Reader) {
     if history.item_at(db, id, revision)?.kind is not some(:folder) { continue }
 
     if seen_at <= reader.bookmark.caught_up {
-      reader.bookmark.add_move(move_except([], id, revision))
+      reader.bookmark.add_move(SeenMove { folder_id: id, revision, unmarked: Map() })
     } else {
       marked_alone.push((id, revision))
     }
@@ -38,19 +41,22 @@ pub fn recover_moves(db: State, edit reader: Reader) {
   if not marked_alone.is_empty() {
     waiting = unseen.up_to(db, reader, db.revision)
     for (id, revision) in marked_alone {
-      reader.bookmark.add_move(move_except(waiting, id, revision))
+      reader.bookmark.add_move(move_except(waiting, id, revision, it => it.has_crossed()))
     }
   }
 
   reader.bookmark.lists_moves = true
 }
 
-fn moved_folders(db: State, reader: Reader, shown: [Text], revision: Int) -> Set<Text> {
+// Gives each folder the effect of its own entry, which is none if it's now ignored.
+fn moved_folders(db: State, reader: Reader, shown: [Text], revision: Int) -> Map<Text, Effect?> {
   // They may have ignored the folder since its entry was put on the screen.
   watching_all = Reader { ..reader, choices: Choices() }
-  Set.of(shown.filter(id => {
+  moved = shown.filter(id => {
     shows_move(db, reader, id, revision) or shows_move(db, watching_all, id, revision)
-  }))
+  })
+
+  Map.of(moved, id => (id, unseen.of_item(db, reader, id, revision)?.effect))
 }
 
 fn shows_move(db: State, reader: Reader, id: Str, revision: Int) -> Bool {
@@ -60,11 +66,24 @@ fn shows_move(db: State, reader: Reader, id: Str, revision: Int) -> Bool {
   after.item.is_folder() and (before.item.folder_id != after.item.folder_id or news.was_carried())
 }
 
-fn move_except(waiting: [Unseen], folder_id: Str, revision: Int) -> SeenMove {
+// Whether an entry tells of a folder's move, and not just of something that happened inside it.
+fn crossed_with(news: Unseen, folder_id: Str, folder_effect: Effect?) -> Bool {
+  before = news.before else return false
+  after = news.after else return false
+  news.has_crossed()
+    and (folder_effect == news.effect or after.has_same_place_in(folder_id, before))
+}
+
+fn move_except(
+  waiting: [Unseen],
+  folder_id: Str,
+  revision: Int,
+  tells_move: fn(Unseen) -> Bool,
+) -> SeenMove {
   var move = SeenMove { folder_id, revision, unmarked: Map() }
   for news in waiting {
     if news.before?.is_inside(folder_id) == true or news.after?.is_inside(folder_id) == true {
-      move.unmarked[news.id] = if news.was_carried() { :carried } else { :edited }
+      move.unmarked[news.id] = if tells_move(news) { :carried } else { :edited }
     }
   }
 

@@ -268,3 +268,45 @@ test "a task that was added inside the folder unseen is still new" {
     expect news_for(maya) == ["added Fonts"]
   })
 }
+
+// ## An unmarked entry that entered or left
+
+test "one that left for another reason doesn't bring back the marked move" {
+  play(() => {
+    Studio { ann, maya, archive, sprint, extras, .. } = studio()
+    dropped = add_folder(ann, "Dropped", sprint)
+    set_choice(maya, dropped, :ignore)
+    move_to(ann, extras, dropped)
+    move_to(ann, sprint, archive)
+    mark_one(maya, sprint)
+    move_to(ann, extras, sprint)
+    expect news_for(maya) == []
+    set_choice(maya, archive, :ignore)
+    expect news_for(maya) == []
+  })
+}
+
+test "one that left with the folder stays, even if its own move is undone" {
+  play(() => {
+    Studio { ann, maya, archive, sprint, menu, extras, .. } = studio()
+    set_choice(maya, archive, :ignore)
+    move_to(ann, menu, extras)
+    move_to(ann, sprint, archive)
+    mark_one(maya, sprint)
+    move_to(ann, menu, sprint)
+    expect news_for(maya) == sprint_left[1..]
+  })
+}
+
+test "or if its own move is marked on a screen from before it left" {
+  play(() => {
+    Studio { ann, maya, archive, logo, sprint, .. } = studio()
+    set_choice(maya, archive, :ignore)
+    move_to(ann, logo, sprint)
+    old_screen = report_for(maya)
+    move_to(ann, sprint, archive)
+    mark_one(maya, sprint)
+    mark_all(maya, old_screen)
+    expect news_for(maya).has("left Logo, Website / Sprint 1 > Archive / Sprint 1")
+  })
+}

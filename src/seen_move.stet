@@ -3,7 +3,7 @@
 import ../share/choices { Choices, is_watched }
 import ../share/snapshot { Crumb, Snapshot }
 
-// What an item's own entry told: that it entered or left with a folder, or that it was edited.
+// What an item's own entry told: that it entered or left with this folder, or something else.
 pub type OwnEntry = carried | edited
 
 // `revision` was on the screen. `unmarked` has the entries inside the folder that were left
@@ -45,8 +45,7 @@ pub fn SeenMove.apply(
   // If nothing else differs, an entry would only repeat the move.
   is_otherwise_as_known = now is some(current)
     and current.item == known.item
-    and current.path_from(@folder_id) is some(current_way)
-    and are_same_folders(current_way, way_down)
+    and current.has_same_place_in(@folder_id, known)
 
   is_covered = match @unmarked.get(known.id) {
     some(:carried) => false
@@ -70,14 +69,4 @@ fn SeenMove.took_along(
   is_in = is_watched(chosen, moved)
   actual.is_inside(@folder_id)
     and (is_in == is_watched(chosen, known) or is_in == is_watched(chosen, actual))
-}
-
-fn are_same_folders(a: [Crumb], b: [Crumb]) -> Bool {
-  if a.size != b.size { return false }
-
-  for i, crumb in a {
-    if crumb.id != b[i].id { return false }
-  }
-
-  true
 }

@@ -16,9 +16,11 @@ pub fn Unseen.latest(self) -> Snapshot {
   @after else @before else panic("an entry is about something that has existed")
 }
 
+pub fn Unseen.has_crossed(self) -> Bool { @effect is :entered | :left }
+
 // Whether it entered or left only because a folder above it was moved.
 pub fn Unseen.was_carried(self) -> Bool {
-  @effect is :entered | :left and @before?.item.folder_id == @after?.item.folder_id
+  @has_crossed() and @before?.item.folder_id == @after?.item.folder_id
 }
 
 pub fn up_to(db: State, reader: Reader, revision: Int) -> List<Unseen> {

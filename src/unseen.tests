@@ -25,7 +25,7 @@ fn trail_in(project: Project, id: Str) -> Trail {
 }
 
 // `listed` has the items that had an entry then, and `swept` those of them that were listed as
-// entering or leaving with a folder.
+// entering or leaving with this folder.
 data MarkedMove { folder: Text, screen: Int, listed: List<Text>, swept: List<Text> }
 
 data Model {
@@ -101,14 +101,22 @@ fn Model.mark(edit self, screen: Int, shown: [Text], ids: [Text]) {
       and (@has_crossed(id, screen) or (last is some(then) and then.folder_id != now.folder_id))
   })
 
+  effects = moved.map(id => @effect(id, screen))
   for id in shown { @last_read[id] = max(screen, @last_screen(id)) }
 
   listed = ids.filter(id => @effect(id, screen) is not none)
-  swept = listed.filter(id => {
-    @has_crossed(id, screen) and @baseline(id, screen)?.folder_id == project.get(id)?.folder_id
-  })
+  earlier = copy self
+  for i, folder in moved {
+    swept = listed.filter(id => {
+      (known, actual) =
+        (earlier.known_trail(id, earlier.start(id, screen), screen), trail_in(project, id))
+      sat_still = known.find(folder) is some(depth) and actual.starts_with(known[..depth + 1])
+      earlier.has_crossed(id, screen) and (sat_still or earlier.effect(id, screen) == effects[i])
+    })
 
-  for folder in moved { @moves.push(MarkedMove { folder, screen, listed, swept }) }
+    @moves.push(MarkedMove { folder, screen, listed, swept })
+  }
+
   if listed.is_empty() { @caught_up = max(@caught_up, screen) }
 }
 
