@@ -36,6 +36,7 @@
 - A folder that's listed as entering or leaving with a folder above it counts as having moved too. Marking just its new name covers no move for what's inside.
 - Today's choices judge both ends of a move that you haven't marked. Changing a choice never makes anything else "enter" or "leave", and nor does marking.
 - A task or folder that enters is compared with how you last saw it: as in the last entry for it that you marked, or else as it was when you joined. If it didn't exist then, it's compared with how it was in an ignored folder when you last marked everything as seen, and otherwise it's new.
+- An entry shows the folders above a task's old one with the names and places that they had when you last marked everything as seen, unless that would change what else it says.
 - The catch-up list holds still while it's open, and says when more is waiting. It has up to 200 entries, and the rest follow. With a filter on, the button marks only those shown.
 - An entry names only the people whose edits lasted.
 - A newcomer's catch-up starts from when they were invited.

@@ -1,5 +1,6 @@
 // What a member is told about tasks and folders that move, once they've marked some as seen.
 import server/scenarios { TestClient }
+import ../share/item { root_id }
 import ./account { joined }
 import ./catch_up { mark_all, news_for, report_for }
 import ./items { add_folder, add_task, editor, move_to, remove, rename_to, set_to }
@@ -266,6 +267,19 @@ test "a task that was added inside the folder unseen is still new" {
     set_choice(maya, website, :ignore)
     set_choice(maya, extras, none)
     expect news_for(maya) == ["added Fonts"]
+  })
+}
+
+test "folders that swap places and swap back don't leave one inside itself" {
+  play(() => {
+    Studio { ann, maya, archive, sprint, extras, .. } = studio()
+    move_to(ann, extras, root_id)
+    move_to(ann, sprint, extras)
+    for id in [copy sprint, copy extras] { mark_one(maya, id) }
+    move_to(ann, sprint, archive)
+    move_to(ann, extras, sprint)
+    set_choice(maya, sprint, :ignore)
+    expect news_for(maya).has("left Icons, Extras > Archive / Sprint 1 / Extras")
   })
 }
 

@@ -26,6 +26,7 @@ pub fn SeenMove.apply(
   // It takes along an item that had no entry, and that's as it was within the folder.
   claim if not @unmarked.has(known.id)
       and known.path_from(@folder_id) is some(way)
+      and every above in folder.path { above.id != known.id and way.all(it => it.id != above.id) }
       and now is some(current)
       and current.item == known.item
       and current.path_from(@folder_id) == some(way) {
@@ -37,6 +38,10 @@ pub fn SeenMove.apply(
   claim if @unmarked.has(known.id) and now?.item != some(known.item) { result == known }
 
   way_down = known.path_from(@folder_id) else return known
+
+  // The item, or a folder above it, must have been taken out first if the folder is now inside it.
+  if folder.is_inside(known.id) or way_down.any(it => folder.is_inside(it.id)) { return known }
+
   moved = Snapshot {
     ..known,
     path: folder.path + [Crumb { id: @folder_id, name: folder.item.name }] + way_down[1..],

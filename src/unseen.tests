@@ -13,12 +13,12 @@ import ./main { play }
 import ./outline
 import ./watching { set_choice }
 
-type Project = Map<Text, Item>
+pub type Project = Map<Text, Item>
 
 // An item's id and then its folders', out to the root. It's empty if the item doesn't exist.
-type Trail = List<Text>
+pub type Trail = List<Text>
 
-fn trail_in(project: Project, id: Str) -> Trail {
+pub fn trail_in(project: Project, id: Str) -> Trail {
   if id == root_id { return [id] }
   found = project.get(id) else return []
   [Text(id)] + trail_in(project, found.folder_id)
@@ -46,12 +46,15 @@ fn Model.watches(self, trail: [Text]) -> Bool {
 
 fn Model.last_screen(self, id: Str) -> Int { @last_read.get(id) else 0 }
 
-// Where they know an item to be on `screen`, if they saw it on `start`.
+// Where they know an item to be on `screen`, if they saw it on `start`. This follows the server,
+// so as to pin down the cases that NOTES.md leaves open. judge.tests says whether that's right.
 fn Model.known_trail(self, id: Str, start: Int, screen: Int) -> Trail {
   var known = trail_in(@screens[start], id)
   for move in @moves.filter(it => start < it.screen <= screen).sorted_by(it => it.screen) {
     depth = known.find(move.folder) else continue
     moved = known[..depth] + trail_in(@screens[move.screen], move.folder)
+    if Set.of(moved).size < moved.size { continue }
+
     actual = trail_in(@screens[move.screen], id)
     is_covered = actual.has(move.folder)
       and not move.listed.has(id)
@@ -172,19 +175,29 @@ fn Model.passengers(self, screen: Report, shown: [Text], ids: [Text]) -> List<Te
 
 // These are positions in the list from `set_up`. There are few, so that edits often undo each
 // other.
-type AnyFolder = Int where 0 <= it <= 4
-type AnyItem = Int where 1 <= it <= 8
+pub type AnyFolder = Int where 0 <= it <= 4
+pub type AnyItem = Int where 1 <= it <= 8
 
-type Step =
+pub type Step =
   | rename(AnyItem, Bool)
   | set_status(AnyItem, Status)
   | move(AnyItem, AnyFolder)
   | delete_or_restore(AnyItem)
   | choose(AnyFolder, Choice?)
-  | mark(screens_ago: ScreensAgo, except: AnyItem?)
+  | mark(screens_ago: ScreensAgo, Pick)
 
-type ScreensAgo = Int where 0 <= it <= 3
-type Steps = List<Step> where 20 <= it.size <= 30
+pub type Pick = all | all_but(AnyItem) | only(AnyItem)
+
+pub fn Pick.has(self, ids: [Text], id: Str) -> Bool {
+  match self {
+    :all => true
+    :all_but(i) => ids[i] != id
+    :only(i) => ids[i] == id
+  }
+}
+
+pub type ScreensAgo = Int where 0 <= it <= 3
+pub type Steps = List<Step> where 20 <= it.size <= 30
 
 fn set_up(ann: TestClient) -> List<Text> {
   (a, b) = (add_folder(ann, "A"), add_folder(ann, "B"))
@@ -222,7 +235,12 @@ test "and does so through a long, busy run" with scenarios {
   compare_over(busy_run(each(1..=8)))
 }
 
-fn busy_run(seed: Int) -> List<Step> {
+test "and through many moves that are marked one at a time" with scenarios {
+  set_time_limit(5m)
+  compare_over(restless_run(each(1..=8)))
+}
+
+pub fn busy_run(seed: Int) -> List<Step> {
   var rng = random.new(u64(seed)), steps = List<Step>()
   for _ in 0..250 {
     (item_at, folder_at, is_heads) = (1 + rng.below(8), rng.below(5), rng.below(2) == 0)
@@ -232,7 +250,24 @@ fn busy_run(seed: Int) -> List<Step> {
       2 | 3 => :move(item_at, folder_at)
       4 => :delete_or_restore(item_at)
       5 | 6 => :choose(folder_at, Choice.all.get(rng.below(3)))
-      else => :mark(rng.below(4), if is_heads { item_at } else { none })
+      else => :mark(rng.below(4), if is_heads { :all_but(item_at) } else { :all })
+    })
+  }
+
+  steps
+}
+
+// Mostly moves, whose entries are marked one at a time, so that marked and unmarked ones overlap.
+pub fn restless_run(seed: Int) -> List<Step> {
+  var rng = random.new(u64(seed)), steps = List<Step>()
+  for _ in 0..60 {
+    (item_at, folder_at, moved_at) = (1 + rng.below(8), rng.below(5), 1 + rng.below(4))
+    steps.push(match rng.below(10) {
+      0..=2 => :move(moved_at, folder_at)
+      3..=5 => :move(item_at, folder_at)
+      6 => :choose(folder_at, Choice.all.get(rng.below(3)))
+      7 => :mark(rng.below(4), :only(item_at))
+      else => :mark(rng.below(4), :only(moved_at))
     })
   }
 
@@ -255,9 +290,9 @@ fn compare_over(steps: [Step]) {
             _ = model.chosen.swap_remove(ids[i])
           }
         }
-        :mark(screens_ago, except) => {
+        :mark(screens_ago, pick) => {
           screen = max(0, reports.size - 1 - screens_ago)
-          shown = reports[screen].entries.map(it => it.id).filter(id => id != ids[except else 0])
+          shown = reports[screen].entries.map(it => it.id).filter(id => pick.has(ids, id))
           bo.send(Server.catch_up.mark_seen(reports[screen].revision, shown))
           latest = reports[reports.size - 1]
           model.check_nothing_hidden(reports[screen], shown, latest, report_for(bo))

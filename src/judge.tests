@@ -1,0 +1,320 @@
+// Judges each report by rules 1 to 5 of NOTES.md, and not by how the server follows them. Unlike
+// the model in unseen.tests, it never works out an answer. It knows where each item has really
+// been, and what the reader has marked, and asks only whether they could complain.
+//
+// A member may change their choices at any time, so each step is also judged under other choices
+// than theirs. To keep that quick, the exports are called with no server.
+import calls { Edit, Seen }
+import server/backend
+import server/private_rows { Private }
+import server/saved_state
+import ../share/choices { Choice, Choices }
+import ../share/item { Item, Kind, Name, root_id }
+import ../share/snapshot { Difference }
+import ./access
+import ./catch_up { Effect, Entry }
+import ./items
+import ./outline
+import ./roles { Role }
+import ./state { State }
+import ./unseen { Project, Step, Steps, Trail, busy_run, restless_run, trail_in }
+import ./watching
+
+data Screen { db: State, project: Project, entries: List<Entry> }
+
+// `effect` is what the folder's entry said, and `unmarked` has the entries that were left.
+data MarkedMove { folder: Text, screen: Int, effect: Effect?, unmarked: List<Entry> }
+
+data Diary {
+  screens: List<Screen>,
+  last_marked: Map<Text, Int> = Map(),  // by item id, a position in `screens`
+  caught_up: Int = 0,                   // the latest screen on which nothing was left unmarked
+  moves: List<MarkedMove> = [],
+}
+
+fn Diary.now(self) -> read Project { @screens[@screens.size - 1].project }
+fn Diary.seen_on(self, id: Str) -> Int { @last_marked.get(id) else 0 }
+fn Diary.as_seen(self, id: Str) -> Item? { @screens[@seen_on(id)].project.get(id) }
+
+fn watches(chosen: Choices, trail: [Text]) -> Bool {
+  not trail.is_empty() and trail.filter_map(id => chosen.get(id)).first() != some(Choice.ignore)
+}
+
+// ## What a reader could complain of
+
+type Complaint =
+  | wrong_entry(id: Text, chosen: Choices, entry: Entry?)
+  | changed_others(before: List<Entry>, after: List<Entry>)
+  | marked_later_edit
+
+// Returns the places where the reader may fairly take an item to be, going on from where it was on
+// the screen `start`. The last has the most of their marked moves in it.
+fn Diary.fair_places(self, id: Str, start: Int) -> List<Trail> {
+  var places: List<Trail> = [trail_in(@screens[start].project, id)]
+  for move in @moves.filter(it => it.screen > start).sorted_by(it => it.screen) {
+    project = @screens[move.screen].project
+    own_effect = move.unmarked.first_where(it => it.id == id)?.effect
+    places = without_repeats(places.flat_map(place => {
+      depth = place.find(move.folder) else return [copy place]
+      taken = place[..depth] + trail_in(project, move.folder)
+      if Set.of(taken).size < taken.size { return [copy place] }  // No folder is inside itself.
+
+      really_went = taken == trail_in(project, id)
+      match own_effect {
+        // "Marking a folder's move covers that move for everything inside it that had no entry."
+        none if really_went => [taken]
+        // "Entries that you didn't mark stay."
+        some(:entered | :left) if really_went or own_effect == move.effect => [copy place]
+        else => [copy place, taken]
+      }
+    }))
+  }
+
+  places
+}
+
+fn without_repeats(places: [Trail]) -> List<Trail> {
+  var kept = List<Trail>()
+  for i, place in places {
+    if not places[i + 1..].has(place) { kept.push(place) }
+  }
+
+  kept
+}
+
+fn Diary.is_fair(self, id: Str, chosen: Choices, entry: Entry?) -> Bool {
+  (was, now, trail) = (@as_seen(id), @now().get(id), trail_in(@now(), id))
+  if entry is some(listed) and some(listed.subject) != (now else was) { return false }
+  if was is none {
+    return if watches(chosen, trail) {
+      entry?.effect is some(:added | :entered)
+    } else {
+      entry is none
+    }
+  }
+
+  // Rules 3 and 5: there's nothing to tell if all that differs is a move that they've marked.
+  places = @fair_places(id, @seen_on(id))
+  if was == now and places.last() == some(trail) { return entry is none }
+
+  // Rule 2. The folders above an item's own may be shown as they were at the last catch-up.
+  places.any(place => @has_right_effect(place, id, chosen, entry?.effect))
+    and (places + @fair_places(id, max(@caught_up, @seen_on(id)))).any(place => {
+      listed = entry else return true
+      @has_right_effect(place, id, chosen, listed.effect) and @has_right_values(place, listed)
+    })
+}
+
+fn Diary.has_right_effect(self, place: Trail, id: Str, chosen: Choices, effect: Effect?) -> Bool {
+  (was_in, is_in) = (watches(chosen, place), watches(chosen, trail_in(@now(), id)))
+  is_edited = @now().get(id) != @as_seen(id)
+  match effect {
+    none => was_in == is_in and not (is_in and is_edited)
+    some(:changed) => was_in and is_in and is_edited
+    some(:entered) => is_in and not was_in
+    some(:left) => was_in and not is_in and @now().has(id)
+    some(:deleted) => was_in and not @now().has(id)
+    some(:added) => false
+  }
+}
+
+fn Diary.has_right_values(self, place: Trail, entry: Entry) -> Bool {
+  (was, trail) = (@as_seen(entry.id) else never, trail_in(@now(), entry.id))
+  if place.get(1) != some(was.folder_id) { return false }
+
+  heading = folders_in(if entry.effect is :left | :deleted { place } else { trail })
+  if entry.listed_in.map(it => it.id) != heading { return false }
+
+  now = @now().get(entry.id) else return entry.differences.is_empty()
+  var values = List<Difference>()
+  if was.name != now.name { values.push(:name(was.name, now.name)) }
+  if was.kind is :task(from) and now.kind is :task(to) and from != to {
+    values.push(:status(from, to))
+  }
+
+  if was.folder_id == now.folder_id and entry.effect is :changed {
+    return entry.differences == values
+  }
+
+  some(:folder(from, to)) = entry.differences.last() else return false
+  values.push(:folder(from, to))
+  entry.differences == values
+    and names(@screens, from, place)
+    and names(@screens[@screens.size - 1..], to, trail)
+}
+
+// The outermost comes first, as on the screen.
+fn folders_in(trail: [Text]) -> List<Text> { trail[1..trail.size - 1].reversed() }
+
+// Whether `text` has each folder above an item, by a name that it had on one of these screens.
+fn names(screens: [Screen], text: Str, trail: Trail) -> Bool {
+  folders = folders_in(trail)
+  if folders.is_empty() { return text == "Top level" }
+
+  parts = text.split_text(" / ").list()
+  parts.size == folders.size and every i in 0..parts.size {
+    screens.any(it => it.project.get(folders[i]) is some(folder) and folder.name == parts[i])
+  }
+}
+
+// ## The runs
+
+fn bo() -> backend.User { backend.fake_user("bo") }
+
+fn bos_tx() -> backend.Tx {
+  saved_state.fake_tx("bo", Moment.epoch(), Role.editor.rank())
+}
+
+fn entries_in(db: State) -> List<Entry> { catch_up.report(bo(), db).entries }
+
+fn screen_of(db: State) -> Screen {
+  project = Map.of(outline.list(bo(), db), it => (it.id, it.item))
+  Screen { db: copy db, project, entries: entries_in(db) }
+}
+
+// What a mark covers goes by the project as it was on the screen, and by today's choices. So this
+// also marks a copy of that project, in which no colleague has made an edit since.
+fn Diary.mark(edit self, edit db: State, screen: Int, shown: List<Text>) {
+  var tx = bos_tx(), paused = copy @screens[screen].db
+  (paused.choices, paused.bookmarks) = (copy db.choices, copy db.bookmarks)
+  (listed, revision) = (entries_in(paused), paused.revision)
+  catch_up.mark_seen(bo(), edit paused, edit tx, revision, shown)
+  catch_up.mark_seen(bo(), edit db, edit tx, revision, shown)
+
+  // Rule 4: the later edits make no difference to what's marked, and no other entry changes.
+  unmarked = listed.filter(it => not shown.has(it.id))
+  if access.own_bookmark(db, bo()) != access.own_bookmark(paused, bo()) {
+    fail Complaint.marked_later_edit
+  }
+
+  if entries_in(paused) != unmarked { fail Complaint.changed_others(unmarked, entries_in(paused)) }
+
+  if unmarked.is_empty() { @caught_up = max(@caught_up, screen) }
+  for id in shown.filter(id => @seen_on(id) < screen) {
+    effect = listed.first_where(it => it.id == id)?.effect
+    if @screens[screen].project.get(id) is some(now)
+        and (effect is some(:entered | :left)
+          or (@as_seen(id) is some(was) and was.folder_id != now.folder_id)) {
+      @moves.push(MarkedMove { folder: id, screen, effect, unmarked })
+    }
+
+    @last_marked[id] = screen
+  }
+}
+
+fn make_edit(edit db: State, ids: [Text], step: Step) {
+  var tx = bos_tx()
+  match step {
+    :rename(i, is_x) if db.items.get(ids[i]) is some(it) => {
+      name = Name.of(if is_x { "X{i}" } else { "Y{i}" }) else never
+      _ = items.rename(edit db, edit tx, ids[i], Edit.of(it.name, name))
+    }
+    :set_status(i, to) if db.items.get(ids[i])?.kind is some(:task(from)) => {
+      items.set_status(edit db, edit tx, ids[i], Seen.of(from), to)
+    }
+    :move(i, to) if db.items.get(ids[i]) is some(it) => {
+      items.move(edit db, edit tx, ids[i], Seen.of(it.folder_id), ids[to])
+    }
+    :delete_or_restore(i) if db.items.get(ids[i]) is some(it) => {
+      items.delete(edit db, edit tx, ids[i], Seen.of(it))
+    }
+    :delete_or_restore(i) => items.restore(edit db, edit tx, ids[i])
+    :choose(i, choice) if db.has_folder(ids[i]) => {
+      watching.choose(bo(), edit db, edit tx, ids[i], choice)
+    }
+    else => {}
+  }
+}
+
+// Each item's id, which is also its first name, and its folder's. The first four are folders.
+const layout: List<(Text, Text)> = [
+  ("a", root_id), ("b", root_id), ("c", "a"), ("d", "c"),
+  ("in b", "b"), ("in c", "c"), ("in d", "d"), ("unborn", "c"),
+]
+
+fn first_project() -> State {
+  var db = State {}
+  for i, (id, folder_id) in layout {
+    kind: Kind = if i < 4 { :folder } else { :task(:to_do) }
+    db.save(bos_tx(), id, Item { name: Name.of(id) else never, folder_id, kind })
+  }
+
+  db.save(bos_tx(), "unborn", none)  // To someone who joins after this, restoring it adds it.
+  db.add_profile("bo", "Bo")
+  db
+}
+
+// These choices, none at all, and these with one folder's turned around.
+fn choices_near(chosen: Choices, project: Project, folders: [Text]) -> List<Choices> {
+  var near: List<Choices> = [copy chosen, Choices()]
+  for id in folders {
+    var other = copy chosen
+    other[id] = if watches(chosen, trail_in(project, id)) { :ignore } else { :watch }
+    near.push(other)
+  }
+
+  near
+}
+
+fn judge_run(steps: [Step]) {
+  ids = [Text(root_id)] + layout.map(it => it.0)
+  var db = first_project()
+  var diary = Diary { screens: [screen_of(db)] }
+  for step in steps {
+    if step is :mark(screens_ago, pick) {
+      screen = max(0, diary.screens.size - 1 - screens_ago)
+      listed = diary.screens[screen].entries.map(it => it.id)
+      diary.mark(edit db, screen, listed.filter(id => pick.has(ids, id)))
+    } else {
+      // Some edits are mistakes, such as moving a folder into itself.
+      make_edit(edit db, ids, step) catch calls.CallError(refusal) {
+        expect refusal.kind is :invalid
+      }
+    }
+
+    diary.screens.push(screen_of(db))
+    var probed = copy db
+    for chosen in choices_near(access.own_choices(db, bo()), diary.now(), ids[..5]) {
+      probed.choices.put("bo", Private("bo", chosen))
+      entries = entries_in(probed)
+      for id in ids[1..] {
+        entry = entries.first_where(it => it.id == id)
+        if not diary.is_fair(id, chosen, entry) { fail Complaint.wrong_entry(id, chosen, entry) }
+      }
+    }
+  }
+}
+
+fn complaint_in(steps: [Step]) -> Complaint? {
+  judge_run(steps) catch Complaint(found) { return found }
+  none
+}
+
+// A long run is hard to read, so a complaint comes with just the steps that it needs.
+fn shortest_complaint(take steps: List<Step>) -> (List<Step>, Complaint)? {
+  var found = try complaint_in(steps)
+  for _ in 0..4 {
+    for i in reverse 0..steps.size {
+      shorter = steps[..i] + steps[i + 1..]
+      found = complaint_in(shorter) else continue
+      steps = shorter
+    }
+  }
+
+  (steps, found)
+}
+
+test "no report gives its reader cause to complain" (steps: Steps) {
+  set_time_limit(5m)
+  expect complaint_in(steps) == none
+}
+
+test "nor does any in a long, busy run" {
+  set_time_limit(5m)
+  expect shortest_complaint(busy_run(each(1..=20))) == none
+}
+
+test "or among many moves that are marked one at a time" {
+  set_time_limit(5m)
+  expect shortest_complaint(restless_run(each(1..=200))) == none
+}
