@@ -6,16 +6,29 @@ pub data Crumb { key id: Text, name: Text }
 // `path` has the outermost folder first, and leaves out the root.
 pub data Snapshot { id: Text, item: Item, path: List<Crumb> }
 
-pub fn Snapshot.is_inside(self, folder_id: Str) -> Bool { @path.any(it => it.id == folder_id) }
+pub fn Snapshot.is_inside(self, folder_id: Str) -> Bool {
+  claim result == (@path_from(folder_id) is not none)
+
+  @path.any(it => it.id == folder_id)
+}
 
 // Returns the part of the path that begins with that folder, or none if the item isn't inside it.
 pub fn Snapshot.path_from(self, folder_id: Str) -> [Crumb]? {
+  claim (result is none) == every above in @path { above.id != folder_id }
+  claim if result is some(way) { way.first()?.id == some(folder_id) and @path.ends_with(way) }
+
   depth = try @path.find_where(it => it.id == folder_id)
   @path[depth..]
 }
 
 // Whether both are inside that folder, by way of the same folders, whatever those are called.
 pub fn Snapshot.has_same_place_in(self, folder_id: Str, other: Snapshot) -> Bool {
+  claim result
+    == (@path_from(folder_id) is some(a)
+      and other.path_from(folder_id) is some(b)
+      and a.size == b.size
+      and every i in 0..a.size { a[i].id == b[i].id })
+
   way = @path_from(folder_id) else return false
   other_way = other.path_from(folder_id) else return false
   if way.size != other_way.size { return false }
@@ -57,7 +70,7 @@ pub fn differences(before: Snapshot, after: Snapshot) -> List<Difference> {
     match it {
       :name(was, now) => was == before.item.name and now == after.item.name
       :status(was, now) => before.item.kind == :task(was) and after.item.kind == :task(now)
-      :folder(_, _) => true
+      :folder(was, now) => was == path_text(before.path) and now == path_text(after.path)
     }
   }
 
@@ -72,5 +85,9 @@ pub fn differences(before: Snapshot, after: Snapshot) -> List<Difference> {
 }
 
 pub fn move_between(before: Snapshot, after: Snapshot) -> Difference {
+  claim result is :folder(was, now)
+    and was == path_text(before.path)
+    and now == path_text(after.path)
+
   :folder(path_text(before.path), path_text(after.path))
 }

@@ -23,14 +23,32 @@ pub fn SeenMove.apply(
   // It covers only the move, and none of the item's own values.
   claim result.id == known.id and result.item == known.item
 
-  // It takes along an item that had no entry, and that's as it was within the folder.
-  claim if not @unmarked.has(known.id)
-      and known.path_from(@folder_id) is some(way)
-      and every above in folder.path { above.id != known.id and way.all(it => it.id != above.id) }
+  // The item stays where it was, or goes with the folder and keeps its place inside that.
+  claim result == known or @has_taken(folder, known, result)
+
+  // It takes along an item that had no entry, and that's as it was within the folder, either now
+  // or on the screen that was marked.
+  claim if not would_loop(folder, known, @folder_id)
+      and @unmarked.get(known.id) != some(:carried)
       and now is some(current)
       and current.item == known.item
-      and current.path_from(@folder_id) == some(way) {
-    result.path.starts_with(folder.path) and result.path.size == folder.path.size + way.size
+      and current.has_same_place_in(@folder_id, known) {
+    @has_taken(folder, known, result)
+  }
+
+  claim if not would_loop(folder, known, @folder_id)
+      and not @unmarked.has(known.id)
+      and then() is some(actual)
+      and actual.id == known.id
+      and @has_taken(folder, known, actual) {
+    @has_taken(folder, known, result)
+  }
+
+  // It never makes an edited item enter or leave, if the item hadn't really done so.
+  claim if now?.item != some(known.item)
+      and then() is some(actual)
+      and is_watched(chosen, actual) == is_watched(chosen, known) {
+    is_watched(chosen, result) == is_watched(chosen, known)
   }
 
   // It leaves alone an item whose entry wasn't marked, for as long as that has something to tell.
@@ -59,6 +77,24 @@ pub fn SeenMove.apply(
   }
 
   if is_covered { moved } else { known }
+}
+
+// Whether `moved` has the folders above `folder`, then that, and then those that `known` has below.
+spec fn SeenMove.has_taken(self, folder: Snapshot, known: Snapshot, moved: Snapshot) -> Bool {
+  way = known.path_from(@folder_id) else return false
+  depth = folder.path.size
+  moved.path.size == depth + way.size
+    and moved.path[..depth] == folder.path
+    and moved.path[depth].id == @folder_id
+    and moved.path[depth].name == folder.item.name
+    and moved.path[depth + 1..] == way[1..]
+}
+
+spec fn would_loop(folder: Snapshot, known: Snapshot, folder_id: Str) -> Bool {
+  way = known.path_from(folder_id) else return false
+  any above in folder.path {
+    above.id == known.id or any below in way { below.id == above.id }
+  }
 }
 
 // If the item was also moved within the folder, it has never really been at `moved`. That mustn't
