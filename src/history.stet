@@ -5,6 +5,12 @@ import ./state { Change, State }
 
 // This includes the items that have been deleted.
 pub fn every_id(db: State) -> Set<Text> {
+  claim every id: Text {
+    every made: Int {
+      if db.changes.row((id, made)) is some(change) and change.before is none { result.has(id) }
+    }
+  }
+
   Set.of(db.changes.all_by(it => it.added).keys().map(key => key.0))
 }
 
@@ -27,17 +33,84 @@ pub fn last_move(db: State, id: Str, since: Int, until: Int) -> Int? {
 
 // This is none if the item hadn't been added by then, or had been deleted.
 pub fn item_at(db: State, id: Str, revision: Int) -> Item? {
-  for row in db.changes.all().under(id).through((id, revision)).reversed() {
+  // It's as its last edit by then left it.
+  claim every made: Int {
+    if db.changes.row((id, made)) is some(change) and is_last_by(db, id, made, revision) {
+      result == change.after
+    }
+  }
+
+  claim if every made: Int { made > revision or db.changes.row((id, made)) is none } {
+    result is none
+  }
+
+  own = db.changes.all().under(id)
+  prove own.plan.is_exact
+  prove every made: Int {
+    identical(own.plan.rows.get((id, made)), db.changes.row((id, made)))
+  }
+
+  prove every key: (Text, Int) { key.0 == id or own.plan.rows.get(key) is none }
+  early = own.through((id, revision))
+  prove every made: Int {
+    made > revision or identical(early.plan.rows.get((id, made)), db.changes.row((id, made)))
+  }
+
+  prove every key: (Text, Int) {
+    (key.0 == id and key.1 <= revision) or early.plan.rows.get(key) is none
+  }
+
+  for row in early.reversed() {
+    prove row.key().0 == id and row.key().1 <= revision
+    prove identical(db.changes.row(row.key()), some(row.value()))
+    prove is_last_by(db, id, row.key().1, revision)
     return row.value().after
   }
 
   none
 }
 
+spec fn is_last_by(db: State, id: Text, made: Int, revision: Int) -> Bool {
+  made <= revision and every later: Int {
+    if made < later <= revision { db.changes.row((id, later)) is none }
+  }
+}
+
 pub fn snapshot_at(db: State, id: Str, revision: Int) -> Snapshot? {
+  claim result?.item == item_at(db, id, revision)
+  claim if result is some(found) { found.id == id }
+
+  // The path ends at the item's folder, and starts at one with nothing above it.
+  claim if result is some(found) {
+    if found.path.last() is some(own) {
+      own.id == found.item.folder_id
+    } else {
+      item_at(db, found.item.folder_id, revision) is none
+    }
+  }
+
+  claim if result is some(found) {
+    every i in 0..found.path.size {
+      item_at(db, found.path[i].id, revision) is some(folder)
+        and folder.name == found.path[i].name
+        and if i > 0 {
+          folder.folder_id == found.path[i - 1].id
+        } else {
+          item_at(db, folder.folder_id, revision) is none
+        }
+    }
+  }
+
   found = try item_at(db, id, revision)
   var path = List<Crumb>(), above = copy found.folder_id
   while item_at(db, above, revision) is some(folder) {
+    invariant (path.first()?.id else above) == found.folder_id
+    invariant every i in 0..path.size {
+      item_at(db, path[i].id, revision) is some(it)
+        and it.name == path[i].name
+        and it.folder_id == (path.get(i + 1)?.id else above)
+    }
+
     path.push(Crumb { id: above, name: folder.name })
     above = folder.folder_id
   }
@@ -53,4 +126,11 @@ pub fn last_known(db: State, id: Str) -> Snapshot? {
   }
 
   none
+}
+
+// So a report starts from every item that there has been, and ends at the project as it is.
+pub proof fn misses_nothing(db: State, id: Text, revision: Int) {
+  require db.has_whole_history()
+  claim item_at(db, id, db.revision) == db.items.row(id)
+  claim if item_at(db, id, revision) is not none { every_id(db).has(id) }
 }

@@ -137,6 +137,10 @@ pub State is saved_state.Stored {
     })
 
     tx.guard_rule("what's seen stays seen, and nothing is seen before it happens", moves_on)
+
+    if not tx.skips_proof {
+      proved require if before.has_whole_history() { after.has_whole_history() }
+    }
   }
 
   fn invariants(before: State, after: State, edit checks: saved_state.Checks) {
@@ -156,12 +160,42 @@ pub State is saved_state.Stored {
   }
 }
 
+// Every item's history begins with its being added, and ends with it as it is.
+pub spec fn State.has_whole_history(self) -> Bool {
+  every id: Text {
+    @has_never_had(id) or (@has_adding_of(id) and @has_last_edit_of(id))
+  }
+}
+
+spec fn State.has_never_had(self, id: Text) -> Bool {
+  @items.row(id) is none and every made: Int { @changes.row((id, made)) is none }
+}
+
+spec fn State.has_adding_of(self, id: Text) -> Bool {
+  any made: Int {
+    @changes.row((id, made)) is some(change) and change.before is none
+  }
+}
+
+spec fn State.has_last_edit_of(self, id: Text) -> Bool {
+  any made: Int {
+    made <= @revision
+      and @changes.row((id, made)) is some(change)
+      and change.after == @items.row(id)
+      and every later: Int { later <= made or @changes.row((id, later)) is none }
+  }
+}
+
+pub proof fn new_state_is_valid() { claim State {}.has_whole_history() }
+
 pub fn State.add_profile(edit self, user_id: Str, name: UserName) {
   @profiles.put(user_id, Profile { name, joined: @revision })
 }
 
 // Saves an item, or deletes it if `edited` is none, and records that in the history.
 pub fn State.save(edit self, tx: saved_state.Tx, id: Str, edited: Item?) {
+  claim if (old self).has_whole_history() { @has_whole_history() }
+
   saved = @items.get(id)
   if saved == edited { return }
 
