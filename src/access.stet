@@ -34,11 +34,23 @@ pub fn own<T>(user: User, stored: Private<T>) -> read T? {
 }
 
 pub fn own_choices(db: State, user: User) -> Choices {
+  claim if db.choices.row(user.id) is some(row) {
+    row == Private(user.id, result)
+  } else {
+    result.is_empty()
+  }
+
   stored = db.choices.get(user.id) else return Choices()
   own(user, stored) else panic("choices are saved under their owner's id")
 }
 
 pub fn own_bookmark(db: State, user: User) -> Bookmark {
+  claim if db.bookmarks.row(user.id) is some(row) {
+    row == Private(user.id, result)
+  } else {
+    result == Bookmark {}
+  }
+
   stored = db.bookmarks.get(user.id) else return Bookmark {}
   own(user, stored) else panic("a bookmark is saved under its owner's id")
 }
@@ -48,6 +60,12 @@ pub fn own_profile(db: State, user: User) -> Profile {
 }
 
 pub fn reader(db: State, user: User) -> Reader {
+  spec saved = own_bookmark(db, user)
+  claim identical(result.choices, own_choices(db, user))
+    and db.profiles.row(user.id)?.joined == some(result.joined)
+  claim identical(result.bookmark.seen, saved.seen) and result.bookmark.caught_up == saved.caught_up
+  claim if saved.lists_moves { identical(result.bookmark, saved) }
+
   var found = Reader {
     choices: own_choices(db, user),
     bookmark: own_bookmark(db, user),

@@ -33,6 +33,21 @@ pub data Report { revision: Int, entries: List<Entry>, total: Int, caught_up_at:
 const max_entries = 200
 
 export query report(user: User, db: State) -> Report {
+  spec own = access.reader(db, user)
+  spec waiting = unseen.up_to(db, own, db.revision)
+  claim succeeds and result.revision == db.revision and result.total == waiting.size
+  claim succeeds and every entry in result.entries {
+    any news in waiting { tells(entry, news) }
+  }
+
+  // Nothing is left out, unless the list is full.
+  claim succeeds and result.entries.size == min(waiting.size, 200)
+  claim if succeeds and waiting.size <= 200 {
+    every news in waiting {
+      any entry in result.entries { tells(entry, news) }
+    }
+  }
+
   reader = access.reader(db, user)
   found = unseen.up_to(db, reader, db.revision).sorted_by(reading_order)
   Report {
@@ -61,7 +76,26 @@ export mutation mark_seen(
   db.bookmarks.put(tx.user_id, Private(tx.user_id, reader.bookmark))
 }
 
+// Whether an entry shows an item with its effect, and with just the values that differ.
+spec fn tells(entry: Entry, news: Unseen) -> Bool {
+  entry.id == news.id
+    and entry.effect == news.effect
+    and some(entry.subject) == (news.after else news.before)?.item
+    and if news.before is some(before) and news.after is some(after) {
+      own = snapshot.differences(before, after)
+      if news.effect is :entered | :left and before.item.folder_id == after.item.folder_id {
+        entry.differences == own + [snapshot.move_between(before, after)]
+      } else {
+        entry.differences == own
+      }
+    } else {
+      entry.differences.is_empty()
+    }
+}
+
 fn describe(db: State, user: User, news: Unseen) -> Entry {
+  claim tells(result, news)
+
   causes = credit.causes(db, news)
   Entry {
     id: news.id,

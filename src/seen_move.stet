@@ -80,7 +80,7 @@ pub fn SeenMove.apply(
 }
 
 // Whether `moved` has the folders above `folder`, then that, and then those that `known` has below.
-spec fn SeenMove.has_taken(self, folder: Snapshot, known: Snapshot, moved: Snapshot) -> Bool {
+pub spec fn SeenMove.has_taken(self, folder: Snapshot, known: Snapshot, moved: Snapshot) -> Bool {
   way = known.path_from(@folder_id) else return false
   depth = folder.path.size
   moved.path.size == depth + way.size
@@ -90,7 +90,7 @@ spec fn SeenMove.has_taken(self, folder: Snapshot, known: Snapshot, moved: Snaps
     and moved.path[depth + 1..] == way[1..]
 }
 
-spec fn would_loop(folder: Snapshot, known: Snapshot, folder_id: Str) -> Bool {
+pub spec fn would_loop(folder: Snapshot, known: Snapshot, folder_id: Str) -> Bool {
   way = known.path_from(folder_id) else return false
   any above in folder.path {
     above.id == known.id or any below in way { below.id == above.id }

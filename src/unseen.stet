@@ -1,9 +1,10 @@
 // Finds what a member hasn't seen, by comparing each item with how it was when they last did.
-import ../share/choices { Choices }
+import ../share/choices { Choices, is_watched }
 import ../share/snapshot { Snapshot }
 import ./bookmark { Bookmark }
 import ./history
 import ./net_effect { Effect }
+import ./seen_move { SeenMove }
 import ./state { State }
 
 // `joined` is the revision that the project had reached when they were invited.
@@ -24,6 +25,11 @@ pub fn Unseen.was_carried(self) -> Bool {
 }
 
 pub fn up_to(db: State, reader: Reader, revision: Int) -> List<Unseen> {
+  claim every news in result { of_item(db, reader, news.id, revision) == some(news) }
+  claim every id in history.every_id(db) {
+    if of_item(db, reader, id, revision) is some(news) { result.has(news) }
+  }
+
   var found = List<Unseen>()
   for id in history.every_id(db) {
     if of_item(db, reader, id, revision) is some(news) { found.push(news) }
@@ -33,10 +39,43 @@ pub fn up_to(db: State, reader: Reader, revision: Int) -> List<Unseen> {
 }
 
 pub fn of_item(db: State, reader: Reader, id: Str, revision: Int) -> Unseen? {
-  spec seen = history.snapshot_at(db, id, max(reader.bookmark.seen_at(id), reader.joined))
+  spec since = max(reader.bookmark.seen.get(id) else 0, reader.joined)
+  spec seen = history.snapshot_at(db, id, since)
+  spec now = history.snapshot_at(db, id, revision)
+  spec is_in = now is some(found) and is_watched(reader.choices, found)
 
   // An entry starts from the values that they last saw, whatever else they've marked since.
   claim if result is some(entry) and seen is some(known) { entry.before?.item == some(known.item) }
+
+  // It ends at the item as it is, and its effect is true of its two ends.
+  claim if result is some(entry) {
+    entry.id == id
+      and entry.after == now
+      and net_effect.between(entry.before, now, reader.choices) == some(entry.effect)
+  }
+
+  // Nobody misses a difference in something that they watch, whatever moves they've marked.
+  claim if since < revision and is_in and seen?.item != now?.item { result is not none }
+
+  // Unless they've marked a move that carried it, the version that they saw decides it all.
+  claim if since < revision and seen is some(was) and has_no_marked_move(reader, was, since) {
+    result?.effect == net_effect.between(seen, now, reader.choices)
+  }
+
+  // Nobody is told of what they've seen, or of values that were changed back.
+  claim if since >= revision or (seen is none and not is_in) { result is none }
+  claim if seen?.item == now?.item and result is some(entry) { entry.effect is :entered | :left }
+
+  // A marked move is no news of an item that it carried, under any choices.
+  claim every at, move in reader.bookmark.moves {
+    if seen is some(was)
+        and now is some(current)
+        and is_only_marked_move(reader, at, was, current, since)
+        and move.revision <= revision
+        and is_all_that_differs(db, move, was, current) {
+      result is none
+    }
+  }
 
   last_seen = max(reader.bookmark.seen_at(id), reader.joined)
   news = try compare(db, reader, id, last_seen, revision)
@@ -45,6 +84,36 @@ pub fn of_item(db: State, reader: Reader, id: Str, revision: Int) -> Unseen? {
 
   recent = compare(db, reader, id, caught_up, revision) else return news
   if recent.may_replace(news) { recent } else { news }
+}
+
+// Whether they haven't marked the move of any folder above an item, since they saw it.
+spec fn has_no_marked_move(reader: Reader, seen: Snapshot, since: Int) -> Bool {
+  every move in reader.bookmark.moves {
+    move.revision <= since or not seen.is_inside(move.folder_id)
+  }
+}
+
+spec fn is_only_marked_move(
+  reader: Reader,
+  at: Int,
+  seen: Snapshot,
+  now: Snapshot,
+  since: Int,
+) -> Bool {
+  every i, move in reader.bookmark.moves {
+    (i == at)
+      == (since < move.revision
+        and (seen.is_inside(move.folder_id) or now.is_inside(move.folder_id)))
+  }
+}
+
+// Whether an item is as it was, but for this move, and wasn't left with an entry that told of it.
+spec fn is_all_that_differs(db: State, move: SeenMove, seen: Snapshot, now: Snapshot) -> Bool {
+  history.snapshot_at(db, move.folder_id, move.revision) is some(folder)
+    and now.item == seen.item
+    and move.has_taken(folder, seen, now)
+    and not seen_move.would_loop(folder, seen, move.folder_id)
+    and move.unmarked.get(seen.id) != some(:carried)
 }
 
 // Whether this entry, which starts from the last catch-up, tells `news` better and loses nothing.
@@ -76,8 +145,33 @@ fn as_known(
   until: Int,
   now: Snapshot?,
 ) -> Snapshot? {
+  spec seen = history.snapshot_at(db, id, since)
+  claim result?.id == seen?.id and result?.item == seen?.item
+  claim if seen is some(was) and has_no_marked_move(reader, was, since) { result == seen }
+  claim every at, move in reader.bookmark.moves {
+    if seen is some(was)
+        and now is some(current)
+        and is_only_marked_move(reader, at, was, current, since)
+        and move.revision <= until
+        and is_all_that_differs(db, move, was, current) {
+      result?.path == some(current.path)
+    }
+  }
+
   var known = try history.snapshot_at(db, id, since)
-  for move in reader.bookmark.moves {
+  for done, move in reader.bookmark.moves {
+    invariant seen is some(was) and known.id == was.id and known.item == was.item
+    invariant if seen is some(was) and has_no_marked_move(reader, was, since) { known == was }
+    invariant every at, marked in reader.bookmark.moves {
+      if seen is some(was)
+          and now is some(current)
+          and is_only_marked_move(reader, at, was, current, since)
+          and marked.revision <= until
+          and is_all_that_differs(db, marked, was, current) {
+        known.path == if done <= at { was.path } else { current.path }
+      }
+    }
+
     if since < move.revision <= until and known.is_inside(move.folder_id) {
       folder = history.snapshot_at(db, move.folder_id, move.revision)
         else panic("a folder that moved existed")
