@@ -19,6 +19,10 @@ pub data Bookmark {
 
 pub fn Bookmark.seen_at(self, id: Str) -> Int { @seen.get(id) else 0 }
 
+pub spec fn Bookmark.has_move(self, folder_id: Text, revision: Int) -> Bool {
+  any move in @moves { move.folder_id == folder_id and move.revision == revision }
+}
+
 // Records that the entries for `shown` were read on a screen that had the project at `revision`.
 pub fn Bookmark.mark(edit self, shown: [Text], revision: Int) {
   claim every id in shown { @seen_at(id) == max((old self).seen_at(id), revision) }
@@ -34,12 +38,36 @@ pub fn Bookmark.mark(edit self, shown: [Text], revision: Int) {
 
 // A move has no bearing on an item that's been seen since, so it needn't keep that item's entry.
 pub fn Bookmark.trim_moves(edit self) {
+  claim @moves.size == old @moves.size
+  claim every i, move in @moves {
+    earlier = (old @moves)[i]
+    move.folder_id == earlier.folder_id and move.revision == earlier.revision and every id: Text {
+      @seen_at(id) >= move.revision or move.unmarked.get(id) == earlier.unmarked.get(id)
+    }
+  }
+
   for edit move in @moves {
     move.unmarked.retain((id, _) => (@seen.get(id) else 0) < move.revision)
   }
 }
 
+pub spec fn Bookmark.has_moves_in_order(self) -> Bool {
+  every j in 0..@moves.size {
+    every i in 0..j { @moves[i].revision <= @moves[j].revision }
+  }
+}
+
 pub fn Bookmark.add_move(edit self, take move: SeenMove) {
+  claim every id: Text {
+    every at: Int {
+      @has_move(id, at)
+        == ((old self).has_move(id, at) or (id == move.folder_id and at == move.revision))
+    }
+  }
+
+  claim @moves.has(move) and every earlier in old @moves { @moves.has(earlier) }
+  claim if (old self).has_moves_in_order() { @has_moves_in_order() }
+
   @moves.insert(@moves.partition_point(it => it.revision <= move.revision), move)
 }
 

@@ -67,6 +67,24 @@ export mutation mark_seen(
   revision: Int,
   shown: List<Text>,
 ) {
+  claim succeeds
+    == (revision <= old db.revision
+      and every id in shown { (old db.changes).count_in(:under(id)) > 0 })
+
+  // What's saved is the caller's own bookmark, marked with just what they sent.
+  claim before marking.mark(_, whose, ids, at, when) {
+    identical(whose, access.reader(old db, user))
+      and ids == shown
+      and at == revision
+      and when == old tx.now
+  }
+
+  claim if succeeds {
+    any marking.mark(_, whose) returned _ {
+      db.bookmarks.row(tx.user_id) == some(Private(tx.user_id, whose.bookmark))
+    }
+  }
+
   if revision > db.revision or shown.any(id => db.changes.count_under(id) == 0) {
     fail calls.invalid("That list doesn't match the project. Reload the page, and try again.")
   }

@@ -1,5 +1,6 @@
 // Records what a member has marked as seen.
-import ../share/choices { Choices }
+import ../share/choices { Choices, is_watched }
+import ./bookmark { Bookmark }
 import ./history
 import ./net_effect { Effect }
 import ./seen_move { SeenMove }
@@ -8,18 +9,112 @@ import ./unseen { Reader, Unseen }
 
 // Marks the entries for `shown`, which were read on a screen that had the project at `revision`.
 pub fn mark(db: State, edit reader: Reader, shown: [Text], revision: Int, now: Moment) {
+  spec earlier = old reader.bookmark
+  claim identical(reader.choices, old reader.choices) and reader.joined == old reader.joined
+  claim reader.bookmark.lists_moves == earlier.lists_moves
+
+  // Only the marks of the entries that were shown move, to the screen's revision, and never back.
+  claim every id: Text {
+    reader.bookmark.seen_at(id)
+      == if shown.has(id) { max(earlier.seen_at(id), revision) } else { earlier.seen_at(id) }
+  }
+
+  // No move is forgotten. One is added for just the folders whose entries showed a move.
+  claim every id: Text {
+    every at: Int {
+      reader.bookmark.has_move(id, at)
+        == (earlier.has_move(id, at)
+          or (at == revision and shown.has(id) and showed_move(db, old reader, id, revision)))
+    }
+  }
+
+  claim if earlier.has_moves_in_order() { reader.bookmark.has_moves_in_order() }
+
+  // A new move leaves out the entries that are still waiting on that screen.
+  claim every unseen.up_to returned waiting {
+    every move in reader.bookmark.moves {
+      earlier.has_move(move.folder_id, move.revision) or leaves_waiting(move, waiting)
+    }
+  }
+
+  // The last catch-up moves up to this screen just when nothing on it is left to see.
+  claim any unseen.up_to(_, marked, at) returned waiting {
+    at == revision
+      and identical(marked.choices, reader.choices)
+      and identical(marked.bookmark.seen, reader.bookmark.seen)
+      and (reader.bookmark.caught_up, reader.bookmark.caught_up_at)
+        == if waiting.is_empty() and revision >= earlier.caught_up {
+          (revision, some(now))
+        } else {
+          (earlier.caught_up, earlier.caught_up_at)
+        }
+  }
+
+  // Nothing that was marked is still listed, and no edit that they weren't shown is hidden.
+  claim every id in shown { unseen.of_item(db, reader, id, revision) is none }
+  claim every id: Text {
+    if unseen.of_item(db, reader, id, db.revision) returns entry {
+      marked = if shown.has(id) { max(earlier.seen_at(id), revision) } else { earlier.seen_at(id) }
+      entry is not none
+        or not is_edited_in_sight(db, reader.choices, id, max(marked, reader.joined))
+    }
+  }
+
   moved = moved_folders(db, reader, shown, revision)
   reader.bookmark.mark(shown, revision)
   reader.bookmark.trim_moves()
 
   waiting = unseen.up_to(db, reader, revision)
-  for id, effect in moved {
-    reader.bookmark.add_move(move_except(waiting, id, revision, it => crossed_with(it, id, effect)))
-  }
+  add_moves(edit reader.bookmark, moved, waiting, revision)
 
   if revision >= reader.bookmark.caught_up and waiting.is_empty() {
     reader.bookmark.caught_up = revision
     reader.bookmark.caught_up_at = now
+  }
+}
+
+spec fn is_edited_in_sight(db: State, chosen: Choices, id: Text, since: Int) -> Bool {
+  since < db.revision
+    and history.snapshot_at(db, id, db.revision) is some(current)
+    and is_watched(chosen, current)
+    and history.snapshot_at(db, id, since)?.item != some(current.item)
+}
+
+fn add_moves(edit marked: Bookmark, moved: Map<Text, Effect?>, waiting: [Unseen], revision: Int) {
+  claim identical(marked, Bookmark { ..old marked, moves: marked.moves })
+  claim if (old marked).has_moves_in_order() { marked.has_moves_in_order() }
+  claim every move in marked.moves {
+    (old marked.moves).has(move) or leaves_waiting(move, waiting)
+  }
+
+  claim every id: Text {
+    every at: Int {
+      marked.has_move(id, at)
+        == ((old marked).has_move(id, at) or (at == revision and moved.has(id)))
+    }
+  }
+
+  for id, effect in moved {
+    invariant every folder_id: Text {
+      every at: Int {
+        marked.has_move(folder_id, at)
+          == ((old marked).has_move(folder_id, at)
+            or (at == revision and moved.has(folder_id) and not _rest.has(folder_id)))
+      }
+    }
+
+    marked.add_move(move_except(waiting, id, revision, it => crossed_with(it, id, effect)))
+  }
+}
+
+// Whether a move lists as unmarked just the entries that are inside its folder, at either end.
+spec fn leaves_waiting(move: SeenMove, waiting: [Unseen]) -> Bool {
+  every id: Text {
+    move.unmarked.has(id) == any news in waiting {
+      news.id == id
+        and ((news.before is some(was) and was.is_inside(move.folder_id))
+          or (news.after is some(now) and now.is_inside(move.folder_id)))
+    }
   }
 }
 
@@ -50,13 +145,31 @@ pub fn recover_moves(db: State, edit reader: Reader) {
 
 // Gives each folder the effect of its own entry, which is none if it's now ignored.
 fn moved_folders(db: State, reader: Reader, shown: [Text], revision: Int) -> Map<Text, Effect?> {
-  // They may have ignored the folder since its entry was put on the screen.
-  watching_all = Reader { ..reader, choices: Choices() }
-  moved = shown.filter(id => {
-    shows_move(db, reader, id, revision) or shows_move(db, watching_all, id, revision)
-  })
+  claim every id: Text {
+    result.has(id) == (shown.has(id) and showed_move(db, reader, id, revision))
+  }
 
+  moved = shown.filter(id => showed_move(db, reader, id, revision))
   Map.of(moved, id => (id, unseen.of_item(db, reader, id, revision)?.effect))
+}
+
+fn showed_move(db: State, reader: Reader, id: Str, revision: Int) -> Bool {
+  spec since = max(reader.bookmark.seen_at(id), reader.joined)
+  spec current = history.item_at(db, id, revision)
+  spec is_unseen_folder = since < revision and current?.kind == some(:folder)
+  claim if result { is_unseen_folder }
+
+  // A folder that they knew has moved if it's in another folder, or has entered or left. A new name
+  // isn't enough.
+  claim if is_unseen_folder and history.item_at(db, id, since) is some(seen) {
+    result
+      == (current?.folder_id != some(seen.folder_id)
+        or unseen.of_item(db, reader, id, revision)?.effect is some(:entered | :left))
+  }
+
+  // They may have ignored the folder since its entry was put on the screen.
+  shows_move(db, reader, id, revision)
+    or shows_move(db, Reader { ..reader, choices: Choices() }, id, revision)
 }
 
 fn shows_move(db: State, reader: Reader, id: Str, revision: Int) -> Bool {
@@ -80,6 +193,9 @@ fn move_except(
   revision: Int,
   tells_move: fn(Unseen) -> Bool,
 ) -> SeenMove {
+  claim result.folder_id == folder_id and result.revision == revision
+  claim leaves_waiting(result, waiting)
+
   var move = SeenMove { folder_id, revision, unmarked: Map() }
   for news in waiting {
     if news.before?.is_inside(folder_id) == true or news.after?.is_inside(folder_id) == true {
