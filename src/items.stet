@@ -9,13 +9,32 @@ import ./history
 import ./state { State }
 
 export mutation add(edit db: State, edit tx: Tx, folder_id: Text, kind: Kind, name: Name) -> Text {
+  claim if succeeds {
+    (old db.items).row(result) is none
+      and only_saves(old db, db, result, Item { name: trimmed(name), folder_id, kind })
+  }
+
   access.check_may_edit(tx)
   id = tx.new_id()
+  if id == root_id or db.items.has(id) { panic("a new id isn't in use") }
+
   place(edit db, tx, id, Item { name: trimmed(name), folder_id, kind })
   id
 }
 
 export mutation rename(edit db: State, edit tx: Tx, id: Text, name: Edit<Name>) -> Name {
+  claim if succeeds {
+    (old db.items).row(id) is some(was)
+      and only_saves(old db, db, id, Item { ..was, name: result })
+      and every shown: Name {
+        every typed: Name {
+          if identical(name, Edit.of(shown, typed)) {
+            shown == was.name and result == trimmed(typed)
+          }
+        }
+      }
+  }
+
   saved = access.item_to_edit(db, tx, id)
   new_name = trimmed(name.over(saved.name))
   place(edit db, tx, id, Item { ..saved, name: new_name })
@@ -23,12 +42,24 @@ export mutation rename(edit db: State, edit tx: Tx, id: Text, name: Edit<Name>) 
 }
 
 export mutation move(edit db: State, edit tx: Tx, id: Text, from: Seen<Text>, folder_id: Text) {
+  claim if succeeds {
+    (old db.items).row(id) is some(was)
+      and from.value == was.folder_id
+      and only_saves(old db, db, id, Item { ..was, folder_id })
+  }
+
   saved = access.item_to_edit(db, tx, id)
   from.check_unchanged(saved.folder_id, message: "Someone has just moved that. Look again first.")
   place(edit db, tx, id, Item { ..saved, folder_id })
 }
 
 export mutation set_status(edit db: State, edit tx: Tx, id: Text, from: Seen<Status>, to: Status) {
+  claim if succeeds {
+    (old db.items).row(id) is some(was)
+      and was.kind == :task(from.value)
+      and only_saves(old db, db, id, Item { ..was, kind: :task(to) })
+  }
+
   saved = access.item_to_edit(db, tx, id)
   status = saved.status() else fail calls.invalid("A folder has no status.")
   from.check_unchanged(status, message: "Someone has just set that task to “{status.label}”.")
@@ -37,6 +68,10 @@ export mutation set_status(edit db: State, edit tx: Tx, id: Text, from: Seen<Sta
 
 // allow(mass-assignment): `seen` is only compared with the saved row.
 export mutation delete(edit db: State, edit tx: Tx, id: Text, seen: Seen<Item>) {
+  claim if succeeds {
+    (old db.items).row(id) == some(seen.value) and only_saves(old db, db, id, none)
+  }
+
   seen.check_unchanged(access.item_to_edit(db, tx, id))
   if db.items.count_by(it => it.folder, id) > 0 {
     fail calls.invalid("That folder isn't empty. Move or delete what's in it first.")
@@ -46,11 +81,21 @@ export mutation delete(edit db: State, edit tx: Tx, id: Text, seen: Seen<Item>) 
 }
 
 export mutation restore(edit db: State, edit tx: Tx, id: Text) {
+  claim db.items.differs_only_at(old db.items, id)
+  claim if (old db.items).row(id) is some(was) { db.items.row(id) == some(was) }
+
   access.check_may_edit(tx)
+  if db.items.has(id) { return }  // A colleague has restored it already.
+
   var restored =
     history.last_known(db, id)?.item else fail calls.not_found("There's no such task or folder.")
   if not db.has_folder(restored.folder_id) { restored.folder_id = root_id }
   place(edit db, tx, id, restored)
+}
+
+// Whether the one difference between two projects is that this item is now `saved`.
+spec fn only_saves(before: State, after: State, id: Text, saved: Item?) -> Bool {
+  after.items.differs_only_at(before.items, id) and after.items.row(id) == saved
 }
 
 // Saves an item, if it can go in its folder.

@@ -131,6 +131,35 @@ test "an edit from a screen that's behind is refused only if that value has chan
   })
 }
 
+test "restoring a task that a colleague has restored leaves their later edits alone" {
+  play(() => {
+    (ann, bo) = (editor("ann"), editor("bo"))
+    logo = add_task(ann, "Logo")
+    remove(ann, logo)
+    ann.send(Server.items.restore(logo))
+    set_to(ann, logo, :done)
+    bo.send(Server.items.restore(logo))
+    expect current(bo, logo).kind == :task(:done)
+  })
+}
+
+test "of three editors who set one task's status at once, just one succeeds, and that lasts" {
+  set_time_limit(2m)
+  play(() => {
+    editors = [editor("ann"), editor("bo"), editor("cy")]
+    (logo, wanted) = (add_task(editors[0], "Logo"), [Status.in_progress, :blocked, :done])
+    simulate(only: [], () => {
+      replies = tasks.map_index(3, i => {
+        editors[i].post_call(Server.items.set_status(logo, Seen.of(Status.to_do), wanted[i]))
+      })
+
+      expect replies.count(reply => reply.contains("changed_elsewhere")) == 2
+      expect replies.find_where(reply => reply.status() == 200) is some(winner)
+        and current(editors[0], logo).kind == :task(wanted[winner])
+    })
+  })
+}
+
 test "of two editors who move two folders into each other at once, just one succeeds" {
   play(() => {
     (ann, bo) = (editor("ann"), editor("bo"))

@@ -13,12 +13,23 @@ import server/http
 import server/private_rows
 import server/saved_state
 import ./access
+import ./items
 import ./people
 import ./routes
 import ./state { database }
 
 // Only its owner can be shown a private row.
 claim never uses private_rows.read_as except [access.own, state.State.rules]
+
+// Each of these is proved to overwrite only what its editor was shown. A new one has to be too.
+claim never uses state.State.save except [
+  items.add,
+  items.rename,
+  items.move,
+  items.set_status,
+  items.delete,
+  items.restore,
+]
 
 fn main() {
   system.private_file_modes()  // so that this machine's other users can't read what it saves
