@@ -40,6 +40,7 @@
 - The catch-up list holds still while it's open, and says when more is waiting. It has up to 200 entries, and the rest follow. With a filter on, the button marks only those shown.
 - An entry names only the people whose edits lasted.
 - A newcomer's catch-up starts from when they were invited.
+- A drag is refused if a colleague has moved the item since you picked it up.
 - Only an empty folder can be deleted. Something that's restored goes back to its folder, or to the top if that has gone.
 - Two folders in the same place can't share a name, whatever its capitals. Tasks can.
 - Folders are listed before tasks, and each by name. There's no order to set by hand.

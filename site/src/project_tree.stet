@@ -5,7 +5,7 @@ import extra/tree_view
 import extra/tree_view/movable
 import extra/viewers/trees
 import widgets/toasts
-import ../../share/item { Kind, root_id }
+import ../../share/item { Item, Kind, root_id }
 import ../../share/snapshot { Snapshot }
 import ../../src/items
 import ./values { KindIcon }
@@ -20,16 +20,26 @@ pub view ProjectTree(everything: List<Snapshot>, selected: Str, may_edit: Bool) 
     on.select: router.push("/tasks?id={value}"),
   )
 
-  action drop(moved: movable.Move) {
+  // The tree goes on changing during a drag, while their eyes are on where the row is going.
+  // A row keeps its pointerdown to itself, so this is set by the events that come with that.
+  var when_picked_up: Map<Text, Item>? = none
+
+  fn put_down(moved: movable.Move) {
+    shown = @when_picked_up else @by_id
+    from = copy (shown.get(moved.id) else return).folder_id
+    @when_picked_up = none
+    drop(moved, from)
+  }
+
+  action drop(moved: movable.Move, from: Text) {
     queue if running
 
-    from = copy (@by_id.get(moved.id) else return).folder_id
     to = moved.parent else root_id
     if to == from {
       return toasts.show("A folder keeps what's in it in order of name.")
     }
 
-    // allow(unchecked-edit): they have just picked the row up, so they saw where it was.
+    // allow(unchecked-edit): `from` is where the row was when they picked it up.
     await Server.items.move(moved.id, Seen.of(from), to)
   }
 
@@ -38,7 +48,10 @@ pub view ProjectTree(everything: List<Snapshot>, selected: Str, may_edit: Bool) 
       tree={@tree}
       label="Folders and tasks"
       class="card project-tree"
-      on.move={drop(value)}
+      on.mousedown={@when_picked_up = @by_id}
+      on.pointerenter={if event.touch { @when_picked_up = @by_id }}
+      on.keydown={if event.alt { @when_picked_up = none }}
+      on.move={put_down(value)}
     >
       view text(it) {
         <RowText row={it} kind={@by_id.get(it.id)?.kind else :folder}/>

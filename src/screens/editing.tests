@@ -1,7 +1,7 @@
 import test_tabs { css }
 import server/scenarios { becomes_true, wait }
 import ../catch_up { news_for }
-import ../items { current, editor, rename_to, set_to }
+import ../items { current, editor, move_to, rename_to, set_to }
 import ../main { play }
 import ../sample { busy_week }
 
@@ -97,6 +97,59 @@ test "dragging a task onto a folder moves it there" {
       5s,
       () => news_for(week.maya).has("entered Dark mode, Backlog > Website / Content"),
     )
+  })
+}
+
+fn tree_row(name: Str) -> Text { css("[role=treeitem]", text: name) }
+
+test "a drop doesn't overwrite a colleague's move that was made during the drag" {
+  play(() => {
+    week = busy_week()
+    tab = week.tom.open_tab("/tasks")
+    tab.hover(tree_row("Dark mode"))
+    tab.pointer_down()
+    tab.hover(tree_row("Operations"))
+    move_to(week.ines, week.id("Dark mode"), week.id("Legal"))
+    wait(3s)
+    tab.hover(tree_row("Checkout"))
+    tab.pointer_up()
+    wait(3s)
+    expect current(week.tom, week.id("Dark mode")).folder_id == week.id("Legal")
+    expect tab.screen().contains("Someone has just moved that")
+
+    tab.drag(tree_row("Dark mode"), tree_row("Checkout"))
+    expect becomes_true(
+      5s,
+      () => current(week.tom, week.id("Dark mode")).folder_id == week.id("Checkout"),
+    )
+  })
+}
+
+test "nor one that was made while it waited behind a slow drop" {
+  play(() => {
+    week = busy_week()
+    tab = week.tom.open_tab("/tasks")
+    tab.set_network(:late_request(10s), only: "items/move")
+    tab.drag(tree_row("Gift cards"), tree_row("Checkout"))
+    tab.drag(tree_row("Dark mode"), tree_row("Checkout"))
+    move_to(week.ines, week.id("Dark mode"), week.id("Legal"))
+    expect becomes_true(1m, () => tab.screen().contains("Someone has just moved that"))
+    wait(1m)
+    expect current(week.tom, week.id("Gift cards")).folder_id == week.id("Checkout")
+    expect current(week.tom, week.id("Dark mode")).folder_id == week.id("Legal")
+  })
+}
+
+test "a move by the keys goes by where the row is, and not where it was clicked" {
+  play(() => {
+    week = busy_week()
+    tab = week.tom.open_tab("/tasks")
+    tab.click(tree_row("Email receipts"))
+    for folder_id in [week.id("Website"), "project"] {
+      tab.press("alt+shift+left")
+      wait(3s)
+      expect current(week.tom, week.id("Email receipts")).folder_id == folder_id
+    }
   })
 }
 
