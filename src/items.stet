@@ -7,6 +7,7 @@ import ../share/item { Item, Kind, Name, Status, root_id }
 import ./access
 import ./history
 import ./state { State }
+import ./tree { is_tree, is_within }
 
 export mutation add(edit db: State, edit tx: Tx, folder_id: Text, kind: Kind, name: Name) -> Text {
   claim if succeeds {
@@ -16,7 +17,7 @@ export mutation add(edit db: State, edit tx: Tx, folder_id: Text, kind: Kind, na
 
   access.check_may_edit(tx)
   id = tx.new_id()
-  if id == root_id or db.items.has(id) { panic("a new id isn't in use") }
+  if db.items.has(id) { panic("a new id isn't in use") }
 
   place(edit db, tx, id, Item { name: trimmed(name), folder_id, kind })
   id
@@ -100,18 +101,36 @@ spec fn only_saves(before: State, after: State, id: Text, saved: Item?) -> Bool 
 
 // Saves an item, if it can go in its folder.
 fn place(edit db: State, tx: Tx, id: Str, placed: Item) {
+  require id != root_id
+  claim if is_tree(old db.items) and (placed.is_folder() or not tree.is_folder(old db.items, id)) {
+    is_tree(db.items)
+  }
+
   if not db.has_folder(placed.folder_id) { fail calls.invalid("That folder no longer exists.") }
   if placed.is_folder() { check_folder_fits(db, id, placed) }
   db.save(tx, id, placed)
 }
 
 fn check_folder_fits(db: State, id: Str, folder: Item) {
+  claim if succeeds and db.items.has(id) { not is_within(db.items, folder.folder_id, id) }
+
+  // A folder may go anywhere else, if its name is free there.
+  claim if fails {
+    is_within(db.items, folder.folder_id, id)
+      or (db.items.find(it => it.folder_name, state.folder_name_key(folder)) is some((owner, _))
+        and owner != id)
+  }
+
   var above = copy folder.folder_id
   while db.items.get(above) is some(next) {
+    invariant is_within(db.items, folder.folder_id, id) == is_within(db.items, above, id)
+
+    proof tree.one_step(db.items, above, id)
     if above == id { fail calls.invalid("A folder can't go inside itself.") }
     above = next.folder_id
   }
 
+  proof tree.one_step(db.items, above, id)
   namesake = db.items.find(it => it.folder_name, state.folder_name_key(folder))
   if namesake is some((other_id, other)) and other_id != id {
     fail calls.invalid("There's already a folder called “{other.name}” there.")

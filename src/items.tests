@@ -103,6 +103,7 @@ test "each mistake is refused with its reason" {
     expect add_folder(ann, "DESIGN") fails e and e.message.contains("already a folder")
     expect remove(ann, design) fails e and e.message.contains("isn't empty")
     expect set_to(ann, design, :done) fails e and e.message.contains("has no status")
+    expect ann.send(Server.items.restore(root_id)) fails e and e.kind is :not_found
     blank_name = `{"folder_id":"project","kind":"folder","name":" \u2003"}`
     expect ann.post("/_calls/items/add", blank_name).contains("Enter a name")
     rename_to(ann, design, "DESIGN")

@@ -9,6 +9,7 @@ import ../share/choices { Choices }
 import ../share/item { Item, root_id }
 import ./bookmark { Bookmark }
 import ./roles { Role }
+import ./tree { is_tree }
 
 // A form shows the message that follows each `where`.
 pub type UserName = Text
@@ -140,6 +141,7 @@ pub State is saved_state.Stored {
 
     if not tx.skips_proof {
       proved require if before.has_whole_history() { after.has_whole_history() }
+      proved require if is_tree(before.items) { is_tree(items) }
     }
   }
 
@@ -186,7 +188,9 @@ spec fn State.has_last_edit_of(self, id: Text) -> Bool {
   }
 }
 
-pub proof fn new_state_is_valid() { claim State {}.has_whole_history() }
+pub proof fn new_state_is_valid() {
+  claim State {}.has_whole_history() and is_tree(State {}.items)
+}
 
 pub fn State.add_profile(edit self, user_id: Str, name: UserName) {
   @profiles.put(user_id, Profile { name, joined: @revision })
@@ -195,6 +199,9 @@ pub fn State.add_profile(edit self, user_id: Str, name: UserName) {
 // Saves an item, or deletes it if `edited` is none, and records that in the history.
 pub fn State.save(edit self, tx: saved_state.Tx, id: Str, edited: Item?) {
   claim if (old self).has_whole_history() { @has_whole_history() }
+  claim if is_tree(old @items) and tree.may_save(old @items, id, edited) { is_tree(@items) } by {
+    tree.saving_keeps_tree(old @items, @items, id)
+  }
 
   saved = @items.get(id)
   if saved == edited { return }
