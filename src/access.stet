@@ -55,6 +55,12 @@ pub fn own_bookmark(db: State, user: User) -> Bookmark {
   own(user, stored) else panic("a bookmark is saved under its owner's id")
 }
 
+pub fn save_own_bookmark(edit db: State, user: User, tx: Tx, take marked: Bookmark) {
+  require user.id == tx.user_id  // The server sees to this, but a proof can't tell.
+
+  db.bookmarks.put(tx.user_id, Private(tx.user_id, marked))
+}
+
 pub fn own_profile(db: State, user: User) -> Profile {
   db.profiles.get(user.id) else panic("every account has a profile")
 }
@@ -65,6 +71,7 @@ pub fn reader(db: State, user: User) -> Reader {
     and db.profiles.row(user.id)?.joined == some(result.joined)
   claim identical(result.bookmark.seen, saved.seen) and result.bookmark.caught_up == saved.caught_up
   claim if saved.lists_moves { identical(result.bookmark, saved) }
+  claim every move in saved.moves { result.bookmark.has_move(move.folder_id, move.revision) }
 
   var found = Reader {
     choices: own_choices(db, user),

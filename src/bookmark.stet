@@ -71,12 +71,22 @@ pub fn Bookmark.add_move(edit self, take move: SeenMove) {
   @moves.insert(@moves.partition_point(it => it.revision <= move.revision), move)
 }
 
-// Whether each mark has stayed where it was in `earlier`, or moved on to no further than `latest`.
-pub fn Bookmark.follows(self, earlier: Bookmark, latest: Int) -> Bool {
+// Whether it has every move that `earlier` has, and no mark has gone back.
+pub fn Bookmark.keeps(self, earlier: Bookmark) -> Bool {
+  claim result
+    == (earlier.caught_up <= @caught_up
+      and every id, revision in earlier.seen { revision <= @seen_at(id) }
+      and every move in earlier.moves { @has_move(move.folder_id, move.revision) })
+
   kept = Set.of(@moves.map(move => (move.folder_id, move.revision)))
   earlier.seen.all((id, revision) => revision <= @seen_at(id))
-    and @seen.all((_, revision) => revision <= latest)
-    and earlier.caught_up <= @caught_up <= latest
+    and earlier.caught_up <= @caught_up
     and earlier.moves.all(move => kept.has((move.folder_id, move.revision)))
+}
+
+// Whether no mark is past `latest`, and no move is past its folder's mark.
+pub fn Bookmark.ends_by(self, latest: Int) -> Bool {
+  @seen.all((_, revision) => revision <= latest)
+    and @caught_up <= latest
     and @moves.all(move => move.revision <= @seen_at(move.folder_id))
 }

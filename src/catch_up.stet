@@ -91,7 +91,7 @@ export mutation mark_seen(
 
   var reader = access.reader(db, user)
   marking.mark(db, edit reader, shown, revision, tx.now)
-  db.bookmarks.put(tx.user_id, Private(tx.user_id, reader.bookmark))
+  access.save_own_bookmark(edit db, user, tx, reader.bookmark)
 }
 
 // Whether an entry shows an item with its effect, and with just the values that differ.

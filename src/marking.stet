@@ -120,6 +120,10 @@ spec fn leaves_waiting(move: SeenMove, waiting: [Unseen]) -> Bool {
 
 // Fills in the moves of a bookmark that was saved without them, from its folders' marks.
 pub fn recover_moves(db: State, edit reader: Reader) {
+  claim every move in old reader.bookmark.moves {
+    reader.bookmark.has_move(move.folder_id, move.revision)
+  }
+
   var marked_alone = List<(Text, Int)>()
   for id, seen_at in copy reader.bookmark.seen {
     revision = history.last_move(db, id, reader.joined, seen_at) else continue

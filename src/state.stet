@@ -132,12 +132,19 @@ pub State is saved_state.Stored {
     kept_own_bookmark = tx.keeps_rule("only you mark what you've seen", own_bookmark)
     proved require kept_own_bookmark
 
-    moves_on = bookmarks.all_changes(before.bookmarks, (id, was, now) => {
+    stays_seen = bookmarks.all_changes(before.bookmarks, (id, was, now) => {
       owner = private_rows.read_as(id)
-      now?.read(owner) is some(later) and later.follows(was?.read(owner) else Bookmark {}, revision)
+      now?.read(owner) is some(later) and later.keeps(was?.read(owner) else Bookmark {})
     })
 
-    tx.guard_rule("what's seen stays seen, and nothing is seen before it happens", moves_on)
+    kept_seen = tx.keeps_rule("what's seen stays seen", stays_seen)
+    proved require kept_seen
+
+    is_past = bookmarks.all_changes(before.bookmarks, (id, _, now) => {
+      now?.read(private_rows.read_as(id)) is some(later) and later.ends_by(revision)
+    })
+
+    tx.guard_rule("nothing is seen before it happens", is_past)
 
     if not tx.skips_proof {
       proved require if before.has_whole_history() { after.has_whole_history() }

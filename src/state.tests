@@ -104,6 +104,6 @@ test "a marked move is never forgotten, and never runs ahead of its folder's mar
     moves: [SeenMove { folder_id: "inner", revision: 2, unmarked: Map() }],
   }
 
-  expect moved.follows(plain, 3) and not plain.follows(moved, 3)
-  expect not Bookmark { moves: moved.moves }.follows(Bookmark {}, 3)
+  expect moved.keeps(plain) and moved.ends_by(3) and not plain.keeps(moved)
+  expect not Bookmark { moves: moved.moves }.ends_by(3)
 }

@@ -14,7 +14,8 @@ export mutation choose(user: User, edit db: State, edit tx: Tx, folder_id: Text,
 
   // What an older bookmark's moves cover depends on the choices, so that's settled first.
   if not access.own_bookmark(db, user).lists_moves {
-    db.bookmarks.put(tx.user_id, Private(tx.user_id, access.reader(db, user).bookmark))
+    settled = access.reader(db, user).bookmark
+    access.save_own_bookmark(edit db, user, tx, settled)
   }
 
   var chosen = access.own_choices(db, user)
