@@ -53,6 +53,9 @@ fn Diary.fair_places(self, id: Str, start: Int) -> List<Trail> {
   var places: List<Trail> = [trail_in(@screens[start].project, id)]
   for move in @moves.filter(it => it.screen > start).sorted_by(it => it.screen) {
     project = @screens[move.screen].project
+    is_inside = trail_in(project, id).has(move.folder) or trail_in(@now(), id).has(move.folder)
+    if not is_inside { continue }
+
     own_effect = move.unmarked.first_where(it => it.id == id)?.effect
     places = without_repeats(places.flat_map(place => {
       depth = place.find(move.folder) else return [copy place]
@@ -244,13 +247,14 @@ fn first_project() -> State {
   db
 }
 
-// These choices, none at all, and these with one folder's turned around.
+// These choices, none at all, these with one folder's turned around, and one folder ignored.
 fn choices_near(chosen: Choices, project: Project, folders: [Text]) -> List<Choices> {
   var near: List<Choices> = [copy chosen, Choices()]
   for id in folders {
     var other = copy chosen
     other[id] = if watches(chosen, trail_in(project, id)) { :ignore } else { :watch }
     near.push(other)
+    near.push(Map.of([copy id], it => (it, Choice.ignore)))
   }
 
   near
@@ -293,9 +297,9 @@ fn complaint_in(steps: [Step]) -> Complaint? {
 // A long run is hard to read, so a complaint comes with just the steps that it needs.
 fn shortest_complaint(take steps: List<Step>) -> (List<Step>, Complaint)? {
   var found = try complaint_in(steps)
-  for _ in 0..4 {
-    for i in reverse 0..steps.size {
-      shorter = steps[..i] + steps[i + 1..]
+  for size in [32, 8, 1, 1, 1] {
+    for i in reverse 0..steps.size / size {
+      shorter = steps[..i * size] + steps[(i + 1) * size..]
       found = complaint_in(shorter) else continue
       steps = shorter
     }
@@ -317,4 +321,22 @@ test "nor does any in a long, busy run" {
 test "or among many moves that are marked one at a time" {
   set_time_limit(5m)
   expect shortest_complaint(restless_run(each(1..=200))) == none
+}
+
+// A random run seldom takes back just the move that was left unmarked.
+test "or when a move inside a folder is undone, after the folder's own was marked" {
+  set_time_limit(5m)
+  (folder, ignored, detour) = (each(1, 3), each(0..=4), each(0..=4))
+  for (inner, home) in [(3, 1), (4, 3), (5, 2), (6, 3), (7, 4)] {
+    steps: List<Step> = [
+      :choose(ignored, :ignore),
+      :move(inner, detour),
+      :move(folder, 2),
+      :mark(0, :only(folder)),
+      :move(inner, home),
+      :mark(3, :all),
+    ]
+
+    expect shortest_complaint(steps) == none
+  }
 }
