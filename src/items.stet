@@ -123,14 +123,11 @@ fn check_folder_fits(db: State, id: Str, folder: Item) {
 
   var above = copy folder.folder_id
   while db.items.get(above) is some(next) {
-    invariant is_within(db.items, folder.folder_id, id) == is_within(db.items, above, id)
-
     proof tree.one_step(db.items, above, id)
     if above == id { fail calls.invalid("A folder can't go inside itself.") }
     above = next.folder_id
   }
 
-  proof tree.one_step(db.items, above, id)
   namesake = db.items.find(it => it.folder_name, state.folder_name_key(folder))
   if namesake is some((other_id, other)) and other_id != id {
     fail calls.invalid("There's already a folder called “{other.name}” there.")

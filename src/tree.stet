@@ -42,7 +42,6 @@ pub proof fn nothing_is_inside_itself(items: Items, id: Text) {
   claim if items.row(id) is some(found) { not is_within(items, found.folder_id, id) }
 
   if items.row(id) is some(found) {
-    prove is_within(items, id, root_id)
     prove every out: Steps {
       if up_from(items, id, out.count) == some(root_id) {
         not is_within(items, found.folder_id, id)
@@ -182,7 +181,6 @@ proof fn keeps_way_up_in(before: Items, after: Items, edited: Text, id: Text, st
   claim is_within(after, id, root_id)
 
   one_step(before, id, edited)
-  one_step(after, id, root_id)
   if steps > 0 and id != edited and before.row(id) is some(found) {
     keeps_way_up_in(before, after, edited, found.folder_id, steps - 1)
   }

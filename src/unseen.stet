@@ -161,7 +161,6 @@ fn as_known(
   var known = try history.snapshot_at(db, id, since)
   for done, move in reader.bookmark.moves {
     invariant seen is some(was) and known.id == was.id and known.item == was.item
-    invariant if seen is some(was) and has_no_marked_move(reader, was, since) { known == was }
     invariant every at, marked in reader.bookmark.moves {
       if seen is some(was)
           and now is some(current)
