@@ -5,7 +5,7 @@ import server/two_worlds
 import ../share/item { root_id }
 import ./account { joined, signed_in }
 import ./catch_up { mark_all, report_for }
-import ./items { add_folder, add_task }
+import ./items { add_folder, add_task, move_to, remove, rename_to }
 import ./main { play }
 import ./people { invited }
 import ./watching { set_choice }
@@ -45,12 +45,18 @@ test "not even an admin can tell what a member watches, or what they've seen" wi
   set_time_limit(5m)
   two_worlds.run(play, worlds => {
     (admin, bo, cy) = (signed_in("admin"), joined("bo"), joined("cy"))
-    design = add_folder(admin, "Design")
+    (design, drafts) = (add_folder(admin, "Design"), add_folder(admin, "Drafts"))
     _ = worlds.secretly(owner: bo, outsiders: [admin, cy], () => {
       set_choice(bo, design, :ignore)
-      bo.post_call(Server.catch_up.mark_seen(1, [design]))
+      set_choice(bo, drafts, :watch)
+      bo.post_call(Server.catch_up.mark_seen(2, [design, drafts]))
     })
 
+    // A made-up edit is refused too early to show whether a real one would be.
+    rename_to(admin, drafts, "Sketches")
+    move_to(admin, drafts, design)
+    remove(admin, drafts)
+    admin.send(Server.items.restore(drafts))
     try_remaining_calls(admin)
   })
 }
