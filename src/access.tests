@@ -5,7 +5,7 @@ import server/two_worlds
 import ../share/item { root_id }
 import ./account { joined, signed_in }
 import ./catch_up { mark_all, report_for }
-import ./items { add_folder, add_task, move_to, remove, rename_to }
+import ./items { add_folder, add_task, move_to, remove, rename_to, set_to }
 import ./main { play }
 import ./people { invited }
 import ./watching { set_choice }
@@ -46,6 +46,7 @@ test "not even an admin can tell what a member watches, or what they've seen" wi
   two_worlds.run(play, worlds => {
     (admin, bo, cy) = (signed_in("admin"), joined("bo"), joined("cy"))
     (design, drafts) = (add_folder(admin, "Design"), add_folder(admin, "Drafts"))
+    logo = add_task(admin, "Logo", design)
     _ = worlds.secretly(owner: bo, outsiders: [admin, cy], () => {
       set_choice(bo, design, :ignore)
       set_choice(bo, drafts, :watch)
@@ -53,6 +54,7 @@ test "not even an admin can tell what a member watches, or what they've seen" wi
     })
 
     // A made-up edit is refused too early to show whether a real one would be.
+    set_to(admin, logo, :done)
     rename_to(admin, drafts, "Sketches")
     move_to(admin, drafts, design)
     remove(admin, drafts)
