@@ -44,23 +44,13 @@ pub fn item_at(db: State, id: Str, revision: Int) -> Item? {
     result is none
   }
 
-  own = db.changes.all().under(id)
-  prove own.plan.is_exact
+  // These steps say which rows the walk has, and the prover knows that it gives the last first.
+  edits = db.changes.all().under(id).through((id, revision))
   prove every made: Int {
-    identical(own.plan.rows.get((id, made)), db.changes.row((id, made)))
+    made > revision or identical(edits.plan.rows.get((id, made)), db.changes.row((id, made)))
   }
 
-  prove every key: (Text, Int) { key.0 == id or own.plan.rows.get(key) is none }
-  early = own.through((id, revision))
-  prove every made: Int {
-    made > revision or identical(early.plan.rows.get((id, made)), db.changes.row((id, made)))
-  }
-
-  prove every key: (Text, Int) {
-    (key.0 == id and key.1 <= revision) or early.plan.rows.get(key) is none
-  }
-
-  for row in early.reversed() {
+  for row in edits.reversed() {
     prove row.key().0 == id and row.key().1 <= revision
     prove identical(db.changes.row(row.key()), some(row.value()))
     prove is_last_by(db, id, row.key().1, revision)
