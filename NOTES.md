@@ -1,7 +1,7 @@
 # Notes
 
 ## Open questions
-- **Should a marked move also cover a task inside that has an unmarked entry of its own?** The ticket covers only those that had none, so today it doesn't. Say Menu is set to Done, Sprint 1 moves to Archive, and you mark only the move and then ignore Archive. Menu's entry stays, and now says that it left too. If that edit is undone, the entry goes.
+- **Should a marked move also cover a task inside that has an unmarked entry of its own?** The ticket covers only those that had none, so today it doesn't. Say Menu is set to Done, Sprint 1 moves to Archive, and you mark only the move and then ignore Archive. Menu's entry stays, and now says that it left too, which is an exception to rule 5. If that edit is undone, the entry goes.
 
 ## Rules that always hold
 
