@@ -324,3 +324,35 @@ test "or if its own move is marked on a screen from before it left" {
     expect news_for(maya).has("left Logo, Website / Sprint 1 > Archive / Sprint 1")
   })
 }
+
+// ## A task that was elsewhere when its folder entered or left
+
+test "a task that follows its folder into sight is reported, though that move was marked" {
+  detour = each(0, 1, 2)
+  play(() => {
+    Studio { ann, maya, website, archive, sprint, menu, extras, .. } = studio()
+    set_choice(maya, website, :ignore)
+    set_choice(maya, extras, :ignore)
+    hiding_place = [copy website, copy extras].get(detour)
+    if hiding_place is some(folder_id) { move_to(ann, menu, folder_id) } else { remove(ann, menu) }
+    move_to(ann, sprint, archive)
+    expect news_for(maya) == ["entered Sprint 1, Website > Archive"]
+
+    mark_everything(maya)
+    ann.send(Server.items.restore(menu))
+    move_to(ann, menu, sprint)
+    expect news_for(maya) == ["entered Menu, Website / Sprint 1 > Archive / Sprint 1"]
+  })
+}
+
+test "and so is one that follows it out of sight" {
+  play(() => {
+    Studio { ann, maya, website, archive, sprint, menu, extras, icons, .. } = studio()
+    set_choice(maya, archive, :ignore)
+    move_to(ann, menu, website)
+    move_to(ann, sprint, archive)
+    for id in [copy sprint, extras, icons] { mark_one(maya, id) }
+    move_to(ann, menu, sprint)
+    expect news_for(maya) == ["left Menu, Website / Sprint 1 > Archive / Sprint 1"]
+  })
+}
