@@ -22,8 +22,15 @@ import ./watching
 
 data Screen { db: State, project: Project, entries: List<Entry> }
 
-// `effect` is what the folder's entry said, and `unmarked` has the entries that were left.
-data MarkedMove { folder: Text, screen: Int, effect: Effect?, unmarked: List<Entry> }
+// `effect` is what the folder's entry said under `chosen`, and `unmarked` has the entries that were
+// left.
+data MarkedMove {
+  folder: Text,
+  screen: Int,
+  effect: Effect?,
+  unmarked: List<Entry>,
+  chosen: Choices,
+}
 
 data Diary {
   screens: List<Screen>,
@@ -48,7 +55,7 @@ type Complaint =
   | marked_later_edit
 
 // Returns the places where the reader may fairly take an item to be, going on from where it was on
-// the screen `start`. The last has the most of their marked moves in it.
+// the screen `start`. If it's in the last, they have nothing to learn about where it is.
 fn Diary.fair_places(self, id: Str, start: Int) -> List<Trail> {
   var places: List<Trail> = [trail_in(@screens[start].project, id)]
   for move in @moves.filter(it => it.screen > start).sorted_by(it => it.screen) {
@@ -68,6 +75,8 @@ fn Diary.fair_places(self, id: Str, start: Int) -> List<Trail> {
         none if really_went => [taken]
         // "Entries that you didn't mark stay."
         some(:entered | :left) if really_went or own_effect == move.effect => [copy place]
+        // They needn't take it to have entered or left with the folder, since they weren't told so.
+        _ if watches(move.chosen, place) != watches(move.chosen, taken) => [taken, copy place]
         else => [copy place, taken]
       }
     }))
@@ -85,6 +94,18 @@ fn without_repeats(places: [Trail]) -> List<Trail> {
   kept
 }
 
+// Whether every later move was marked under these choices, on a screen that was true to `place`.
+// One may not be if the item's own entry was marked afterward, on an older screen.
+fn Diary.has_kept_track(self, id: Str, place: Trail, chosen: Choices) -> Bool {
+  @moves.filter(it => it.screen > @seen_on(id)).all(move => {
+    then = trail_in(@screens[move.screen].project, id)
+    move.chosen == chosen
+      and (then.is_empty()
+        or watches(chosen, then) == watches(chosen, place)
+        or move.unmarked.any(it => it.id == id))
+  })
+}
+
 fn Diary.is_fair(self, id: Str, chosen: Choices, entry: Entry?) -> Bool {
   (was, now, trail) = (@as_seen(id), @now().get(id), trail_in(@now(), id))
   if entry is some(listed) and some(listed.subject) != (now else was) { return false }
@@ -94,6 +115,14 @@ fn Diary.is_fair(self, id: Str, chosen: Choices, entry: Entry?) -> Bool {
     } else {
       entry is none
     }
+  }
+
+  // Rules 2 and 4: while their choices stay as they were, only an item's own entry can tell them
+  // that it has entered or left.
+  last_place = trail_in(@screens[@seen_on(id)].project, id)
+  if @has_kept_track(id, last_place, chosen)
+      and not @has_right_effect(last_place, id, chosen, entry?.effect) {
+    return false
   }
 
   // Rules 3 and 5: there's nothing to tell if all that differs is a move that they've marked.
@@ -193,12 +222,13 @@ fn Diary.mark(edit self, edit db: State, screen: Int, shown: List<Text>) {
   if entries_in(paused) != unmarked { fail Complaint.changed_others(unmarked, entries_in(paused)) }
 
   if unmarked.is_empty() { @caught_up = max(@caught_up, screen) }
+  chosen = access.own_choices(db, bo())
   for id in shown.filter(id => @seen_on(id) < screen) {
     effect = listed.first_where(it => it.id == id)?.effect
     if @screens[screen].project.get(id) is some(now)
         and (effect is some(:entered | :left)
           or (@as_seen(id) is some(was) and was.folder_id != now.folder_id)) {
-      @moves.push(MarkedMove { folder: id, screen, effect, unmarked })
+      @moves.push(MarkedMove { folder: id, screen, effect, unmarked, chosen })
     }
 
     @last_marked[id] = screen
