@@ -32,6 +32,7 @@
 - A folder is reported as a task is, and its own choice is the nearest. Renaming or moving it makes one entry. What's inside gets entries only if it entered or left what you watch.
 - Marking a folder's move, alone or with the rest, covers that move for everything inside it, at any depth, that had no entry of its own. That goes by the project as it was on your screen, and by your choices when you mark. Edits inside that you weren't shown still wait, and entries that you didn't mark stay.
 - An unmarked entry that entered or left with a marked folder stays, even if the task's own changes are undone. One that entered or left for some other reason goes when that's undone, and the marked move doesn't bring it back.
+- If a task was elsewhere when its folder entered or left, marking that move doesn't cover it. It gets an entry of its own when it follows.
 - A move that was marked before the app kept a list of them is covered too. If you haven't marked everything as seen since, the entries that are already listed inside that folder stay.
 - A folder that's listed as entering or leaving with a folder above it counts as having moved too. Marking just its new name covers no move for what's inside.
 - Today's choices judge both ends of a move that you haven't marked. Changing a choice never makes anything else "enter" or "leave", and nor does marking.

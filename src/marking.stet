@@ -30,10 +30,11 @@ pub fn mark(db: State, edit reader: Reader, shown: [Text], revision: Int, now: M
 
   claim if earlier.has_moves_in_order() { reader.bookmark.has_moves_in_order() }
 
-  // A new move leaves out the entries that are still waiting on that screen.
+  // A new move has today's choices, and leaves out the entries that still wait on that screen.
   claim every unseen.up_to returned waiting {
     every move in reader.bookmark.moves {
-      earlier.has_move(move.folder_id, move.revision) or leaves_waiting(move, waiting)
+      earlier.has_move(move.folder_id, move.revision)
+        or (identical(move.choices, reader.choices) and leaves_waiting(move, waiting))
     }
   }
 
@@ -65,7 +66,7 @@ pub fn mark(db: State, edit reader: Reader, shown: [Text], revision: Int, now: M
   reader.bookmark.trim_moves()
 
   waiting = unseen.up_to(db, reader, revision)
-  add_moves(edit reader.bookmark, moved, waiting, revision)
+  add_moves(edit reader.bookmark, moved, waiting, revision, reader.choices)
 
   if revision >= reader.bookmark.caught_up and waiting.is_empty() {
     reader.bookmark.caught_up = revision
@@ -80,11 +81,18 @@ spec fn is_edited_in_sight(db: State, chosen: Choices, id: Text, since: Int) -> 
     and history.snapshot_at(db, id, since)?.item != some(current.item)
 }
 
-fn add_moves(edit marked: Bookmark, moved: Map<Text, Effect?>, waiting: [Unseen], revision: Int) {
+fn add_moves(
+  edit marked: Bookmark,
+  moved: Map<Text, Effect?>,
+  waiting: [Unseen],
+  revision: Int,
+  chosen: Choices,
+) {
   claim identical(marked, Bookmark { ..old marked, moves: marked.moves })
   claim if (old marked).has_moves_in_order() { marked.has_moves_in_order() }
   claim every move in marked.moves {
-    (old marked.moves).has(move) or leaves_waiting(move, waiting)
+    (old marked.moves).has(move)
+      or (identical(move.choices, chosen) and leaves_waiting(move, waiting))
   }
 
   claim every id: Text {
@@ -103,7 +111,8 @@ fn add_moves(edit marked: Bookmark, moved: Map<Text, Effect?>, waiting: [Unseen]
       }
     }
 
-    marked.add_move(move_except(waiting, id, revision, it => crossed_with(it, id, effect)))
+    move = move_except(waiting, id, revision, it => crossed_with(it, id, effect))
+    marked.add_move(SeenMove { ..move, choices: chosen })
   }
 }
 

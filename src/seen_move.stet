@@ -7,8 +7,14 @@ import ../share/snapshot { Crumb, Snapshot }
 pub type OwnEntry = carried | edited
 
 // `revision` was on the screen. `unmarked` has the entries inside the folder that were left
-// waiting, by item id.
-pub data SeenMove { folder_id: Text, revision: Int, unmarked: Map<Text, OwnEntry> }
+// waiting, by item id. `choices` are those that it was marked under, which older builds didn't
+// save.
+pub data SeenMove {
+  folder_id: Text,
+  revision: Int,
+  unmarked: Map<Text, OwnEntry>,
+  choices: Choices = Map(),
+}
 
 // Returns an item as its reader knows it after this move, given how they knew it before. `folder`
 // is as it was at the move's revision, and `then` looks up the item there, which is seldom needed.
@@ -26,13 +32,23 @@ pub fn SeenMove.apply(
   // The item stays where it was, or goes with the folder and keeps its place inside that.
   claim result == known or @has_taken(folder, known, result)
 
-  // It takes along an item that had no entry, and that's as it was within the folder, either now
-  // or on the screen that was marked.
+  // Under the choices that it was marked with, it takes an item in or out of sight only if the
+  // screen had it there already, with no entry left waiting.
+  claim if identical(chosen, @choices) and is_watched(chosen, result) != is_watched(chosen, known) {
+    not @unmarked.has(known.id)
+      and then() is some(actual)
+      and is_watched(chosen, actual) == is_watched(chosen, result)
+  }
+
+  // Otherwise it takes along an item that had no entry, and that's as it was within the folder,
+  // either now or on the screen that was marked.
   claim if not would_loop(folder, known, @folder_id)
       and @unmarked.get(known.id) != some(:carried)
       and now is some(current)
       and current.item == known.item
-      and current.has_same_place_in(@folder_id, known) {
+      and current.id == known.id
+      and @has_taken(folder, known, current)
+      and is_watched(@choices, current) == is_watched(@choices, known) {
     @has_taken(folder, known, result)
   }
 
@@ -65,10 +81,12 @@ pub fn SeenMove.apply(
     path: folder.path + [Crumb { id: @folder_id, name: folder.item.name }] + way_down[1..],
   }
 
-  // If nothing else differs, an entry would only repeat the move.
+  // If nothing else differs, an entry would only repeat the move, unless that takes the item in or
+  // out of what they watched. They'd have expected an entry of its own for that.
   is_otherwise_as_known = now is some(current)
     and current.item == known.item
     and current.has_same_place_in(@folder_id, known)
+    and is_watched(@choices, moved) == is_watched(@choices, known)
 
   is_covered = match @unmarked.get(known.id) {
     some(:carried) => false

@@ -62,6 +62,11 @@ pub fn of_item(db: State, reader: Reader, id: Str, revision: Int) -> Unseen? {
     result?.effect == net_effect.between(seen, now, reader.choices)
   }
 
+  // It does so whatever moves they've marked, if the item has entered or left only since then.
+  claim if since < revision and seen is some(was) and has_kept_track(db, reader, was, since) {
+    result?.effect == net_effect.between(seen, now, reader.choices)
+  }
+
   // Nobody is told of what they've seen, or of values that were changed back.
   claim if since >= revision or (seen is none and not is_in) { result is none }
   claim if seen?.item == now?.item and result is some(entry) { entry.effect is :entered | :left }
@@ -93,6 +98,19 @@ spec fn has_no_marked_move(reader: Reader, seen: Snapshot, since: Int) -> Bool {
   }
 }
 
+// Whether each later move was marked under today's choices, on a screen where the item hadn't
+// entered or left, or had an entry that was left waiting.
+spec fn has_kept_track(db: State, reader: Reader, seen: Snapshot, since: Int) -> Bool {
+  every move in reader.bookmark.moves {
+    move.revision <= since
+      or (identical(move.choices, reader.choices)
+        and if history.snapshot_at(db, seen.id, move.revision) is some(then) {
+          is_watched(reader.choices, then) == is_watched(reader.choices, seen)
+            or move.unmarked.has(seen.id)
+        })
+  }
+}
+
 spec fn is_only_marked_move(
   reader: Reader,
   at: Int,
@@ -107,13 +125,17 @@ spec fn is_only_marked_move(
   }
 }
 
-// Whether an item is as it was, but for this move, and wasn't left with an entry that told of it.
+// Whether an item is as it was, but for this move, and isn't owed an entry that tells of it.
 spec fn is_all_that_differs(db: State, move: SeenMove, seen: Snapshot, now: Snapshot) -> Bool {
   history.snapshot_at(db, move.folder_id, move.revision) is some(folder)
+    and now.id == seen.id
     and now.item == seen.item
     and move.has_taken(folder, seen, now)
     and not seen_move.would_loop(folder, seen, move.folder_id)
     and move.unmarked.get(seen.id) != some(:carried)
+    and (is_watched(move.choices, now) == is_watched(move.choices, seen)
+      or (not move.unmarked.has(seen.id)
+        and identical(history.snapshot_at(db, seen.id, move.revision), some(now))))
 }
 
 // Whether this entry, which starts from the last catch-up, tells `news` better and loses nothing.
@@ -148,6 +170,10 @@ fn as_known(
   spec seen = history.snapshot_at(db, id, since)
   claim result?.id == seen?.id and result?.item == seen?.item
   claim if seen is some(was) and has_no_marked_move(reader, was, since) { result == seen }
+  claim if seen is some(was) and has_kept_track(db, reader, was, since) {
+    result is some(found) and is_watched(reader.choices, found) == is_watched(reader.choices, was)
+  }
+
   claim every at, move in reader.bookmark.moves {
     if seen is some(was)
         and now is some(current)
@@ -161,6 +187,10 @@ fn as_known(
   var known = try history.snapshot_at(db, id, since)
   for done, move in reader.bookmark.moves {
     invariant seen is some(was) and known.id == was.id and known.item == was.item
+    invariant if seen is some(was) and has_kept_track(db, reader, was, since) {
+      is_watched(reader.choices, known) == is_watched(reader.choices, was)
+    }
+
     invariant every at, marked in reader.bookmark.moves {
       if seen is some(was)
           and now is some(current)

@@ -26,7 +26,13 @@ pub fn trail_in(project: Project, id: Str) -> Trail {
 
 // `listed` has the items that had an entry then, and `swept` those of them that were listed as
 // entering or leaving with this folder.
-data MarkedMove { folder: Text, screen: Int, listed: List<Text>, swept: List<Text> }
+data MarkedMove {
+  folder: Text,
+  screen: Int,
+  listed: List<Text>,
+  swept: List<Text>,
+  chosen: Map<Text, Choice>,
+}
 
 data Model {
   screens: List<Project>,
@@ -36,9 +42,11 @@ data Model {
   moves: List<MarkedMove> = [],
 }
 
-fn Model.watches(self, trail: [Text]) -> Bool {
+fn Model.watches(self, trail: [Text]) -> Bool { is_chosen(@chosen, trail) }
+
+fn is_chosen(chosen: Map<Text, Choice>, trail: [Text]) -> Bool {
   for id in trail {
-    if @chosen.get(id) is some(choice) { return choice is :watch }
+    if chosen.get(id) is some(choice) { return choice is :watch }
   }
 
   not trail.is_empty()
@@ -61,6 +69,7 @@ fn Model.known_trail(self, id: Str, start: Int, screen: Int) -> Trail {
       and [@watches(known), @watches(actual)].has(@watches(moved))
     is_otherwise_as_seen = @screens[screen].get(id) == @screens[start].get(id)
       and trail_in(@screens[screen], id).starts_with(known[..depth + 1])
+      and is_chosen(move.chosen, moved) == is_chosen(move.chosen, known)
     if is_covered or (is_otherwise_as_seen and not move.swept.has(id)) { known = moved }
   }
 
@@ -117,7 +126,7 @@ fn Model.mark(edit self, screen: Int, shown: [Text], ids: [Text]) {
       earlier.has_crossed(id, screen) and (sat_still or earlier.effect(id, screen) == effects[i])
     })
 
-    @moves.push(MarkedMove { folder, screen, listed, swept })
+    @moves.push(MarkedMove { folder, screen, listed, swept, chosen: @chosen })
   }
 
   if listed.is_empty() { @caught_up = max(@caught_up, screen) }
