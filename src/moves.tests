@@ -213,15 +213,34 @@ test "marking a folder's new name doesn't cover the move of a folder above it" {
   })
 }
 
-test "an unmarked edit's entry stays, but doesn't outlive the edit to repeat the move" {
+test "an unmarked edit's entry stays, and never repeats the move" {
   play(() => {
-    Studio { ann, maya, archive, sprint, menu, .. } = studio()
+    Studio { ann, maya, website, archive, sprint, menu, .. } = studio()
     move_to(ann, sprint, archive)
     set_to(ann, menu, :done)
     mark_one(maya, sprint)
+    set_choice(maya, website, :ignore)
+    expect news_for(maya) == ["changed Menu, To do > Done"]
     set_choice(maya, archive, :ignore)
-    expect news_for(maya) == ["left Menu, To do > Done, Website / Sprint 1 > Archive / Sprint 1"]
+    expect news_for(maya) == []
+    set_choice(maya, archive, none)
+    expect news_for(maya) == ["changed Menu, To do > Done"]
+    set_choice(maya, archive, :ignore)
     set_to(ann, menu, :to_do)
+    expect news_for(maya) == []
+  })
+}
+
+test "nor does a later edit, once an unmarked change has been undone" {
+  was_moved = each(false, true)
+  play(() => {
+    Studio { ann, maya, archive, sprint, menu, extras, .. } = studio()
+    if was_moved { move_to(ann, menu, extras) } else { set_to(ann, menu, :done) }
+    move_to(ann, sprint, archive)
+    mark_one(maya, sprint)
+    if was_moved { move_to(ann, menu, sprint) } else { set_to(ann, menu, :to_do) }
+    set_choice(maya, archive, :ignore)
+    rename_to(ann, menu, "Navigation")
     expect news_for(maya) == []
   })
 }
