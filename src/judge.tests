@@ -71,12 +71,14 @@ fn Diary.fair_places(self, id: Str, start: Int) -> List<Trail> {
 
       really_went = taken == trail_in(project, id)
       match own_effect {
-        // "Marking a folder's move covers that move for everything inside it that had no entry."
+        // "Marking a folder's move covers that move for everything inside it."
         none if really_went => [taken]
         // "Entries that you didn't mark stay."
         some(:entered | :left) if really_went or own_effect == move.effect => [copy place]
         // They needn't take it to have entered or left with the folder, since they weren't told so.
         _ if watches(move.chosen, place) != watches(move.chosen, taken) => [taken, copy place]
+        // "A move that you've marked never comes back as news."
+        some(:changed) if really_went => [taken]
         else => [copy place, taken]
       }
     }))
@@ -125,9 +127,11 @@ fn Diary.is_fair(self, id: Str, chosen: Choices, entry: Entry?) -> Bool {
     return false
   }
 
-  // Rules 3 and 5: there's nothing to tell if all that differs is a move that they've marked.
+  // Rules 3 and 5: if they've marked every move that took it here, only an edit is left to tell.
   places = @fair_places(id, @seen_on(id))
-  if was == now and places.last() == some(trail) { return entry is none }
+  if places.last() == some(trail) and not @has_right_effect(trail, id, chosen, entry?.effect) {
+    return false
+  }
 
   // Rule 2. The folders above an item's own may be shown as they were at the last catch-up.
   places.any(place => @has_right_effect(place, id, chosen, entry?.effect))

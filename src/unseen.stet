@@ -71,14 +71,14 @@ pub fn of_item(db: State, reader: Reader, id: Str, revision: Int) -> Unseen? {
   claim if since >= revision or (seen is none and not is_in) { result is none }
   claim if seen?.item == now?.item and result is some(entry) { entry.effect is :entered | :left }
 
-  // A marked move is no news of an item that it carried, under any choices.
+  // A marked move is no news of an item that it carried, under any choices, and after any edit.
   claim every at, move in reader.bookmark.moves {
     if seen is some(was)
         and now is some(current)
         and is_only_marked_move(reader, at, was, current, since)
         and move.revision <= revision
-        and is_all_that_differs(db, move, was, current) {
-      result is none
+        and explains_place(db, move, was, current) {
+      result?.effect == if is_in and current.item != was.item { some(Effect.changed) } else { none }
     }
   }
 
@@ -125,11 +125,10 @@ spec fn is_only_marked_move(
   }
 }
 
-// Whether an item is as it was, but for this move, and isn't owed an entry that tells of it.
-spec fn is_all_that_differs(db: State, move: SeenMove, seen: Snapshot, now: Snapshot) -> Bool {
+// Whether an item is where this move took it, and isn't owed an entry that tells of that.
+spec fn explains_place(db: State, move: SeenMove, seen: Snapshot, now: Snapshot) -> Bool {
   history.snapshot_at(db, move.folder_id, move.revision) is some(folder)
     and now.id == seen.id
-    and now.item == seen.item
     and move.has_taken(folder, seen, now)
     and not seen_move.would_loop(folder, seen, move.folder_id)
     and move.unmarked.get(seen.id) != some(:carried)
@@ -179,7 +178,7 @@ fn as_known(
         and now is some(current)
         and is_only_marked_move(reader, at, was, current, since)
         and move.revision <= until
-        and is_all_that_differs(db, move, was, current) {
+        and explains_place(db, move, was, current) {
       result?.path == some(current.path)
     }
   }
@@ -196,7 +195,7 @@ fn as_known(
           and now is some(current)
           and is_only_marked_move(reader, at, was, current, since)
           and marked.revision <= until
-          and is_all_that_differs(db, marked, was, current) {
+          and explains_place(db, marked, was, current) {
         known.path == if done <= at { was.path } else { current.path }
       }
     }
