@@ -1,7 +1,7 @@
 # Notes
 
 ## Open questions
-- **Should a marked move also cover a task inside that has an unmarked entry of its own?** The ticket covers only those that had none, so today it doesn't. Say Menu is set to Done, Sprint 1 moves to Archive, and you mark only the move and then ignore Archive. Menu's entry stays, and now says that it left too, which is an exception to rule 5. If that edit is undone, the entry goes.
+- **Is it right that a marked move also covers a task inside whose own edit you left unmarked?** Say Menu is set to Done, Sprint 1 moves to Archive, and you mark only the move. Menu's entry stays, but if you then ignore Archive, it waits until you watch that again. The alternative is to list Menu as having left, which breaks rule 5.
 
 ## Rules that always hold
 
@@ -30,7 +30,7 @@
 - Only marking changes as seen counts as a visit. Opening the page doesn't.
 - A server has one project, and people join it by invitation.
 - A folder is reported as a task is, and its own choice is the nearest. Renaming or moving it makes one entry. What's inside gets entries only if it entered or left what you watch.
-- Marking a folder's move, alone or with the rest, covers that move for everything inside it, at any depth, that had no entry of its own. That goes by the project as it was on your screen, and by your choices when you mark. Edits inside that you weren't shown still wait, and entries that you didn't mark stay.
+- Marking a folder's move, alone or with the rest, covers that move for everything inside it, at any depth, that had no entry of its own, or one for just its name or status. That goes by the project as it was on your screen, and by your choices when you mark. Edits inside that you weren't shown still wait, and entries that you didn't mark stay.
 - An unmarked entry that entered or left with a marked folder stays, even if the task's own changes are undone. One that entered or left for some other reason goes when that's undone, and the marked move doesn't bring it back.
 - If a task was elsewhere when its folder entered or left, marking that move doesn't cover it. It gets an entry of its own when it follows.
 - A move that was marked before the app kept a list of them is covered too. If you haven't marked everything as seen since, the entries that are already listed inside that folder stay.

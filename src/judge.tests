@@ -70,13 +70,16 @@ fn Diary.fair_places(self, id: Str, start: Int) -> List<Trail> {
       if Set.of(taken).size < taken.size { return [copy place] }  // No folder is inside itself.
 
       really_went = taken == trail_in(project, id)
+      crosses = watches(move.chosen, place) != watches(move.chosen, taken)
       match own_effect {
         // "Marking a folder's move covers that move for everything inside it."
         none if really_went => [taken]
         // "Entries that you didn't mark stay."
-        some(:entered | :left) if really_went or own_effect == move.effect => [copy place]
+        some(:entered | :left) if (really_went and crosses) or own_effect == move.effect => [
+          copy place,
+        ]
         // They needn't take it to have entered or left with the folder, since they weren't told so.
-        _ if watches(move.chosen, place) != watches(move.chosen, taken) => [taken, copy place]
+        _ if crosses => [taken, copy place]
         // "A move that you've marked never comes back as news."
         some(:changed) if really_went => [taken]
         else => [copy place, taken]

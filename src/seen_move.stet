@@ -40,12 +40,11 @@ pub fn SeenMove.apply(
       and is_watched(chosen, actual) == is_watched(chosen, result)
   }
 
-  // Otherwise it takes along an item that had no entry, and that's as it was within the folder,
-  // either now or on the screen that was marked.
+  // Otherwise it takes along an item that's in its place within the folder, either now or on the
+  // screen that was marked.
   claim if not would_loop(folder, known, @folder_id)
       and @unmarked.get(known.id) != some(:carried)
       and now is some(current)
-      and current.item == known.item
       and current.id == known.id
       and @has_taken(folder, known, current)
       and is_watched(@choices, current) == is_watched(@choices, known) {
@@ -60,16 +59,17 @@ pub fn SeenMove.apply(
     @has_taken(folder, known, result)
   }
 
-  // It never makes an edited item enter or leave, if the item hadn't really done so.
-  claim if now?.item != some(known.item)
+  // It never makes an item that's out of its place enter or leave, if it hadn't really done so.
+  claim if not @has_in_place(now, known)
+      and not @has_in_place(then(), known)
       and then() is some(actual)
       and is_watched(chosen, actual) == is_watched(chosen, known) {
     is_watched(chosen, result) == is_watched(chosen, known)
   }
 
-  // It leaves alone an item whose entry wasn't marked, for as long as that has something to tell.
+  // It leaves alone an item whose unmarked entry tells of a move, for as long as that stands.
   claim if @unmarked.get(known.id) == some(:carried) { result == known }
-  claim if @unmarked.has(known.id) and now?.item != some(known.item) { result == known }
+  claim if @unmarked.has(known.id) and not @has_in_place(now, known) and not @has_in_place(then(), known) { result == known }
 
   way_down = known.path_from(@folder_id) else return known
 
@@ -81,17 +81,15 @@ pub fn SeenMove.apply(
     path: folder.path + [Crumb { id: @folder_id, name: folder.item.name }] + way_down[1..],
   }
 
-  // If nothing else differs, an entry would only repeat the move, unless that takes the item in or
-  // out of what they watched. They'd have expected an entry of its own for that.
-  is_otherwise_as_known = now is some(current)
-    and current.item == known.item
-    and current.has_same_place_in(@folder_id, known)
-    and is_watched(@choices, moved) == is_watched(@choices, known)
+  // For an item that's in its place, an entry would only repeat the move. But if that took it in or
+  // out of what they watched, they'd have expected one.
+  is_old_news = is_watched(@choices, moved) == is_watched(@choices, known)
+    and (@has_in_place(now, known) or @has_in_place(then(), known))
 
   is_covered = match @unmarked.get(known.id) {
     some(:carried) => false
-    some(:edited) => is_otherwise_as_known
-    none => is_otherwise_as_known or @took_along(known, moved, then(), chosen)
+    some(:edited) => is_old_news
+    none => is_old_news or @took_along(known, moved, then(), chosen)
   }
 
   if is_covered { moved } else { known }
@@ -113,6 +111,10 @@ pub spec fn would_loop(folder: Snapshot, known: Snapshot, folder_id: Str) -> Boo
   any above in folder.path {
     above.id == known.id or any below in way { below.id == above.id }
   }
+}
+
+fn SeenMove.has_in_place(self, version: Snapshot?, known: Snapshot) -> Bool {
+  version is some(found) and found.has_same_place_in(@folder_id, known)
 }
 
 // If the item was also moved within the folder, it has never really been at `moved`. That mustn't

@@ -67,10 +67,10 @@ fn Model.known_trail(self, id: Str, start: Int, screen: Int) -> Trail {
     is_covered = actual.has(move.folder)
       and not move.listed.has(id)
       and [@watches(known), @watches(actual)].has(@watches(moved))
-    is_otherwise_as_seen = @screens[screen].get(id) == @screens[start].get(id)
-      and trail_in(@screens[screen], id).starts_with(known[..depth + 1])
-      and is_chosen(move.chosen, moved) == is_chosen(move.chosen, known)
-    if is_covered or (is_otherwise_as_seen and not move.swept.has(id)) { known = moved }
+    is_old_news = [copy actual, trail_in(@screens[screen], id)].any(
+      it => it.starts_with(known[..depth + 1])
+    ) and is_chosen(move.chosen, moved) == is_chosen(move.chosen, known)
+    if is_covered or (is_old_news and not move.swept.has(id)) { known = moved }
   }
 
   known
