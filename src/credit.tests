@@ -3,6 +3,8 @@ import server/scenarios { TestClient, wait }
 import ./catch_up { Team, report_for, team }
 import ./items { editor, move_to, remove, rename_to, set_to }
 import ./main { play }
+import ./moves { Studio, studio }
+import ./watching { set_choice }
 
 with scenarios
 
@@ -48,5 +50,18 @@ test "someone who changes their name is credited by the new one, and keeps their
     tab.type("The name shown beside your edits", "Annika")
     tab.click("Save name")
     expect authors_for(bo) == ["Annika"] and report_for(ann).total == 4
+  })
+}
+
+test "nobody is named for moving a folder that the task is no longer in" {
+  play(() => {
+    (Studio { ann, maya, website, archive, backlog, sprint, menu, .. }, cy) =
+      (studio(), editor("cy"))
+    set_choice(maya, archive, :ignore)
+    move_to(ann, sprint, archive)
+    wait(1h)
+    move_to(cy, website, backlog)
+    entry = report_for(maya).entries.first_where(it => it.id == menu) else panic("Menu has left")
+    expect entry.authors == ["ann"] and entry.at < Clock.now() - 59m
   })
 }
