@@ -196,12 +196,21 @@ fn names(screens: [Screen], text: Str, trail: Trail) -> Bool {
   }
 }
 
+// An edit changes no entry, nor its authors or time, but those for that item and what's inside it.
+fn Diary.check_bystanders(self, edited: Str) {
+  [earlier, later] = @screens[@screens.size - 2..].map(screen => {
+    screen.entries.filter(it => it.id != edited and not trail_in(@now(), it.id).has(edited))
+  }) else never
+
+  if earlier != later { fail Complaint.changed_others(earlier, later) }
+}
+
 // ## The runs
 
 fn bo() -> backend.User { backend.fake_user("bo") }
 
-fn bos_tx() -> backend.Tx {
-  saved_state.fake_tx("bo", Moment.epoch(), Role.editor.rank())
+fn bos_tx(seconds: Int = 0) -> backend.Tx {
+  saved_state.fake_tx("bo", Moment.epoch() + 1s * seconds, Role.editor.rank())
 }
 
 fn entries_in(db: State) -> List<Entry> { catch_up.report(bo(), db).entries }
@@ -243,7 +252,7 @@ fn Diary.mark(edit self, edit db: State, screen: Int, shown: List<Text>) {
 }
 
 fn make_edit(edit db: State, ids: [Text], step: Step) {
-  var tx = bos_tx()
+  var tx = bos_tx(db.revision)  // An entry's time then tells which edit it credits.
   match step {
     :rename(i, is_x) if db.items.get(ids[i]) is some(it) => {
       name = Name.of(if is_x { "X{i}" } else { "Y{i}" }) else never
@@ -314,6 +323,10 @@ fn judge_run(steps: [Step]) {
     }
 
     diary.screens.push(screen_of(db))
+    if step is :rename(i, _) | :set_status(i, _) | :move(i, _) | :delete_or_restore(i) {
+      diary.check_bystanders(ids[i])
+    }
+
     var probed = copy db
     for chosen in choices_near(access.own_choices(db, bo()), diary.now(), ids[..5]) {
       probed.choices.put("bo", Private("bo", chosen))
