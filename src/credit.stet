@@ -17,12 +17,15 @@ pub fn causes(db: State, news: Unseen) -> List<Change> {
     found.push(last_to_set(own, news.before?.item.folder_id, it => it.folder_id))
   }
 
-  if news.was_carried() and news.before is some(before) {
+  if news.was_carried() and news.before is some(before) and news.after is some(after) {
     // The path has each folder where the reader knows it to be, which may be later than `since`.
     var above = Text(root_id)
     for folder in before.path {
-      changes = history.changes_since(db, folder.id, news.since)
-      found.push(last_to_set(changes, some(above), it => it.folder_id))
+      if after.is_inside(folder.id) {
+        changes = history.changes_since(db, folder.id, news.since)
+        found.push(last_to_set(changes, some(above), it => it.folder_id))
+      }
+
       above = folder.id
     }
   }
