@@ -1,6 +1,8 @@
 import test_tabs { css, open_tab }
-import server/scenarios { TestClient, anonymous, checkpoint }
+import server/scenarios { TestClient, anonymous, checkpoint, wait }
 import ./account { mailed_code, signed_in }
+import ./catch_up { news_for }
+import ./items { add_task }
 import ./main { play }
 import ./people
 import ./reset
@@ -62,5 +64,16 @@ test "an admin can disable another, even the first, but not themselves" with sce
     ann.send(Server.people.set_disabled(id_of(ann, "admin"), true))
     expect first.send(Server.people.list()) fails e and e.kind is :signed_out
     expect ann.send(Server.people.set_disabled(ann_id, true)) fails e and e.kind is :forbidden
+  })
+}
+
+test "sending an invitation again hides nothing that has changed since the first" with scenarios {
+  play(() => {
+    admin = signed_in("admin")
+    admin.send(Server.people.invite("Bob", "bo@example.com", :member))
+    _ = add_task(admin, "Logo")
+    wait(10m)
+    (bo, _) = invited("Bo")
+    expect news_for(bo) == ["added Logo"] and bo.send(Server.account.my_name()) == "Bo"
   })
 }
