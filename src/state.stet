@@ -89,6 +89,14 @@ pub State is saved_state.Stored {
       only_own_name or tx.role >= Role.admin.rank(),
     )
 
+    // Moving it would hide changes, just as marking them would.
+    has_same_start = profiles.all_changes(before.profiles, (_, was, now) => {
+      was is none or now is none or was?.joined == now?.joined
+    })
+
+    kept_start = tx.keeps_rule("a member's starting point never moves", has_same_start)
+    proved require kept_start
+
     is_editor = tx.role >= Role.editor.rank()
     by_editors = items.all_changes(before.items, (_, _, _) => is_editor)
     kept_by_editors = tx.keeps_rule("only editors change tasks and folders", by_editors)

@@ -11,6 +11,7 @@ fn task_in(folder_id: Str) -> Item { Item { name: "Logo", folder_id, kind: :task
 // edits.
 fn sample() -> State {
   var db = State {}
+  db.add_profile("bo", "Bo")
   db.save(tx_of("ann"), "outer", folder_in(root_id))
   db.save(tx_of("ann"), "inner", folder_in("outer"))
   db.save(tx_of("ann"), "logo", task_in("inner"))
@@ -37,6 +38,11 @@ test "only an admin can set someone else's name" {
   expect is_allowed("ann", db => db.add_profile("ann", "Ann"))
   expect not is_allowed("bo", each(0, Role.editor.rank()), db => db.add_profile("ann", "Ann"))
   expect is_allowed("bo", Role.admin.rank(), db => db.add_profile("ann", "Ann"))
+}
+
+test "a member's starting point never moves" {
+  expect is_allowed("bo", db => db.profiles.put("bo", Profile { name: "Bob", joined: 0 }))
+  expect not is_allowed("bo", db => db.profiles.put("bo", Profile { name: "Bo", joined: 1 }))
 }
 
 test "only editors change tasks and folders" {
