@@ -40,7 +40,7 @@
 - An entry shows the folders above a task's old one with the names and places that they had when you last marked everything as seen, unless that would change what else it says.
 - The catch-up list holds still while it's open, and says when more is waiting. It has up to 200 entries, and the rest follow. With a filter on, the button marks only those shown.
 - An entry names only the people whose edits lasted.
-- A newcomer's catch-up starts from when they were invited.
+- A newcomer's catch-up starts from when they were invited. Sending the invitation again doesn't change that, unless it was withdrawn.
 - A drag is refused if a colleague has moved the item since you picked it up.
 - Only an empty folder can be deleted. Something that's restored goes back to its folder, or to the top if that has gone.
 - Two folders in the same place can't share a name, whatever its capitals. Tasks can.

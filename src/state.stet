@@ -15,7 +15,7 @@ import ./tree { is_tree }
 pub type UserName = Text
   where not it.is_blank() and it.char_count() <= 100, "Enter a name of up to 100 characters."
 
-// `joined` is the revision that the project had reached when they were invited.
+// `joined` is the revision that the project had reached when they were first invited.
 pub data Profile { name: UserName, joined: Int }
 
 pub data ItemIndexes { folder: store.Index<Text>, folder_name: store.Index<(Text, Text)> }
@@ -207,8 +207,10 @@ pub proof fn new_state_is_valid() {
   claim State {}.has_whole_history() and is_tree(State {}.items)
 }
 
+// Someone who is invited again has a profile already, and just gets the new name.
 pub fn State.add_profile(edit self, user_id: Str, name: UserName) {
-  @profiles.put(user_id, Profile { name, joined: @revision })
+  joined = @profiles.get(user_id)?.joined else @revision
+  @profiles.put(user_id, Profile { name, joined })
 }
 
 // Saves an item, or deletes it if `edited` is none, and records that in the history.
