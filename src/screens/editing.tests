@@ -140,6 +140,26 @@ test "nor one that was made while it waited behind a slow drop" {
   })
 }
 
+test "nor one that was made before a second finger touched the tree" {
+  set_time_limit(2m)
+  play(() => {
+    week = busy_week()
+    tab = week.tom.open_tab("/tasks")
+    tab.finger_down(tree_row("Dark mode"), 80.0, 14.0)
+    wait(1s)
+    tab.finger_move(tree_row("Operations"), 80.0, 14.0)
+    move_to(week.ines, week.id("Dark mode"), week.id("Legal"))
+    wait(3s)
+    tab.finger_down(tree_row("Website"), 80.0, 14.0, finger: 2)
+    tab.finger_up(finger: 2)
+    tab.finger_move(tree_row("Checkout"), 80.0, 14.0)
+    tab.finger_up()
+    wait(3s)
+    expect current(week.tom, week.id("Dark mode")).folder_id == week.id("Legal")
+    expect tab.screen().contains("Someone has just moved that")
+  })
+}
+
 test "a move by the keys goes by where the row is, and not where it was clicked" {
   play(() => {
     week = busy_week()
