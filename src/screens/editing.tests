@@ -1,4 +1,4 @@
-import test_tabs { css }
+import test_tabs { BrowserTab, css }
 import server/scenarios { becomes_true, wait }
 import ../catch_up { news_for }
 import ../items { current, editor, move_to, rename_to, set_to }
@@ -140,24 +140,72 @@ test "nor one that was made while it waited behind a slow drop" {
   })
 }
 
-test "nor one that was made before a second finger touched the tree" {
-  set_time_limit(2m)
+test "nor one that was made before a stray key or another pointer reached the tree" {
+  set_time_limit(3m)
+  is_finger = each(false, true)
   play(() => {
     week = busy_week()
-    tab = week.tom.open_tab("/tasks")
-    tab.finger_down(tree_row("Dark mode"), 80.0, 14.0)
-    wait(1s)
-    tab.finger_move(tree_row("Operations"), 80.0, 14.0)
-    move_to(week.ines, week.id("Dark mode"), week.id("Legal"))
+    (tab, id) = (week.tom.open_tab("/tasks"), week.id("Dark mode"))
+    pick_up(tab, is_finger, "Dark mode")
+    move_to(week.ines, id, week.id("Legal"))
     wait(3s)
+    for key in ["alt+a", "ctrl+b", "alt+shift+a"] { tab.press(key) }
     tab.finger_down(tree_row("Website"), 80.0, 14.0, finger: 2)
     tab.finger_up(finger: 2)
-    tab.finger_move(tree_row("Checkout"), 80.0, 14.0)
-    tab.finger_up()
-    wait(3s)
-    expect current(week.tom, week.id("Dark mode")).folder_id == week.id("Legal")
+    tab.hover(tree_row("Website"))
+    put_down(tab, is_finger, "Checkout")
+    expect current(week.tom, id).folder_id == week.id("Legal")
     expect tab.screen().contains("Someone has just moved that")
+
+    pick_up(tab, is_finger, "Dark mode")
+    put_down(tab, is_finger, "Checkout")
+    expect current(week.tom, id).folder_id == week.id("Checkout")
   })
+}
+
+test "a drag goes by where the row is, and not where it was at an earlier press" {
+  set_time_limit(3m)
+  is_finger = each(false, true)
+  play(() => {
+    week = busy_week()
+    (tab, id) = (week.tom.open_tab("/tasks"), week.id("Dark mode"))
+    if is_finger {
+      tab.finger_down(tree_row("Dark mode"), 80.0, 14.0)
+      tab.finger_up()
+    } else {
+      tab.click(tree_row("Dark mode"))
+    }
+
+    move_to(week.ines, id, week.id("Legal"))
+    wait(3s)
+    pick_up(tab, is_finger, "Dark mode")
+    put_down(tab, is_finger, "Checkout")
+    expect current(week.tom, id).folder_id == week.id("Checkout")
+  })
+}
+
+fn pick_up(tab: BrowserTab, is_finger: Bool, name: Str) {
+  if is_finger {
+    tab.finger_down(tree_row(name), 80.0, 14.0)
+    wait(1s)
+    tab.finger_move(tree_row("Operations"), 80.0, 14.0)
+  } else {
+    tab.hover(tree_row(name))
+    tab.pointer_down()
+    tab.hover(tree_row("Operations"))
+  }
+}
+
+fn put_down(tab: BrowserTab, is_finger: Bool, folder: Str) {
+  if is_finger {
+    tab.finger_move(tree_row(folder), 80.0, 14.0)
+    tab.finger_up()
+  } else {
+    tab.hover(tree_row(folder))
+    tab.pointer_up()
+  }
+
+  wait(3s)
 }
 
 test "a move by the keys goes by where the row is, and not where it was clicked" {
