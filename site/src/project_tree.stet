@@ -10,6 +10,9 @@ import ../../share/snapshot { Snapshot }
 import ../../src/items
 import ./values { KindIcon }
 
+// The items as they were when a pointer went down. A mouse's id isn't known until it drags.
+data Press { pointer: Int?, shown: Map<Text, Item> }
+
 pub view ProjectTree(everything: List<Snapshot>, selected: Str, may_edit: Bool) {
   live by_id = Map.of(everything, it => (it.id, it.item))
   live content = tree_of(everything)
@@ -22,12 +25,25 @@ pub view ProjectTree(everything: List<Snapshot>, selected: Str, may_edit: Bool) 
 
   // The tree goes on changing during a drag, while their eyes are on where the row is going.
   // A row keeps its pointerdown to itself, so this is set by the events that come with that.
-  var when_picked_up: Map<Text, Item>? = none
+  var press: Press? = none
+
+  // Only the first pointer counts, until it's lifted.
+  fn hold(pointer: Int?) {
+    if edit @press is some(held) {
+      if held.pointer is none { held.pointer = pointer }
+    } else {
+      @press = Press { pointer, shown: @by_id }
+    }
+  }
+
+  fn lift(pointer: Int?) {
+    if @press is some(held) and (held.pointer is none or held.pointer == pointer) { @press = none }
+  }
 
   fn put_down(moved: movable.Move) {
-    shown = @when_picked_up else @by_id
+    shown = @press?.shown else @by_id
     from = copy (shown.get(moved.id) else return).folder_id
-    @when_picked_up = none
+    @press = none
     drop(moved, from)
   }
 
@@ -48,9 +64,12 @@ pub view ProjectTree(everything: List<Snapshot>, selected: Str, may_edit: Bool) 
       tree={@tree}
       label="Folders and tasks"
       class="card project-tree"
-      on.mousedown={@when_picked_up = @by_id}
-      on.pointerenter={if event.touch { @when_picked_up = @by_id }}
-      on.keydown={if event.alt { @when_picked_up = none }}
+      on.mousedown={hold(none)}
+      on.pointerenter={if event.touch { hold(event.id) }}
+      on.gotpointercapture={hold(event.id)}
+      on.mouseup={lift(none)}
+      on.pointerup={lift(event.id)}
+      on.pointerleave={lift(event.id)}
       on.move={put_down(value)}
     >
       view text(it) {
