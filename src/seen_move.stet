@@ -69,7 +69,11 @@ pub fn SeenMove.apply(
 
   // It leaves alone an item whose unmarked entry tells of a move, for as long as that stands.
   claim if @unmarked.get(known.id) == some(:carried) { result == known }
-  claim if @unmarked.has(known.id) and not @has_in_place(now, known) and not @has_in_place(then(), known) { result == known }
+  claim if @unmarked.has(known.id)
+      and not @has_in_place(now, known)
+      and not @has_in_place(then(), known) {
+    result == known
+  }
 
   way_down = known.path_from(@folder_id) else return known
 

@@ -10,6 +10,18 @@ export query mine(user: User, db: State) -> Choices { access.own_choices(db, use
 
 // With no `choice`, the folder follows the one above it again.
 export mutation choose(user: User, edit db: State, edit tx: Tx, folder_id: Text, choice: Choice?) {
+  claim succeeds == (old db).has_folder(folder_id)
+
+  // Just that choice changes, and nothing is marked as seen.
+  claim if succeeds and user.id == tx.user_id {
+    every id: Text {
+      access.own_choices(db, user).get(id)
+        == if id == folder_id { choice } else { access.own_choices(old db, user).get(id) }
+    }
+  }
+
+  claim identical(access.own_bookmark(db, user).seen, access.own_bookmark(old db, user).seen)
+
   if not db.has_folder(folder_id) { fail calls.not_found("That folder no longer exists.") }
 
   // What an older bookmark's moves cover depends on the choices, so that's settled first.
