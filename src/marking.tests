@@ -2,7 +2,7 @@
 import server/backend { Tx, User }
 import server/private_rows { Private }
 import server/saved_state
-import ../share/item { Item, root_id }
+import ../share/item { Item, Kind, Status, root_id }
 import ./access
 import ./bookmark { Bookmark }
 import ./watching
@@ -10,8 +10,8 @@ import ./watching
 fn maya() -> User { backend.fake_user("maya") }
 fn mayas_tx() -> Tx { saved_state.fake_tx("maya", Moment.epoch()) }
 
-// Maya has marked the sprint's move to the archive. Menu is in the sprint.
-fn older_project(is_caught_up: Bool, ignores_archive: Bool) -> State {
+// Maya has marked the sprint's move to the archive. Menu was in the sprint when she joined.
+fn older_project(is_caught_up: Bool, ignores_archive: Bool, menu_in: Str = "sprint") -> State {
   var db = State {}
   for id in ["website", "archive"] {
     db.save(mayas_tx(), id, Item { name: id, folder_id: root_id, kind: :folder })
@@ -20,6 +20,7 @@ fn older_project(is_caught_up: Bool, ignores_archive: Bool) -> State {
   move_sprint(edit db, "website")
   db.save(mayas_tx(), "menu", Item { name: "Menu", folder_id: "sprint", kind: :task(:to_do) })
   db.add_profile("maya", "Maya")
+  db.save(mayas_tx(), "menu", Item { name: "Menu", folder_id: menu_in, kind: :task(:to_do) })
   move_sprint(edit db, "archive")
 
   var marked = Bookmark { caught_up: if is_caught_up { db.revision } else { 0 } }
@@ -55,4 +56,20 @@ test "a move that was marked alone doesn't come back" {
 
 test "an entry that may have been left unmarked stays" {
   expect news_in(older_project(is_caught_up: false, ignores_archive: true)) == ["left menu"]
+}
+
+test "a task that follows its folder out of sight is reported, though no choices were saved" {
+  var db = older_project(is_caught_up: false, ignores_archive: true, menu_in: "website")
+  var tx = mayas_tx()
+  watching.choose(maya(), edit db, edit tx, "archive", :ignore)  // This saves the move.
+  kind: Kind = :task(each(Status.to_do, :done))
+  db.save(mayas_tx(), "menu", Item { name: "Menu", folder_id: "sprint", kind })
+  expect news_in(db) == ["left menu"]
+}
+
+test "such a move doesn't come back for a task whose edit was left unmarked" {
+  var db = older_project(is_caught_up: false, ignores_archive: false), tx = mayas_tx()
+  db.save(tx, "menu", Item { name: "Menu", folder_id: "sprint", kind: :task(:done) })
+  watching.choose(maya(), edit db, edit tx, "website", :ignore)
+  expect news_in(db) == ["changed menu"]
 }
