@@ -34,7 +34,7 @@ pub fn mark(db: State, edit reader: Reader, shown: [Text], revision: Int, now: M
   claim every unseen.up_to returned waiting {
     every move in reader.bookmark.moves {
       earlier.has_move(move.folder_id, move.revision)
-        or (identical(move.choices, reader.choices) and leaves_waiting(move, waiting))
+        or (identical(move.choices, some(reader.choices)) and leaves_waiting(move, waiting))
     }
   }
 
@@ -92,7 +92,7 @@ fn add_moves(
   claim if (old marked).has_moves_in_order() { marked.has_moves_in_order() }
   claim every move in marked.moves {
     (old marked.moves).has(move)
-      or (identical(move.choices, chosen) and leaves_waiting(move, waiting))
+      or (identical(move.choices, some(chosen)) and leaves_waiting(move, waiting))
   }
 
   claim every id: Text {

@@ -13,7 +13,7 @@ pub data SeenMove {
   folder_id: Text,
   revision: Int,
   unmarked: Map<Text, OwnEntry>,
-  choices: Choices = Map(),
+  choices: Choices? = none,
 }
 
 // Returns an item as its reader knows it after this move, given how they knew it before. `folder`
@@ -34,7 +34,8 @@ pub fn SeenMove.apply(
 
   // Under the choices that it was marked with, it takes an item in or out of sight only if the
   // screen had it there already, with no entry left waiting.
-  claim if identical(chosen, @choices) and is_watched(chosen, result) != is_watched(chosen, known) {
+  claim if identical(some(chosen), @choices)
+      and is_watched(chosen, result) != is_watched(chosen, known) {
     not @unmarked.has(known.id)
       and then() is some(actual)
       and is_watched(chosen, actual) == is_watched(chosen, result)
@@ -47,7 +48,7 @@ pub fn SeenMove.apply(
       and now is some(current)
       and current.id == known.id
       and @has_taken(folder, known, current)
-      and is_watched(@choices, current) == is_watched(@choices, known) {
+      and not @crosses(known, current, chosen) {
     @has_taken(folder, known, result)
   }
 
@@ -87,8 +88,12 @@ pub fn SeenMove.apply(
 
   // For an item that's in its place, an entry would only repeat the move. But if that took it in or
   // out of what they watched, they'd have expected one.
-  is_old_news = is_watched(@choices, moved) == is_watched(@choices, known)
-    and (@has_in_place(now, known) or @has_in_place(then(), known))
+  is_old_news = if @crosses(known, moved, chosen) {
+    // If it had crossed under the choices that weren't saved, it would have had its entry.
+    @choices is none and @has_in_place(then(), known)
+  } else {
+    @has_in_place(now, known) or @has_in_place(then(), known)
+  }
 
   is_covered = match @unmarked.get(known.id) {
     some(:carried) => false
@@ -115,6 +120,14 @@ pub spec fn would_loop(folder: Snapshot, known: Snapshot, folder_id: Str) -> Boo
   any above in folder.path {
     above.id == known.id or any below in way { below.id == above.id }
   }
+}
+
+// Whether they watched just one of two places when they marked this, or else do today.
+pub fn SeenMove.crosses(self, from: Snapshot, to: Snapshot, today: Choices) -> Bool {
+  claim if @choices is some(saved) { result == (is_watched(saved, from) != is_watched(saved, to)) }
+
+  chosen = @choices else today
+  is_watched(chosen, from) != is_watched(chosen, to)
 }
 
 fn SeenMove.has_in_place(self, version: Snapshot?, known: Snapshot) -> Bool {

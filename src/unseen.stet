@@ -77,7 +77,7 @@ pub fn of_item(db: State, reader: Reader, id: Str, revision: Int) -> Unseen? {
         and now is some(current)
         and is_only_marked_move(reader, at, was, current, since)
         and move.revision <= revision
-        and explains_place(db, move, was, current) {
+        and explains_place(db, reader, move, was, current) {
       result?.effect == if is_in and current.item != was.item { some(Effect.changed) } else { none }
     }
   }
@@ -103,7 +103,7 @@ spec fn has_no_marked_move(reader: Reader, seen: Snapshot, since: Int) -> Bool {
 spec fn has_kept_track(db: State, reader: Reader, seen: Snapshot, since: Int) -> Bool {
   every move in reader.bookmark.moves {
     move.revision <= since
-      or (identical(move.choices, reader.choices)
+      or (identical(move.choices, some(reader.choices))
         and if history.snapshot_at(db, seen.id, move.revision) is some(then) {
           is_watched(reader.choices, then) == is_watched(reader.choices, seen)
             or move.unmarked.has(seen.id)
@@ -126,13 +126,19 @@ spec fn is_only_marked_move(
 }
 
 // Whether an item is where this move took it, and isn't owed an entry that tells of that.
-spec fn explains_place(db: State, move: SeenMove, seen: Snapshot, now: Snapshot) -> Bool {
+spec fn explains_place(
+  db: State,
+  reader: Reader,
+  move: SeenMove,
+  seen: Snapshot,
+  now: Snapshot,
+) -> Bool {
   history.snapshot_at(db, move.folder_id, move.revision) is some(folder)
     and now.id == seen.id
     and move.has_taken(folder, seen, now)
     and not seen_move.would_loop(folder, seen, move.folder_id)
     and move.unmarked.get(seen.id) != some(:carried)
-    and (is_watched(move.choices, now) == is_watched(move.choices, seen)
+    and (not move.crosses(seen, now, reader.choices)
       or (not move.unmarked.has(seen.id)
         and identical(history.snapshot_at(db, seen.id, move.revision), some(now))))
 }
@@ -178,7 +184,7 @@ fn as_known(
         and now is some(current)
         and is_only_marked_move(reader, at, was, current, since)
         and move.revision <= until
-        and explains_place(db, move, was, current) {
+        and explains_place(db, reader, move, was, current) {
       result?.path == some(current.path)
     }
   }
@@ -195,7 +201,7 @@ fn as_known(
           and now is some(current)
           and is_only_marked_move(reader, at, was, current, since)
           and marked.revision <= until
-          and explains_place(db, marked, was, current) {
+          and explains_place(db, reader, marked, was, current) {
         known.path == if done <= at { was.path } else { current.path }
       }
     }
