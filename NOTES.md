@@ -1,11 +1,9 @@
 # Notes
 
 ## Open questions
-- **Is it right that a marked move also covers a task inside whose own edit you left unmarked?** Say Menu is set to Done, Sprint 1 moves to Archive, and you mark only the move. Menu's entry stays, but if you then ignore Archive, it waits until you watch that again. The alternative is to list Menu as having left, which breaks rule 5.
 - **Should people's names be unique, or fixed in the history?** Today anyone can take any name, and all their edits are then shown under it. An editor who calls themselves "Tom", or "you", makes their edits look like Tom's, or like the reader's own. The record still has the right account, but no screen shows that.
 - **How should a move between two folders with the same name read?** If Sprint is renamed, a new Sprint is added and a task moves across, its entry says "Sprint → Sprint". It could give the old folder's new name too.
 - **Should there be a limit on how deep folders go, or on how much one editor can add?** There's none. A chain of 1,400 folders with long names makes the catch-up fail for everyone who watches it, and one of 1,000 takes a second for each report.
-- **Should Restore be refused if a colleague has restored and deleted the item again meanwhile?** Today it succeeds, since the item is deleted, as the screen showed. It brings back the colleague's version.
 
 ## Rules that always hold
 
@@ -35,6 +33,7 @@
 - A server has one project, and people join it by invitation.
 - A folder is reported as a task is, and its own choice is the nearest. Renaming or moving it makes one entry. What's inside gets entries only if it entered or left what you watch.
 - Marking a folder's move, alone or with the rest, covers that move for everything inside it, at any depth, that had no entry of its own, or one for just its name or status. That goes by the project as it was on your screen, and by your choices when you mark. Edits inside that you weren't shown still wait, and entries that you didn't mark stay.
+- A marked move covers a task whose own edit you left unmarked. If you then ignore where it is, that edit waits until you watch it again.
 - An unmarked entry that entered or left with a marked folder stays, even if the task's own changes are undone. One that entered or left for some other reason goes when that's undone, and the marked move doesn't bring it back.
 - If a task was elsewhere when its folder entered or left, marking that move doesn't cover it. It gets an entry of its own when it follows. For a move that was marked before the app saved your choices with it, today's choices judge that.
 - A move that was marked before the app kept a list of them is covered too. If you haven't marked everything as seen since, the entries that are already listed inside that folder stay.
@@ -47,5 +46,6 @@
 - A newcomer's catch-up starts from when they were invited. Sending the invitation again doesn't change that, unless it was withdrawn.
 - A drag is refused if a colleague has moved the item since you picked it up.
 - Only an empty folder can be deleted. Something that's restored goes back to its folder, or to the top if that has gone.
+- A late Restore succeeds, even if a colleague has restored the item and deleted it again. It brings the item back as it was last deleted.
 - Two folders in the same place can't share a name, whatever its capitals. Tasks can.
 - Folders are listed before tasks, and each by name. There's no order to set by hand.

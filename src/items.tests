@@ -144,6 +144,20 @@ test "restoring a task that a colleague has restored leaves their later edits al
   })
 }
 
+test "a late Restore brings a task back as it was last deleted" {
+  play(() => {
+    (ann, bo) = (editor("ann"), editor("bo"))
+    (design, logo) = (add_folder(ann, "Design"), add_task(ann, "Logo"))
+    remove(bo, logo)
+    ann.send(Server.items.restore(logo))
+    set_to(ann, logo, :done)
+    move_to(ann, logo, design)
+    remove(ann, logo)
+    bo.send(Server.items.restore(logo))
+    expect current(bo, logo) == Item { name: "Logo", folder_id: design, kind: :task(:done) }
+  })
+}
+
 test "of three editors who set one task's status at once, just one succeeds, and that lasts" {
   set_time_limit(2m)
   play(() => {

@@ -5,6 +5,7 @@ import ./account { joined }
 import ./catch_up { mark_all, news_for, report_for }
 import ./items { add_folder, add_task, editor, move_to, remove, rename_to, set_to }
 import ./main { play }
+import ./sample { Crew, crew }
 import ./watching { set_choice }
 
 with scenarios
@@ -210,6 +211,19 @@ test "marking a folder's new name doesn't cover the move of a folder above it" {
     mark_one(maya, extras)
     set_choice(maya, archive, :ignore)
     expect report_for(maya).entries.any(it => it.id == icons and it.effect is :left)
+  })
+}
+
+test "an unmarked edit waits while the folder's new place is ignored" {
+  play(() => {
+    Crew { ann, maya, archive, sprint, menu, .. } = crew()
+    set_to(ann, menu, :done)
+    move_to(ann, sprint, archive)
+    mark_one(maya, sprint)
+    set_choice(maya, archive, :ignore)
+    expect news_for(maya) == []
+    set_choice(maya, archive, none)
+    expect news_for(maya) == ["changed Menu, To do > Done"]
   })
 }
 

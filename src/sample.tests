@@ -1,7 +1,7 @@
-// A project that has had a busy week, for the tests of the page and for screenshots.
+// Projects for tests and screenshots: one that has had a busy week, and one with no news yet.
 import server/scenarios { TestClient, wait }
 import ../share/item { root_id }
-import ./account { joined }
+import ./account { joined, signed_in }
 import ./items { add_folder, add_task, editor, move_to, remove, rename_to, set_to }
 import ./watching { set_choice }
 
@@ -69,4 +69,29 @@ pub fn busy_week() -> Week {
   _ = add_task(tom, "Handle refunds", week.id("Checkout"))
   wait(2h)
   week
+}
+
+// Ann and Tom are editors, and Maya is a member. They joined last, and have made no choices.
+pub data Crew {
+  admin: TestClient,
+  ann: TestClient,
+  tom: TestClient,
+  maya: TestClient,
+  website: Text,
+  archive: Text,
+  logo: Text,    // a task in Website
+  sprint: Text,  // a folder in Website
+  menu: Text,    // a task in Sprint
+  extras: Text,  // a folder in Sprint
+  icons: Text,   // a task in Extras
+}
+
+pub fn crew() -> Crew {
+  admin = signed_in("admin")
+  (website, archive) = (add_folder(admin, "Website"), add_folder(admin, "Archive"))
+  (logo, sprint) = (add_task(admin, "Logo", website), add_folder(admin, "Sprint", website))
+  (menu, extras) = (add_task(admin, "Menu", sprint), add_folder(admin, "Extras", sprint))
+  icons = add_task(admin, "Icons", extras)
+  (ann, tom, maya) = (editor("Ann"), editor("Tom"), joined("Maya"))
+  Crew { admin, ann, tom, maya, website, archive, logo, sprint, menu, extras, icons }
 }
