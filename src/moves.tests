@@ -5,6 +5,7 @@ import ./account { joined }
 import ./catch_up { mark_all, news_for, report_for }
 import ./items { add_folder, add_task, editor, move_to, remove, rename_to, set_to }
 import ./main { play }
+import ./outline
 import ./sample { Crew, crew }
 import ./watching { set_choice }
 
@@ -387,5 +388,63 @@ test "and so is one that follows it out of sight" {
     for id in [copy sprint, extras, icons] { mark_one(maya, id) }
     move_to(ann, menu, sprint)
     expect news_for(maya) == ["left Menu, Website / Sprint 1 > Archive / Sprint 1"]
+  })
+}
+
+// ## A move between folders with the same names
+
+test "a task that's carried over to a new Sprint says what the old one is now" {
+  play(() => {
+    Crew { ann, maya, website, sprint, menu, .. } = crew()
+    rename_to(ann, sprint, "Sprint 1")
+    move_to(ann, menu, add_folder(ann, "Sprint", website))
+    expect news_for(maya) == [
+      "added Sprint",
+      "changed Sprint 1, Sprint > Sprint 1",
+      "changed Menu, Website / Sprint (now Website / Sprint 1) > Website / Sprint",
+    ]
+    expect maya.send(Server.outline.details(menu)).events[0].action
+      == :edited([:folder("Website / Sprint 1", "Website / Sprint")])
+  })
+}
+
+test "a task that leaves or enters with its folder has the note on the folder that differs" {
+  has_left = each(true, false)
+  play(() => {
+    Crew { ann, maya, website, archive, sprint, extras, .. } = crew()
+    move_to(ann, sprint, archive)
+    new_sprint = add_folder(ann, "Sprint", website)
+    move_to(ann, extras, new_sprint)
+    set_choice(maya, if has_left { new_sprint } else { sprint }, :ignore)
+    (effect, news) = (if has_left { "left" } else { "entered" }, news_for(maya))
+    noted = "Website / Sprint (now Archive / Sprint)"
+    expect news.has("{effect} Extras, {noted} > Website / Sprint")
+    expect news.has("{effect} Icons, {noted} / Extras > Website / Sprint / Extras")
+    expect news.size == 3
+      and news[0] == if has_left { "changed Sprint, Website > Archive" } else { "added Sprint" }
+  })
+}
+
+test "an old folder that has gone is called deleted" {
+  play(() => {
+    Crew { ann, maya, sprint, extras, icons, .. } = crew()
+    next = add_folder(ann, "Next", sprint)
+    move_to(ann, icons, next)
+    remove(ann, extras)
+    rename_to(ann, next, "Extras")
+    expect news_for(maya)
+      .has("changed Icons, Website / Sprint / Extras (deleted) > Website / Sprint / Extras")
+  })
+}
+
+test "only the first folder that differs gets a note, and only while every name is the same" {
+  play(() => {
+    Crew { ann, maya, website, menu, .. } = crew()
+    rename_to(ann, website, "Old site")
+    new_sprint = add_folder(ann, "Sprint", add_folder(ann, "Website"))
+    move_to(ann, menu, new_sprint)
+    expect news_for(maya).has("changed Menu, Website (now Old site) / Sprint > Website / Sprint")
+    rename_to(ann, new_sprint, "SPRINT")
+    expect news_for(maya).has("changed Menu, Website / Sprint > Website / SPRINT")
   })
 }
