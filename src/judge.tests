@@ -5,6 +5,7 @@
 // A member may change their choices at any time, so each step is also judged under other choices
 // than theirs. To keep that quick, the exports are called with no server.
 import calls { Edit, Seen }
+import random
 import server/backend
 import server/private_rows { Private }
 import server/saved_state
@@ -178,8 +179,23 @@ fn Diary.has_right_values(self, place: Trail, entry: Entry) -> Bool {
   some(:folder(from, to)) = entry.differences.last() else return false
   values.push(:folder(from, to))
   entry.differences == values
-    and names(@screens, from, place)
+    and from != to
     and names(@screens[@screens.size - 1..], to, trail)
+    and (names(@screens, from, place)
+      or (names(@screens, to, place) and @has_right_note(from, to, place, trail)))
+}
+
+// Whether `from` is `to` with one note, which is true of the first folder that isn't the same one.
+fn Diary.has_right_note(self, from: Str, to: Str, place: Trail, trail: Trail) -> Bool {
+  (start, some(rest)) = from.cut_text(" (") else return false
+  (note, some(end)) = rest.cut(')') else return false
+  (was, now) = (folders_in(place), folders_in(trail))
+  depth = start.split_text(" / ").list().size - 1
+  today = trail_in(@now(), was[depth]).filter_map(id => @now().get(id)?.name).reversed()
+  "{start}{end}" == to
+    and was[..depth] == now[..depth]
+    and was[depth] != now[depth]
+    and note == if today.is_empty() { "deleted" } else { "now {today.join(" / ")}" }
 }
 
 // The outermost comes first, as on the screen.
@@ -258,6 +274,9 @@ fn make_edit(edit db: State, ids: [Text], step: Step) {
       name = Name.of(if is_x { "X{i}" } else { "Y{i}" }) else never
       _ = items.rename(edit db, edit tx, ids[i], Edit.of(it.name, name))
     }
+    :name_after(i, other) if db.items.get(ids[i]) is some(it) => {
+      _ = items.rename(edit db, edit tx, ids[i], Edit.of(it.name, Name.of(ids[other]) else never))
+    }
     :set_status(i, to) if db.items.get(ids[i])?.kind is some(:task(from)) => {
       items.set_status(edit db, edit tx, ids[i], Seen.of(from), to)
     }
@@ -323,7 +342,11 @@ fn judge_run(steps: [Step]) {
     }
 
     diary.screens.push(screen_of(db))
-    if step is :rename(i, _) | :set_status(i, _) | :move(i, _) | :delete_or_restore(i) {
+    if step is :rename(i, _)
+        | :name_after(i, _)
+        | :set_status(i, _)
+        | :move(i, _)
+        | :delete_or_restore(i) {
       diary.check_bystanders(ids[i])
     }
 
@@ -371,6 +394,29 @@ test "nor does any in a long, busy run" {
 test "or among many moves that are marked one at a time" {
   set_time_limit(5m)
   expect shortest_complaint(restless_run(each(1..=200))) == none
+}
+
+test "or among folders that take each other's names" {
+  set_time_limit(5m)
+  expect shortest_complaint(namesake_run(each(1..=40))) == none
+}
+
+// The two folders at the top begin by swapping names, so that many moves are between namesakes.
+fn namesake_run(seed: Int) -> List<Step> {
+  var rng = random.new(u64(seed))
+  var steps: List<Step> = [:rename(1, true), :name_after(2, 1), :name_after(1, 2)]
+  for _ in 0..60 {
+    (item_at, folder_at, edited_at) = (1 + rng.below(8), rng.below(5), 1 + rng.below(4))
+    steps.push(match rng.below(10) {
+      0..=3 => :move(item_at, folder_at)
+      4 | 5 => :name_after(edited_at, 1 + rng.below(4))
+      6 | 7 => :delete_or_restore(edited_at)
+      8 => :choose(folder_at, Choice.all.get(rng.below(3)))
+      else => :mark(rng.below(4), if folder_at == 0 { :all } else { :only(item_at) })
+    })
+  }
+
+  steps
 }
 
 // A random run seldom takes back just the move that was left unmarked.

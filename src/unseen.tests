@@ -189,6 +189,7 @@ pub type AnyItem = Int where 1 <= it <= 8
 
 pub type Step =
   | rename(AnyItem, Bool)
+  | name_after(AnyItem, AnyItem)  // The first takes the name that the second began with.
   | set_status(AnyItem, Status)
   | move(AnyItem, AnyFolder)
   | delete_or_restore(AnyItem)
@@ -222,9 +223,12 @@ fn project_for(member: TestClient) -> Project {
   Map.of(member.send(Server.outline.list()), it => (it.id, it.item))
 }
 
-fn make_edit(ann: TestClient, now: Project, ids: [Text], step: Step) {
+fn make_edit(ann: TestClient, first: Project, now: Project, ids: [Text], step: Step) {
   match step {
     :rename(i, is_x) if now.has(ids[i]) => rename_to(ann, ids[i], if is_x { "X" } else { "Y" })
+    :name_after(i, other) if now.has(ids[i]) and first.get(ids[other]) is some(it) => {
+      rename_to(ann, ids[i], it.name)
+    }
     :set_status(i, status) if now.has(ids[i]) => set_to(ann, ids[i], status)
     :move(i, to) if now.has(ids[i]) => move_to(ann, ids[i], ids[to])
     :delete_or_restore(i) if now.has(ids[i]) => remove(ann, ids[i])
@@ -309,7 +313,7 @@ fn compare_over(steps: [Step]) {
           model.mark(screen, shown, ids)
         }
         // Some edits are mistakes, such as moving a folder into itself.
-        else => make_edit(ann, now, ids, step) catch refusal { expect refusal.kind is :invalid }
+        else => make_edit(ann, model.screens[0], now, ids, step) catch refusal { expect refusal.kind is :invalid }
       }
 
       earlier = replace(edit now, project_for(bo))
