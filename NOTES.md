@@ -2,7 +2,6 @@
 
 ## Open questions
 - **Should people's names be unique, or fixed in the history?** Today anyone can take any name, and all their edits are then shown under it. An editor who calls themselves "Tom", or "you", makes their edits look like Tom's, or like the reader's own. The record still has the right account, but no screen shows that.
-- **How should a move between two folders with the same name read?** If Sprint is renamed, a new Sprint is added and a task moves across, its entry says "Sprint → Sprint". It could give the old folder's new name too.
 - **Should there be a limit on how deep folders go, or on how much one editor can add?** There's none. A chain of 1,400 folders with long names makes the catch-up fail for everyone who watches it, and one of 1,000 takes a second for each report.
 
 ## Rules that always hold
@@ -24,6 +23,7 @@
 8. Every edit is recorded under the name of whoever made it, and that record is never changed.
 9. Everything is in a folder that exists, and no folder is ever inside itself.
 10. Nobody overwrites a colleague's edit that they haven't been shown.
+11. A note on a folder changes only how an entry reads, and never which entries you get or what marking covers.
 
 ## Other rules
 - A task with no choice above it is reported. To hear of only a few folders, ignore the whole project and watch those.
@@ -41,6 +41,7 @@
 - Today's choices judge both ends of a move that you haven't marked. Changing a choice never makes anything else "enter" or "leave", and nor does marking.
 - A task or folder that enters is compared with how you last saw it: as in the last entry for it that you marked, or else as it was when you joined. If it didn't exist then, it's compared with how it was in an ignored folder when you last marked everything as seen, and otherwise it's new.
 - An entry shows the folders above a task's old one with the names and places that they had when you last marked everything as seen, unless that would change what else it says.
+- Where both sides of an entry's move have the same folder names, capitals included, the first folder in the old path that's a different folder from its namesake gets a note: "(now PATH)", with its full path today, or "(deleted)". Histories have no notes, and a note that changes isn't counted as a change that's waiting.
 - The catch-up list holds still while it's open, and says when more is waiting. It has up to 200 entries, and the rest follow. With a filter on, the button marks only those shown.
 - An entry names only the people whose edits lasted. Whoever moved a folder is named for a task inside only if the task entered or left without moving itself, and was in that folder both before and after.
 - A newcomer's catch-up starts from when they were invited. Sending the invitation again doesn't change that, unless it was withdrawn.

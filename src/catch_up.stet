@@ -9,6 +9,7 @@ import ./access
 import ./account
 import ./credit
 import ./marking
+import ./move_note
 import ./net_effect
 import ./state { Change, State }
 import ./unseen { Unseen }
@@ -16,13 +17,15 @@ import ./unseen { Unseen }
 pub type Effect = net_effect.Effect
 
 // `subject` is the item as it is, or as it was if it has been deleted. `listed_in` is the watched
-// folder that it's in, or that it went from.
+// folder that it's in, or that it went from. `has_note` says that its move's two sides would read
+// the same, but for a note on the old one.
 pub data Entry {
   key id: Text,
   effect: Effect,
   subject: Item,
   listed_in: List<Crumb>,
   differences: List<Difference>,
+  has_note: Bool,
   authors: List<Text>,
   at: Moment,
 }
@@ -37,14 +40,14 @@ export query report(user: User, db: State) -> Report {
   spec waiting = unseen.up_to(db, own, db.revision)
   claim succeeds and result.revision == db.revision and result.total == waiting.size
   claim succeeds and every entry in result.entries {
-    any news in waiting { tells(entry, news) }
+    any news in waiting { tells(db, entry, news) }
   }
 
   // Nothing is left out, unless the list is full.
   claim succeeds and result.entries.size == min(waiting.size, 200)
   claim if succeeds and waiting.size <= 200 {
     every news in waiting {
-      any entry in result.entries { tells(entry, news) }
+      any entry in result.entries { tells(db, entry, news) }
     }
   }
 
@@ -95,16 +98,26 @@ export mutation mark_seen(
 }
 
 // Whether an entry shows an item with its effect, and with just the values that differ.
-spec fn tells(entry: Entry, news: Unseen) -> Bool {
+spec fn tells(db: State, entry: Entry, news: Unseen) -> Bool {
   entry.id == news.id
     and entry.effect == news.effect
     and some(entry.subject) == (news.after else news.before)?.item
     and if news.before is some(before) and news.after is some(after) {
       own = snapshot.differences(before, after)
-      if news.effect is :entered | :left and before.item.folder_id == after.item.folder_id {
-        entry.differences == own + [snapshot.move_between(before, after)]
+      plain = if news.effect is :entered | :left and before.item.folder_id == after.item.folder_id {
+        own + [snapshot.move_between(before, after)]
       } else {
-        entry.differences == own
+        own
+      }
+
+      entry.differences.size == plain.size and every i in 0..plain.size {
+        if plain[i] is :folder(was, now) {
+          entry.differences[i] is :folder(from, to)
+            and from == (move_note.old_side(db, before.path, after.path) else was)
+            and to == now
+        } else {
+          entry.differences[i] == plain[i]
+        }
       }
     } else {
       entry.differences.is_empty()
@@ -112,15 +125,17 @@ spec fn tells(entry: Entry, news: Unseen) -> Bool {
 }
 
 fn describe(db: State, user: User, news: Unseen) -> Entry {
-  claim tells(result, news)
+  claim tells(db, result, news)
 
   causes = credit.causes(db, news)
+  (differences, has_note) = differences_in(db, news)
   Entry {
     id: news.id,
     effect: news.effect,
     subject: news.latest().item,
     listed_in: listed_in(news),
-    differences: differences_in(news),
+    differences,
+    has_note,
     authors: author_names(db, user, causes),
     at: causes.last()?.at else panic("nothing differs without an edit"),
   }
@@ -143,12 +158,18 @@ fn author_names(db: State, user: User, causes: [Change]) -> List<Text> {
   names
 }
 
-fn differences_in(news: Unseen) -> List<Difference> {
-  before = news.before else return []
-  after = news.after else return []
+// Also returns whether there's a move with a note among them.
+fn differences_in(db: State, news: Unseen) -> (List<Difference>, Bool) {
+  (some(before), some(after)) = (news.before, news.after) else return ([], false)
   var found = snapshot.differences(before, after)
   if news.was_carried() { found.push(snapshot.move_between(before, after)) }
-  found
+  if found.last() is some(:folder(_, now))
+      and move_note.old_side(db, before.path, after.path) is some(noted) {
+    found[found.size - 1] = :folder(noted, now)
+    return (found, true)
+  }
+
+  (found, false)
 }
 
 // This keeps each folder's entries together, with its subfolders' after them.

@@ -162,6 +162,8 @@ fn Diary.has_right_values(self, place: Trail, entry: Entry) -> Bool {
   (was, trail) = (@as_seen(entry.id) else never, trail_in(@now(), entry.id))
   if place.get(1) != some(was.folder_id) { return false }
 
+  if entry.has_note != entry.differences.any(it => without_note(it) != it) { return false }
+
   heading = folders_in(if entry.effect is :left | :deleted { place } else { trail })
   if entry.listed_in.map(it => it.id) != heading { return false }
 
@@ -213,12 +215,21 @@ fn names(screens: [Screen], text: Str, trail: Trail) -> Bool {
 }
 
 // An edit changes no entry, nor its authors or time, but those for that item and what's inside it.
+// A note follows its folder, and `has_right_note` judges that.
 fn Diary.check_bystanders(self, edited: Str) {
   [earlier, later] = @screens[@screens.size - 2..].map(screen => {
-    screen.entries.filter(it => it.id != edited and not trail_in(@now(), it.id).has(edited))
+    screen.entries
+      .filter(it => it.id != edited and not trail_in(@now(), it.id).has(edited))
+      .map(it => Entry { ..it, differences: it.differences.map(without_note) })
   }) else never
 
   if earlier != later { fail Complaint.changed_others(earlier, later) }
+}
+
+fn without_note(difference: Difference) -> Difference {
+  :folder(from, to) = difference else return difference
+  (start, some(rest)) = from.cut_text(" (") else return difference
+  :folder("{start}{rest.cut(')').1 else never}", to)
 }
 
 // ## The runs

@@ -13,7 +13,9 @@ import server/http
 import server/private_rows
 import server/saved_state
 import ./access
+import ./catch_up
 import ./items
+import ./move_note
 import ./people
 import ./routes
 import ./state { database }
@@ -30,6 +32,9 @@ claim never uses state.State.save except [
   items.delete,
   items.restore,
 ]
+
+// Marking finds the entries just as a report does, so a note can't affect either.
+claim never uses move_note.old_side except [catch_up.report]
 
 fn main() {
   system.private_file_modes()  // so that this machine's other users can't read what it saves

@@ -313,7 +313,9 @@ fn compare_over(steps: [Step]) {
           model.mark(screen, shown, ids)
         }
         // Some edits are mistakes, such as moving a folder into itself.
-        else => make_edit(ann, model.screens[0], now, ids, step) catch refusal { expect refusal.kind is :invalid }
+        else => make_edit(ann, model.screens[0], now, ids, step) catch refusal {
+          expect refusal.kind is :invalid
+        }
       }
 
       earlier = replace(edit now, project_for(bo))

@@ -111,9 +111,11 @@ view NothingLeft(has_more: Bool) {
 
 // Says how the list on the screen differs from the server's, if it does.
 view MoreNotice(held: [Entry], latest: Report, on.show) {
-  live more = latest.total - latest.entries.count(entry => held.has(entry))
+  live shown = held.map(without_note)
+  live current = latest.entries.map(without_note)
+  live more = latest.total - @current.count(entry => @shown.has(entry))
 
-  if held != latest.entries {
+  if @shown != @current {
     <div class="card row">
       if @more > 0 {
         <p>"{@more.with_noun("more change is", "more changes are")} waiting."</p>
@@ -127,4 +129,14 @@ view MoreNotice(held: [Entry], latest: Report, on.show) {
   } else if @more > 0 {
     <p class="card">"{@more.with_commas()} more will follow once you've seen these."</p>
   }
+}
+
+// A note follows its folder, even an ignored one, and that's no news of the entry's own item.
+fn without_note(entry: Entry) -> Entry {
+  var plain = copy entry
+  for edit difference in plain.differences {
+    if entry.has_note and difference is :folder(_, now) { difference = :folder(now, now) }
+  }
+
+  plain
 }

@@ -2,10 +2,10 @@ import test_tabs { BrowserTab, css }
 import server/scenarios { becomes_true, kill, start, wait }
 import ../account { signed_in }
 import ../catch_up { mark_all, news_for, report_for }
-import ../items { add_task, move_to, rename_to, set_to }
+import ../items { add_folder, add_task, move_to, rename_to, set_to }
 import ../main { play }
 import ../moves { Studio, studio }
-import ../sample { busy_week }
+import ../sample { Crew, busy_week, crew }
 import ../watching { set_choice }
 
 with scenarios, test_tabs
@@ -140,6 +140,28 @@ test "an archived sprint stays seen, and a task that comes back shows what happe
     expect tab.texts(css(".effect")) == ["Entered your watched folders"]
     expect tab.texts(css(".entry dd"))
       == ["Menu → Navigation", "To do → Blocked", "Archive / Sprint 1 → Website"]
+  })
+}
+
+test "a note follows the old folder, and that never counts as another change" {
+  play(() => {
+    Crew { ann, maya, website, archive, logo, sprint, menu, .. } = crew()
+    rename_to(ann, sprint, "Sprint 1")
+    move_to(ann, menu, add_folder(ann, "Sprint", website))
+    set_choice(maya, sprint, :ignore)
+    tab = maya.open_tab("/")
+    move_to(ann, sprint, archive)
+    set_to(ann, logo, :done)
+    expect becomes_true(15s, () => tab.texts(css(".unseen-count")) == ["3"])
+    expect tab.is_visible("1 more change is waiting.")
+    expect tab.texts(css(".entry dd"))
+      == ["Website / Sprint (now Website / Sprint 1) → Website / Sprint"]
+    expect maya.open_tab("/").texts(css(".entry dd"))
+      == ["To do → Done", "Website / Sprint (now Archive / Sprint 1) → Website / Sprint"]
+
+    tab.click("Mark all as seen")
+    rename_to(ann, sprint, "Old sprint")
+    expect news_for(maya) == ["changed Logo, To do > Done"]
   })
 }
 

@@ -1,0 +1,41 @@
+// A move whose two sides have the same folder names would read as no change. So the first folder
+// that isn't really the same gets a note, which says what has become of it.
+import ../share/snapshot { Crumb, path_text }
+import ./history
+import ./state { State }
+
+// Returns the old side of a move with its note, or none if it needs no note.
+pub fn old_side(db: State, from: [Crumb], to: [Crumb]) -> Text? {
+  claim (result is not none) == any i in 0..from.size { has_namesake_at(from, to, i) }
+  claim if result is some(noted) { noted != path_text(to) }
+
+  depth = try first_namesake(from, to)
+  (plain, start) = (path_text(to), path_text(to[..depth + 1]))
+  "{start} ({fate_of(db, from[depth].id)}){plain[start.size..]}"
+}
+
+fn first_namesake(from: [Crumb], to: [Crumb]) -> Int? {
+  claim if result is some(depth) {
+    has_namesake_at(from, to, depth) and every i in 0..depth { from[i].id == to[i].id }
+  }
+
+  if from.map(it => it.name) != to.map(it => it.name) { return none }
+
+  for depth, folder in from {
+    if folder.id != to[depth].id { return depth }
+  }
+
+  none
+}
+
+spec fn has_namesake_at(from: [Crumb], to: [Crumb], depth: Int) -> Bool {
+  0 <= depth < from.size
+    and from.size == to.size
+    and from[depth].id != to[depth].id
+    and every i in 0..from.size { from[i].name == to[i].name }
+}
+
+fn fate_of(db: State, folder_id: Str) -> Text {
+  today = history.snapshot_at(db, folder_id, db.revision) else return "deleted"
+  "now {path_text(today.path + [Crumb { id: folder_id, name: today.item.name }])}"
+}
