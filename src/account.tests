@@ -3,8 +3,11 @@ import test_tabs { BrowserTab, open_tab }
 import server/scenarios {
   Checkpoint, Reply, TestClient, anonymous, as_user, becomes_true, checkpoint, last_as_reply,
 }
+import ./catch_up { report_for }
+import ./items { set_to }
 import ./main { play }
 import ./people { invited }
+import ./sample { Crew, crew }
 
 // `Server.FILE.NAME(…)` makes the call that the page would. A client's `send` sends it and returns
 // the result, or fails as it would on the page. `post_call` returns the whole reply.
@@ -40,6 +43,10 @@ pub fn sign_in_by_form(tab: BrowserTab, name: Str, password: Str) {
   tab.click("Sign in")
 }
 
+pub fn take_name(by: TestClient, name: UserName) {
+  _ = by.send(Server.account.rename(Edit.of(by.send(Server.account.my_name()), name)))
+}
+
 test "signing in takes the right password, which its owner can change" with scenarios, test_tabs {
   play(() => {
     (_, tab) = (joined("ann"), open_tab("/"))
@@ -63,5 +70,23 @@ test "nobody joins without the code that was mailed to their address" with scena
     refusal = if anyone_may_join { "That code is wrong" } else { "You need an invitation" }
     expect post_join("bo", code).contains(refusal)
     expect anonymous().send(Server.account.sign_in("bo@example.com", "a-password")) fails _
+  })
+}
+
+test "nobody can pass as a colleague or as the reader" with scenarios, test_tabs {
+  play(() => {
+    Crew { ann, maya, logo, .. } = crew()
+    set_to(ann, logo, :done)
+    tab = ann.open_tab("/account")
+    for (name, answer, author) in [
+      ("Tom", "Someone already has that name.", "Ann"),
+      ("YOU", "Choose another name.", "Ann"),
+      (" tom ", "Someone already has that name.", "Ann"),
+      ("ANN", "Your name has been saved.", "ANN"),
+    ] {
+      tab.type("The name shown beside your edits", name)
+      tab.click("Save name")
+      expect tab.is_visible(answer) and report_for(maya).entries[0].authors == [author]
+    }
   })
 }

@@ -1,12 +1,13 @@
 import test_tabs { css, open_tab }
-import server/scenarios { TestClient, anonymous, checkpoint, wait }
-import ./account { mailed_code, signed_in }
+import server/scenarios { TestClient, anonymous, checkpoint, start, wait }
+import ./account { mailed_code, signed_in, take_name }
 import ./catch_up { news_for }
 import ./items { add_task }
 import ./main { play }
 import ./people
 import ./reset
 import ./roles { Role }
+import ./sample { Crew, crew }
 
 // Returns someone whom the admin has invited, and their account's id.
 pub fn invited(name: Str, role: Role = :member) -> (TestClient, Text) {
@@ -76,4 +77,62 @@ test "sending an invitation again hides nothing that has changed since the first
     (bo, _) = invited("Bo")
     expect news_for(bo) == ["added Logo"] and bo.send(Server.account.my_name()) == "Bo"
   })
+}
+
+const taken = "Someone already has that name."
+
+test "people who are disabled or invited keep their names" with scenarios, test_tabs {
+  play(() => {
+    Crew { admin, ann, .. } = crew()
+    admin.send(Server.people.set_disabled(id_of(admin, "Tom"), true))
+    (office, since) = (admin.open_tab("/people"), checkpoint())
+    office.type("Their email", "cy@example.com")
+    for (name, refusal) in [("Tom", taken), (" you", "Choose another name.")] {
+      office.type("Their name", name)
+      office.click("Invite")
+      expect office.is_visible(refusal)
+    }
+
+    wait(1m)
+    expect admin.send(Server.people.list()).size == 4 and since.outgoing_calls("MAIL").is_empty()
+    for sent in 1..=2 {
+      admin.send(Server.people.invite("Cy", "cy@example.com", :member))
+      wait(1m)
+      expect since.outgoing_calls("MAIL").size == sent
+    }
+
+    expect take_name(ann, "Cy") fails e and e.message == taken
+    admin.send(Server.people.withdraw(id_of(admin, "Cy")))
+    take_name(ann, "Cy")
+    take_name(admin, "Ann")
+  })
+}
+
+test "an invitation that's sent again under a colleague's name changes nothing" with scenarios {
+  play(() => {
+    (admin, since) = (signed_in("admin"), checkpoint())
+    admin.send(Server.people.invite("Cy", "cy@example.com", :member))
+    (code, everyone) = (mailed_code("Cy", since), admin.send(Server.people.list()))
+    expect admin.send(Server.people.invite("Admin", "cy@example.com", :editor)) fails e
+      and e.message == taken
+    expect admin.send(Server.people.list()) == everyone
+    anonymous().send(Server.reset.set_password(code, "a-password"))
+  })
+}
+
+test "an admin who's added at a start takes the first free name" with scenarios {
+  play(() => {
+    ann = crew().ann
+    expect name_of_new_admin("second") == "Admin 2"
+    take_name(ann, " ADMIN 3")
+    expect name_of_new_admin("third") == "Admin 4"
+    take_name(signed_in("admin"), "Ada")
+    expect name_of_new_admin("fourth") == "Admin"
+    expect name_of_new_admin("second") == "Admin 2"
+  })
+}
+
+fn name_of_new_admin(login: Str) -> Text {
+  start(["ADMIN_EMAIL={login}@example.com"])
+  signed_in(login).send(Server.account.my_name())
 }
