@@ -18,6 +18,13 @@ pub type UserName = Text
 // `joined` is the revision that the project had reached when they were first invited.
 pub data Profile { name: UserName, joined: Int }
 
+// This isn't a unique index, since people in an older project may share a name.
+pub data ProfileIndexes { name: store.Index<Text> }
+
+pub ProfileIndexes is store.Indexes<Text, Profile> {
+  fn add_keys(edit self, _id: Text, profile: Profile) { @name.add(unicode.name_key(profile.name)) }
+}
+
 pub data ItemIndexes { folder: store.Index<Text>, folder_name: store.Index<(Text, Text)> }
 
 pub ItemIndexes is store.Indexes<Text, Item> {
@@ -45,7 +52,7 @@ pub ChangeIndexes is store.Indexes<(Text, Int), Change> {
 
 pub type State {
   // By user id. Show their names to others, and not email addresses.
-  pub profiles: store.Table<Text, Profile> = store.Table(),
+  pub profiles: store.Table<Text, Profile, store.InMemory, ProfileIndexes> = store.Table(),
   pub items: store.Table<Text, Item, store.InMemory, ItemIndexes> = store.Table(),  // by id
 
   // How many edits there have been. The project "at revision 7" is as its seventh edit left it.
@@ -88,6 +95,16 @@ pub State is saved_state.Stored {
       "only an admin can set someone else's name",
       only_own_name or tx.role >= Role.admin.rank(),
     )
+
+    // Whoever has such a name from an older build may keep it.
+    only_free_names = profiles.all_new_values(
+      before.profiles,
+      it => unicode.name_key(it.name),
+      key => key != "you" and profiles.count_by(it => it.name, key) == 1,
+    )
+
+    kept_names = tx.keeps_rule("nobody comes by someone else's name, or “you”", only_free_names)
+    proved require kept_names
 
     // Moving it would hide changes, just as marking them would.
     has_same_start = profiles.all_changes(before.profiles, (_, was, now) => {

@@ -40,6 +40,15 @@ test "only an admin can set someone else's name" {
   expect is_allowed("bo", Role.admin.rank(), db => db.add_profile("ann", "Ann"))
 }
 
+test "nobody comes by someone else's name, or “you”" {
+  name: UserName = each("Bo", " bO\u{a0}", "You ")
+  expect not is_allowed("ann", db => db.profiles.put("ann", Profile { name, joined: 0 }))
+  expect is_allowed("bo", db => db.profiles.put("bo", Profile { name: "BO", joined: 0 }))
+  expect not is_allowed("ann", Role.admin.rank(), db => {
+    for id in ["ann", "bo"] { db.profiles.put(id, Profile { name: "Cy", joined: 0 }) }
+  })
+}
+
 test "a member's starting point never moves" {
   expect is_allowed("bo", db => db.profiles.put("bo", Profile { name: "Bob", joined: 0 }))
   expect not is_allowed("bo", db => db.profiles.put("bo", Profile { name: "Bo", joined: 1 }))
