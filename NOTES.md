@@ -1,7 +1,7 @@
 # Notes
 
 ## Open questions
-- **Should people's names be unique, or fixed in the history?** Today anyone can take any name, and all their edits are then shown under it. An editor who calls themselves "Tom", or "you", makes their edits look like Tom's, or like the reader's own. The record still has the right account, but no screen shows that.
+- **Should names that only look alike be refused too?** Names are compared without their capitals or the spaces at their ends. So "Tom" with a Cyrillic "о" or an invisible character in it is still free, and so is "Ann Lee" with two spaces in the middle. Turkish "Işık" and "IŞIK" count as two names.
 - **Should there be a limit on how deep folders go, or on how much one editor can add?** There's none. A chain of 1,400 folders with long names makes the catch-up fail for everyone who watches it, and one of 1,000 takes a second for each report.
 
 ## Rules that always hold
@@ -24,6 +24,7 @@
 9. Everything is in a folder that exists, and no folder is ever inside itself.
 10. Nobody overwrites a colleague's edit that they haven't been shown.
 11. A note on a folder changes only how an entry reads, and never which entries you get or what marking covers.
+12. Nobody can come by a name that someone else has, or by "You", by any route. Capitals, and spaces at the ends, make no difference.
 
 ## Other rules
 - A task with no choice above it is reported. To hear of only a few folders, ignore the whole project and watch those.
@@ -45,6 +46,11 @@
 - The catch-up list holds still while it's open, and says when more is waiting. It has up to 200 entries, and the rest follow. With a filter on, the button marks only those shown.
 - An entry names only the people whose edits lasted. Whoever moved a folder is named for a task inside only if the task entered or left without moving itself, and was in that folder both before and after.
 - A newcomer's catch-up starts from when they were invited. Sending the invitation again doesn't change that, unless it was withdrawn.
+- People who are invited or disabled hold their names too. A name is free once its owner changes it, or their invitation is withdrawn.
+- A name that's taken is refused with "Someone already has that name.", and "You" with "Choose another name." Nothing is then saved or mailed.
+- You may always keep your name or change its capitals, and an invitation may be sent again under it. That goes for a name in an older project that would now be refused.
+- An admin who's added when the server starts takes the first free name of "Admin", "Admin 2", "Admin 3" and so on.
+- Edits are shown under their author's present name.
 - A drag is refused if a colleague has moved the item since you picked it up.
 - Only an empty folder can be deleted. Something that's restored goes back to its folder, or to the top if that has gone.
 - A late Restore succeeds, even if a colleague has restored the item and deleted it again. It brings the item back as it was last deleted.

@@ -14,10 +14,9 @@ pub fn name_of(db: State, user_id: Str) -> Text { db.profiles.get(user_id)?.name
 export query my_name(user: User, db: State) -> UserName { access.own_profile(db, user).name }
 
 export mutation rename(user: User, edit db: State, name: Edit<UserName>) -> UserName {
-  var profile = access.own_profile(db, user)
-  profile.name = name.over(profile.name)
-  db.profiles.put(user.id, profile)
-  profile.name
+  new_name = name.over(access.own_profile(db, user).name)
+  db.set_name(user.id, new_name)
+  new_name
 }
 
 export query is_admin(user: User) -> Bool { user.role >= Role.admin.rank() }
@@ -38,7 +37,7 @@ export mutation join(
   if not anyone_may_join { fail calls.forbidden("You need an invitation to join.") }
   account_mail.check_can_send()
   backend.sign_up_with_code(edit session, email, password, code, database, (draft, user) => {
-    draft.state.add_profile(user.id, name)
+    draft.state.set_name(user.id, name)
   })
 }
 

@@ -319,7 +319,7 @@ fn first_project() -> State {
   }
 
   db.save(bos_tx(), "unborn", none)  // To someone who joins after this, restoring it adds it.
-  db.add_profile("bo", "Bo")
+  db.set_name("bo", "Bo")
   db
 }
 

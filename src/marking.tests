@@ -19,7 +19,7 @@ fn older_project(is_caught_up: Bool, ignores_archive: Bool, menu_in: Str = "spri
 
   move_sprint(edit db, "website")
   db.save(mayas_tx(), "menu", Item { name: "Menu", folder_id: "sprint", kind: :task(:to_do) })
-  db.add_profile("maya", "Maya")
+  db.set_name("maya", "Maya")
   db.save(mayas_tx(), "menu", Item { name: "Menu", folder_id: menu_in, kind: :task(:to_do) })
   move_sprint(edit db, "archive")
 

@@ -22,8 +22,20 @@ pub fn add_first_admin() {
     "ADMIN_PASSWORD",
     database,
     Role.admin.rank(),
-    (draft, admin) => { draft.state.add_profile(admin.id, "Admin") },
+    (draft, admin) => { draft.state.set_name(admin.id, free_admin_name(draft.state)) },
   )
+}
+
+fn free_admin_name(db: State) -> UserName {
+  claim db.is_name_free(result)
+
+  var name: Text = "Admin", number = 1
+  while not db.is_name_free(name) {
+    number += 1
+    name = "Admin {number}"
+  }
+
+  UserName.of(name) else panic("a word and a number fit in a name")
 }
 
 pub data Person {
@@ -64,7 +76,7 @@ Invitation is backend.Change {
   fn save(self, staff: Staff, edit db: State, edit tx: Tx) {
     member = password_reset.invite(edit tx, @email, members.as_staff(staff), database)
     members.set_role(edit tx, member.id, @role.rank(), members.as_staff(staff), database)
-    db.add_profile(member.id, @name)
+    db.set_name(member.id, @name)
   }
 }
 

@@ -1,3 +1,5 @@
+import calls { Edit }
+import tasks
 import test_tabs { css, open_tab }
 import server/scenarios { TestClient, anonymous, checkpoint, start, wait }
 import ./account { mailed_code, signed_in, take_name }
@@ -117,6 +119,23 @@ test "an invitation that's sent again under a colleague's name changes nothing" 
       and e.message == taken
     expect admin.send(Server.people.list()) == everyone
     anonymous().send(Server.reset.set_password(code, "a-password"))
+  })
+}
+
+test "of three people who reach for one name at once, just one gets it" with scenarios {
+  set_time_limit(2m)
+  play(() => {
+    Crew { admin, ann, tom, .. } = crew()
+    simulate(only: [], () => {
+      replies = tasks.map_index(3, i => match i {
+        0 => ann.post_call(Server.account.rename(Edit.of("Ann", "Cy")))
+        1 => tom.post_call(Server.account.rename(Edit.of("Tom", "CY")))
+        else => admin.post_call(Server.people.invite("cy", "cy@example.com", :member))
+      })
+
+      expect replies.count(reply => reply.contains(taken)) == 2
+      expect admin.send(Server.people.list()).count(it => it.name.lower_ascii() == "cy") == 1
+    })
   })
 }
 

@@ -1,5 +1,6 @@
 // What the server saves, and the rules that it follows. Rows are held in memory, and each change is
 // synced to a log on disk before the reply is sent.
+import error
 import unicode
 import server/members
 import server/private_rows { Private }
@@ -224,11 +225,33 @@ pub proof fn new_state_is_valid() {
   claim State {}.has_whole_history() and is_tree(State {}.items)
 }
 
-// Someone who is invited again has a profile already, and just gets the new name.
-pub fn State.add_profile(edit self, user_id: Str, name: UserName) {
-  joined = @profiles.get(user_id)?.joined else @revision
-  @profiles.put(user_id, Profile { name, joined })
+// Adds a profile for someone who has none.
+pub fn State.set_name(edit self, user_id: Str, name: UserName) {
+  spec is_own = (old @profiles).row(user_id) is some(own) and is_same_name(own.name, name)
+  claim succeeds == (is_own or (old self).is_name_free(name))
+  claim if succeeds { @profiles.row(user_id)?.name == some(name) }
+
+  saved = @profiles.get(user_id)
+  if not (saved is some(profile) and is_same_name(profile.name, name)) {
+    if unicode.name_key(name) == "you" { fail error.bad_request("Choose another name.") }
+    if not @is_name_free(name) { fail error.bad_request("Someone already has that name.") }
+  }
+
+  @profiles.put(user_id, Profile { name, joined: saved?.joined else @revision })
 }
+
+// A catch-up calls its reader "you", so nobody else can be called that.
+pub fn State.is_name_free(self, name: Str) -> Bool {
+  claim result
+    == (unicode.name_key(name) != "you" and every id: Text {
+      if @profiles.row(id) is some(other) { not is_same_name(other.name, name) }
+    })
+
+  key = unicode.name_key(name)
+  key != "you" and @profiles.count_by(it => it.name, key) == 0
+}
+
+fn is_same_name(a: Str, b: Str) -> Bool { unicode.name_key(a) == unicode.name_key(b) }
 
 // Saves an item, or deletes it if `edited` is none, and records that in the history.
 pub fn State.save(edit self, tx: saved_state.Tx, id: Str, edited: Item?) {

@@ -11,7 +11,7 @@ fn task_in(folder_id: Str) -> Item { Item { name: "Logo", folder_id, kind: :task
 // edits.
 fn sample() -> State {
   var db = State {}
-  db.add_profile("bo", "Bo")
+  db.set_name("bo", "Bo")
   db.save(tx_of("ann"), "outer", folder_in(root_id))
   db.save(tx_of("ann"), "inner", folder_in("outer"))
   db.save(tx_of("ann"), "logo", task_in("inner"))
@@ -35,9 +35,9 @@ fn is_allowed(user_id: Str, role: Int = 0, make_edit: fn(edit State)) -> Bool {
 }
 
 test "only an admin can set someone else's name" {
-  expect is_allowed("ann", db => db.add_profile("ann", "Ann"))
-  expect not is_allowed("bo", each(0, Role.editor.rank()), db => db.add_profile("ann", "Ann"))
-  expect is_allowed("bo", Role.admin.rank(), db => db.add_profile("ann", "Ann"))
+  expect is_allowed("ann", db => db.set_name("ann", "Ann"))
+  expect not is_allowed("bo", each(0, Role.editor.rank()), db => db.set_name("ann", "Ann"))
+  expect is_allowed("bo", Role.admin.rank(), db => db.set_name("ann", "Ann"))
 }
 
 test "nobody comes by someone else's name, or “you”" {
@@ -47,6 +47,20 @@ test "nobody comes by someone else's name, or “you”" {
   expect not is_allowed("ann", Role.admin.rank(), db => {
     for id in ["ann", "bo"] { db.profiles.put(id, Profile { name: "Cy", joined: 0 }) }
   })
+}
+
+test "someone whose name is from an older build may keep it, but can't come back to it" {
+  name: UserName = each("bo", "you")
+  var before = sample(), tx = tx_of("ann")
+  before.profiles.put("ann", Profile { name, joined: 0 })
+  var after = copy before
+  after.set_name("ann", name)
+  after.set_name("ann", UserName.of(name.upper_ascii()) else never)
+  mark_logo(edit after, "ann", 3)
+  saved_state.run_rules(before, after, edit tx)
+  expect tx.broken_rule is none
+  after.set_name("ann", "Ann")
+  expect after.set_name("ann", name) fails _
 }
 
 test "a member's starting point never moves" {
