@@ -1,0 +1,1 @@
+// How deep folders may go.
