@@ -9,6 +9,7 @@ import server/store
 import ../share/choices { Choices }
 import ../share/item { Item, root_id }
 import ./bookmark { Bookmark }
+import ./depth
 import ./roles { Role }
 import ./tree { is_tree }
 
@@ -175,6 +176,7 @@ pub State is saved_state.Stored {
     if not tx.skips_proof {
       proved require if before.has_whole_history() { after.has_whole_history() }
       proved require if is_tree(before.items) { is_tree(items) }
+      proved require if is_tree(before.items) { depth.none_has_sunk(before.items, items) }
     }
   }
 

@@ -26,9 +26,9 @@ pub spec fn is_within(items: Items, id: Text, outer: Text) -> Bool {
   any steps: Steps { up_from(items, id, steps.count) == some(outer) }
 }
 
-spec data Steps { count: Int }
+pub spec data Steps { count: Int }
 
-spec fn up_from(items: Items, id: Text, steps: Int) -> Text? {
+pub spec fn up_from(items: Items, id: Text, steps: Int) -> Text? {
   claim if result is some(outer) { outer == id or outer.size <= Size.max_items() }
 
   if steps <= 0 { return id }
