@@ -2,7 +2,6 @@
 
 ## Open questions
 - **Should names that only look alike be refused too?** Names are compared without their capitals or the spaces at their ends. So "Tom" with a Cyrillic "о" or an invisible character in it is still free, and so is "Ann Lee" with two spaces in the middle. Turkish "Işık" and "IŞIK" count as two names.
-- **Should there be a limit on how deep folders go, or on how much one editor can add?** There's none. A chain of 1,400 folders with long names makes the catch-up fail for everyone who watches it, and one of 1,000 takes a second for each report.
 
 ## Rules that always hold
 
@@ -25,6 +24,7 @@
 10. Nobody overwrites a colleague's edit that they haven't been shown.
 11. A note on a folder changes only how an entry reads, and never which entries you get or what marking covers.
 12. Nobody can come by a name that someone else has, or by "You", by any route. Capitals, and spaces at the ends, make no difference.
+13. No edit adds or restores a folder below level 20, or moves one down to such a level, even inside another. A folder at the top is at level 1.
 
 ## Other rules
 - A task with no choice above it is reported. To hear of only a few folders, ignore the whole project and watch those.
@@ -54,5 +54,7 @@
 - A drag is refused if a colleague has moved the item since you picked it up.
 - Only an empty folder can be deleted. Something that's restored goes back to its folder, or to the top if that has gone.
 - A late Restore succeeds, even if a colleague has restored the item and deleted it again. It brings the item back as it was last deleted.
+- An edit that would break rule 13 is refused with "Folders can go 20 levels deep at most.", and changes nothing. A task can go in any folder, and there's no limit on how much an editor adds.
+- In an older project, a folder that's too deep, or holds one that is, can be renamed, deleted once it's empty, or moved to a level that's no deeper. One that's deleted can't be restored while its place is too deep.
 - Two folders in the same place can't share a name, whatever its capitals. Tasks can.
 - Folders are listed before tasks, and each by name. There's no order to set by hand.

@@ -1,6 +1,7 @@
 import calls { Edit, Seen }
 import error
 import random
+import tasks
 import server/saved_state
 import server/scenarios { TestClient }
 import ../share/item { Item, Name, root_id }
@@ -53,6 +54,24 @@ test "a folder isn't restored while its place is too deep" with scenarios {
     move_to(ann, levels[1], root_id)
     ann.send(Server.items.restore(levels[20]))
     expect current(ann, levels[20]).folder_id == levels[19]
+  })
+}
+
+test "of a move and an addition that together would go too deep, just one succeeds" with scenarios {
+  set_time_limit(2m)
+  play(() => {
+    Crew { ann, tom, website, sprint, extras, .. } = crew()
+    levels = nest(ann)
+    simulate(only: [], () => {
+      replies = tasks.map_index(2, i => if i == 0 {
+        ann.post_call(Server.items.move(sprint, Seen.of(website), levels[18]))
+      } else {
+        tom.post_call(Server.items.add(extras, :folder, "Fonts"))
+      })
+
+      expect replies.count(reply => reply.status() == 200) == 1
+      expect replies.count(reply => reply.contains(too_deep)) == 1
+    })
   })
 }
 

@@ -5,6 +5,7 @@ import unicode
 import server/backend { Tx }
 import ../share/item { Item, Kind, Name, Status, root_id }
 import ./access
+import ./depth
 import ./history
 import ./state { State }
 import ./tree { is_tree, is_within }
@@ -103,7 +104,7 @@ spec fn only_saves(before: State, after: State, id: Text, saved: Item?) -> Bool 
 fn place(edit db: State, tx: Tx, id: Str, placed: Item) {
   require id != root_id
   claim if is_tree(old db.items) and (placed.is_folder() or not tree.is_folder(old db.items, id)) {
-    is_tree(db.items)
+    is_tree(db.items) and depth.none_has_sunk(old db.items, db.items)
   }
 
   if not db.has_folder(placed.folder_id) { fail calls.invalid("That folder no longer exists.") }
@@ -113,10 +114,12 @@ fn place(edit db: State, tx: Tx, id: Str, placed: Item) {
 
 fn check_folder_fits(db: State, id: Str, folder: Item) {
   claim if succeeds and db.items.has(id) { not is_within(db.items, folder.folder_id, id) }
+  claim if succeeds and is_tree(db.items) { not depth.would_sink(db.items, id, folder.folder_id) }
 
   // A folder may go anywhere else, if its name is free there.
   claim if fails {
     is_within(db.items, folder.folder_id, id)
+      or not depth.fits(db.items, id, folder.folder_id)
       or (db.items.find(it => it.folder_name, state.folder_name_key(folder)) is some((owner, _))
         and owner != id)
   }
@@ -131,6 +134,10 @@ fn check_folder_fits(db: State, id: Str, folder: Item) {
   namesake = db.items.find(it => it.folder_name, state.folder_name_key(folder))
   if namesake is some((other_id, other)) and other_id != id {
     fail calls.invalid("There's already a folder called “{other.name}” there.")
+  }
+
+  if not depth.fits(db.items, id, folder.folder_id) {
+    fail calls.invalid("Folders can go {depth.max_level} levels deep at most.")
   }
 }
 

@@ -262,6 +262,14 @@ pub fn State.save(edit self, tx: saved_state.Tx, id: Str, edited: Item?) {
     tree.saving_keeps_tree(old @items, @items, id)
   }
 
+  claim if is_tree(old @items)
+      and tree.may_save(old @items, id, edited)
+      and depth.may_save(old @items, id, edited) {
+    depth.none_has_sunk(old @items, @items)
+  } by {
+    depth.saving_sinks_none(old @items, @items, id)
+  }
+
   saved = @items.get(id)
   if saved == edited { return }
 

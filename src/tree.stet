@@ -135,7 +135,7 @@ proof fn reaches(items: Items, id: Text, outer: Text, steps: Steps) {
   claim is_within(items, id, outer)
 }
 
-proof fn steps_add_up(items: Items, id: Text, first: Int, rest: Int) {
+pub proof fn steps_add_up(items: Items, id: Text, first: Int, rest: Int) {
   require first >= 0, rest >= 0
   claim up_from(items, id, first + rest)
     == if up_from(items, id, first) is some(middle) { up_from(items, middle, rest) } else { none }
@@ -145,7 +145,7 @@ proof fn steps_add_up(items: Items, id: Text, first: Int, rest: Int) {
   }
 }
 
-proof fn only_folders_are_above(items: Items, id: Text, steps: Int) {
+pub proof fn only_folders_are_above(items: Items, id: Text, steps: Int) {
   require is_tree(items), is_folder(items, id)
   claim if up_from(items, id, steps) is some(outer) { is_folder(items, outer) }
 
@@ -154,7 +154,7 @@ proof fn only_folders_are_above(items: Items, id: Text, steps: Int) {
   }
 }
 
-proof fn nothing_is_in_empty(items: Items, id: Text, empty: Text, steps: Int) {
+pub proof fn nothing_is_in_empty(items: Items, id: Text, empty: Text, steps: Int) {
   require id != empty, every other: Text { items.row(other)?.folder_id != some(empty) }
   claim up_from(items, id, steps) != some(empty)
 

@@ -1,9 +1,10 @@
 import test_tabs { BrowserTab, css }
 import server/scenarios { becomes_true, wait }
 import ../catch_up { news_for }
-import ../items { current, editor, move_to, rename_to, set_to }
+import ../depth { nest, too_deep }
+import ../items { current, editor, move_to, remove, rename_to, set_to }
 import ../main { play }
-import ../sample { busy_week }
+import ../sample { Crew, busy_week, crew }
 
 with scenarios, test_tabs
 
@@ -232,6 +233,37 @@ test "a task is deleted and restored, but a folder with tasks in it stays" {
     tab.click(css("article nav a", text: "Checkout"))
     tab.click("Delete")
     expect tab.has_text(css("body"), "That folder isn't empty.")
+  })
+}
+
+test "an editor is told when a folder would go too deep, whichever way they try" {
+  set_time_limit(3m)
+  play(() => {
+    Crew { ann, website, archive, sprint, .. } = crew()
+    levels = nest(ann)
+    tab = ann.open_tab("/tasks?id={levels[20]}")
+    tab.resize(1280, 1400)
+    tab.click("Add a folder")
+    tab.type("New folder", "L21")
+    tab.click("Add")
+    expect tab.is_visible(too_deep)
+
+    tab.visit("/tasks?id={sprint}")
+    expect not tab.screen().contains(too_deep)
+    tab.drag(tree_row("Sprint"), tree_row("L19"))
+    expect becomes_true(5s, () => tab.screen().contains(too_deep))
+    expect tab.attribute(tree_row("Sprint"), "aria-level") == "3"
+    tab.click("Move")
+    tab.type("To folder", "L20")
+    tab.click(css("[role=option]"))
+    tab.click("Move it")
+    expect tab.has_text(css("dialog"), too_deep) and current(ann, sprint).folder_id == website
+
+    remove(ann, levels[20])
+    move_to(ann, levels[1], archive)
+    other_tab = ann.open_tab("/tasks?id={levels[20]}")
+    other_tab.click("Restore")
+    expect other_tab.screen().contains(too_deep) and other_tab.is_visible("This has been deleted.")
   })
 }
 
