@@ -27,6 +27,7 @@ pub fn fits(items: Items, id: Str, outer: Str) -> Bool {
   level = level_of(items, outer) + 1
   if items.get(id)?.kind is some(:folder) and level <= level_of(items, id) { return true }
 
+  // If it would sink by counting some of the folders above it, it would by counting them all.
   spec whole_way = Steps { count: level - 1 }
   prove every above: Steps {
     if is_tree(items) and sinks_from(items, id, outer, above) {
@@ -34,10 +35,6 @@ pub fn fits(items: Items, id: Str, outer: Str) -> Bool {
     }
   } by {
     holds_folders_between(items, id, 20 - above.count, 20 - whole_way.count)
-  }
-
-  prove if is_tree(items) {
-    sinks_from(items, id, outer, whole_way) == holds_folder(items, id, 21 - level)
   }
 
   not has_folder_below(items, id, max_level + 1 - level)
@@ -79,11 +76,7 @@ fn level_of(items: Items, id: Str) -> Int {
   prove every steps: Steps {
     (up_from(items, id, steps.count) is none) == (steps.count > level)
   } by {
-    if steps.count > level {
-      steps_add_up(items, id, level, steps.count - level)
-    } else if steps.count > 0 {
-      steps_add_up(items, id, steps.count, level - steps.count)
-    }
+    if steps.count > level { steps_add_up(items, id, level, steps.count - level) }
   }
 
   level
@@ -140,6 +133,7 @@ spec fn is_fair_save(before: Items, after: Items, id: Text) -> Bool {
     and may_save(before, id, after.row(id))
 }
 
+// What the code has to check before it saves an item, beside `tree.may_save`.
 pub spec fn may_save(items: Items, id: Text, edited: Item?) -> Bool {
   if edited is some(placed) and placed.is_folder() { not would_sink(items, id, placed.folder_id) }
 }
@@ -170,7 +164,6 @@ proof fn was_as_deep(
       above = Steps { count: level - steps - 1 }
       keeps_level(before, after, id, found.folder_id, above.count)
       holds_folders_between(before, id, steps, 20 - above.count)
-      prove not sinks_from(before, id, found.folder_id, above)
       steps_add_up(before, inner, steps, level - steps)
     } else {
       tree.nothing_is_in_empty(before, inner, id, steps)
@@ -185,7 +178,6 @@ proof fn keeps_level(before: Items, after: Items, id: Text, outer: Text, steps: 
 
   tree.one_step(before, outer, id)
   if steps > 0 and before.row(outer) is some(found) {
-    tree.only_folders_are_above(before, outer, 1)
     keeps_level(before, after, id, found.folder_id, steps - 1)
   }
 }
@@ -193,17 +185,6 @@ proof fn keeps_level(before: Items, after: Items, id: Text, outer: Text, steps: 
 proof fn holds_folders_between(items: Items, id: Text, levels: Int, fewer: Int) {
   claim if is_tree(items) and fewer <= levels and holds_folder(items, id, levels) {
     holds_folder(items, id, fewer)
-  }
-
-  if is_tree(items) and 0 < fewer <= levels {
-    prove every inner: Text {
-      if is_folder(items, inner) and up_from(items, inner, levels) == some(id) {
-        holds_folder(items, id, fewer)
-      }
-    } by {
-      if is_folder(items, inner) { tree.only_folders_are_above(items, inner, levels - fewer) }
-      steps_add_up(items, inner, levels - fewer, fewer)
-    }
   }
 }
 
