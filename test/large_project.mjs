@@ -1,7 +1,7 @@
 #!/usr/bin/env node
 // Gives the built server 3,000 tasks, in folders five deep, and catches up on them a screen at a
-// time. Each has to be shown exactly once. Then it archives them all, and ignores the archive. It
-// prints how long a report takes.
+// time. Each has to be shown exactly once. Then it archives them all, and ignores the archive. Last
+// come the deepest folders, with the longest names and notes. It prints how long a report takes.
 import assert from "node:assert/strict";
 import { spawn } from "node:child_process";
 import { setTimeout as sleep } from "node:timers/promises";
@@ -71,6 +71,31 @@ async function archiveEverything() {
   return folder_id;
 }
 
+async function carryOverDeepestTasks() {
+  const [name, oldName] = ["🗂", "🗃"].map((letter) => letter.repeat(200));
+  const addFolder = (folder_id) => call("items/add", { folder_id, kind: "folder", name });
+  const levels = ["project"];
+  while (levels.length <= 20) levels.push(await addFolder(levels.at(-1)));
+  await assert.rejects(addFolder(levels[20]), /20 levels deep at most/);
+  for (let batch = 0; batch < 50; batch++) {
+    await Promise.all(Array.from({ length: 20 }, () =>
+      call("items/add", { folder_id: levels[20], kind: { task: "to_do" }, name })));
+  }
+  await catchUp();
+
+  await call("items/rename", { id: levels[19], name: { was: name, now: oldName } });
+  const folder_id = await addFolder(levels[18]);
+  await call("items/move", { id: levels[20], from: levels[19], folder_id });
+  await call("watching/choose", { folder_id, choice: "ignore" });
+  const report = await timedReport("200 of the longest notes");
+  const above = `${name} / `.repeat(18);
+  assert.equal(report.total, 1002);
+  assert.deepEqual(report.entries.at(-1).differences, [
+    { folder: [`${above}${name} (now ${above}${oldName}) / ${name}`, `${above}${name} / ${name}`] },
+  ]);
+  assert.equal((await catchUp()).length, 1002);
+}
+
 const server = spawn(PROGRAM, {
   env: { ...process.env, ADMIN_EMAIL: admin.email, ADMIN_PASSWORD: admin.password },
   stdio: "ignore",
@@ -88,6 +113,8 @@ try {
 
   await call("watching/choose", { folder_id: await archiveEverything(), choice: "ignore" });
   assert.equal((await timedReport("every folder's move marked")).total, 0);
+
+  await carryOverDeepestTasks();
 } finally {
   server.kill();
 }
