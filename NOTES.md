@@ -2,6 +2,8 @@
 
 ## Open questions
 - **Should names that only look alike be refused too?** Names are compared without their capitals or the spaces at their ends. So "Tom" with a Cyrillic "о" or an invisible character in it is still free, and so is "Ann Lee" with two spaces in the middle. Turkish "Işık" and "IŞIK" count as two names.
+- **Does the catch-up have to cope with any amount of news?** Within the limits, it still runs out of memory for someone who has about 15,000 unseen tasks at level 20, if each folder's name is 200 emoji. With names of 200 plain letters, 24,000 tasks were fine.
+- **Should a move get a note if its sides match only because a name has " / " in it?** A move from a folder called "A / B" to B inside A has different folder names, so it gets none, and reads "A / B → A / B".
 
 ## Rules that always hold
 
