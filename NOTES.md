@@ -1,9 +1,7 @@
 # Notes
 
 ## Open questions
-- **Should names that only look alike be refused too?** Names are compared without their capitals or the spaces at their ends. So "Tom" with a Cyrillic "о" or an invisible character in it is still free, and so is "Ann Lee" with two spaces in the middle. Turkish "Işık" and "IŞIK" count as two names.
-- **Does the catch-up have to cope with any amount of news?** Within the limits, it still runs out of memory for someone who has about 15,000 unseen tasks at level 20, if each folder's name is 200 emoji. With names of 200 plain letters, 24,000 tasks were fine.
-- **Should a move get a note if its sides match only because a name has " / " in it?** A move from a folder called "A / B" to B inside A has different folder names, so it gets none, and reads "A / B → A / B".
+- **Is a task New if it was added and given to you while your switch was off?** Say it's in an ignored folder, you mark everything as seen, and then you turn the switch on. Compared as a task that enters is, it would have no entry, or one for just the edits since, and you'd never be told that it's yours. So it's New, as it would be if you watched its folder.
 
 ## Rules that always hold
 
@@ -11,15 +9,15 @@
 |-|-|
 | A visitor | Sign in or ask for a new password, and see nothing of the project |
 | A member | Read every task, folder and history, choose what to watch, and catch up |
-| An editor | Also add, rename, move, delete and restore tasks and folders, and set a task's status |
+| An editor | Also add, rename, move, delete and restore tasks and folders, and set a task's status and assignee |
 | An admin | Also invite people, give them roles, disable them and see their email addresses |
 
-1. The nearest folder above a task that you've chosen to watch or ignore decides whether it's reported to you.
+1. The nearest folder above a task that you've chosen to watch or ignore decides whether it's reported to you. Rule 14 is the one exception.
 2. A task that differs from when you last saw it is reported, with its values before and after, if you watch where it was or where it is. That includes one that entered or left because a folder above it was moved, unless you've marked that move.
 3. A value that was changed and then changed back produces no entry.
 4. Marking as seen never hides a change that wasn't on your screen. A colleague's edit in the meantime still appears next time, even if it's to the same task.
 5. What you've marked as seen stays seen, even if an older screen is marked afterward. A move that you've marked never comes back as news, whatever you later watch or ignore.
-6. Nobody else can see or change what you watch or what you've seen, not even an admin.
+6. Nobody else can see or change what you watch, your switch or what you've seen, not even an admin.
 7. Only editors and admins change tasks and folders.
 8. Every edit is recorded under the name of whoever made it, and that record is never changed.
 9. Everything is in a folder that exists, and no folder is ever inside itself.
@@ -27,6 +25,9 @@
 11. A note on a folder changes only how an entry reads, and never which entries you get or what marking covers.
 12. Nobody can come by a name that someone else has, or by "You", by any route. Capitals, and spaces at the ends, make no difference.
 13. No edit adds or restores a folder below level 20, or moves one down to such a level, even inside another. A folder at the top is at level 1.
+14. With "Always report my tasks" on, you're told of every difference in the values of a task that's yours, or was when you last saw it, wherever it is. With it off, or for a task that's yours at neither end, your folder choices alone decide.
+15. A task has one assignee or nobody, and a folder has none. Only someone who's invited or active can be chosen, and no task that exists belongs to a withdrawn invitee.
+16. Assigning gives away nobody's email address, choices or marks.
 
 ## Other rules
 - A task with no choice above it is reported. To hear of only a few folders, ignore the whole project and watch those.
@@ -35,7 +36,7 @@
 - Only marking changes as seen counts as a visit. Opening the page doesn't.
 - A server has one project, and people join it by invitation.
 - A folder is reported as a task is, and its own choice is the nearest. Renaming or moving it makes one entry. What's inside gets entries only if it entered or left what you watch.
-- Marking a folder's move, alone or with the rest, covers that move for everything inside it, at any depth, that had no entry of its own, or one for just its name or status. That goes by the project as it was on your screen, and by your choices when you mark. Edits inside that you weren't shown still wait, and entries that you didn't mark stay.
+- Marking a folder's move, alone or with the rest, covers that move for everything inside it, at any depth, that had no entry of its own, or one for just its name, status or assignee. That goes by the project as it was on your screen, and by your choices when you mark. Edits inside that you weren't shown still wait, and entries that you didn't mark stay.
 - A marked move covers a task whose own edit you left unmarked. If you then ignore where it is, that edit waits until you watch it again.
 - An unmarked entry that entered or left with a marked folder stays, even if the task's own changes are undone. One that entered or left for some other reason goes when that's undone, and the marked move doesn't bring it back.
 - If a task was elsewhere when its folder entered or left, marking that move doesn't cover it. It gets an entry of its own when it follows. For a move that was marked before the app saved your choices with it, today's choices judge that.
@@ -44,7 +45,7 @@
 - Today's choices judge both ends of a move that you haven't marked. Changing a choice never makes anything else "enter" or "leave", and nor does marking.
 - A task or folder that enters is compared with how you last saw it: as in the last entry for it that you marked, or else as it was when you joined. If it didn't exist then, it's compared with how it was in an ignored folder when you last marked everything as seen, and otherwise it's new.
 - An entry shows the folders above a task's old one with the names and places that they had when you last marked everything as seen, unless that would change what else it says.
-- Where both sides of an entry's move have the same folder names, capitals included, the first folder in the old path that's a different folder from its namesake gets a note: "(now PATH)", with its full path today, or "(deleted)". Histories have no notes, and a note that changes isn't counted as a change that's waiting.
+- Where both sides of an entry's move have the same folder names, capitals included, the first folder in the old path that's a different folder from its namesake gets a note: "(now PATH)", with its full path today, or "(deleted)". A note isn't struck through. Histories have no notes, and a note that changes isn't counted as a change that's waiting.
 - The catch-up list holds still while it's open, and says when more is waiting. It has up to 200 entries, and the rest follow. With a filter on, the button marks only those shown.
 - An entry names only the people whose edits lasted. Whoever moved a folder is named for a task inside only if the task entered or left without moving itself, and was in that folder both before and after.
 - A newcomer's catch-up starts from when they were invited. Sending the invitation again doesn't change that, unless it was withdrawn.
@@ -60,3 +61,15 @@
 - In an older project, a folder that's too deep, or holds one that is, can be renamed, deleted once it's empty, or moved to a level that's no deeper. One that's deleted can't be restored while its place is too deep.
 - Two folders in the same place can't share a name, whatever its capitals. Tasks can.
 - Folders are listed before tasks, and each by name. There's no order to set by hand.
+- An assignee is a value like a status, in entries, authors, histories, marking and restoring. A new task has nobody, and adding it doesn't count as an edit of that value.
+- A stale assignment is refused with "Someone has just reassigned that task.", and choosing someone who's disabled or unknown with "That person can't be given tasks."
+- People are compared, and not their names, so renaming or disabling an assignee changes no task and no entry. They're shown by their present name, or as "you". Someone who's disabled keeps their tasks, even one that's restored, and is marked "(disabled)".
+- An assignee whose name reads as "Nobody", "you" or "a withdrawn invitee" is shown in quotes, with "(a person)".
+- Every member sees who has or had a task, and whether they're disabled. Only editors and admins get the names of everyone who can be chosen.
+- Withdrawing an invitation is refused with "Reassign their tasks first." while they have any that aren't deleted, even ones that are Done. Afterward, a task of theirs has nobody if it's restored, and old values read "a withdrawn invitee", even if the same address is invited again.
+- An entry is yours if you're the assignee at either of its ends. The switch starts on, and turning it on or off marks nothing.
+- Where you ignore both ends, your task is compared as one that enters is, and is New, Deleted or Changed. A move of a folder above it makes no entry there, and Entered and Left go by folders alone.
+- With the switch on or off, your entries come first, under "Your tasks", and take the first places among the 200. Each has the folder that its task is in now, or was in if it's deleted. The filter "Yours" shows just those.
+- A task's entry that's yours, or is New, Entered, Left or Deleted, gives its status and any assignee, even if they're unchanged.
+- A task's page says that it's reported if you watch its folder, or if it's yours and the switch is on. Otherwise, if an entry for it is waiting, as when it has left or been taken from you, the page says that it's reported until you mark that.
+- My tasks lists those that are assigned to you and aren't Done, by folder and then name, whatever you ignore. It marks nothing.
