@@ -17,7 +17,9 @@ pub table Status | label: Str {
 
 pub type Kind = folder | task(Status)
 
-pub data Item { name: Name, folder_id: Text, kind: Kind }
+// `assignee` is a user's id, so that it doesn't change with their name.
+pub data Item { name: Name, folder_id: Text, kind: Kind, assignee: Text? = none }
+  where kind is not :folder or assignee is none
 
 // Every member may see all of an item.
 pub Item is Json

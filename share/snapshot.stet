@@ -55,6 +55,7 @@ pub fn path_text(path: [Crumb]) -> Text {
 pub type Difference =
   | name(was: Text, now: Text)
   | status(was: Status, now: Status)
+  | assignee(was: Text?, now: Text?)  // These are user ids.
   | folder(was: Text, now: Text)
 
 // Only the two ends are compared, so whatever was changed and changed back in between can't show.
@@ -62,6 +63,7 @@ pub fn differences(before: Snapshot, after: Snapshot) -> List<Difference> {
   claim if before.item == after.item { result.is_empty() }
   claim result.any(it => it is :name(_, _)) == (before.item.name != after.item.name)
   claim result.any(it => it is :folder(_, _)) == (before.item.folder_id != after.item.folder_id)
+  claim result.any(it => it is :assignee(_, _)) == (before.item.assignee != after.item.assignee)
   claim if before.item.kind is :task(was) and after.item.kind is :task(now) {
     result.any(it => it is :status(_, _)) == (was != now)
   }
@@ -70,6 +72,7 @@ pub fn differences(before: Snapshot, after: Snapshot) -> List<Difference> {
     match it {
       :name(was, now) => was == before.item.name and now == after.item.name
       :status(was, now) => before.item.kind == :task(was) and after.item.kind == :task(now)
+      :assignee(was, now) => was == before.item.assignee and now == after.item.assignee
       :folder(was, now) => was == path_text(before.path) and now == path_text(after.path)
     }
   }
@@ -78,6 +81,10 @@ pub fn differences(before: Snapshot, after: Snapshot) -> List<Difference> {
   if before.item.name != after.item.name { found.push(:name(before.item.name, after.item.name)) }
   if before.item.kind is :task(was) and after.item.kind is :task(now) and was != now {
     found.push(:status(was, now))
+  }
+
+  if before.item.assignee != after.item.assignee {
+    found.push(:assignee(before.item.assignee, after.item.assignee))
   }
 
   if before.item.folder_id != after.item.folder_id { found.push(move_between(before, after)) }

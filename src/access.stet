@@ -1,6 +1,7 @@
 // Who may see and do what. Only invited people have accounts, and each may read the whole project.
 import calls
 import server/backend { Tx, User }
+import server/members
 import server/private_rows { Private }
 import ../share/choices { Choices }
 import ../share/item { Item }
@@ -22,6 +23,16 @@ pub fn check_may_edit(tx: Tx) {
 pub fn item_to_edit(db: State, tx: Tx, id: Str) -> Item {
   check_may_edit(tx)
   db.items.get(id) else fail calls.not_found("Someone has deleted that.")
+}
+
+// Whether they're invited or active.
+pub fn may_be_given_tasks(db: State, tx: Tx, user_id: Str) -> Bool {
+  db.profiles.has(user_id) and tx.members.get(user_id) is some(member) and not member.disabled
+}
+
+// Anyone may know who has had a task. Only those who assign them need to know who else there is.
+pub fn may_know_of(db: State, user: User, person: members.Member) -> Bool {
+  db.changes.count_by(it => it.assignee, person.id) > 0 or (may_edit(user) and not person.disabled)
 }
 
 // Returns none if the row is someone else's. Nothing else lets a query look inside a private row.

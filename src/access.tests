@@ -5,7 +5,7 @@ import server/two_worlds
 import ../share/item { root_id }
 import ./account { joined, signed_in }
 import ./catch_up { mark_all, report_for }
-import ./items { add_folder, add_task, move_to, remove, rename_to, set_to }
+import ./items { add_folder, add_task, editor, give_to, move_to, remove, rename_to, set_to }
 import ./main { play }
 import ./people { invited }
 import ./watching { set_choice }
@@ -18,6 +18,7 @@ test "each route keeps users apart" with scenarios {
     :shared("/_calls/account/join"),
     :shared("/_calls/reset/*"),
     :shared("/_calls/outline/*"),
+    :shared("/_calls/assignees/list"),
     // This names shared tasks. The third test shows that it has nothing private of anyone else's.
     :shared("/_calls/catch_up/report"),
     // Any member may mark any task, in their own bookmark.
@@ -30,13 +31,18 @@ test "each route keeps users apart" with scenarios {
 test "only an admin can tell what a member's email address is" with scenarios {
   set_time_limit(5m)
   two_worlds.run(play, worlds => {
-    (admin, (bo, _)) = (signed_in("admin"), invited("bo"))
+    (admin, bo, ed) = (signed_in("admin"), joined("bo"), editor("ed"))
     _ = worlds.secretly_either(
       owner: admin,
-      outsiders: [bo, anonymous()],
+      outsiders: [bo, ed, anonymous()],
       () => admin.post_call(Server.people.invite("Ann", "ann@example.com", :member)),
       () => admin.post_call(Server.people.invite("Ann", "amy@example.com", :member)),
     )
+
+    // An editor is told of everyone who can be given a task, and a member of those who have been.
+    invitee = admin.send(Server.people.list()).first_where(it => it.is_invited) else never
+    give_to(ed, add_task(ed, "Logo"), invitee.id)
+    try_remaining_calls(ed)
     try_remaining_calls(bo)
   })
 }
@@ -44,7 +50,7 @@ test "only an admin can tell what a member's email address is" with scenarios {
 test "not even an admin can tell what a member watches, or what they've seen" with scenarios {
   set_time_limit(5m)
   two_worlds.run(play, worlds => {
-    (admin, bo, cy) = (signed_in("admin"), joined("bo"), joined("cy"))
+    (admin, (bo, bo_id), cy) = (signed_in("admin"), invited("bo"), joined("cy"))
     (design, drafts) = (add_folder(admin, "Design"), add_folder(admin, "Drafts"))
     logo = add_task(admin, "Logo", design)
     _ = worlds.secretly(owner: bo, outsiders: [admin, cy], () => {
@@ -55,6 +61,7 @@ test "not even an admin can tell what a member watches, or what they've seen" wi
 
     // A made-up edit is refused too early to show whether a real one would be.
     set_to(admin, logo, :done)
+    give_to(admin, logo, bo_id)
     rename_to(admin, drafts, "Sketches")
     move_to(admin, drafts, design)
     remove(admin, drafts)

@@ -2,6 +2,7 @@ import tasks
 import server/scenarios { TestClient, anonymous }
 import ../share/item { root_id }
 import ./account { joined }
+import ./assignees { Assignees }
 import ./items { add_folder, add_task, editor, move_to, remove, rename_to, set_to }
 import ./main { play }
 import ./watching { set_choice }
@@ -34,14 +35,20 @@ pub fn mark_all(member: TestClient, screen: Report) {
 }
 
 pub fn news_for(member: TestClient) -> List<Text> {
+  people = member.send(Server.assignees.list())
   report_for(member).entries.map(entry => {
     values = entry.differences.map(difference => match difference {
       :name(was, now) | :folder(was, now) => ", {was} > {now}"
       :status(was, now) => ", {was.label} > {now.label}"
+      :assignee(was, now) => ", {name_in(people, was)} > {name_in(people, now)}"
     })
 
     "{entry.effect.name} {entry.subject.name}{values.join("")}"
   })
+}
+
+fn name_in(people: Assignees, user_id: Text?) -> Text {
+  people.get(user_id else return "Nobody")?.name else "withdrawn"
 }
 
 test "many edits to a task make one entry, from its first values to its last" {

@@ -15,6 +15,9 @@ pub fn causes(db: State, news: Unseen) -> List<Change> {
     found.push(last_to_set(own, news.before?.item.name, it => it.name))
     found.push(last_to_set(own, news.before?.item.kind, it => it.kind))
     found.push(last_to_set(own, news.before?.item.folder_id, it => it.folder_id))
+
+    // A new task starts with nobody, so adding it isn't an edit of this value.
+    found.push(last_to_set(own, some(news.before?.item.assignee), it => it.assignee))
   }
 
   if news.was_carried() and news.before is some(before) and news.after is some(after) {

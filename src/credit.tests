@@ -8,7 +8,7 @@ import ./watching { set_choice }
 
 with scenarios
 
-fn authors_for(member: TestClient) -> List<Text> {
+pub fn authors_for(member: TestClient) -> List<Text> {
   report_for(member).entries.map(entry => entry.authors.join(" "))
 }
 

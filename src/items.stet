@@ -68,6 +68,27 @@ export mutation set_status(edit db: State, edit tx: Tx, id: Text, from: Seen<Sta
   place(edit db, tx, id, Item { ..saved, kind: :task(to) })
 }
 
+// `from` and `to` are user ids, and none is nobody.
+export mutation assign(edit db: State, edit tx: Tx, id: Text, from: Seen<Text?>, to: Text?) {
+  claim if succeeds {
+    (old db.items).row(id) is some(was)
+      and not was.is_folder()
+      and was.assignee == from.value
+      and only_saves(old db, db, id, Item { ..was, assignee: to })
+  }
+
+  claim if succeeds and to is some(person) { access.may_be_given_tasks(old db, old tx, person) }
+
+  saved = access.item_to_edit(db, tx, id)
+  if saved.is_folder() { fail calls.invalid("A folder has no assignee.") }
+  from.check_unchanged(saved.assignee, message: "Someone has just reassigned that task.")
+  if to is some(person) and not access.may_be_given_tasks(db, tx, person) {
+    fail calls.invalid("That person can't be given tasks.")
+  }
+
+  place(edit db, tx, id, Item { ..saved, assignee: to })
+}
+
 // allow(mass-assignment): `seen` is only compared with the saved row.
 export mutation delete(edit db: State, edit tx: Tx, id: Text, seen: Seen<Item>) {
   claim if succeeds {

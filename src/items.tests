@@ -36,6 +36,10 @@ pub fn set_to(by: TestClient, id: Str, status: Status) {
   by.send(Server.items.set_status(id, Seen.of(current(by, id).status() else :to_do), status))
 }
 
+pub fn give_to(by: TestClient, id: Str, user_id: Text?) {
+  by.send(Server.items.assign(id, Seen.of(current(by, id).assignee), user_id))
+}
+
 pub fn remove(by: TestClient, id: Str) {
   by.send(Server.items.delete(id, Seen.of(current(by, id))))
 }
@@ -82,6 +86,7 @@ test "a member or a visitor can't change anything" {
         caller.post_call(Server.items.rename(logo, Edit.of(shown.name, "Mine"))),
         caller.post_call(Server.items.move(logo, Seen.of(shown.folder_id), design)),
         caller.post_call(Server.items.set_status(logo, Seen.of(Status.to_do), :done)),
+        caller.post_call(Server.items.assign(logo, Seen.of(shown.assignee), none)),
         caller.post_call(Server.items.delete(logo, Seen.of(shown))),
         caller.post_call(Server.items.restore(logo)),
       ]

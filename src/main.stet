@@ -29,6 +29,7 @@ claim never uses state.State.save except [
   items.rename,
   items.move,
   items.set_status,
+  items.assign,
   items.delete,
   items.restore,
 ]

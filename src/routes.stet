@@ -3,6 +3,7 @@ import server/backend
 import server/http
 import ./account
 import ./account_mail
+import ./assignees
 import ./catch_up
 import ./items
 import ./outline
@@ -21,6 +22,7 @@ pub fn config() -> http.Config {
 // A file's add_routes serves its queries and mutations.
 pub fn add(edit router: backend.Router) {
   account.add_routes(edit router)
+  assignees.add_routes(edit router)
   catch_up.add_routes(edit router)
   items.add_routes(edit router)
   outline.add_routes(edit router)

@@ -3,6 +3,7 @@ import server/scenarios { TestClient, wait }
 import ../share/item { root_id }
 import ./account { joined, signed_in }
 import ./items { add_folder, add_task, editor, move_to, remove, rename_to, set_to }
+import ./people { invited }
 import ./watching { set_choice }
 
 // Ines and Tom are editors. Maya is a member who has been away. She ignores Backlog and Operations,
@@ -94,4 +95,30 @@ pub fn crew() -> Crew {
   icons = add_task(admin, "Icons", extras)
   (ann, tom, maya) = (editor("Ann"), editor("Tom"), joined("Maya"))
   Crew { admin, ann, tom, maya, website, archive, logo, sprint, menu, extras, icons }
+}
+
+// Ann and Tom are editors, and Maya is a member who ignores Backlog. They joined last.
+pub data Office {
+  admin: TestClient,
+  ann: TestClient,
+  tom: TestClient,
+  maya: TestClient,
+  tom_id: Text,
+  maya_id: Text,
+  website: Text,
+  backlog: Text,
+  logo: Text,    // a task in Website
+  sprint: Text,  // a folder in Website
+  menu: Text,    // a task in Sprint
+  idea: Text,    // a task in Backlog
+}
+
+pub fn office() -> Office {
+  admin = signed_in("admin")
+  (website, backlog) = (add_folder(admin, "Website"), add_folder(admin, "Backlog"))
+  (logo, sprint) = (add_task(admin, "Logo", website), add_folder(admin, "Sprint", website))
+  (menu, idea) = (add_task(admin, "Menu", sprint), add_task(admin, "Idea", backlog))
+  (ann, (tom, tom_id), (maya, maya_id)) = (editor("Ann"), invited("Tom", :editor), invited("Maya"))
+  set_choice(maya, backlog, :ignore)
+  Office { admin, ann, tom, maya, tom_id, maya_id, website, backlog, logo, sprint, menu, idea }
 }

@@ -44,11 +44,12 @@ pub fn folder_name_key(folder: Item) -> (Text, Text) {
 // What one edit did to one item, which is none before it's added and after it's deleted.
 pub data Change { before: Item?, after: Item?, author_id: Text, at: Moment }
 
-pub data ChangeIndexes { added: store.Index<Int> }
+pub data ChangeIndexes { added: store.Index<Int>, assignee: store.Index<Text> }
 
 pub ChangeIndexes is store.Indexes<(Text, Int), Change> {
   fn add_keys(edit self, key: (Text, Int), change: Change) {
     if change.before is none { @added.add(key.1) }
+    if change.after?.assignee is some(user_id) { @assignee.add(user_id) }
   }
 }
 

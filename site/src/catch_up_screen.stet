@@ -1,12 +1,14 @@
 // What's different since a member last caught up.
 import icons { Icon }
 import widgets/relative_time { RelativeTime }
+import ../../src/assignees
 import ../../src/catch_up { Effect, Entry, Report }
 import ./entry_list { EntryList }
 import ./layout { Shell }
 
 view CatchUpScreen() at "/" in Shell {
   live latest = await Server.catch_up.report()
+  live people = await Server.assignees.list()
 
   // The list holds still until the reader asks for more. If it followed the server, an entry could
   // arrive just before they pressed the button, and be marked as seen unread.
@@ -44,7 +46,7 @@ view CatchUpScreen() at "/" in Shell {
       <NothingLeft has_more={@latest.total > 0}/>
     } else {
       <EffectFilter entries={@held.entries} only={edit @only}/>
-      <EntryList entries={@shown} on.mark={mark_seen(@held.revision, [value])}/>
+      <EntryList entries={@shown} people={@people} on.mark={mark_seen(@held.revision, [value])}/>
     }
     <div class="more" role="status">
       if not mark_seen.running {

@@ -3,17 +3,18 @@
 import icons { Icon }
 import widgets/relative_time { RelativeTime }
 import ../../share/snapshot { path_text }
+import ../../src/assignees { Assignees }
 import ../../src/catch_up { Entry }
 import ./values { Differences, KindIcon, LoneStatus }
 
-pub view EntryList(entries: [Entry], on.mark: Text) {
+pub view EntryList(entries: [Entry], people: Assignees, on.mark: Text) {
   live folders = by_folder(entries)
 
   for path, listed in @folders {
     <div class="folder">
       <h2>{path}</h2>
       <ul class="card">
-        for entry in listed { <EntryRow entry={entry} on.mark={on.mark(entry.id)}/> }
+        for entry in listed { <EntryRow entry={entry} people={people} on.mark={on.mark(entry.id)}/> }
       </ul>
     </div>
   }
@@ -28,7 +29,7 @@ fn by_folder(entries: [Entry]) -> Map<Text, List<Entry>> {
   folders
 }
 
-view EntryRow(entry: Entry, on.mark) {
+view EntryRow(entry: Entry, people: Assignees, on.mark) {
   <li class="entry">
     <div class="subject">
       <KindIcon kind={entry.subject.kind}/>
@@ -40,7 +41,7 @@ view EntryRow(entry: Entry, on.mark) {
     <div class="what">
       <EffectLine entry={entry}/>
       if not entry.differences.is_empty() {
-        <Differences differences={entry.differences}/>
+        <Differences differences={entry.differences} people={people}/>
       } else if entry.subject.status() is some(status) {
         <LoneStatus
           label={if entry.effect is :deleted { "Was" } else { "Status" }}

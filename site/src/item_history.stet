@@ -1,6 +1,7 @@
 // Every edit to one item, including those that a catch-up leaves out.
 import avatar { Avatar }
 import widgets/relative_time { RelativeTime }
+import ../../src/assignees { Assignees }
 import ../../src/outline { Action, Event }
 import ./values { Differences }
 
@@ -11,7 +12,7 @@ table verb(action: Action) -> Str {
   :restored  => "restored"
 }
 
-pub view ItemHistory(events: [Event]) {
+pub view ItemHistory(events: [Event], people: Assignees) {
   <section class="history">
     <h2>"History"</h2>
     <ol>
@@ -23,7 +24,7 @@ pub view ItemHistory(events: [Event]) {
             <RelativeTime class="muted" at={step.at} is_past={true}/>
           </p>
           if step.action is :edited(differences) {
-            <div><Differences differences={differences}/></div>
+            <div><Differences differences={differences} people={people}/></div>
           }
         </li>
       }

@@ -3,6 +3,7 @@ import icons { Icon }
 import ../../share/choices { is_watched }
 import ../../share/item { root_id, root_name }
 import ../../share/snapshot { Snapshot }
+import ../../src/assignees { Assignees }
 import ../../src/items
 import ../../src/outline { Details }
 import ../../src/watching
@@ -19,6 +20,7 @@ import ./values { StatusBadge }
 view TasksScreen(id: Text = root_id) at "/tasks" in Shell {
   live listed = await Server.outline.list()
   live details = await Server.outline.details(id)
+  live people = await Server.assignees.list()
   live chosen = await Server.watching.mine()
   live may_edit = await Server.outline.may_edit()
   live everything = folders.locate(@listed)
@@ -30,13 +32,14 @@ view TasksScreen(id: Text = root_id) at "/tasks" in Shell {
       key={id}
       details={@details}
       everything={@everything}
+      people={@people}
       may_edit={@may_edit}
       is_reported={is_watched(@chosen, @details.snapshot)}
     />
   </main>
 }
 
-view OpenItem(details: Details, everything: [Snapshot], may_edit: Bool, is_reported: Bool) {
+view OpenItem(details: Details, everything: [Snapshot], people: Assignees, may_edit: Bool, is_reported: Bool) {
   live open = details.snapshot
 
   <article class="stack">
@@ -62,7 +65,7 @@ view OpenItem(details: Details, everything: [Snapshot], may_edit: Bool, is_repor
     } else {
       <FolderContents folder_id={@open.id} everything={everything} may_edit={may_edit}/>
     }
-    if not details.events.is_empty() { <ItemHistory events={details.events}/> }
+    if not details.events.is_empty() { <ItemHistory events={details.events} people={people}/> }
   </article>
 }
 

@@ -5,8 +5,11 @@
 .blocked { color: var(--destructive) }
 .done { color: var(--success) }
 
+.person { overflow-wrap: anywhere }
+.person :global(svg) { display: inline; margin-inline-end: .25rem; vertical-align: -.15em }
+
 .values { display: grid; gap: .375rem; margin: 0 }
-.values > div { display: grid; grid-template-columns: 3.5rem minmax(0, 1fr); align-items: baseline }
+.values > div { display: grid; grid-template-columns: 4.25rem minmax(0, 1fr); align-items: baseline }
 dt { font-size: .8125rem; font-weight: 400; color: var(--muted-foreground) }
 dd { margin: 0; overflow-wrap: anywhere }
 del { color: var(--muted-foreground); background: none; text-decoration-color: color-mix(in srgb, currentColor 45%, transparent) }

@@ -2,6 +2,7 @@
 import icons { Icon }
 import ../../share/item { Kind, Status }
 import ../../share/snapshot { Difference }
+import ../../src/assignees { Assignees }
 
 table tone(status: Status) -> Literal {
   :to_do       => "muted"
@@ -22,13 +23,32 @@ pub view KindIcon(kind: Kind) {
   }
 }
 
-pub view Differences(differences: [Difference]) {
+// For where there can be no markup.
+pub fn assignee_text(user_id: Text?, people: Assignees) -> Text {
+  person = people.get(user_id else return "Nobody") else return "a withdrawn invitee"
+  if person.is_disabled { "{person.name} (disabled)" } else { person.name }
+}
+
+// Only a real person gets an icon and upright letters.
+pub view AssigneeName(user_id: Text?, people: Assignees) {
+  if user_id is some(id) and people.get(id) is some(person) {
+    <span class="person">
+      <Icon name={icons.user}/>{person.name}
+      if person.is_disabled { <small class="danger">" (disabled)"</small> }
+    </span>
+  } else {
+    <i class="muted">{assignee_text(user_id, people)}</i>
+  }
+}
+
+pub view Differences(differences: [Difference], people: Assignees) {
   <dl class="values">
     for i, difference in differences key i {
       match difference {
         :name(was, now) => <TextChange label="Name" was={was} now={now}/>
         :folder(was, now) => <TextChange label="Folder" was={was} now={now}/>
         :status(was, now) => <StatusChange was={was} now={now}/>
+        :assignee(was, now) => <AssigneeChange was={was} now={now} people={people}/>
       }
     }
   </dl>
@@ -46,6 +66,17 @@ view TextChange(label: Str, was: Str, now: Str) {
 view StatusChange(was: Status, now: Status) {
   <div>
     <dt>"Status"</dt><dd><del>{was.label}</del><Arrow/><ins><StatusBadge status={now}/></ins></dd>
+  </div>
+}
+
+view AssigneeChange(was: Text?, now: Text?, people: Assignees) {
+  <div>
+    <dt>"Assignee"</dt>
+    <dd>
+      <del><AssigneeName user_id={was} people={people}/></del>
+      <Arrow/>
+      <ins><AssigneeName user_id={now} people={people}/></ins>
+    </dd>
   </div>
 }
 
