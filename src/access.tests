@@ -7,7 +7,7 @@ import ./account { joined, signed_in }
 import ./catch_up { mark_all, report_for }
 import ./items { add_folder, add_task, editor, give_to, move_to, remove, rename_to, set_to }
 import ./main { play }
-import ./people { invited }
+import ./people { id_of, invited }
 import ./watching { set_choice }
 
 // This fails if a user can see or change what's another's, or use what's only for admins. It finds
@@ -42,6 +42,7 @@ test "only an admin can tell what a member's email address is" with scenarios {
     // An editor is told of everyone who can be given a task, and a member of those who have been.
     invitee = admin.send(Server.people.list()).first_where(it => it.is_invited) else never
     give_to(ed, add_task(ed, "Logo"), invitee.id)
+    _ = ed.post_call(Server.people.withdraw(invitee.id))
     try_remaining_calls(ed)
     try_remaining_calls(bo)
   })
@@ -66,6 +67,8 @@ test "not even an admin can tell what a member watches, or what they've seen" wi
     move_to(admin, drafts, design)
     remove(admin, drafts)
     admin.send(Server.items.restore(drafts))
+    admin.send(Server.people.invite("Di", "di@example.com", :member))
+    admin.send(Server.people.withdraw(id_of(admin, "Di")))
     try_remaining_calls(admin)
   })
 }

@@ -10,7 +10,7 @@ import ./items { add_task, current, give_to, move_to, remove, rename_to, set_to 
 import ./main { play }
 import ./people { id_of }
 import ./sample { Office, office }
-import ../share/item { Item }
+import ../share/item { Item, Status }
 
 with scenarios
 
@@ -119,5 +119,59 @@ test "an editor is told who can be chosen, and a member only who has had a task"
     expect names_for(maya) == ["“Nobody” (a person)"]
     admin.send(Server.people.set_disabled(maya_id, true))
     expect names_for(ann) == ["Admin", "Cy", "you", "“Nobody” (a person)"]
+  })
+}
+
+// Returns the id of Cy, who doesn't accept.
+fn invite_cy(admin: TestClient) -> Text {
+  admin.send(Server.people.invite("Cy", "cy@example.com", :member))
+  id_of(admin, "Cy")
+}
+
+test "an invitation can be withdrawn only once its tasks have gone" with test_tabs {
+  play(() => {
+    Office { admin, ann, tom, maya, menu, .. } = office()
+    give_to(ann, menu, invite_cy(admin))
+    set_to(ann, menu, each(Status.to_do, :done))
+    mark_all(tom, report_for(tom))
+    tab = admin.open_tab("/people")
+    tab.click("Change cy@example.com")
+    tab.click("Withdraw the invitation")
+    expect tab.screen().contains("Reassign their tasks first.")
+
+    cy_id = id_of(admin, "Cy")
+    remove(ann, menu)
+    admin.send(Server.people.withdraw(cy_id))
+    expect invite_cy(admin) != cy_id
+    ann.send(Server.items.restore(menu))
+    expect current(ann, menu).assignee is none
+    expect news_for(tom) == ["changed Menu, withdrawn > Nobody"] and authors_for(tom) == ["Ann"]
+    expect give_to(ann, menu, cy_id) fails e and e.message == "That person can't be given tasks."
+
+    set_to(ann, menu, :to_do)
+    expect news_for(maya).is_empty()
+    tab.visit("/tasks?id={menu}")
+    expect tab.texts(css(".history dd")).last() == "Nobody → a withdrawn invitee"
+  })
+}
+
+test "of an assignment and a withdrawal that race, just one succeeds" {
+  set_time_limit(2m)
+  play(() => {
+    Office { admin, ann, menu, .. } = office()
+    cy_id = invite_cy(admin)
+    simulate(only: [], () => {
+      replies = tasks.map_index(2, i => if i == 0 {
+        ann.post_call(Server.items.assign(menu, Seen.of(nobody), cy_id))
+      } else {
+        admin.post_call(Server.people.withdraw(cy_id))
+      })
+
+      expect if current(ann, menu).assignee is none {
+        replies[0].contains("be given tasks") and replies[1].status() == 200
+      } else {
+        replies[0].status() == 200 and replies[1].contains("Reassign their tasks first.")
+      }
+    })
   })
 }

@@ -113,6 +113,7 @@ export mutation restore(edit db: State, edit tx: Tx, id: Text) {
   var restored =
     history.last_known(db, id)?.item else fail calls.not_found("There's no such task or folder.")
   if not db.has_folder(restored.folder_id) { restored.folder_id = root_id }
+  if not db.has_assignee(restored.assignee) { restored.assignee = none }
   place(edit db, tx, id, restored)
 }
 

@@ -27,12 +27,17 @@ pub ProfileIndexes is store.Indexes<Text, Profile> {
   fn add_keys(edit self, _id: Text, profile: Profile) { @name.add(unicode.name_key(profile.name)) }
 }
 
-pub data ItemIndexes { folder: store.Index<Text>, folder_name: store.Index<(Text, Text)> }
+pub data ItemIndexes {
+  folder: store.Index<Text>,
+  folder_name: store.Index<(Text, Text)>,
+  assignee: store.Index<Text>,
+}
 
 pub ItemIndexes is store.Indexes<Text, Item> {
   fn add_keys(edit self, _id: Text, saved: Item) {
     @folder.add(saved.folder_id)
     if saved.is_folder() { @folder_name.add_unique(folder_name_key(saved)) }
+    if saved.assignee is some(user_id) { @assignee.add(user_id) }
   }
 }
 
@@ -121,6 +126,16 @@ pub State is saved_state.Stored {
     by_editors = items.all_changes(before.items, (_, _, _) => is_editor)
     kept_by_editors = tx.keeps_rule("only editors change tasks and folders", by_editors)
     proved require kept_by_editors
+
+    has_assignee =
+      items.all_new_values(before.items, it => it.assignee, id => after.has_assignee(id))
+    has_none_left = profiles.all_changes(before.profiles, (id, _, now) => {
+      now is not none or items.count_by(it => it.assignee, id) == 0
+    })
+
+    kept_assignees =
+      tx.keeps_rule("no task belongs to a withdrawn invitee", has_assignee and has_none_left)
+    proved require kept_assignees
 
     is_recorded = items.all_changes(before.items, (id, was, now) => {
       was == now
@@ -282,6 +297,11 @@ pub fn State.save(edit self, tx: saved_state.Tx, id: Str, edited: Item?) {
 
 pub fn State.has_folder(self, id: Str) -> Bool {
   id == root_id or @items.get(id)?.kind is some(:folder)
+}
+
+// Nobody is always there, and a person is until their invitation is withdrawn.
+pub fn State.has_assignee(self, assignee: Text?) -> Bool {
+  @profiles.has(assignee else return true)
 }
 
 // A way up that takes more steps than there are items has passed one of them twice.

@@ -80,6 +80,19 @@ test "everything is in a folder that exists" {
   expect not may_save("inner", each(none, some(task_in("outer"))))
 }
 
+test "no task belongs to a withdrawn invitee" {
+  bos = Item { ..task_in("inner"), assignee: "bo" }
+  expect may_save("logo", bos) and not may_save("logo", Item { ..bos, assignee: "gone" })
+
+  var before = sample(), tx = saved_state.fake_tx("ann", Moment.epoch(), Role.admin.rank())
+  is_assigned = each(false, true)
+  if is_assigned { before.save(tx, "logo", bos) }
+  var after = copy before
+  after.profiles.remove("bo")
+  saved_state.run_rules(before, after, edit tx)
+  expect (tx.broken_rule is not none) == is_assigned
+}
+
 test "no folder is inside itself" {
   expect not may_save("outer", folder_in("inner"))
   expect not may_save("inner", folder_in("inner"))
