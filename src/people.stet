@@ -84,7 +84,10 @@ Invitation is backend.Change {
 // Removes someone who hasn't accepted, which ends their link and frees their address.
 export mutation withdraw(staff: Staff, edit db: State, edit tx: Tx, id: Text) {
   members.withdraw_invitation(edit tx, id, members.as_staff(staff), database)
-  if db.items.count_by(it => it.assignee, id) > 0 { fail calls.invalid("Reassign their tasks first.") }
+  if db.items.count_by(it => it.assignee, id) > 0 {
+    fail calls.invalid("Reassign their tasks first.")
+  }
+
   db.profiles.remove(id)
 }
 

@@ -14,7 +14,9 @@ pub view EntryList(entries: [Entry], people: Assignees, on.mark: Text) {
     <div class="folder">
       <h2>{path}</h2>
       <ul class="card">
-        for entry in listed { <EntryRow entry={entry} people={people} on.mark={on.mark(entry.id)}/> }
+        for entry in listed {
+          <EntryRow entry={entry} people={people} on.mark={on.mark(entry.id)}/>
+        }
       </ul>
     </div>
   }

@@ -3,12 +3,14 @@ import fields
 import extra/data_table
 import ../../share/item { Status }
 import ../../share/snapshot { Snapshot, path_text }
+import ../../src/assignees { Assignees }
+import ./assignee_menu { AssigneeMenu }
 import ./folders
 import ./new_item_form { NewItemForm }
 import ./status_controls { StatusMenu }
-import ./values { KindIcon, StatusBadge }
+import ./values { AssigneeName, KindIcon, StatusBadge, assignee_text }
 
-pub view FolderContents(folder_id: Str, everything: [Snapshot], may_edit: Bool) {
+pub view FolderContents(folder_id: Str, everything: [Snapshot], people: Assignees, may_edit: Bool) {
   live subfolders = everything.filter(it => it.item.is_folder() and it.item.folder_id == folder_id)
   live tasks = folders.tasks_in(everything, folder_id)
 
@@ -23,7 +25,7 @@ pub view FolderContents(folder_id: Str, everything: [Snapshot], may_edit: Bool) 
   if @tasks.is_empty() {
     <p class="empty">"There are no tasks here yet."</p>
   } else {
-    <TaskTable tasks={@tasks} may_edit={may_edit}/>
+    <TaskTable tasks={@tasks} people={people} may_edit={may_edit}/>
   }
 }
 
@@ -39,26 +41,53 @@ view FolderCard(folder: Snapshot, tasks: [Snapshot]) {
   </a>
 }
 
-pub data TaskRow { id: Text, name: Text, status: Status, folder: Text }
+pub data TaskRow {
+  id: Text,
+  name: Text,
+  status: Status,
+  assignee: Text?,
+  assignee_key: Text,
+  assignee_name: Text,
+  folder: Text,
+}
+
 pub TaskRow is fields.Fields
 
-fn row_of(found: Snapshot) -> TaskRow? {
+// The filter goes by who someone is, since a name can change, and in an older project be shared.
+fn filter_key(assignee: Text?) -> Text { assignee else "nobody" }
+
+fn row_of(found: Snapshot, people: Assignees) -> TaskRow? {
   TaskRow {
     id: found.id,
     name: found.item.name,
     status: try found.item.status(),
+    assignee: found.item.assignee,
+    assignee_key: filter_key(found.item.assignee),
+    assignee_name: assignee_text(found.item.assignee, people),
     folder: path_text(found.path),
   }
 }
 
-view TaskTable(tasks: [Snapshot], may_edit: Bool) {
+view TaskTable(tasks: [Snapshot], people: Assignees, may_edit: Bool) {
   live statuses = Status.all.map(it => data_table.FilterOption { value: it.name, label: it.label })
+  live holders = assignee_menu.in_order(people).map(it => {
+    data_table.FilterOption { value: filter_key(it), label: assignee_text(it, people) }
+  })
+
   live columns = [
-    data_table.column("name", "Task", cell_class: "wrap"),
+    data_table.column("name", "Task", cell_class: "wrap", also_shows: ["assignee_name"]),
     data_table.column("status", "Status", options: @statuses, cell_class: "card-top"),
+    data_table.column(
+      "assignee_key",
+      "Assignee",
+      sortable: false,
+      options: @holders,
+      cell_class: "wrap",
+      searchable: false,
+    ),
     data_table.column("folder", "Folder", cell_class: "wrap"),
   ]
-  live rows = tasks.filter_map(row_of)
+  live rows = tasks.filter_map(it => row_of(it, people))
   live table = data_table.table(@rows, row => row.id, @columns, default_sort: "folder")
 
   <data_table.DataTable table={@table} label="Tasks in this folder">
@@ -67,6 +96,10 @@ view TaskTable(tasks: [Snapshot], may_edit: Bool) {
         "name" => <a class="row-link" href="/tasks?id={row.id}">{row.name}</a>
         "status" if may_edit => <StatusMenu id={row.id} name={row.name} status={row.status}/>
         "status" => <StatusBadge status={row.status}/>
+        "assignee_key" if may_edit => {
+          <AssigneeMenu id={row.id} name={row.name} assignee={row.assignee} people={people}/>
+        }
+        "assignee_key" => <AssigneeName user_id={row.assignee} people={people}/>
         else => <span class="muted">{row.folder}</span>
       }
     }

@@ -7,6 +7,7 @@ import ../../src/assignees { Assignees }
 import ../../src/items
 import ../../src/outline { Details }
 import ../../src/watching
+import ./assignee_menu { AssigneeMenu }
 import ./folder_contents { FolderContents }
 import ./folders
 import ./item_actions { ItemActions }
@@ -14,7 +15,7 @@ import ./item_history { ItemHistory }
 import ./layout { Shell }
 import ./project_tree { ProjectTree }
 import ./status_controls { StatusButtons }
-import ./values { StatusBadge }
+import ./values { AssigneeName, StatusBadge }
 
 // The id is in the query string so that the tree stays as it is when another item is opened.
 view TasksScreen(id: Text = root_id) at "/tasks" in Shell {
@@ -39,7 +40,13 @@ view TasksScreen(id: Text = root_id) at "/tasks" in Shell {
   </main>
 }
 
-view OpenItem(details: Details, everything: [Snapshot], people: Assignees, may_edit: Bool, is_reported: Bool) {
+view OpenItem(
+  details: Details,
+  everything: [Snapshot],
+  people: Assignees,
+  may_edit: Bool,
+  is_reported: Bool,
+) {
   live open = details.snapshot
 
   <article class="stack">
@@ -62,11 +69,33 @@ view OpenItem(details: Details, everything: [Snapshot], people: Assignees, may_e
       } else {
         <p class="current-status"><StatusBadge status={status}/></p>
       }
+      <AssigneeLine open={@open} people={people} may_edit={may_edit}/>
     } else {
-      <FolderContents folder_id={@open.id} everything={everything} may_edit={may_edit}/>
+      <FolderContents
+        folder_id={@open.id}
+        everything={everything}
+        people={people}
+        may_edit={may_edit}
+      />
     }
     if not details.events.is_empty() { <ItemHistory events={details.events} people={people}/> }
   </article>
+}
+
+view AssigneeLine(open: Snapshot, people: Assignees, may_edit: Bool) {
+  <div class="row current-assignee">
+    <span class="muted">"Assignee "</span>
+    if may_edit {
+      <AssigneeMenu
+        id={open.id}
+        name={open.item.name}
+        assignee={open.item.assignee}
+        people={people}
+      />
+    } else {
+      <AssigneeName user_id={open.item.assignee} people={people}/>
+    }
+  </div>
 }
 
 view Heading(open: Snapshot, is_reported: Bool) {

@@ -23,7 +23,8 @@ test "an editor fills an empty project, and a lost reply adds nothing twice" {
     tab.set_network(:lost_reply(1))
     tab.click("Add")
     wait(45s)
-    expect tab.texts(css("tbody td")) == ["Logo", "To do", "Design"] and tab.value("New task") == ""
+    expect tab.texts(css("tbody td")) == ["Logo", "To do", "Nobody", "Design"]
+      and tab.value("New task") == ""
   })
 }
 
@@ -274,7 +275,8 @@ test "a member isn't offered any way to edit" {
     tab = week.maya.open_tab("/")
     for name in ["Checkout", "Gift cards", "Translate the blog"] {
       tab.visit("/tasks?id={week.id(name)}")
-      expect tab.texts(css("h1")) == [name] and tab.count(css(".status-menu, .segmented")) == 0
+      expect tab.texts(css("h1")) == [name]
+        and tab.count(css(".status-menu, .assignee-menu, .segmented")) == 0
       expect not ["Add", "Rename", "Move", "Delete", "Restore", "People"].any(
         it => tab.is_visible(it)
       )

@@ -27,8 +27,8 @@ test "a member browses the folders, and sees how far along each is" {
     tab.click("Open Operations")
     expect tab.is_visible("Not reported in your catch-up")
     expect tab.texts(css("tbody td")) == [
-      "Book the launch venue", "Done", "Operations",
-      "Review the privacy policy", "Blocked", "Operations / Legal",
+      "Book the launch venue", "Done", "Nobody", "Operations",
+      "Review the privacy policy", "Blocked", "Nobody", "Operations / Legal",
     ]
   })
 }
