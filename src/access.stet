@@ -55,6 +55,13 @@ pub fn own_choices(db: State, user: User) -> Choices {
   own(user, stored) else panic("choices are saved under their owner's id")
 }
 
+pub fn own_switch(db: State, user: User) -> Bool {
+  claim if db.switches.row(user.id) is some(row) { row == Private(user.id, result) } else { result }
+
+  stored = db.switches.get(user.id) else return true
+  own(user, stored) else panic("a switch is saved under its owner's id")
+}
+
 pub fn own_bookmark(db: State, user: User) -> Bookmark {
   claim if db.bookmarks.row(user.id) is some(row) {
     row == Private(user.id, result)
@@ -80,16 +87,20 @@ pub fn reader(db: State, user: User) -> Reader {
   spec saved = own_bookmark(db, user)
   claim identical(result.choices, own_choices(db, user))
     and db.profiles.row(user.id)?.joined == some(result.joined)
+  claim result.always_for == if own_switch(db, user) { some(user.id) } else { none }
   claim identical(result.bookmark.seen, saved.seen) and result.bookmark.caught_up == saved.caught_up
   claim if saved.lists_moves { identical(result.bookmark, saved) }
   claim every move in saved.moves { result.bookmark.has_move(move.folder_id, move.revision) }
 
   var found = Reader {
     choices: own_choices(db, user),
+    always_for: none,
     bookmark: own_bookmark(db, user),
     joined: own_profile(db, user).joined,
   }
 
+  // Such a bookmark is older than assignees, so the switch has no say in what its moves cover.
   if not found.bookmark.lists_moves { marking.recover_moves(db, edit found) }
+  if own_switch(db, user) { found.always_for = user.id }
   found
 }

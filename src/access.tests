@@ -8,7 +8,7 @@ import ./catch_up { mark_all, report_for }
 import ./items { add_folder, add_task, editor, give_to, move_to, remove, rename_to, set_to }
 import ./main { play }
 import ./people { id_of, invited }
-import ./watching { set_choice }
+import ./watching { set_choice, set_switch }
 
 // This fails if a user can see or change what's another's, or use what's only for admins. It finds
 // each export by itself, so what the whole project shares has to be listed.
@@ -57,6 +57,7 @@ test "not even an admin can tell what a member watches, or what they've seen" wi
     _ = worlds.secretly(owner: bo, outsiders: [admin, cy], () => {
       set_choice(bo, design, :ignore)
       set_choice(bo, drafts, :watch)
+      set_switch(bo, false)
       bo.post_call(Server.catch_up.mark_seen(2, [design, drafts]))
     })
 

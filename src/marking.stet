@@ -2,7 +2,7 @@
 import ../share/choices { Choices, is_watched }
 import ./bookmark { Bookmark }
 import ./history
-import ./net_effect { Effect }
+import ./net_effect { Effect, is_given_to }
 import ./seen_move { SeenMove }
 import ./state { State }
 import ./unseen { Reader, Unseen }
@@ -11,6 +11,7 @@ import ./unseen { Reader, Unseen }
 pub fn mark(db: State, edit reader: Reader, shown: [Text], revision: Int, now: Moment) {
   spec earlier = old reader.bookmark
   claim identical(reader.choices, old reader.choices) and reader.joined == old reader.joined
+  claim reader.always_for == old reader.always_for
   claim reader.bookmark.lists_moves == earlier.lists_moves
 
   // Only the marks of the entries that were shown move, to the screen's revision, and never back.
@@ -42,6 +43,7 @@ pub fn mark(db: State, edit reader: Reader, shown: [Text], revision: Int, now: M
   claim any unseen.up_to(_, marked, at) returned waiting {
     at == revision
       and identical(marked.choices, reader.choices)
+      and marked.always_for == reader.always_for
       and identical(marked.bookmark.seen, reader.bookmark.seen)
       and (reader.bookmark.caught_up, reader.bookmark.caught_up_at)
         == if waiting.is_empty() and revision >= earlier.caught_up {
@@ -56,8 +58,7 @@ pub fn mark(db: State, edit reader: Reader, shown: [Text], revision: Int, now: M
   claim every id: Text {
     if unseen.of_item(db, reader, id, db.revision) returns entry {
       marked = if shown.has(id) { max(earlier.seen_at(id), revision) } else { earlier.seen_at(id) }
-      entry is not none
-        or not is_edited_in_sight(db, reader.choices, id, max(marked, reader.joined))
+      entry is not none or not is_edited_in_sight(db, reader, id, max(marked, reader.joined))
     }
   }
 
@@ -74,11 +75,13 @@ pub fn mark(db: State, edit reader: Reader, shown: [Text], revision: Int, now: M
   }
 }
 
-spec fn is_edited_in_sight(db: State, chosen: Choices, id: Text, since: Int) -> Bool {
+spec fn is_edited_in_sight(db: State, reader: Reader, id: Text, since: Int) -> Bool {
+  (seen, now) = (history.snapshot_at(db, id, since), history.snapshot_at(db, id, db.revision))
   since < db.revision
-    and history.snapshot_at(db, id, db.revision) is some(current)
-    and is_watched(chosen, current)
-    and history.snapshot_at(db, id, since)?.item != some(current.item)
+    and seen?.item != now?.item
+    and ((now is some(current) and is_watched(reader.choices, current))
+      or is_given_to(seen, reader.always_for)
+      or is_given_to(now, reader.always_for))
 }
 
 fn add_moves(

@@ -71,6 +71,9 @@ pub type State {
 
   pub choices: store.Table<Text, Private<Choices>> = store.Table(),     // by user id
   pub bookmarks: store.Table<Text, Private<Bookmark>> = store.Table(),  // by user id
+
+  // By user id, whether "Always report my tasks" is on. It is for anyone who has no row.
+  pub switches: store.Table<Text, Private<Bool>> = store.Table(),
 }
 
 pub State is store.Tables
@@ -95,7 +98,7 @@ pub State is saved_state.Stored {
   // This runs after every change, whichever mutation, job or sign-up made it. If a rule is broken,
   // nothing is saved.
   fn rules(before: State, after: State, edit tx: saved_state.Tx) {
-    State { profiles, items, revision, changes, choices: chosen, bookmarks } = after
+    State { profiles, items, revision, changes, choices: chosen, bookmarks, switches } = after
 
     only_own_name =
       profiles.all_changes(before.profiles, (member_id, _, _) => member_id == tx.user_id)
@@ -169,6 +172,11 @@ pub State is saved_state.Stored {
       chosen.all_changes(before.choices, (id, _, row) => id == tx.user_id and row?.owner == id)
     kept_own_choices = tx.keeps_rule("only you choose what you watch", own_choices)
     proved require kept_own_choices
+
+    own_switch =
+      switches.all_changes(before.switches, (id, _, row) => id == tx.user_id and row?.owner == id)
+    kept_own_switch = tx.keeps_rule("only you set your switch", own_switch)
+    proved require kept_own_switch
 
     own_bookmark =
       bookmarks.all_changes(before.bookmarks, (id, _, row) => id == tx.user_id and row?.owner == id)

@@ -121,6 +121,13 @@ test "only you choose what you watch" {
   expect not is_allowed("ann", role, db => db.choices.put("bo", Private("bo", Choices())))
 }
 
+test "only you set your switch" {
+  role = each(0, Role.admin.rank())
+  expect is_allowed("bo", role, db => db.switches.put("bo", Private("bo", false)))
+  expect not is_allowed("bo", role, db => db.switches.put("bo", Private("ann", false)))
+  expect not is_allowed("ann", role, db => db.switches.put("bo", Private("bo", false)))
+}
+
 fn mark_logo(edit db: State, user_id: Str, revision: Int, caught_up: Int = 2) {
   var marked = Bookmark { caught_up }
   marked.seen["logo"] = revision

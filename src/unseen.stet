@@ -3,12 +3,18 @@ import ../share/choices { Choices, is_watched }
 import ../share/snapshot { Snapshot }
 import ./bookmark { Bookmark }
 import ./history
-import ./net_effect { Effect }
+import ./net_effect { Effect, is_given_to }
 import ./seen_move { SeenMove }
 import ./state { State }
 
-// `joined` is the revision that the project had reached when they were invited.
-pub data Reader { choices: Choices, bookmark: Bookmark, joined: Int }
+// `always_for` is their own id while "Always report my tasks" is on. `joined` is the revision that
+// the project had reached when they were invited.
+pub data Reader { choices: Choices, always_for: Text?, bookmark: Bookmark, joined: Int }
+
+// Whether they hear of an item while it's like this.
+pub fn Reader.follows(self, version: Snapshot) -> Bool {
+  is_watched(@choices, version) or is_given_to(version, @always_for)
+}
 
 // `before` is the item at the revision `since`, in the place where any marked moves have taken it.
 pub data Unseen { id: Text, effect: Effect, since: Int, before: Snapshot?, after: Snapshot? }
@@ -43,6 +49,7 @@ pub fn of_item(db: State, reader: Reader, id: Str, revision: Int) -> Unseen? {
   spec seen = history.snapshot_at(db, id, since)
   spec now = history.snapshot_at(db, id, revision)
   spec is_in = now is some(found) and is_watched(reader.choices, found)
+  spec is_own = is_given_to(seen, reader.always_for) or is_given_to(now, reader.always_for)
 
   // An entry starts from the values that they last saw, whatever else they've marked since.
   claim if result is some(entry) and seen is some(known) { entry.before?.item == some(known.item) }
@@ -51,24 +58,26 @@ pub fn of_item(db: State, reader: Reader, id: Str, revision: Int) -> Unseen? {
   claim if result is some(entry) {
     entry.id == id
       and entry.after == now
-      and net_effect.between(entry.before, now, reader.choices) == some(entry.effect)
+      and net_effect.between(entry.before, now, reader.choices, reader.always_for)
+        == some(entry.effect)
   }
 
-  // Nobody misses a difference in something that they watch, whatever moves they've marked.
-  claim if since < revision and is_in and seen?.item != now?.item { result is not none }
+  // Nobody misses a difference in something that they watch, or in a task that's theirs or was,
+  // whatever moves they've marked.
+  claim if since < revision and (is_in or is_own) and seen?.item != now?.item { result is not none }
 
   // Unless they've marked a move that carried it, the version that they saw decides it all.
   claim if since < revision and seen is some(was) and has_no_marked_move(reader, was, since) {
-    result?.effect == net_effect.between(seen, now, reader.choices)
+    result?.effect == net_effect.between(seen, now, reader.choices, reader.always_for)
   }
 
   // It does so whatever moves they've marked, if the item has entered or left only since then.
   claim if since < revision and seen is some(was) and has_kept_track(db, reader, was, since) {
-    result?.effect == net_effect.between(seen, now, reader.choices)
+    result?.effect == net_effect.between(seen, now, reader.choices, reader.always_for)
   }
 
   // Nobody is told of what they've seen, or of values that were changed back.
-  claim if since >= revision or (seen is none and not is_in) { result is none }
+  claim if since >= revision or (seen is none and not is_in and not is_own) { result is none }
   claim if seen?.item == now?.item and result is some(entry) { entry.effect is :entered | :left }
 
   // A marked move is no news of an item that it carried, under any choices, and after any edit.
@@ -78,7 +87,8 @@ pub fn of_item(db: State, reader: Reader, id: Str, revision: Int) -> Unseen? {
         and is_only_marked_move(reader, at, was, current, since)
         and move.revision <= revision
         and explains_place(db, reader, move, was, current) {
-      result?.effect == if is_in and current.item != was.item { some(Effect.changed) } else { none }
+      result?.effect
+        == if (is_in or is_own) and current.item != was.item { some(Effect.changed) } else { none }
     }
   }
 
@@ -88,7 +98,7 @@ pub fn of_item(db: State, reader: Reader, id: Str, revision: Int) -> Unseen? {
   if caught_up <= last_seen { return news }
 
   recent = compare(db, reader, id, caught_up, revision) else return news
-  if recent.may_replace(news) { recent } else { news }
+  if recent.may_replace(news, reader) { recent } else { news }
 }
 
 // Whether they haven't marked the move of any folder above an item, since they saw it.
@@ -144,10 +154,12 @@ spec fn explains_place(
 }
 
 // Whether this entry, which starts from the last catch-up, tells `news` better and loses nothing.
-fn Unseen.may_replace(self, news: Unseen) -> Bool {
+fn Unseen.may_replace(self, news: Unseen, reader: Reader) -> Bool {
   match news.effect {
-    // An old task that comes in from an ignored folder shouldn't be called new.
+    // An old task that comes in from an ignored folder, or is given to them there, shouldn't be
+    // called new. One that was already watched or theirs should, since they were never told of it.
     :added => @effect is :added | :entered
+      or (@effect is :changed and @before is some(was) and not reader.follows(was))
     :entered => false
     // Its folders then have the names that the reader knows them by.
     else => @effect == news.effect and @before?.item == news.before?.item
@@ -159,7 +171,7 @@ fn compare(db: State, reader: Reader, id: Str, since: Int, until: Int) -> Unseen
 
   after = history.snapshot_at(db, id, until)
   before = as_known(db, reader, id, since, until, after)
-  effect = try net_effect.between(before, after, reader.choices)
+  effect = try net_effect.between(before, after, reader.choices, reader.always_for)
   Unseen { id, effect, since, before, after }
 }
 

@@ -1,4 +1,4 @@
-// A member's own choices of folders to watch or ignore.
+// A member's own choices of folders to watch or ignore, and of whether their tasks always count.
 import calls
 import server/backend { Tx, User }
 import server/private_rows { Private }
@@ -33,4 +33,16 @@ export mutation choose(user: User, edit db: State, edit tx: Tx, folder_id: Text,
   var chosen = access.own_choices(db, user)
   if choice is some(made) { chosen[folder_id] = made } else { _ = chosen.swap_remove(folder_id) }
   db.choices.put(tx.user_id, Private(tx.user_id, chosen))
+}
+
+export query reports_own(user: User, db: State) -> Bool { access.own_switch(db, user) }
+
+// Sets "Always report my tasks".
+export mutation set_reports_own(edit db: State, edit tx: Tx, is_on: Bool) {
+  claim db.switches.row(tx.user_id) == some(Private(tx.user_id, is_on))
+
+  // No folder's choice changes, and nothing is marked as seen.
+  claim identical(db, State { ..old db, switches: db.switches })
+
+  db.switches.put(tx.user_id, Private(tx.user_id, is_on))
 }

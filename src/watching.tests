@@ -7,6 +7,10 @@ pub fn set_choice(member: TestClient, folder_id: Str, choice: Choice?) {
   member.send(Server.watching.choose(folder_id, choice))
 }
 
+pub fn set_switch(member: TestClient, is_on: Bool) {
+  member.send(Server.watching.set_reports_own(is_on))
+}
+
 test "a member makes a choice for themselves alone, and takes it back" with scenarios {
   play(() => {
     (ann, bo) = (editor("ann"), joined("bo"))

@@ -3,12 +3,14 @@ import icons { Icon }
 import widgets/relative_time { RelativeTime }
 import ../../src/assignees
 import ../../src/catch_up { Effect, Entry, Report }
+import ../../src/watching
 import ./entry_list { EntryList }
 import ./layout { Shell }
 
 view CatchUpScreen() at "/" in Shell {
   live latest = await Server.catch_up.report()
   live people = await Server.assignees.list()
+  live reports_own = await Server.watching.reports_own()
 
   // The list holds still until the reader asks for more. If it followed the server, an entry could
   // arrive just before they pressed the button, and be marked as seen unread.
@@ -29,7 +31,7 @@ view CatchUpScreen() at "/" in Shell {
     <header>
       <hgroup>
         <h1>"What changed while you were away"</h1>
-        <Since caught_up_at={@latest.caught_up_at}/>
+        <Since caught_up_at={@latest.caught_up_at} reports_own={@reports_own}/>
       </hgroup>
       if not @shown.is_empty() {
         <button
@@ -60,9 +62,11 @@ view CatchUpScreen() at "/" in Shell {
   </main>
 }
 
-view Since(caught_up_at: Moment?) {
+view Since(caught_up_at: Moment?, reports_own: Bool) {
   <p>
-    "The net effect in " <a href="/watching">"the folders you watch"</a>
+    "The net effect in "
+    if reports_own { "your tasks and " }
+    <a href="/watching">"the folders you watch"</a>
     if caught_up_at is some(at) {
       ". Last caught up: " <RelativeTime at={at} is_past={true}/> "."
     } else {

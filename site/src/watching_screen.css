@@ -1,3 +1,5 @@
+.own-tasks { display: grid; gap: .25rem; padding: .75rem 1rem }
+
 ul { padding: 0; overflow: hidden; list-style: none }
 li { display: flex; align-items: center; justify-content: space-between; gap: .5rem; margin: 0; padding: .625rem 1rem }
 li + li { border-top: 1px solid var(--border) }

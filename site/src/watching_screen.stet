@@ -11,6 +11,7 @@ import ./layout { Shell }
 view WatchingScreen() at "/watching" in Shell {
   live listed = await Server.outline.list()
   live chosen = await Server.watching.mine()
+  live reports_own = await Server.watching.reports_own()
   live everything = folders.locate(@listed)
   live tasks = folders.tasks_in(@everything, root_id)
   live all_folders = folders.in_order(@everything)
@@ -28,6 +29,7 @@ view WatchingScreen() at "/watching" in Shell {
         "Watching {@tasks.count(it => is_watched(@chosen, it))} of {@tasks.size.with_noun("task", "tasks")}"
       </p>
     </header>
+    <OwnTasksSwitch is_on={@reports_own}/>
     <ul class="card">
       for folder in @all_folders key folder.id {
         <FolderRow
@@ -41,6 +43,25 @@ view WatchingScreen() at "/watching" in Shell {
       <p class="empty">"Folders will appear here once an editor has added some."</p>
     }
   </main>
+}
+
+view OwnTasksSwitch(is_on: Bool) {
+  live shown = Server.watching.set_reports_own.pending.last()?.args.is_on else is_on
+
+  <div class="card own-tasks">
+    <label>
+      <input
+        type="checkbox"
+        role="switch"
+        checked={@shown}
+        on.change={Server.watching.set_reports_own(checked)}
+      />
+      "Always report my tasks"
+    </label>
+    <small class="muted">
+      "While this is on, you hear about them even in folders that you ignore."
+    </small>
+  </div>
 }
 
 view FolderRow(folder: Snapshot, chosen: Choices, task_count: Int) {

@@ -1,8 +1,10 @@
 import test_tabs { css }
-import server/scenarios
+import server/scenarios { kill, start }
 import ../account { joined }
+import ../catch_up { mark_all, news_for, report_for }
+import ../items { give_to }
 import ../main { play }
-import ../sample { busy_week }
+import ../sample { Office, busy_week, office }
 
 with scenarios, test_tabs
 
@@ -31,5 +33,26 @@ test "a project with no folders says so" {
   play(() => {
     tab = joined("ann").open_tab("/watching")
     expect tab.is_visible("Folders will appear here once an editor has added some.")
+  })
+}
+
+test "the switch starts on, and turning it on again shows what's different in your tasks" {
+  play(() => {
+    Office { ann, tom, maya, maya_id, logo, idea, .. } = office()
+    (tab, switch) = (maya.open_tab("/watching"), "Always report my tasks")
+    expect tab.is_checked(switch)
+    tab.click(switch)
+    for id in [idea, logo] { give_to(ann, id, maya_id) }
+    expect news_for(maya) == ["changed Logo, Nobody > you"]
+    expect tom.open_tab("/watching").is_checked(switch)
+
+    mark_all(maya, report_for(maya))
+    tab.reload()
+    expect not tab.is_checked(switch)
+    tab.click(switch)
+    expect news_for(maya) == ["changed Idea, Nobody > you"]
+    kill()
+    start([])
+    expect news_for(maya) == ["changed Idea, Nobody > you"]
   })
 }
