@@ -1,6 +1,6 @@
-// Judges each report by rules 1 to 5 of NOTES.md, and not by how the server follows them. Unlike
-// the model in unseen.tests, it never works out an answer. It knows where each item has really
-// been, and what the reader has marked, and asks only whether they could complain.
+// Judges each report by rules 1 to 5 and 14 of NOTES.md, and not by how the server follows them.
+// Unlike the model in unseen.tests, it never works out an answer. It knows where each item has
+// really been, and what the reader has marked, and asks only whether they could complain.
 //
 // A member may change their choices at any time, so each step is also judged under other choices
 // than theirs. To keep that quick, the exports are called with no server.
@@ -18,7 +18,9 @@ import ./items
 import ./outline
 import ./roles { Role }
 import ./state { State }
-import ./unseen { Project, Step, Steps, Trail, busy_run, restless_run, trail_in }
+import ./unseen {
+  Holder, Project, Step, Steps, Trail, assigning_run, busy_run, restless_run, trail_in,
+}
 import ./watching
 
 data Screen { db: State, project: Project, entries: List<Entry> }
@@ -38,11 +40,14 @@ data Diary {
   last_marked: Map<Text, Int> = Map(),  // by item id, a position in `screens`
   caught_up: Int = 0,                   // the latest screen on which nothing was left unmarked
   moves: List<MarkedMove> = [],
+  is_on: Bool = true,  // the switch that a report is judged under
 }
 
 fn Diary.now(self) -> read Project { @screens[@screens.size - 1].project }
 fn Diary.seen_on(self, id: Str) -> Int { @last_marked.get(id) else 0 }
 fn Diary.as_seen(self, id: Str) -> Item? { @screens[@seen_on(id)].project.get(id) }
+
+fn is_bos(version: Item?) -> Bool { version is some(found) and found.assignee == some("bo") }
 
 fn watches(chosen: Choices, trail: [Text]) -> Bool {
   not trail.is_empty() and trail.filter_map(id => chosen.get(id)).first() != some(Choice.ignore)
@@ -118,6 +123,8 @@ fn Diary.is_fair(self, id: Str, chosen: Choices, entry: Entry?) -> Bool {
   if was is none {
     return if watches(chosen, trail) {
       entry?.effect is some(:added | :entered)
+    } else if @is_on and is_bos(now) {
+      entry is some(listed) and (listed.effect is :added or @tells_of_being_given(listed))
     } else {
       entry is none
     }
@@ -145,15 +152,22 @@ fn Diary.is_fair(self, id: Str, chosen: Choices, entry: Entry?) -> Bool {
     })
 }
 
+// Whether an entry says that a task has become theirs since the last catch-up, and that's true.
+fn Diary.tells_of_being_given(self, entry: Entry) -> Bool {
+  then = @screens[@caught_up].project.get(entry.id) else return false
+  entry.effect is :changed and entry.differences.has(:assignee(then.assignee, "bo"))
+}
+
 fn Diary.has_right_effect(self, place: Trail, id: Str, chosen: Choices, effect: Effect?) -> Bool {
   (was_in, is_in) = (watches(chosen, place), watches(chosen, trail_in(@now(), id)))
   is_edited = @now().get(id) != @as_seen(id)
+  is_own = @is_on and (is_bos(@as_seen(id)) or is_bos(@now().get(id)))
   match effect {
-    none => was_in == is_in and not (is_in and is_edited)
-    some(:changed) => was_in and is_in and is_edited
+    none => was_in == is_in and not ((is_in or is_own) and is_edited)
+    some(:changed) => was_in == is_in and (is_in or is_own) and is_edited and @now().has(id)
     some(:entered) => is_in and not was_in
     some(:left) => was_in and not is_in and @now().has(id)
-    some(:deleted) => was_in and not @now().has(id)
+    some(:deleted) => (was_in or is_own) and not @now().has(id)
     some(:added) => false
   }
 }
@@ -174,6 +188,7 @@ fn Diary.has_right_values(self, place: Trail, entry: Entry) -> Bool {
     values.push(:status(from, to))
   }
 
+  if was.assignee != now.assignee { values.push(:assignee(was.assignee, now.assignee)) }
   if was.folder_id == now.folder_id and entry.effect is :changed {
     return entry.differences == values
   }
@@ -252,6 +267,7 @@ fn screen_of(db: State) -> Screen {
 fn Diary.mark(edit self, edit db: State, screen: Int, shown: List<Text>) {
   var tx = bos_tx(), paused = copy @screens[screen].db
   (paused.choices, paused.bookmarks) = (copy db.choices, copy db.bookmarks)
+  paused.switches = copy db.switches
   (listed, revision) = (entries_in(paused), paused.revision)
   catch_up.mark_seen(bo(), edit paused, edit tx, revision, shown)
   catch_up.mark_seen(bo(), edit db, edit tx, revision, shown)
@@ -278,6 +294,12 @@ fn Diary.mark(edit self, edit db: State, screen: Int, shown: List<Text>) {
   }
 }
 
+table id_of(holder: Holder) -> Text? {
+  :nobody    => none
+  :reader    => "bo"
+  :colleague => "cy"
+}
+
 fn make_edit(edit db: State, ids: [Text], step: Step) {
   var tx = bos_tx(db.revision)  // An entry's time then tells which edit it credits.
   match step {
@@ -291,6 +313,11 @@ fn make_edit(edit db: State, ids: [Text], step: Step) {
     :set_status(i, to) if db.items.get(ids[i])?.kind is some(:task(from)) => {
       items.set_status(edit db, edit tx, ids[i], Seen.of(from), to)
     }
+    // With no server there are no accounts, which `items.assign` would ask for.
+    :assign(i, holder) if db.items.get(ids[i]) is some(it) and not it.is_folder() => {
+      db.save(tx, ids[i], Item { ..it, assignee: id_of(holder) })
+    }
+    :set_switch(is_on) => watching.set_reports_own(edit db, edit tx, is_on)
     :move(i, to) if db.items.get(ids[i]) is some(it) => {
       items.move(edit db, edit tx, ids[i], Seen.of(it.folder_id), ids[to])
     }
@@ -320,6 +347,7 @@ fn first_project() -> State {
 
   db.save(bos_tx(), "unborn", none)  // To someone who joins after this, restoring it adds it.
   db.set_name("bo", "Bo")
+  db.set_name("cy", "Cy")
   db
 }
 
@@ -356,14 +384,19 @@ fn judge_run(steps: [Step]) {
     if step is :rename(i, _)
         | :name_after(i, _)
         | :set_status(i, _)
+        | :assign(i, _)
         | :move(i, _)
         | :delete_or_restore(i) {
       diary.check_bystanders(ids[i])
     }
 
+    (own, own_switch) = (access.own_choices(db, bo()), access.own_switch(db, bo()))
+    near = choices_near(own, diary.now(), ids[..5]).map(it => (it, own_switch))
     var probed = copy db
-    for chosen in choices_near(access.own_choices(db, bo()), diary.now(), ids[..5]) {
+    for (chosen, is_on) in near + [(own, not own_switch)] {
       probed.choices.put("bo", Private("bo", chosen))
+      probed.switches.put("bo", Private("bo", is_on))
+      diary.is_on = is_on
       entries = entries_in(probed)
       for id in ids[1..] {
         entry = entries.first_where(it => it.id == id)
@@ -405,6 +438,11 @@ test "nor does any in a long, busy run" {
 test "or among many moves that are marked one at a time" {
   set_time_limit(5m)
   expect shortest_complaint(restless_run(each(1..=200))) == none
+}
+
+test "or among tasks that change hands" {
+  set_time_limit(5m)
+  expect shortest_complaint(assigning_run(each(1..=100))) == none
 }
 
 test "or among folders that take each other's names" {

@@ -6,12 +6,12 @@ import server/scenarios { TestClient }
 import ../share/choices { Choice }
 import ../share/item { Item, Status, root_id }
 import ../share/snapshot { Difference }
-import ./account { joined }
 import ./catch_up { Report, report_for }
-import ./items { add_folder, add_task, editor, move_to, remove, rename_to, set_to }
+import ./items { add_folder, add_task, give_to, move_to, remove, rename_to, set_to }
 import ./main { play }
 import ./outline
-import ./watching { set_choice }
+import ./people { invited }
+import ./watching { set_choice, set_switch }
 
 pub type Project = Map<Text, Item>
 
@@ -35,10 +35,12 @@ data MarkedMove {
 }
 
 data Model {
+  reader: Text,
   screens: List<Project>,
   last_read: Map<Text, Int> = Map(),  // by item id, a position in `screens`
   caught_up: Int = 0,                 // the latest screen on which nothing was left unread
   chosen: Map<Text, Choice> = Map(),
+  is_on: Bool = true,  // "Always report my tasks"
   moves: List<MarkedMove> = [],
 }
 
@@ -50,6 +52,10 @@ fn is_chosen(chosen: Map<Text, Choice>, trail: [Text]) -> Bool {
   }
 
   not trail.is_empty()
+}
+
+fn Model.always_reports(self, version: Item?) -> Bool {
+  @is_on and version is some(found) and found.assignee == some(@reader)
 }
 
 fn Model.last_screen(self, id: Str) -> Int { @last_read.get(id) else 0 }
@@ -82,6 +88,8 @@ fn Model.start(self, id: Str, screen: Int) -> Int {
   was_added_unseen = last < @caught_up < screen
     and not @screens[last].has(id)
     and not @watches(@known_trail(id, @caught_up, screen))
+    and (@watches(trail_in(@screens[screen], id))
+      or not @always_reports(@screens[@caught_up].get(id)))
   if was_added_unseen { @caught_up } else { last }
 }
 
@@ -93,7 +101,8 @@ fn Model.effect(self, id: Str, screen: Int) -> Effect? {
   (then, now) = (@baseline(id, screen), @screens[screen].get(id))
   known = @known_trail(id, @start(id, screen), screen)
   match (@watches(known), @watches(trail_in(@screens[screen], id))) {
-    (false, false) => none
+    (false, false) if then == now or not (@always_reports(then) or @always_reports(now)) => none
+    (false, false) => if then is none { :added } else if now is none { :deleted } else { :changed }
     (false, true) => if then is none { :added } else { :entered }
     (true, false) => if now is none { :deleted } else { :left }
     (true, true) => if then == now { none } else { :changed }
@@ -145,6 +154,7 @@ fn Model.check(self, ids: [Text], report: Report) {
         values.push(:status(from, to))
       }
 
+      if was.assignee != current.assignee { values.push(:assignee(was.assignee, current.assignee)) }
       expect listed.differences.filter(it => it is not :folder(_, _)) == values
       expect listed.differences.any(it => it is :folder(_, _))
         == (was.folder_id != current.folder_id or listed.effect is not :changed)
@@ -191,10 +201,14 @@ pub type Step =
   | rename(AnyItem, Bool)
   | name_after(AnyItem, AnyItem)  // The first takes the name that the second began with.
   | set_status(AnyItem, Status)
+  | assign(AnyItem, Holder)
   | move(AnyItem, AnyFolder)
   | delete_or_restore(AnyItem)
   | choose(AnyFolder, Choice?)
+  | set_switch(Bool)
   | mark(screens_ago: ScreensAgo, Pick)
+
+pub type Holder = nobody | reader | colleague
 
 pub type Pick = all | all_but(AnyItem) | only(AnyItem)
 
@@ -253,6 +267,31 @@ test "and through many moves that are marked one at a time" with scenarios {
   compare_over(restless_run(each(1..=8)))
 }
 
+test "and through tasks that change hands, mostly out of sight" with scenarios {
+  set_time_limit(5m)
+  compare_over(assigning_run(each(1..=16)))
+}
+
+pub fn assigning_run(seed: Int) -> List<Step> {
+  var rng = random.new(u64(seed)), steps: List<Step> = [:choose(rng.below(4), :ignore)]
+  for _ in 0..80 {
+    (item_at, task_at, folder_at) = (1 + rng.below(8), 5 + rng.below(4), rng.below(5))
+    steps.push(match rng.below(16) {
+      0..=3 => :assign(task_at, Holder.all[rng.below(3)])
+      4 => :set_status(task_at, Status.all[rng.below(2)])
+      5..=7 => :move(item_at, folder_at)
+      8 => :delete_or_restore(task_at)
+      9 => :delete_or_restore(8)
+      10 => :choose(folder_at, Choice.all.get(rng.below(3)))
+      11 => :set_switch(rng.below(3) > 0)
+      12 | 13 => :mark(rng.below(4), :only(item_at))
+      else => :mark(rng.below(2), :all)
+    })
+  }
+
+  steps
+}
+
 pub fn busy_run(seed: Int) -> List<Step> {
   var rng = random.new(u64(seed)), steps = List<Step>()
   for _ in 0..250 {
@@ -289,10 +328,10 @@ pub fn restless_run(seed: Int) -> List<Step> {
 
 fn compare_over(steps: [Step]) {
   play(() => {
-    ann = editor("ann")
-    (ids, bo) = (set_up(ann), joined("bo"))
+    (ann, ann_id) = invited("ann", :editor)
+    (ids, (bo, bo_id)) = (set_up(ann), invited("bo"))
     var now = project_for(bo), reports: List<Report> = [report_for(bo)]
-    var model = Model { screens: [now] }, settled = List<Text>()
+    var model = Model { reader: bo_id, screens: [now] }, settled = List<Text>()
     for step in steps {
       match step {
         :choose(i, choice) if i == 0 or now.has(ids[i]) => {
@@ -302,6 +341,15 @@ fn compare_over(steps: [Step]) {
           } else {
             _ = model.chosen.swap_remove(ids[i])
           }
+        }
+        :set_switch(is_on) => {
+          set_switch(bo, is_on)
+          model.is_on = is_on
+        }
+        :assign(i, holder) if now.get(ids[i])?.kind is some(:task(_)) => match holder {
+          :nobody => give_to(ann, ids[i], none)
+          :reader => give_to(ann, ids[i], bo_id)
+          :colleague => give_to(ann, ids[i], ann_id)
         }
         :mark(screens_ago, pick) => {
           screen = max(0, reports.size - 1 - screens_ago)
