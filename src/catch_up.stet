@@ -16,12 +16,13 @@ import ./unseen { Unseen }
 
 pub type Effect = net_effect.Effect
 
-// `subject` is the item as it is, or as it was if it has been deleted. `listed_in` is the watched
-// folder that it's in, or that it went from. `has_note` says that its move's two sides would read
-// the same, but for a note on the old one.
+// `subject` is the item as it is, or as it was if it has been deleted. `listed_in` is the folder
+// that it's in, or else the one that it left, if it's to be listed under that. `has_note` says that
+// its move's two sides would read the same, but for a note on the old one.
 pub data Entry {
   key id: Text,
   effect: Effect,
+  is_yours: Bool,
   subject: Item,
   listed_in: List<Crumb>,
   differences: List<Difference>,
@@ -52,7 +53,7 @@ export query report(user: User, db: State) -> Report {
   }
 
   reader = access.reader(db, user)
-  found = unseen.up_to(db, reader, db.revision).sorted_by(reading_order)
+  found = unseen.up_to(db, reader, db.revision).sorted_by(it => reading_order(it, user))
   Report {
     revision: db.revision,
     entries: found[..min(found.size, max_entries)].map(news => describe(db, user, news)),
@@ -132,8 +133,9 @@ fn describe(db: State, user: User, news: Unseen) -> Entry {
   Entry {
     id: news.id,
     effect: news.effect,
+    is_yours: news.is_for(user.id),
     subject: news.latest().item,
-    listed_in: listed_in(news),
+    listed_in: listed_in(news, user),
     differences,
     has_note,
     authors: author_names(db, user, causes),
@@ -141,8 +143,8 @@ fn describe(db: State, user: User, news: Unseen) -> Entry {
   }
 }
 
-fn listed_in(news: Unseen) -> List<Crumb> {
-  if news.effect is :left and news.before is some(before) {
+fn listed_in(news: Unseen, user: User) -> List<Crumb> {
+  if news.effect is :left and not news.is_for(user.id) and news.before is some(before) {
     before.path
   } else {
     news.latest().path
@@ -172,9 +174,10 @@ fn differences_in(db: State, news: Unseen) -> (List<Difference>, Bool) {
   (found, false)
 }
 
-// This keeps each folder's entries together, with its subfolders' after them.
-fn reading_order(news: Unseen) -> (List<Text>, Bool, Text) {
+// The reader's own come first. After that, this keeps each folder's entries together, with its
+// subfolders' after them.
+fn reading_order(news: Unseen, user: User) -> (Bool, List<Text>, Bool, Text) {
   subject = news.latest().item
-  folders = listed_in(news).map(crumb => unicode.lower(crumb.name))
-  (folders, not subject.is_folder(), unicode.lower(subject.name))
+  folders = listed_in(news, user).map(crumb => unicode.lower(crumb.name))
+  (not news.is_for(user.id), folders, not subject.is_folder(), unicode.lower(subject.name))
 }

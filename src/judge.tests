@@ -120,6 +120,7 @@ fn Diary.has_kept_track(self, id: Str, place: Trail, chosen: Choices) -> Bool {
 fn Diary.is_fair(self, id: Str, chosen: Choices, entry: Entry?) -> Bool {
   (was, now, trail) = (@as_seen(id), @now().get(id), trail_in(@now(), id))
   if entry is some(listed) and some(listed.subject) != (now else was) { return false }
+  if entry is some(listed) and listed.is_yours != @is_theirs(listed) { return false }
   if was is none {
     return if watches(chosen, trail) {
       entry?.effect is some(:added | :entered)
@@ -152,6 +153,13 @@ fn Diary.is_fair(self, id: Str, chosen: Choices, entry: Entry?) -> Bool {
     })
 }
 
+// A task that they never saw may be compared with the last catch-up, and its entry then says so.
+fn Diary.is_theirs(self, entry: Entry) -> Bool {
+  is_bos(@as_seen(entry.id))
+    or is_bos(@now().get(entry.id))
+    or entry.differences.any(it => it is :assignee(was, _) and was == some("bo"))
+}
+
 // Whether an entry says that a task has become theirs since the last catch-up, and that's true.
 fn Diary.tells_of_being_given(self, entry: Entry) -> Bool {
   then = @screens[@caught_up].project.get(entry.id) else return false
@@ -178,7 +186,8 @@ fn Diary.has_right_values(self, place: Trail, entry: Entry) -> Bool {
 
   if entry.has_note != entry.differences.any(it => without_note(it) != it) { return false }
 
-  heading = folders_in(if entry.effect is :left | :deleted { place } else { trail })
+  is_by_old_place = entry.effect is :deleted or (entry.effect is :left and not entry.is_yours)
+  heading = folders_in(if is_by_old_place { place } else { trail })
   if entry.listed_in.map(it => it.id) != heading { return false }
 
   now = @now().get(entry.id) else return entry.differences.is_empty()
@@ -398,6 +407,7 @@ fn judge_run(steps: [Step]) {
       probed.switches.put("bo", Private("bo", is_on))
       diary.is_on = is_on
       entries = entries_in(probed)
+      expect entries == entries.sorted_by(it => not it.is_yours)
       for id in ids[1..] {
         entry = entries.first_where(it => it.id == id)
         if not diary.is_fair(id, chosen, entry) { fail Complaint.wrong_entry(id, chosen, entry) }

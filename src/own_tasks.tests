@@ -51,7 +51,7 @@ test "your task leaves with its folder, and is still reported afterward" {
     give_to(ann, menu, maya_id)
     mark_everything(maya)
     move_to(ann, sprint, backlog)
-    expect news_for(maya).sorted()
+    expect news_for(maya)
       == ["left Menu, Website / Sprint > Backlog / Sprint", "left Sprint, Website > Backlog"]
     mark_everything(maya)
     set_to(tom, menu, :done)

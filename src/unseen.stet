@@ -23,6 +23,11 @@ pub fn Unseen.latest(self) -> Snapshot {
   @after else @before else panic("an entry is about something that has existed")
 }
 
+// Whether they're its assignee at either end.
+pub fn Unseen.is_for(self, user_id: Str) -> Bool {
+  is_given_to(@before, user_id) or is_given_to(@after, user_id)
+}
+
 pub fn Unseen.has_crossed(self) -> Bool { @effect is :entered | :left }
 
 // Whether it entered or left only because a folder above it was moved.

@@ -7,6 +7,16 @@ import ../../src/watching
 import ./entry_list { EntryList }
 import ./layout { Shell }
 
+type Filter = all | yours | effect(Effect)
+
+fn Filter.passes(self, entry: Entry) -> Bool {
+  match self {
+    :all => true
+    :yours => entry.is_yours
+    :effect(wanted) => entry.effect == wanted
+  }
+}
+
 view CatchUpScreen() at "/" in Shell {
   live latest = await Server.catch_up.report()
   live people = await Server.assignees.list()
@@ -15,15 +25,15 @@ view CatchUpScreen() at "/" in Shell {
   // The list holds still until the reader asks for more. If it followed the server, an entry could
   // arrive just before they pressed the button, and be marked as seen unread.
   var held = @latest
-  var only: Effect? = none
-  live shown = @held.entries.filter(entry => @only is none or @only == entry.effect)
+  var only = Filter.all
+  live shown = @held.entries.filter(entry => @only.passes(entry))
 
   action mark_seen(revision: Int, ids: List<Text>) {
     queue if running
 
     await Server.catch_up.mark_seen(revision, ids)
     @held.entries.retain(entry => not ids.has(entry.id))
-    if @shown.is_empty() { @only = none }
+    if @shown.is_empty() { @only = :all }
   }
 
   <title>"Catch up"</title>
@@ -40,14 +50,14 @@ view CatchUpScreen() at "/" in Shell {
           on.click={mark_seen(@held.revision, @shown.map(entry => entry.id))}
         >
           <Icon name={icons.check_check}/>
-          if @only is none { "Mark all as seen" } else { "Mark the {@shown.size} shown as seen" }
+          if @only is :all { "Mark all as seen" } else { "Mark the {@shown.size} shown as seen" }
         </button>
       }
     </header>
     if @held.entries.is_empty() {
       <NothingLeft has_more={@latest.total > 0}/>
     } else {
-      <EffectFilter entries={@held.entries} only={edit @only}/>
+      <FilterButtons entries={@held.entries} only={edit @only}/>
       <EntryList entries={@shown} people={@people} on.mark={mark_seen(@held.revision, [value])}/>
     }
     <div class="more" role="status">
@@ -55,7 +65,7 @@ view CatchUpScreen() at "/" in Shell {
         <MoreNotice
           held={@held.entries}
           latest={@latest}
-          on.show={(@held, @only) = (@latest, none)}
+          on.show={(@held, @only) = (@latest, :all)}
         />
       }
     </div>
@@ -75,25 +85,25 @@ view Since(caught_up_at: Moment?, reports_own: Bool) {
   </p>
 }
 
-table label_of(effect: Effect) -> Str {
-  :changed => "Changed"
-  :added   => "New"
-  :entered => "Entered"
-  :left    => "Left"
-  :deleted => "Deleted"
+table label_of(filter: Filter) -> Str {
+  :all              => "All"
+  :yours            => "Yours"
+  :effect(:changed) => "Changed"
+  :effect(:added)   => "New"
+  :effect(:entered) => "Entered"
+  :effect(:left)    => "Left"
+  :effect(:deleted) => "Deleted"
 }
 
-view EffectFilter(entries: [Entry], edit only: Effect?) {
+view FilterButtons(entries: [Entry], edit only: Filter) {
   <div class="filter">
     <div class="segmented" role="group" aria-label="Show">
-      <button aria-pressed={@only is none} on.click={@only = none}>
-        "All " <b>"{entries.size}"</b>
-      </button>
-      for effect in Effect.all key effect {
-        count = entries.count(entry => entry.effect == effect)
+      for filter in [Filter.all, :yours] + Effect.all.map(it => Filter.effect(it))
+          key label_of(filter) {
+        count = entries.count(entry => filter.passes(entry))
         if count > 0 {
-          <button aria-pressed={@only == effect} on.click={@only = effect}>
-            "{label_of(effect)} " <b>"{count}"</b>
+          <button aria-pressed={@only == filter} on.click={@only = filter}>
+            "{label_of(filter)} " <b>"{count}"</b>
           </button>
         }
       }

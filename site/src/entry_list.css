@@ -1,4 +1,5 @@
 h2 { margin: .75rem 0 .5rem; font-size: 1rem; overflow-wrap: anywhere }
+.yours h2 { display: flex; align-items: center; gap: .375rem; color: var(--primary-text) }
 ul { margin: 0; padding: 0; list-style: none }
 
 .entry {
@@ -14,7 +15,7 @@ ul { margin: 0; padding: 0; list-style: none }
 .subject { display: grid; grid-template-columns: auto minmax(0, 1fr); align-items: center; gap: 0 .625rem }
 .subject a { color: inherit; font-weight: 600; text-decoration: none; overflow-wrap: anywhere }
 .subject a:hover { text-decoration: underline }
-.subject small { grid-column: 2 }
+.subject small { grid-column: 2; overflow-wrap: anywhere }
 
 .what { display: grid; gap: .375rem }
 .effect { display: flex; align-items: center; gap: .375rem; margin: 0; font-size: .8125rem; font-weight: 600 }

@@ -1,25 +1,36 @@
-// A catch-up's entries, under the folders that they belong to. Nothing here folds or pages, since
-// every entry that it's given counts as being on the screen.
+// A catch-up's entries, with the reader's own first and the rest under their folders. Nothing here
+// folds or pages, since every entry that it's given counts as being on the screen.
 import icons { Icon }
 import widgets/relative_time { RelativeTime }
 import ../../share/snapshot { path_text }
 import ../../src/assignees { Assignees }
 import ../../src/catch_up { Entry }
-import ./values { Differences, KindIcon, LoneStatus }
+import ./values { Differences, KindIcon, LoneAssignee, LoneStatus }
 
 pub view EntryList(entries: [Entry], people: Assignees, on.mark: Text) {
-  live folders = by_folder(entries)
+  live yours = entries.filter(entry => entry.is_yours)
+  live folders = by_folder(entries.filter(entry => not entry.is_yours))
 
+  if not @yours.is_empty() {
+    <div class="yours">
+      <h2><Icon name={icons.user}/>"Your tasks"</h2>
+      <EntryCard entries={@yours} people={people} on.mark={on.mark(value)}/>
+    </div>
+  }
   for path, listed in @folders {
     <div class="folder">
       <h2>{path}</h2>
-      <ul class="card">
-        for entry in listed {
-          <EntryRow entry={entry} people={people} on.mark={on.mark(entry.id)}/>
-        }
-      </ul>
+      <EntryCard entries={listed} people={people} on.mark={on.mark(value)}/>
     </div>
   }
+}
+
+view EntryCard(entries: [Entry], people: Assignees, on.mark: Text) {
+  <ul class="card">
+    for entry in entries {
+      <EntryRow entry={entry} people={people} on.mark={on.mark(entry.id)}/>
+    }
+  </ul>
 }
 
 fn by_folder(entries: [Entry]) -> Map<Text, List<Entry>> {
@@ -36,6 +47,7 @@ view EntryRow(entry: Entry, people: Assignees, on.mark) {
     <div class="subject">
       <KindIcon kind={entry.subject.kind}/>
       <a href="/tasks?id={entry.id}">{entry.subject.name}</a>
+      if entry.is_yours { <small class="place">{path_text(entry.listed_in)}</small> }
       <small class="muted">
         "By {entry.authors.join(", ")} · " <RelativeTime at={entry.at} is_past={true}/>
       </small>
@@ -44,11 +56,9 @@ view EntryRow(entry: Entry, people: Assignees, on.mark) {
       <EffectLine entry={entry}/>
       if not entry.differences.is_empty() {
         <Differences differences={entry.differences} people={people}/>
-      } else if entry.subject.status() is some(status) {
-        <LoneStatus
-          label={if entry.effect is :deleted { "Was" } else { "Status" }}
-          status={status}
-        />
+      }
+      if entry.is_yours or entry.effect is not :changed {
+        <UnchangedValues entry={entry} people={people}/>
       }
     </div>
     <button
@@ -60,6 +70,17 @@ view EntryRow(entry: Entry, people: Assignees, on.mark) {
       <Icon name={icons.check}/>
     </button>
   </li>
+}
+
+view UnchangedValues(entry: Entry, people: Assignees) {
+  if entry.subject.status() is some(status)
+      and not entry.differences.any(it => it is :status(_, _)) {
+    <LoneStatus label={if entry.effect is :deleted { "Was" } else { "Status" }} status={status}/>
+  }
+  if entry.subject.assignee is some(user_id)
+      and not entry.differences.any(it => it is :assignee(_, _)) {
+    <LoneAssignee user_id={user_id} people={people}/>
+  }
 }
 
 view EffectLine(entry: Entry) {

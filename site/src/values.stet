@@ -54,9 +54,15 @@ pub view Differences(differences: [Difference], people: Assignees) {
   </dl>
 }
 
-// For a task that has only a before or only an after.
+// These two are for a value that hasn't changed, or that has only a before or only an after.
 pub view LoneStatus(label: Str, status: Status) {
   <dl class="values"><div><dt>{label}</dt><dd><StatusBadge status={status}/></dd></div></dl>
+}
+
+pub view LoneAssignee(user_id: Str, people: Assignees) {
+  <dl class="values">
+    <div><dt>"Assignee"</dt><dd><AssigneeName user_id={user_id} people={people}/></dd></div>
+  </dl>
 }
 
 view TextChange(label: Str, was: Str, now: Str) {

@@ -25,7 +25,9 @@ test "a week's edits are shown as before and after values, by folder" {
       "To do → Blocked",
       "To do → Done",
       "Website / Checkout → Backlog",
+      "To do",
       "Backlog → Website / Checkout",
+      "To do",
       "To do",
       "To do",
       "Write the FAQ → Write the help center",
@@ -155,9 +157,9 @@ test "a note follows the old folder, and that never counts as another change" {
     expect becomes_true(15s, () => tab.texts(css(".unseen-count")) == ["3"])
     expect tab.is_visible("1 more change is waiting.")
     expect tab.texts(css(".entry dd"))
-      == ["Website / Sprint (now Website / Sprint 1) → Website / Sprint"]
+      == ["Website / Sprint (now Website / Sprint 1) → Website / Sprint", "To do"]
     expect maya.open_tab("/").texts(css(".entry dd"))
-      == ["To do → Done", "Website / Sprint (now Archive / Sprint 1) → Website / Sprint"]
+      == ["To do → Done", "Website / Sprint (now Archive / Sprint 1) → Website / Sprint", "To do"]
 
     tab.click("Mark all as seen")
     rename_to(ann, sprint, "Old sprint")
