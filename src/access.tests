@@ -23,6 +23,8 @@ test "each route keeps users apart" with scenarios {
     :shared("/_calls/catch_up/report"),
     // Any member may mark any task, in their own bookmark.
     :shared_input("POST /_calls/catch_up/mark_seen", "shown"),
+    // And may ask whether any task is reported to them.
+    :shared_input("POST /_calls/catch_up/reporting", "id"),
   ])
 }
 

@@ -3,11 +3,13 @@ import calls
 import unicode
 import server/backend { Tx, User }
 import server/private_rows { Private }
-import ../share/item { Item }
+import ../share/choices { is_watched }
+import ../share/item { Item, root_id }
 import ../share/snapshot { Crumb, Difference }
 import ./access
 import ./account
 import ./credit
+import ./history
 import ./marking
 import ./move_note
 import ./net_effect
@@ -60,6 +62,27 @@ export query report(user: User, db: State) -> Report {
     total: found.size,
     caught_up_at: reader.bookmark.caught_up_at,
   }
+}
+
+// Why a member hears of an item. `until_marked` is for a task that has left, or is no longer
+// theirs.
+pub type Reporting = watched | yours | until_marked | unreported
+
+export query reporting(user: User, db: State, id: Text) -> Reporting {
+  latest = if id == root_id {
+    snapshot.root
+  } else {
+    history.last_known(db, id) else fail calls.not_found("There's no such task or folder.")
+  }
+
+  reader = access.reader(db, user)
+  if is_watched(reader.choices, latest) { return :watched }
+  if reader.follows(latest) { return :yours }
+  if latest.item.is_folder() or unseen.of_item(db, reader, id, db.revision) is none {
+    return :unreported
+  }
+
+  :until_marked
 }
 
 // `revision` is that of the report on the member's screen, and `shown` has the entries' ids. Going

@@ -1,12 +1,11 @@
 // The project's tree, beside the task or folder that's open.
 import icons { Icon }
-import ../../share/choices { is_watched }
 import ../../share/item { root_id, root_name }
 import ../../share/snapshot { Snapshot }
 import ../../src/assignees { Assignees }
+import ../../src/catch_up { Reporting }
 import ../../src/items
 import ../../src/outline { Details }
-import ../../src/watching
 import ./assignee_menu { AssigneeMenu }
 import ./folder_contents { FolderContents }
 import ./folders
@@ -22,7 +21,7 @@ view TasksScreen(id: Text = root_id) at "/tasks" in Shell {
   live listed = await Server.outline.list()
   live details = await Server.outline.details(id)
   live people = await Server.assignees.list()
-  live chosen = await Server.watching.mine()
+  live reporting = await Server.catch_up.reporting(id)
   live may_edit = await Server.outline.may_edit()
   live everything = folders.locate(@listed)
 
@@ -35,7 +34,7 @@ view TasksScreen(id: Text = root_id) at "/tasks" in Shell {
       everything={@everything}
       people={@people}
       may_edit={@may_edit}
-      is_reported={is_watched(@chosen, @details.snapshot)}
+      reporting={@reporting}
     />
   </main>
 }
@@ -45,13 +44,13 @@ view OpenItem(
   everything: [Snapshot],
   people: Assignees,
   may_edit: Bool,
-  is_reported: Bool,
+  reporting: Reporting,
 ) {
   live open = details.snapshot
 
   <article class="stack">
     <header>
-      <Heading open={@open} is_reported={is_reported}/>
+      <Heading open={@open} reporting={reporting}/>
       if may_edit and @open.id != root_id and not details.is_deleted {
         <ItemActions open={@open} everything={everything}/>
       }
@@ -98,7 +97,14 @@ view AssigneeLine(open: Snapshot, people: Assignees, may_edit: Bool) {
   </div>
 }
 
-view Heading(open: Snapshot, is_reported: Bool) {
+table wording(reporting: Reporting) -> Str {
+  :watched      => "Reported in your catch-up"
+  :yours        => "Reported in your catch-up, since it's yours"
+  :until_marked => "Reported in your catch-up until you mark it as seen"
+  :unreported   => "Not reported in your catch-up"
+}
+
+view Heading(open: Snapshot, reporting: Reporting) {
   <div class="heading">
     if open.id != root_id {
       <nav aria-label="Folders above">
@@ -108,11 +114,8 @@ view Heading(open: Snapshot, is_reported: Bool) {
     }
     <h1>{open.item.name}</h1>
     <a class="reported" href="/watching">
-      if is_reported {
-        <Icon name={icons.eye}/>"Reported in your catch-up"
-      } else {
-        <Icon name={icons.eye_off}/>"Not reported in your catch-up"
-      }
+      if reporting is :unreported { <Icon name={icons.eye_off}/> } else { <Icon name={icons.eye}/> }
+      {wording(reporting)}
     </a>
   </div>
 }

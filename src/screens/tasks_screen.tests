@@ -1,8 +1,11 @@
 import test_tabs { css }
-import server/scenarios
+import server/scenarios { TestClient }
 import ../account { joined }
+import ../catch_up { mark_all, report_for }
+import ../items { give_to, move_to }
 import ../main { play }
-import ../sample { busy_week }
+import ../sample { Office, busy_week, office }
+import ../watching { set_switch }
 
 with scenarios, test_tabs
 
@@ -47,6 +50,34 @@ test "a task's history has the edits that canceled out" {
     ]
     expect tab.texts(css(".history dd")) == ["Blocked → To do", "To do → Blocked"]
   })
+}
+
+test "a task's page says truly whether it's reported" {
+  set_time_limit(2m)
+  play(() => {
+    Office { ann, maya, tom_id, maya_id, backlog, logo, idea, .. } = office()
+    (no, for_now) =
+      ("Not reported in your catch-up", "Reported in your catch-up until you mark it as seen")
+    expect reporting_on(maya, idea) == no
+    give_to(ann, idea, maya_id)
+    expect reporting_on(maya, idea) == "Reported in your catch-up, since it's yours"
+    set_switch(maya, false)
+    give_to(ann, logo, maya_id)
+    expect reporting_on(maya, idea) == no
+      and reporting_on(maya, logo) == "Reported in your catch-up"
+
+    set_switch(maya, true)
+    mark_all(maya, report_for(maya))
+    for id in [copy idea, copy logo] { give_to(ann, id, tom_id) }
+    move_to(ann, logo, backlog)
+    expect reporting_on(maya, idea) == for_now and reporting_on(maya, logo) == for_now
+    mark_all(maya, report_for(maya))
+    expect reporting_on(maya, idea) == no and reporting_on(maya, logo) == no
+  })
+}
+
+fn reporting_on(member: TestClient, id: Str) -> Text {
+  member.open_tab("/tasks?id={id}").texts(css(".reported")).join("")
 }
 
 test "an entry leads to its task, even a deleted one" {
