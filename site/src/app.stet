@@ -4,6 +4,7 @@ import site
 import ./layout { Doorway, Layout }
 import ./account_screen
 import ./catch_up_screen
+import ./my_tasks_screen
 import ./people_screen
 import ./reset_screens
 import ./sign_in { SignInForm }

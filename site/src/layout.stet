@@ -49,6 +49,7 @@ pub view Shell(children: view()) in Layout {
       <a class="brand" href="/"><Icon name={icons.sunrise}/>"While Away"</a>
       <nav>
         <NavLink href="/"><Icon name={icons.inbox}/>"Catch up" <UnseenCount/></NavLink>
+        <NavLink href="/my-tasks"><Icon name={icons.user_check}/>"My tasks"</NavLink>
         <NavLink href="/tasks"><Icon name={icons.list_tree}/>"Tasks"</NavLink>
         <NavLink href="/watching"><Icon name={icons.eye}/>"Watching"</NavLink>
         if @is_admin {
