@@ -61,6 +61,7 @@
 - In an older project, a folder that's too deep, or holds one that is, can be renamed, deleted once it's empty, or moved to a level that's no deeper. One that's deleted can't be restored while its place is too deep.
 - Two folders in the same place can't share a name, whatever its capitals. Tasks can.
 - Folders are listed before tasks, and each by name. There's no order to set by hand.
+- The Tasks tree never cuts a name short. Its levels are closer together in a deep project, and it scrolls sideways for a long name.
 - An assignee is a value like a status, in entries, authors, histories, marking and restoring. A new task has nobody, and adding it doesn't count as an edit of that value.
 - A stale assignment is refused with "Someone has just reassigned that task.", and choosing someone who's disabled or unknown with "That person can't be given tasks."
 - People are compared, and not their names, so renaming or disabling an assignee changes no task and no entry. They're shown by their present name, or as "you". Someone who's disabled keeps their tasks, even one that's restored, and is marked "(disabled)".

@@ -16,6 +16,7 @@ data Press { pointer: Int?, shown: Map<Text, Item> }
 pub view ProjectTree(everything: List<Snapshot>, selected: Str, may_edit: Bool) {
   live by_id = Map.of(everything, it => (it.id, it.item))
   live content = tree_of(everything)
+  live levels = everything.map(it => it.path.size + 1).max() else 1
   live tree = tree_view.tree(
     @content,
     selected: selected,
@@ -64,6 +65,7 @@ pub view ProjectTree(everything: List<Snapshot>, selected: Str, may_edit: Bool) 
       tree={@tree}
       label="Folders and tasks"
       class="card project-tree"
+      style.--levels={@levels}
       on.mousedown={hold(none)}
       on.pointerenter={if event.touch { hold(event.id) }}
       on.gotpointercapture={hold(event.id)}
@@ -78,7 +80,12 @@ pub view ProjectTree(everything: List<Snapshot>, selected: Str, may_edit: Bool) 
     </movable.Movable>
     <p class="muted">"Drag a task or a folder to move it."</p>
   } else {
-    <tree_view.Rows tree={@tree} label="Folders and tasks" class="card project-tree">
+    <tree_view.Rows
+      tree={@tree}
+      label="Folders and tasks"
+      class="card project-tree"
+      style.--levels={@levels}
+    >
       view row(it) {
         <tree_view.TreeRow tree={@tree} row={it}>
           <RowText row={it} kind={@by_id.get(it.id)?.kind else :folder}/>

@@ -1,8 +1,9 @@
 import test_tabs { css }
-import server/scenarios { TestClient }
+import server/scenarios { TestClient, becomes_true }
 import ../account { joined }
 import ../catch_up { mark_all, report_for }
-import ../items { give_to, move_to }
+import ../depth { nest }
+import ../items { add_task, give_to, move_to, rename_to }
 import ../main { play }
 import ../sample { Office, busy_week, office }
 import ../watching { set_switch }
@@ -86,6 +87,34 @@ test "an entry leads to its task, even a deleted one" {
     tab.click("Translate the blog")
     expect tab.texts(css("h1")) == ["Translate the blog"]
       and tab.is_visible("This has been deleted.")
+  })
+}
+
+// The whole project's row is at aria-level 1.
+fn name_at(level: Int) -> Text {
+  css("[aria-level='{level + 1}'] > :nth-child(2) > :last-child")
+}
+
+test "the tree has room for a name at every level, and scrolls for a long one" {
+  set_time_limit(2m)
+  is_editor = each(true, false)
+  play(() => {
+    Office { ann, maya, .. } = office()
+    levels = nest(ann)
+    for level in 1..=20 { rename_to(ann, levels[level], "Folder at level {level}") }
+    _ = add_task(ann, "The deepest task", levels[20])
+    tab = (if is_editor { copy ann } else { maya }).open_tab("/tasks")
+    tab.resize(1000, 1200)
+    tree = tab.bounding_box(css("[role=tree]"))
+    names = tab.bounding_boxes(css("[role=treeitem] > :nth-child(2) > :last-child"))
+    expect names.size == 28
+      and names.all(it => it.width > 20.0 and it.x + it.width < tree.x + tree.width)
+    expect not tab.overflows_horizontally(css("[role=tree]"))
+    for level in 12..=21 { expect not tab.overflows_horizontally(name_at(level)) }
+
+    rename_to(ann, levels[20], "A name that is much too long for the room that the tree has")
+    expect becomes_true(15s, () => tab.overflows_horizontally(css("[role=tree]")))
+    expect not tab.overflows_horizontally(name_at(20))
   })
 }
 
