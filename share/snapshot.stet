@@ -58,6 +58,9 @@ pub type Difference =
   | assignee(was: Text?, now: Text?)  // These are user ids.
   | folder(was: Text, now: Text)
 
+// Where a note is in the old side of a move, in bytes.
+pub data NoteSpan { start: Int, end: Int }
+
 // Only the two ends are compared, so whatever was changed and changed back in between can't show.
 pub fn differences(before: Snapshot, after: Snapshot) -> List<Difference> {
   claim if before.item == after.item { result.is_empty() }

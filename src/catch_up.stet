@@ -5,7 +5,7 @@ import server/backend { Tx, User }
 import server/private_rows { Private }
 import ../share/choices { is_watched }
 import ../share/item { Item, root_id }
-import ../share/snapshot { Crumb, Difference }
+import ../share/snapshot { Crumb, Difference, NoteSpan }
 import ./access
 import ./account
 import ./credit
@@ -19,8 +19,8 @@ import ./unseen { Unseen }
 pub type Effect = net_effect.Effect
 
 // `subject` is the item as it is, or as it was if it has been deleted. `listed_in` is the folder
-// that it's in, or else the one that it left, if it's to be listed under that. `has_note` says that
-// its move's two sides would read the same, but for a note on the old one.
+// that it's in, or the one that it left if it's listed under that. There's a `note` on the old side
+// of its move if the two sides would otherwise read the same.
 pub data Entry {
   key id: Text,
   effect: Effect,
@@ -28,7 +28,7 @@ pub data Entry {
   subject: Item,
   listed_in: List<Crumb>,
   differences: List<Difference>,
-  has_note: Bool,
+  note: NoteSpan?,
   authors: List<Text>,
   at: Moment,
 }
@@ -137,7 +137,7 @@ spec fn tells(db: State, entry: Entry, news: Unseen) -> Bool {
       entry.differences.size == plain.size and every i in 0..plain.size {
         if plain[i] is :folder(was, now) {
           entry.differences[i] is :folder(from, to)
-            and from == (move_note.old_side(db, before.path, after.path) else was)
+            and from == (move_note.old_side(db, before.path, after.path)?.text else was)
             and to == now
         } else {
           entry.differences[i] == plain[i]
@@ -152,7 +152,7 @@ fn describe(db: State, user: User, news: Unseen) -> Entry {
   claim tells(db, result, news)
 
   causes = credit.causes(db, news)
-  (differences, has_note) = differences_in(db, news)
+  (differences, note) = differences_in(db, news)
   Entry {
     id: news.id,
     effect: news.effect,
@@ -160,7 +160,7 @@ fn describe(db: State, user: User, news: Unseen) -> Entry {
     subject: news.latest().item,
     listed_in: listed_in(news, user),
     differences,
-    has_note,
+    note,
     authors: author_names(db, user, causes),
     at: causes.last()?.at else panic("nothing differs without an edit"),
   }
@@ -183,18 +183,18 @@ fn author_names(db: State, user: User, causes: [Change]) -> List<Text> {
   names
 }
 
-// Also returns whether there's a move with a note among them.
-fn differences_in(db: State, news: Unseen) -> (List<Difference>, Bool) {
-  (some(before), some(after)) = (news.before, news.after) else return ([], false)
+// Also returns where the note is, if there's a move with one among them.
+fn differences_in(db: State, news: Unseen) -> (List<Difference>, NoteSpan?) {
+  (some(before), some(after)) = (news.before, news.after) else return ([], none)
   var found = snapshot.differences(before, after)
   if news.was_carried() { found.push(snapshot.move_between(before, after)) }
   if found.last() is some(:folder(_, now))
       and move_note.old_side(db, before.path, after.path) is some(noted) {
-    found[found.size - 1] = :folder(noted, now)
-    return (found, true)
+    found[found.size - 1] = :folder(noted.text, now)
+    return (found, noted.note)
   }
 
-  (found, false)
+  (found, none)
 }
 
 // The reader's own come first. After that, this keeps each folder's entries together, with its

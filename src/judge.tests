@@ -11,7 +11,7 @@ import server/private_rows { Private }
 import server/saved_state
 import ../share/choices { Choice, Choices }
 import ../share/item { Item, Kind, Name, root_id }
-import ../share/snapshot { Difference }
+import ../share/snapshot { Difference, NoteSpan }
 import ./access
 import ./catch_up { Effect, Entry }
 import ./items
@@ -184,7 +184,9 @@ fn Diary.has_right_values(self, place: Trail, entry: Entry) -> Bool {
   (was, trail) = (@as_seen(entry.id) else never, trail_in(@now(), entry.id))
   if place.get(1) != some(was.folder_id) { return false }
 
-  if entry.has_note != entry.differences.any(it => without_note(it) != it) { return false }
+  if (entry.note is not none) != entry.differences.any(it => without_note(it) != it) {
+    return false
+  }
 
   is_by_old_place = entry.effect is :deleted or (entry.effect is :left and not entry.is_yours)
   heading = folders_in(if is_by_old_place { place } else { trail })
@@ -203,6 +205,8 @@ fn Diary.has_right_values(self, place: Trail, entry: Entry) -> Bool {
   }
 
   some(:folder(from, to)) = entry.differences.last() else return false
+  if entry.note is some(span) and "{from[..span.start]}{from[span.end..]}" != to { return false }
+
   values.push(:folder(from, to))
   entry.differences == values
     and from != to
@@ -244,7 +248,11 @@ fn Diary.check_bystanders(self, edited: Str) {
   [earlier, later] = @screens[@screens.size - 2..].map(screen => {
     screen.entries
       .filter(it => it.id != edited and not trail_in(@now(), it.id).has(edited))
-      .map(it => Entry { ..it, differences: it.differences.map(without_note) })
+      .map(it => Entry {
+        ..it,
+        differences: it.differences.map(without_note),
+        note: it.note.map(span => NoteSpan { ..span, end: span.start }),
+      })
   }) else never
 
   if earlier != later { fail Complaint.changed_others(earlier, later) }

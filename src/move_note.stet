@@ -1,17 +1,23 @@
 // A move whose two sides have the same folder names would read as no change. So the first folder
 // that isn't really the same gets a note, which says what has become of it.
-import ../share/snapshot { Crumb, path_text }
+import ../share/snapshot { Crumb, NoteSpan, path_text }
 import ./history
 import ./state { State }
 
+pub data OldSide { text: Text, note: NoteSpan }
+
 // Returns the old side of a move with its note, or none if it needs no note.
-pub fn old_side(db: State, from: [Crumb], to: [Crumb]) -> Text? {
+pub fn old_side(db: State, from: [Crumb], to: [Crumb]) -> OldSide? {
   claim (result is not none) == any i in 0..from.size { has_namesake_at(from, to, i) }
-  claim if result is some(noted) { noted != path_text(to) }
+  claim if result is some(noted) { noted.text != path_text(to) }
 
   depth = try first_namesake(from, to)
   (plain, start) = (path_text(to), path_text(to[..depth + 1]))
-  "{start} ({fate_of(db, from[depth].id)}){plain[start.size..]}"
+  note = " ({fate_of(db, from[depth].id)})"
+  OldSide {
+    text: "{start}{note}{plain[start.size..]}",
+    note: NoteSpan { start: start.size, end: start.size + note.size },
+  }
 }
 
 fn first_namesake(from: [Crumb], to: [Crumb]) -> Int? {

@@ -149,9 +149,9 @@ view MoreNotice(held: [Entry], latest: Report, on.show) {
 
 // A note follows its folder, even an ignored one, and that's no news of the entry's own item.
 fn without_note(entry: Entry) -> Entry {
-  var plain = copy entry
+  var plain = Entry { ..entry, note: none }
   for edit difference in plain.differences {
-    if entry.has_note and difference is :folder(_, now) { difference = :folder(now, now) }
+    if entry.note is not none and difference is :folder(_, now) { difference = :folder(now, now) }
   }
 
   plain

@@ -55,7 +55,7 @@ view EntryRow(entry: Entry, people: Assignees, on.mark) {
     <div class="what">
       <EffectLine entry={entry}/>
       if not entry.differences.is_empty() {
-        <Differences differences={entry.differences} people={people}/>
+        <Differences differences={entry.differences} people={people} note={entry.note}/>
       }
       if entry.is_yours or entry.effect is not :changed {
         <UnchangedValues entry={entry} people={people}/>

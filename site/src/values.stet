@@ -1,7 +1,7 @@
 // How an item and its values look, on every screen.
 import icons { Icon }
 import ../../share/item { Kind, Status }
-import ../../share/snapshot { Difference }
+import ../../share/snapshot { Difference, NoteSpan }
 import ../../src/assignees { Assignees }
 
 table tone(status: Status) -> Literal {
@@ -41,11 +41,12 @@ pub view AssigneeName(user_id: Text?, people: Assignees) {
   }
 }
 
-pub view Differences(differences: [Difference], people: Assignees) {
+pub view Differences(differences: [Difference], people: Assignees, note: NoteSpan? = none) {
   <dl class="values">
     for i, difference in differences key i {
       match difference {
         :name(was, now) => <TextChange label="Name" was={was} now={now}/>
+        :folder(was, now) if note is some(span) => <NotedMove was={was} now={now} note={span}/>
         :folder(was, now) => <TextChange label="Folder" was={was} now={now}/>
         :status(was, now) => <StatusChange was={was} now={now}/>
         :assignee(was, now) => <AssigneeChange was={was} now={now} people={people}/>
@@ -67,6 +68,20 @@ pub view LoneAssignee(user_id: Str, people: Assignees) {
 
 view TextChange(label: Str, was: Str, now: Str) {
   <div><dt>{label}</dt><dd><del>{was}</del><Arrow/><ins>{now}</ins></dd></div>
+}
+
+// The note is true today, so it isn't struck through with the old path.
+view NotedMove(was: Str, now: Str, note: NoteSpan) {
+  <div>
+    <dt>"Folder"</dt>
+    <dd>
+      <del>{was[..note.start]}</del>
+      <span class="muted note">{was[note.start..note.end]}</span>
+      if note.end < was.size { <del>{was[note.end..]}</del> }
+      <Arrow/>
+      <ins>{now}</ins>
+    </dd>
+  </div>
 }
 
 view StatusChange(was: Status, now: Status) {

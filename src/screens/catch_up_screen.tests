@@ -167,6 +167,19 @@ test "a note follows the old folder, and that never counts as another change" {
   })
 }
 
+test "a note isn't struck through, though the old path on each side of it is" {
+  play(() => {
+    Crew { ann, maya, website, menu, .. } = crew()
+    rename_to(ann, website, "Café (now open)")
+    mark_all(maya, report_for(maya))
+    rename_to(ann, website, "Old")
+    move_to(ann, menu, add_folder(ann, "Sprint", add_folder(ann, "Café (now open)")))
+    tab = maya.open_tab("/")
+    expect tab.texts(css("dd:has(.note) del")) == ["Café (now open)", "/ Sprint"]
+    expect tab.texts(css("dd > .note")) == ["(now Old)"]
+  })
+}
+
 test "a list that has been seen on another device says so" {
   play(() => {
     maya = busy_week().maya
