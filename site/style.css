@@ -10,6 +10,11 @@
 .brand { font-family: var(--font-heading) }
 .unseen-count { color: var(--primary-foreground); background: var(--primary); border-radius: 1rem }
 
+/* On a tablet, an admin's five links only fit without their icons. */
+@media (48rem <= width < 56rem) {
+  .shell > header nav svg { display: none }
+}
+
 .doorway { max-width: 28rem }
 .doorway > hgroup { margin-top: 6vh; text-align: center }
 .doorway .brand { display: grid; justify-items: center; font-size: 2rem; font-weight: 600; color: var(--foreground) }

@@ -7,6 +7,8 @@
 
 .person { overflow-wrap: anywhere }
 .person :global(svg) { display: inline; margin-inline-end: .25rem; vertical-align: -.15em }
+/* As a box of its own, this isn't struck through with an old value. It's true today. */
+.disabled { display: inline-block; white-space: pre; font-size: .8125rem }
 
 .values { display: grid; gap: .375rem; margin: 0 }
 .values > div { display: grid; grid-template-columns: 4.25rem minmax(0, 1fr); align-items: baseline }

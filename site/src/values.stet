@@ -34,7 +34,7 @@ pub view AssigneeName(user_id: Text?, people: Assignees) {
   if user_id is some(id) and people.get(id) is some(person) {
     <span class="person">
       <Icon name={icons.user}/>{person.name}
-      if person.is_disabled { <small class="danger">" (disabled)"</small> }
+      if person.is_disabled { <span class="danger disabled">" (disabled)"</span> }
     </span>
   } else {
     <i class="muted">{assignee_text(user_id, people)}</i>
