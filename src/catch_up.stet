@@ -43,19 +43,30 @@ export query report(user: User, db: State) -> Report {
   spec waiting = unseen.up_to(db, own, db.revision)
   claim succeeds and result.revision == db.revision and result.total == waiting.size
   claim succeeds and every entry in result.entries {
-    any news in waiting { tells(db, entry, news) }
+    any news in waiting { tells(db, user, entry, news) }
   }
 
   // Nothing is left out, unless the list is full.
   claim succeeds and result.entries.size == min(waiting.size, 200)
   claim if succeeds and waiting.size <= 200 {
     every news in waiting {
-      any entry in result.entries { tells(db, entry, news) }
+      any entry in result.entries { tells(db, user, entry, news) }
+    }
+  }
+
+  // The reader's own entries come first, and no other takes a place that one of them needs.
+  claim succeeds and every j in 0..result.entries.size {
+    every i in 0..j { result.entries[i].is_yours or not result.entries[j].is_yours }
+  }
+
+  claim if succeeds and result.entries.any(it => not it.is_yours) {
+    every news in waiting {
+      not news.is_for(user.id) or any entry in result.entries { tells(db, user, entry, news) }
     }
   }
 
   reader = access.reader(db, user)
-  found = unseen.up_to(db, reader, db.revision).sorted_by(it => reading_order(it, user))
+  found = in_reading_order(unseen.up_to(db, reader, db.revision), user)
   Report {
     revision: db.revision,
     entries: found[..min(found.size, max_entries)].map(news => describe(db, user, news)),
@@ -69,6 +80,19 @@ export query report(user: User, db: State) -> Report {
 pub type Reporting = watched | yours | until_marked | unreported
 
 export query reporting(user: User, db: State, id: Text) -> Reporting {
+  // A task is said to be unreported just if it's ignored, the switch doesn't cover it, and it has
+  // no entry.
+  claim if id != root_id
+      and history.last_known(db, id) is some(task)
+      and not task.item.is_folder() {
+    own = access.reader(db, user)
+    succeeds
+      and (result is :unreported)
+        == (not is_watched(own.choices, task)
+          and not (access.own_switch(db, user) and task.item.assignee == some(user.id))
+          and unseen.of_item(db, own, id, db.revision) is none)
+  }
+
   latest = if id == root_id {
     snapshot.root
   } else {
@@ -122,9 +146,11 @@ export mutation mark_seen(
 }
 
 // Whether an entry shows an item with its effect, and with just the values that differ.
-spec fn tells(db: State, entry: Entry, news: Unseen) -> Bool {
+spec fn tells(db: State, user: User, entry: Entry, news: Unseen) -> Bool {
+  opaque
   entry.id == news.id
     and entry.effect == news.effect
+    and entry.is_yours == news.is_for(user.id)
     and some(entry.subject) == (news.after else news.before)?.item
     and if news.before is some(before) and news.after is some(after) {
       own = snapshot.differences(before, after)
@@ -149,7 +175,7 @@ spec fn tells(db: State, entry: Entry, news: Unseen) -> Bool {
 }
 
 fn describe(db: State, user: User, news: Unseen) -> Entry {
-  claim tells(db, result, news)
+  claim tells(db, user, result, news) and result.is_yours == news.is_for(user.id)
 
   causes = credit.causes(db, news)
   (differences, note) = differences_in(db, news)
@@ -197,9 +223,20 @@ fn differences_in(db: State, news: Unseen) -> (List<Difference>, NoteSpan?) {
   (found, none)
 }
 
+fn in_reading_order(waiting: [Unseen], user: User) -> List<Unseen> {
+  claim is_permutation(result, waiting)
+  claim every j in 0..result.size {
+    every i in 0..j { result[i].is_for(user.id) or not result[j].is_for(user.id) }
+  }
+
+  waiting.sorted_by(it => reading_order(it, user))
+}
+
 // The reader's own come first. After that, this keeps each folder's entries together, with its
 // subfolders' after them.
 fn reading_order(news: Unseen, user: User) -> (Bool, List<Text>, Bool, Text) {
+  claim result.0 != news.is_for(user.id)
+
   subject = news.latest().item
   folders = listed_in(news, user).map(crumb => unicode.lower(crumb.name))
   (not news.is_for(user.id), folders, not subject.is_folder(), unicode.lower(subject.name))

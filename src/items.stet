@@ -77,7 +77,9 @@ export mutation assign(edit db: State, edit tx: Tx, id: Text, from: Seen<Text?>,
       and only_saves(old db, db, id, Item { ..was, assignee: to })
   }
 
-  claim if succeeds and to is some(person) { access.may_be_given_tasks(old db, old tx, person) }
+  claim if succeeds and to is some(person) {
+    (old tx).members.get(person) is some(member) and not member.disabled
+  }
 
   saved = access.item_to_edit(db, tx, id)
   if saved.is_folder() { fail calls.invalid("A folder has no assignee.") }

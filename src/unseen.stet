@@ -106,6 +106,17 @@ pub fn of_item(db: State, reader: Reader, id: Str, revision: Int) -> Unseen? {
   if recent.may_replace(news, reader) { recent } else { news }
 }
 
+// The switch makes no difference to a task that's theirs at neither end.
+pub proof fn folders_alone_decide(db: State, reader: Reader, id: Text, revision: Int) {
+  spec since = max(reader.bookmark.seen_at(id), reader.joined)
+
+  require not is_given_to(history.snapshot_at(db, id, since), reader.always_for)
+  require not is_given_to(history.snapshot_at(db, id, revision), reader.always_for)
+
+  claim of_item(db, reader, id, revision)
+    == of_item(db, Reader { ..reader, always_for: none }, id, revision)
+}
+
 // Whether they haven't marked the move of any folder above an item, since they saw it.
 spec fn has_no_marked_move(reader: Reader, seen: Snapshot, since: Int) -> Bool {
   every move in reader.bookmark.moves {
