@@ -1,7 +1,8 @@
 #!/usr/bin/env node
 // Gives the built server 3,000 tasks, in folders five deep, and catches up on them a screen at a
-// time. Each has to be shown exactly once. Then it archives them all, and ignores the archive. Last
-// come the deepest folders, with the longest names and notes. It prints how long a report takes.
+// time. Each has to be shown exactly once. Then it archives them all, ignores the archive, and is
+// given every task there. Last come the deepest folders, with the longest names and notes. It prints
+// how long a report takes.
 import assert from "node:assert/strict";
 import { spawn } from "node:child_process";
 import { setTimeout as sleep } from "node:timers/promises";
@@ -71,6 +72,22 @@ async function archiveEverything() {
   return folder_id;
 }
 
+async function takeEveryTask() {
+  const [me] = await call("people/list");
+  const tasks = (await call("outline/list")).filter((it) => it.item.kind !== "folder").map((it) => it.id);
+  for (let start = 0; start < tasks.length; start += 20) {
+    await Promise.all(tasks.slice(start, start + 20).map((id) =>
+      call("items/assign", { id, from: null, to: me.id })));
+  }
+  await call("watching/set_reports_own", { is_on: false });
+  assert.equal((await call("catch_up/report")).total, 0);
+  await call("watching/set_reports_own", { is_on: true });
+  assert.equal(await call("catch_up/reporting", { id: tasks[0] }), "yours");
+  const report = await timedReport("every task given to the reader");
+  assert.ok(report.entries.every((entry) => entry.is_yours && entry.effect === "changed"));
+  assert.deepEqual((await catchUp()).sort(), tasks.sort());
+}
+
 async function carryOverDeepestTasks() {
   const [name, oldName] = ["🗂", "🗃"].map((letter) => letter.repeat(200));
   const addFolder = (folder_id) => call("items/add", { folder_id, kind: "folder", name });
@@ -114,6 +131,7 @@ try {
   await call("watching/choose", { folder_id: await archiveEverything(), choice: "ignore" });
   assert.equal((await timedReport("every folder's move marked")).total, 0);
 
+  await takeEveryTask();
   await carryOverDeepestTasks();
 } finally {
   server.kill();
