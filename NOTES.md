@@ -66,6 +66,7 @@
 - A stale assignment is refused with "Someone has just reassigned that task.", and choosing someone who's disabled or unknown with "That person can't be given tasks."
 - People are compared, and not their names, so renaming or disabling an assignee changes no task and no entry. They're shown by their present name, or as "you". Someone who's disabled keeps their tasks, even one that's restored, and is marked "(disabled)".
 - An assignee whose name reads as "Nobody", "you" or "a withdrawn invitee" is shown in quotes, with "(a person)".
+- The Tasks table's Assignee filter goes by who someone is. The search finds their name, but that column doesn't sort.
 - Every member sees who has or had a task, and whether they're disabled. Only editors and admins get the names of everyone who can be chosen.
 - Withdrawing an invitation is refused with "Reassign their tasks first." while they have any that aren't deleted, even ones that are Done. Afterward, a task of theirs has nobody if it's restored, and old values read "a withdrawn invitee", even if the same address is invited again.
 - An entry is yours if you're the assignee at either of its ends. The switch starts on, and turning it on or off marks nothing.
