@@ -1,7 +1,8 @@
 # Notes
 
 ## Open questions
-- **Is a task New if it was added and given to you while your switch was off?** Say it's in an ignored folder, you mark everything as seen, and then you turn the switch on. Compared as a task that enters is, it would have no entry, or one for just the edits since, and you'd never be told that it's yours. So it's New, as it would be if you watched its folder.
+- **Does a colleague's change stay listed once you've moved its task out of sight?** Say Tom blocks a task, and before you've marked that, you move it or its folder to one that you ignore, or give it away. Your move is seen, but his edit isn't, and rules 2 and 14 go by where the task was. So it stays, as Changed and by Tom, until you mark it. It could instead wait until you watch that folder.
+- **Is a colleague's new task still New once you've edited it?** It is, since only your edit counts as seen, and you haven't been told that they added it. Editing it could instead clear its entry, along with any edit that they made just before yours.
 
 ## Rules that always hold
 
@@ -28,12 +29,19 @@
 14. With "Always report my tasks" on, you're told of every difference in the values of a task that's yours, or was when you last saw it, wherever it is. With it off, or for a task that's yours at neither end, your folder choices alone decide.
 15. A task has one assignee or nobody, and a folder has none. Only someone who's invited or active can be chosen, and no task that exists belongs to a withdrawn invitee.
 16. Assigning gives away nobody's email address, choices or marks.
+17. An edit that you make counts as seen by you, at once, so you get no entry for just your own edits. That never hides a colleague's change to a value that you didn't set, and makes no difference to what anyone else is told.
 
 ## Other rules
 - A task with no choice above it is reported. To hear of only a few folders, ignore the whole project and watch those.
 - Watching a folder shows all that's different there since you last saw it, or since you joined.
-- Your own edits are reported to you, as made by "you".
-- Only marking changes as seen counts as a visit. Opening the page doesn't.
+- Only marking changes as seen counts as a visit. Opening the page doesn't, and nor does editing.
+- A value that you set is the one that you last saw, so the entry for a colleague's later change starts from it. An entry never names you for an edit that counted as seen.
+- Edits that were saved before rule 17 don't count as seen. Your own are reported to you, as made by "you".
+- Adding, moving or restoring something shows you where it is, even if a colleague has moved a folder above it. That folder keeps its own entry.
+- Moving a folder covers that move for everything that you know to be inside, even what's put back there later. An entry inside stays if it tells of a colleague's move that yours didn't overwrite.
+- If your edit takes a task out of sight while a colleague's change to it is waiting, it's reported as Changed or Deleted until you mark that or the change is undone. A change that's made only afterward isn't.
+- Deleting something clears its entry. If you restore it, colleagues' changes that you haven't seen are reported again, including any that a late Restore brings back. If a colleague restores it, it's New.
+- What a colleague added stays New when you edit it, and its entry also gives the values that others have changed since. If it was out of sight when you had last marked everything as seen, your edit makes it compared with how it was then, as one that enters is.
 - A server has one project, and people join it by invitation.
 - A folder is reported as a task is, and its own choice is the nearest. Renaming or moving it makes one entry. What's inside gets entries only if it entered or left what you watch.
 - Marking a folder's move, alone or with the rest, covers that move for everything inside it, at any depth, that had no entry of its own, or one for just its name, status or assignee. That goes by the project as it was on your screen, and by your choices when you mark. Edits inside that you weren't shown still wait, and entries that you didn't mark stay.
@@ -46,7 +54,7 @@
 - A task or folder that enters is compared with how you last saw it: as in the last entry for it that you marked, or else as it was when you joined. If it didn't exist then, it's compared with how it was in an ignored folder when you last marked everything as seen, and otherwise it's new.
 - An entry shows the folders above a task's old one with the names and places that they had when you last marked everything as seen, unless that would change what else it says.
 - Where both sides of an entry's move have the same folder names, capitals included, the first folder in the old path that's a different folder from its namesake gets a note: "(now PATH)", with its full path today, or "(deleted)". A note isn't struck through. Histories have no notes, and a note that changes isn't counted as a change that's waiting.
-- The catch-up list holds still while it's open, and says when more is waiting. It has up to 200 entries, and the rest follow. With a filter on, the button marks only those shown.
+- The catch-up list holds still while it's open, and says when more is waiting, which your own edits never count as. It has up to 200 entries, and the rest follow. With a filter on, the button marks only those shown.
 - An entry names only the people whose edits lasted. Whoever moved a folder is named for a task inside only if the task entered or left without moving itself, and was in that folder both before and after.
 - A newcomer's catch-up starts from when they were invited. Sending the invitation again doesn't change that, unless it was withdrawn.
 - People who are invited or disabled hold their names too. A name is free once its owner changes it, or their invitation is withdrawn.
@@ -70,6 +78,7 @@
 - Every member sees who has or had a task, and whether they're disabled. Only editors and admins get the names of everyone who can be chosen.
 - Withdrawing an invitation is refused with "Reassign their tasks first." while they have any that aren't deleted, even ones that are Done. Afterward, a task of theirs has nobody if it's restored, and old values read "a withdrawn invitee", even if the same address is invited again.
 - An entry is yours if you're the assignee at either of its ends. The switch starts on, and turning it on or off marks nothing.
+- A task that was added and given to you while your switch was off is New when you turn it on, even if you've marked everything since.
 - Where you ignore both ends, your task is compared as one that enters is, and is New, Deleted or Changed. A move of a folder above it makes no entry there, and Entered and Left go by folders alone.
 - With the switch on or off, your entries come first, under "Your tasks", and take the first places among the 200. Each has the folder that its task is in now, or was in if it's deleted. The filter "Yours" shows just those.
 - A task's entry that's yours, or is New, Entered, Left or Deleted, gives its status and any assignee, even if they're unchanged.
