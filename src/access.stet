@@ -7,6 +7,7 @@ import ../share/choices { Choices }
 import ../share/item { Item }
 import ./bookmark { Bookmark }
 import ./marking
+import ./own_edits
 import ./roles { Role }
 import ./state { Profile, State }
 import ./unseen { Reader }
@@ -93,10 +94,12 @@ pub fn reader(db: State, user: User) -> Reader {
   claim every move in saved.moves { result.bookmark.has_move(move.folder_id, move.revision) }
 
   var found = Reader {
+    id: user.id,
     choices: own_choices(db, user),
     always_for: none,
     bookmark: own_bookmark(db, user),
     joined: own_profile(db, user).joined,
+    last_edit: own_edits.latest(db, user.id),
   }
 
   // Such a bookmark is older than assignees, so the switch has no say in what its moves cover.

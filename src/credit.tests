@@ -1,7 +1,7 @@
 import test_tabs
 import server/scenarios { TestClient, wait }
 import ./catch_up { Team, report_for, team }
-import ./items { editor, move_to, remove, rename_to, set_to }
+import ./items { add_task, editor, move_to, remove, rename_to, set_to }
 import ./main { play }
 import ./moves { Studio, studio }
 import ./watching { set_choice }
@@ -25,7 +25,7 @@ test "an entry names only those whose edits lasted, and has the time of the last
     di.send(Server.items.restore(logo))
     expect authors_for(bo) == ["cy ann"]
     expect renamed - 1m < report_for(bo).entries[0].at < renamed + 1m
-    expect authors_for(cy) == ["you ann"]
+    expect authors_for(cy) == ["ann"]
     remove(di, logo)
     expect authors_for(bo) == ["di"]
   })
@@ -46,10 +46,11 @@ test "someone who changes their name is credited by the new one, and keeps their
   play(() => {
     Team { ann, bo, logo, .. } = team()
     set_to(ann, logo, :done)
+    _ = add_task(editor("cy"), "Poster")
     tab = ann.open_tab("/account")
     tab.type("The name shown beside your edits", "Annika")
     tab.click("Save name")
-    expect authors_for(bo) == ["Annika"] and report_for(ann).total == 4
+    expect authors_for(bo) == ["cy", "Annika"] and authors_for(ann) == ["cy"]
   })
 }
 

@@ -108,6 +108,24 @@ pub fn snapshot_at(db: State, id: Str, revision: Int) -> Snapshot? {
   Snapshot { id, item: found, path: path.reversed() }
 }
 
+// Returns an item as it was just after its first edit since `revision`.
+pub fn first_after(db: State, id: Str, revision: Int) -> Snapshot? {
+  for row in db.changes.all().under(id).after((id, revision)) {
+    return snapshot_at(db, id, row.key().1)
+  }
+
+  none
+}
+
+// Returns the last values of an item that didn't exist at `revision`, or none if it never had.
+pub fn as_deleted(db: State, id: Str, revision: Int) -> Item? {
+  for row in db.changes.all().under(id).through((id, revision)).reversed() {
+    return row.value().before
+  }
+
+  none
+}
+
 // Returns an item as it is, or as it was just before it was deleted.
 pub fn last_known(db: State, id: Str) -> Snapshot? {
   for row in db.changes.all().under(id).reversed() {

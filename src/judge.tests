@@ -272,6 +272,10 @@ fn bos_tx(seconds: Int = 0) -> backend.Tx {
   saved_state.fake_tx("bo", Moment.epoch() + 1s * seconds, Role.editor.rank())
 }
 
+fn cys_tx(seconds: Int = 0) -> backend.Tx {
+  saved_state.fake_tx("cy", Moment.epoch() + 1s * seconds, Role.editor.rank())
+}
+
 fn entries_in(db: State) -> List<Entry> { catch_up.report(bo(), db).entries }
 
 fn screen_of(db: State) -> Screen {
@@ -318,7 +322,8 @@ table id_of(holder: Holder) -> Text? {
 }
 
 fn make_edit(edit db: State, ids: [Text], step: Step) {
-  var tx = bos_tx(db.revision)  // An entry's time then tells which edit it credits.
+  // An entry's time then tells which edit it credits.
+  var own_tx = bos_tx(), tx = cys_tx(db.revision)
   match step {
     :rename(i, is_x) if db.items.get(ids[i]) is some(it) => {
       name = Name.of(if is_x { "X{i}" } else { "Y{i}" }) else never
@@ -334,7 +339,7 @@ fn make_edit(edit db: State, ids: [Text], step: Step) {
     :assign(i, holder) if db.items.get(ids[i]) is some(it) and not it.is_folder() => {
       db.save(tx, ids[i], Item { ..it, assignee: id_of(holder) })
     }
-    :set_switch(is_on) => watching.set_reports_own(edit db, edit tx, is_on)
+    :set_switch(is_on) => watching.set_reports_own(edit db, edit own_tx, is_on)
     :move(i, to) if db.items.get(ids[i]) is some(it) => {
       items.move(edit db, edit tx, ids[i], Seen.of(it.folder_id), ids[to])
     }
@@ -343,7 +348,7 @@ fn make_edit(edit db: State, ids: [Text], step: Step) {
     }
     :delete_or_restore(i) => items.restore(edit db, edit tx, ids[i])
     :choose(i, choice) if db.has_folder(ids[i]) => {
-      watching.choose(bo(), edit db, edit tx, ids[i], choice)
+      watching.choose(bo(), edit db, edit own_tx, ids[i], choice)
     }
     else => {}
   }
@@ -359,10 +364,10 @@ fn first_project() -> State {
   var db = State {}
   for i, (id, folder_id) in layout {
     kind: Kind = if i < 4 { :folder } else { :task(:to_do) }
-    db.save(bos_tx(), id, Item { name: Name.of(id) else never, folder_id, kind })
+    db.save(cys_tx(), id, Item { name: Name.of(id) else never, folder_id, kind })
   }
 
-  db.save(bos_tx(), "unborn", none)  // To someone who joins after this, restoring it adds it.
+  db.save(cys_tx(), "unborn", none)  // To someone who joins after this, restoring it adds it.
   db.set_name("bo", "Bo")
   db.set_name("cy", "Cy")
   db

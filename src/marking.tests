@@ -9,18 +9,19 @@ import ./watching
 
 fn maya() -> User { backend.fake_user("maya") }
 fn mayas_tx() -> Tx { saved_state.fake_tx("maya", Moment.epoch()) }
+fn anns_tx() -> Tx { saved_state.fake_tx("ann", Moment.epoch()) }
 
 // Maya has marked the sprint's move to the archive. Menu was in the sprint when she joined.
 fn older_project(is_caught_up: Bool, ignores_archive: Bool, menu_in: Str = "sprint") -> State {
   var db = State {}
   for id in ["website", "archive"] {
-    db.save(mayas_tx(), id, Item { name: id, folder_id: root_id, kind: :folder })
+    db.save(anns_tx(), id, Item { name: id, folder_id: root_id, kind: :folder })
   }
 
   move_sprint(edit db, "website")
-  db.save(mayas_tx(), "menu", Item { name: "Menu", folder_id: "sprint", kind: :task(:to_do) })
+  db.save(anns_tx(), "menu", Item { name: "Menu", folder_id: "sprint", kind: :task(:to_do) })
   db.set_name("maya", "Maya")
-  db.save(mayas_tx(), "menu", Item { name: "Menu", folder_id: menu_in, kind: :task(:to_do) })
+  db.save(anns_tx(), "menu", Item { name: "Menu", folder_id: menu_in, kind: :task(:to_do) })
   move_sprint(edit db, "archive")
 
   var marked = Bookmark { caught_up: if is_caught_up { db.revision } else { 0 } }
@@ -34,7 +35,7 @@ fn older_project(is_caught_up: Bool, ignores_archive: Bool, menu_in: Str = "spri
 }
 
 fn move_sprint(edit db: State, folder_id: Str) {
-  db.save(mayas_tx(), "sprint", Item { name: "Sprint 1", folder_id, kind: :folder })
+  db.save(anns_tx(), "sprint", Item { name: "Sprint 1", folder_id, kind: :folder })
 }
 
 fn news_in(db: State) -> List<Text> {
@@ -63,13 +64,13 @@ test "a task that follows its folder out of sight is reported, though no choices
   var tx = mayas_tx()
   watching.choose(maya(), edit db, edit tx, "archive", :ignore)  // This saves the move.
   kind: Kind = :task(each(Status.to_do, :done))
-  db.save(mayas_tx(), "menu", Item { name: "Menu", folder_id: "sprint", kind })
+  db.save(anns_tx(), "menu", Item { name: "Menu", folder_id: "sprint", kind })
   expect news_in(db) == ["left menu"]
 }
 
 test "such a move doesn't come back for a task whose edit was left unmarked" {
   var db = older_project(is_caught_up: false, ignores_archive: false), tx = mayas_tx()
-  db.save(tx, "menu", Item { name: "Menu", folder_id: "sprint", kind: :task(:done) })
+  db.save(anns_tx(), "menu", Item { name: "Menu", folder_id: "sprint", kind: :task(:done) })
   watching.choose(maya(), edit db, edit tx, "website", :ignore)
   expect news_in(db) == ["changed menu"]
 }

@@ -97,12 +97,13 @@ pub fn crew() -> Crew {
   Crew { admin, ann, tom, maya, website, archive, logo, sprint, menu, extras, icons }
 }
 
-// Ann and Tom are editors, and Maya is a member who ignores Backlog. They joined last.
+// Ann and Tom are editors, and Maya is a member. Ann and Maya ignore Backlog. They joined last.
 pub data Office {
   admin: TestClient,
   ann: TestClient,
   tom: TestClient,
   maya: TestClient,
+  ann_id: Text,
   tom_id: Text,
   maya_id: Text,
   website: Text,
@@ -118,7 +119,22 @@ pub fn office() -> Office {
   (website, backlog) = (add_folder(admin, "Website"), add_folder(admin, "Backlog"))
   (logo, sprint) = (add_task(admin, "Logo", website), add_folder(admin, "Sprint", website))
   (menu, idea) = (add_task(admin, "Menu", sprint), add_task(admin, "Idea", backlog))
-  (ann, (tom, tom_id), (maya, maya_id)) = (editor("Ann"), invited("Tom", :editor), invited("Maya"))
-  set_choice(maya, backlog, :ignore)
-  Office { admin, ann, tom, maya, tom_id, maya_id, website, backlog, logo, sprint, menu, idea }
+  ((ann, ann_id), (tom, tom_id)) = (invited("Ann", :editor), invited("Tom", :editor))
+  (maya, maya_id) = invited("Maya")
+  for member in [copy ann, copy maya] { set_choice(member, backlog, :ignore) }
+  Office {
+    admin,
+    ann,
+    tom,
+    maya,
+    ann_id,
+    tom_id,
+    maya_id,
+    website,
+    backlog,
+    logo,
+    sprint,
+    menu,
+    idea,
+  }
 }

@@ -47,14 +47,31 @@ pub fn folder_name_key(folder: Item) -> (Text, Text) {
 }
 
 // What one edit did to one item, which is none before it's added and after it's deleted.
-pub data Change { before: Item?, after: Item?, author_id: Text, at: Moment }
+pub data Change {
+  before: Item?,
+  after: Item?,
+  author_id: Text,
+  at: Moment,
 
-pub data ChangeIndexes { added: store.Index<Int>, assignee: store.Index<Text> }
+  // This is false for an edit that an earlier build saved, which is reported to its author too.
+  is_seen_by_author: Bool = false,
+}
+
+pub fn Change.is_seen_by(self, user_id: Str) -> Bool {
+  @is_seen_by_author and @author_id == user_id
+}
+
+pub data ChangeIndexes {
+  added: store.Index<Int>,
+  assignee: store.Index<Text>,
+  seen_by: store.Index<(Text, Int)>,
+}
 
 pub ChangeIndexes is store.Indexes<(Text, Int), Change> {
   fn add_keys(edit self, key: (Text, Int), change: Change) {
     if change.before is none { @added.add(key.1) }
     if change.after?.assignee is some(user_id) { @assignee.add(user_id) }
+    if change.is_seen_by_author { @seen_by.add((change.author_id, key.1)) }
   }
 }
 
@@ -157,6 +174,7 @@ pub State is saved_state.Stored {
         after: items.get(id),
         author_id: tx.user_id,
         at: tx.now,
+        is_seen_by_author: true,
       }
 
       old_change is none and made > before.revision and made == revision and new_change == truth
@@ -298,7 +316,14 @@ pub fn State.save(edit self, tx: saved_state.Tx, id: Str, edited: Item?) {
   if saved == edited { return }
 
   @revision += 1
-  change = Change { before: saved, after: edited, author_id: tx.user_id, at: tx.now }
+  change = Change {
+    before: saved,
+    after: edited,
+    author_id: tx.user_id,
+    at: tx.now,
+    is_seen_by_author: true,
+  }
+
   @changes.insert((id, @revision), change)
   if edited is some(row) { @items.put(id, row) } else { @items.remove(id) }
 }

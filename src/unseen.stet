@@ -3,20 +3,30 @@ import ../share/choices { Choices, is_watched }
 import ../share/snapshot { Snapshot }
 import ./bookmark { Bookmark }
 import ./history
+import ./known { Known }
 import ./net_effect { Effect, is_given_to }
+import ./own_edits
 import ./seen_move { SeenMove }
 import ./state { State }
 
 // `always_for` is their own id while "Always report my tasks" is on. `joined` is the revision that
-// the project had reached when they were invited.
-pub data Reader { choices: Choices, always_for: Text?, bookmark: Bookmark, joined: Int }
+// the project had reached when they were invited, and `last_edit` the one that they last made.
+pub data Reader {
+  id: Text,
+  choices: Choices,
+  always_for: Text?,
+  bookmark: Bookmark,
+  joined: Int,
+  last_edit: Int,
+}
 
 // Whether they hear of an item while it's like this.
 pub fn Reader.follows(self, version: Snapshot) -> Bool {
   is_watched(@choices, version) or is_given_to(version, @always_for)
 }
 
-// `before` is the item at the revision `since`, in the place where any marked moves have taken it.
+// `before` is the item at the revision `since`, with their own edits, and in the place where any
+// marked moves have taken it.
 pub data Unseen { id: Text, effect: Effect, since: Int, before: Snapshot?, after: Snapshot? }
 
 pub fn Unseen.latest(self) -> Snapshot {
@@ -186,21 +196,36 @@ fn compare(db: State, reader: Reader, id: Str, since: Int, until: Int) -> Unseen
   if since >= until { return none }
 
   after = history.snapshot_at(db, id, until)
-  before = as_known(db, reader, id, since, until, after)
+  known = as_known(db, reader, id, since, until, after)
+  before = known.current()
   effect = try net_effect.between(before, after, reader.choices, reader.always_for)
-  Unseen { id, effect, since, before, after }
+  Unseen { id, effect, since: known.deleted_at else since, before, after }
 }
 
-// Returns an item as it was at `since`, apart from the later moves of folders that they've marked.
-fn as_known(
+// Starts from an item as it was at `since`, and takes in their own edits and the moves that they've
+// marked, in the order of their revisions.
+fn as_known(db: State, reader: Reader, id: Str, since: Int, until: Int, now: Snapshot?) -> Known {
+  var known = Known { id, since, version: history.snapshot_at(db, id, since) }, reached = since
+  for own in own_edits.to_item(db, reader.id, id, since, min(until, reader.last_edit)) {
+    known.version = with_marked_moves(db, reader, known.version, reached, own.revision - 1, now)
+    known.learn(db, own)
+    reached = own.revision - 1
+  }
+
+  known.version = with_marked_moves(db, reader, known.version, reached, until, now)
+  known
+}
+
+// Returns an item in the place where the moves that they marked between two revisions take it.
+fn with_marked_moves(
   db: State,
   reader: Reader,
-  id: Str,
+  take version: Snapshot?,
   since: Int,
   until: Int,
   now: Snapshot?,
 ) -> Snapshot? {
-  spec seen = history.snapshot_at(db, id, since)
+  spec seen = old version
   claim result?.id == seen?.id and result?.item == seen?.item
   claim if seen is some(was) and has_no_marked_move(reader, was, since) { result == seen }
   claim if seen is some(was) and has_kept_track(db, reader, was, since) {
@@ -217,7 +242,7 @@ fn as_known(
     }
   }
 
-  var known = try history.snapshot_at(db, id, since)
+  var known = try version
   for done, move in reader.bookmark.moves {
     invariant seen is some(was) and known.id == was.id and known.item == was.item
     invariant if seen is some(was) and has_kept_track(db, reader, was, since) {
@@ -242,7 +267,7 @@ fn as_known(
         known,
         now,
         reader.choices,
-        () => history.snapshot_at(db, id, move.revision),
+        () => history.snapshot_at(db, known.id, move.revision),
       )
     }
   }

@@ -1,0 +1,38 @@
+// Finds a member's own edits, which count as seen by them.
+import ../share/item { Item }
+import ./history
+import ./state { State }
+
+// For an item that's added, `from` is the same as `to`. For one that's restored, it's the item as
+// it was deleted.
+pub type Action = set(from: Item, to: Item) | bring_in(from: Item, to: Item) | delete
+
+pub data OwnEdit { revision: Int, action: Action }
+
+// Returns the revision that their last edit made, or 0.
+pub fn latest(db: State, user_id: Str) -> Int {
+  for row in db.changes.all_by(it => it.seen_by).under(user_id).reversed() { return row.key().1 }
+
+  0
+}
+
+// Returns those that changed an item, after `since` and up to `until`, oldest first.
+pub fn to_item(db: State, user_id: Str, id: Str, since: Int, until: Int) -> List<OwnEdit> {
+  var found = List<OwnEdit>()
+  if since >= until { return found }
+
+  for row in db.changes.all().under(id).after((id, since)).through((id, until)) {
+    ((_, revision), change) = (row.key(), row.value())
+    if not change.is_seen_by(user_id) { continue }
+
+    action: Action = match (change.before, change.after) {
+      (_, none) => :delete
+      (some(was), some(now)) => :set(was, now)
+      (none, some(now)) => :bring_in(history.as_deleted(db, id, revision - 1) else now, now)
+    }
+
+    found.push(OwnEdit { revision, action })
+  }
+
+  found
+}
