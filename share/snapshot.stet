@@ -40,6 +40,19 @@ pub fn Snapshot.has_same_place_in(self, folder_id: Str, other: Snapshot) -> Bool
   true
 }
 
+// Returns the ids of the folders that are above both, but in another folder in `later`. The
+// outermost is first.
+pub fn Snapshot.folders_moved_in(self, later: Snapshot) -> List<Text> {
+  @path
+    .filter(it => later.is_inside(it.id) and later.id_above(it.id) != @id_above(it.id))
+    .map(it => it.id)
+}
+
+fn Snapshot.id_above(self, folder_id: Str) -> Str {
+  depth = @path.find_where(it => it.id == folder_id) else panic("the folder is in the path")
+  if depth == 0 { root_id } else { @path[depth - 1].id }
+}
+
 // The page draws the root as a folder like any other.
 pub const root = Snapshot {
   id: root_id,

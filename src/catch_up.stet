@@ -177,7 +177,7 @@ spec fn tells(db: State, user: User, entry: Entry, news: Unseen) -> Bool {
 fn describe(db: State, user: User, news: Unseen) -> Entry {
   claim tells(db, user, result, news) and result.is_yours == news.is_for(user.id)
 
-  causes = credit.causes(db, news)
+  causes = credit.causes(db, user.id, news)
   (differences, note) = differences_in(db, news)
   Entry {
     id: news.id,

@@ -1,12 +1,12 @@
 // Finds the edits that are behind an entry. One that was later overwritten or undone isn't, so its
-// author isn't named.
+// author isn't named. Nor is the reader, for an edit that counted as seen.
 import ../share/item { Item, root_id }
 import ./history
 import ./state { Change, State }
 import ./unseen { Unseen }
 
 // Returns the oldest first.
-pub fn causes(db: State, news: Unseen) -> List<Change> {
+pub fn causes(db: State, reader_id: Str, news: Unseen) -> List<Change> {
   own = history.changes_since(db, news.id, news.since)
   var found = List<Change?>()
   if news.effect is :deleted {
@@ -33,7 +33,10 @@ pub fn causes(db: State, news: Unseen) -> List<Change> {
     }
   }
 
-  found.filter_map(change => change).sorted_by(change => change.at)
+  found
+    .filter_map(change => change)
+    .filter(it => not it.is_seen_by(reader_id))
+    .sorted_by(change => change.at)
 }
 
 // Returns the change that gave a field its final value, or none if that's `original`.

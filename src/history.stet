@@ -31,6 +31,45 @@ pub fn last_move(db: State, id: Str, since: Int, until: Int) -> Int? {
   none
 }
 
+// Returns the revision that put an item in the folder where it was at `revision`.
+pub fn last_placing(db: State, id: Str, revision: Int) -> Int {
+  for row in db.changes.all().under(id).through((id, revision)).reversed() {
+    (made, change) = (row.key().1, row.value())
+    was = change.before else as_deleted(db, id, made - 1)
+    if change.after is some(now) and was?.folder_id != some(now.folder_id) { return made }
+  }
+
+  panic("an item that exists was put somewhere")
+}
+
+// Returns the keys of the moves that carried an item, because it was inside their folders just
+// then. The oldest is first.
+pub fn moves_above(db: State, id: Str, since: Int, until: Int) -> List<(Text, Int)> {
+  var found = List<(Text, Int)>(), reached = since
+  loop {
+    var next = next_relocation(db, id, reached, until)
+    for folder in snapshot_at(db, id, reached)?.path else [] {
+      if next_relocation(db, folder.id, reached, next?.1 else until) is some(sooner) {
+        next = sooner
+      }
+    }
+
+    (moved_id, revision) = next else return found
+    if moved_id != id { found.push((moved_id, revision)) }
+    reached = revision
+  }
+}
+
+// Returns the key of the next edit that adds, moves, deletes or restores an item.
+fn next_relocation(db: State, id: Str, since: Int, until: Int) -> (Text, Int)? {
+  for row in db.changes.all().under(id).after((id, since)).through((id, until)) {
+    change = row.value()
+    if change.before?.folder_id != change.after?.folder_id { return row.key() }
+  }
+
+  none
+}
+
 // This is none if the item hadn't been added by then, or had been deleted.
 pub fn item_at(db: State, id: Str, revision: Int) -> Item? {
   // It's as its last edit by then left it.

@@ -1,10 +1,12 @@
 // What a member knows of one item: how it was when they last saw it, and what they've done to it
 // since. An edit tells them just what it set, so a colleague's change beside it is still news.
+import ../share/choices { is_watched }
 import ../share/item { Item }
 import ../share/snapshot { Snapshot }
 import ./history
 import ./own_edits { OwnEdit }
 import ./state { State }
+import ./unseen { Reader }
 
 pub data Known {
   id: Text,
@@ -21,7 +23,7 @@ pub fn Known.current(self) -> Snapshot? {
   if @deleted_at is none { @version } else { none }
 }
 
-pub fn Known.learn(edit self, db: State, own: OwnEdit) {
+pub fn Known.learn(edit self, db: State, reader: Reader, own: OwnEdit) {
   match own.action {
     :set(from, to) => @set(db, own.revision, from, to, is_placed: from.folder_id != to.folder_id)
     :bring_in(from, to) => {
@@ -30,6 +32,7 @@ pub fn Known.learn(edit self, db: State, own: OwnEdit) {
       @set(db, own.revision, from, to, is_placed: true)
     }
     :delete => @deleted_at = own.revision
+    :carry => @carry(db, reader, own.revision)
   }
 }
 
@@ -37,9 +40,48 @@ fn Known.set(edit self, db: State, revision: Int, from: Item, to: Item, is_place
   if edit @version is some(known) {
     known.item = with_edit(known.item, from, to)
     if is_placed and known.item.folder_id == to.folder_id {
-      known.path = history.snapshot_at(db, @id, revision)?.path else panic("it was saved then")
+      known.path = existing(db, @id, revision).path
     }
   }
+}
+
+// The item goes along, unless a colleague has moved it, or made it enter or leave, unseen.
+fn Known.carry(edit self, db: State, reader: Reader, revision: Int) {
+  if edit @version is some(known) {
+    (was, now) = (existing(db, @id, revision - 1), existing(db, @id, revision))
+    if known.item.folder_id == now.item.folder_id
+        and is_watched(reader.choices, known) == is_watched(reader.choices, was) {
+      known.path = now.path
+    }
+  }
+
+  @settle(db, reader, revision)
+}
+
+// If nothing but their own moves of folders would make the item enter or leave, this covers those.
+// It may have missed them, by being elsewhere or by having an entry for a move that's since undone.
+pub fn Known.settle(edit self, db: State, reader: Reader, revision: Int) {
+  if edit @version is some(known) and history.snapshot_at(db, @id, revision) is some(actual) {
+    if known.item.folder_id != actual.item.folder_id { return }
+
+    // Each round puts right the innermost folder that's out of place.
+    for _ in actual.path {
+      if is_watched(reader.choices, known) == is_watched(reader.choices, actual) { return }
+
+      moves = known.folders_moved_in(actual).map(id => (id, history.last_placing(db, id, revision)))
+      if not moves.all(((id, made)) => own_edits.has_made(db, reader.id, id, made)) { return }
+
+      (folder_id, made) = moves.last() else return
+      above = existing(db, folder_id, made).path
+      way_down = known.path_from(folder_id) else panic("the folder is in its path")
+      would_loop = above.any(it => way_down.any(below => below.id == it.id))
+      known.path = if would_loop { actual.path } else { above + way_down }
+    }
+  }
+}
+
+fn existing(db: State, id: Str, revision: Int) -> Snapshot {
+  history.snapshot_at(db, id, revision) else panic("an edit was made to it then")
 }
 
 // Returns `known` with just the values that an edit changed.

@@ -4,8 +4,8 @@ import ./history
 import ./state { State }
 
 // For an item that's added, `from` is the same as `to`. For one that's restored, it's the item as
-// it was deleted.
-pub type Action = set(from: Item, to: Item) | bring_in(from: Item, to: Item) | delete
+// it was deleted. To carry an item is to move a folder above it.
+pub type Action = set(from: Item, to: Item) | bring_in(from: Item, to: Item) | delete | carry
 
 pub data OwnEdit { revision: Int, action: Action }
 
@@ -16,11 +16,27 @@ pub fn latest(db: State, user_id: Str) -> Int {
   0
 }
 
-// Returns those that changed an item, after `since` and up to `until`, oldest first.
-pub fn to_item(db: State, user_id: Str, id: Str, since: Int, until: Int) -> List<OwnEdit> {
-  var found = List<OwnEdit>()
-  if since >= until { return found }
+pub fn has_made(db: State, user_id: Str, id: Str, revision: Int) -> Bool {
+  db.changes.get((id, revision)) is some(change) and change.is_seen_by(user_id)
+}
 
+// Returns those that changed or carried an item, after `since` and up to `until`, oldest first.
+pub fn affecting(db: State, user_id: Str, id: Str, since: Int, until: Int) -> List<OwnEdit> {
+  if since >= until { return [] }
+
+  var found = to_item(db, user_id, id, since, until)
+  for (folder_id, revision) in history.moves_above(db, id, since, until) {
+    if has_made(db, user_id, folder_id, revision) {
+      found.push(OwnEdit { revision, action: :carry })
+    }
+  }
+
+  found.sort_by(it => it.revision)
+  found
+}
+
+fn to_item(db: State, user_id: Str, id: Str, since: Int, until: Int) -> List<OwnEdit> {
+  var found = List<OwnEdit>()
   for row in db.changes.all().under(id).after((id, since)).through((id, until)) {
     ((_, revision), change) = (row.key(), row.value())
     if not change.is_seen_by(user_id) { continue }

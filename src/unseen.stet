@@ -206,13 +206,14 @@ fn compare(db: State, reader: Reader, id: Str, since: Int, until: Int) -> Unseen
 // marked, in the order of their revisions.
 fn as_known(db: State, reader: Reader, id: Str, since: Int, until: Int, now: Snapshot?) -> Known {
   var known = Known { id, since, version: history.snapshot_at(db, id, since) }, reached = since
-  for own in own_edits.to_item(db, reader.id, id, since, min(until, reader.last_edit)) {
+  for own in own_edits.affecting(db, reader.id, id, since, min(until, reader.last_edit)) {
     known.version = with_marked_moves(db, reader, known.version, reached, own.revision - 1, now)
-    known.learn(db, own)
+    known.learn(db, reader, own)
     reached = own.revision - 1
   }
 
   known.version = with_marked_moves(db, reader, known.version, reached, until, now)
+  if since < reader.last_edit { known.settle(db, reader, until) }
   known
 }
 

@@ -1,0 +1,117 @@
+// What an editor is told about the items inside a folder that they've moved.
+import server/scenarios
+import ../share/item { root_id }
+import ./items { add_folder, add_task, move_to, remove, set_to }
+import ./main { play }
+import ./own_edits { mark_one, restore, told }
+import ./sample { Crew, Office, crew, office }
+import ./watching { set_choice }
+
+with scenarios
+
+test "what leaves with a folder that you move isn't reported, whatever you later watch" {
+  play(() => {
+    Office { ann, tom, maya, website, backlog, sprint, menu, .. } = office()
+    move_to(ann, sprint, backlog)
+    expect told(ann) == []
+    expect told(maya) == [
+      "left Sprint, Website > Backlog, by Ann",
+      "left Menu, Website / Sprint > Backlog / Sprint, by Ann",
+    ]
+    set_choice(ann, backlog, :watch)
+    expect told(ann) == []
+    set_choice(ann, website, :ignore)
+    expect told(ann) == []
+
+    set_choice(ann, website, none)
+    set_choice(ann, backlog, :ignore)
+    set_to(tom, menu, :blocked)
+    expect told(ann) == []
+    move_to(ann, sprint, website)
+    expect told(ann) == ["changed Menu, To do > Blocked, by Tom"]
+  })
+}
+
+test "a colleague's later move of that folder starts from where you put it" {
+  play(() => {
+    Office { ann, tom, website, backlog, sprint, .. } = office()
+    move_to(ann, sprint, backlog)
+    move_to(tom, sprint, website)
+    expect told(ann) == [
+      "entered Sprint, Backlog > Website, by Tom",
+      "entered Menu, Backlog / Sprint > Website / Sprint, by Tom",
+    ]
+  })
+}
+
+test "your move overwrites a colleague's move of the same folder, for what's inside too" {
+  play(() => {
+    Office { ann, tom, website, backlog, sprint, .. } = office()
+    move_to(tom, sprint, backlog)
+    move_to(ann, sprint, add_folder(ann, "Later", backlog))
+    expect told(ann) == []
+    move_to(tom, sprint, website)
+    expect told(ann).has("entered Menu, Backlog / Later / Sprint > Website / Sprint, by Tom")
+  })
+}
+
+test "but not their move of a folder above it, until that's undone" {
+  play(() => {
+    Crew { ann, tom, website, archive, sprint, extras, .. } = crew()
+    dropped = add_folder(ann, "Dropped", website)
+    for id in [copy archive, copy dropped] { set_choice(ann, id, :ignore) }
+    move_to(tom, website, archive)
+    move_to(ann, extras, dropped)
+    expect told(ann)
+      .has("left Icons, Website / Sprint / Extras > Archive / Website / Dropped / Extras, by Tom")
+    move_to(tom, website, root_id)
+    expect told(ann) == []
+  })
+}
+
+test "what a colleague had put in the folder leaves with it, and just their move is reported" {
+  play(() => {
+    Crew { ann, tom, website, archive, extras, .. } = crew()
+    set_choice(ann, archive, :ignore)
+    done = add_folder(ann, "Done", website)
+    move_to(tom, extras, done)
+    move_to(ann, done, archive)
+    expect told(ann) == ["left Extras, Website / Sprint > Archive / Done, by Tom"]
+  })
+}
+
+test "what a colleague had taken out of the folder keeps its entry, until they put it back" {
+  is_deleted = each(false, true)
+  play(() => {
+    Office { ann, tom, website, backlog, sprint, menu, .. } = office()
+    if is_deleted { remove(tom, menu) } else { move_to(tom, menu, website) }
+    listed = told(ann)
+    move_to(ann, sprint, backlog)
+    expect listed.size == 1 and told(ann) == listed
+    if is_deleted { restore(tom, menu) } else { move_to(tom, menu, sprint) }
+    expect told(ann) == []
+  })
+}
+
+test "it's then reported if a colleague moves the folder where you'd put it" {
+  play(() => {
+    Office { ann, tom, backlog, sprint, menu, .. } = office()
+    done = add_folder(ann, "Done")
+    remove(tom, menu)
+    move_to(ann, sprint, done)
+    restore(tom, menu)
+    move_to(tom, done, backlog)
+    expect told(ann).has("left Menu, Done / Sprint > Backlog / Done / Sprint, by Tom")
+  })
+}
+
+test "a move that you've marked covers what you'd added to the folder" {
+  play(() => {
+    Crew { ann, tom, archive, sprint, .. } = crew()
+    _ = add_task(ann, "Poster", sprint)
+    move_to(tom, sprint, archive)
+    mark_one(ann, sprint)
+    set_choice(ann, archive, :ignore)
+    expect told(ann) == []
+  })
+}
