@@ -4,6 +4,7 @@ import ../share/choices { is_watched }
 import ../share/item { Item }
 import ../share/snapshot { Snapshot }
 import ./history
+import ./net_effect { Effect }
 import ./own_edits { OwnEdit }
 import ./state { State }
 import ./unseen { Reader }
@@ -16,6 +17,20 @@ pub data Known {
   since: Int,
   version: Snapshot?,
   deleted_at: Int? = none,
+
+  // The values with a colleague's change waiting, when their own edit took the item out of sight.
+  owed: List<Value> = [],
+}
+
+pub type Value = name | status | assignee | folder
+
+fn differing(a: Item, b: Item) -> List<Value> {
+  Value.all.filter(value => match value {
+    :name => a.name != b.name
+    :status => a.kind != b.kind
+    :assignee => a.assignee != b.assignee
+    :folder => a.folder_id != b.folder_id
+  })
 }
 
 // This is none if, as far as they know, the item doesn't exist.
@@ -23,7 +38,22 @@ pub fn Known.current(self) -> Snapshot? {
   if @deleted_at is none { @version } else { none }
 }
 
+// Returns the effect of the item's entry, or none if it has none.
+pub fn Known.effect(self, now: Snapshot?, reader: Reader) -> Effect? {
+  before = @current()
+  if net_effect.between(before, now, reader.choices, reader.always_for) is some(effect) {
+    return effect
+  }
+
+  if @owed.is_empty() { return none }
+
+  was = try before
+  actual = now else return :deleted
+  if differing(was.item, actual.item).any(it => @owed.has(it)) { :changed } else { none }
+}
+
 pub fn Known.learn(edit self, db: State, reader: Reader, own: OwnEdit) {
+  was_in_sight = @is_in_sight(reader)
   match own.action {
     :set(from, to) => @set(db, own.revision, from, to, is_placed: from.folder_id != to.folder_id)
     :bring_in(from, to) => {
@@ -33,6 +63,27 @@ pub fn Known.learn(edit self, db: State, reader: Reader, own: OwnEdit) {
     }
     :delete => @deleted_at = own.revision
     :carry => @carry(db, reader, own.revision)
+  }
+
+  @keep_waiting(db, reader, own.revision, was_in_sight)
+}
+
+// Covers any of their own moves that the item missed, once everything else has been taken in.
+pub fn Known.finish(edit self, db: State, reader: Reader, now: Snapshot, revision: Int) {
+  was_in_sight = @is_in_sight(reader)
+  @settle(db, reader, now, revision)
+  if was_in_sight { @keep_waiting(db, reader, revision, was_in_sight) }
+}
+
+fn Known.is_in_sight(self, reader: Reader) -> Bool {
+  @version is some(known) and reader.follows(known)
+}
+
+fn Known.keep_waiting(edit self, db: State, reader: Reader, revision: Int, was_in_sight: Bool) {
+  if @is_in_sight(reader) {
+    @owed = []
+  } else if @version is some(known) and history.item_at(db, @id, revision) is some(actual) {
+    @owed = differing(known.item, actual).filter(it => was_in_sight or @owed.has(it))
   }
 }
 
@@ -49,19 +100,20 @@ fn Known.set(edit self, db: State, revision: Int, from: Item, to: Item, is_place
 fn Known.carry(edit self, db: State, reader: Reader, revision: Int) {
   if edit @version is some(known) {
     (was, now) = (existing(db, @id, revision - 1), existing(db, @id, revision))
-    if known.item.folder_id == now.item.folder_id
-        and is_watched(reader.choices, known) == is_watched(reader.choices, was) {
+    if known.item.folder_id != now.item.folder_id { return }
+
+    if is_watched(reader.choices, known) == is_watched(reader.choices, was) {
       known.path = now.path
+    } else {
+      @settle(db, reader, now, revision)
     }
   }
-
-  @settle(db, reader, revision)
 }
 
 // If nothing but their own moves of folders would make the item enter or leave, this covers those.
 // It may have missed them, by being elsewhere or by having an entry for a move that's since undone.
-pub fn Known.settle(edit self, db: State, reader: Reader, revision: Int) {
-  if edit @version is some(known) and history.snapshot_at(db, @id, revision) is some(actual) {
+fn Known.settle(edit self, db: State, reader: Reader, actual: Snapshot, revision: Int) {
+  if edit @version is some(known) {
     if known.item.folder_id != actual.item.folder_id { return }
 
     // Each round puts right the innermost folder that's out of place.

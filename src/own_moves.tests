@@ -1,11 +1,12 @@
 // What an editor is told about the items inside a folder that they've moved.
 import server/scenarios
 import ../share/item { root_id }
-import ./items { add_folder, add_task, move_to, remove, set_to }
+import ./items { add_folder, add_task, give_to, move_to, remove, rename_to, set_to }
 import ./main { play }
 import ./own_edits { mark_one, restore, told }
 import ./sample { Crew, Office, crew, office }
 import ./watching { set_choice }
+import ./catch_up
 
 with scenarios
 
@@ -112,6 +113,56 @@ test "a move that you've marked covers what you'd added to the folder" {
     move_to(tom, sprint, archive)
     mark_one(ann, sprint)
     set_choice(ann, archive, :ignore)
+    expect told(ann) == []
+  })
+}
+
+// ## Taking a colleague's change out of sight
+
+test "a colleague's change stays listed when you move its task out of sight, until you mark it" {
+  is_carried = each(false, true)
+  play(() => {
+    Office { ann, tom, backlog, sprint, menu, .. } = office()
+    set_to(tom, menu, :blocked)
+    move_to(ann, if is_carried { sprint } else { menu }, backlog)
+    expect told(ann) == ["changed Menu, To do > Blocked, by Tom"]
+    expect ann.send(Server.catch_up.reporting(menu)) is :until_marked
+    mark_one(ann, menu)
+    set_to(tom, menu, :done)
+    expect told(ann) == []
+  })
+}
+
+test "or when you give it away" {
+  play(() => {
+    Office { ann, tom, ann_id, tom_id, idea, .. } = office()
+    give_to(ann, idea, ann_id)
+    set_to(tom, idea, :blocked)
+    give_to(ann, idea, tom_id)
+    expect told(ann) == ["changed Idea, To do > Blocked, by Tom"]
+    remove(tom, idea)
+    expect told(ann) == ["deleted Idea, by Tom"]
+  })
+}
+
+test "it goes once it's undone or overwritten, and a later change doesn't take its place" {
+  is_undone = each(false, true)
+  play(() => {
+    Office { ann, tom, backlog, menu, .. } = office()
+    set_to(tom, menu, :blocked)
+    move_to(ann, menu, backlog)
+    rename_to(tom, menu, "Links")
+    expect told(ann) == ["changed Links, Menu > Links, To do > Blocked, by Tom"]
+    if is_undone { set_to(tom, menu, :to_do) } else { set_to(ann, menu, :done) }
+    expect told(ann) == []
+  })
+}
+
+test "a change that was out of sight already isn't listed because you edit its task" {
+  play(() => {
+    Office { ann, tom, backlog, idea, .. } = office()
+    set_to(tom, idea, :blocked)
+    move_to(ann, idea, add_folder(ann, "Later", backlog))
     expect told(ann) == []
   })
 }

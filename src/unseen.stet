@@ -197,9 +197,8 @@ fn compare(db: State, reader: Reader, id: Str, since: Int, until: Int) -> Unseen
 
   after = history.snapshot_at(db, id, until)
   known = as_known(db, reader, id, since, until, after)
-  before = known.current()
-  effect = try net_effect.between(before, after, reader.choices, reader.always_for)
-  Unseen { id, effect, since: known.deleted_at else since, before, after }
+  effect = try known.effect(after, reader)
+  Unseen { id, effect, since: known.deleted_at else since, before: known.current(), after }
 }
 
 // Starts from an item as it was at `since`, and takes in their own edits and the moves that they've
@@ -213,7 +212,7 @@ fn as_known(db: State, reader: Reader, id: Str, since: Int, until: Int, now: Sna
   }
 
   known.version = with_marked_moves(db, reader, known.version, reached, until, now)
-  if since < reader.last_edit { known.settle(db, reader, until) }
+  if since < reader.last_edit and now is some(actual) { known.finish(db, reader, actual, until) }
   known
 }
 
