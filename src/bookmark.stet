@@ -15,6 +15,28 @@ pub data Bookmark {
 
   // This is false in a bookmark that was saved before there was such a list.
   lists_moves: Bool = false,
+
+  // The earlier values of `caught_up` that they made edits under, oldest first.
+  earlier_catch_ups: List<EarlierCatchUp> = [],
+}
+
+// `last_edit` is the revision of the last edit that they made before their next catch-up.
+pub data EarlierCatchUp { revision: Int, last_edit: Int }
+
+// Returns what `caught_up` was when they made the edit at `revision`.
+pub fn Bookmark.caught_up_before(self, revision: Int) -> Int {
+  at = @earlier_catch_ups.partition_point(it => it.last_edit < revision)
+  @earlier_catch_ups.get(at)?.revision else @caught_up
+}
+
+// Records that nothing was left to see at `revision`.
+pub fn Bookmark.catch_up(edit self, revision: Int, now: Moment, last_edit: Int) {
+  if last_edit > (@earlier_catch_ups.last()?.last_edit else 0) {
+    @earlier_catch_ups.push(EarlierCatchUp { revision: @caught_up, last_edit })
+  }
+
+  @caught_up = revision
+  @caught_up_at = now
 }
 
 pub fn Bookmark.seen_at(self, id: Str) -> Int { @seen.get(id) else 0 }

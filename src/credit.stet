@@ -12,12 +12,14 @@ pub fn causes(db: State, reader_id: Str, news: Unseen) -> List<Change> {
   if news.effect is :deleted {
     found.push(own.last())
   } else {
-    found.push(last_to_set(own, news.before?.item.name, it => it.name))
-    found.push(last_to_set(own, news.before?.item.kind, it => it.kind))
-    found.push(last_to_set(own, news.before?.item.folder_id, it => it.folder_id))
+    found += last_to_set_each(own, news.before?.item)
+  }
 
-    // A new task starts with nobody, so adding it isn't an edit of this value.
-    found.push(last_to_set(own, some(news.before?.item.assignee), it => it.assignee))
+  // Whoever added something that the reader has edited is named, even if none of their values
+  // lasted.
+  if news.effect is :added and news.before is not none {
+    found.push(own.first())
+    found += last_to_set_each(own, none)
   }
 
   if news.was_carried() and news.before is some(before) and news.after is some(after) {
@@ -37,6 +39,17 @@ pub fn causes(db: State, reader_id: Str, news: Unseen) -> List<Change> {
     .filter_map(change => change)
     .filter(it => not it.is_seen_by(reader_id))
     .sorted_by(change => change.at)
+}
+
+fn last_to_set_each(changes: [Change], original: Item?) -> List<Change?> {
+  [
+    last_to_set(changes, original?.name, it => it.name),
+    last_to_set(changes, original?.kind, it => it.kind),
+    last_to_set(changes, original?.folder_id, it => it.folder_id),
+
+    // A new task starts with nobody, so adding it isn't an edit of this value.
+    last_to_set(changes, some(original?.assignee), it => it.assignee),
+  ]
 }
 
 // Returns the change that gave a field its final value, or none if that's `original`.

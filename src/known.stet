@@ -12,11 +12,14 @@ import ./unseen { Reader }
 pub data Known {
   id: Text,
 
-  // `version` is none if the item didn't exist at `since`. It's kept when they delete the item, in
-  // case they restore it.
+  // `version` is none if the item didn't exist at `since`, and they haven't edited it. It's kept
+  // when they delete the item, in case they restore it.
   since: Int,
   version: Snapshot?,
   deleted_at: Int? = none,
+
+  // Whether they've edited it without having been told that a colleague added it.
+  is_new: Bool = false,
 
   // The values with a colleague's change waiting, when their own edit took the item out of sight.
   owed: List<Value> = [],
@@ -40,6 +43,8 @@ pub fn Known.current(self) -> Snapshot? {
 
 // Returns the effect of the item's entry, or none if it has none.
 pub fn Known.effect(self, now: Snapshot?, reader: Reader) -> Effect? {
+  if @is_new and now is some(found) and reader.follows(found) { return :added }
+
   before = @current()
   if net_effect.between(before, now, reader.choices, reader.always_for) is some(effect) {
     return effect
@@ -53,6 +58,7 @@ pub fn Known.effect(self, now: Snapshot?, reader: Reader) -> Effect? {
 }
 
 pub fn Known.learn(edit self, db: State, reader: Reader, own: OwnEdit) {
+  if own.action is not :bring_in(_, _) { @come_across(db, reader, own) }
   was_in_sight = @is_in_sight(reader)
   match own.action {
     :set(from, to) => @set(db, own.revision, from, to, is_placed: from.folder_id != to.folder_id)
@@ -66,6 +72,26 @@ pub fn Known.learn(edit self, db: State, reader: Reader, own: OwnEdit) {
   }
 
   @keep_waiting(db, reader, own.revision, was_in_sight)
+}
+
+// Finds what to compare an item with, if they edit or carry it without having been told of it.
+fn Known.come_across(edit self, db: State, reader: Reader, own: OwnEdit) {
+  is_unknown = @version is none or @deleted_at is not none
+  if not is_unknown and not @is_new { return }
+
+  // An old task that was out of sight isn't called new, just as when it enters.
+  absent_at = @deleted_at else @since
+  caught_up = reader.bookmark.caught_up_before(own.revision)
+  hidden = if absent_at < caught_up { history.snapshot_at(db, @id, caught_up) } else { none }
+  is_old = hidden is some(found) and not reader.follows(found)
+  if not is_unknown {
+    @is_new = not is_old
+  } else if is_old {
+    self = Known { id: @id, since: absent_at, version: hidden }
+  } else if own.action is not :carry {
+    version = existing(db, @id, own.revision - 1)
+    self = Known { id: @id, since: absent_at, version, is_new: true }
+  }
 }
 
 // Covers any of their own moves that the item missed, once everything else has been taken in.

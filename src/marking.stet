@@ -70,8 +70,7 @@ pub fn mark(db: State, edit reader: Reader, shown: [Text], revision: Int, now: M
   add_moves(edit reader.bookmark, moved, waiting, revision, reader.choices)
 
   if revision >= reader.bookmark.caught_up and waiting.is_empty() {
-    reader.bookmark.caught_up = revision
-    reader.bookmark.caught_up_at = now
+    reader.bookmark.catch_up(revision, now, reader.last_edit)
   }
 }
 

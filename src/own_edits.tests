@@ -213,3 +213,68 @@ test "an edit that an earlier build saved is still reported to its author" {
   _ = items.rename(edit db, edit tx, "Menu", Edit.of("Menu", "Navigation"))
   expect catch_up.report(ann, db).entries == entries
 }
+
+// ## What a colleague added
+
+test "a colleague's new task stays new when you edit it, and later changes start from yours" {
+  play(() => {
+    Office { ann, tom, website, sprint, .. } = office()
+    poster = add_task(tom, "Poster", website)
+    rename_to(ann, poster, "Flyer")
+    set_to(ann, poster, :done)
+    move_to(ann, poster, sprint)
+    expect told(ann) == ["added Flyer, by Tom"]
+    remove(ann, poster)
+    expect told(ann) == []
+    restore(ann, poster)
+    expect told(ann) == ["added Flyer, by Tom"]
+    set_to(tom, poster, :blocked)
+    expect told(ann) == ["added Flyer, Done > Blocked, by Tom"]
+    remove(tom, poster)
+    expect told(ann) == ["deleted Flyer, by Tom"]
+  })
+}
+
+test "you're told if a colleague takes back a new task that you'd assigned to yourself" {
+  play(() => {
+    Office { ann, tom, ann_id, tom_id, backlog, .. } = office()
+    fonts = add_task(tom, "Fonts", backlog)
+    give_to(ann, fonts, ann_id)
+    expect told(ann) == ["added Fonts, by Tom"]
+    give_to(tom, fonts, tom_id)
+    expect told(ann) == ["changed Fonts, you > Tom, by Tom"]
+  })
+}
+
+test "what was out of sight when you caught up isn't new for being brought in, then or later" {
+  way_in = each("assigned", "moved", "carried")
+  play(() => {
+    Office { ann, tom, ann_id, website, backlog, logo, .. } = office()
+    later = add_folder(tom, "Later", backlog)
+    fonts = add_task(tom, "Fonts", later)
+    set_to(tom, logo, :done)
+    mark_one(ann, logo)
+    match way_in {
+      "assigned" => give_to(ann, fonts, ann_id)
+      "moved" => move_to(ann, fonts, website)
+      else => move_to(ann, later, website)
+    }
+
+    expect told(ann) == []
+    set_to(tom, logo, :blocked)
+    mark_one(ann, logo)
+    expect told(ann) == []
+    set_to(tom, fonts, :blocked)
+    expect told(ann) == ["changed Fonts, To do > Blocked, by Tom"]
+  })
+}
+
+test "restoring what a colleague both added and deleted gives no entry" {
+  play(() => {
+    Office { ann, tom, website, .. } = office()
+    poster = add_task(tom, "Poster", website)
+    remove(tom, poster)
+    restore(ann, poster)
+    expect told(ann) == []
+  })
+}

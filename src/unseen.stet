@@ -184,6 +184,7 @@ fn Unseen.may_replace(self, news: Unseen, reader: Reader) -> Bool {
   match news.effect {
     // An old task that comes in from an ignored folder, or is given to them there, shouldn't be
     // called new. One that was already watched or theirs should, since they were never told of it.
+    :added if news.before is some(edited) and @before?.item != some(edited.item) => false
     :added => @effect is :added | :entered
       or (@effect is :changed and @before is some(was) and not reader.follows(was))
     :entered => false
@@ -198,7 +199,7 @@ fn compare(db: State, reader: Reader, id: Str, since: Int, until: Int) -> Unseen
   after = history.snapshot_at(db, id, until)
   known = as_known(db, reader, id, since, until, after)
   effect = try known.effect(after, reader)
-  Unseen { id, effect, since: known.deleted_at else since, before: known.current(), after }
+  Unseen { id, effect, since: known.deleted_at else known.since, before: known.current(), after }
 }
 
 // Starts from an item as it was at `since`, and takes in their own edits and the moves that they've
