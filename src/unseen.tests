@@ -34,6 +34,41 @@ data MarkedMove {
   chosen: Map<Text, Choice>,
 }
 
+// An edit by the reader, which made `screen` differ from the one before it.
+data OwnStep { id: Text, screen: Int, caught_up: Int }
+
+// What the reader takes an item to be. `owed` has the values that were waiting as it left sight.
+data Belief {
+  start: Int,
+  item: Item?,
+  trail: Trail,
+  deleted_on: Int? = none,
+  is_new: Bool = false,
+  owed: List<Text> = [],
+}
+
+fn Belief.current(self) -> Item? {
+  if @deleted_on is none { @item } else { none }
+}
+
+pub fn values_changed(was: Item, now: Item) -> List<Text> {
+  var values = List<Text>()
+  if was.name != now.name { values.push("name") }
+  if was.kind != now.kind { values.push("status") }
+  if was.assignee != now.assignee { values.push("assignee") }
+  if was.folder_id != now.folder_id { values.push("folder") }
+  values
+}
+
+// "An edit that I make counts as seen by me", and nothing else about the item does.
+pub fn after_own_edit(take seen: Item, was: Item, now: Item) -> Item {
+  if was.name != now.name { seen.name = now.name }
+  if was.kind != now.kind { seen.kind = now.kind }
+  if was.assignee != now.assignee { seen.assignee = now.assignee }
+  if was.folder_id != now.folder_id { seen.folder_id = now.folder_id }
+  seen
+}
+
 data Model {
   reader: Text,
   screens: List<Project>,
@@ -42,6 +77,8 @@ data Model {
   chosen: Map<Text, Choice> = Map(),
   is_on: Bool = true,  // "Always report my tasks"
   moves: List<MarkedMove> = [],
+  own_steps: List<OwnStep> = [],
+  first: Project = Map(),  // what was deleted before the first screen
 }
 
 fn Model.watches(self, trail: [Text]) -> Bool { is_chosen(@chosen, trail) }
@@ -60,11 +97,11 @@ fn Model.always_reports(self, version: Item?) -> Bool {
 
 fn Model.last_screen(self, id: Str) -> Int { @last_read.get(id) else 0 }
 
-// Where they know an item to be on `screen`, if they saw it on `start`. This follows the server,
-// so as to pin down the cases that NOTES.md leaves open. judge.tests says whether that's right.
-fn Model.known_trail(self, id: Str, start: Int, screen: Int) -> Trail {
-  var known = trail_in(@screens[start], id)
-  for move in @moves.filter(it => start < it.screen <= screen).sorted_by(it => it.screen) {
+// Where the moves that were marked after `start`, and up to `end`, take an item as of `screen`.
+// This follows the server, so as to pin down the cases that NOTES.md leaves open. judge.tests says
+// whether that's right.
+fn Model.known_trail(self, id: Str, take known: Trail, start: Int, end: Int, screen: Int) -> Trail {
+  for move in @moves.filter(it => start < it.screen <= end).sorted_by(it => it.screen) {
     depth = known.find(move.folder) else continue
     moved = known[..depth] + trail_in(@screens[move.screen], move.folder)
     if Set.of(moved).size < moved.size { continue }
@@ -82,26 +119,150 @@ fn Model.known_trail(self, id: Str, start: Int, screen: Int) -> Trail {
   known
 }
 
-// An item is compared with how they last saw it, unless it has since been added out of their sight.
-fn Model.start(self, id: Str, screen: Int) -> Int {
-  last = @last_screen(id)
-  was_added_unseen = last < @caught_up < screen
-    and not @screens[last].has(id)
-    and not @watches(@known_trail(id, @caught_up, screen))
-    and (@watches(trail_in(@screens[screen], id))
-      or not @always_reports(@screens[@caught_up].get(id)))
-  if was_added_unseen { @caught_up } else { last }
+fn Model.belief_on(self, id: Str, screen: Int) -> Belief {
+  Belief { start: screen, item: @screens[screen].get(id), trail: trail_in(@screens[screen], id) }
 }
 
-fn Model.baseline(self, id: Str, screen: Int) -> Item? { @screens[@start(id, screen)].get(id) }
+fn Model.is_in_sight(self, belief: Belief) -> Bool {
+  @watches(belief.trail) or @always_reports(belief.item)
+}
+
+// What they take an item to be on `screen`, if they saw it on `start`.
+fn Model.belief(self, id: Str, start: Int, screen: Int) -> Belief {
+  var belief = @belief_on(id, start), reached = start
+  for own in @own_steps.filter(it => start < it.screen <= screen) {
+    (was, now) = (trail_in(@screens[own.screen - 1], id), trail_in(@screens[own.screen], id))
+    if own.id != id and was == now { continue }
+
+    belief.trail = @known_trail(id, belief.trail, reached, own.screen - 1, screen)
+    reached = own.screen - 1
+    if not was.is_empty() { belief = @on_meeting(id, belief, own) }
+    belief = @owing(id, belief, @after_own_step(id, belief, own), own.screen)
+  }
+
+  belief.trail = @known_trail(id, belief.trail, reached, screen, screen)
+  settled = Belief { ..belief, trail: @past_own_moves(id, belief.trail, screen) }
+  if @is_in_sight(belief) { @owing(id, belief, settled, screen) } else { settled }
+}
+
+// What a colleague added is still new, unless it was out of sight at the catch-up before the edit.
+fn Model.on_meeting(self, id: Str, take belief: Belief, own: OwnStep) -> Belief {
+  (start, hidden) = (belief.deleted_on else belief.start, @belief_on(id, own.caught_up))
+  is_old = start < own.caught_up and hidden.item is not none and not @is_in_sight(hidden)
+  if belief.current() is not none {
+    return Belief { ..belief, is_new: belief.is_new and not is_old }
+  }
+
+  if is_old { return Belief { ..hidden, start } }
+  if own.id == id {
+    Belief { ..@belief_on(id, own.screen - 1), start, is_new: true }
+  } else {
+    belief
+  }
+}
+
+fn Model.after_own_step(self, id: Str, take belief: Belief, own: OwnStep) -> Belief {
+  (was, now) = (@belief_on(id, own.screen - 1), @belief_on(id, own.screen))
+  saved = now.item else return Belief { ..belief, deleted_on: own.screen }
+  if own.id != id {
+    has_crossed = @watches(belief.trail) != @watches(was.trail)
+    if belief.item?.folder_id == some(saved.folder_id) {
+      belief.trail = if has_crossed {
+        @past_own_moves(id, belief.trail, own.screen)
+      } else {
+        now.trail
+      }
+    }
+
+    return belief
+  }
+
+  if belief.item is none {
+    first = belief.start + (@screens[belief.start..].find_where(it => it.has(id)) else never)
+    belief = Belief { ..@belief_on(id, first), start: belief.start }
+  }
+
+  edited = @last_version(id, own.screen - 1)
+  known = after_own_edit(belief.item else never, edited, saved)
+  is_placed = was.item?.folder_id != some(saved.folder_id) and known.folder_id == saved.folder_id
+  Belief {
+    ..belief,
+    item: known,
+    deleted_on: none,
+    trail: if is_placed { now.trail } else { belief.trail },
+  }
+}
+
+fn Model.last_version(self, id: Str, screen: Int) -> Item {
+  (@screens[..screen + 1].last_where(it => it.has(id)) else @first).get(id) else never
+}
+
+fn Model.owing(self, id: Str, before: Belief, take after: Belief, screen: Int) -> Belief {
+  if @is_in_sight(after) { return Belief { ..after, owed: [] } }
+  (some(known), some(actual)) = (after.item, @screens[screen].get(id)) else return after
+  owed = values_changed(known, actual).filter(it => @is_in_sight(before) or before.owed.has(it))
+  Belief { ..after, owed }
+}
+
+// Nothing enters or leaves by their own moves alone. This too follows the server.
+fn Model.past_own_moves(self, id: Str, known: Trail, screen: Int) -> Trail {
+  actual = trail_in(@screens[screen], id)
+  if known.get(1) != actual.get(1) or @watches(known) == @watches(actual) { return known }
+
+  moved = known.filter(
+    it => actual.find(it) is some(i)
+      and known.find(it) is some(j)
+      and actual.get(i + 1) != known.get(j + 1)
+  )
+  steps = moved.filter_map(folder => @own_move(folder, screen))
+  if steps.size < moved.size { return known }
+
+  taken = known[..known.find(moved[0]) else never] + trail_in(@screens[steps[0]], moved[0])
+  if Set.of(taken).size < taken.size { actual } else { @past_own_moves(id, taken, screen) }
+}
+
+// Returns the screen on which a folder got its place, if the reader gave it that.
+fn Model.own_move(self, folder: Str, screen: Int) -> Int? {
+  for on in reverse 1..=screen {
+    if @last_version(folder, on).folder_id != @last_version(folder, on - 1).folder_id {
+      return if @own_steps.any(it => it.screen == on) { on } else { none }
+    }
+  }
+
+  none
+}
+
+// An item is compared with how they last saw it, unless it has since been added out of their sight.
+fn Model.baseline(self, id: Str, screen: Int) -> Belief {
+  last = @last_screen(id)
+  known = @belief(id, last, screen)
+  if not (last < @caught_up < screen) { return known }
+
+  recent = @belief(id, @caught_up, screen)
+  is_untold = known.current() is none
+    or (known.is_new and known.item == recent.current() and @is_in_sight(@belief_on(id, screen)))
+  was_added_unseen = is_untold
+    and not @watches(recent.trail)
+    and (@watches(trail_in(@screens[screen], id))
+      or (not @always_reports(recent.item) and @always_reports(@screens[screen].get(id))))
+  if was_added_unseen { recent } else { known }
+}
 
 fn Model.effect(self, id: Str, screen: Int) -> Effect? {
   if @last_screen(id) >= screen { return none }
 
-  (then, now) = (@baseline(id, screen), @screens[screen].get(id))
-  known = @known_trail(id, @start(id, screen), screen)
-  match (@watches(known), @watches(trail_in(@screens[screen], id))) {
-    (false, false) if then == now or not (@always_reports(then) or @always_reports(now)) => none
+  (known, now) = (@baseline(id, screen), @screens[screen].get(id))
+  if known.is_new and @is_in_sight(@belief_on(id, screen)) { return :added }
+
+  then = known.current()
+  is_owed =
+    then is some(was) and known.owed.any(it => values_changed(was, now else return true).has(it))
+  is_reported = is_owed or @always_reports(then) or @always_reports(now)
+  match (
+    known.deleted_on is none and @watches(known.trail),
+    @watches(trail_in(@screens[screen], id)),
+  ) {
+    (false, false) if then == now or not is_reported => none
     (false, false) => if then is none { :added } else if now is none { :deleted } else { :changed }
     (false, true) => if then is none { :added } else { :entered }
     (true, false) => if now is none { :deleted } else { :left }
@@ -116,7 +277,7 @@ fn Model.has_crossed(self, id: Str, screen: Int) -> Bool {
 fn Model.mark(edit self, screen: Int, shown: [Text], ids: [Text]) {
   project = copy @screens[screen]
   moved = shown.filter(id => {
-    last = @screens[@last_screen(id)].get(id)
+    last = @belief(id, @last_screen(id), screen).current()
     @last_screen(id) < screen
       and project.get(id) is some(now)
       and (@has_crossed(id, screen) or (last is some(then) and then.folder_id != now.folder_id))
@@ -129,8 +290,7 @@ fn Model.mark(edit self, screen: Int, shown: [Text], ids: [Text]) {
   earlier = copy self
   for i, folder in moved {
     swept = listed.filter(id => {
-      (known, actual) =
-        (earlier.known_trail(id, earlier.start(id, screen), screen), trail_in(project, id))
+      (known, actual) = (earlier.baseline(id, screen).trail, trail_in(project, id))
       sat_still = known.find(folder) is some(depth) and actual.starts_with(known[..depth + 1])
       earlier.has_crossed(id, screen) and (sat_still or earlier.effect(id, screen) == effects[i])
     })
@@ -147,7 +307,7 @@ fn Model.check(self, ids: [Text], report: Report) {
     entry = report.entries.first_where(it => it.id == id)
     expect entry?.effect == @effect(id, screen)
     if entry is some(listed) and listed.effect is :changed | :entered | :left {
-      (was, current) = (@baseline(id, screen) else never, @screens[screen].get(id) else never)
+      (was, current) = (@baseline(id, screen).item else never, @screens[screen].get(id) else never)
       var values = List<Difference>()
       if was.name != current.name { values.push(:name(was.name, current.name)) }
       if was.kind is :task(from) and current.kind is :task(to) and from != to {
@@ -170,9 +330,20 @@ fn Model.check_nothing_hidden(self, screen: Report, shown: [Text], before: Repor
   others = before.entries.filter(it => not shown.has(it.id))
   if screen.revision == before.revision { expect after.entries == others }
   for entry in others {
-    is_edited = @screens[@last_screen(entry.id)].get(entry.id) != @screens.last()?.get(entry.id)
+    is_edited = @as_last_seen(entry.id) != @screens.last()?.get(entry.id)
     expect not is_edited or after.entries.any(it => it.id == entry.id)
   }
+}
+
+fn Model.as_last_seen(self, id: Str) -> Item? {
+  var seen = @screens[@last_screen(id)].get(id)
+  for own in @own_steps.filter(it => it.id == id and it.screen > @last_screen(id)) {
+    if seen is some(known) and @screens[own.screen].get(id) is some(now) {
+      seen = after_own_edit(known, @last_version(id, own.screen - 1), now)
+    }
+  }
+
+  seen
 }
 
 // Returns the items that had no entry on `screen`, which is up to date, and that have sat still in
@@ -207,6 +378,20 @@ pub type Step =
   | choose(AnyFolder, Choice?)
   | set_switch(Bool)
   | mark(screens_ago: ScreensAgo, Pick)
+  | edit_as(is_reader: Bool)  // A colleague makes the edits until this says otherwise.
+
+// The position of the item that a step edits.
+pub fn Step.subject(self) -> AnyItem? {
+  match self {
+    :rename(i, _)
+      | :name_after(i, _)
+      | :set_status(i, _)
+      | :assign(i, _)
+      | :move(i, _)
+      | :delete_or_restore(i) => i
+    else => none
+  }
+}
 
 pub type Holder = nobody | reader | colleague
 
@@ -237,16 +422,16 @@ fn project_for(member: TestClient) -> Project {
   Map.of(member.send(Server.outline.list()), it => (it.id, it.item))
 }
 
-fn make_edit(ann: TestClient, first: Project, now: Project, ids: [Text], step: Step) {
+fn make_edit(by: TestClient, first: Project, now: Project, ids: [Text], step: Step) {
   match step {
-    :rename(i, is_x) if now.has(ids[i]) => rename_to(ann, ids[i], if is_x { "X" } else { "Y" })
+    :rename(i, is_x) if now.has(ids[i]) => rename_to(by, ids[i], if is_x { "X" } else { "Y" })
     :name_after(i, other) if now.has(ids[i]) and first.get(ids[other]) is some(it) => {
-      rename_to(ann, ids[i], it.name)
+      rename_to(by, ids[i], it.name)
     }
-    :set_status(i, status) if now.has(ids[i]) => set_to(ann, ids[i], status)
-    :move(i, to) if now.has(ids[i]) => move_to(ann, ids[i], ids[to])
-    :delete_or_restore(i) if now.has(ids[i]) => remove(ann, ids[i])
-    :delete_or_restore(i) => ann.send(Server.items.restore(ids[i]))
+    :set_status(i, status) if now.has(ids[i]) => set_to(by, ids[i], status)
+    :move(i, to) if now.has(ids[i]) => move_to(by, ids[i], ids[to])
+    :delete_or_restore(i) if now.has(ids[i]) => remove(by, ids[i])
+    :delete_or_restore(i) => by.send(Server.items.restore(ids[i]))
     else => {}
   }
 }
@@ -270,6 +455,31 @@ test "and through many moves that are marked one at a time" with scenarios {
 test "and through tasks that change hands, mostly out of sight" with scenarios {
   set_time_limit(5m)
   compare_over(assigning_run(each(1..=16)))
+}
+
+test "and when the reader makes some of the edits" with scenarios {
+  set_time_limit(5m)
+  compare_over(shared_run(each(1..=24)))
+}
+
+// One of the other runs, with each edit made by either the reader or their colleague.
+pub fn shared_run(seed: Int) -> List<Step> {
+  var rng = random.new(u64(seed) + 1000), steps: List<Step> = [:choose(1 + rng.below(4), :ignore)]
+  plain = match seed % 3 {
+    0 => busy_run(seed)
+    1 => restless_run(seed)
+    else => assigning_run(seed)
+  }
+
+  for step in plain[..60] {
+    if step.subject() is not none and rng.below(2) == 0 {
+      steps += [:edit_as(true), step, :edit_as(false)]
+    } else {
+      steps.push(step)
+    }
+  }
+
+  steps
 }
 
 pub fn assigning_run(seed: Int) -> List<Step> {
@@ -329,11 +539,23 @@ pub fn restless_run(seed: Int) -> List<Step> {
 fn compare_over(steps: [Step]) {
   play(() => {
     (ann, ann_id) = invited("ann", :editor)
-    (ids, (bo, bo_id)) = (set_up(ann), invited("bo"))
+    (ids, (bo, bo_id)) = (set_up(ann), invited("bo", :editor))
     var now = project_for(bo), reports: List<Report> = [report_for(bo)]
-    var model = Model { reader: bo_id, screens: [now] }, settled = List<Text>()
+    unborn = bo.send(Server.outline.details(ids[8])).snapshot
+    var model = Model {
+      reader: bo_id,
+      screens: [now],
+      first: Map.of([unborn], it => (it.id, it.item)),
+    }
+
+    var settled = List<Text>(), is_own = false
     for step in steps {
+      by = if is_own { bo } else { ann }
       match step {
+        :edit_as(is_reader) => {
+          is_own = is_reader
+          continue
+        }
         :choose(i, choice) if i == 0 or now.has(ids[i]) => {
           set_choice(bo, ids[i], choice)
           if choice is some(made) {
@@ -347,9 +569,9 @@ fn compare_over(steps: [Step]) {
           model.is_on = is_on
         }
         :assign(i, holder) if now.get(ids[i])?.kind is some(:task(_)) => match holder {
-          :nobody => give_to(ann, ids[i], none)
-          :reader => give_to(ann, ids[i], bo_id)
-          :colleague => give_to(ann, ids[i], ann_id)
+          :nobody => give_to(by, ids[i], none)
+          :reader => give_to(by, ids[i], bo_id)
+          :colleague => give_to(by, ids[i], ann_id)
         }
         :mark(screens_ago, pick) => {
           screen = max(0, reports.size - 1 - screens_ago)
@@ -361,7 +583,7 @@ fn compare_over(steps: [Step]) {
           model.mark(screen, shown, ids)
         }
         // Some edits are mistakes, such as moving a folder into itself.
-        else => make_edit(ann, model.screens[0], now, ids, step) catch refusal {
+        else => make_edit(by, model.screens[0], now, ids, step) catch refusal {
           expect refusal.kind is :invalid
         }
       }
@@ -372,6 +594,14 @@ fn compare_over(steps: [Step]) {
       // What a marked move carried neither enters nor leaves until it's moved again.
       settled.retain(id => trail_in(now, id) == trail_in(earlier, id))
       expect not report.entries.any(it => settled.has(it.id) and it.effect is :entered | :left)
+
+      if is_own and step.subject() is some(i) and now.get(ids[i]) != earlier.get(ids[i]) {
+        model.own_steps.push(OwnStep {
+          id: ids[i],
+          screen: model.screens.size,
+          caught_up: model.caught_up,
+        })
+      }
 
       model.screens.push(now)
       model.check(ids, report)
