@@ -29,7 +29,7 @@
 14. With "Always report my tasks" on, you're told of every difference in the values of a task that's yours, or was when you last saw it, wherever it is. With it off, or for a task that's yours at neither end, your folder choices alone decide.
 15. A task has one assignee or nobody, and a folder has none. Only someone who's invited or active can be chosen, and no task that exists belongs to a withdrawn invitee.
 16. Assigning gives away nobody's email address, choices or marks.
-17. An edit that you make counts as seen by you, at once, so you get no entry for just your own edits. That never hides a colleague's change to a value that you didn't set, and makes no difference to what anyone else is told.
+17. An edit that you make counts as seen by you, at once, so you get no entry for just your own edits. That never covers a colleague's change to a value that you didn't set, and makes no difference to what anyone else is told.
 
 ## Other rules
 - A task with no choice above it is reported. To hear of only a few folders, ignore the whole project and watch those.
@@ -39,7 +39,7 @@
 - Edits that were saved before rule 17 don't count as seen. Your own are reported to you, as made by "you".
 - Adding, moving or restoring something shows you where it is, even if a colleague has moved a folder above it. That folder keeps its own entry.
 - Moving a folder covers that move for everything that you know to be inside, even what's put back there later. An entry inside stays if it tells of a colleague's move that yours didn't overwrite.
-- If your edit takes a task out of sight while a colleague's change to it is waiting, it's reported as Changed or Deleted until you mark that or the change is undone. A change that's made only afterward isn't.
+- If your edit takes a task out of sight while a colleague's change to it is waiting, it's reported as Changed or Deleted until you mark that or the change is undone. A change that's made only afterward isn't enough. A task that was new, or was out of sight when you last saw it, waits until it's in sight again.
 - Deleting something clears its entry. If you restore it, colleagues' changes that you haven't seen are reported again, including any that a late Restore brings back. If a colleague restores it, it's New.
 - What a colleague added stays New when you edit it, and its entry also gives the values that others have changed since. If it was out of sight when you had last marked everything as seen, your edit makes it compared with how it was then, as one that enters is.
 - A server has one project, and people join it by invitation.

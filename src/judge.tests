@@ -1,6 +1,6 @@
-// Judges each report by rules 1 to 5 and 14 of NOTES.md, and not by how the server follows them.
-// Unlike the model in unseen.tests, it never works out an answer. It knows where each item has
-// really been, and what the reader has marked, and asks only whether they could complain.
+// Judges each report by rules 1 to 5, 14 and 17 of NOTES.md, and not by how the server follows
+// them. Unlike the model in unseen.tests, it never works out an answer. It knows where each item
+// has really been, and what the reader has marked, and asks only whether they could complain.
 //
 // A member may change their choices at any time, so each step is also judged under other choices
 // than theirs. To keep that quick, the exports are called with no server.
@@ -13,13 +13,15 @@ import ../share/choices { Choice, Choices }
 import ../share/item { Item, Kind, Name, root_id }
 import ../share/snapshot { Difference, NoteSpan }
 import ./access
+import ./bookmark { Bookmark }
 import ./catch_up { Effect, Entry }
 import ./items
 import ./outline
 import ./roles { Role }
 import ./state { State }
 import ./unseen {
-  Holder, Project, Step, Steps, Trail, assigning_run, busy_run, restless_run, trail_in,
+  Holder, Project, Step, Steps, Trail, after_own_edit, assigning_run, busy_run, restless_run,
+  shared_run, trail_in, values_changed,
 }
 import ./watching
 
@@ -35,17 +37,46 @@ data MarkedMove {
   chosen: Choices,
 }
 
+// An edit by the reader, which made `screen` differ from the one before it. `was` is the item
+// before that, or as it was deleted.
+data OwnEdit { id: Text, screen: Int, was: Item }
+
 data Diary {
   screens: List<Screen>,
   last_marked: Map<Text, Int> = Map(),  // by item id, a position in `screens`
   caught_up: Int = 0,                   // the latest screen on which nothing was left unmarked
   moves: List<MarkedMove> = [],
+  own_edits: List<OwnEdit> = [],
   is_on: Bool = true,  // the switch that a report is judged under
 }
 
 fn Diary.now(self) -> read Project { @screens[@screens.size - 1].project }
 fn Diary.seen_on(self, id: Str) -> Int { @last_marked.get(id) else 0 }
-fn Diary.as_seen(self, id: Str) -> Item? { @screens[@seen_on(id)].project.get(id) }
+
+// An item as it was when they last marked it, with what they've done to it since.
+fn Diary.as_seen(self, id: Str) -> Item? {
+  var seen = try @screens[@seen_on(id)].project.get(id), is_deleted = false
+  for own in @own_edits.filter(it => it.id == id and it.screen > @seen_on(id)) {
+    if is_deleted and @screens[own.screen - 1].project.has(id) { return none }  // It's new again.
+
+    is_deleted = not @screens[own.screen].project.has(id)
+    if @screens[own.screen].project.get(id) is some(now) {
+      seen = after_own_edit(seen, own.was, now)
+    }
+  }
+
+  if is_deleted { none } else { seen }
+}
+
+// Returns their edits since they marked an item, to it or to the place of a folder above it.
+fn Diary.own_since(self, id: Str) -> List<OwnEdit> {
+  @own_edits.filter(own => {
+    own.screen > @seen_on(id)
+      and (own.id == id
+        or (@screens[own.screen].project.get(own.id)?.folder_id != some(own.was.folder_id)
+          and @screens[@seen_on(id)..].any(it => trail_in(it.project, id).has(own.id))))
+  })
+}
 
 fn is_bos(version: Item?) -> Bool { version is some(found) and found.assignee == some("bo") }
 
@@ -59,6 +90,8 @@ type Complaint =
   | wrong_entry(id: Text, chosen: Choices, entry: Entry?)
   | changed_others(before: List<Entry>, after: List<Entry>)
   | marked_later_edit
+  | told_of_own_edit(Entry)
+  | hidden_by_own_edit(chosen: Choices, before: Entry, after: Entry?)
 
 // Returns the places where the reader may fairly take an item to be, going on from where it was on
 // the screen `start`. If it's in the last, they have nothing to learn about where it is.
@@ -118,6 +151,8 @@ fn Diary.has_kept_track(self, id: Str, place: Trail, chosen: Choices) -> Bool {
 }
 
 fn Diary.is_fair(self, id: Str, chosen: Choices, entry: Entry?) -> Bool {
+  if not @own_since(id).is_empty() { return @is_fair_to_editor(id, chosen, entry) }
+
   (was, now, trail) = (@as_seen(id), @now().get(id), trail_in(@now(), id))
   if entry is some(listed) and some(listed.subject) != (now else was) { return false }
   if entry is some(listed) and listed.is_yours != @is_theirs(listed) { return false }
@@ -264,29 +299,184 @@ fn without_note(difference: Difference) -> Difference {
   :folder("{start}{rest.cut(')').1 else never}", to)
 }
 
+// ## What an editor could complain of
+
+// Rule 17, for an item that they've edited or carried since they marked it.
+fn Diary.is_fair_to_editor(self, id: Str, chosen: Choices, entry: Entry?) -> Bool {
+  if not @has_colleague_touched(id) { return entry is none }
+
+  (now, is_watched) = (@now().get(id), watches(chosen, trail_in(@now(), id)))
+  is_in_sight = is_watched or (@is_on and is_bos(now))
+  is_true = match entry?.effect {
+    none => true
+    some(:added) => is_in_sight
+    some(:entered) => is_watched
+    some(:left) => now is not none and not is_watched
+    some(:changed) => now is not none
+    some(:deleted) => now is none
+  }
+
+  is_true
+    and @starts_from_own_values(id, is_in_sight, entry)
+    and @tells_the_rest(id, is_in_sight, entry)
+    and @starts_from_own_place(id, chosen, entry?.effect)
+}
+
+// Whether anyone else has changed an item, or where it is, since they marked it.
+fn Diary.has_colleague_touched(self, id: Str) -> Bool {
+  for screen in @seen_on(id) + 1..@screens.size {
+    (was, now) = (@screens[screen - 1].project, @screens[screen].project)
+    if not @own_edits.any(it => it.screen == screen)
+        and (was.get(id) != now.get(id) or trail_in(was, id) != trail_in(now, id)) {
+      return true
+    }
+  }
+
+  false
+}
+
+// A colleague's change starts from what they set, even if they were never told of the item.
+fn Diary.starts_from_own_values(self, id: Str, is_in_sight: Bool, entry: Entry?) -> Bool {
+  now = @now().get(id) else return true
+  var set = Map<Text, Item>()  // by value, the item as their last edit of that left it
+  for own in @own_since(id).filter(it => it.id == id) {
+    if @screens[own.screen].project.get(id) is some(saved) {
+      for value in values_changed(own.was, saved) { set[value] = saved }
+    } else {
+      set = Map()
+    }
+  }
+
+  set.all((value, saved) => if values_changed(saved, now).has(value) {
+    not is_in_sight or tells_of(entry, value, saved, now)
+  } else {
+    value == "folder" or entry?.differences.any(it => value_of(it) == value) != true
+  })
+}
+
+// Rules 2 and 3: an entry has just the values that differ, and one that's in sight isn't missing.
+fn Diary.tells_the_rest(self, id: Str, is_in_sight: Bool, entry: Entry?) -> Bool {
+  (was, now) = (@as_seen(id) else return true, @now().get(id))
+  listed = entry else return now == some(was) or not (is_in_sight or (@is_on and is_bos(was)))
+  current = now else return true
+  changed = values_changed(was, current)
+  is_carried = listed.effect is :entered | :left and not changed.has("folder")
+  changed.all(it => tells_of(entry, it, was, current))
+    and listed.differences.size == changed.size + (if is_carried { 1 } else { 0 })
+    and not listed.differences.is_empty()
+}
+
+// Once they've moved an item, or carried it from just where they knew it to be, it enters or leaves
+// from there. That's until they make or mark another move.
+fn Diary.starts_from_own_place(self, id: Str, chosen: Choices, effect: Effect?) -> Bool {
+  var place = trail_in(@screens[@seen_on(id)].project, id), placed_on: Int? = none
+  for own in @own_since(id) {
+    (was, now) =
+      (trail_in(@screens[own.screen - 1].project, id), trail_in(@screens[own.screen].project, id))
+    if was != now and not was.is_empty() and not now.is_empty() and (own.id == id or was == place) {
+      (place, placed_on) = (now, own.screen)
+    } else if own.id != id or was != now {
+      (place, placed_on) = ([], none)
+    }
+  }
+
+  screen = placed_on else return true
+  if @moves.any(it => it.screen >= screen) or @as_seen(id) is none { return true }
+
+  match (watches(chosen, place), watches(chosen, trail_in(@now(), id))) {
+    (true, false) => effect is some(:left | :deleted)
+    (false, true) => effect is some(:entered)
+    else => effect is not some(:entered | :left)
+  }
+}
+
+table value_of(difference: Difference) -> Text {
+  :name(_, _)     => "name"
+  :status(_, _)   => "status"
+  :assignee(_, _) => "assignee"
+  :folder(_, _)   => "folder"
+}
+
+fn tells_of(entry: Entry?, value: Str, was: Item, now: Item) -> Bool {
+  entry is some(listed)
+    and listed.differences.any(
+      it => value_of(it) == value and match it {
+        :name(from, to) => from == was.name and to == now.name
+        :status(from, to) => was.kind == :task(from) and now.kind == :task(to)
+        :assignee(from, to) => from == was.assignee and to == now.assignee
+        :folder(_, _) => true
+      }
+    )
+}
+
+// Their edit takes no difference off their list but those in the values that it set. Unless it can
+// change what's in sight, it adds no entry and changes none's effect.
+fn Diary.check_own_edit(self, own: OwnEdit, chosen: Choices, before: [Entry], after: [Entry]) {
+  (earlier, later) = (@screens[own.screen - 1].project, @screens[own.screen].project)
+  (some(was), some(now)) = (earlier.get(own.id), later.get(own.id)) else return
+  set = values_changed(was, now)
+  may_change_sight = set.has("assignee") or set.has("folder")
+  for entry in before {
+    kept = after.first_where(it => it.id == entry.id)
+    is_moved = trail_in(earlier, entry.id) != trail_in(later, entry.id)
+    waiting = entry.differences.filter(it => {
+      not (entry.id == own.id and set.has(value_of(it))) and not (is_moved and it is :folder(_, _))
+    })
+
+    // Rules 2 and 14: what had only just come into sight is out of it at both ends, if it goes
+    // again.
+    has_come = entry.effect is :added | :entered
+      or entry.differences.any(it => it is :assignee(_, to) and to == some("bo"))
+    is_in_sight =
+      watches(chosen, trail_in(later, entry.id)) or (@is_on and is_bos(later.get(entry.id)))
+    if has_come and not is_in_sight { continue }
+
+    is_done = entry.effect is :changed and waiting.is_empty()
+    if not waiting.all(
+      it => kept?.differences.any(
+        other => other == it or (other is :folder(_, _) and it is :folder(_, _))
+      ) == true
+    ) or not (kept?.effect == some(entry.effect) or may_change_sight or is_done) {
+      fail Complaint.hidden_by_own_edit(chosen, entry, kept)
+    }
+  }
+
+  if not may_change_sight
+      and after.first_where(it => not before.any(other => other.id == it.id)) is some(entry) {
+    fail Complaint.told_of_own_edit(entry)
+  }
+}
+
 // ## The runs
 
 fn bo() -> backend.User { backend.fake_user("bo") }
 
-fn bos_tx(seconds: Int = 0) -> backend.Tx {
-  saved_state.fake_tx("bo", Moment.epoch() + 1s * seconds, Role.editor.rank())
-}
-
-fn cys_tx(seconds: Int = 0) -> backend.Tx {
-  saved_state.fake_tx("cy", Moment.epoch() + 1s * seconds, Role.editor.rank())
+fn tx_of(user_id: Str, seconds: Int = 0) -> backend.Tx {
+  saved_state.fake_tx(user_id, Moment.epoch() + 1s * seconds, Role.editor.rank())
 }
 
 fn entries_in(db: State) -> List<Entry> { catch_up.report(bo(), db).entries }
+
+fn entries_under(take db: State, chosen: Choices, is_on: Bool) -> List<Entry> {
+  db.choices.put("bo", Private("bo", chosen))
+  db.switches.put("bo", Private("bo", is_on))
+  entries_in(db)
+}
 
 fn screen_of(db: State) -> Screen {
   project = Map.of(outline.list(bo(), db), it => (it.id, it.item))
   Screen { db: copy db, project, entries: entries_in(db) }
 }
 
+// This leaves out which of their edits came before which catch-up.
+fn marks_in(db: State) -> Bookmark {
+  Bookmark { ..access.own_bookmark(db, bo()), earlier_catch_ups: [] }
+}
+
 // What a mark covers goes by the project as it was on the screen, and by today's choices. So this
 // also marks a copy of that project, in which no colleague has made an edit since.
 fn Diary.mark(edit self, edit db: State, screen: Int, shown: List<Text>) {
-  var tx = bos_tx(), paused = copy @screens[screen].db
+  var tx = tx_of("bo"), paused = copy @screens[screen].db
   (paused.choices, paused.bookmarks) = (copy db.choices, copy db.bookmarks)
   paused.switches = copy db.switches
   (listed, revision) = (entries_in(paused), paused.revision)
@@ -295,19 +485,21 @@ fn Diary.mark(edit self, edit db: State, screen: Int, shown: List<Text>) {
 
   // Rule 4: the later edits make no difference to what's marked, and no other entry changes.
   unmarked = listed.filter(it => not shown.has(it.id))
-  if access.own_bookmark(db, bo()) != access.own_bookmark(paused, bo()) {
-    fail Complaint.marked_later_edit
-  }
+  if marks_in(db) != marks_in(paused) { fail Complaint.marked_later_edit }
 
   if entries_in(paused) != unmarked { fail Complaint.changed_others(unmarked, entries_in(paused)) }
 
   if unmarked.is_empty() { @caught_up = max(@caught_up, screen) }
   chosen = access.own_choices(db, bo())
+  var then = copy self
+  then.own_edits.retain(it => it.screen <= screen)
   for id in shown.filter(id => @seen_on(id) < screen) {
-    effect = listed.first_where(it => it.id == id)?.effect
+    entry = listed.first_where(it => it.id == id)
+    effect = entry?.effect
     if @screens[screen].project.get(id) is some(now)
         and (effect is some(:entered | :left)
-          or (@as_seen(id) is some(was) and was.folder_id != now.folder_id)) {
+          or entry?.differences.any(it => it is :folder(_, _)) == true
+          or (then.as_seen(id) is some(was) and was.folder_id != now.folder_id)) {
       @moves.push(MarkedMove { folder: id, screen, effect, unmarked, chosen })
     }
 
@@ -321,9 +513,9 @@ table id_of(holder: Holder) -> Text? {
   :colleague => "cy"
 }
 
-fn make_edit(edit db: State, ids: [Text], step: Step) {
+fn make_edit(edit db: State, ids: [Text], step: Step, is_own: Bool) {
   // An entry's time then tells which edit it credits.
-  var own_tx = bos_tx(), tx = cys_tx(db.revision)
+  var own_tx = tx_of("bo"), tx = tx_of(if is_own { "bo" } else { "cy" }, db.revision)
   match step {
     :rename(i, is_x) if db.items.get(ids[i]) is some(it) => {
       name = Name.of(if is_x { "X{i}" } else { "Y{i}" }) else never
@@ -364,10 +556,10 @@ fn first_project() -> State {
   var db = State {}
   for i, (id, folder_id) in layout {
     kind: Kind = if i < 4 { :folder } else { :task(:to_do) }
-    db.save(cys_tx(), id, Item { name: Name.of(id) else never, folder_id, kind })
+    db.save(tx_of("cy"), id, Item { name: Name.of(id) else never, folder_id, kind })
   }
 
-  db.save(cys_tx(), "unborn", none)  // To someone who joins after this, restoring it adds it.
+  db.save(tx_of("cy"), "unborn", none)  // To someone who joins after this, restoring it adds it.
   db.set_name("bo", "Bo")
   db.set_name("cy", "Cy")
   db
@@ -389,37 +581,50 @@ fn choices_near(chosen: Choices, project: Project, folders: [Text]) -> List<Choi
 fn judge_run(steps: [Step]) {
   ids = [Text(root_id)] + layout.map(it => it.0)
   var db = first_project()
-  var diary = Diary { screens: [screen_of(db)] }
+  var diary = Diary { screens: [screen_of(db)] }, is_own = false
   for step in steps {
+    if step is :edit_as(is_reader) {
+      is_own = is_reader
+      continue
+    }
+
     if step is :mark(screens_ago, pick) {
       screen = max(0, diary.screens.size - 1 - screens_ago)
       listed = diary.screens[screen].entries.map(it => it.id)
       diary.mark(edit db, screen, listed.filter(id => pick.has(ids, id)))
     } else {
       // Some edits are mistakes, such as moving a folder into itself.
-      make_edit(edit db, ids, step) catch calls.CallError(refusal) {
+      make_edit(edit db, ids, step, is_own) catch calls.CallError(refusal) {
         expect refusal.kind is :invalid
       }
     }
 
+    earlier = copy diary.screens[diary.screens.size - 1].db
     diary.screens.push(screen_of(db))
-    if step is :rename(i, _)
-        | :name_after(i, _)
-        | :set_status(i, _)
-        | :assign(i, _)
-        | :move(i, _)
-        | :delete_or_restore(i) {
+    var own_edit: OwnEdit? = none
+    if step.subject() is some(i) {
       diary.check_bystanders(ids[i])
+      if is_own and db.revision > earlier.revision {
+        was = outline.details(bo(), earlier, ids[i]).snapshot.item
+        own_edit = OwnEdit { id: ids[i], screen: diary.screens.size - 1, was }
+      }
     }
+
+    if own_edit is some(made) { diary.own_edits.push(made) }
 
     (own, own_switch) = (access.own_choices(db, bo()), access.own_switch(db, bo()))
     near = choices_near(own, diary.now(), ids[..5]).map(it => (it, own_switch))
-    var probed = copy db
     for (chosen, is_on) in near + [(own, not own_switch)] {
-      probed.choices.put("bo", Private("bo", chosen))
-      probed.switches.put("bo", Private("bo", is_on))
       diary.is_on = is_on
-      entries = entries_in(probed)
+      entries = entries_under(copy db, chosen, is_on)
+      if own_edit is some(made) {
+        diary.check_own_edit(made, chosen, entries_under(copy earlier, chosen, is_on), entries)
+      }
+
+      if entries.first_where(it => it.authors != ["Cy"]) is some(entry) {
+        fail Complaint.told_of_own_edit(entry)
+      }
+
       expect entries == entries.sorted_by(it => not it.is_yours)
       for id in ids[1..] {
         entry = entries.first_where(it => it.id == id)
@@ -466,6 +671,11 @@ test "or among many moves that are marked one at a time" {
 test "or among tasks that change hands" {
   set_time_limit(5m)
   expect shortest_complaint(assigning_run(each(1..=100))) == none
+}
+
+test "or when the reader makes half of the edits" {
+  set_time_limit(5m)
+  expect shortest_complaint(shared_run(each(1..=90))) == none
 }
 
 test "or among folders that take each other's names" {

@@ -50,16 +50,22 @@ pub fn Known.effect(self, now: Snapshot?, reader: Reader) -> Effect? {
     return effect
   }
 
-  if @owed.is_empty() { return none }
+  if not @is_owed(now?.item) { return none }
+  if now is none { :deleted } else { :changed }
+}
 
-  was = try before
-  actual = now else return :deleted
-  if differing(was.item, actual.item).any(it => @owed.has(it)) { :changed } else { none }
+// Whether one of the changes that they took out of sight still stands.
+fn Known.is_owed(self, actual: Item?) -> Bool {
+  if @owed.is_empty() or @deleted_at is not none { return false }
+
+  known = @version else return false
+  differing(known.item, actual else return true).any(it => @owed.has(it))
 }
 
 pub fn Known.learn(edit self, db: State, reader: Reader, own: OwnEdit) {
   if own.action is not :bring_in(_, _) { @come_across(db, reader, own) }
-  was_in_sight = @is_in_sight(reader)
+  was_listed = @is_in_sight(reader)
+    or (not @owed.is_empty() and @is_owed(history.item_at(db, @id, own.revision - 1)))
   match own.action {
     :set(from, to) => @set(db, own.revision, from, to, is_placed: from.folder_id != to.folder_id)
     :bring_in(from, to) => {
@@ -71,7 +77,7 @@ pub fn Known.learn(edit self, db: State, reader: Reader, own: OwnEdit) {
     :carry => @carry(db, reader, own.revision)
   }
 
-  @keep_waiting(db, reader, own.revision, was_in_sight)
+  @keep_waiting(db, reader, own.revision, was_listed)
 }
 
 // Finds what to compare an item with, if they edit or carry it without having been told of it.
@@ -98,18 +104,18 @@ fn Known.come_across(edit self, db: State, reader: Reader, own: OwnEdit) {
 pub fn Known.finish(edit self, db: State, reader: Reader, now: Snapshot, revision: Int) {
   was_in_sight = @is_in_sight(reader)
   @settle(db, reader, now, revision)
-  if was_in_sight { @keep_waiting(db, reader, revision, was_in_sight) }
+  if was_in_sight { @keep_waiting(db, reader, revision, was_listed: true) }
 }
 
 fn Known.is_in_sight(self, reader: Reader) -> Bool {
   @version is some(known) and reader.follows(known)
 }
 
-fn Known.keep_waiting(edit self, db: State, reader: Reader, revision: Int, was_in_sight: Bool) {
+fn Known.keep_waiting(edit self, db: State, reader: Reader, revision: Int, was_listed: Bool) {
   if @is_in_sight(reader) {
     @owed = []
   } else if @version is some(known) and history.item_at(db, @id, revision) is some(actual) {
-    @owed = differing(known.item, actual).filter(it => was_in_sight or @owed.has(it))
+    @owed = differing(known.item, actual).filter(it => was_listed or @owed.has(it))
   }
 }
 

@@ -145,7 +145,7 @@ test "or when you give it away" {
   })
 }
 
-test "it goes once it's undone or overwritten, and a later change doesn't take its place" {
+test "a later change goes with it if it's undone, but stays listed if you overwrite it" {
   is_undone = each(false, true)
   play(() => {
     Office { ann, tom, backlog, menu, .. } = office()
@@ -153,8 +153,13 @@ test "it goes once it's undone or overwritten, and a later change doesn't take i
     move_to(ann, menu, backlog)
     rename_to(tom, menu, "Links")
     expect told(ann) == ["changed Links, Menu > Links, To do > Blocked, by Tom"]
-    if is_undone { set_to(tom, menu, :to_do) } else { set_to(ann, menu, :done) }
-    expect told(ann) == []
+    if is_undone {
+      set_to(tom, menu, :to_do)
+      expect told(ann) == []
+    } else {
+      set_to(ann, menu, :done)
+      expect told(ann) == ["changed Links, Menu > Links, by Tom"]
+    }
   })
 }
 

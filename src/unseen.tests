@@ -51,6 +51,10 @@ fn Belief.current(self) -> Item? {
   if @deleted_on is none { @item } else { none }
 }
 
+fn Belief.is_owed(self, now: Item?) -> Bool {
+  @current() is some(was) and @owed.any(it => values_changed(was, now else return true).has(it))
+}
+
 pub fn values_changed(was: Item, now: Item) -> List<Text> {
   var values = List<Text>()
   if was.name != now.name { values.push("name") }
@@ -200,7 +204,8 @@ fn Model.last_version(self, id: Str, screen: Int) -> Item {
 fn Model.owing(self, id: Str, before: Belief, take after: Belief, screen: Int) -> Belief {
   if @is_in_sight(after) { return Belief { ..after, owed: [] } }
   (some(known), some(actual)) = (after.item, @screens[screen].get(id)) else return after
-  owed = values_changed(known, actual).filter(it => @is_in_sight(before) or before.owed.has(it))
+  was_listed = @is_in_sight(before) or before.is_owed(@screens[screen - 1].get(id))
+  owed = values_changed(known, actual).filter(it => was_listed or before.owed.has(it))
   Belief { ..after, owed }
 }
 
@@ -255,9 +260,7 @@ fn Model.effect(self, id: Str, screen: Int) -> Effect? {
   if known.is_new and @is_in_sight(@belief_on(id, screen)) { return :added }
 
   then = known.current()
-  is_owed =
-    then is some(was) and known.owed.any(it => values_changed(was, now else return true).has(it))
-  is_reported = is_owed or @always_reports(then) or @always_reports(now)
+  is_reported = known.is_owed(now) or @always_reports(then) or @always_reports(now)
   match (
     known.deleted_on is none and @watches(known.trail),
     @watches(trail_in(@screens[screen], id)),
