@@ -34,7 +34,14 @@ pub data Entry {
 }
 
 // `total` also counts any entries that didn't fit. They follow once these have been seen.
-pub data Report { revision: Int, entries: List<Entry>, total: Int, caught_up_at: Moment? }
+// `last_edit` is the revision of the reader's own last edit.
+pub data Report {
+  revision: Int,
+  entries: List<Entry>,
+  total: Int,
+  caught_up_at: Moment?,
+  last_edit: Int,
+}
 
 const max_entries = 200
 
@@ -72,6 +79,7 @@ export query report(user: User, db: State) -> Report {
     entries: found[..min(found.size, max_entries)].map(news => describe(db, user, news)),
     total: found.size,
     caught_up_at: reader.bookmark.caught_up_at,
+    last_edit: reader.last_edit,
   }
 }
 

@@ -62,11 +62,7 @@ view CatchUpScreen() at "/" in Shell {
     }
     <div class="more" role="status">
       if not mark_seen.running {
-        <MoreNotice
-          held={@held.entries}
-          latest={@latest}
-          on.show={(@held, @only) = (@latest, :all)}
-        />
+        <MoreNotice held={@held} latest={@latest} on.show={(@held, @only) = (@latest, :all)}/>
       }
     </div>
   </main>
@@ -126,10 +122,11 @@ view NothingLeft(has_more: Bool) {
 }
 
 // Says how the list on the screen differs from the server's, if it does.
-view MoreNotice(held: [Entry], latest: Report, on.show) {
-  live shown = held.map(without_note)
+view MoreNotice(held: Report, latest: Report, on.show) {
+  live shown = held.entries.map(without_note)
   live current = latest.entries.map(without_note)
-  live more = latest.total - @current.count(entry => @shown.has(entry))
+  live has_edited = latest.last_edit > held.revision
+  live more = latest.total - @current.count(entry => is_among(@shown, entry, @has_edited))
 
   if @shown != @current {
     <div class="card row">
@@ -145,6 +142,11 @@ view MoreNotice(held: [Entry], latest: Report, on.show) {
   } else if @more > 0 {
     <p class="card">"{@more.with_commas()} more will follow once you've seen these."</p>
   }
+}
+
+// The reader's own edit can reword an entry, which is news only if it tells of a later change.
+fn is_among(shown: [Entry], entry: Entry, has_edited: Bool) -> Bool {
+  shown.any(it => it == entry or (has_edited and it.id == entry.id and it.at >= entry.at))
 }
 
 // A note follows its folder, even an ignored one, and that's no news of the entry's own item.
