@@ -42,32 +42,42 @@ pub fn last_placing(db: State, id: Str, revision: Int) -> Int {
   panic("an item that exists was put somewhere")
 }
 
-// Returns the keys of the moves that carried an item, because it was inside their folders just
-// then. The oldest is first.
-pub fn moves_above(db: State, id: Str, since: Int, until: Int) -> List<(Text, Int)> {
-  var found = List<(Text, Int)>(), reached = since
-  loop {
-    var next = next_relocation(db, id, reached, until)
-    for folder in snapshot_at(db, id, reached)?.path else [] {
-      if next_relocation(db, folder.id, reached, next?.1 else until) is some(sooner) {
-        next = sooner
-      }
-    }
+// The move of a folder that an item was inside just then, with the item's path before and after.
+pub data Carry { folder_id: Text, revision: Int, from: List<Crumb>, to: List<Crumb> }
 
-    (moved_id, revision) = next else return found
-    if moved_id != id { found.push((moved_id, revision)) }
-    reached = revision
+// Returns the moves that carried an item after `since` and up to `until`, oldest first.
+pub fn moves_above(db: State, id: Str, since: Int, until: Int) -> List<Carry> {
+  var found = List<Carry>(), path: List<Crumb> = snapshot_at(db, id, since)?.path else []
+
+  // When the item, and each folder of `path`, is next put somewhere.
+  var own_next = next_relocation(db, id, since, until)
+  var next = path.map(folder => next_relocation(db, folder.id, since, until))
+  loop {
+    revision = min(own_next, next.min() else own_next)
+    if revision > until { return found }
+
+    if next.find(revision) is some(depth) {
+      folder = snapshot_at(db, path[depth].id, revision) else panic("it had something in it")
+      above = folder.path + [Crumb { id: folder.id, name: folder.item.name }]
+      next = above.map(it => next_relocation(db, it.id, revision, until)) + next[depth + 1..]
+      to = above + path[depth + 1..]
+      found.push(Carry { folder_id: folder.id, revision, from: replace(edit path, copy to), to })
+    } else {
+      path = snapshot_at(db, id, revision)?.path else []
+      own_next = next_relocation(db, id, revision, until)
+      next = path.map(folder => next_relocation(db, folder.id, revision, until))
+    }
   }
 }
 
-// Returns the key of the next edit that adds, moves, deletes or restores an item.
-fn next_relocation(db: State, id: Str, since: Int, until: Int) -> (Text, Int)? {
+// Returns the revision that next adds, moves, deletes or restores an item, or one past `until`.
+fn next_relocation(db: State, id: Str, since: Int, until: Int) -> Int {
   for row in db.changes.all().under(id).after((id, since)).through((id, until)) {
     change = row.value()
-    if change.before?.folder_id != change.after?.folder_id { return row.key() }
+    if change.before?.folder_id != change.after?.folder_id { return row.key().1 }
   }
 
-  none
+  until + 1
 }
 
 // This is none if the item hadn't been added by then, or had been deleted.

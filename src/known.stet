@@ -1,8 +1,8 @@
 // What a member knows of one item: how it was when they last saw it, and what they've done to it
 // since. An edit tells them just what it set, so a colleague's change beside it is still news.
-import ../share/choices { is_watched }
+import ../share/choices { is_watched, nearest }
 import ../share/item { Item }
-import ../share/snapshot { Snapshot }
+import ../share/snapshot { Crumb, Snapshot }
 import ./history
 import ./net_effect { Effect }
 import ./own_edits { OwnEdit }
@@ -63,18 +63,19 @@ fn Known.is_owed(self, actual: Item?) -> Bool {
 }
 
 pub fn Known.learn(edit self, db: State, reader: Reader, own: OwnEdit) {
-  if own.action is not :bring_in(_, _) { @come_across(db, reader, own) }
+  if own.action is not :add | :restore(_, _) { @come_across(db, reader, own) }
   was_listed = @is_in_sight(reader)
     or (not @owed.is_empty() and @is_owed(history.item_at(db, @id, own.revision - 1)))
   match own.action {
+    :add => @version = existing(db, @id, own.revision)
     :set(from, to) => @set(db, own.revision, from, to, is_placed: from.folder_id != to.folder_id)
-    :bring_in(from, to) => {
+    :restore(from, to) => {
       if @version is none { @version = history.first_after(db, @id, @since) }
       @deleted_at = none
       @set(db, own.revision, from, to, is_placed: true)
     }
     :delete => @deleted_at = own.revision
-    :carry => @carry(db, reader, own.revision)
+    :carry(from, to) => @carry(db, reader, own.revision, from, to)
   }
 
   @keep_waiting(db, reader, own.revision, was_listed)
@@ -94,7 +95,7 @@ fn Known.come_across(edit self, db: State, reader: Reader, own: OwnEdit) {
     @is_new = not is_old
   } else if is_old {
     self = Known { id: @id, since: absent_at, version: hidden }
-  } else if own.action is not :carry {
+  } else if own.action is not :carry(_, _) {
     version = existing(db, @id, own.revision - 1)
     self = Known { id: @id, since: absent_at, version, is_new: true }
   }
@@ -129,15 +130,13 @@ fn Known.set(edit self, db: State, revision: Int, from: Item, to: Item, is_place
 }
 
 // The item goes along, unless a colleague has moved it, or made it enter or leave, unseen.
-fn Known.carry(edit self, db: State, reader: Reader, revision: Int) {
-  if edit @version is some(known) {
-    (was, now) = (existing(db, @id, revision - 1), existing(db, @id, revision))
-    if known.item.folder_id != now.item.folder_id { return }
-
-    if is_watched(reader.choices, known) == is_watched(reader.choices, was) {
-      known.path = now.path
+fn Known.carry(edit self, db: State, reader: Reader, revision: Int, from: [Crumb], to: [Crumb]) {
+  if edit @version is some(known) and to.last()?.id == some(known.item.folder_id) {
+    chosen = reader.choices
+    if chosen.has(@id) or nearest(chosen, known.path) == nearest(chosen, from) {
+      known.path = to
     } else {
-      @settle(db, reader, now, revision)
+      @settle(db, reader, existing(db, @id, revision), revision)
     }
   }
 }

@@ -1,11 +1,15 @@
 // Finds a member's own edits, which count as seen by them.
 import ../share/item { Item }
-import ./history
+import ../share/snapshot { Crumb }
+import ./history { Carry }
 import ./state { State }
 
-// For an item that's added, `from` is the same as `to`. For one that's restored, it's the item as
-// it was deleted. To carry an item is to move a folder above it.
-pub type Action = set(from: Item, to: Item) | bring_in(from: Item, to: Item) | delete | carry
+pub type Action =
+  | add
+  | set(from: Item, to: Item)
+  | delete
+  | restore(from: Item, to: Item)  // It can come back without its folder or its assignee.
+  | carry(from: List<Crumb>, to: List<Crumb>)  // They moved a folder above it.
 
 pub data OwnEdit { revision: Int, action: Action }
 
@@ -25,9 +29,10 @@ pub fn affecting(db: State, user_id: Str, id: Str, since: Int, until: Int) -> Li
   if since >= until { return [] }
 
   var found = to_item(db, user_id, id, since, until)
-  for (folder_id, revision) in history.moves_above(db, id, since, until) {
+  for move in take history.moves_above(db, id, since, until) {
+    Carry { folder_id, revision, from, to } = take move
     if has_made(db, user_id, folder_id, revision) {
-      found.push(OwnEdit { revision, action: :carry })
+      found.push(OwnEdit { revision, action: :carry(from, to) })
     }
   }
 
@@ -44,7 +49,9 @@ fn to_item(db: State, user_id: Str, id: Str, since: Int, until: Int) -> List<Own
     action: Action = match (change.before, change.after) {
       (_, none) => :delete
       (some(was), some(now)) => :set(was, now)
-      (none, some(now)) => :bring_in(history.as_deleted(db, id, revision - 1) else now, now)
+      (none, some(now)) if history.as_deleted(db, id, revision - 1) is some(was) =>
+        :restore(was, now)
+      (none, some(_)) => :add
     }
 
     found.push(OwnEdit { revision, action })
