@@ -43,6 +43,8 @@ pub fn Snapshot.has_same_place_in(self, folder_id: Str, other: Snapshot) -> Bool
 // Returns the ids of the folders that are above both, but in another folder in `later`. The
 // outermost is first.
 pub fn Snapshot.folders_moved_in(self, later: Snapshot) -> List<Text> {
+  claim every id in result { later.is_inside(id) }
+
   @path
     .filter(it => later.is_inside(it.id) and later.id_above(it.id) != @id_above(it.id))
     .map(it => it.id)

@@ -88,6 +88,7 @@ pub fn reader(db: State, user: User) -> Reader {
   spec saved = own_bookmark(db, user)
   claim identical(result.choices, own_choices(db, user))
     and db.profiles.row(user.id)?.joined == some(result.joined)
+  claim result.id == user.id and result.last_edit == own_edits.latest(db, user.id)
   claim result.always_for == if own_switch(db, user) { some(user.id) } else { none }
   claim identical(result.bookmark.seen, saved.seen) and result.bookmark.caught_up == saved.caught_up
   claim if saved.lists_moves { identical(result.bookmark, saved) }

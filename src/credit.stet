@@ -7,6 +7,8 @@ import ./unseen { Unseen }
 
 // Returns the oldest first.
 pub fn causes(db: State, reader_id: Str, news: Unseen) -> List<Change> {
+  claim every change in result { not change.is_seen_by(reader_id) }
+
   own = history.changes_since(db, news.id, news.since)
   var found = List<Change?>()
   if news.effect is :deleted {

@@ -106,7 +106,7 @@ export mutation delete(edit db: State, edit tx: Tx, id: Text, seen: Seen<Item>) 
 }
 
 export mutation restore(edit db: State, edit tx: Tx, id: Text) {
-  claim db.items.differs_only_at(old db.items, id)
+  claim db.items.differs_only_at(old db.items, id) and identical(db.bookmarks, old db.bookmarks)
   claim if (old db.items).row(id) is some(was) { db.items.row(id) == some(was) }
 
   access.check_may_edit(tx)
@@ -119,9 +119,12 @@ export mutation restore(edit db: State, edit tx: Tx, id: Text) {
   place(edit db, tx, id, restored)
 }
 
-// Whether the one difference between two projects is that this item is now `saved`.
+// Whether the one difference between two projects is that this item is now `saved`. Editing isn't
+// catching up, so no bookmark changes.
 spec fn only_saves(before: State, after: State, id: Text, saved: Item?) -> Bool {
-  after.items.differs_only_at(before.items, id) and after.items.row(id) == saved
+  after.items.differs_only_at(before.items, id)
+    and after.items.row(id) == saved
+    and identical(after.bookmarks, before.bookmarks)
 }
 
 // Saves an item, if it can go in its folder.

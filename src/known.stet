@@ -27,18 +27,23 @@ pub data Known {
 
 pub type Value = name | status | assignee | folder
 
-fn differing(a: Item, b: Item) -> List<Value> {
-  Value.all.filter(value => match value {
+pub fn Value.differs(self, a: Item, b: Item) -> Bool {
+  match self {
     :name => a.name != b.name
     :status => a.kind != b.kind
     :assignee => a.assignee != b.assignee
     :folder => a.folder_id != b.folder_id
-  })
+  }
 }
 
 // This is none if, as far as they know, the item doesn't exist.
 pub fn Known.current(self) -> Snapshot? {
   if @deleted_at is none { @version } else { none }
+}
+
+// Whether they take the item to exist, with this one of the values of `item`.
+pub spec fn Known.has(self, value: Value, item: Item) -> Bool {
+  @deleted_at is none and @version is some(known) and not value.differs(known.item, item)
 }
 
 // Returns the effect of the item's entry, or none if it has none.
@@ -59,10 +64,24 @@ fn Known.is_owed(self, actual: Item?) -> Bool {
   if @owed.is_empty() or @deleted_at is not none { return false }
 
   known = @version else return false
-  differing(known.item, actual else return true).any(it => @owed.has(it))
+  now = actual else return true
+  @owed.any(value => value.differs(known.item, now))
 }
 
 pub fn Known.learn(edit self, db: State, reader: Reader, own: OwnEdit) {
+  // They know the value that they set, and learn nothing of the others.
+  claim every value: Value {
+    if own.action is :set(from, to) and value.differs(from, to) { @has(value, to) }
+  }
+
+  claim every value: Value {
+    if (old self).current() is some(known)
+        and (own.action is :carry(_, _)
+          or (own.action is :set(from, to) and not value.differs(from, to))) {
+      @has(value, known.item)
+    }
+  }
+
   if own.action is not :add | :restore(_, _) { @come_across(db, reader, own) }
   was_listed = @is_in_sight(reader)
     or (not @owed.is_empty() and @is_owed(history.item_at(db, @id, own.revision - 1)))
@@ -103,9 +122,28 @@ fn Known.come_across(edit self, db: State, reader: Reader, own: OwnEdit) {
 
 // Covers any of their own moves that the item missed, once everything else has been taken in.
 pub fn Known.finish(edit self, db: State, reader: Reader, now: Snapshot, revision: Int) {
+  claim @version?.item == (old @version)?.item and @deleted_at == old @deleted_at
+  claim if has_moved_none_above(db, reader, now, old @since, revision) and (old @owed).is_empty() {
+    identical(self, old self)
+  }
+
   was_in_sight = @is_in_sight(reader)
   @settle(db, reader, now, revision)
   if was_in_sight { @keep_waiting(db, reader, revision, was_listed: true) }
+}
+
+// Whether they've put none of an item's folders where it is, since they saw the item.
+pub spec fn has_moved_none_above(
+  db: State,
+  reader: Reader,
+  now: Snapshot,
+  since: Int,
+  until: Int,
+) -> Bool {
+  every folder in now.path {
+    made = history.last_placing(db, folder.id, until)
+    made <= since or not own_edits.has_made(db, reader.id, folder.id, made)
+  }
 }
 
 fn Known.is_in_sight(self, reader: Reader) -> Bool {
@@ -116,7 +154,7 @@ fn Known.keep_waiting(edit self, db: State, reader: Reader, revision: Int, was_l
   if @is_in_sight(reader) {
     @owed = []
   } else if @version is some(known) and history.item_at(db, @id, revision) is some(actual) {
-    @owed = differing(known.item, actual).filter(it => was_listed or @owed.has(it))
+    @owed = Value.all.filter(it => it.differs(known.item, actual) and (was_listed or @owed.has(it)))
   }
 }
 
@@ -144,6 +182,12 @@ fn Known.carry(edit self, db: State, reader: Reader, revision: Int, from: [Crumb
 // If nothing but their own moves of folders would make the item enter or leave, this covers those.
 // It may have missed them, by being elsewhere or by having an entry for a move that's since undone.
 fn Known.settle(edit self, db: State, reader: Reader, actual: Snapshot, revision: Int) {
+  claim identical(self, Known { ..old self, version: @version })
+    and @version?.item == (old @version)?.item
+  claim if has_moved_none_above(db, reader, actual, @since, revision) {
+    identical(@version, old @version)
+  }
+
   if edit @version is some(known) {
     if known.item.folder_id != actual.item.folder_id { return }
 
@@ -152,7 +196,11 @@ fn Known.settle(edit self, db: State, reader: Reader, actual: Snapshot, revision
       if is_watched(reader.choices, known) == is_watched(reader.choices, actual) { return }
 
       moves = known.folders_moved_in(actual).map(id => (id, history.last_placing(db, id, revision)))
-      if not moves.all(((id, made)) => own_edits.has_made(db, reader.id, id, made)) { return }
+      if not moves.all(
+        ((id, made)) => made > @since and own_edits.has_made(db, reader.id, id, made)
+      ) {
+        return
+      }
 
       (folder_id, made) = moves.last() else return
       above = existing(db, folder_id, made).path

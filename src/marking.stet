@@ -1,7 +1,9 @@
 // Records what a member has marked as seen.
 import ../share/choices { Choices, is_watched }
+import ../share/item { Item }
 import ./bookmark { Bookmark }
 import ./history
+import ./known { Value }
 import ./net_effect { Effect, is_given_to }
 import ./seen_move { SeenMove }
 import ./state { State }
@@ -12,6 +14,7 @@ pub fn mark(db: State, edit reader: Reader, shown: [Text], revision: Int, now: M
   spec earlier = old reader.bookmark
   claim identical(reader.choices, old reader.choices) and reader.joined == old reader.joined
   claim reader.always_for == old reader.always_for
+  claim reader.id == old reader.id and reader.last_edit == old reader.last_edit
   claim reader.bookmark.lists_moves == earlier.lists_moves
 
   // Only the marks of the entries that were shown move, to the screen's revision, and never back.
@@ -77,10 +80,19 @@ pub fn mark(db: State, edit reader: Reader, shown: [Text], revision: Int, now: M
 spec fn is_edited_in_sight(db: State, reader: Reader, id: Text, since: Int) -> Bool {
   (seen, now) = (history.snapshot_at(db, id, since), history.snapshot_at(db, id, db.revision))
   since < db.revision
-    and seen?.item != now?.item
-    and ((now is some(current) and is_watched(reader.choices, current))
-      or is_given_to(seen, reader.always_for)
-      or is_given_to(now, reader.always_for))
+    and if unseen.is_untouched(db, reader, id, db.revision) {
+      seen?.item != now?.item
+        and ((now is some(current) and is_watched(reader.choices, current))
+          or is_given_to(seen, reader.always_for)
+          or is_given_to(now, reader.always_for))
+    } else {
+      now is some(current) and reader.follows(current) and any value: Value {
+        any item: Item {
+          unseen.last_knew(db, reader, id, value, item, since, db.revision)
+            and value.differs(item, current.item)
+        }
+      }
+    }
 }
 
 fn add_moves(
@@ -176,7 +188,9 @@ fn showed_move(db: State, reader: Reader, id: Str, revision: Int) -> Bool {
 
   // A folder that they knew has moved if it's in another folder, or has entered or left. A new name
   // isn't enough.
-  claim if is_unseen_folder and history.item_at(db, id, since) is some(seen) {
+  claim if is_unseen_folder
+      and unseen.is_untouched(db, reader, id, revision)
+      and history.item_at(db, id, since) is some(seen) {
     result
       == (current?.folder_id != some(seen.folder_id)
         or unseen.of_item(db, reader, id, revision)?.effect is some(:entered | :left))

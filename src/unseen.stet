@@ -1,9 +1,10 @@
 // Finds what a member hasn't seen, by comparing each item with how it was when they last did.
 import ../share/choices { Choices, is_watched }
+import ../share/item { Item }
 import ../share/snapshot { Snapshot }
 import ./bookmark { Bookmark }
 import ./history
-import ./known { Known }
+import ./known { Known, Value, has_moved_none_above }
 import ./net_effect { Effect, is_given_to }
 import ./own_edits
 import ./seen_move { SeenMove }
@@ -65,39 +66,75 @@ pub fn of_item(db: State, reader: Reader, id: Str, revision: Int) -> Unseen? {
   spec now = history.snapshot_at(db, id, revision)
   spec is_in = now is some(found) and is_watched(reader.choices, found)
   spec is_own = is_given_to(seen, reader.always_for) or is_given_to(now, reader.always_for)
+  spec is_plain = is_untouched(db, reader, id, revision)
 
-  // An entry starts from the values that they last saw, whatever else they've marked since.
-  claim if result is some(entry) and seen is some(known) { entry.before?.item == some(known.item) }
+  // An entry starts from each value as they last saw or set it, whatever else they've marked or
+  // edited since. If that differs in something that's in sight, there is an entry.
+  claim every value: Value {
+    every item: Item {
+      if last_knew(db, reader, id, value, item, since, revision) {
+        if result is some(entry) {
+          entry.before is some(was) and not value.differs(was.item, item)
+        } else {
+          not (since < revision
+            and now is some(current)
+            and reader.follows(current)
+            and value.differs(item, current.item))
+        }
+      }
+    }
+  }
 
-  // It ends at the item as it is, and its effect is true of its two ends.
+  // It ends at the item as it is, and something differs between its ends unless it has crossed or
+  // is new.
   claim if result is some(entry) {
     entry.id == id
       and entry.after == now
+      and (entry.effect is :entered | :left | :added or entry.before?.item != now?.item)
+  }
+
+  claim if since >= revision { result is none }
+
+  // The rest is for an item that they haven't edited or carried since they saw it. Its entry starts
+  // from the values that it had then, and its effect is true of its two ends.
+  claim if is_plain and result is some(entry) {
+    (seen is none or entry.before?.item == seen?.item)
       and net_effect.between(entry.before, now, reader.choices, reader.always_for)
         == some(entry.effect)
   }
 
   // Nobody misses a difference in something that they watch, or in a task that's theirs or was,
   // whatever moves they've marked.
-  claim if since < revision and (is_in or is_own) and seen?.item != now?.item { result is not none }
+  claim if is_plain and since < revision and (is_in or is_own) and seen?.item != now?.item {
+    result is not none
+  }
 
   // Unless they've marked a move that carried it, the version that they saw decides it all.
-  claim if since < revision and seen is some(was) and has_no_marked_move(reader, was, since) {
+  claim if is_plain
+      and since < revision
+      and seen is some(was)
+      and has_no_marked_move(reader, was, since) {
     result?.effect == net_effect.between(seen, now, reader.choices, reader.always_for)
   }
 
   // It does so whatever moves they've marked, if the item has entered or left only since then.
-  claim if since < revision and seen is some(was) and has_kept_track(db, reader, was, since) {
+  claim if is_plain
+      and since < revision
+      and seen is some(was)
+      and has_kept_track(db, reader, was, since) {
     result?.effect == net_effect.between(seen, now, reader.choices, reader.always_for)
   }
 
-  // Nobody is told of what they've seen, or of values that were changed back.
-  claim if since >= revision or (seen is none and not is_in and not is_own) { result is none }
-  claim if seen?.item == now?.item and result is some(entry) { entry.effect is :entered | :left }
+  // Nobody is told of what has never been in sight, or of values that were changed back.
+  claim if is_plain and seen is none and not is_in and not is_own { result is none }
+  claim if is_plain and seen?.item == now?.item and result is some(entry) {
+    entry.effect is :entered | :left
+  }
 
   // A marked move is no news of an item that it carried, under any choices, and after any edit.
   claim every at, move in reader.bookmark.moves {
-    if seen is some(was)
+    if is_plain
+        and seen is some(was)
         and now is some(current)
         and is_only_marked_move(reader, at, was, current, since)
         and move.revision <= revision
@@ -116,15 +153,109 @@ pub fn of_item(db: State, reader: Reader, id: Str, revision: Int) -> Unseen? {
   if recent.may_replace(news, reader) { recent } else { news }
 }
 
-// The switch makes no difference to a task that's theirs at neither end.
+// So all that `of_item` claims holds for someone who has made no edits, whatever others have made.
+pub proof fn others_edits_cover_nothing(db: State, reader: Reader, id: Text, revision: Int) {
+  require own_edits.has_made_none(db, reader.id)
+  claim is_untouched(db, reader, id, revision)
+}
+
+// The switch makes no difference to a task that's theirs at neither end, if they haven't touched
+// it.
 pub proof fn folders_alone_decide(db: State, reader: Reader, id: Text, revision: Int) {
   spec since = max(reader.bookmark.seen_at(id), reader.joined)
+  spec off = Reader { ..reader, always_for: none }
 
+  require is_untouched(db, reader, id, revision)
   require not is_given_to(history.snapshot_at(db, id, since), reader.always_for)
   require not is_given_to(history.snapshot_at(db, id, revision), reader.always_for)
 
-  claim of_item(db, reader, id, revision)
-    == of_item(db, Reader { ..reader, always_for: none }, id, revision)
+  claim if of_item(db, reader, id, revision) returns with_switch {
+    if of_item(db, off, id, revision) returns without { with_switch == without }
+  }
+
+  compares_alike(db, reader, off, id, since, revision)
+  compares_alike(db, reader, off, id, max(since, reader.bookmark.caught_up), revision)
+}
+
+proof fn compares_alike(db: State, reader: Reader, off: Reader, id: Text, since: Int, until: Int) {
+  require identical(off, Reader { ..reader, always_for: none })
+  require is_untouched_since(db, reader, id, since, until)
+
+  spec now = history.snapshot_at(db, id, until)
+  claim if as_known(db, reader, id, since, until, now) returns with_switch {
+    if as_known(db, off, id, since, until, now) returns without { identical(with_switch, without) }
+  }
+
+  prove is_untouched_since(db, off, id, since, until)
+}
+
+// Whether `item` has this value as they last saw or set it, going on from `since`.
+pub spec fn last_knew(
+  db: State,
+  reader: Reader,
+  id: Text,
+  value: Value,
+  item: Item,
+  since: Int,
+  until: Int,
+) -> Bool {
+  (history.item_at(db, id, since) == some(item)
+      and has_left_alone(db, reader, id, value, since, until))
+    or any made: Int {
+      has_last_set(db, reader, id, value, item, made, since, until)
+    }
+}
+
+spec fn has_last_set(
+  db: State,
+  reader: Reader,
+  id: Text,
+  value: Value,
+  item: Item,
+  made: Int,
+  since: Int,
+  until: Int,
+) -> Bool {
+  since < made <= min(until, reader.last_edit)
+    and db.changes.row((id, made)) is some(change)
+    and change.is_seen_by(reader.id)
+    and change.after == some(item)
+    and change.before is some(was)
+    and value.differs(was, item)
+    and has_left_alone(db, reader, id, value, made, until)
+}
+
+// Whether they've neither set this value of an item, nor added, deleted or restored it.
+spec fn has_left_alone(
+  db: State,
+  reader: Reader,
+  id: Text,
+  value: Value,
+  since: Int,
+  until: Int,
+) -> Bool {
+  every made: Int {
+    if since < made <= until
+        and db.changes.row((id, made)) is some(change)
+        and change.is_seen_by(reader.id) {
+      change.before is some(was) and change.after is some(now) and not value.differs(was, now)
+    }
+  }
+}
+
+// Whether they've neither edited an item nor moved a folder above it, since they saw it.
+pub spec fn is_untouched(db: State, reader: Reader, id: Text, until: Int) -> Bool {
+  since = max(reader.bookmark.seen_at(id), reader.joined)
+  is_untouched_since(db, reader, id, since, until)
+    and is_untouched_since(db, reader, id, max(since, reader.bookmark.caught_up), until)
+}
+
+spec fn is_untouched_since(db: State, reader: Reader, id: Text, since: Int, until: Int) -> Bool {
+  reader.last_edit <= since
+    or (own_edits.affecting(db, reader.id, id, since, min(until, reader.last_edit)).is_empty()
+      and if history.snapshot_at(db, id, until) is some(now) {
+        has_moved_none_above(db, reader, now, since, until)
+      })
 }
 
 // Whether they haven't marked the move of any folder above an item, since they saw it.
@@ -205,8 +336,46 @@ fn compare(db: State, reader: Reader, id: Str, since: Int, until: Int) -> Unseen
 // Starts from an item as it was at `since`, and takes in their own edits and the moves that they've
 // marked, in the order of their revisions.
 fn as_known(db: State, reader: Reader, id: Str, since: Int, until: Int, now: Snapshot?) -> Known {
+  spec seen = history.snapshot_at(db, id, since)
+  claim every value: Value {
+    every item: Item {
+      if last_knew(db, reader, id, value, item, since, until) { result.has(value, item) }
+    }
+  }
+
+  claim if is_untouched_since(db, reader, id, since, until)
+      and now == history.snapshot_at(db, id, until) {
+    identical(result, Known {
+      id,
+      since,
+      version: with_marked_moves(db, reader, seen, since, until, now),
+    }) and follows_marked_moves(db, reader, seen, result.version, since, until, now)
+  }
+
   var known = Known { id, since, version: history.snapshot_at(db, id, since) }, reached = since
-  for own in own_edits.affecting(db, reader.id, id, since, min(until, reader.last_edit)) {
+  edits = own_edits.affecting(db, reader.id, id, since, min(until, reader.last_edit))
+  for done, own in edits {
+    invariant if done == 0 {
+      identical(known, Known { id, since, version: seen }) and reached == since
+    }
+
+    invariant every value: Value {
+      if history.item_at(db, id, since) is some(item)
+          and has_left_alone(db, reader, id, value, since, until) {
+        known.has(value, item)
+      }
+    }
+
+    invariant every value: Value {
+      every i in 0..done {
+        if edits[i].action is :set(from, to)
+            and value.differs(from, to)
+            and has_left_alone(db, reader, id, value, edits[i].revision, until) {
+          known.has(value, to)
+        }
+      }
+    }
+
     known.version = with_marked_moves(db, reader, known.version, reached, own.revision - 1, now)
     known.learn(db, reader, own)
     reached = own.revision - 1
@@ -227,21 +396,7 @@ fn with_marked_moves(
   now: Snapshot?,
 ) -> Snapshot? {
   spec seen = old version
-  claim result?.id == seen?.id and result?.item == seen?.item
-  claim if seen is some(was) and has_no_marked_move(reader, was, since) { result == seen }
-  claim if seen is some(was) and has_kept_track(db, reader, was, since) {
-    result is some(found) and is_watched(reader.choices, found) == is_watched(reader.choices, was)
-  }
-
-  claim every at, move in reader.bookmark.moves {
-    if seen is some(was)
-        and now is some(current)
-        and is_only_marked_move(reader, at, was, current, since)
-        and move.revision <= until
-        and explains_place(db, reader, move, was, current) {
-      result?.path == some(current.path)
-    }
-  }
+  claim follows_marked_moves(db, reader, seen, result, since, until, now)
 
   var known = try version
   for done, move in reader.bookmark.moves {
@@ -274,4 +429,32 @@ fn with_marked_moves(
   }
 
   known
+}
+
+// Whether `known` has the values of `seen`, in a place that the moves marked since account for.
+spec fn follows_marked_moves(
+  db: State,
+  reader: Reader,
+  seen: Snapshot?,
+  known: Snapshot?,
+  since: Int,
+  until: Int,
+  now: Snapshot?,
+) -> Bool {
+  was = seen else return known is none
+  found = known else return false
+  found.id == was.id
+    and found.item == was.item
+    and if has_no_marked_move(reader, was, since) { found == was }
+    and if has_kept_track(db, reader, was, since) {
+      is_watched(reader.choices, found) == is_watched(reader.choices, was)
+    }
+    and every at, move in reader.bookmark.moves {
+      if now is some(current)
+          and is_only_marked_move(reader, at, was, current, since)
+          and move.revision <= until
+          and explains_place(db, reader, move, was, current) {
+        found.path == current.path
+      }
+    }
 }
