@@ -151,7 +151,12 @@ fn Diary.has_kept_track(self, id: Str, place: Trail, chosen: Choices) -> Bool {
 }
 
 fn Diary.is_fair(self, id: Str, chosen: Choices, entry: Entry?) -> Bool {
-  if not @own_since(id).is_empty() { return @is_fair_to_editor(id, chosen, entry) }
+  if not @own_since(id).is_empty() {
+    if not @is_fair_to_editor(id, chosen, entry) { return false }
+    if @as_seen(id) is none or not @own_since(id).all(it => @sets_name_or_status(it, id)) {
+      return true
+    }
+  }
 
   (was, now, trail) = (@as_seen(id), @now().get(id), trail_in(@now(), id))
   if entry is some(listed) and some(listed.subject) != (now else was) { return false }
@@ -320,6 +325,13 @@ fn Diary.is_fair_to_editor(self, id: Str, chosen: Choices, entry: Entry?) -> Boo
     and @starts_from_own_values(id, is_in_sight, entry)
     and @tells_the_rest(id, is_in_sight, entry)
     and @starts_from_own_place(id, chosen, entry?.effect)
+}
+
+// Such an edit has no bearing on what's in sight, so the item is judged as any other is too.
+fn Diary.sets_name_or_status(self, own: OwnEdit, id: Str) -> Bool {
+  own.id == id
+    and @screens[own.screen].project.get(id) is some(now)
+    and values_changed(own.was, now) is ["name"] | ["status"]
 }
 
 // Whether anyone else has changed an item, or where it is, since they marked it.

@@ -103,7 +103,7 @@ pub fn Known.learn(edit self, db: State, reader: Reader, own: OwnEdit) {
 // Finds what to compare an item with, if they edit or carry it without having been told of it.
 fn Known.come_across(edit self, db: State, reader: Reader, own: OwnEdit) {
   is_unknown = @version is none or @deleted_at is not none
-  if not is_unknown and not @is_new { return }
+  if not is_unknown and (not @is_new or @is_in_sight(reader)) { return }
 
   // An old task that was out of sight isn't called new, just as when it enters.
   absent_at = @deleted_at else @since

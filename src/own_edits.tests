@@ -269,6 +269,19 @@ test "what was out of sight when you caught up isn't new for being brought in, t
   })
 }
 
+test "one that's listed as new stays so, if you mark a screen from before you brought it in" {
+  play(() => {
+    Office { ann, tom, website, backlog, logo, .. } = office()
+    fonts = add_task(tom, "Fonts", backlog)
+    set_to(tom, logo, :done)
+    screen = report_for(ann)
+    move_to(ann, fonts, website)
+    ann.send(Server.catch_up.mark_seen(screen.revision, [logo]))
+    rename_to(ann, fonts, "Type")
+    expect told(ann) == ["added Type, by Tom"]
+  })
+}
+
 test "restoring what a colleague both added and deleted gives no entry" {
   play(() => {
     Office { ann, tom, website, .. } = office()

@@ -154,7 +154,7 @@ fn Model.on_meeting(self, id: Str, take belief: Belief, own: OwnStep) -> Belief 
   (start, hidden) = (belief.deleted_on else belief.start, @belief_on(id, own.caught_up))
   is_old = start < own.caught_up and hidden.item is not none and not @is_in_sight(hidden)
   if belief.current() is not none {
-    return Belief { ..belief, is_new: belief.is_new and not is_old }
+    return Belief { ..belief, is_new: belief.is_new and (@is_in_sight(belief) or not is_old) }
   }
 
   if is_old { return Belief { ..hidden, start } }
