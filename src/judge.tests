@@ -385,7 +385,11 @@ fn Diary.starts_from_own_place(self, id: Str, chosen: Choices, effect: Effect?) 
   for own in @own_since(id) {
     (was, now) =
       (trail_in(@screens[own.screen - 1].project, id), trail_in(@screens[own.screen].project, id))
-    if was != now and not was.is_empty() and not now.is_empty() and (own.id == id or was == place) {
+    has_marked_move = @moves.any(
+      it => (placed_on else @seen_on(id)) <= it.screen < own.screen and place.has(it.folder)
+    )
+    is_placed = own.id == id or (was == place and not has_marked_move)
+    if was != now and not was.is_empty() and not now.is_empty() and is_placed {
       (place, placed_on) = (now, own.screen)
     } else if own.id != id or was != now {
       (place, placed_on) = ([], none)
@@ -688,6 +692,11 @@ test "or among tasks that change hands" {
 test "or when the reader makes half of the edits" {
   set_time_limit(5m)
   expect shortest_complaint(shared_run(each(1..=90))) == none
+}
+
+test "or when they move a folder inside one whose marked move was undone" {
+  steps: List<Step> = [:move(1, 2), :mark(0, :all), :move(1, 0), :edit_as(true), :move(4, 1)]
+  expect complaint_in(steps) == none
 }
 
 test "or among folders that take each other's names" {
