@@ -447,6 +447,11 @@ fn Diary.check_own_edit(self, own: OwnEdit, chosen: Choices, before: [Entry], af
       watches(chosen, trail_in(later, entry.id)) or (@is_on and is_bos(later.get(entry.id)))
     if has_come and not is_in_sight { continue }
 
+    // What they were never told of is New once they bring it into sight, which gives all its
+    // values.
+    is_now_new = kept?.effect is some(:added) and entry.effect is not :added
+    if is_now_new and may_change_sight and @as_seen(entry.id) is none { continue }
+
     is_done = entry.effect is :changed and waiting.is_empty()
     if not waiting.all(
       it => kept?.differences.any(
@@ -698,6 +703,23 @@ test "or when they move a folder inside one whose marked move was undone" {
   steps: List<Step> = [:move(1, 2), :mark(0, :all), :move(1, 0), :edit_as(true), :move(4, 1)]
   expect complaint_in(steps) == none
 }
+
+test "or when they bring into sight a task that's listed, but was never called new" {
+  for steps in never_called_new {
+    expect complaint_in([Step.delete_or_restore(8)] + steps) == none
+  }
+}
+
+const never_called_new: List<List<Step>> = [
+  [
+    :edit_as(true), :assign(8, :colleague), :edit_as(false), :move(1, 2), :edit_as(true),
+    :assign(8, :reader),
+  ],
+  [
+    :choose(1, :ignore), :mark(0, :all), :choose(1, none), :assign(8, :reader), :edit_as(true),
+    :move(3, 2), :move(8, 1),
+  ],
+]
 
 test "or among folders that take each other's names" {
   set_time_limit(5m)
