@@ -4,6 +4,7 @@ import widgets/relative_time { RelativeTime }
 import ../../src/assignees
 import ../../src/catch_up { Effect, Entry, Report }
 import ../../src/watching
+import ./double_press
 import ./entry_list { EntryList }
 import ./layout { Shell }
 
@@ -47,7 +48,7 @@ view CatchUpScreen() at "/" in Shell {
         <button
           class="primary"
           disabled={mark_seen.running}
-          on.click={mark_seen(@held.revision, @shown.map(entry => entry.id))}
+          on.click={if double_press.is_first(event) { mark_seen(@held.revision, @shown.map(entry => entry.id)) }}
         >
           <Icon name={icons.check_check}/>
           if @only is :all { "Mark all as seen" } else { "Mark the {@shown.size} shown as seen" }

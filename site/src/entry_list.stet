@@ -5,6 +5,7 @@ import widgets/relative_time { RelativeTime }
 import ../../share/snapshot { path_text }
 import ../../src/assignees { Assignees }
 import ../../src/catch_up { Entry }
+import ./double_press
 import ./values { Differences, KindIcon, LoneAssignee, LoneStatus }
 
 pub view EntryList(entries: [Entry], people: Assignees, on.mark: Text) {
@@ -65,7 +66,7 @@ view EntryRow(entry: Entry, people: Assignees, on.mark) {
       class="ghost icon"
       aria-label="Mark {entry.subject.name} as seen"
       data-tip="Mark as seen"
-      on.click={on.mark()}
+      on.click={if double_press.is_first(event) { on.mark() }}
     >
       <Icon name={icons.check}/>
     </button>
