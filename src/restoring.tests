@@ -1,0 +1,75 @@
+// What an editor is told when they restore something whose Deleted entry they've marked.
+import server/scenarios { kill, start }
+import ./catch_up { mark_all, report_for }
+import ./items { add_folder, give_to, move_to, remove, rename_to, set_to }
+import ./main { play }
+import ./own_edits { mark_one, restore, told }
+import ./sample { Office, office }
+
+with scenarios
+
+test "you're told what a colleague did before deleting a task, and to anyone else it's new" {
+  play(() => {
+    Office { ann, tom, maya, ann_id, logo, .. } = office()
+    rename_to(tom, logo, "Brand")
+    set_to(tom, logo, :blocked)
+    give_to(tom, logo, ann_id)
+    remove(tom, logo)
+    for member in [copy ann, copy maya] {
+      expect told(member) == ["deleted Logo, by Tom"]
+      mark_one(member, logo)
+    }
+
+    restore(ann, logo)
+    edits: List<Text> = ["changed Brand, Logo > Brand, To do > Blocked, Nobody > you, by Tom"]
+    expect told(ann) == edits and report_for(ann).entries[0].is_yours
+    kill()
+    start([])
+    expect told(ann) == edits
+    mark_one(ann, logo)
+    expect told(ann) == [] and told(maya) == ["added Brand, by Ann"]
+  })
+}
+
+test "that includes their move, and there's no entry if they only deleted it" {
+  play(() => {
+    Office { ann, tom, website, logo, menu, .. } = office()
+    remove(tom, logo)
+    move_to(tom, menu, website)
+    remove(tom, menu)
+    mark_all(ann, report_for(ann))
+    for id in [logo, menu] { restore(ann, id) }
+    expect told(ann) == ["changed Menu, Website / Sprint > Website, by Tom"]
+  })
+}
+
+test "it's the same for a folder, and what you'd marked stays seen, in whichever order" {
+  is_late = each(false, true)
+  play(() => {
+    Office { ann, tom, website, .. } = office()
+    drafts = add_folder(ann, "Drafts")
+    rename_to(tom, drafts, "Sketches")
+    screen = report_for(ann)
+    if not is_late { mark_all(ann, screen) }
+    move_to(tom, drafts, website)
+    remove(tom, drafts)
+    mark_one(ann, drafts)
+    if is_late { mark_all(ann, screen) }
+    restore(ann, drafts)
+    expect told(ann) == ["changed Sketches, Top level > Website, by Tom"]
+  })
+}
+
+test "their edits still wait after it's deleted, marked and restored a second time" {
+  play(() => {
+    Office { ann, tom, logo, .. } = office()
+    set_to(tom, logo, :blocked)
+    for _ in 0..2 {
+      remove(tom, logo)
+      expect told(ann) == ["deleted Logo, by Tom"]
+      mark_one(ann, logo)
+      restore(ann, logo)
+      expect told(ann) == ["changed Logo, To do > Blocked, by Tom"]
+    }
+  })
+}
