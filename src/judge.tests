@@ -20,8 +20,8 @@ import ./outline
 import ./roles { Role }
 import ./state { State }
 import ./unseen {
-  Holder, Project, Step, Steps, Trail, after_own_edit, assigning_run, busy_run, restless_run,
-  shared_run, trail_in, values_changed,
+  Holder, Pick, Project, Step, Steps, Trail, after_own_edit, assigning_run, busy_run, restless_run,
+  restoring_run, shared_run, trail_in, values_changed,
 }
 import ./watching
 
@@ -44,6 +44,7 @@ data OwnEdit { id: Text, screen: Int, was: Item }
 data Diary {
   screens: List<Screen>,
   last_marked: Map<Text, Int> = Map(),  // by item id, a position in `screens`
+  last_shown: Map<Text, Int> = Map(),   // the same, of just the screens on which the item existed
   caught_up: Int = 0,                   // the latest screen on which nothing was left unmarked
   moves: List<MarkedMove> = [],
   own_edits: List<OwnEdit> = [],
@@ -51,7 +52,16 @@ data Diary {
 }
 
 fn Diary.now(self) -> read Project { @screens[@screens.size - 1].project }
-fn Diary.seen_on(self, id: Str) -> Int { @last_marked.get(id) else 0 }
+
+// Rule 4: a Deleted entry shows nobody's edits, so its mark is void once they restore the item.
+fn Diary.seen_on(self, id: Str) -> Int {
+  marked = @last_marked.get(id) else 0
+  has_restored = @own_edits.any(
+    it => it.id == id and it.screen > marked and not @screens[it.screen - 1].project.has(id)
+  )
+
+  if has_restored { @last_shown.get(id) else 0 } else { marked }
+}
 
 // An item as it was when they last marked it, with what they've done to it since.
 fn Diary.as_seen(self, id: Str) -> Item? {
@@ -514,7 +524,11 @@ fn Diary.mark(edit self, edit db: State, screen: Int, shown: List<Text>) {
   chosen = access.own_choices(db, bo())
   var then = copy self
   then.own_edits.retain(it => it.screen <= screen)
-  for id in shown.filter(id => @seen_on(id) < screen) {
+  for id in shown.filter(id => @screens[screen].project.has(id)) {
+    @last_shown[id] = max(screen, @last_shown.get(id) else 0)
+  }
+
+  for id in shown.filter(id => (@last_marked.get(id) else 0) < screen) {
     entry = listed.first_where(it => it.id == id)
     effect = entry?.effect
     if @screens[screen].project.get(id) is some(now)
@@ -699,6 +713,11 @@ test "or when the reader makes half of the edits" {
   expect shortest_complaint(shared_run(each(1..=90))) == none
 }
 
+test "or when they restore what a colleague has deleted" {
+  set_time_limit(5m)
+  expect shortest_complaint(restoring_run(each(1..=30))) == none
+}
+
 test "or when they move a folder inside one whose marked move was undone" {
   steps: List<Step> = [:move(1, 2), :mark(0, :all), :move(1, 0), :edit_as(true), :move(4, 1)]
   expect complaint_in(steps) == none
@@ -759,5 +778,56 @@ test "or when a move inside a folder is undone, after the folder's own was marke
     ]
 
     expect shortest_complaint(steps) == none
+  }
+}
+
+// ## Restoring, with and without a mark
+
+fn play_on(edit db: State, ids: [Text], steps: [Step]) {
+  var is_own = false, tx = tx_of("bo")
+  for step in steps {
+    match step {
+      :edit_as(is_reader) => is_own = is_reader
+      :mark(_, pick) => {
+        shown = entries_in(db).map(it => it.id).filter(id => pick.has(ids, id))
+        catch_up.mark_seen(bo(), edit db, edit tx, copy db.revision, shown)
+      }
+      else => make_edit(edit db, ids, step, is_own) catch calls.CallError(refusal) {
+        expect refusal.kind is :invalid
+      }
+    }
+  }
+}
+
+// Marking can change what the folders on a move's old side are called, so this leaves those out.
+fn changes_told(db: State, id: Str) -> Entry? {
+  entry = try entries_in(db).first_where(it => it.id == id)
+  differences = entry.differences.map(it => if it is :folder(_, to) { :folder("", to) } else { it })
+  Entry { ..entry, differences, note: none, listed_in: [] }
+}
+
+test "what you restore tells of the same changes, whether or not you marked its Deleted entry" {
+  set_time_limit(5m)
+  (steps, ids) = (shared_run(each(1..=150)), [Text(root_id)] + layout.map(it => it.0))
+  var db = first_project()
+  play_on(edit db, ids, steps[..40])
+  for i in 1..=8 {
+    later = steps[40..].filter(it => it is not :mark(_, _))
+    meanwhile = later[..6].filter(it => it.subject() != some(i))
+    for (with_it, without_it) in [(Pick.all, Pick.all_but(i)), (Pick.only(i), Pick.only(i))] {
+      var marked = copy db
+      play_on(edit marked, ids, [:delete_or_restore(i)])
+      if marked.items.has(ids[i]) { continue }
+
+      var unmarked = copy marked
+      play_on(edit marked, ids, [:mark(0, with_it)])
+      if without_it != with_it { play_on(edit unmarked, ids, [:mark(0, without_it)]) }
+      restoring = meanwhile + [Step.edit_as(true), :delete_or_restore(i)]
+      for part in [restoring, later[6..10], later[10..]] {
+        play_on(edit marked, ids, part)
+        play_on(edit unmarked, ids, part)
+        expect changes_told(marked, ids[i]) == changes_told(unmarked, ids[i])
+      }
+    }
   }
 }

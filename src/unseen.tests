@@ -76,8 +76,9 @@ pub fn after_own_edit(take seen: Item, was: Item, now: Item) -> Item {
 data Model {
   reader: Text,
   screens: List<Project>,
-  last_read: Map<Text, Int> = Map(),  // by item id, a position in `screens`
-  caught_up: Int = 0,                 // the latest screen on which nothing was left unread
+  last_read: Map<Text, Int> = Map(),   // by item id, a position in `screens`
+  last_shown: Map<Text, Int> = Map(),  // the same, of just the screens on which the item existed
+  caught_up: Int = 0,                  // the latest screen on which nothing was left unread
   chosen: Map<Text, Choice> = Map(),
   is_on: Bool = true,  // "Always report my tasks"
   moves: List<MarkedMove> = [],
@@ -99,7 +100,16 @@ fn Model.always_reports(self, version: Item?) -> Bool {
   @is_on and version is some(found) and found.assignee == some(@reader)
 }
 
-fn Model.last_screen(self, id: Str) -> Int { @last_read.get(id) else 0 }
+// "When I restore a task or folder, I must be told of the same changes whether or not I marked its
+// Deleted entry."
+fn Model.last_screen(self, id: Str, screen: Int) -> Int {
+  read_on = @last_read.get(id) else 0
+  has_restored = @own_steps.any(
+    it => it.id == id and read_on < it.screen <= screen and not @screens[it.screen - 1].has(id)
+  )
+
+  if has_restored { @last_shown.get(id) else 0 } else { read_on }
+}
 
 // Where the moves that were marked after `start`, and up to `end`, take an item as of `screen`.
 // This follows the server, so as to pin down the cases that NOTES.md leaves open. judge.tests says
@@ -239,7 +249,7 @@ fn Model.own_move(self, folder: Str, screen: Int) -> Int? {
 
 // An item is compared with how they last saw it, unless it has since been added out of their sight.
 fn Model.baseline(self, id: Str, screen: Int) -> Belief {
-  last = @last_screen(id)
+  last = @last_screen(id, screen)
   known = @belief(id, last, screen)
   if not (last < @caught_up < screen) { return known }
 
@@ -254,7 +264,7 @@ fn Model.baseline(self, id: Str, screen: Int) -> Belief {
 }
 
 fn Model.effect(self, id: Str, screen: Int) -> Effect? {
-  if @last_screen(id) >= screen { return none }
+  if @last_screen(id, screen) >= screen { return none }
 
   (known, now) = (@baseline(id, screen), @screens[screen].get(id))
   if known.is_new and @is_in_sight(@belief_on(id, screen)) { return :added }
@@ -280,14 +290,17 @@ fn Model.has_crossed(self, id: Str, screen: Int) -> Bool {
 fn Model.mark(edit self, screen: Int, shown: [Text], ids: [Text]) {
   project = copy @screens[screen]
   moved = shown.filter(id => {
-    last = @belief(id, @last_screen(id), screen).current()
-    @last_screen(id) < screen
+    last = @belief(id, @last_screen(id, screen), screen).current()
+    @last_screen(id, screen) < screen
       and project.get(id) is some(now)
       and (@has_crossed(id, screen) or (last is some(then) and then.folder_id != now.folder_id))
   })
 
   effects = moved.map(id => @effect(id, screen))
-  for id in shown { @last_read[id] = max(screen, @last_screen(id)) }
+  for id in shown {
+    @last_read[id] = max(screen, @last_read.get(id) else 0)
+    if project.has(id) { @last_shown[id] = max(screen, @last_shown.get(id) else 0) }
+  }
 
   listed = ids.filter(id => @effect(id, screen) is not none)
   earlier = copy self
@@ -339,8 +352,9 @@ fn Model.check_nothing_hidden(self, screen: Report, shown: [Text], before: Repor
 }
 
 fn Model.as_last_seen(self, id: Str) -> Item? {
-  var seen = @screens[@last_screen(id)].get(id)
-  for own in @own_steps.filter(it => it.id == id and it.screen > @last_screen(id)) {
+  last = @last_screen(id, @screens.size)
+  var seen = @screens[last].get(id)
+  for own in @own_steps.filter(it => it.id == id and it.screen > last) {
     if seen is some(known) and @screens[own.screen].get(id) is some(now) {
       seen = after_own_edit(known, @last_version(id, own.screen - 1), now)
     }
@@ -357,7 +371,7 @@ fn Model.passengers(self, screen: Report, shown: [Text], ids: [Text]) -> List<Te
   })
 
   ids.filter(id => {
-    trails = @screens[@last_screen(id)..].map(project => trail_in(project, id))
+    trails = @screens[@last_screen(id, @screens.size)..].map(project => trail_in(project, id))
     depth = trails[0].find_where(above => moved.any(it => it.id == above)) else return false
     trails.all(it => it.starts_with(trails[0][..depth + 1]))
       and not screen.entries.any(it => it.id == id)
@@ -463,6 +477,31 @@ test "and through tasks that change hands, mostly out of sight" with scenarios {
 test "and when the reader makes some of the edits" with scenarios {
   set_time_limit(5m)
   compare_over(shared_run(each(1..=24)))
+}
+
+test "and when they restore what a colleague has deleted" with scenarios {
+  set_time_limit(5m)
+  compare_over(restoring_run(each(1..=8)))
+}
+
+// The other runs seldom edit an item, delete it, mark that and restore it.
+pub fn restoring_run(seed: Int) -> List<Step> {
+  var rng = random.new(u64(seed) + 2000), steps = List<Step>()
+  for step in shared_run(seed)[..40] {
+    steps.push(step)
+    if step.subject() is some(i) and rng.below(2) == 0 {
+      steps += [
+        :edit_as(false),
+        :delete_or_restore(i),
+        :mark(0, if rng.below(2) == 0 { :all } else { :only(i) }),
+        :edit_as(rng.below(4) > 0),
+        :delete_or_restore(i),
+        :edit_as(false),
+      ]
+    }
+  }
+
+  steps
 }
 
 // One of the other runs, with each edit made by either the reader or their colleague.
