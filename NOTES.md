@@ -1,8 +1,7 @@
 # Notes
 
 ## Open questions
-- **Does a colleague's change stay listed once you've moved its task out of sight?** Say Tom blocks a task, and before you've marked that, you move it or its folder to one that you ignore, or give it away. Your move is seen, but his edit isn't, and rules 2 and 14 go by where the task was. So it stays, as Changed and by Tom, until you mark it. It could instead wait until you watch that folder.
-- **Is a colleague's new task still New once you've edited it?** It is, since only your edit counts as seen, and you haven't been told that they added it. Editing it could instead clear its entry, along with any edit that they made just before yours.
+- **What should restoring tell you if an earlier build saved your mark of the Deleted entry?** That mark overwrote the one before it, so nothing says which edits you'd seen. They all stay seen, as rule 5 asks, and you aren't told of any that you'd missed. You could instead be told of everything since you joined.
 
 ## Rules that always hold
 
@@ -41,6 +40,7 @@
 - Moving a folder covers that move for everything that you know to be inside, even what's put back there later. An entry inside stays if it tells of a colleague's move that yours didn't overwrite.
 - If your edit takes a task out of sight while a colleague's change to it is waiting, it's reported as Changed or Deleted until you mark that or the change is undone. A change that's made only afterward isn't enough. A task that was new, or was out of sight when you last saw it, waits until it's in sight again.
 - Deleting something clears its entry. If you restore it, colleagues' changes that you haven't seen are reported again, including any that a late Restore brings back. If a colleague restores it, it's New.
+- A Deleted entry gives the values that you last saw. If you restore the item, you're told of the same changes, moves included, whether or not you marked that entry. If a colleague restores it after your mark, it's New.
 - What a colleague added stays New when you edit it, and its entry also gives the values that others have changed since. If it was out of sight when you had last marked everything as seen, your edit makes it compared with how it was then, as one that enters is.
 - A server has one project, and people join it by invitation.
 - A folder is reported as a task is, and its own choice is the nearest. Renaming or moving it makes one entry. What's inside gets entries only if it entered or left what you watch.

@@ -91,6 +91,7 @@ pub fn reader(db: State, user: User) -> Reader {
   claim result.id == user.id and result.last_edit == own_edits.latest(db, user.id)
   claim result.always_for == if own_switch(db, user) { some(user.id) } else { none }
   claim identical(result.bookmark.seen, saved.seen) and result.bookmark.caught_up == saved.caught_up
+  claim identical(result.bookmark.seen_existing, saved.seen_existing)
   claim if saved.lists_moves { identical(result.bookmark, saved) }
   claim every move in saved.moves { result.bookmark.has_move(move.folder_id, move.revision) }
 

@@ -18,6 +18,9 @@ pub data Bookmark {
 
   // The earlier values of `caught_up` that they made edits under, oldest first.
   earlier_catch_ups: List<EarlierCatchUp> = [],
+
+  // For each item whose Deleted entry they've marked, the latest of its marks at which it existed.
+  seen_existing: Map<Text, Int> = Map(),
 }
 
 // `last_edit` is the revision of the last edit that they made before their next catch-up.
@@ -41,19 +44,35 @@ pub fn Bookmark.catch_up(edit self, revision: Int, now: Moment, last_edit: Int) 
 
 pub fn Bookmark.seen_at(self, id: Str) -> Int { @seen.get(id) else 0 }
 
+// This leaves out the mark of a Deleted entry, which shows none of the edits before the deletion.
+pub fn Bookmark.edits_seen_at(self, id: Str) -> Int { @seen_existing.get(id) else @seen_at(id) }
+
 pub spec fn Bookmark.has_move(self, folder_id: Text, revision: Int) -> Bool {
   any move in @moves { move.folder_id == folder_id and move.revision == revision }
 }
 
 // Records that the entries for `shown` were read on a screen that had the project at `revision`.
-pub fn Bookmark.mark(edit self, shown: [Text], revision: Int) {
+// `deleted` has those of them that didn't exist then.
+pub fn Bookmark.mark(edit self, shown: [Text], deleted: Set<Text>, revision: Int) {
   claim every id in shown { @seen_at(id) == max((old self).seen_at(id), revision) }
 
   // Nothing that was off the screen is covered, and nothing that was seen comes back.
   claim every id: Text { shown.has(id) or @seen_at(id) == (old self).seen_at(id) }
   claim every id: Text { @seen_at(id) >= (old self).seen_at(id) }
 
+  claim every id: Text {
+    earlier = (old self).edits_seen_at(id)
+    @edits_seen_at(id)
+      == if shown.has(id) and not deleted.has(id) { max(earlier, revision) } else { earlier }
+  }
+
   for id in shown {
+    if deleted.has(id) {
+      @seen_existing[id] = @edits_seen_at(id)
+    } else if @seen_existing.has(id) {
+      @seen_existing[id] = max(@edits_seen_at(id), revision)
+    }
+
     if revision > @seen_at(id) { @seen[id] = revision }
   }
 }
@@ -64,12 +83,12 @@ pub fn Bookmark.trim_moves(edit self) {
   claim every i, move in @moves {
     earlier = (old @moves)[i]
     move.folder_id == earlier.folder_id and move.revision == earlier.revision and every id: Text {
-      @seen_at(id) >= move.revision or move.unmarked.get(id) == earlier.unmarked.get(id)
+      @edits_seen_at(id) >= move.revision or move.unmarked.get(id) == earlier.unmarked.get(id)
     }
   }
 
   for edit move in @moves {
-    move.unmarked.retain((id, _) => (@seen.get(id) else 0) < move.revision)
+    move.unmarked.retain((id, _) => (@seen_existing.get(id) else @seen.get(id) else 0) < move.revision)
   }
 }
 
@@ -98,10 +117,12 @@ pub fn Bookmark.keeps(self, earlier: Bookmark) -> Bool {
   claim result
     == (earlier.caught_up <= @caught_up
       and every id, revision in earlier.seen { revision <= @seen_at(id) }
+      and every id, _ in earlier.seen { earlier.edits_seen_at(id) <= @edits_seen_at(id) }
       and every move in earlier.moves { @has_move(move.folder_id, move.revision) })
 
   kept = Set.of(@moves.map(move => (move.folder_id, move.revision)))
   earlier.seen.all((id, revision) => revision <= @seen_at(id))
+    and earlier.seen.all((id, _) => earlier.edits_seen_at(id) <= @edits_seen_at(id))
     and earlier.caught_up <= @caught_up
     and earlier.moves.all(move => kept.has((move.folder_id, move.revision)))
 }

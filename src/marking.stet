@@ -23,6 +23,16 @@ pub fn mark(db: State, edit reader: Reader, shown: [Text], revision: Int, now: M
       == if shown.has(id) { max(earlier.seen_at(id), revision) } else { earlier.seen_at(id) }
   }
 
+  // A Deleted entry doesn't count as showing the edits that came before it.
+  claim every id: Text {
+    reader.bookmark.edits_seen_at(id)
+      == if shown.has(id) and history.item_at(db, id, revision) is not none {
+        max(earlier.edits_seen_at(id), revision)
+      } else {
+        earlier.edits_seen_at(id)
+      }
+  }
+
   // No move is forgotten. One is added for just the folders whose entries showed a move.
   claim every id: Text {
     every at: Int {
@@ -60,13 +70,13 @@ pub fn mark(db: State, edit reader: Reader, shown: [Text], revision: Int, now: M
   claim every id in shown { unseen.of_item(db, reader, id, revision) is none }
   claim every id: Text {
     if unseen.of_item(db, reader, id, db.revision) returns entry {
-      marked = if shown.has(id) { max(earlier.seen_at(id), revision) } else { earlier.seen_at(id) }
-      entry is not none or not is_edited_in_sight(db, reader, id, max(marked, reader.joined))
+      entry is not none or not is_edited_in_sight(db, reader, id, reader.last_saw(db, id, db.revision))
     }
   }
 
   moved = moved_folders(db, reader, shown, revision)
-  reader.bookmark.mark(shown, revision)
+  deleted = Set.of(shown.filter(id => history.item_at(db, id, revision) is none))
+  reader.bookmark.mark(shown, deleted, revision)
   reader.bookmark.trim_moves()
 
   waiting = unseen.up_to(db, reader, revision)
@@ -181,7 +191,7 @@ fn moved_folders(db: State, reader: Reader, shown: [Text], revision: Int) -> Map
 }
 
 fn showed_move(db: State, reader: Reader, id: Str, revision: Int) -> Bool {
-  spec since = max(reader.bookmark.seen_at(id), reader.joined)
+  spec since = reader.last_saw(db, id, revision)
   spec current = history.item_at(db, id, revision)
   spec is_unseen_folder = since < revision and current?.kind == some(:folder)
   claim if result { is_unseen_folder }

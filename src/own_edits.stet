@@ -31,6 +31,19 @@ pub fn has_made(db: State, user_id: Str, id: Str, revision: Int) -> Bool {
   db.changes.get((id, revision)) is some(change) and change.is_seen_by(user_id)
 }
 
+// Whether they've restored an item after `since` and up to `until`, given that it had been added.
+pub fn has_restored(db: State, user_id: Str, id: Str, since: Int, until: Int) -> Bool {
+  claim result == any made: Int {
+    since < made <= until
+      and db.changes.row((id, made)) is some(change)
+      and change.is_seen_by(user_id)
+      and change.before is none
+  }
+
+  edits = to_item(db, user_id, id, since, until)
+  edits.any(it => db.changes.get((id, it.revision))?.before is none)
+}
+
 pub spec fn has_made_none(db: State, user_id: Str) -> Bool {
   every id: Text {
     every made: Int { not has_made(db, user_id, id, made) }

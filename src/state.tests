@@ -147,7 +147,7 @@ test "what's seen stays seen, and nothing is seen before it happens" {
 
 test "a marked move is never forgotten, and never runs ahead of its folder's mark" {
   var plain = Bookmark {}
-  plain.mark(["inner"], 2)
+  plain.mark(["inner"], Set(), 2)
   moved = Bookmark {
     ..plain,
     moves: [SeenMove { folder_id: "inner", revision: 2, unmarked: Map() }],

@@ -26,6 +26,23 @@ pub fn Reader.follows(self, version: Snapshot) -> Bool {
   is_watched(@choices, version) or is_given_to(version, @always_for)
 }
 
+// Returns the revision at which they last saw an item, for a report on the project at `until`.
+pub fn Reader.last_saw(self, db: State, id: Str, until: Int) -> Int {
+  // Once they restore it, it's as if they hadn't marked its Deleted entry.
+  claim result == max(
+    @joined,
+    if own_edits.has_restored(db, @id, id, @bookmark.seen_at(id), until) {
+      @bookmark.edits_seen_at(id)
+    } else {
+      @bookmark.seen_at(id)
+    },
+  )
+
+  (marked, edits_seen) = (@bookmark.seen_at(id), @bookmark.edits_seen_at(id))
+  is_void = edits_seen != marked and own_edits.has_restored(db, @id, id, marked, until)
+  max(@joined, if is_void { edits_seen } else { marked })
+}
+
 // `before` is the item at the revision `since`, with their own edits, and in the place where any
 // marked moves have taken it.
 pub data Unseen { id: Text, effect: Effect, since: Int, before: Snapshot?, after: Snapshot? }
@@ -61,7 +78,7 @@ pub fn up_to(db: State, reader: Reader, revision: Int) -> List<Unseen> {
 }
 
 pub fn of_item(db: State, reader: Reader, id: Str, revision: Int) -> Unseen? {
-  spec since = max(reader.bookmark.seen.get(id) else 0, reader.joined)
+  spec since = reader.last_saw(db, id, revision)
   spec seen = history.snapshot_at(db, id, since)
   spec now = history.snapshot_at(db, id, revision)
   spec is_in = now is some(found) and is_watched(reader.choices, found)
@@ -144,7 +161,7 @@ pub fn of_item(db: State, reader: Reader, id: Str, revision: Int) -> Unseen? {
     }
   }
 
-  last_seen = max(reader.bookmark.seen_at(id), reader.joined)
+  last_seen = reader.last_saw(db, id, revision)
   news = try compare(db, reader, id, last_seen, revision)
   caught_up = reader.bookmark.caught_up
   if caught_up <= last_seen { return news }
@@ -162,7 +179,7 @@ pub proof fn others_edits_cover_nothing(db: State, reader: Reader, id: Text, rev
 // The switch makes no difference to a task that's theirs at neither end, if they haven't touched
 // it.
 pub proof fn folders_alone_decide(db: State, reader: Reader, id: Text, revision: Int) {
-  spec since = max(reader.bookmark.seen_at(id), reader.joined)
+  spec since = reader.last_saw(db, id, revision)
   spec off = Reader { ..reader, always_for: none }
 
   require is_untouched(db, reader, id, revision)
@@ -245,7 +262,7 @@ spec fn has_left_alone(
 
 // Whether they've neither edited an item nor moved a folder above it, since they saw it.
 pub spec fn is_untouched(db: State, reader: Reader, id: Text, until: Int) -> Bool {
-  since = max(reader.bookmark.seen_at(id), reader.joined)
+  since = reader.last_saw(db, id, until)
   is_untouched_since(db, reader, id, since, until)
     and is_untouched_since(db, reader, id, max(since, reader.bookmark.caught_up), until)
 }
