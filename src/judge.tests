@@ -11,7 +11,7 @@ import server/private_rows { Private }
 import server/saved_state
 import ../share/choices { Choice, Choices }
 import ../share/item { Item, Kind, Name, root_id }
-import ../share/snapshot { Difference, NoteSpan }
+import ../share/snapshot { Crumb, Difference, NoteSpan }
 import ./access
 import ./bookmark { Bookmark }
 import ./catch_up { Effect, Entry }
@@ -20,8 +20,9 @@ import ./outline
 import ./roles { Role }
 import ./state { State }
 import ./unseen {
-  Holder, Pick, Project, Step, Steps, Trail, after_own_edit, assigning_run, busy_run, restless_run,
-  restoring_run, shared_run, trail_in, values_changed,
+  Holder, Pick, Project, Step, Steps, Trail, after_own_edit, are_alike, without_old_names,
+  assigning_run, busy_run, restless_run, restoring_run, shared, shared_run, trail_in,
+  values_changed,
 }
 import ./watching
 
@@ -98,6 +99,7 @@ fn watches(chosen: Choices, trail: [Text]) -> Bool {
 
 type Complaint =
   | wrong_entry(id: Text, chosen: Choices, entry: Entry?)
+  | lost_name(Entry)
   | changed_others(before: List<Entry>, after: List<Entry>)
   | marked_later_edit
   | told_of_own_edit(Entry)
@@ -260,9 +262,8 @@ fn Diary.has_right_values(self, place: Trail, entry: Entry) -> Bool {
   values.push(:folder(from, to))
   entry.differences == values
     and from != to
-    and names(@screens[@screens.size - 1..], to, trail)
-    and (names(@screens, from, place)
-      or (names(@screens, to, place) and @has_right_note(from, to, place, trail)))
+    and to == @present_path(folders_in(trail))
+    and (@names(from, place) or (@names(to, place) and @has_right_note(from, to, place, trail)))
 }
 
 // Whether `from` is `to` with one note, which is true of the first folder that isn't the same one.
@@ -281,28 +282,68 @@ fn Diary.has_right_note(self, from: Str, to: Str, place: Trail, trail: Trail) ->
 // The outermost comes first, as on the screen.
 fn folders_in(trail: [Text]) -> List<Text> { trail[1..trail.size - 1].reversed() }
 
-// Whether `text` has each folder above an item, by a name that it had on one of these screens.
-fn names(screens: [Screen], text: Str, trail: Trail) -> Bool {
+// Whether `text` has each folder above an item, by a name that they don't know it to have lost.
+fn Diary.names(self, text: Str, trail: Trail) -> Bool {
   folders = folders_in(trail)
   if folders.is_empty() { return text == "Top level" }
 
   parts = text.split_text(" / ").list()
-  parts.size == folders.size and every i in 0..parts.size {
-    screens.any(it => it.project.get(folders[i]) is some(folder) and folder.name == parts[i])
-  }
+  parts.size == folders.size and every i in 0..parts.size { @may_call(folders[i], parts[i]) }
+}
+
+// "A folder's name is never older than my last marking of everything, my marking of its rename, or
+// my own rename of it."
+fn Diary.may_call(self, id: Str, name: Str) -> Bool {
+  renamed = @own_edits.last_where(it => it.id == id and it.was.name != @name_on(id, it.screen))
+  earliest = max(max(@caught_up, @last_shown.get(id) else 0), renamed?.screen else 0)
+  any screen in earliest..@screens.size { @name_on(id, screen) == name }
+}
+
+// A deleted folder keeps its last name.
+fn Diary.name_on(self, id: Str, screen: Int) -> Text {
+  @screens[..screen + 1].last_where(it => it.project.has(id))?.project.get(id)?.name else never
+}
+
+fn Diary.present_path(self, folders: [Text]) -> Text {
+  if folders.is_empty() { return "Top level" }
+  folders.map(id => @name_on(id, @screens.size - 1)).join(" / ")
+}
+
+// This holds of every entry, even where it's open which folders its old side should have.
+fn Diary.has_no_lost_name(self, entry: Entry) -> Bool {
+  entry.listed_in.all(it => it.name == @name_on(it.id, @screens.size - 1))
+    and entry.differences.all(difference => {
+      :folder(from, _) = without_note(difference) else return true
+      from == "Top level"
+        or from.split_text(" / ").list().all(name => layout[..4].any(it => @may_call(it.0, name)))
+    })
 }
 
 // An edit changes no entry, nor its authors or time, but those for that item and what's inside it.
-// A note follows its folder, and `has_right_note` judges that.
-fn Diary.check_bystanders(self, edited: Str) {
+// A note follows its folder, and `has_right_note` judges that. So does a name in a heading, and on
+// an old side if they've changed it themselves.
+fn Diary.check_bystanders(self, edited: Str, is_own: Bool) {
+  [was, now] = @screens[@screens.size - 2..].map(it => it.project.get(edited)) else never
+  is_renamed =
+    was is some(folder) and folder.is_folder() and (now?.name else folder.name) != folder.name
   [earlier, later] = @screens[@screens.size - 2..].map(screen => {
-    screen.entries
+    others = screen.entries
       .filter(it => it.id != edited and not trail_in(@now(), it.id).has(edited))
       .map(it => Entry {
         ..it,
         differences: it.differences.map(without_note),
         note: it.note.map(span => NoteSpan { ..span, end: span.start }),
       })
+
+    if not is_renamed { return others }
+    others.sorted_by(it => copy it.id).map(entry => Entry {
+      ..if is_own { without_old_names(entry) } else { entry },
+      listed_in: entry.listed_in.map(it => if it.id == edited {
+        Crumb { ..it, name: "" }
+      } else {
+        it
+      }),
+    })
   }) else never
 
   if earlier != later { fail Complaint.changed_others(earlier, later) }
@@ -518,7 +559,9 @@ fn Diary.mark(edit self, edit db: State, screen: Int, shown: List<Text>) {
   unmarked = listed.filter(it => not shown.has(it.id))
   if marks_in(db) != marks_in(paused) { fail Complaint.marked_later_edit }
 
-  if entries_in(paused) != unmarked { fail Complaint.changed_others(unmarked, entries_in(paused)) }
+  if not are_alike(unmarked, entries_in(paused), @screens.map(it => it.project)) {
+    fail Complaint.changed_others(unmarked, entries_in(paused))
+  }
 
   if unmarked.is_empty() { @caught_up = max(@caught_up, screen) }
   chosen = access.own_choices(db, bo())
@@ -638,7 +681,7 @@ fn judge_run(steps: [Step]) {
     diary.screens.push(screen_of(db))
     var own_edit: OwnEdit? = none
     if step.subject() is some(i) {
-      diary.check_bystanders(ids[i])
+      diary.check_bystanders(ids[i], is_own)
       if is_own and db.revision > earlier.revision {
         was = outline.details(bo(), earlier, ids[i]).snapshot.item
         own_edit = OwnEdit { id: ids[i], screen: diary.screens.size - 1, was }
@@ -658,6 +701,10 @@ fn judge_run(steps: [Step]) {
 
       if entries.first_where(it => it.authors != ["Cy"]) is some(entry) {
         fail Complaint.told_of_own_edit(entry)
+      }
+
+      if entries.first_where(it => not diary.has_no_lost_name(it)) is some(entry) {
+        fail Complaint.lost_name(entry)
       }
 
       expect entries == entries.sorted_by(it => not it.is_yours)
@@ -743,6 +790,12 @@ const never_called_new: List<List<Step>> = [
 test "or among folders that take each other's names" {
   set_time_limit(5m)
   expect shortest_complaint(namesake_run(each(1..=40))) == none
+}
+
+test "or when the reader gives some of those names" {
+  set_time_limit(5m)
+  seed = each(1..=40)
+  expect shortest_complaint(shared(namesake_run(seed), seed)) == none
 }
 
 // The two folders at the top begin by swapping names, so that many moves are between namesakes.

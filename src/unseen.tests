@@ -6,7 +6,7 @@ import server/scenarios { TestClient }
 import ../share/choices { Choice }
 import ../share/item { Item, Status, root_id }
 import ../share/snapshot { Difference }
-import ./catch_up { Report, report_for }
+import ./catch_up { Entry, Report, report_for }
 import ./items { add_folder, add_task, give_to, move_to, remove, rename_to, set_to }
 import ./main { play }
 import ./outline
@@ -344,11 +344,32 @@ fn Model.check(self, ids: [Text], report: Report) {
 // every other entry just as it was.
 fn Model.check_nothing_hidden(self, screen: Report, shown: [Text], before: Report, after: Report) {
   others = before.entries.filter(it => not shown.has(it.id))
-  if screen.revision == before.revision { expect after.entries == others }
+  if screen.revision == before.revision { expect are_alike(others, after.entries, @screens) }
   for entry in others {
     is_edited = @as_last_seen(entry.id) != @screens.last()?.get(entry.id)
     expect not is_edited or after.entries.any(it => it.id == entry.id)
   }
+}
+
+// Once a folder has been renamed, marking can change the names on an old side. judge.tests checks
+// those.
+pub fn are_alike(before: [Entry], after: [Entry], screens: [Project]) -> Bool {
+  has_renamed = screens.any(project => {
+    project.any((id, it) => it.is_folder() and screens[0].get(id)?.name != some(it.name))
+  })
+
+  before == after or (has_renamed and before.map(without_old_names) == after.map(without_old_names))
+}
+
+pub fn without_old_names(take entry: Entry) -> Entry {
+  for edit difference in entry.differences {
+    if difference is :folder(from, to) {
+      plain = if entry.note is none { from } else { to }
+      difference = :folder("{plain.split_text(" / ").list().size} levels", to)
+    }
+  }
+
+  Entry { ..entry, note: none }
 }
 
 fn Model.as_last_seen(self, id: Str) -> Item? {
@@ -504,15 +525,19 @@ pub fn restoring_run(seed: Int) -> List<Step> {
   steps
 }
 
-// One of the other runs, with each edit made by either the reader or their colleague.
 pub fn shared_run(seed: Int) -> List<Step> {
-  var rng = random.new(u64(seed) + 1000), steps: List<Step> = [:choose(1 + rng.below(4), :ignore)]
   plain = match seed % 3 {
     0 => busy_run(seed)
     1 => restless_run(seed)
     else => assigning_run(seed)
   }
 
+  shared(plain, seed)
+}
+
+// One of the other runs, with each edit made by either the reader or their colleague.
+pub fn shared(plain: [Step], seed: Int) -> List<Step> {
+  var rng = random.new(u64(seed) + 1000), steps: List<Step> = [:choose(1 + rng.below(4), :ignore)]
   for step in plain[..60] {
     if step.subject() is not none and rng.below(2) == 0 {
       steps += [:edit_as(true), step, :edit_as(false)]
