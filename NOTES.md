@@ -29,6 +29,7 @@
 15. A task has one assignee or nobody, and a folder has none. Only someone who's invited or active can be chosen, and no task that exists belongs to a withdrawn invitee.
 16. Assigning gives away nobody's email address, choices or marks.
 17. An edit that you make counts as seen by you, at once, so you get no entry for just your own edits. That never covers a colleague's change to a value that you didn't set, and makes no difference to what anyone else is told.
+18. No entry calls a folder by a name that you know it has lost.
 
 ## Other rules
 - A task with no choice above it is reported. To hear of only a few folders, ignore the whole project and watch those.
@@ -52,7 +53,9 @@
 - A folder that's listed as entering or leaving with a folder above it counts as having moved too. Marking just its new name covers no move for what's inside.
 - Today's choices judge both ends of a move that you haven't marked. Changing a choice never makes anything else "enter" or "leave", and nor does marking.
 - A task or folder that enters is compared with how you last saw it: as in the last entry for it that you marked, or else as it was when you joined. If it didn't exist then, it's compared with how it was in an ignored folder when you last marked everything as seen, and otherwise it's new.
-- An entry shows the folders above a task's old one with the names and places that they had when you last marked everything as seen, unless that would change what else it says.
+- An entry shows the folders above a task's old one in the places that they had when you last marked everything as seen, unless that would change what else it says.
+- On a move's old side, a folder has the name that it had when you last saw the task there, or at the latest of these if that's later: your last marking of everything, your marking of the folder's entry, unless it's a Deleted one, and your own rename of it.
+- A heading, and the folder beside one of your tasks, has each folder's present name, or its last if it's deleted. Names make no difference to which entries you get.
 - Where both sides of an entry's move have the same folder names, capitals included, the first folder in the old path that's a different folder from its namesake gets a note: "(now PATH)", with its full path today, or "(deleted)". A note isn't struck through. Histories have no notes, and a note that changes isn't counted as a change that's waiting.
 - The catch-up list holds still while it's open, and says when more is waiting, which your own edits never count as. It has up to 200 entries, and the rest follow. With a filter on, the button marks only those shown.
 - A double click, tap or Enter marks just what one press would. A second press in the same place is dropped for half a second, and one elsewhere counts.

@@ -9,12 +9,13 @@ import ../share/snapshot { Crumb, Difference, NoteSpan }
 import ./access
 import ./account
 import ./credit
+import ./folder_names
 import ./history
 import ./marking
 import ./move_note
 import ./net_effect
 import ./state { Change, State }
-import ./unseen { Unseen }
+import ./unseen { Reader, Unseen }
 
 pub type Effect = net_effect.Effect
 
@@ -50,14 +51,14 @@ export query report(user: User, db: State) -> Report {
   spec waiting = unseen.up_to(db, own, db.revision)
   claim succeeds and result.revision == db.revision and result.total == waiting.size
   claim succeeds and every entry in result.entries {
-    any news in waiting { tells(db, user, entry, news) }
+    any news in waiting { tells(db, own, entry, news) }
   }
 
   // Nothing is left out, unless the list is full.
   claim succeeds and result.entries.size == min(waiting.size, 200)
   claim if succeeds and waiting.size <= 200 {
     every news in waiting {
-      any entry in result.entries { tells(db, user, entry, news) }
+      any entry in result.entries { tells(db, own, entry, news) }
     }
   }
 
@@ -68,15 +69,15 @@ export query report(user: User, db: State) -> Report {
 
   claim if succeeds and result.entries.any(it => not it.is_yours) {
     every news in waiting {
-      not news.is_for(user.id) or any entry in result.entries { tells(db, user, entry, news) }
+      not news.is_for(user.id) or any entry in result.entries { tells(db, own, entry, news) }
     }
   }
 
   reader = access.reader(db, user)
-  found = in_reading_order(unseen.up_to(db, reader, db.revision), user)
+  found = in_reading_order(db, unseen.up_to(db, reader, db.revision), user)
   Report {
     revision: db.revision,
-    entries: found[..min(found.size, max_entries)].map(news => describe(db, user, news)),
+    entries: found[..min(found.size, max_entries)].map(news => describe(db, reader, news)),
     total: found.size,
     caught_up_at: reader.bookmark.caught_up_at,
     last_edit: reader.last_edit,
@@ -154,13 +155,14 @@ export mutation mark_seen(
 }
 
 // Whether an entry shows an item with its effect, and with just the values that differ.
-spec fn tells(db: State, user: User, entry: Entry, news: Unseen) -> Bool {
+spec fn tells(db: State, reader: Reader, entry: Entry, news: Unseen) -> Bool {
   opaque
   entry.id == news.id
     and entry.effect == news.effect
-    and entry.is_yours == news.is_for(user.id)
+    and entry.is_yours == news.is_for(reader.id)
     and some(entry.subject) == (news.after else news.before)?.item
-    and if news.before is some(before) and news.after is some(after) {
+    and if news.before is some(seen) and news.after is some(after) {
+      before = folder_names.as_known(db, reader, seen, news.since)
       own = snapshot.differences(before, after)
       plain = if news.effect is :entered | :left and before.item.folder_id == after.item.folder_id {
         own + [snapshot.move_between(before, after)]
@@ -182,44 +184,46 @@ spec fn tells(db: State, user: User, entry: Entry, news: Unseen) -> Bool {
     }
 }
 
-fn describe(db: State, user: User, news: Unseen) -> Entry {
-  claim tells(db, user, result, news) and result.is_yours == news.is_for(user.id)
+fn describe(db: State, reader: Reader, news: Unseen) -> Entry {
+  claim tells(db, reader, result, news) and result.is_yours == news.is_for(reader.id)
 
-  causes = credit.causes(db, user.id, news)
-  (differences, note) = differences_in(db, news)
+  causes = credit.causes(db, reader.id, news)
+  (differences, note) = differences_in(db, reader, news)
   Entry {
     id: news.id,
     effect: news.effect,
-    is_yours: news.is_for(user.id),
+    is_yours: news.is_for(reader.id),
     subject: news.latest().item,
-    listed_in: listed_in(news, user),
+    listed_in: listed_in(db, news, reader.id),
     differences,
     note,
-    authors: author_names(db, user, causes),
+    authors: author_names(db, reader.id, causes),
     at: causes.last()?.at else panic("nothing differs without an edit"),
   }
 }
 
-fn listed_in(news: Unseen, user: User) -> List<Crumb> {
-  if news.effect is :left and not news.is_for(user.id) and news.before is some(before) {
-    before.path
+fn listed_in(db: State, news: Unseen, user_id: Str) -> List<Crumb> {
+  is_by_old_place = news.after is none or (news.effect is :left and not news.is_for(user_id))
+  if is_by_old_place and news.before is some(before) {
+    folder_names.as_today(db, before.path)
   } else {
     news.latest().path
   }
 }
 
-fn author_names(db: State, user: User, causes: [Change]) -> List<Text> {
+fn author_names(db: State, user_id: Str, causes: [Change]) -> List<Text> {
   var names = List<Text>()
   for id in Set.of(causes.map(change => change.author_id)) {
-    names.push(if id == user.id { "you" } else { account.name_of(db, id) })
+    names.push(if id == user_id { "you" } else { account.name_of(db, id) })
   }
 
   names
 }
 
 // Also returns where the note is, if there's a move with one among them.
-fn differences_in(db: State, news: Unseen) -> (List<Difference>, NoteSpan?) {
-  (some(before), some(after)) = (news.before, news.after) else return ([], none)
+fn differences_in(db: State, reader: Reader, news: Unseen) -> (List<Difference>, NoteSpan?) {
+  (some(seen), some(after)) = (news.before, news.after) else return ([], none)
+  before = folder_names.as_known(db, reader, seen, news.since)
   var found = snapshot.differences(before, after)
   if news.was_carried() { found.push(snapshot.move_between(before, after)) }
   if found.last() is some(:folder(_, now))
@@ -231,21 +235,21 @@ fn differences_in(db: State, news: Unseen) -> (List<Difference>, NoteSpan?) {
   (found, none)
 }
 
-fn in_reading_order(waiting: [Unseen], user: User) -> List<Unseen> {
+fn in_reading_order(db: State, waiting: [Unseen], user: User) -> List<Unseen> {
   claim is_permutation(result, waiting)
   claim every j in 0..result.size {
     every i in 0..j { result[i].is_for(user.id) or not result[j].is_for(user.id) }
   }
 
-  waiting.sorted_by(it => reading_order(it, user))
+  waiting.sorted_by(it => reading_order(db, it, user))
 }
 
 // The reader's own come first. After that, this keeps each folder's entries together, with its
 // subfolders' after them.
-fn reading_order(news: Unseen, user: User) -> (Bool, List<Text>, Bool, Text) {
+fn reading_order(db: State, news: Unseen, user: User) -> (Bool, List<Text>, Bool, Text) {
   claim result.0 != news.is_for(user.id)
 
   subject = news.latest().item
-  folders = listed_in(news, user).map(crumb => unicode.lower(crumb.name))
+  folders = listed_in(db, news, user.id).map(crumb => unicode.lower(crumb.name))
   (not news.is_for(user.id), folders, not subject.is_folder(), unicode.lower(subject.name))
 }

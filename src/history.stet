@@ -175,6 +175,13 @@ pub fn as_deleted(db: State, id: Str, revision: Int) -> Item? {
   none
 }
 
+// An item that had been deleted has its last name, and one that hadn't been added has none.
+pub fn name_at(db: State, id: Str, revision: Int) -> Text? {
+  claim if item_at(db, id, revision) is some(found) { result == some(found.name) }
+
+  (item_at(db, id, revision) else as_deleted(db, id, revision))?.name
+}
+
 // Returns an item as it is, or as it was just before it was deleted.
 pub fn last_known(db: State, id: Str) -> Snapshot? {
   for row in db.changes.all().under(id).reversed() {

@@ -76,7 +76,7 @@ test "what enters and was never marked is compared with how it was when they joi
     move_to(ann, extras, website)
     expect news_for(maya) == [
       "entered Spares, Extras > Spares, Website / Sprint 1 > Website",
-      "entered Icons, To do > Done, Website / Sprint 1 / Extras > Website / Spares",
+      "entered Icons, To do > Done, Website / Sprint 1 / Spares > Website / Spares",
     ]
   })
 }

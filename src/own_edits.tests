@@ -115,7 +115,7 @@ test "your edit hides no colleague's change to another value, nor their move of 
     rename_to(ann, sprint, "Sprint 1")
     expect told(ann) == [
       "left Sprint 1, Website > Backlog, by Tom",
-      "left Links, Website / Sprint > Backlog / Sprint 1, by Tom",
+      "left Links, Website / Sprint 1 > Backlog / Sprint 1, by Tom",
     ]
   })
 }

@@ -336,7 +336,7 @@ fn Unseen.may_replace(self, news: Unseen, reader: Reader) -> Bool {
     :added => @effect is :added | :entered
       or (@effect is :changed and @before is some(was) and not reader.follows(was))
     :entered => false
-    // Its folders then have the names that the reader knows them by.
+    // Its folders are then in the places where the reader knows them to be.
     else => @effect == news.effect and @before?.item == news.before?.item
   }
 }
