@@ -2,9 +2,9 @@
 // order either way, so these measure it.
 import calls { Edit }
 import test_tabs { BoundingBox, BrowserTab, css }
-import server/scenarios { TestClient }
+import server/scenarios { TestClient, wait }
 import ../catch_up { mark_all, report_for }
-import ../items { add_folder, give_to, move_to, rename_to }
+import ../items { add_folder, add_task, give_to, move_to, rename_to }
 import ../main { play }
 import ../sample { Office, office }
 import ../state { UserName }
@@ -59,5 +59,62 @@ test "an arrow points from the old value to the new one, in Arabic and Hebrew to
     tab.visit("/tasks?id={logo}")
     check_arrows(tab, 6)
     check_icons(tab)
+  })
+}
+
+// Each gets a Hebrew letter at its end. The last has the marks that end an isolated run of text and
+// reverse what follows.
+const names = ["Plain", "שלום!", "2 مسودة", "\u{2069}\u{202E}abc"]
+
+test "no name moves anything that's drawn beside it" {
+  set_time_limit(5m)
+  (was, now) = ("{names[each(0..4)]}א", "{names[each(0..4)]}ב")
+  play(() => {
+    Office { admin, ann, tom, maya, ann_id, tom_id, logo, menu, .. } = office()
+    take_name(tom, was)
+    take_name(ann, now)
+    (one, two) = (add_folder(tom, was), add_folder(tom, now))
+    rename_to(tom, logo, was)
+    for id in [copy logo, copy menu] { move_to(tom, id, one) }
+    give_to(tom, logo, tom_id)
+    mark_all(maya, report_for(maya))
+    rename_to(tom, logo, now)
+    move_to(tom, logo, two)
+    give_to(ann, logo, ann_id)
+
+    // Menu's move has a note, and the two folders have an entry each.
+    rename_to(tom, one, "{now}2")
+    move_to(tom, menu, add_folder(tom, was))
+    _ = add_task(admin, "By a Latin name")
+    tab = maya.open_tab("/")
+    check_arrows(tab, 5)
+    check_icons(tab)
+    note = tab.bounding_box(css(".note"))
+    expect is_left_of(tab.bounding_box(css("dd:has(.note) del")), note)
+    expect is_left_of(note, tab.bounding_box(css("dd:has(.note) .arrow")))
+
+    // Each time is in one piece, and so is as wide as the one after the Latin name.
+    wait(5m)
+    expect Set.of(tab.bounding_boxes(css(".entry time")).map(it => it.width.to_fixed(0))).size == 1
+
+    tab.visit("/tasks?id={logo}")
+    check_arrows(tab, 6)
+    check_icons(tab)
+  })
+}
+
+test "an icon stays on its name's line, on a phone" {
+  play(() => {
+    Office { ann, tom, maya, ann_id, tom_id, logo, .. } = office()
+    take_name(ann, "שרה בת אברהם")
+    take_name(tom, "דוד בן ישי מבית לחם יהודה")
+    give_to(tom, logo, tom_id)
+    mark_all(maya, report_for(maya))
+    give_to(tom, logo, ann_id)
+    tab = maya.open_tab("/")
+    for width in 320..=480 by 20 {
+      tab.resize(width, 800)
+      check_icons(tab)
+    }
   })
 }
