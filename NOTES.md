@@ -59,6 +59,7 @@
 - Where both sides of an entry's move have the same folder names, capitals included, the first folder in the old path that's a different folder from its namesake gets a note: "(now PATH)", with its full path today, or "(deleted)". A note isn't struck through. Histories have no notes, and a note that changes isn't counted as a change that's waiting.
 - The catch-up list holds still while it's open, and says when more is waiting, which your own edits never count as. It has up to 200 entries, and the rest follow. With a filter on, the button marks only those shown.
 - A double click, tap or Enter marks just what one press would. A second press in the same place is dropped for half a second, and one elsewhere counts.
+- In any script, an old value is drawn before its arrow and the new one after it, from left to right, and a person's icon stays beside their name.
 - An entry names only the people whose edits lasted. Whoever moved a folder is named for a task inside only if the task entered or left without moving itself, and was in that folder both before and after.
 - A newcomer's catch-up starts from when they were invited. Sending the invitation again doesn't change that, unless it was withdrawn.
 - People who are invited or disabled hold their names too. A name is free once its owner changes it, or their invitation is withdrawn.

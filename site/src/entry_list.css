@@ -16,6 +16,8 @@ ul { margin: 0; padding: 0; list-style: none }
 .subject a { color: inherit; font-weight: 600; text-decoration: none; overflow-wrap: anywhere }
 .subject a:hover { text-decoration: underline }
 .subject small { grid-column: 2; overflow-wrap: anywhere }
+/* Otherwise a right-to-left name would draw in the next one, and the number that starts the time. */
+.author { display: inline-block }
 
 .what { display: grid; gap: .375rem }
 .effect { display: flex; align-items: center; gap: .375rem; margin: 0; font-size: .8125rem; font-weight: 600 }

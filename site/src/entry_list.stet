@@ -50,7 +50,12 @@ view EntryRow(entry: Entry, people: Assignees, on.mark) {
       <a href="/tasks?id={entry.id}">{entry.subject.name}</a>
       if entry.is_yours { <small class="place">{path_text(entry.listed_in)}</small> }
       <small class="muted">
-        "By {entry.authors.join(", ")} · " <RelativeTime at={entry.at} is_past={true}/>
+        "By "
+        for i, name in entry.authors key i {
+          if i > 0 { ", " }
+          <span class="author">{name}</span>
+        }
+        " · " <RelativeTime at={entry.at} is_past={true}/>
       </small>
     </div>
     <div class="what">

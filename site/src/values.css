@@ -5,7 +5,7 @@
 .blocked { color: var(--destructive) }
 .done { color: var(--success) }
 
-.person { overflow-wrap: anywhere }
+.person { display: inline-block; overflow-wrap: anywhere; text-decoration: inherit }
 .person :global(svg) { display: inline; margin-inline-end: .25rem; vertical-align: -.15em }
 /* As a box of its own, this isn't struck through with an old value. It's true today. */
 .disabled { display: inline-block; white-space: pre; font-size: .8125rem }
@@ -16,4 +16,7 @@ dt { font-size: .8125rem; font-weight: 400; color: var(--muted-foreground) }
 dd { margin: 0; overflow-wrap: anywhere }
 del { color: var(--muted-foreground); background: none; text-decoration-color: color-mix(in srgb, currentColor 45%, transparent) }
 ins { color: inherit; background: none; font-weight: 500; text-decoration: none }
+/* In a box of its own, a name in any script is ordered apart from the arrow and the other side. */
+del, ins, .note { display: inline-block; baseline-source: first }
+.note, .note + del { white-space: pre-wrap }
 .arrow { padding-inline: .25rem; color: var(--muted-foreground) }
