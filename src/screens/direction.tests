@@ -1,20 +1,14 @@
 // Where values are drawn when their letters run from right to left. The page's text is in the right
 // order either way, so these measure it.
-import calls { Edit }
 import test_tabs { BoundingBox, BrowserTab, css }
-import server/scenarios { TestClient, wait }
+import server/scenarios { wait }
+import ../account { take_name }
 import ../catch_up { mark_all, report_for }
 import ../items { add_folder, add_task, give_to, move_to, rename_to }
 import ../main { play }
 import ../sample { Office, office }
-import ../state { UserName }
-import ../account
 
 with scenarios, test_tabs
-
-fn take_name(member: TestClient, name: UserName) {
-  _ = member.send(Server.account.rename(Edit.of(member.send(Server.account.my_name()), name)))
-}
 
 fn is_left_of(a: BoundingBox, b: BoundingBox) -> Bool { a.x + a.width <= b.x + 0.5 }
 

@@ -1,0 +1,108 @@
+// What an open catch-up says is waiting, while its list holds still.
+import test_tabs { BrowserTab, css }
+import server/scenarios { wait }
+import ../../share/item { root_id }
+import ../account { take_name }
+import ../items { add_folder, add_task, give_to, move_to, remove, rename_to, set_to }
+import ../main { play }
+import ../own_edits { restore }
+import ../sample { Office, office }
+
+with scenarios, test_tabs
+
+// This first gives the page time to hear of the last edit.
+fn notice(tab: BrowserTab) -> Text {
+  wait(15s)
+  tab.texts(css(".more p")).join("")
+}
+
+const one_more = "1 more change is waiting."
+const some_gone = "Some of these no longer apply."
+
+test "a new name for a person or a folder, or that folder's move, isn't news of the tasks" {
+  play(() => {
+    Office { tom, maya, sprint, .. } = office()
+    tasks = ["A", "B", "C", "D", "E"].map(name => add_task(tom, name, sprint))
+    tab = maya.open_tab("/")
+    take_name(tom, "Thomas")
+    expect notice(tab) == "" and not tab.is_visible("Update the list")
+    rename_to(tom, sprint, "Past")
+    expect notice(tab) == one_more
+    move_to(tom, sprint, root_id)
+    expect notice(tab) == one_more
+    set_to(tom, tasks[2], :done)
+    expect notice(tab) == "2 more changes are waiting."
+    expect tab.texts(css("main h2")) == ["Website / Sprint"]
+  })
+}
+
+test "nor is a change that's made again, and one that's undone has only gone" {
+  play(() => {
+    Office { ann, tom, maya, logo, .. } = office()
+    set_to(tom, logo, :blocked)
+    rename_to(tom, logo, "Brand")
+    tab = maya.open_tab("/")
+    set_to(ann, logo, :done)
+    expect notice(tab) == one_more
+    set_to(ann, logo, :blocked)
+    expect notice(tab) == ""
+    rename_to(ann, logo, "Logo")
+    expect notice(tab) == some_gone
+  })
+}
+
+test "a move to a namesake is news, and so is leaving with a folder" {
+  play(() => {
+    Office { tom, maya, website, backlog, logo, sprint, menu, .. } = office()
+    move_to(tom, logo, sprint)
+    set_to(tom, menu, :done)
+    tab = maya.open_tab("/")
+    rename_to(tom, sprint, "Past")
+    move_to(tom, logo, add_folder(tom, "Sprint", website))
+    expect notice(tab) == "3 more changes are waiting."
+    move_to(tom, sprint, backlog)
+    expect notice(tab) == "4 more changes are waiting."
+  })
+}
+
+test "your edit of a new task isn't news, even if a colleague changes it and changes it back" {
+  play(() => {
+    Office { ann, tom, tom_id, website, .. } = office()
+    poster = add_task(tom, "Poster", website)
+    give_to(tom, poster, tom_id)
+    tab = ann.open_tab("/")
+    rename_to(ann, poster, "Flyer")
+    set_to(tom, poster, :done)
+    set_to(tom, poster, :to_do)
+    expect notice(tab) == ""
+    give_to(tom, poster, none)
+    expect notice(tab) == one_more
+  })
+}
+
+test "nor is your taking an entry out of sight, but what your restore brings back is" {
+  play(() => {
+    Office { ann, tom, backlog, logo, sprint, menu, .. } = office()
+    move_to(tom, logo, sprint)
+    set_to(tom, menu, :done)
+    remove(tom, menu)
+    tab = ann.open_tab("/")
+    move_to(ann, sprint, backlog)
+    expect notice(tab) == some_gone
+    restore(ann, menu)
+    expect notice(tab) == one_more
+  })
+}
+
+test "an entry on a full screen isn't counted for losing its place among the first 200" {
+  set_time_limit(2m)
+  play(() => {
+    Office { tom, maya, website, .. } = office()
+    tasks = List.filled_by(200, i => add_task(tom, "Task {i.zero_pad(3)}", website))
+    tab = maya.open_tab("/")
+    _ = add_task(tom, "First", website)
+    expect notice(tab) == one_more
+    set_to(tom, tasks[199], :done)
+    expect notice(tab) == "2 more changes are waiting."
+  })
+}
