@@ -446,7 +446,7 @@ pub fn Pick.has(self, ids: [Text], id: Str) -> Bool {
 pub type ScreensAgo = Int where 0 <= it <= 3
 pub type Steps = List<Step> where 20 <= it.size <= 30
 
-fn set_up(ann: TestClient) -> List<Text> {
+pub fn set_up(ann: TestClient) -> List<Text> {
   (a, b) = (add_folder(ann, "A"), add_folder(ann, "B"))
   c = add_folder(ann, "C", a)
   (d, unborn) = (add_folder(ann, "D", c), add_task(ann, "Unborn", c))
@@ -456,11 +456,11 @@ fn set_up(ann: TestClient) -> List<Text> {
   [root_id, a, b, c, d, in_b, in_c, in_d, unborn]
 }
 
-fn project_for(member: TestClient) -> Project {
+pub fn project_for(member: TestClient) -> Project {
   Map.of(member.send(Server.outline.list()), it => (it.id, it.item))
 }
 
-fn make_edit(by: TestClient, first: Project, now: Project, ids: [Text], step: Step) {
+pub fn make_edit(by: TestClient, first: Project, now: Project, ids: [Text], step: Step) {
   match step {
     :rename(i, is_x) if now.has(ids[i]) => rename_to(by, ids[i], if is_x { "X" } else { "Y" })
     :name_after(i, other) if now.has(ids[i]) and first.get(ids[other]) is some(it) => {

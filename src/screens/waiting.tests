@@ -2,11 +2,14 @@
 import test_tabs { BrowserTab, css }
 import server/scenarios { wait }
 import ../../share/item { root_id }
-import ../account { take_name }
-import ../items { add_folder, add_task, give_to, move_to, remove, rename_to, set_to }
+import ../account { joined, take_name }
+import ../catch_up { Entry, report_for }
+import ../items { add_folder, add_task, editor, give_to, move_to, remove, rename_to, set_to }
 import ../main { play }
 import ../own_edits { restore }
 import ../sample { Office, office }
+import ../unseen { Project, busy_run, make_edit, project_for, set_up, values_changed }
+import ../watching { set_choice }
 
 with scenarios, test_tabs
 
@@ -104,5 +107,65 @@ test "an entry on a full screen isn't counted for losing its place among the fir
     expect notice(tab) == one_more
     set_to(tom, tasks[199], :done)
     expect notice(tab) == "2 more changes are waiting."
+  })
+}
+
+// ## Drawn edits
+
+// Whether `entry` tells of something that `other` doesn't. This goes by how the item really
+// differs between the two projects that they were made from.
+fn tells_more(entry: Entry, project: Project, other: Entry?, other_project: Project) -> Bool {
+  rival = other else return true
+  has_moved = entry.differences.any(it => it is :folder(_, _))
+  if entry.effect != rival.effect and (entry.effect is not :changed or has_moved) { return true }
+
+  now = project.get(entry.id) else return false
+  differing = values_changed(other_project.get(entry.id) else return true, now)
+  if entry.effect is :added { return not differing.is_empty() }
+
+  entry.differences.any(it => match it {
+    :name(_, _) => differing.has("name")
+    :status(_, _) => differing.has("status")
+    :assignee(_, _) => differing.has("assignee")
+    :folder(_, _) => differing.has("folder")
+  })
+}
+
+test "the notice counts just the entries that tell of something that the screen doesn't" {
+  set_time_limit(5m)
+  seed = each(1..=12)
+  steps = busy_run(seed).filter(it => it.subject() is not none)[..24]
+  play(() => {
+    tom = editor("Tom")
+    (ids, maya) = (set_up(tom), joined("Maya"))
+    set_choice(maya, ids[1 + seed % 4], :ignore)
+    first = project_for(tom)
+    tab = maya.open_tab("/")
+    var shown = List<Entry>(), then = copy first
+    for i, step in steps {
+      if i % 6 == 0 {
+        tab.reload()
+        (shown, then) = (report_for(maya).entries, project_for(tom))
+      }
+
+      if i % 6 == 1 { take_name(tom, "Tom {i}") }
+      make_edit(tom, first, project_for(tom), ids, step) catch refusal {
+        expect refusal.kind is :invalid
+      }
+
+      (listed, now) = (report_for(maya).entries, project_for(tom))
+      more =
+        listed.count(it => tells_more(it, now, shown.first_where(was => was.id == it.id), then))
+      has_gone =
+        shown.any(it => tells_more(it, then, listed.first_where(later => later.id == it.id), now))
+      expect notice(tab)
+        == if more > 0 {
+          "{more.with_noun("more change is", "more changes are")} waiting."
+        } else if has_gone {
+          some_gone
+        } else {
+          ""
+        }
+    }
   })
 }
