@@ -25,6 +25,8 @@ test "each route keeps users apart" with scenarios {
     :shared_input("POST /_calls/catch_up/mark_seen", "shown"),
     // And may ask whether any task is reported to them.
     :shared_input("POST /_calls/catch_up/reporting", "id"),
+    // Or for their own entries for any tasks.
+    :shared("/_calls/catch_up/entries_for"),
   ])
 }
 

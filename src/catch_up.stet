@@ -9,6 +9,7 @@ import ../share/snapshot { Crumb, Difference, NoteSpan }
 import ./access
 import ./account
 import ./credit
+import ./facts { Fact }
 import ./folder_names
 import ./history
 import ./marking
@@ -21,7 +22,8 @@ pub type Effect = net_effect.Effect
 
 // `subject` is the item as it is, or as it was if it has been deleted. `listed_in` is the folder
 // that it's in, or the one that it left if it's listed under that. There's a `note` on the old side
-// of its move if the two sides would otherwise read the same.
+// of its move if the two sides would otherwise read the same. An open page compares `facts`, to
+// tell news from a change of wording.
 pub data Entry {
   key id: Text,
   effect: Effect,
@@ -32,6 +34,7 @@ pub data Entry {
   note: NoteSpan?,
   authors: List<Text>,
   at: Moment,
+  facts: List<Fact>,
 }
 
 // `total` also counts any entries that didn't fit. They follow once these have been seen.
@@ -82,6 +85,16 @@ export query report(user: User, db: State) -> Report {
     caught_up_at: reader.bookmark.caught_up_at,
     last_edit: reader.last_edit,
   }
+}
+
+// Returns the entries that the items on a screen have now, even those that a report has no room for.
+export query entries_for(user: User, db: State, shown: List<Text>) -> List<Entry> {
+  if shown.size > max_entries { fail calls.invalid("A screen doesn't have that many entries.") }
+
+  reader = access.reader(db, user)
+  shown
+    .filter_map(id => unseen.of_item(db, reader, id, db.revision))
+    .map(news => describe(db, reader, news))
 }
 
 // Why a member hears of an item. `until_marked` is for a task that has left, or is no longer
@@ -199,6 +212,7 @@ fn describe(db: State, reader: Reader, news: Unseen) -> Entry {
     note,
     authors: author_names(db, reader.id, causes),
     at: causes.last()?.at else panic("nothing differs without an edit"),
+    facts: facts.of(db, reader.id, news),
   }
 }
 

@@ -35,7 +35,7 @@ claim never uses state.State.save except [
 ]
 
 // Marking finds the entries just as a report does, so a note can't affect either.
-claim never uses move_note.old_side except [catch_up.report]
+claim never uses move_note.old_side except [catch_up.report, catch_up.entries_for]
 
 fn main() {
   system.private_file_modes()  // so that this machine's other users can't read what it saves

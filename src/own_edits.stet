@@ -81,7 +81,8 @@ pub fn affecting(db: State, user_id: Str, id: Str, since: Int, until: Int) -> Li
   found
 }
 
-fn to_item(db: State, user_id: Str, id: Str, since: Int, until: Int) -> List<OwnEdit> {
+// Returns just those that changed the item itself.
+pub fn to_item(db: State, user_id: Str, id: Str, since: Int, until: Int) -> List<OwnEdit> {
   claim every own in result { is_recorded(db, user_id, id, own, since, until) }
   claim every made: Int {
     if since < made <= until and has_made(db, user_id, id, made) {

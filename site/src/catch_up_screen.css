@@ -6,12 +6,6 @@
 
 /* This floats below the list, so that no button moves from under the pointer when it appears. */
 .more { position: sticky; bottom: 1.5rem; display: grid; justify-content: center; pointer-events: none }
-.more .card {
-  padding: .5rem 1rem;
-  border-color: var(--primary);
-  box-shadow: 0 .5rem 1.5rem rgb(0 0 0 / 18%);
-  pointer-events: auto;
-}
 
 @media (width < 48rem) {
   .more { bottom: 5rem }

@@ -2,11 +2,12 @@
 import icons { Icon }
 import widgets/relative_time { RelativeTime }
 import ../../src/assignees
-import ../../src/catch_up { Effect, Entry, Report }
+import ../../src/catch_up { Effect, Entry }
 import ../../src/watching
 import ./double_press
 import ./entry_list { EntryList }
 import ./layout { Shell }
+import ./more_notice { MoreNotice }
 
 type Filter = all | yours | effect(Effect)
 
@@ -120,42 +121,4 @@ view NothingLeft(has_more: Bool) {
       <a class="button" href="/tasks">"Go to the tasks"</a>
     }
   </div>
-}
-
-// Says how the list on the screen differs from the server's, if it does.
-view MoreNotice(held: Report, latest: Report, on.show) {
-  live shown = held.entries.map(without_note)
-  live current = latest.entries.map(without_note)
-  live has_edited = latest.last_edit > held.revision
-  live more = latest.total - @current.count(entry => is_among(@shown, entry, @has_edited))
-
-  if @shown != @current {
-    <div class="card row">
-      if @more > 0 {
-        <p>"{@more.with_noun("more change is", "more changes are")} waiting."</p>
-      } else {
-        <p>"Some of these no longer apply."</p>
-      }
-      <button class="small" on.click={on.show()}>
-        <Icon name={icons.refresh_cw}/>"Update the list"
-      </button>
-    </div>
-  } else if @more > 0 {
-    <p class="card">"{@more.with_commas()} more will follow once you've seen these."</p>
-  }
-}
-
-// The reader's own edit can reword an entry, which is news only if it tells of a later change.
-fn is_among(shown: [Entry], entry: Entry, has_edited: Bool) -> Bool {
-  shown.any(it => it == entry or (has_edited and it.id == entry.id and it.at >= entry.at))
-}
-
-// A note follows its folder, even an ignored one, and that's no news of the entry's own item.
-fn without_note(entry: Entry) -> Entry {
-  var plain = Entry { ..entry, note: none }
-  for edit difference in plain.differences {
-    if entry.note is not none and difference is :folder(_, now) { difference = :folder(now, now) }
-  }
-
-  plain
 }

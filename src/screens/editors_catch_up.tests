@@ -65,7 +65,8 @@ test "your own edit isn't counted as a change that's waiting, but a colleague's 
     tab = ann.open_tab("/")
     rename_to(ann, logo, "Brand")
     rename_to(ann, website, "Site")
-    expect becomes_true(15s, () => tab.is_visible("Some of these no longer apply."))
+    wait(15s)
+    expect not tab.is_visible("Update the list")
     set_to(tom, menu, :done)
     expect becomes_true(15s, () => tab.is_visible("1 more change is waiting."))
     expect count(tab) == ["2"]
