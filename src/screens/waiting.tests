@@ -169,3 +169,34 @@ test "the notice counts just the entries that tell of something that the screen 
     }
   })
 }
+
+// ## Names on a list that holds still
+
+test "an open list stops using a folder's old name once you've marked its rename" {
+  play(() => {
+    Office { tom, maya, website, sprint, menu, .. } = office()
+    rename_to(tom, sprint, "Past")
+    move_to(tom, menu, website)
+    tab = maya.open_tab("/")
+    _ = add_task(tom, "Poster")
+    tab.click("Mark Past as seen")
+    expect tab.texts(css(".entry dd")) == ["Website / Past → Website"] and notice(tab) == one_more
+  })
+}
+
+test "or renamed it yourself, though a colleague's later change stays off the screen" {
+  play(() => {
+    Office { ann, tom, website, logo, sprint, menu, .. } = office()
+    move_to(tom, menu, website)
+    _ = add_task(tom, "Fresh", sprint)
+    tab = ann.open_tab("/")
+    rename_to(ann, sprint, "Past")
+    expect notice(tab) == "" and tab.texts(css("main h2")) == ["Website", "Website / Past"]
+    expect tab.texts(css(".entry dd")) == ["Website / Past → Website", "To do"]
+
+    set_to(tom, menu, :done)
+    set_to(ann, logo, :done)
+    expect notice(tab) == one_more
+    expect tab.texts(css(".entry dd")) == ["Website / Past → Website", "To do"]
+  })
+}
