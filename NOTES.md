@@ -58,6 +58,7 @@
 - A heading, and the folder beside one of your tasks, has each folder's present name, or its last if it's deleted. Names make no difference to which entries you get.
 - Where both sides of an entry's move have the same folder names, capitals included, the first folder in the old path that's a different folder from its namesake gets a note: "(now PATH)", with its full path today, or "(deleted)". A note isn't struck through. Histories have no notes, and a note that changes isn't counted as a change that's waiting.
 - The catch-up list holds still while it's open. It has up to 200 entries, and the rest follow. With a filter on, the button marks only those shown.
+- When you mark a folder's entry or make an edit, the entries on an open list take their present wording, apart from any that the notice is about.
 - An entry counts as waiting only if it isn't on your screen, or tells of a change that the one there doesn't. Your own edit isn't such a change. Nor is a new name for a person or a folder above it, or that folder's move, unless that takes it in or out of what you watch.
 - If nothing is waiting, but an entry or one of its changes has gone, the page says "Some of these no longer apply." With nothing new or gone, there's no notice.
 - A double click, tap or Enter marks just what one press would. A second press in the same place is dropped for half a second, and one elsewhere counts.

@@ -7,7 +7,7 @@ import ../../src/watching
 import ./double_press
 import ./entry_list { EntryList }
 import ./layout { Shell }
-import ./more_notice { MoreNotice }
+import ./more_notice { MoreNotice, reworded }
 
 type Filter = all | yours | effect(Effect)
 
@@ -34,8 +34,17 @@ view CatchUpScreen() at "/" in Shell {
     queue if running
 
     await Server.catch_up.mark_seen(revision, ids)
+    has_folder = @held.entries.any(entry => ids.has(entry.id) and entry.subject.is_folder())
     @held.entries.retain(entry => not ids.has(entry.id))
+    if has_folder { @held.entries = reworded(@held.entries, @latest) }
     if @shown.is_empty() { @only = :all }
+  }
+
+  // Their own edit can tell them that a folder has lost its name, as marking one can.
+  task follow_own_edits {
+    restart on @latest.last_edit
+
+    @held.entries = reworded(@held.entries, @latest)
   }
 
   <title>"Catch up"</title>

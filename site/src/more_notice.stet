@@ -61,3 +61,11 @@ fn is_news(entry: Entry, shown: Entry, has_edited: Bool) -> Bool {
 fn still_applies(shown: Entry, current: Entry?) -> Bool {
   current is some(entry) and shown.facts.all(it => it is :given(_, _) or entry.facts.has(it))
 }
+
+// Gives each entry the server's present wording, unless something in it is new or has gone.
+pub fn reworded(entries: [Entry], latest: Report) -> List<Entry> {
+  entries.map(shown => {
+    entry = find(latest.entries, shown.id) else return shown
+    if still_applies(shown, entry) and not is_news(entry, shown, has_edited: false) { entry } else { shown }
+  })
+}
