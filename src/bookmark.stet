@@ -88,7 +88,9 @@ pub fn Bookmark.trim_moves(edit self) {
   }
 
   for edit move in @moves {
-    move.unmarked.retain((id, _) => (@seen_existing.get(id) else @seen.get(id) else 0) < move.revision)
+    move.unmarked.retain(
+      (id, _) => (@seen_existing.get(id) else @seen.get(id) else 0) < move.revision
+    )
   }
 }
 

@@ -87,9 +87,20 @@ export query report(user: User, db: State) -> Report {
   }
 }
 
-// Returns the entries that the items on a screen have now, even those that a report has no room for.
+// Returns the entries that the items on a screen have now, even those that a report has no room
+// for.
 export query entries_for(user: User, db: State, shown: List<Text>) -> List<Entry> {
-  if shown.size > max_entries { fail calls.invalid("A screen doesn't have that many entries.") }
+  spec own = access.reader(db, user)
+  claim succeeds == (shown.size <= 200)
+  claim if succeeds {
+    every entry in result {
+      unseen.of_item(db, own, entry.id, db.revision) is some(news) and tells(db, own, entry, news)
+    }
+  }
+
+  if shown.size > max_entries {
+    fail calls.invalid("A screen doesn't have that many entries.")
+  }
 
   reader = access.reader(db, user)
   shown
@@ -164,6 +175,7 @@ export mutation mark_seen(
 
   var reader = access.reader(db, user)
   marking.mark(db, edit reader, shown, revision, tx.now)
+  prove reader.bookmark.keeps(access.own_bookmark(db, user))
   access.save_own_bookmark(edit db, user, tx, reader.bookmark)
 }
 

@@ -70,6 +70,12 @@ fn last_own_rename(db: State, user_id: Str, folder_id: Str, since: Int) -> Int {
 
   var last = since
   for row in db.changes.all().under(folder_id).after((folder_id, since)) {
+    invariant last >= since and every made: Int {
+      if db.changes.row((folder_id, made)) is some(change) and is_rename_by(change, user_id) {
+        made <= last or _rest.rows_left().has((folder_id, made))
+      }
+    }
+
     if is_rename_by(row.value(), user_id) { last = max(last, row.key().1) }
   }
 

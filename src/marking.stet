@@ -70,7 +70,8 @@ pub fn mark(db: State, edit reader: Reader, shown: [Text], revision: Int, now: M
   claim every id in shown { unseen.of_item(db, reader, id, revision) is none }
   claim every id: Text {
     if unseen.of_item(db, reader, id, db.revision) returns entry {
-      entry is not none or not is_edited_in_sight(db, reader, id, reader.last_saw(db, id, db.revision))
+      entry is not none
+        or not is_edited_in_sight(db, reader, id, reader.last_saw(db, id, db.revision))
     }
   }
 

@@ -140,6 +140,9 @@ async function carryOverDeepestTasks() {
   assert.deepEqual(report.entries.at(-1).differences, [
     { folder: [`${above}${name} (now ${above}${oldName}) / ${name}`, `${above}${name} / ${name}`] },
   ]);
+  const shown = report.entries.map((entry) => entry.id);
+  assert.deepEqual(await call("catch_up/entries_for", { shown }), report.entries);
+  await assert.rejects(call("catch_up/entries_for", { shown: [...shown, folder_id] }), /that many/);
   assert.equal((await catchUp()).length, 1002);
 }
 

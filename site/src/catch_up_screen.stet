@@ -36,7 +36,10 @@ view CatchUpScreen() at "/" in Shell {
     await Server.catch_up.mark_seen(revision, ids)
     has_folder = @held.entries.any(entry => ids.has(entry.id) and entry.subject.is_folder())
     @held.entries.retain(entry => not ids.has(entry.id))
-    if has_folder { @held.entries = reworded(@held.entries, @latest) }
+    if has_folder {
+      @held.entries = @held.entries.map(it => reworded(it, @latest))
+    }
+
     if @shown.is_empty() { @only = :all }
   }
 
@@ -44,7 +47,7 @@ view CatchUpScreen() at "/" in Shell {
   task follow_own_edits {
     restart on @latest.last_edit
 
-    @held.entries = reworded(@held.entries, @latest)
+    @held.entries = @held.entries.map(it => reworded(it, @latest))
   }
 
   <title>"Catch up"</title>
@@ -58,7 +61,11 @@ view CatchUpScreen() at "/" in Shell {
         <button
           class="primary"
           disabled={mark_seen.running}
-          on.click={if double_press.is_first(event) { mark_seen(@held.revision, @shown.map(entry => entry.id)) }}
+          on.click={
+            if double_press.is_first(event) {
+              mark_seen(@held.revision, @shown.map(entry => entry.id))
+            }
+          }
         >
           <Icon name={icons.check_check}/>
           if @only is :all { "Mark all as seen" } else { "Mark the {@shown.size} shown as seen" }

@@ -8,7 +8,8 @@ const max_gap_ms = 500.0
 
 var last: Press? = none
 
-// Returns false for the second half of a double click, tap or Enter, whichever button that lands on.
+// Returns false for the second half of a double click, tap or Enter, whichever button that lands
+// on.
 pub fn is_first(event: PointerEvent) -> Bool {
   press = Press {
     time_stamp: event.time_stamp,

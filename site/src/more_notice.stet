@@ -28,9 +28,11 @@ view Notice(held: Report, latest: Report, current: [Entry], on.show) {
     find(current, shown.id) is some(entry) and not is_news(entry, shown, @has_edited)
   })
 
-  live has_gone = held.entries.any(shown => not still_applies(shown, find(current, shown.id)))
-  live has_news =
-    latest.entries.any(entry => is_news(entry, find(held.entries, entry.id) else return true, @has_edited))
+  live has_gone =
+    held.entries.any(shown => not still_applies(shown, find(current, shown.id) else return true))
+  live has_news = latest.entries.any(
+    entry => is_news(entry, find(held.entries, entry.id) else return true, @has_edited)
+  )
 
   if @has_gone or @has_news {
     <div class="card row">
@@ -58,14 +60,14 @@ fn is_news(entry: Entry, shown: Entry, has_edited: Bool) -> Bool {
 }
 
 // An item is as new as it was if they set one of its values.
-fn still_applies(shown: Entry, current: Entry?) -> Bool {
-  current is some(entry) and shown.facts.all(it => it is :given(_, _) or entry.facts.has(it))
+fn still_applies(shown: Entry, entry: Entry) -> Bool {
+  shown.facts.all(it => it is :given(_, _) or entry.facts.has(it))
 }
 
-// Gives each entry the server's present wording, unless something in it is new or has gone.
-pub fn reworded(entries: [Entry], latest: Report) -> List<Entry> {
-  entries.map(shown => {
-    entry = find(latest.entries, shown.id) else return shown
-    if still_applies(shown, entry) and not is_news(entry, shown, has_edited: false) { entry } else { shown }
-  })
+// Gives an entry the server's present wording, unless something in it is new or has gone.
+pub fn reworded(shown: Entry, latest: Report) -> Entry {
+  entry = find(latest.entries, shown.id) else return shown
+  if is_news(entry, shown, has_edited: false) or not still_applies(shown, entry) { return shown }
+
+  entry
 }
