@@ -1,4 +1,4 @@
-// Judges each report by rules 1 to 5, 14 and 17 of NOTES.md, and not by how the server follows
+// Judges each report by rules 1 to 5, 14, 17 and 18 of NOTES.md, and not by how the server follows
 // them. Unlike the model in unseen.tests, it never works out an answer. It knows where each item
 // has really been, and what the reader has marked, and asks only whether they could complain.
 //
