@@ -4,11 +4,14 @@ import server/scenarios { TestClient, anonymous }
 import server/two_worlds
 import ../share/item { root_id }
 import ./account { joined, signed_in }
-import ./catch_up { mark_all, report_for }
-import ./items { add_folder, add_task, editor, give_to, move_to, remove, rename_to, set_to }
+import ./catch_up
+import ./helpers/edits {
+  add_folder, add_task, editor, give_to, move_to, remove, rename_to, restore, set_to,
+}
+import ./helpers/reports { mark_everything, set_choice, set_switch }
+import ./items
 import ./main { play }
 import ./people { id_of, invited }
-import ./watching { set_choice, set_switch }
 
 // This fails if a user can see or change what's another's, or use what's only for admins. It finds
 // each export by itself, so what the whole project shares has to be listed.
@@ -71,7 +74,7 @@ test "not even an admin can tell what a member watches, or what they've seen" wi
     rename_to(admin, drafts, "Sketches")
     move_to(admin, drafts, design)
     remove(admin, drafts)
-    admin.send(Server.items.restore(drafts))
+    restore(admin, drafts)
     admin.send(Server.people.invite("Di", "di@example.com", :member))
     admin.send(Server.people.withdraw(id_of(admin, "Di")))
     try_remaining_calls(admin)
@@ -83,7 +86,7 @@ fn try_remaining_calls(outsider: TestClient) {
   folder = Item { name: "Design", folder_id: root_id, kind: :folder }
   _ = outsider.post_call(Server.items.delete("nothing", Seen.of(folder)))
   _ = outsider.post_call(Server.items.move("nothing", Seen.of(folder.folder_id), root_id))
-  mark_all(outsider, report_for(outsider))
+  mark_everything(outsider)
 }
 
 // This is called for each of two users, on one server. If the test can't make an export work, it
@@ -94,7 +97,7 @@ fn set_up_users(name: Str) -> Customer {
   ((editor, _), (leaver, leaver_id)) =
     (invited("editor-{name}", :editor), invited("left-{name}", :editor))
   for _ in 0..2 { _ = add_task(admin, "Logo") }
-  mark_all(user, report_for(user))
+  mark_everything(user)
   Customer {
     people: [user],
     staff: [copy admin],  // They may see every user's data.

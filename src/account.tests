@@ -3,8 +3,8 @@ import test_tabs { BrowserTab, open_tab }
 import server/scenarios {
   Checkpoint, Reply, TestClient, anonymous, as_user, becomes_true, checkpoint, last_as_reply,
 }
-import ./catch_up { report_for }
-import ./items { set_to }
+import ./helpers/edits { set_to }
+import ./helpers/reports { report_for }
 import ./main { play }
 import ./people { invited }
 import ./sample { Crew, crew }
@@ -41,10 +41,6 @@ pub fn sign_in_by_form(tab: BrowserTab, name: Str, password: Str) {
   tab.type("Email", "{name}@example.com")
   tab.type("Password", password)
   tab.click("Sign in")
-}
-
-pub fn take_name(by: TestClient, name: UserName) {
-  _ = by.send(Server.account.rename(Edit.of(by.send(Server.account.my_name()), name)))
 }
 
 test "signing in takes the right password, which its owner can change" with scenarios, test_tabs {

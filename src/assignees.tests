@@ -3,14 +3,15 @@ import calls { Seen }
 import tasks
 import test_tabs { css }
 import server/scenarios { TestClient, becomes_true }
-import ./account { take_name }
-import ./catch_up { mark_all, news_for, report_for }
-import ./credit { authors_for }
-import ./items { add_task, current, give_to, move_to, remove, rename_to, set_to }
+import ../share/item { Item, Status }
+import ./helpers/edits {
+  add_task, current, give_to, move_to, remove, rename_to, restore, set_to, take_name,
+}
+import ./helpers/reports { authors_for, mark_everything, news_for, report_for }
+import ./items
 import ./main { play }
 import ./people { id_of }
 import ./sample { Office, office }
-import ../share/item { Item, Status }
 
 with scenarios
 
@@ -27,7 +28,7 @@ test "an assignee is a value like any other, and people are compared by who they
     expect tom.open_tab("/tasks?id={logo}").texts(css(".history dd"))
       == ["you → Maya", "Nobody → you"]
 
-    mark_all(maya, report_for(maya))
+    mark_everything(maya)
     give_to(ann, logo, tom_id)
     give_to(ann, logo, maya_id)
     take_name(maya, "May")
@@ -78,7 +79,7 @@ test "someone who's disabled keeps their tasks, but can't be given more" with te
     expect report_for(tom) == report and not tab.is_visible("Update the list")
 
     remove(ann, logo)
-    ann.send(Server.items.restore(logo))
+    restore(ann, logo)
     expect current(ann, logo).assignee == maya_id
     for user_id in [copy maya_id, "", "made-up", "maya@example.com"] {
       expect give_to(ann, idea, user_id) fails e
@@ -133,7 +134,7 @@ test "an invitation can be withdrawn only once its tasks have gone" with test_ta
     Office { admin, ann, tom, maya, menu, .. } = office()
     give_to(ann, menu, invite_cy(admin))
     set_to(ann, menu, each(Status.to_do, :done))
-    mark_all(tom, report_for(tom))
+    mark_everything(tom)
     tab = admin.open_tab("/people")
     tab.click("Change cy@example.com")
     tab.click("Withdraw the invitation")
@@ -143,7 +144,7 @@ test "an invitation can be withdrawn only once its tasks have gone" with test_ta
     remove(ann, menu)
     admin.send(Server.people.withdraw(cy_id))
     expect invite_cy(admin) != cy_id
-    ann.send(Server.items.restore(menu))
+    restore(ann, menu)
     expect current(ann, menu).assignee is none
     expect news_for(tom) == ["changed Menu, withdrawn > Nobody"] and authors_for(tom) == ["Ann"]
     expect give_to(ann, menu, cy_id) fails e and e.message == "That person can't be given tasks."

@@ -2,10 +2,9 @@ import tasks
 import server/scenarios { TestClient, anonymous }
 import ../share/item { root_id }
 import ./account { joined }
-import ./assignees { Assignees }
-import ./items { add_folder, add_task, editor, move_to, remove, rename_to, set_to }
+import ./helpers/edits { add_folder, add_task, editor, move_to, remove, rename_to, restore, set_to }
+import ./helpers/reports { mark_all, mark_everything, mark_one, news_for, report_for, set_choice }
 import ./main { play }
-import ./watching { set_choice }
 
 with scenarios
 
@@ -28,29 +27,6 @@ pub fn team() -> Team {
   Team { ann, bo, design, legal, logo, terms }
 }
 
-pub fn report_for(member: TestClient) -> Report { member.send(Server.catch_up.report()) }
-
-pub fn mark_all(member: TestClient, screen: Report) {
-  member.send(Server.catch_up.mark_seen(screen.revision, screen.entries.map(it => it.id)))
-}
-
-pub fn news_for(member: TestClient) -> List<Text> {
-  people = member.send(Server.assignees.list())
-  report_for(member).entries.map(entry => {
-    values = entry.differences.map(difference => match difference {
-      :name(was, now) | :folder(was, now) => ", {was} > {now}"
-      :status(was, now) => ", {was.label} > {now.label}"
-      :assignee(was, now) => ", {name_in(people, was)} > {name_in(people, now)}"
-    })
-
-    "{entry.effect.name} {entry.subject.name}{values.join("")}"
-  })
-}
-
-fn name_in(people: Assignees, user_id: Text?) -> Text {
-  people.get(user_id else return "Nobody")?.name else "withdrawn"
-}
-
 test "many edits to a task make one entry, from its first values to its last" {
   play(() => {
     Team { ann, bo, logo, .. } = team()
@@ -61,7 +37,7 @@ test "many edits to a task make one entry, from its first values to its last" {
     set_to(ann, logo, :done)
     move_to(ann, logo, root_id)
     expect news_for(bo) == ["changed Badge, Logo > Badge, To do > Done, Design > Top level"]
-    mark_all(bo, report_for(bo))
+    mark_everything(bo)
     expect news_for(bo).is_empty()
   })
 }
@@ -73,7 +49,7 @@ test "what's changed and changed back makes no entry, even beside a change that 
     set_to(ann, logo, :done)
     move_to(ann, logo, legal)
     remove(ann, logo)
-    ann.send(Server.items.restore(logo))
+    restore(ann, logo)
     move_to(ann, logo, design)
     rename_to(ann, logo, "Logo")
     remove(ann, add_task(ann, "A mistake"))
@@ -129,7 +105,7 @@ test "marking an old screen after a newer one brings nothing back" {
     set_to(ann, logo, :blocked)
     old_screen = report_for(bo)
     set_to(ann, logo, :done)
-    mark_all(bo, report_for(bo))
+    mark_everything(bo)
     mark_all(bo, old_screen)
     expect news_for(bo).is_empty()
   })
@@ -144,7 +120,7 @@ test "a watched folder inside an ignored one is reported, and the rest waits unt
     set_to(ann, terms, :done)
     expect news_for(bo) == ["added Urgent", "added Lease", "added Sign"]
 
-    mark_all(bo, report_for(bo))
+    mark_everything(bo)
     set_choice(bo, legal, none)
     expect news_for(bo) == ["changed Terms, To do > Done"]
   })
@@ -168,7 +144,7 @@ test "tasks enter and leave when a folder above them is moved, but not when it's
     move_to(ann, design, legal)
     expect news_for(bo)
       == ["left Art, Design > Art, Top level > Legal", "left Logo, Design > Legal / Art"]
-    mark_all(bo, report_for(bo))
+    mark_everything(bo)
     move_to(ann, design, root_id)
     expect news_for(bo) == ["entered Art, Legal > Top level", "entered Logo, Legal / Art > Art"]
   })
@@ -180,12 +156,12 @@ test "a task that enters is compared with how it was at the last catch-up" {
     lease = add_task(ann, "Draft", legal)
     rename_to(ann, lease, "Lease")
     set_to(ann, logo, :done)
-    mark_all(bo, report_for(bo))
+    mark_everything(bo)
     move_to(ann, lease, design)
     set_to(ann, logo, :blocked)
 
     // Marking another entry mustn't change this one.
-    bo.send(Server.catch_up.mark_seen(report_for(bo).revision, [logo]))
+    mark_one(bo, logo)
     expect news_for(bo) == ["entered Lease, Legal > Design"]
   })
 }

@@ -1,16 +1,12 @@
 import test_tabs
-import server/scenarios { TestClient, wait }
-import ./catch_up { Team, report_for, team }
-import ./items { add_task, editor, move_to, remove, rename_to, set_to }
+import server/scenarios { wait }
+import ./catch_up { Team, team }
+import ./helpers/edits { add_task, editor, move_to, remove, rename_to, restore, set_to }
+import ./helpers/reports { authors_for, report_for, set_choice }
 import ./main { play }
 import ./moves { Studio, studio }
-import ./watching { set_choice }
 
 with scenarios
-
-pub fn authors_for(member: TestClient) -> List<Text> {
-  report_for(member).entries.map(entry => entry.authors.join(" "))
-}
 
 test "an entry names only those whose edits lasted, and has the time of the last" {
   play(() => {
@@ -22,7 +18,7 @@ test "an entry names only those whose edits lasted, and has the time of the last
     renamed = Clock.now()
     wait(1h)
     remove(di, logo)
-    di.send(Server.items.restore(logo))
+    restore(di, logo)
     expect authors_for(bo) == ["cy ann"]
     expect renamed - 1m < report_for(bo).entries[0].at < renamed + 1m
     expect authors_for(cy) == ["ann"]

@@ -2,25 +2,16 @@ import calls { Edit, Seen }
 import error
 import random
 import tasks
-import server/saved_state
-import server/scenarios { TestClient }
+import server/scenarios
 import ../share/item { Item, Name, root_id }
-import ./catch_up { report_for }
-import ./items { add_folder, add_task, current, move_to, remove }
+import ./helpers/edits { add_folder, add_task, current, move_to, nest, remove, restore, too_deep }
+import ./helpers/reports { report_for }
+import ./helpers/transactions { tx_of }
+import ./items
 import ./main { play }
-import ./roles { Role }
 import ./sample { Crew, crew }
 import ./state { State }
 import ./unseen { Project, trail_in }
-
-pub const too_deep = "Folders can go 20 levels deep at most."
-
-// Nests the folders L1 to L20, and returns their ids by level, from the root's.
-pub fn nest(by: TestClient) -> List<Text> {
-  var levels: List<Text> = [root_id]
-  for level in 1..=20 { levels.push(add_folder(by, "L{level}", levels[level - 1])) }
-  levels
-}
 
 test "a folder at level 20 takes a task, but no folder" with scenarios {
   play(() => {
@@ -50,9 +41,9 @@ test "a folder isn't restored while its place is too deep" with scenarios {
     levels = nest(ann)
     remove(ann, levels[20])
     move_to(ann, levels[1], archive)
-    expect ann.send(Server.items.restore(levels[20])) fails e and e.message == too_deep
+    expect restore(ann, levels[20]) fails e and e.message == too_deep
     move_to(ann, levels[1], root_id)
-    ann.send(Server.items.restore(levels[20]))
+    restore(ann, levels[20])
     expect current(ann, levels[20]).folder_id == levels[19]
   })
 }
@@ -77,10 +68,6 @@ test "of a move and an addition that together would go too deep, just one succee
 
 // ## An older project, which is too deep already
 
-fn anns_tx() -> saved_state.Tx {
-  saved_state.fake_tx("ann", Moment.epoch(), Role.editor.rank())
-}
-
 // It has chains of 25, 19, 3 and 1 folders, with a task at the bottom of each.
 fn older_project() -> State {
   var db = State {}
@@ -89,7 +76,7 @@ fn older_project() -> State {
     for level in 1..=length + 1 {
       name = Name.of("{level} of {length}") else never
       added = Item { name, folder_id, kind: if level > length { :task(:to_do) } else { :folder } }
-      db.save(anns_tx(), name, added)
+      db.save(tx_of("ann"), name, added)
       folder_id = name
     }
   }
@@ -125,7 +112,7 @@ fn check_edit(
 
 test "an edit is refused just when it would take a folder down below level 20" {
   set_time_limit(2m)
-  var rng = random.new(u64(each(1..=20))), db = older_project(), tx = anns_tx()
+  var rng = random.new(u64(each(1..=20))), db = older_project(), tx = tx_of("ann")
   var deleted = List<(Text, Item)>()
   for step in 0..150 {
     project = project_in(db)

@@ -1,18 +1,11 @@
 // What an entry calls a folder that has been renamed, when a new one has taken its old name.
-import server/scenarios { TestClient }
-import ../share/snapshot { path_text }
-import ./catch_up { mark_all, news_for, report_for }
-import ./items { add_folder, add_task, give_to, move_to, remove, rename_to, set_to }
+import server/scenarios
+import ./helpers/edits { add_folder, add_task, give_to, move_to, remove, rename_to, set_to }
+import ./helpers/reports { mark_everything, mark_one, news_for, places_for, set_choice }
 import ./main { play }
-import ./own_edits { mark_one }
 import ./sample { Office, office }
-import ./watching { set_choice }
 
 with scenarios
-
-fn places_for(member: TestClient) -> List<Text> {
-  report_for(member).entries.map(it => "{path_text(it.listed_in)}: {it.subject.name}")
-}
 
 test "a task enters from a folder under the name that it had when you marked everything" {
   play(() => {
@@ -20,7 +13,7 @@ test "a task enters from a folder under the name that it had when you marked eve
     set_choice(maya, sprint, :ignore)
     rename_to(tom, website, "Shop")
     _ = add_folder(tom, "Website")
-    mark_all(maya, report_for(maya))
+    mark_everything(maya)
     move_to(tom, menu, website)
     expect news_for(maya) == ["entered Menu, Shop / Sprint > Shop"]
   })
@@ -93,7 +86,7 @@ test "a deleted folder has its last name in a heading, and beside your task" {
     Office { ann, tom, maya, maya_id, backlog, sprint, menu, .. } = office()
     fonts = add_task(ann, "Fonts", sprint)
     give_to(ann, fonts, maya_id)
-    mark_all(maya, report_for(maya))
+    mark_everything(maya)
     rename_to(tom, sprint, "Past")
     move_to(tom, menu, backlog)
     for id in [fonts, copy sprint] { remove(tom, id) }

@@ -1,50 +1,11 @@
 import tasks
-import server/scenarios { TestClient, anonymous, kill, start }
+import server/scenarios { anonymous, kill, start }
 import ./account { joined }
+import ./helpers/edits { add_folder, add_task, current, editor, move_to, remove, rename_to, set_to }
 import ./main { play }
 import ./outline
-import ./people { invited }
 
 with scenarios
-
-// ## Helpers, each of which acts from a screen that's up to date
-
-pub fn editor(name: Str) -> TestClient { invited(name, :editor).0 }
-
-pub fn current(reader: TestClient, id: Str) -> Item {
-  everything = reader.send(Server.outline.list())
-  copy (everything.first_where(it => it.id == id) else panic("not listed")).item
-}
-
-pub fn add_folder(by: TestClient, name: Str, folder_id: Str = root_id) -> Text {
-  by.send(Server.items.add(folder_id, :folder, name))
-}
-
-pub fn add_task(by: TestClient, name: Str, folder_id: Str = root_id) -> Text {
-  by.send(Server.items.add(folder_id, :task(:to_do), name))
-}
-
-pub fn rename_to(by: TestClient, id: Str, name: Name) {
-  _ = by.send(Server.items.rename(id, Edit.of(current(by, id).name, name)))
-}
-
-pub fn move_to(by: TestClient, id: Str, folder_id: Str) {
-  by.send(Server.items.move(id, Seen.of(current(by, id).folder_id), folder_id))
-}
-
-pub fn set_to(by: TestClient, id: Str, status: Status) {
-  by.send(Server.items.set_status(id, Seen.of(current(by, id).status() else :to_do), status))
-}
-
-pub fn give_to(by: TestClient, id: Str, user_id: Text?) {
-  by.send(Server.items.assign(id, Seen.of(current(by, id).assignee), user_id))
-}
-
-pub fn remove(by: TestClient, id: Str) {
-  by.send(Server.items.delete(id, Seen.of(current(by, id))))
-}
-
-// ## Tests
 
 test "an editor adds a task, renames it, moves it, finishes it and deletes it" {
   play(() => {

@@ -8,21 +8,19 @@ import calls { Edit, Seen }
 import random
 import server/backend
 import server/private_rows { Private }
-import server/saved_state
 import ../share/choices { Choice, Choices }
 import ../share/item { Item, Kind, Name, root_id }
 import ../share/snapshot { Crumb, Difference, NoteSpan }
 import ./access
 import ./bookmark { Bookmark }
 import ./catch_up { Effect, Entry }
+import ./helpers/transactions { tx_of }
 import ./items
 import ./outline
-import ./roles { Role }
 import ./state { State }
 import ./unseen {
-  Holder, Pick, Project, Step, Steps, Trail, after_own_edit, are_alike, without_old_names,
-  assigning_run, busy_run, restless_run, restoring_run, shared, shared_run, trail_in,
-  values_changed,
+  Holder, Pick, Project, Step, Steps, Trail, after_own_edit, are_alike, assigning_run, busy_run,
+  restless_run, restoring_run, shared, shared_run, trail_in, values_changed, without_old_names,
 }
 import ./watching
 
@@ -523,10 +521,6 @@ fn Diary.check_own_edit(self, own: OwnEdit, chosen: Choices, before: [Entry], af
 
 fn bo() -> backend.User { backend.fake_user("bo") }
 
-fn tx_of(user_id: Str, seconds: Int = 0) -> backend.Tx {
-  saved_state.fake_tx(user_id, Moment.epoch() + 1s * seconds, Role.editor.rank())
-}
-
 fn entries_in(db: State) -> List<Entry> { catch_up.report(bo(), db).entries }
 
 fn entries_under(take db: State, chosen: Choices, is_on: Bool) -> List<Entry> {
@@ -593,7 +587,8 @@ table id_of(holder: Holder) -> Text? {
 
 fn make_edit(edit db: State, ids: [Text], step: Step, is_own: Bool) {
   // An entry's time then tells which edit it credits.
-  var own_tx = tx_of("bo"), tx = tx_of(if is_own { "bo" } else { "cy" }, db.revision)
+  var own_tx = tx_of("bo")
+  var tx = tx_of(if is_own { "bo" } else { "cy" }, at: Moment.epoch() + 1s * db.revision)
   match step {
     :rename(i, is_x) if db.items.get(ids[i]) is some(it) => {
       name = Name.of(if is_x { "X{i}" } else { "Y{i}" }) else never

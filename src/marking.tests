@@ -1,27 +1,25 @@
 // Bookmarks that were saved before they listed moves. No call can make one, so these use the State.
-import server/backend { Tx, User }
+import server/backend { User }
 import server/private_rows { Private }
-import server/saved_state
 import ../share/item { Item, Kind, Status, root_id }
 import ./access
 import ./bookmark { Bookmark }
+import ./helpers/transactions { tx_of }
 import ./watching
 
 fn maya() -> User { backend.fake_user("maya") }
-fn mayas_tx() -> Tx { saved_state.fake_tx("maya", Moment.epoch()) }
-fn anns_tx() -> Tx { saved_state.fake_tx("ann", Moment.epoch()) }
 
 // Maya has marked the sprint's move to the archive. Menu was in the sprint when she joined.
 fn older_project(is_caught_up: Bool, ignores_archive: Bool, menu_in: Str = "sprint") -> State {
   var db = State {}
   for id in ["website", "archive"] {
-    db.save(anns_tx(), id, Item { name: id, folder_id: root_id, kind: :folder })
+    db.save(tx_of("ann"), id, Item { name: id, folder_id: root_id, kind: :folder })
   }
 
   move_sprint(edit db, "website")
-  db.save(anns_tx(), "menu", Item { name: "Menu", folder_id: "sprint", kind: :task(:to_do) })
+  db.save(tx_of("ann"), "menu", Item { name: "Menu", folder_id: "sprint", kind: :task(:to_do) })
   db.set_name("maya", "Maya")
-  db.save(anns_tx(), "menu", Item { name: "Menu", folder_id: menu_in, kind: :task(:to_do) })
+  db.save(tx_of("ann"), "menu", Item { name: "Menu", folder_id: menu_in, kind: :task(:to_do) })
   move_sprint(edit db, "archive")
 
   var marked = Bookmark { caught_up: if is_caught_up { db.revision } else { 0 } }
@@ -35,7 +33,7 @@ fn older_project(is_caught_up: Bool, ignores_archive: Bool, menu_in: Str = "spri
 }
 
 fn move_sprint(edit db: State, folder_id: Str) {
-  db.save(anns_tx(), "sprint", Item { name: "Sprint 1", folder_id, kind: :folder })
+  db.save(tx_of("ann"), "sprint", Item { name: "Sprint 1", folder_id, kind: :folder })
 }
 
 fn news_in(db: State) -> List<Text> {
@@ -50,7 +48,7 @@ test "a move that was marked with everything else is covered, but a later one is
 }
 
 test "a move that was marked alone doesn't come back" {
-  var db = older_project(is_caught_up: false, ignores_archive: false), tx = mayas_tx()
+  var db = older_project(is_caught_up: false, ignores_archive: false), tx = tx_of("maya", :member)
   watching.choose(maya(), edit db, edit tx, "archive", :ignore)
   expect news_in(db) == []
 }
@@ -61,16 +59,16 @@ test "an entry that may have been left unmarked stays" {
 
 test "a task that follows its folder out of sight is reported, though no choices were saved" {
   var db = older_project(is_caught_up: false, ignores_archive: true, menu_in: "website")
-  var tx = mayas_tx()
+  var tx = tx_of("maya", :member)
   watching.choose(maya(), edit db, edit tx, "archive", :ignore)  // This saves the move.
   kind: Kind = :task(each(Status.to_do, :done))
-  db.save(anns_tx(), "menu", Item { name: "Menu", folder_id: "sprint", kind })
+  db.save(tx_of("ann"), "menu", Item { name: "Menu", folder_id: "sprint", kind })
   expect news_in(db) == ["left menu"]
 }
 
 test "such a move doesn't come back for a task whose edit was left unmarked" {
-  var db = older_project(is_caught_up: false, ignores_archive: false), tx = mayas_tx()
-  db.save(anns_tx(), "menu", Item { name: "Menu", folder_id: "sprint", kind: :task(:done) })
+  var db = older_project(is_caught_up: false, ignores_archive: false), tx = tx_of("maya", :member)
+  db.save(tx_of("ann"), "menu", Item { name: "Menu", folder_id: "sprint", kind: :task(:done) })
   watching.choose(maya(), edit db, edit tx, "website", :ignore)
   expect news_in(db) == ["changed menu"]
 }

@@ -2,12 +2,11 @@
 import server/scenarios { TestClient }
 import ../share/item { root_id }
 import ./account { joined }
-import ./catch_up { mark_all, news_for, report_for }
-import ./items { add_folder, add_task, editor, move_to, remove, rename_to, set_to }
+import ./helpers/edits { add_folder, add_task, editor, move_to, remove, rename_to, restore, set_to }
+import ./helpers/reports { mark_all, mark_everything, mark_one, news_for, report_for, set_choice }
 import ./main { play }
 import ./outline
 import ./sample { Crew, crew }
-import ./watching { set_choice }
 
 with scenarios
 
@@ -33,8 +32,6 @@ pub fn studio() -> Studio {
   (icons, backlog) = (add_task(ann, "Icons", extras), add_folder(ann, "Backlog"))
   Studio { ann, maya: joined("maya"), website, archive, backlog, logo, sprint, menu, extras, icons }
 }
-
-fn mark_everything(member: TestClient) { mark_all(member, report_for(member)) }
 
 // ## Coming back into sight
 
@@ -72,7 +69,7 @@ test "what enters and was never marked is compared with how it was when they joi
     remove(ann, icons)
     set_to(ann, logo, :done)
     mark_everything(maya)
-    ann.send(Server.items.restore(icons))
+    restore(ann, icons)
     move_to(ann, extras, website)
     expect news_for(maya) == [
       "entered Spares, Extras > Spares, Website / Sprint 1 > Website",
@@ -106,10 +103,6 @@ test "the folder that a task left has the name that it had at the last catch-up"
 }
 
 // ## Marking a folder's move
-
-fn mark_one(member: TestClient, id: Str) {
-  member.send(Server.catch_up.mark_seen(report_for(member).revision, [id]))
-}
 
 const sprint_left: List<Text> = [
   "left Sprint 1, Website > Archive",
@@ -270,7 +263,7 @@ test "a task that had gone from the folder unseen isn't covered unless it's put 
     set_choice(maya, extras, none)
     set_choice(maya, archive, :ignore)
     expect news_for(maya) == ["deleted Icons"]
-    ann.send(Server.items.restore(icons))
+    restore(ann, icons)
     expect news_for(maya) == []
   })
 }
@@ -373,7 +366,7 @@ test "a task that follows its folder into sight is reported, though that move wa
     expect news_for(maya) == ["entered Sprint 1, Website > Archive"]
 
     mark_everything(maya)
-    ann.send(Server.items.restore(menu))
+    restore(ann, menu)
     move_to(ann, menu, sprint)
     expect news_for(maya) == ["entered Menu, Website / Sprint 1 > Archive / Sprint 1"]
   })

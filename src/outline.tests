@@ -1,6 +1,6 @@
 import server/scenarios { anonymous }
 import ./account { joined }
-import ./items { add_folder, add_task, editor, move_to, remove, rename_to, set_to }
+import ./helpers/edits { add_folder, add_task, editor, move_to, remove, rename_to, restore, set_to }
 import ./main { play }
 
 test "a new project is empty, and a visitor can't read it" with scenarios {
@@ -22,7 +22,7 @@ test "a history has each edit and its author, with folders as they were named th
     deleted = ann.send(Server.outline.details(logo))
     expect deleted.is_deleted and snapshot.path_text(deleted.snapshot.path) == "Art"
 
-    ann.send(Server.items.restore(logo))
+    restore(ann, logo)
     events = joined("cy").send(Server.outline.details(logo)).events
     expect events.map(it => it.author) == ["ann", "bo", "ann", "bo", "ann"]
     expect events.map(it => it.action) == [

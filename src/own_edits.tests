@@ -2,30 +2,21 @@
 import calls { Edit, Seen }
 import tasks
 import server/backend
-import server/saved_state
-import server/scenarios { TestClient, kill, start }
-import ../share/item { Kind, Status, root_id }
-import ./catch_up { news_for, report_for }
-import ./items { add_folder, add_task, give_to, move_to, remove, rename_to, set_to }
+import server/scenarios { kill, start }
+import ../share/item { Status, root_id }
+import ./catch_up
+import ./helpers/edits {
+  add_folder, add_task, give_to, move_to, remove, rename_to, restore, set_to,
+}
+import ./helpers/reports { mark_one, news_for, report_for, told }
+import ./helpers/transactions { tx_of }
+import ./items
 import ./main { play }
 import ./outline
-import ./roles { Role }
 import ./sample { Office, office }
-import ./state { Change }
+import ./state
 
 with scenarios
-
-// Each entry, with the people whom it names.
-pub fn told(member: TestClient) -> List<Text> {
-  (news, entries) = (news_for(member), report_for(member).entries)
-  List.filled_by(news.size, i => "{news[i]}, by {entries[i].authors.join(" and ")}")
-}
-
-pub fn mark_one(member: TestClient, id: Str) {
-  member.send(Server.catch_up.mark_seen(report_for(member).revision, [id]))
-}
-
-pub fn restore(by: TestClient, id: Str) { by.send(Server.items.restore(id)) }
 
 test "your edits are reported to everyone but you, and that outlasts a restart" {
   is_restarted = each(false, true)
@@ -195,7 +186,7 @@ test "two editors who change one task at once are each told of just the other's 
 
 // No call can make such an edit, so this uses the State.
 test "an edit that an earlier build saved is still reported to its author" {
-  var db = State {}, tx = saved_state.fake_tx("ann", Moment.epoch(), Role.editor.rank())
+  var db = State {}, tx = tx_of("ann")
   for name in ["Logo", "Menu"] {
     db.save(tx, name, Item { name, folder_id: root_id, kind: :task(:to_do) })
   }

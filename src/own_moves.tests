@@ -1,12 +1,13 @@
 // What an editor is told about the items inside a folder that they've moved.
 import server/scenarios
 import ../share/item { root_id }
-import ./items { add_folder, add_task, give_to, move_to, remove, rename_to, set_to }
-import ./main { play }
-import ./own_edits { mark_one, restore, told }
-import ./sample { Crew, Office, crew, office }
-import ./watching { set_choice }
 import ./catch_up
+import ./helpers/edits {
+  add_folder, add_task, give_to, move_to, remove, rename_to, restore, set_to,
+}
+import ./helpers/reports { mark_one, set_choice, told }
+import ./main { play }
+import ./sample { Crew, Office, crew, office }
 
 with scenarios
 

@@ -1,16 +1,16 @@
 // What a member is told about their own tasks, in folders that they ignore.
-import server/scenarios { TestClient }
+import server/scenarios
 import ../share/item { Status }
-import ./catch_up { mark_all, news_for, report_for }
-import ./credit { authors_for }
-import ./items { add_folder, add_task, give_to, move_to, remove, rename_to, set_to }
+import ./helpers/edits {
+  add_folder, add_task, give_to, move_to, remove, rename_to, restore, set_to,
+}
+import ./helpers/reports {
+  authors_for, mark_all, mark_everything, mark_one, news_for, report_for, set_choice, set_switch,
+}
 import ./main { play }
 import ./sample { Office, office }
-import ./watching { set_choice, set_switch }
 
 with scenarios
-
-fn mark_everything(member: TestClient) { mark_all(member, report_for(member)) }
 
 test "a task is reported from when it's given to you until you've seen it taken away" {
   play(() => {
@@ -59,7 +59,7 @@ test "your task leaves with its folder, and is still reported afterward" {
     mark_everything(maya)
     remove(ann, menu)
     expect news_for(maya) == ["deleted Menu"]
-    ann.send(Server.items.restore(menu))
+    restore(ann, menu)
     expect news_for(maya).is_empty()
   })
 }
@@ -114,7 +114,7 @@ test "marking a folder's move covers that move, and not an assignment inside it"
     mark_everything(maya)
     move_to(ann, sprint, archive)
     give_to(ann, menu, maya_id)
-    maya.send(Server.catch_up.mark_seen(report_for(maya).revision, [sprint]))
+    mark_one(maya, sprint)
     set_choice(maya, archive, :ignore)
     expect news_for(maya) == ["changed Menu, Nobody > you"]
     set_switch(maya, false)

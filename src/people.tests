@@ -2,9 +2,9 @@ import calls { Edit }
 import tasks
 import test_tabs { css, open_tab }
 import server/scenarios { TestClient, anonymous, checkpoint, start, wait }
-import ./account { mailed_code, signed_in, take_name }
-import ./catch_up { news_for }
-import ./items { add_task }
+import ./account { mailed_code, signed_in }
+import ./helpers/edits { add_task, take_name }
+import ./helpers/reports { news_for }
 import ./main { play }
 import ./people
 import ./reset

@@ -1,9 +1,8 @@
 // What an editor is told when they restore something whose Deleted entry they've marked.
 import server/scenarios { kill, start }
-import ./catch_up { mark_all, report_for }
-import ./items { add_folder, give_to, move_to, remove, rename_to, set_to }
+import ./helpers/edits { add_folder, give_to, move_to, remove, rename_to, restore, set_to }
+import ./helpers/reports { mark_all, mark_everything, mark_one, report_for, told }
 import ./main { play }
-import ./own_edits { mark_one, restore, told }
 import ./sample { Office, office }
 
 with scenarios
@@ -37,7 +36,7 @@ test "that includes their move, and there's no entry if they only deleted it" {
     remove(tom, logo)
     move_to(tom, menu, website)
     remove(tom, menu)
-    mark_all(ann, report_for(ann))
+    mark_everything(ann)
     for id in [logo, menu] { restore(ann, id) }
     expect told(ann) == ["changed Menu, Website / Sprint > Website, by Tom"]
   })

@@ -2,9 +2,9 @@
 import server/scenarios { TestClient, wait }
 import ../share/item { root_id }
 import ./account { joined, signed_in }
-import ./items { add_folder, add_task, editor, move_to, remove, rename_to, set_to }
+import ./helpers/edits { add_folder, add_task, editor, move_to, remove, rename_to, set_to }
+import ./helpers/reports { set_choice }
 import ./people { invited }
-import ./watching { set_choice }
 
 // Ines and Tom are editors. Maya is a member who has been away. She ignores Backlog and Operations,
 // but watches Operations / Legal.

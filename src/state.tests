@@ -1,5 +1,6 @@
 // These tests break each rule in `State.rules` on purpose. The mutations never do, so nothing else
 // would notice if a rule were weakened or removed.
+import ./helpers/transactions { tx_of }
 import ./seen_move { SeenMove }
 
 const editor = Role.editor.rank()
@@ -18,8 +19,6 @@ fn sample() -> State {
   mark_logo(edit db, "bo", 2)
   db
 }
-
-fn tx_of(user_id: Str) -> saved_state.Tx { saved_state.fake_tx(user_id, Moment.epoch()) }
 
 fn may_save(id: Str, saved: Item?, role: Int = editor) -> Bool {
   is_allowed("ann", role, db => db.save(tx_of("ann"), id, saved))
@@ -51,7 +50,7 @@ test "nobody comes by someone else's name, or “you”" {
 
 test "someone whose name is from an older build may keep it, but can't come back to it" {
   name: UserName = each("bo", "you")
-  var before = sample(), tx = tx_of("ann")
+  var before = sample(), tx = tx_of("ann", :member)
   before.profiles.put("ann", Profile { name, joined: 0 })
   var after = copy before
   after.set_name("ann", name)
@@ -84,7 +83,7 @@ test "no task belongs to a withdrawn invitee" {
   bos = Item { ..task_in("inner"), assignee: "bo" }
   expect may_save("logo", bos) and not may_save("logo", Item { ..bos, assignee: "gone" })
 
-  var before = sample(), tx = saved_state.fake_tx("ann", Moment.epoch(), Role.admin.rank())
+  var before = sample(), tx = tx_of("ann", :admin)
   is_assigned = each(false, true)
   if is_assigned { before.save(tx, "logo", bos) }
   var after = copy before

@@ -6,12 +6,14 @@ import server/scenarios { TestClient }
 import ../share/choices { Choice }
 import ../share/item { Item, Status, root_id }
 import ../share/snapshot { Difference }
-import ./catch_up { Entry, Report, report_for }
-import ./items { add_folder, add_task, give_to, move_to, remove, rename_to, set_to }
+import ./catch_up { Entry, Report }
+import ./helpers/edits {
+  add_folder, add_task, give_to, move_to, remove, rename_to, restore, set_to,
+}
+import ./helpers/reports { report_for, set_choice, set_switch }
 import ./main { play }
 import ./outline
 import ./people { invited }
-import ./watching { set_choice, set_switch }
 
 pub type Project = Map<Text, Item>
 
@@ -469,7 +471,7 @@ pub fn make_edit(by: TestClient, first: Project, now: Project, ids: [Text], step
     :set_status(i, status) if now.has(ids[i]) => set_to(by, ids[i], status)
     :move(i, to) if now.has(ids[i]) => move_to(by, ids[i], ids[to])
     :delete_or_restore(i) if now.has(ids[i]) => remove(by, ids[i])
-    :delete_or_restore(i) => by.send(Server.items.restore(ids[i]))
+    :delete_or_restore(i) => restore(by, ids[i])
     else => {}
   }
 }

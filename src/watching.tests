@@ -1,15 +1,8 @@
-import server/scenarios { TestClient }
+import server/scenarios
 import ./account { joined }
-import ./items { add_folder, add_task, editor }
+import ./helpers/edits { add_folder, add_task, editor }
+import ./helpers/reports { set_choice }
 import ./main { play }
-
-pub fn set_choice(member: TestClient, folder_id: Str, choice: Choice?) {
-  member.send(Server.watching.choose(folder_id, choice))
-}
-
-pub fn set_switch(member: TestClient, is_on: Bool) {
-  member.send(Server.watching.set_reports_own(is_on))
-}
 
 test "a member makes a choice for themselves alone, and takes it back" with scenarios {
   play(() => {

@@ -1,7 +1,6 @@
 import test_tabs { BrowserTab, css }
 import server/scenarios { becomes_true }
-import ../account { take_name }
-import ../items { current, give_to }
+import ../helpers/edits { current, give_to, take_name }
 import ../main { play }
 import ../people { id_of }
 import ../sample { Office, office }

@@ -1,27 +1,24 @@
-import test_tabs { BrowserTab, css }
+import test_tabs { css }
 import server/scenarios { becomes_true, kill, start, wait }
 import ../account { signed_in }
-import ../catch_up { mark_all, news_for, report_for }
-import ../items { add_folder, add_task, move_to, rename_to, set_to }
+import ../helpers/edits { add_folder, add_task, move_to, rename_to, set_to }
+import ../helpers/reports { mark_everything, news_for, set_choice }
+import ../helpers/tabs { headings, listed, values }
 import ../main { play }
 import ../moves { Studio, studio }
 import ../sample { Crew, busy_week, crew }
-import ../watching { set_choice }
 
 with scenarios, test_tabs
-
-fn listed(tab: BrowserTab) -> List<Text> { tab.texts(css(".entry a")) }
 
 test "a week's edits are shown as before and after values, by folder" {
   play(() => {
     tab = busy_week().maya.open_tab("/")
-    expect tab.texts(css("main h2"))
-      == ["Operations / Legal", "Website / Checkout", "Website / Content"]
+    expect headings(tab) == ["Operations / Legal", "Website / Checkout", "Website / Content"]
     expect listed(tab) == [
       "Review the privacy policy", "Accept card payments", "Coupon codes", "Gift cards",
       "Handle refunds", "Translate the blog", "Write the help center",
     ]
-    expect tab.texts(css(".entry dd")) == [
+    expect values(tab) == [
       "To do → Blocked",
       "To do → Done",
       "Website / Checkout → Backlog",
@@ -64,13 +61,13 @@ test "a colleague's edits wait off the screen, and aren't marked with the rest" 
     set_to(week.tom, week.id("Accept card payments"), :blocked)
     _ = add_task(week.tom, "Call the bank")
     expect becomes_true(15s, () => tab.is_visible("2 more changes are waiting."))
-    expect listed(tab).size == 7 and tab.texts(css(".entry dd"))[1] == "To do → Done"
+    expect listed(tab).size == 7 and values(tab)[1] == "To do → Done"
 
     tab.click("Mark all as seen")
     expect tab.is_visible("There's more to see")
     tab.click("Update the list")
     expect listed(tab) == ["Call the bank", "Accept card payments"]
-    expect tab.texts(css(".entry dd")) == ["To do", "Done → Blocked"]
+    expect values(tab) == ["To do", "Done → Blocked"]
   })
 }
 
@@ -140,8 +137,7 @@ test "an archived sprint stays seen, and a task that comes back shows what happe
     move_to(ann, menu, website)
     tab.reload()
     expect tab.texts(css(".effect")) == ["Entered your watched folders"]
-    expect tab.texts(css(".entry dd"))
-      == ["Menu → Navigation", "To do → Blocked", "Archive / Sprint 1 → Website"]
+    expect values(tab) == ["Menu → Navigation", "To do → Blocked", "Archive / Sprint 1 → Website"]
   })
 }
 
@@ -156,9 +152,8 @@ test "a note follows the old folder, and that never counts as another change" {
     set_to(ann, logo, :done)
     expect becomes_true(15s, () => tab.texts(css(".unseen-count")) == ["3"])
     expect tab.is_visible("1 more change is waiting.")
-    expect tab.texts(css(".entry dd"))
-      == ["Website / Sprint (now Website / Sprint 1) → Website / Sprint", "To do"]
-    expect maya.open_tab("/").texts(css(".entry dd"))
+    expect values(tab) == ["Website / Sprint (now Website / Sprint 1) → Website / Sprint", "To do"]
+    expect values(maya.open_tab("/"))
       == ["To do → Done", "Website / Sprint (now Archive / Sprint 1) → Website / Sprint", "To do"]
 
     tab.click("Mark all as seen")
@@ -171,7 +166,7 @@ test "a note isn't struck through, though the old path on each side of it is" {
   play(() => {
     Crew { ann, maya, website, menu, .. } = crew()
     rename_to(ann, website, "Café (now open)")
-    mark_all(maya, report_for(maya))
+    mark_everything(maya)
     rename_to(ann, website, "Old")
     move_to(ann, menu, add_folder(ann, "Sprint", add_folder(ann, "Café (now open)")))
     tab = maya.open_tab("/")
@@ -184,7 +179,7 @@ test "a list that has been seen on another device says so" {
   play(() => {
     maya = busy_week().maya
     tab = maya.open_tab("/")
-    mark_all(maya, report_for(maya))
+    mark_everything(maya)
     expect becomes_true(15s, () => tab.is_visible("Some of these no longer apply."))
     tab.click("Update the list")
     expect tab.is_visible("You're all caught up")

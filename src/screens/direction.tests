@@ -2,9 +2,8 @@
 // order either way, so these measure it.
 import test_tabs { BoundingBox, BrowserTab, css }
 import server/scenarios { wait }
-import ../account { take_name }
-import ../catch_up { mark_all, report_for }
-import ../items { add_folder, add_task, give_to, move_to, rename_to }
+import ../helpers/edits { add_folder, add_task, give_to, move_to, rename_to, take_name }
+import ../helpers/reports { mark_everything }
 import ../main { play }
 import ../sample { Office, office }
 
@@ -41,7 +40,7 @@ test "an arrow points from the old value to the new one, in Arabic and Hebrew to
     rename_to(tom, logo, "مسودة")
     move_to(tom, logo, one)
     give_to(tom, logo, tom_id)
-    mark_all(maya, report_for(maya))
+    mark_everything(maya)
     rename_to(tom, logo, "نهائي")
     move_to(tom, logo, two)
     give_to(tom, logo, ann_id)
@@ -71,7 +70,7 @@ test "no name moves anything that's drawn beside it" {
     rename_to(tom, logo, was)
     for id in [copy logo, copy menu] { move_to(tom, id, one) }
     give_to(tom, logo, tom_id)
-    mark_all(maya, report_for(maya))
+    mark_everything(maya)
     rename_to(tom, logo, now)
     move_to(tom, logo, two)
     give_to(ann, logo, ann_id)
@@ -103,7 +102,7 @@ test "an icon stays on its name's line, on a phone" {
     take_name(ann, "שרה בת אברהם")
     take_name(tom, "דוד בן ישי מבית לחם יהודה")
     give_to(tom, logo, tom_id)
-    mark_all(maya, report_for(maya))
+    mark_everything(maya)
     give_to(tom, logo, ann_id)
     tab = maya.open_tab("/")
     for width in 320..=480 by 20 {

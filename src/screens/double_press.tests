@@ -1,8 +1,9 @@
 // Marking can't be undone, and it changes what's under the pointer.
 import test_tabs { BrowserTab, css }
 import server/scenarios { becomes_true, wait }
-import ../catch_up { news_for }
-import ../items { add_task, remove, set_to }
+import ../helpers/edits { add_task, remove, set_to }
+import ../helpers/reports { news_for }
+import ../helpers/tabs { listed }
 import ../main { play }
 import ../sample { Office, office }
 
@@ -50,7 +51,7 @@ test "a double press on a filtered list's button leaves what the filter hid" {
     pointer.press_twice(tab, spots_of(tab, "Mark the 1 shown as seen")[0])
     wait(1s)
     expect news_for(maya) == ["changed Logo, To do > Blocked", "deleted Menu"]
-    expect maya.open_tab("/").texts(css(".entry a")) == ["Logo", "Menu"]
+    expect listed(maya.open_tab("/")) == ["Logo", "Menu"]
     tab.click("Mark all as seen")
     expect news_for(maya) == []
   })
@@ -97,7 +98,7 @@ test "a double press on any button marks just what one press would" {
     pointer.press_twice(mayas, spot)
     wait(1s)
     expect news_for(maya) == news_for(ann)
-    expect mayas.texts(css(".entry a")) == anns.texts(css(".entry a"))
+    expect listed(mayas) == listed(anns)
   })
 }
 

@@ -1,8 +1,7 @@
 import test_tabs { BrowserTab, css }
 import server/scenarios { becomes_true, wait }
-import ../catch_up { news_for }
-import ../depth { nest, too_deep }
-import ../items { current, editor, move_to, remove, rename_to, set_to }
+import ../helpers/edits { current, editor, move_to, nest, remove, rename_to, set_to, too_deep }
+import ../helpers/reports { news_for }
 import ../main { play }
 import ../sample { Crew, busy_week, crew }
 

@@ -1,13 +1,13 @@
 import test_tabs { BrowserTab, css }
 import server/scenarios { becomes_true, wait }
-import ../items { add_task, give_to, move_to, rename_to, set_to }
+import ../helpers/edits { add_task, give_to, rename_to, set_to }
+import ../helpers/reports { mark_one }
+import ../helpers/tabs { headings, values }
 import ../main { play }
-import ../own_edits { mark_one }
 import ../sample { Office, office }
 
 with scenarios, test_tabs
 
-fn values(tab: BrowserTab) -> List<Text> { tab.texts(css(".entry dd")) }
 fn count(tab: BrowserTab) -> List<Text> { tab.texts(css(".unseen-count")) }
 
 test "an editor's work adds nothing to their count in any tab, and isn't a catch-up" {
@@ -41,7 +41,7 @@ test "a task that you took is under “Your tasks” once a colleague changes it
     mark_one(tom, idea)
     set_to(tom, idea, :blocked)
     tab.visit("/")
-    expect tab.texts(css("main h2")) == ["Your tasks"] and values(tab) == ["To do → Blocked", "you"]
+    expect headings(tab) == ["Your tasks"] and values(tab) == ["To do → Blocked", "you"]
     expect tab.texts(css(".filter button")) == ["All 1", "Yours 1", "Changed 1"]
     expect tab.has_text(css(".entry"), "By Tom ·")
   })

@@ -1,10 +1,9 @@
 import test_tabs { css }
 import server/scenarios { becomes_true }
-import ../catch_up { report_for }
-import ../items { add_task, give_to, remove, set_to }
+import ../helpers/edits { add_task, give_to, remove, set_to }
+import ../helpers/reports { report_for, set_switch }
 import ../main { play }
 import ../sample { Office, office }
-import ../watching { set_switch }
 
 with scenarios, test_tabs
 

@@ -1,12 +1,10 @@
 import test_tabs { css }
 import server/scenarios { TestClient, becomes_true }
 import ../account { joined }
-import ../catch_up { mark_all, report_for }
-import ../depth { nest }
-import ../items { add_task, give_to, move_to, rename_to }
+import ../helpers/edits { add_task, give_to, move_to, nest, rename_to }
+import ../helpers/reports { mark_everything, set_switch }
 import ../main { play }
 import ../sample { Office, busy_week, office }
-import ../watching { set_switch }
 
 with scenarios, test_tabs
 
@@ -68,11 +66,11 @@ test "a task's page says truly whether it's reported" {
       and reporting_on(maya, logo) == "Reported in your catch-up"
 
     set_switch(maya, true)
-    mark_all(maya, report_for(maya))
+    mark_everything(maya)
     for id in [copy idea, copy logo] { give_to(ann, id, tom_id) }
     move_to(ann, logo, backlog)
     expect reporting_on(maya, idea) == for_now and reporting_on(maya, logo) == for_now
-    mark_all(maya, report_for(maya))
+    mark_everything(maya)
     expect reporting_on(maya, idea) == no and reporting_on(maya, logo) == no
   })
 }

@@ -2,14 +2,16 @@
 import test_tabs { BrowserTab, css }
 import server/scenarios { wait }
 import ../../share/item { root_id }
-import ../account { joined, take_name }
-import ../catch_up { Entry, report_for }
-import ../items { add_folder, add_task, editor, give_to, move_to, remove, rename_to, set_to }
+import ../account { joined }
+import ../catch_up { Entry }
+import ../helpers/edits {
+  add_folder, add_task, editor, give_to, move_to, remove, rename_to, restore, set_to, take_name,
+}
+import ../helpers/reports { report_for, set_choice }
+import ../helpers/tabs { headings, values }
 import ../main { play }
-import ../own_edits { restore }
 import ../sample { Office, office }
 import ../unseen { Project, busy_run, make_edit, project_for, set_up, values_changed }
-import ../watching { set_choice }
 
 with scenarios, test_tabs
 
@@ -35,7 +37,7 @@ test "a new name for a person or a folder, or that folder's move, isn't news of 
     expect notice(tab) == one_more
     set_to(tom, tasks[2], :done)
     expect notice(tab) == "2 more changes are waiting."
-    expect tab.texts(css("main h2")) == ["Website / Sprint"]
+    expect headings(tab) == ["Website / Sprint"]
   })
 }
 
@@ -180,7 +182,7 @@ test "an open list stops using a folder's old name once you've marked its rename
     tab = maya.open_tab("/")
     _ = add_task(tom, "Poster")
     tab.click("Mark Past as seen")
-    expect tab.texts(css(".entry dd")) == ["Website / Past → Website"] and notice(tab) == one_more
+    expect values(tab) == ["Website / Past → Website"] and notice(tab) == one_more
   })
 }
 
@@ -191,12 +193,12 @@ test "or renamed it yourself, though a colleague's later change stays off the sc
     _ = add_task(tom, "Fresh", sprint)
     tab = ann.open_tab("/")
     rename_to(ann, sprint, "Past")
-    expect notice(tab) == "" and tab.texts(css("main h2")) == ["Website", "Website / Past"]
-    expect tab.texts(css(".entry dd")) == ["Website / Past → Website", "To do"]
+    expect notice(tab) == "" and headings(tab) == ["Website", "Website / Past"]
+    expect values(tab) == ["Website / Past → Website", "To do"]
 
     set_to(tom, menu, :done)
     set_to(ann, logo, :done)
     expect notice(tab) == one_more
-    expect tab.texts(css(".entry dd")) == ["Website / Past → Website", "To do"]
+    expect values(tab) == ["Website / Past → Website", "To do"]
   })
 }

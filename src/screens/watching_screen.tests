@@ -1,8 +1,9 @@
 import test_tabs { css }
 import server/scenarios { kill, start }
 import ../account { joined }
-import ../catch_up { mark_all, news_for, report_for }
-import ../items { give_to }
+import ../helpers/edits { give_to }
+import ../helpers/reports { mark_everything, news_for }
+import ../helpers/tabs { listed }
 import ../main { play }
 import ../sample { Office, busy_week, office }
 
@@ -25,7 +26,7 @@ test "each folder shows whether it's reported, and a choice changes the catch-up
     expect tab.texts(css("li:not(.ignored) .name")) == ["Content"]
     expect tab.is_visible("Watching 2 of 10 tasks")
     tab.visit("/")
-    expect tab.texts(css(".entry a")) == ["Translate the blog", "Write the help center"]
+    expect listed(tab) == ["Translate the blog", "Write the help center"]
   })
 }
 
@@ -46,7 +47,7 @@ test "the switch starts on, and turning it on again shows what's different in yo
     expect news_for(maya) == ["changed Logo, Nobody > you"]
     expect tom.open_tab("/watching").is_checked(switch)
 
-    mark_all(maya, report_for(maya))
+    mark_everything(maya)
     tab.reload()
     expect not tab.is_checked(switch)
     tab.click(switch)

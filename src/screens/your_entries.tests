@@ -1,16 +1,12 @@
-import test_tabs { BrowserTab, css }
+import test_tabs { css }
 import server/scenarios
-import ../catch_up { mark_all, report_for }
-import ../items { add_folder, add_task, give_to, move_to, remove, set_to }
+import ../helpers/edits { add_folder, add_task, give_to, move_to, remove, set_to }
+import ../helpers/reports { mark_everything, report_for, set_switch }
+import ../helpers/tabs { headings, listed, values }
 import ../main { play }
 import ../sample { Office, office }
-import ../watching { set_switch }
 
 with scenarios, test_tabs
-
-fn headings(tab: BrowserTab) -> List<Text> { tab.texts(css("main h2")) }
-fn listed(tab: BrowserTab) -> List<Text> { tab.texts(css(".entry a")) }
-fn values(tab: BrowserTab) -> List<Text> { tab.texts(css(".entry dd")) }
 
 test "an entry is under “Your tasks” for its assignee, with the switch on or off" {
   is_on = each(true, false)
@@ -36,7 +32,7 @@ test "a task that leaves or is deleted gives its status and its assignee" {
   play(() => {
     Office { ann, tom, maya, maya_id, backlog, sprint, menu, .. } = office()
     give_to(ann, menu, maya_id)
-    for member in [copy maya, copy tom] { mark_all(member, report_for(member)) }
+    for member in [copy maya, copy tom] { mark_everything(member) }
     move_to(ann, sprint, backlog)
     tab = maya.open_tab("/")
     expect headings(tab) == ["Your tasks", "Website"] and listed(tab) == ["Menu", "Sprint"]
