@@ -3,8 +3,12 @@ import server/scenarios { TestClient, anonymous }
 import ../share/item { root_id }
 import ./account { joined }
 import ./helpers/edits { add_folder, add_task, editor, move_to, remove, rename_to, restore, set_to }
-import ./helpers/reports { mark_all, mark_everything, mark_one, news_for, report_for, set_choice }
+import ./helpers/reports {
+  mark_all, mark_everything, mark_one, news_for, places_for, report_for, set_choice,
+}
 import ./main { play }
+import ./outline
+import ./sample { Office, office }
 
 with scenarios
 
@@ -206,5 +210,44 @@ test "a catch-up that's sent again after a crash covers no more than it did" {
     set_to(ann, logo, :done)
     bo.send(marking)
     expect news_for(bo) == ["changed Logo, Blocked > Done"]
+  })
+}
+
+test "entries go by folder, and within one the folders come first, by name whatever its capitals" {
+  play(() => {
+    Office { tom, maya, website, menu, .. } = office()
+    set_to(tom, menu, :done)
+    for name in ["Cart", "banner"] { _ = add_task(tom, name, website) }
+    _ = add_folder(tom, "Zoo", website)
+    _ = add_task(tom, "Venue")
+    expect places_for(maya) == [
+      "Top level: Venue",
+      "Website: Zoo",
+      "Website: banner",
+      "Website: Cart",
+      "Website / Sprint: Menu",
+    ]
+  })
+}
+
+test "spaces at a name's ends aren't a change, but its capitals are" {
+  play(() => {
+    Office { tom, maya, logo, .. } = office()
+    rename_to(tom, logo, "  Logo ")
+    expect news_for(maya) == []
+    expect maya.send(Server.outline.details(logo)).events.map(it => it.action) == [:added]
+    rename_to(tom, logo, "LOGO")
+    expect news_for(maya) == ["changed LOGO, Logo > LOGO"]
+  })
+}
+
+test "asking for some items' entries gives just those that are in the report, for up to 200" {
+  play(() => {
+    Office { tom, maya, logo, menu, idea, .. } = office()
+    for id in [copy logo, copy idea] { set_to(tom, id, :done) }
+    entries = maya.send(Server.catch_up.entries_for([copy logo, menu, idea, "made-up"]))
+    expect entries.map(it => it.id) == [copy logo] and entries == report_for(maya).entries
+    expect maya.send(Server.catch_up.entries_for(List.filled(201, logo))) fails e
+      and e.message == "A screen doesn't have that many entries."
   })
 }

@@ -3,13 +3,13 @@ import tasks
 import test_tabs { css, open_tab }
 import server/scenarios { TestClient, anonymous, checkpoint, start, wait }
 import ./account { mailed_code, signed_in }
-import ./helpers/edits { add_task, take_name }
-import ./helpers/reports { news_for }
+import ./helpers/edits { add_task, set_to, take_name }
+import ./helpers/reports { mark_one, news_for, told }
 import ./main { play }
 import ./people
 import ./reset
 import ./roles { Role }
-import ./sample { Crew, crew }
+import ./sample { Crew, Office, crew, office }
 
 // Returns someone whom the admin has invited, and their account's id.
 pub fn invited(name: Str, role: Role = :member) -> (TestClient, Text) {
@@ -78,6 +78,41 @@ test "sending an invitation again hides nothing that has changed since the first
     wait(10m)
     (bo, _) = invited("Bo")
     expect news_for(bo) == ["added Logo"] and bo.send(Server.account.my_name()) == "Bo"
+  })
+}
+
+test "inviting someone again after a withdrawal starts their catch-up afresh" with scenarios {
+  play(() => {
+    Office { admin, tom, logo, menu, .. } = office()
+    admin.send(Server.people.invite("Cy", "cy@example.com", :member))
+    set_to(tom, logo, :done)
+    admin.send(Server.people.withdraw(id_of(admin, "Cy")))
+    (cy, _) = invited("Cy")
+    set_to(tom, menu, :done)
+    expect news_for(cy) == ["changed Menu, To do > Done"]
+  })
+}
+
+test "an editor's edits still count as seen once they're made a member" with scenarios {
+  play(() => {
+    Office { admin, ann, tom, ann_id, logo, .. } = office()
+    set_to(ann, logo, :blocked)
+    admin.send(Server.people.set_role(ann_id, :member))
+    expect told(ann) == []
+    set_to(tom, logo, :done)
+    expect told(ann) == ["changed Logo, Blocked > Done, by Tom"]
+  })
+}
+
+test "someone who's disabled and enabled again keeps their marks and choices" with scenarios {
+  play(() => {
+    Office { admin, tom, maya, maya_id, logo, idea, .. } = office()
+    set_to(tom, logo, :blocked)
+    mark_one(maya, logo)
+    admin.send(Server.people.set_disabled(maya_id, true))
+    for id in [logo, idea] { set_to(tom, id, :done) }
+    admin.send(Server.people.set_disabled(maya_id, false))
+    expect told(signed_in("Maya")) == ["changed Logo, Blocked > Done, by Tom"]
   })
 }
 

@@ -1,7 +1,11 @@
-// What an editor is told when they restore something whose Deleted entry they've marked.
+// What people are told of something that's been deleted and restored.
 import server/scenarios { kill, start }
-import ./helpers/edits { add_folder, give_to, move_to, remove, rename_to, restore, set_to }
-import ./helpers/reports { mark_all, mark_everything, mark_one, report_for, told }
+import ./helpers/edits {
+  add_folder, add_task, give_to, move_to, remove, rename_to, restore, set_to,
+}
+import ./helpers/reports {
+  mark_all, mark_everything, mark_one, news_for, places_for, report_for, set_choice, told,
+}
 import ./main { play }
 import ./sample { Office, office }
 
@@ -70,5 +74,31 @@ test "their edits still wait after it's deleted, marked and restored a second ti
       restore(ann, logo)
       expect told(ann) == ["changed Logo, To do > Blocked, by Tom"]
     }
+  })
+}
+
+test "a folder whose name has been taken can't be restored, so its task comes back at the top" {
+  play(() => {
+    Office { ann, tom, maya, website, sprint, menu, .. } = office()
+    for id in [copy menu, copy sprint] { remove(tom, id) }
+    _ = add_folder(tom, "sprint", website)
+    expect restore(ann, sprint) fails e
+      and e.message == "There's already a folder called “sprint” there."
+    restore(ann, menu)
+    expect told(maya).has("changed Menu, Website / Sprint > Top level, by Ann")
+  })
+}
+
+test "a folder that you ignore is still ignored once it's restored" {
+  play(() => {
+    Office { tom, maya, sprint, menu, .. } = office()
+    set_choice(maya, sprint, :ignore)
+    for id in [menu, copy sprint] { remove(tom, id) }
+    restore(tom, sprint)
+    _ = add_task(tom, "Fresh", sprint)
+    expect news_for(maya) == []
+    set_choice(maya, sprint, none)
+    expect news_for(maya) == ["added Fresh", "deleted Menu"]
+    expect places_for(maya) == ["Website / Sprint: Fresh", "Website / Sprint: Menu"]
   })
 }
