@@ -1,52 +1,52 @@
 import test_tabs
 import server/scenarios { wait }
-import ./catch_up { Team, team }
 import ./helpers/edits { add_task, editor, move_to, remove, rename_to, restore, set_to }
 import ./helpers/reports { authors_for, report_for, set_choice }
 import ./main { play }
 import ./moves { Studio, studio }
+import ./sample { Office, office }
 
 with scenarios
 
 test "an entry names only those whose edits lasted, and has the time of the last" {
   play(() => {
-    (Team { ann, bo, logo, .. }, cy, di) = (team(), editor("cy"), editor("di"))
+    (Office { ann, tom, maya, logo, .. }, di) = (office(), editor("Di"))
     set_to(di, logo, :blocked)
-    set_to(cy, logo, :done)
+    set_to(tom, logo, :done)
     wait(1h)
     rename_to(ann, logo, "Mark")
     renamed = Clock.now()
     wait(1h)
     remove(di, logo)
     restore(di, logo)
-    expect authors_for(bo) == ["cy ann"]
-    expect renamed - 1m < report_for(bo).entries[0].at < renamed + 1m
-    expect authors_for(cy) == ["ann"]
+    expect authors_for(maya) == ["Tom Ann"]
+    expect renamed - 1m < report_for(maya).entries[0].at < renamed + 1m
+    expect authors_for(tom) == ["Ann"]
     remove(di, logo)
-    expect authors_for(bo) == ["di"]
+    expect authors_for(maya) == ["Di"]
   })
 }
 
 test "a task that left with its folder names whoever moved the folder" {
   play(() => {
-    (Team { ann, bo, design, legal, logo, .. }, cy) = (team(), editor("cy"))
+    Office { ann, tom, maya, website, backlog, logo, .. } = office()
     rename_to(ann, logo, "Mark")
     rename_to(ann, logo, "Logo")
-    move_to(cy, design, legal)
-    expect authors_for(bo) == ["cy", "cy"]
+    move_to(tom, website, backlog)
+    expect authors_for(maya) == ["Tom", "Tom", "Tom", "Tom"]
   })
 }
 
 test "someone who changes their name is credited by the new one, and keeps their place"
     with test_tabs {
   play(() => {
-    Team { ann, bo, logo, .. } = team()
+    Office { ann, tom, maya, logo, .. } = office()
     set_to(ann, logo, :done)
-    _ = add_task(editor("cy"), "Poster")
+    _ = add_task(tom, "Poster")
     tab = ann.open_tab("/account")
     tab.type("The name shown beside your edits", "Annika")
     tab.click("Save name")
-    expect authors_for(bo) == ["cy", "Annika"] and authors_for(ann) == ["cy"]
+    expect authors_for(maya) == ["Tom", "Annika"] and authors_for(ann) == ["Tom"]
   })
 }
 
