@@ -4,10 +4,10 @@ import server/scenarios {
   Checkpoint, Reply, TestClient, anonymous, as_user, becomes_true, checkpoint, last_as_reply,
 }
 import ./helpers/edits { set_to }
+import ./helpers/office { Office, office }
 import ./helpers/reports { report_for }
 import ./main { play }
 import ./people { invited }
-import ./sample { Crew, crew }
 
 // `Server.FILE.NAME(…)` makes the call that the page would. A client's `send` sends it and returns
 // the result, or fails as it would on the page. `post_call` returns the whole reply.
@@ -71,7 +71,7 @@ test "nobody joins without the code that was mailed to their address" with scena
 
 test "nobody can pass as a colleague or as the reader" with scenarios, test_tabs {
   play(() => {
-    Crew { ann, maya, logo, .. } = crew()
+    Office { ann, maya, logo, .. } = office()
     set_to(ann, logo, :done)
     tab = ann.open_tab("/account")
     for (name, answer, author) in [

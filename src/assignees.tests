@@ -7,11 +7,11 @@ import ../share/item { Item, Status }
 import ./helpers/edits {
   add_task, current, give_to, move_to, remove, rename_to, restore, set_to, take_name,
 }
+import ./helpers/office { Office, office }
 import ./helpers/reports { authors_for, mark_everything, news_for, report_for }
 import ./items
 import ./main { play }
 import ./people { id_of }
-import ./sample { Office, office }
 
 with scenarios
 

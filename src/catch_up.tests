@@ -2,12 +2,12 @@ import tasks
 import server/scenarios { anonymous }
 import ../share/item { root_id }
 import ./helpers/edits { add_folder, add_task, move_to, remove, rename_to, restore, set_to }
+import ./helpers/office { Office, office }
 import ./helpers/reports {
   mark_all, mark_everything, mark_one, news_for, places_for, report_for, set_choice,
 }
 import ./main { play }
 import ./outline
-import ./sample { Office, office }
 
 with scenarios
 

@@ -1,10 +1,9 @@
 import test_tabs
 import server/scenarios { wait }
 import ./helpers/edits { add_task, editor, move_to, remove, rename_to, restore, set_to }
+import ./helpers/office { Annex, Office, office, office_and_annex }
 import ./helpers/reports { authors_for, report_for, set_choice }
 import ./main { play }
-import ./moves { Studio, studio }
-import ./sample { Office, office }
 
 with scenarios
 
@@ -52,13 +51,13 @@ test "someone who changes their name is credited by the new one, and keeps their
 
 test "nobody is named for moving a folder that the task is no longer in" {
   play(() => {
-    (Studio { ann, maya, website, archive, backlog, sprint, menu, .. }, cy) =
-      (studio(), editor("cy"))
+    (Office { ann, tom, maya, website, backlog, sprint, menu, .. }, Annex { archive, .. }) =
+      office_and_annex()
     set_choice(maya, archive, :ignore)
     move_to(ann, sprint, archive)
     wait(1h)
-    move_to(cy, website, backlog)
+    move_to(tom, website, backlog)
     entry = report_for(maya).entries.first_where(it => it.id == menu) else panic("Menu has left")
-    expect entry.authors == ["ann"] and entry.at < Clock.now() - 59m
+    expect entry.authors == ["Ann"] and entry.at < Clock.now() - 59m
   })
 }

@@ -5,17 +5,17 @@ import tasks
 import server/scenarios
 import ../share/item { Item, Name, root_id }
 import ./helpers/edits { add_folder, add_task, current, move_to, nest, remove, restore, too_deep }
+import ./helpers/office { Annex, Office, office, office_and_annex }
 import ./helpers/reports { report_for }
 import ./helpers/transactions { tx_of }
 import ./items
 import ./main { play }
-import ./sample { Crew, crew }
 import ./state { State }
 import ./unseen { Project, trail_in }
 
 test "a folder at level 20 takes a task, but no folder" with scenarios {
   play(() => {
-    Crew { ann, logo, archive, .. } = crew()
+    (Office { ann, logo, .. }, Annex { archive, .. }) = office_and_annex()
     levels = nest(ann)
     _ = add_task(ann, "Deep", levels[20])
     move_to(ann, logo, levels[20])
@@ -26,7 +26,7 @@ test "a folder at level 20 takes a task, but no folder" with scenarios {
 
 test "a move is refused if a folder inside would go too deep" with scenarios {
   play(() => {
-    Crew { ann, maya, sprint, .. } = crew()
+    (Office { ann, maya, sprint, .. }, _) = office_and_annex()
     (levels, report) = (nest(ann), report_for(maya))
     expect move_to(ann, sprint, levels[19]) fails e and e.message == too_deep
     expect report_for(maya) == report and not report.entries.any(it => it.id == sprint)
@@ -37,7 +37,7 @@ test "a move is refused if a folder inside would go too deep" with scenarios {
 
 test "a folder isn't restored while its place is too deep" with scenarios {
   play(() => {
-    Crew { ann, archive, .. } = crew()
+    (Office { ann, .. }, Annex { archive, .. }) = office_and_annex()
     levels = nest(ann)
     remove(ann, levels[20])
     move_to(ann, levels[1], archive)
@@ -51,7 +51,7 @@ test "a folder isn't restored while its place is too deep" with scenarios {
 test "of a move and an addition that together would go too deep, just one succeeds" with scenarios {
   set_time_limit(2m)
   play(() => {
-    Crew { ann, tom, website, sprint, extras, .. } = crew()
+    (Office { ann, tom, website, sprint, .. }, Annex { extras, .. }) = office_and_annex()
     levels = nest(ann)
     simulate(only: [], () => {
       replies = tasks.map_index(2, i => if i == 0 {

@@ -1,9 +1,9 @@
 // What an entry calls a folder that has been renamed, when a new one has taken its old name.
 import server/scenarios
 import ./helpers/edits { add_folder, add_task, give_to, move_to, remove, rename_to, set_to }
+import ./helpers/office { Office, office }
 import ./helpers/reports { mark_everything, mark_one, news_for, places_for, set_choice }
 import ./main { play }
-import ./sample { Office, office }
 
 with scenarios
 

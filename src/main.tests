@@ -1,7 +1,7 @@
 // Scenes run the real main on a simulated network, disk and clock.
 import server/scenarios
-import ./account { joined }    // so that stet eval has it
-import ./sample { busy_week }  // and this
+import ./account { joined }               // so that stet eval has it
+import ./helpers/busy_week { busy_week }  // and this
 
 // Starts the server and runs a scene.
 pub fn play(scene: fn()) {

@@ -8,12 +8,12 @@ import ./catch_up
 import ./helpers/edits {
   add_folder, add_task, give_to, move_to, remove, rename_to, restore, set_to,
 }
+import ./helpers/office { Office, office }
 import ./helpers/reports { mark_one, news_for, report_for, told }
 import ./helpers/transactions { tx_of }
 import ./items
 import ./main { play }
 import ./outline
-import ./sample { Office, office }
 import ./state
 
 with scenarios

@@ -5,9 +5,9 @@ import ./catch_up
 import ./helpers/edits {
   add_folder, add_task, give_to, move_to, remove, rename_to, restore, set_to,
 }
+import ./helpers/office { Annex, Office, office, office_and_annex }
 import ./helpers/reports { mark_one, set_choice, told }
 import ./main { play }
-import ./sample { Crew, Office, crew, office }
 
 with scenarios
 
@@ -59,7 +59,7 @@ test "your move overwrites a colleague's move of the same folder, for what's ins
 
 test "but not their move of a folder above it, until that's undone" {
   play(() => {
-    Crew { ann, tom, website, archive, sprint, extras, .. } = crew()
+    (Office { ann, tom, website, sprint, .. }, Annex { archive, extras, .. }) = office_and_annex()
     dropped = add_folder(ann, "Dropped", website)
     for id in [copy archive, copy dropped] { set_choice(ann, id, :ignore) }
     move_to(tom, website, archive)
@@ -73,7 +73,7 @@ test "but not their move of a folder above it, until that's undone" {
 
 test "what a colleague had put in the folder leaves with it, and just their move is reported" {
   play(() => {
-    Crew { ann, tom, website, archive, extras, .. } = crew()
+    (Office { ann, tom, website, .. }, Annex { archive, extras, .. }) = office_and_annex()
     set_choice(ann, archive, :ignore)
     done = add_folder(ann, "Done", website)
     move_to(tom, extras, done)
@@ -109,7 +109,7 @@ test "it's then reported if a colleague moves the folder where you'd put it" {
 
 test "a move that you've marked covers what you'd added to the folder" {
   play(() => {
-    Crew { ann, tom, archive, sprint, .. } = crew()
+    (Office { ann, tom, sprint, .. }, Annex { archive, .. }) = office_and_annex()
     _ = add_task(ann, "Poster", sprint)
     move_to(tom, sprint, archive)
     mark_one(ann, sprint)

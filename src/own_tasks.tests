@@ -4,11 +4,11 @@ import ../share/item { Status }
 import ./helpers/edits {
   add_folder, add_task, give_to, move_to, remove, rename_to, restore, set_to,
 }
+import ./helpers/office { Office, office }
 import ./helpers/reports {
   authors_for, mark_all, mark_everything, mark_one, news_for, report_for, set_choice, set_switch,
 }
 import ./main { play }
-import ./sample { Office, office }
 
 with scenarios
 

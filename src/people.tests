@@ -4,12 +4,12 @@ import test_tabs { css, open_tab }
 import server/scenarios { TestClient, anonymous, checkpoint, start, wait }
 import ./account { mailed_code, signed_in }
 import ./helpers/edits { add_task, set_to, take_name }
+import ./helpers/office { Office, office }
 import ./helpers/reports { mark_one, news_for, told }
 import ./main { play }
 import ./people
 import ./reset
 import ./roles { Role }
-import ./sample { Crew, Office, crew, office }
 
 // Returns someone whom the admin has invited, and their account's id.
 pub fn invited(name: Str, role: Role = :member) -> (TestClient, Text) {
@@ -28,23 +28,23 @@ pub fn id_of(staff: TestClient, name: Str) -> Text {
 test "an admin invites someone as an admin, demotes them, and disables them"
     with scenarios, test_tabs {
   play(() => {
-    (office, since) = (signed_in("admin").open_tab("/account"), checkpoint())
-    office.click("People")
-    office.type("Their name", "ann")
-    office.type("Their email", "ann@example.com")
-    office.type("Their role", "admin")
-    office.click("Invite")
+    (tab, since) = (signed_in("admin").open_tab("/account"), checkpoint())
+    tab.click("People")
+    tab.type("Their name", "ann")
+    tab.type("Their email", "ann@example.com")
+    tab.type("Their role", "admin")
+    tab.click("Invite")
     anonymous().send(Server.reset.set_password(mailed_code("ann", since), "a-password"))
 
     ann = signed_in("ann")
     expect ann.send(Server.people.list()).size == 2
-    office.click("Change ann@example.com")
-    office.click("Make member")
+    tab.click("Change ann@example.com")
+    tab.click("Make member")
     expect ann.send(Server.people.list()) fails e and e.kind is :forbidden
-    office.click("Change ann@example.com")
-    office.click("Disable")
-    expect office.texts(css("tbody .badge")) == ["admin", "member"]
-    expect office.texts(css("tbody .status")) == ["Active", "Disabled"]
+    tab.click("Change ann@example.com")
+    tab.click("Disable")
+    expect tab.texts(css("tbody .badge")) == ["admin", "member"]
+    expect tab.texts(css("tbody .status")) == ["Active", "Disabled"]
     expect ann.send(Server.people.list()) fails e and e.kind is :signed_out
   })
 }
@@ -120,14 +120,14 @@ const taken = "Someone already has that name."
 
 test "people who are disabled or invited keep their names" with scenarios, test_tabs {
   play(() => {
-    Crew { admin, ann, .. } = crew()
+    Office { admin, ann, .. } = office()
     admin.send(Server.people.set_disabled(id_of(admin, "Tom"), true))
-    (office, since) = (admin.open_tab("/people"), checkpoint())
-    office.type("Their email", "cy@example.com")
+    (tab, since) = (admin.open_tab("/people"), checkpoint())
+    tab.type("Their email", "cy@example.com")
     for (name, refusal) in [("Tom", taken), (" you", "Choose another name.")] {
-      office.type("Their name", name)
-      office.click("Invite")
-      expect office.is_visible(refusal)
+      tab.type("Their name", name)
+      tab.click("Invite")
+      expect tab.is_visible(refusal)
     }
 
     wait(1m)
@@ -160,7 +160,7 @@ test "an invitation that's sent again under a colleague's name changes nothing" 
 test "of three people who reach for one name at once, just one gets it" with scenarios {
   set_time_limit(2m)
   play(() => {
-    Crew { admin, ann, tom, .. } = crew()
+    Office { admin, ann, tom, .. } = office()
     simulate(only: [], () => {
       replies = tasks.map_index(3, i => match i {
         0 => ann.post_call(Server.account.rename(Edit.of("Ann", "Cy")))
@@ -176,7 +176,7 @@ test "of three people who reach for one name at once, just one gets it" with sce
 
 test "an admin who's added at a start takes the first free name" with scenarios {
   play(() => {
-    ann = crew().ann
+    ann = office().ann
     expect name_of_new_admin("second") == "Admin 2"
     take_name(ann, " ADMIN 3")
     expect name_of_new_admin("third") == "Admin 4"

@@ -3,11 +3,11 @@ import server/scenarios { kill, start }
 import ./helpers/edits {
   add_folder, add_task, give_to, move_to, remove, rename_to, restore, set_to,
 }
+import ./helpers/office { Office, office }
 import ./helpers/reports {
   mark_all, mark_everything, mark_one, news_for, places_for, report_for, set_choice, told,
 }
 import ./main { play }
-import ./sample { Office, office }
 
 with scenarios
 

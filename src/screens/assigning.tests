@@ -1,9 +1,9 @@
 import test_tabs { BrowserTab, css }
 import server/scenarios { becomes_true }
 import ../helpers/edits { current, give_to, take_name }
+import ../helpers/office { Office, office }
 import ../main { play }
 import ../people { id_of }
-import ../sample { Office, office }
 
 with scenarios, test_tabs
 

@@ -1,12 +1,12 @@
 import test_tabs { css }
 import server/scenarios { becomes_true, kill, start, wait }
 import ../account { signed_in }
+import ../helpers/busy_week { busy_week }
 import ../helpers/edits { add_folder, add_task, move_to, rename_to, set_to }
+import ../helpers/office { Annex, Office, office, office_and_annex }
 import ../helpers/reports { mark_everything, news_for, set_choice }
 import ../helpers/tabs { headings, listed, values }
 import ../main { play }
-import ../moves { Studio, studio }
-import ../sample { Crew, busy_week, crew }
 
 with scenarios, test_tabs
 
@@ -122,11 +122,12 @@ test "marking one entry doesn't cover a newer edit to that task" {
 
 test "an archived sprint stays seen, and a task that comes back shows what happened to it" {
   play(() => {
-    Studio { ann, maya, website, archive, logo, sprint, menu, .. } = studio()
+    (Office { ann, maya, website, logo, sprint, menu, .. }, Annex { archive, .. }) =
+      office_and_annex()
     move_to(ann, sprint, archive)
     set_to(ann, logo, :done)
     tab = maya.open_tab("/")
-    tab.click("Mark Sprint 1 as seen")
+    tab.click("Mark Sprint as seen")
     set_choice(maya, archive, :ignore)
     rename_to(ann, menu, "Navigation")
     set_to(ann, menu, :blocked)
@@ -137,13 +138,14 @@ test "an archived sprint stays seen, and a task that comes back shows what happe
     move_to(ann, menu, website)
     tab.reload()
     expect tab.texts(css(".effect")) == ["Entered your watched folders"]
-    expect values(tab) == ["Menu → Navigation", "To do → Blocked", "Archive / Sprint 1 → Website"]
+    expect values(tab) == ["Menu → Navigation", "To do → Blocked", "Archive / Sprint → Website"]
   })
 }
 
 test "a note follows the old folder, and that never counts as another change" {
   play(() => {
-    Crew { ann, maya, website, archive, logo, sprint, menu, .. } = crew()
+    (Office { ann, maya, website, logo, sprint, menu, .. }, Annex { archive, .. }) =
+      office_and_annex()
     rename_to(ann, sprint, "Sprint 1")
     move_to(ann, menu, add_folder(ann, "Sprint", website))
     set_choice(maya, sprint, :ignore)
@@ -164,7 +166,7 @@ test "a note follows the old folder, and that never counts as another change" {
 
 test "a note isn't struck through, though the old path on each side of it is" {
   play(() => {
-    Crew { ann, maya, website, menu, .. } = crew()
+    Office { ann, maya, website, menu, .. } = office()
     rename_to(ann, website, "Café (now open)")
     mark_everything(maya)
     rename_to(ann, website, "Old")

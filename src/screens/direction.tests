@@ -3,9 +3,9 @@
 import test_tabs { BoundingBox, BrowserTab, css }
 import server/scenarios { wait }
 import ../helpers/edits { add_folder, add_task, give_to, move_to, rename_to, take_name }
+import ../helpers/office { Office, office }
 import ../helpers/reports { mark_everything }
 import ../main { play }
-import ../sample { Office, office }
 
 with scenarios, test_tabs
 

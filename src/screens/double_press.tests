@@ -2,10 +2,10 @@
 import test_tabs { BrowserTab, css }
 import server/scenarios { becomes_true, wait }
 import ../helpers/edits { add_task, remove, set_to }
+import ../helpers/office { Office, office }
 import ../helpers/reports { news_for }
 import ../helpers/tabs { listed }
 import ../main { play }
-import ../sample { Office, office }
 
 with scenarios, test_tabs
 

@@ -1,9 +1,10 @@
 import test_tabs { BrowserTab, css }
 import server/scenarios { becomes_true, wait }
+import ../helpers/busy_week { busy_week }
 import ../helpers/edits { current, editor, move_to, nest, remove, rename_to, set_to, too_deep }
+import ../helpers/office { Annex, Office, office_and_annex }
 import ../helpers/reports { news_for }
 import ../main { play }
-import ../sample { Crew, busy_week, crew }
 
 with scenarios, test_tabs
 
@@ -239,7 +240,7 @@ test "a task is deleted and restored, but a folder with tasks in it stays" {
 test "an editor is told when a folder would go too deep, whichever way they try" {
   set_time_limit(3m)
   play(() => {
-    Crew { ann, website, archive, sprint, .. } = crew()
+    (Office { ann, website, sprint, .. }, Annex { archive, .. }) = office_and_annex()
     levels = nest(ann)
     tab = ann.open_tab("/tasks?id={levels[20]}")
     tab.resize(1280, 1400)

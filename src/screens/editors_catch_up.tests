@@ -1,10 +1,10 @@
 import test_tabs { BrowserTab, css }
 import server/scenarios { becomes_true, wait }
 import ../helpers/edits { add_task, give_to, rename_to, set_to }
+import ../helpers/office { Office, office }
 import ../helpers/reports { mark_one }
 import ../helpers/tabs { headings, values }
 import ../main { play }
-import ../sample { Office, office }
 
 with scenarios, test_tabs
 

@@ -1,9 +1,9 @@
 import test_tabs { css }
 import server/scenarios { becomes_true }
 import ../helpers/edits { add_task, give_to, remove, set_to }
+import ../helpers/office { Office, office }
 import ../helpers/reports { report_for, set_switch }
 import ../main { play }
-import ../sample { Office, office }
 
 with scenarios, test_tabs
 

@@ -1,10 +1,11 @@
 import test_tabs { css }
 import server/scenarios { TestClient, becomes_true }
 import ../account { joined }
+import ../helpers/busy_week { busy_week }
 import ../helpers/edits { add_task, give_to, move_to, nest, rename_to }
+import ../helpers/office { Office, office }
 import ../helpers/reports { mark_everything, set_switch }
 import ../main { play }
-import ../sample { Office, busy_week, office }
 
 with scenarios, test_tabs
 

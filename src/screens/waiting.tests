@@ -7,10 +7,10 @@ import ../catch_up { Entry }
 import ../helpers/edits {
   add_folder, add_task, editor, give_to, move_to, remove, rename_to, restore, set_to, take_name,
 }
+import ../helpers/office { Office, office }
 import ../helpers/reports { report_for, set_choice }
 import ../helpers/tabs { headings, values }
 import ../main { play }
-import ../sample { Office, office }
 import ../unseen { Project, busy_run, make_edit, project_for, set_up, values_changed }
 
 with scenarios, test_tabs

@@ -1,11 +1,12 @@
 import test_tabs { css }
 import server/scenarios { kill, start }
 import ../account { joined }
+import ../helpers/busy_week { busy_week }
 import ../helpers/edits { give_to }
+import ../helpers/office { Office, office }
 import ../helpers/reports { mark_everything, news_for }
 import ../helpers/tabs { listed }
 import ../main { play }
-import ../sample { Office, busy_week, office }
 
 with scenarios, test_tabs
 

@@ -1,10 +1,10 @@
 import test_tabs { css }
 import server/scenarios
 import ../helpers/edits { add_folder, add_task, give_to, move_to, remove, set_to }
+import ../helpers/office { Office, office }
 import ../helpers/reports { mark_everything, report_for, set_switch }
 import ../helpers/tabs { headings, listed, values }
 import ../main { play }
-import ../sample { Office, office }
 
 with scenarios, test_tabs
 
