@@ -4,14 +4,14 @@ import random
 import tasks
 import server/scenarios
 import ../share/item { Item, Name, root_id }
+import ./drawn/project { Project, trail_in }
 import ./helpers/edits { add_folder, add_task, current, move_to, nest, remove, restore, too_deep }
-import ./helpers/office { Annex, Office, office, office_and_annex }
+import ./helpers/office { Annex, Office, office_and_annex }
 import ./helpers/reports { report_for }
 import ./helpers/transactions { tx_of }
 import ./items
 import ./main { play }
 import ./state { State }
-import ./unseen { Project, trail_in }
 
 test "a folder at level 20 takes a task, but no folder" with scenarios {
   play(() => {

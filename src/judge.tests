@@ -1,11 +1,10 @@
 // Judges each report by rules 1 to 5, 14, 17 and 18 of NOTES.md, and not by how the server follows
-// them. Unlike the model in unseen.tests, it never works out an answer. It knows where each item
+// them. Unlike the model in model.tests, it never works out an answer. It knows where each item
 // has really been, and what the reader has marked, and asks only whether they could complain.
 //
 // A member may change their choices at any time, so each step is also judged under other choices
 // than theirs. To keep that quick, the exports are called with no server.
 import calls { Edit, Seen }
-import random
 import server/backend
 import server/private_rows { Private }
 import ../share/choices { Choice, Choices }
@@ -14,14 +13,15 @@ import ../share/snapshot { Crumb, Difference, NoteSpan }
 import ./access
 import ./bookmark { Bookmark }
 import ./catch_up { Effect, Entry }
+import ./drawn/project { Project, Trail, are_alike, trail_in, values_changed, without_old_names }
+import ./drawn/steps {
+  Holder, Pick, Step, Steps, assigning_run, busy_run, namesake_run, restless_run, restoring_run,
+  shared, shared_run,
+}
 import ./helpers/transactions { tx_of }
 import ./items
 import ./outline
 import ./state { State }
-import ./unseen {
-  Holder, Pick, Project, Step, Steps, Trail, after_own_edit, are_alike, assigning_run, busy_run,
-  restless_run, restoring_run, shared, shared_run, trail_in, values_changed, without_old_names,
-}
 import ./watching
 
 data Screen { db: State, project: Project, entries: List<Entry> }
@@ -70,7 +70,15 @@ fn Diary.as_seen(self, id: Str) -> Item? {
 
     is_deleted = not @screens[own.screen].project.has(id)
     if @screens[own.screen].project.get(id) is some(now) {
-      seen = after_own_edit(seen, own.was, now)
+      for value in values_changed(own.was, now) {
+        match value {
+          "name" => seen.name = now.name
+          "status" => seen.kind = now.kind
+          "assignee" => seen.assignee = now.assignee
+          "folder" => seen.folder_id = now.folder_id
+          else => never
+        }
+      }
     }
   }
 
@@ -791,24 +799,6 @@ test "or when the reader gives some of those names" {
   set_time_limit(5m)
   seed = each(1..=40)
   expect shortest_complaint(shared(namesake_run(seed), seed)) == none
-}
-
-// The two folders at the top begin by swapping names, so that many moves are between namesakes.
-fn namesake_run(seed: Int) -> List<Step> {
-  var rng = random.new(u64(seed))
-  var steps: List<Step> = [:rename(1, true), :name_after(2, 1), :name_after(1, 2)]
-  for _ in 0..60 {
-    (item_at, folder_at, edited_at) = (1 + rng.below(8), rng.below(5), 1 + rng.below(4))
-    steps.push(match rng.below(10) {
-      0..=3 => :move(item_at, folder_at)
-      4 | 5 => :name_after(edited_at, 1 + rng.below(4))
-      6 | 7 => :delete_or_restore(edited_at)
-      8 => :choose(folder_at, Choice.all.get(rng.below(3)))
-      else => :mark(rng.below(4), if folder_at == 0 { :all } else { :only(item_at) })
-    })
-  }
-
-  steps
 }
 
 // A random run seldom takes back just the move that was left unmarked.

@@ -4,6 +4,9 @@ import server/scenarios { wait }
 import ../../share/item { root_id }
 import ../account { joined }
 import ../catch_up { Entry }
+import ../drawn/on_server { make_edit, project_for, set_up }
+import ../drawn/project { Project, values_changed }
+import ../drawn/steps { busy_run }
 import ../helpers/edits {
   add_folder, add_task, editor, give_to, move_to, remove, rename_to, restore, set_to, take_name,
 }
@@ -11,7 +14,6 @@ import ../helpers/office { Office, office }
 import ../helpers/reports { report_for, set_choice }
 import ../helpers/tabs { headings, values }
 import ../main { play }
-import ../unseen { Project, busy_run, make_edit, project_for, set_up, values_changed }
 
 with scenarios, test_tabs
 
