@@ -1,34 +1,19 @@
-// Judges each report by rules 1 to 5, 14, 17 and 18 of NOTES.md, and not by how the server follows
-// them. Unlike the model in model.tests, it never works out an answer. It knows where each item
-// has really been, and what the reader has marked, and asks only whether they could complain.
-//
-// A member may change their choices at any time, so each step is also judged under other choices
-// than theirs. To keep that quick, the exports are called with no server.
-import calls { Edit, Seen }
-import server/backend
-import server/private_rows { Private }
-import ../share/choices { Choice, Choices }
-import ../share/item { Item, Kind, Name, root_id }
-import ../share/snapshot { Crumb, Difference, NoteSpan }
-import ./access
-import ./bookmark { Bookmark }
-import ./catch_up { Effect, Entry }
-import ./drawn/project { Project, Trail, are_alike, trail_in, values_changed, without_old_names }
-import ./drawn/steps {
-  Holder, Pick, Step, Steps, assigning_run, busy_run, namesake_run, restless_run, restoring_run,
-  shared, shared_run,
-}
-import ./helpers/transactions { tx_of }
-import ./items
-import ./outline
-import ./state { State }
-import ./watching
+// Judges a report by rules 1 to 5, 14, 17 and 18 of NOTES.md, and not by how the server follows
+// them. Unlike the model, it never works out an answer. It knows where each item has really been,
+// and what the reader has marked, and asks only whether they could complain. It mustn't use the
+// model, or the server's code.
+import ../../share/choices { Choice, Choices }
+import ../../share/item { Item }
+import ../../share/snapshot { Crumb, Difference, NoteSpan }
+import ../catch_up { Effect, Entry }
+import ../state { State }
+import ./project { Project, Trail, trail_in, values_changed, without_old_names }
 
-data Screen { db: State, project: Project, entries: List<Entry> }
+pub data Screen { db: State, project: Project, entries: List<Entry> }
 
 // `effect` is what the folder's entry said under `chosen`, and `unmarked` has the entries that were
 // left.
-data MarkedMove {
+pub data MarkedMove {
   folder: Text,
   screen: Int,
   effect: Effect?,
@@ -38,9 +23,9 @@ data MarkedMove {
 
 // An edit by the reader, which made `screen` differ from the one before it. `was` is the item
 // before that, or as it was deleted.
-data OwnEdit { id: Text, screen: Int, was: Item }
+pub data OwnEdit { id: Text, screen: Int, was: Item }
 
-data Diary {
+pub data Diary {
   screens: List<Screen>,
   last_marked: Map<Text, Int> = Map(),  // by item id, a position in `screens`
   last_shown: Map<Text, Int> = Map(),   // the same, of just the screens on which the item existed
@@ -50,7 +35,31 @@ data Diary {
   is_on: Bool = true,  // the switch that a report is judged under
 }
 
-fn Diary.now(self) -> read Project { @screens[@screens.size - 1].project }
+pub fn Diary.now(self) -> read Project { @screens[@screens.size - 1].project }
+
+// `listed` has the entries that the screen has under `chosen`, of which they've marked `shown`.
+pub fn Diary.record_mark(edit self, screen: Int, shown: [Text], listed: [Entry], chosen: Choices) {
+  unmarked = listed.filter(it => not shown.has(it.id))
+  if unmarked.is_empty() { @caught_up = max(@caught_up, screen) }
+  var then = copy self
+  then.own_edits.retain(it => it.screen <= screen)
+  for id in shown.filter(id => @screens[screen].project.has(id)) {
+    @last_shown[id] = max(screen, @last_shown.get(id) else 0)
+  }
+
+  for id in shown.filter(id => (@last_marked.get(id) else 0) < screen) {
+    entry = listed.first_where(it => it.id == id)
+    effect = entry?.effect
+    if @screens[screen].project.get(id) is some(now)
+        and (effect is some(:entered | :left)
+          or entry?.differences.any(it => it is :folder(_, _)) == true
+          or (then.as_seen(id) is some(was) and was.folder_id != now.folder_id)) {
+      @moves.push(MarkedMove { folder: id, screen, effect, unmarked, chosen })
+    }
+
+    @last_marked[id] = screen
+  }
+}
 
 // Rule 4: a Deleted entry shows nobody's edits, so its mark is void once they restore the item.
 fn Diary.seen_on(self, id: Str) -> Int {
@@ -97,13 +106,13 @@ fn Diary.own_since(self, id: Str) -> List<OwnEdit> {
 
 fn is_bos(version: Item?) -> Bool { version is some(found) and found.assignee == some("bo") }
 
-fn watches(chosen: Choices, trail: [Text]) -> Bool {
+pub fn watches(chosen: Choices, trail: [Text]) -> Bool {
   not trail.is_empty() and trail.filter_map(id => chosen.get(id)).first() != some(Choice.ignore)
 }
 
 // ## What a reader could complain of
 
-type Complaint =
+pub type Complaint =
   | wrong_entry(id: Text, chosen: Choices, entry: Entry?)
   | lost_name(Entry)
   | changed_others(before: List<Entry>, after: List<Entry>)
@@ -168,7 +177,7 @@ fn Diary.has_kept_track(self, id: Str, place: Trail, chosen: Choices) -> Bool {
   })
 }
 
-fn Diary.is_fair(self, id: Str, chosen: Choices, entry: Entry?) -> Bool {
+pub fn Diary.is_fair(self, id: Str, chosen: Choices, entry: Entry?) -> Bool {
   if not @own_since(id).is_empty() {
     if not @is_fair_to_editor(id, chosen, entry) { return false }
     if @as_seen(id) is none or not @own_since(id).all(it => @sets_name_or_status(it, id)) {
@@ -316,19 +325,21 @@ fn Diary.present_path(self, folders: [Text]) -> Text {
 }
 
 // This holds of every entry, even where it's open which folders its old side should have.
-fn Diary.has_no_lost_name(self, entry: Entry) -> Bool {
+pub fn Diary.has_no_lost_name(self, entry: Entry) -> Bool {
+  first = @screens[0].project
+  folders = first.keys().filter(id => first.get(id)?.kind is some(:folder))
   entry.listed_in.all(it => it.name == @name_on(it.id, @screens.size - 1))
     and entry.differences.all(difference => {
       :folder(from, _) = without_note(difference) else return true
       from == "Top level"
-        or from.split_text(" / ").list().all(name => layout[..4].any(it => @may_call(it.0, name)))
+        or from.split_text(" / ").list().all(name => folders.any(id => @may_call(id, name)))
     })
 }
 
 // An edit changes no entry, nor its authors or time, but those for that item and what's inside it.
 // A note follows its folder, and `has_right_note` judges that. So does a name in a heading, and on
 // an old side if they've changed it themselves.
-fn Diary.check_bystanders(self, edited: Str, is_own: Bool) {
+pub fn Diary.check_bystanders(self, edited: Str, is_own: Bool) {
   [was, now] = @screens[@screens.size - 2..].map(it => it.project.get(edited)) else never
   is_renamed =
     was is some(folder) and folder.is_folder() and (now?.name else folder.name) != folder.name
@@ -484,7 +495,7 @@ fn tells_of(entry: Entry?, value: Str, was: Item, now: Item) -> Bool {
 
 // Their edit takes no difference off their list but those in the values that it set. Unless it can
 // change what's in sight, it adds no entry and changes none's effect.
-fn Diary.check_own_edit(self, own: OwnEdit, chosen: Choices, before: [Entry], after: [Entry]) {
+pub fn Diary.check_own_edit(self, own: OwnEdit, chosen: Choices, before: [Entry], after: [Entry]) {
   (earlier, later) = (@screens[own.screen - 1].project, @screens[own.screen].project)
   (some(was), some(now)) = (earlier.get(own.id), later.get(own.id)) else return
   set = values_changed(was, now)
@@ -522,350 +533,5 @@ fn Diary.check_own_edit(self, own: OwnEdit, chosen: Choices, before: [Entry], af
   if not may_change_sight
       and after.first_where(it => not before.any(other => other.id == it.id)) is some(entry) {
     fail Complaint.told_of_own_edit(entry)
-  }
-}
-
-// ## The runs
-
-fn bo() -> backend.User { backend.fake_user("bo") }
-
-fn entries_in(db: State) -> List<Entry> { catch_up.report(bo(), db).entries }
-
-fn entries_under(take db: State, chosen: Choices, is_on: Bool) -> List<Entry> {
-  db.choices.put("bo", Private("bo", chosen))
-  db.switches.put("bo", Private("bo", is_on))
-  entries_in(db)
-}
-
-fn screen_of(db: State) -> Screen {
-  project = Map.of(outline.list(bo(), db), it => (it.id, it.item))
-  Screen { db: copy db, project, entries: entries_in(db) }
-}
-
-// This leaves out which of their edits came before which catch-up.
-fn marks_in(db: State) -> Bookmark {
-  Bookmark { ..access.own_bookmark(db, bo()), earlier_catch_ups: [] }
-}
-
-// What a mark covers goes by the project as it was on the screen, and by today's choices. So this
-// also marks a copy of that project, in which no colleague has made an edit since.
-fn Diary.mark(edit self, edit db: State, screen: Int, shown: List<Text>) {
-  var tx = tx_of("bo"), paused = copy @screens[screen].db
-  (paused.choices, paused.bookmarks) = (copy db.choices, copy db.bookmarks)
-  paused.switches = copy db.switches
-  (listed, revision) = (entries_in(paused), paused.revision)
-  catch_up.mark_seen(bo(), edit paused, edit tx, revision, shown)
-  catch_up.mark_seen(bo(), edit db, edit tx, revision, shown)
-
-  // Rule 4: the later edits make no difference to what's marked, and no other entry changes.
-  unmarked = listed.filter(it => not shown.has(it.id))
-  if marks_in(db) != marks_in(paused) { fail Complaint.marked_later_edit }
-
-  if not are_alike(unmarked, entries_in(paused), @screens.map(it => it.project)) {
-    fail Complaint.changed_others(unmarked, entries_in(paused))
-  }
-
-  if unmarked.is_empty() { @caught_up = max(@caught_up, screen) }
-  chosen = access.own_choices(db, bo())
-  var then = copy self
-  then.own_edits.retain(it => it.screen <= screen)
-  for id in shown.filter(id => @screens[screen].project.has(id)) {
-    @last_shown[id] = max(screen, @last_shown.get(id) else 0)
-  }
-
-  for id in shown.filter(id => (@last_marked.get(id) else 0) < screen) {
-    entry = listed.first_where(it => it.id == id)
-    effect = entry?.effect
-    if @screens[screen].project.get(id) is some(now)
-        and (effect is some(:entered | :left)
-          or entry?.differences.any(it => it is :folder(_, _)) == true
-          or (then.as_seen(id) is some(was) and was.folder_id != now.folder_id)) {
-      @moves.push(MarkedMove { folder: id, screen, effect, unmarked, chosen })
-    }
-
-    @last_marked[id] = screen
-  }
-}
-
-table id_of(holder: Holder) -> Text? {
-  :nobody    => none
-  :reader    => "bo"
-  :colleague => "cy"
-}
-
-fn make_edit(edit db: State, ids: [Text], step: Step, is_own: Bool) {
-  // An entry's time then tells which edit it credits.
-  var own_tx = tx_of("bo")
-  var tx = tx_of(if is_own { "bo" } else { "cy" }, at: Moment.epoch() + 1s * db.revision)
-  match step {
-    :rename(i, is_x) if db.items.get(ids[i]) is some(it) => {
-      name = Name.of(if is_x { "X{i}" } else { "Y{i}" }) else never
-      _ = items.rename(edit db, edit tx, ids[i], Edit.of(it.name, name))
-    }
-    :name_after(i, other) if db.items.get(ids[i]) is some(it) => {
-      _ = items.rename(edit db, edit tx, ids[i], Edit.of(it.name, Name.of(ids[other]) else never))
-    }
-    :set_status(i, to) if db.items.get(ids[i])?.kind is some(:task(from)) => {
-      items.set_status(edit db, edit tx, ids[i], Seen.of(from), to)
-    }
-    // With no server there are no accounts, which `items.assign` would ask for.
-    :assign(i, holder) if db.items.get(ids[i]) is some(it) and not it.is_folder() => {
-      db.save(tx, ids[i], Item { ..it, assignee: id_of(holder) })
-    }
-    :set_switch(is_on) => watching.set_reports_own(edit db, edit own_tx, is_on)
-    :move(i, to) if db.items.get(ids[i]) is some(it) => {
-      items.move(edit db, edit tx, ids[i], Seen.of(it.folder_id), ids[to])
-    }
-    :delete_or_restore(i) if db.items.get(ids[i]) is some(it) => {
-      items.delete(edit db, edit tx, ids[i], Seen.of(it))
-    }
-    :delete_or_restore(i) => items.restore(edit db, edit tx, ids[i])
-    :choose(i, choice) if db.has_folder(ids[i]) => {
-      watching.choose(bo(), edit db, edit own_tx, ids[i], choice)
-    }
-    else => {}
-  }
-}
-
-// Each item's id, which is also its first name, and its folder's. The first four are folders.
-const layout: List<(Text, Text)> = [
-  ("a", root_id), ("b", root_id), ("c", "a"), ("d", "c"),
-  ("in b", "b"), ("in c", "c"), ("in d", "d"), ("unborn", "c"),
-]
-
-fn first_project() -> State {
-  var db = State {}
-  for i, (id, folder_id) in layout {
-    kind: Kind = if i < 4 { :folder } else { :task(:to_do) }
-    db.save(tx_of("cy"), id, Item { name: Name.of(id) else never, folder_id, kind })
-  }
-
-  db.save(tx_of("cy"), "unborn", none)  // To someone who joins after this, restoring it adds it.
-  db.set_name("bo", "Bo")
-  db.set_name("cy", "Cy")
-  db
-}
-
-// These choices, none at all, these with one folder's turned around, and one folder ignored.
-fn choices_near(chosen: Choices, project: Project, folders: [Text]) -> List<Choices> {
-  var near: List<Choices> = [copy chosen, Choices()]
-  for id in folders {
-    var other = copy chosen
-    other[id] = if watches(chosen, trail_in(project, id)) { :ignore } else { :watch }
-    near.push(other)
-    near.push(Map.of([copy id], it => (it, Choice.ignore)))
-  }
-
-  near
-}
-
-fn judge_run(steps: [Step]) {
-  ids = [Text(root_id)] + layout.map(it => it.0)
-  var db = first_project()
-  var diary = Diary { screens: [screen_of(db)] }, is_own = false
-  for step in steps {
-    if step is :edit_as(is_reader) {
-      is_own = is_reader
-      continue
-    }
-
-    if step is :mark(screens_ago, pick) {
-      screen = max(0, diary.screens.size - 1 - screens_ago)
-      listed = diary.screens[screen].entries.map(it => it.id)
-      diary.mark(edit db, screen, listed.filter(id => pick.has(ids, id)))
-    } else {
-      // Some edits are mistakes, such as moving a folder into itself.
-      make_edit(edit db, ids, step, is_own) catch calls.CallError(refusal) {
-        expect refusal.kind is :invalid
-      }
-    }
-
-    earlier = copy diary.screens[diary.screens.size - 1].db
-    diary.screens.push(screen_of(db))
-    var own_edit: OwnEdit? = none
-    if step.subject() is some(i) {
-      diary.check_bystanders(ids[i], is_own)
-      if is_own and db.revision > earlier.revision {
-        was = outline.details(bo(), earlier, ids[i]).snapshot.item
-        own_edit = OwnEdit { id: ids[i], screen: diary.screens.size - 1, was }
-      }
-    }
-
-    if own_edit is some(made) { diary.own_edits.push(made) }
-
-    (own, own_switch) = (access.own_choices(db, bo()), access.own_switch(db, bo()))
-    near = choices_near(own, diary.now(), ids[..5]).map(it => (it, own_switch))
-    for (chosen, is_on) in near + [(own, not own_switch)] {
-      diary.is_on = is_on
-      entries = entries_under(copy db, chosen, is_on)
-      if own_edit is some(made) {
-        diary.check_own_edit(made, chosen, entries_under(copy earlier, chosen, is_on), entries)
-      }
-
-      if entries.first_where(it => it.authors != ["Cy"]) is some(entry) {
-        fail Complaint.told_of_own_edit(entry)
-      }
-
-      if entries.first_where(it => not diary.has_no_lost_name(it)) is some(entry) {
-        fail Complaint.lost_name(entry)
-      }
-
-      expect entries == entries.sorted_by(it => not it.is_yours)
-      for id in ids[1..] {
-        entry = entries.first_where(it => it.id == id)
-        if not diary.is_fair(id, chosen, entry) { fail Complaint.wrong_entry(id, chosen, entry) }
-      }
-    }
-  }
-}
-
-fn complaint_in(steps: [Step]) -> Complaint? {
-  judge_run(steps) catch Complaint(found) { return found }
-  none
-}
-
-// A long run is hard to read, so a complaint comes with just the steps that it needs.
-fn shortest_complaint(take steps: List<Step>) -> (List<Step>, Complaint)? {
-  var found = try complaint_in(steps)
-  for size in [32, 8, 1, 1, 1] {
-    for i in reverse 0..steps.size / size {
-      shorter = steps[..i * size] + steps[(i + 1) * size..]
-      found = complaint_in(shorter) else continue
-      steps = shorter
-    }
-  }
-
-  (steps, found)
-}
-
-test "no report gives its reader cause to complain" (steps: Steps) {
-  set_time_limit(5m)
-  expect complaint_in(steps) == none
-}
-
-test "nor does any in a long, busy run" {
-  set_time_limit(5m)
-  expect shortest_complaint(busy_run(each(1..=20))) == none
-}
-
-test "or among many moves that are marked one at a time" {
-  set_time_limit(5m)
-  expect shortest_complaint(restless_run(each(1..=200))) == none
-}
-
-test "or among tasks that change hands" {
-  set_time_limit(5m)
-  expect shortest_complaint(assigning_run(each(1..=100))) == none
-}
-
-test "or when the reader makes half of the edits" {
-  set_time_limit(5m)
-  expect shortest_complaint(shared_run(each(1..=90))) == none
-}
-
-test "or when they restore what a colleague has deleted" {
-  set_time_limit(5m)
-  expect shortest_complaint(restoring_run(each(1..=30))) == none
-}
-
-test "or when they move a folder inside one whose marked move was undone" {
-  steps: List<Step> = [:move(1, 2), :mark(0, :all), :move(1, 0), :edit_as(true), :move(4, 1)]
-  expect complaint_in(steps) == none
-}
-
-test "or when they bring into sight a task that's listed, but was never called new" {
-  for steps in never_called_new {
-    expect complaint_in([Step.delete_or_restore(8)] + steps) == none
-  }
-}
-
-const never_called_new: List<List<Step>> = [
-  [
-    :edit_as(true), :assign(8, :colleague), :edit_as(false), :move(1, 2), :edit_as(true),
-    :assign(8, :reader),
-  ],
-  [
-    :choose(1, :ignore), :mark(0, :all), :choose(1, none), :assign(8, :reader), :edit_as(true),
-    :move(3, 2), :move(8, 1),
-  ],
-]
-
-test "or among folders that take each other's names" {
-  set_time_limit(5m)
-  expect shortest_complaint(namesake_run(each(1..=40))) == none
-}
-
-test "or when the reader gives some of those names" {
-  set_time_limit(5m)
-  seed = each(1..=40)
-  expect shortest_complaint(shared(namesake_run(seed), seed)) == none
-}
-
-// A random run seldom takes back just the move that was left unmarked.
-test "or when a move inside a folder is undone, after the folder's own was marked" {
-  set_time_limit(5m)
-  (folder, ignored, detour) = (each(1, 3), each(0..=4), each(0..=4))
-  for (inner, home) in [(3, 1), (4, 3), (5, 2), (6, 3), (7, 4)] {
-    steps: List<Step> = [
-      :choose(ignored, :ignore),
-      :move(inner, detour),
-      :move(folder, 2),
-      :mark(0, :only(folder)),
-      :move(inner, home),
-      :mark(3, :all),
-    ]
-
-    expect shortest_complaint(steps) == none
-  }
-}
-
-// ## Restoring, with and without a mark
-
-fn play_on(edit db: State, ids: [Text], steps: [Step]) {
-  var is_own = false, tx = tx_of("bo")
-  for step in steps {
-    match step {
-      :edit_as(is_reader) => is_own = is_reader
-      :mark(_, pick) => {
-        shown = entries_in(db).map(it => it.id).filter(id => pick.has(ids, id))
-        catch_up.mark_seen(bo(), edit db, edit tx, copy db.revision, shown)
-      }
-      else => make_edit(edit db, ids, step, is_own) catch calls.CallError(refusal) {
-        expect refusal.kind is :invalid
-      }
-    }
-  }
-}
-
-// Marking can change what the folders on a move's old side are called, so this leaves those out.
-fn changes_told(db: State, id: Str) -> Entry? {
-  entry = try entries_in(db).first_where(it => it.id == id)
-  differences = entry.differences.map(it => if it is :folder(_, to) { :folder("", to) } else { it })
-  Entry { ..entry, differences, note: none, listed_in: [] }
-}
-
-test "what you restore tells of the same changes, whether or not you marked its Deleted entry" {
-  set_time_limit(5m)
-  (steps, ids) = (shared_run(each(1..=150)), [Text(root_id)] + layout.map(it => it.0))
-  var db = first_project()
-  play_on(edit db, ids, steps[..40])
-  for i in 1..=8 {
-    later = steps[40..].filter(it => it is not :mark(_, _))
-    meanwhile = later[..6].filter(it => it.subject() != some(i))
-    for (with_it, without_it) in [(Pick.all, Pick.all_but(i)), (Pick.only(i), Pick.only(i))] {
-      var marked = copy db
-      play_on(edit marked, ids, [:delete_or_restore(i)])
-      if marked.items.has(ids[i]) { continue }
-
-      var unmarked = copy marked
-      play_on(edit marked, ids, [:mark(0, with_it)])
-      if without_it != with_it { play_on(edit unmarked, ids, [:mark(0, without_it)]) }
-      restoring = meanwhile + [Step.edit_as(true), :delete_or_restore(i)]
-      for part in [restoring, later[6..10], later[10..]] {
-        play_on(edit marked, ids, part)
-        play_on(edit unmarked, ids, part)
-        expect changes_told(marked, ids[i]) == changes_told(unmarked, ids[i])
-      }
-    }
   }
 }
