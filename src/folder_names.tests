@@ -60,7 +60,7 @@ test "your name for a folder stands, even if a colleague has gone back to the ol
   })
 }
 
-test "but not if you've seen or put the task in it under a later name" {
+test "your name for a folder gives way to a later one that you've seen or put the task under" {
   way = each("marked", "marked move", "moved")
   play(() => {
     Office { ann, tom, website, backlog, logo, sprint, menu, .. } = office()

@@ -40,20 +40,20 @@ fn news_in(db: State) -> List<Text> {
   unseen.up_to(db, access.reader(db, maya()), db.revision).map(it => "{it.effect.name} {it.id}")
 }
 
-test "a move that was marked with everything else is covered, but a later one isn't" {
+test "an older bookmark covers a move that was marked with everything else, but not a later one" {
   var db = older_project(is_caught_up: true, ignores_archive: true)
   expect news_in(db) == []
   move_sprint(edit db, "website")
   expect news_in(db) == ["entered sprint", "entered menu"]
 }
 
-test "a move that was marked alone doesn't come back" {
+test "an older bookmark's move that was marked alone doesn't come back" {
   var db = older_project(is_caught_up: false, ignores_archive: false), tx = tx_of("maya", :member)
   watching.choose(maya(), edit db, edit tx, "archive", :ignore)
   expect news_in(db) == []
 }
 
-test "an entry that may have been left unmarked stays" {
+test "an entry that may have been left unmarked beside an older bookmark's move stays" {
   expect news_in(older_project(is_caught_up: false, ignores_archive: true)) == ["left menu"]
 }
 
@@ -66,7 +66,7 @@ test "a task that follows its folder out of sight is reported, though no choices
   expect news_in(db) == ["left menu"]
 }
 
-test "such a move doesn't come back for a task whose edit was left unmarked" {
+test "a move that was saved without choices doesn't come back for a task with an unmarked edit" {
   var db = older_project(is_caught_up: false, ignores_archive: false), tx = tx_of("maya", :member)
   db.save(tx_of("ann"), "menu", Item { name: "Menu", folder_id: "sprint", kind: :task(:done) })
   watching.choose(maya(), edit db, edit tx, "website", :ignore)

@@ -98,7 +98,7 @@ test "a move that was marked doesn't come back when either end is ignored" {
   })
 }
 
-test "nor does one that was marked alone" {
+test "a move that was marked alone doesn't come back when its new place is ignored" {
   play(() => {
     (Office { ann, maya, logo, sprint, .. }, Annex { archive, .. }) = office_and_annex()
     move_to(ann, sprint, archive)
@@ -109,7 +109,7 @@ test "nor does one that was marked alone" {
   })
 }
 
-test "an edit inside the folder that wasn't shown still waits" {
+test "an edit that wasn't shown still waits after its folder's move is marked" {
   play(() => {
     (Office { ann, maya, website, sprint, .. }, Annex { archive, extras, icons }) =
       office_and_annex()
@@ -123,7 +123,7 @@ test "an edit inside the folder that wasn't shown still waits" {
   })
 }
 
-test "entries inside the folder that weren't marked stay" {
+test "unmarked entries inside a folder stay when its move is marked" {
   play(() => {
     (Office { ann, maya, sprint, .. }, Annex { archive, .. }) = office_and_annex()
     set_choice(maya, archive, :ignore)
@@ -214,7 +214,7 @@ test "an unmarked edit's entry stays, and never repeats the move" {
   })
 }
 
-test "nor does a later edit, once an unmarked change has been undone" {
+test "a later edit doesn't bring back a marked move, once an unmarked change has been undone" {
   was_moved = each(false, true)
   play(() => {
     (Office { ann, maya, sprint, menu, .. }, Annex { archive, extras, .. }) = office_and_annex()
@@ -289,7 +289,7 @@ test "folders that swap places and swap back don't leave one inside itself" {
 
 // ## An unmarked entry that entered or left
 
-test "one that left for another reason doesn't bring back the marked move" {
+test "an unmarked entry that left for another reason doesn't bring back its folder's marked move" {
   play(() => {
     (Office { ann, maya, sprint, .. }, Annex { archive, extras, .. }) = office_and_annex()
     dropped = add_folder(ann, "Dropped", sprint)
@@ -304,7 +304,7 @@ test "one that left for another reason doesn't bring back the marked move" {
   })
 }
 
-test "one that left with the folder stays, even if its own move is undone" {
+test "an unmarked entry that left with a marked folder stays, even if its own move is undone" {
   play(() => {
     (Office { ann, maya, sprint, menu, .. }, Annex { archive, extras, .. }) = office_and_annex()
     set_choice(maya, archive, :ignore)
@@ -316,7 +316,7 @@ test "one that left with the folder stays, even if its own move is undone" {
   })
 }
 
-test "or if its own move is marked on a screen from before it left" {
+test "an entry that left with a marked folder stays, if its own move is marked on an older screen" {
   play(() => {
     (Office { ann, maya, logo, sprint, .. }, Annex { archive, .. }) = office_and_annex()
     set_choice(maya, archive, :ignore)
@@ -350,7 +350,7 @@ test "a task that follows its folder into sight is reported, though that move wa
   })
 }
 
-test "and so is one that follows it out of sight" {
+test "a task that follows its folder out of sight is reported, though that move was marked" {
   play(() => {
     (Office { ann, maya, website, sprint, menu, .. }, Annex { archive, extras, icons }) =
       office_and_annex()

@@ -64,7 +64,7 @@ test "a colleague's later change starts from what you set" {
   })
 }
 
-test "and so does their change to what you added, or their undoing what you deleted" {
+test "a colleague's change to what you added or deleted starts from how you left it" {
   play(() => {
     Office { ann, tom, website, backlog, .. } = office()
     poster = add_task(ann, "Poster", website)
@@ -148,7 +148,7 @@ test "restoring a task hides none of a colleague's changes, even if it comes lat
   })
 }
 
-test "it's your edit too if what you restore goes to the top" {
+test "you aren't told of a move when what you restore goes to the top" {
   play(() => {
     Office { ann, tom, sprint, menu, .. } = office()
     for id in [copy menu, sprint] { remove(tom, id) }
@@ -260,7 +260,7 @@ test "what was out of sight when you caught up isn't new for being brought in, t
   })
 }
 
-test "one that's listed as new stays so, if you mark a screen from before you brought it in" {
+test "a task that's listed as new stays so, if you mark a screen from before you brought it in" {
   play(() => {
     Office { ann, tom, website, backlog, logo, .. } = office()
     fonts = add_task(tom, "Fonts", backlog)

@@ -57,7 +57,7 @@ test "your move overwrites a colleague's move of the same folder, for what's ins
   })
 }
 
-test "but not their move of a folder above it, until that's undone" {
+test "your move of a folder doesn't cover a colleague's move of one above it, until that's undone" {
   play(() => {
     (Office { ann, tom, website, sprint, .. }, Annex { archive, extras, .. }) = office_and_annex()
     dropped = add_folder(ann, "Dropped", website)
@@ -95,7 +95,7 @@ test "what a colleague had taken out of the folder keeps its entry, until they p
   })
 }
 
-test "it's then reported if a colleague moves the folder where you'd put it" {
+test "a task that's put back in a folder that you moved is reported if a colleague takes it away" {
   play(() => {
     Office { ann, tom, backlog, sprint, menu, .. } = office()
     done = add_folder(ann, "Done")
@@ -134,7 +134,7 @@ test "a colleague's change stays listed when you move its task out of sight, unt
   })
 }
 
-test "or when you give it away" {
+test "a colleague's change stays listed when you give its task away" {
   play(() => {
     Office { ann, tom, ann_id, tom_id, idea, .. } = office()
     give_to(ann, idea, ann_id)
@@ -146,7 +146,7 @@ test "or when you give it away" {
   })
 }
 
-test "a later change goes with it if it's undone, but stays listed if you overwrite it" {
+test "a later change out of sight goes if the first is undone, but not if you overwrite that" {
   is_undone = each(false, true)
   play(() => {
     Office { ann, tom, backlog, menu, .. } = office()

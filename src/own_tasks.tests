@@ -91,7 +91,7 @@ test "a task that's given to you is new only if it was added since you caught up
   })
 }
 
-test "or if it was yours by then, and the switch hid it" {
+test "a task that was yours when you caught up is still new if the switch hid it" {
   status = each(Status.to_do, :done)
   play(() => {
     Office { ann, maya, maya_id, backlog, logo, .. } = office()

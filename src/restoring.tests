@@ -11,7 +11,7 @@ import ./main { play }
 
 with scenarios
 
-test "you're told what a colleague did before deleting a task, and to anyone else it's new" {
+test "restoring a task tells you what a colleague did before deleting it, and to others it's new" {
   play(() => {
     Office { ann, tom, maya, ann_id, logo, .. } = office()
     rename_to(tom, logo, "Brand")
@@ -34,7 +34,7 @@ test "you're told what a colleague did before deleting a task, and to anyone els
   })
 }
 
-test "that includes their move, and there's no entry if they only deleted it" {
+test "restoring a task tells of a colleague's move, and of nothing if they only deleted it" {
   play(() => {
     Office { ann, tom, website, logo, menu, .. } = office()
     remove(tom, logo)
@@ -46,7 +46,7 @@ test "that includes their move, and there's no entry if they only deleted it" {
   })
 }
 
-test "it's the same for a folder, and what you'd marked stays seen, in whichever order" {
+test "restoring a folder tells of a colleague's unseen edits, in whichever order you'd marked" {
   is_late = each(false, true)
   play(() => {
     Office { ann, tom, website, .. } = office()
@@ -63,7 +63,7 @@ test "it's the same for a folder, and what you'd marked stays seen, in whichever
   })
 }
 
-test "their edits still wait after it's deleted, marked and restored a second time" {
+test "a colleague's edits still wait after a task is deleted, marked and restored a second time" {
   play(() => {
     Office { ann, tom, logo, .. } = office()
     set_to(tom, logo, :blocked)

@@ -177,7 +177,7 @@ test "reports are fair when the reader moves a folder inside one whose marked mo
   expect complaint_in(steps) == none
 }
 
-test "reports are fair when the reader brings into sight a task that's listed, but was never called new" {
+test "reports are fair when the reader brings in a listed task that was never called new" {
   for steps in never_called_new {
     expect complaint_in([Step.delete_or_restore(8)] + steps) == none
   }

@@ -102,7 +102,7 @@ test "a double press on any button marks just what one press would" {
   })
 }
 
-test "so does Enter, pressed twice" {
+test "a double press of Enter marks just what one press would" {
   play(() => {
     Office { tom, maya, website, logo, .. } = office()
     set_to(tom, logo, :blocked)

@@ -127,7 +127,7 @@ test "a drop doesn't overwrite a colleague's move that was made during the drag"
   })
 }
 
-test "nor one that was made while it waited behind a slow drop" {
+test "a drop that waits behind a slow one doesn't overwrite a colleague's move meanwhile" {
   play(() => {
     week = busy_week()
     tab = week.tom.open_tab("/tasks")
@@ -142,7 +142,7 @@ test "nor one that was made while it waited behind a slow drop" {
   })
 }
 
-test "nor one that was made before a stray key or another pointer reached the tree" {
+test "a drop doesn't overwrite a colleague's move, even after a stray key or another pointer" {
   set_time_limit(3m)
   is_finger = each(false, true)
   play(() => {

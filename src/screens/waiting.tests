@@ -43,7 +43,7 @@ test "a new name for a person or a folder, or that folder's move, isn't news of 
   })
 }
 
-test "nor is a change that's made again, and one that's undone has only gone" {
+test "a change that's made again isn't waiting, and one that's undone has only gone" {
   play(() => {
     Office { ann, tom, maya, logo, .. } = office()
     set_to(tom, logo, :blocked)
@@ -87,7 +87,7 @@ test "your edit of a new task isn't news, even if a colleague changes it and cha
   })
 }
 
-test "nor is your taking an entry out of sight, but what your restore brings back is" {
+test "your taking an entry out of sight isn't news, but what your restore brings back is" {
   play(() => {
     Office { ann, tom, backlog, logo, sprint, menu, .. } = office()
     move_to(tom, logo, sprint)
@@ -188,7 +188,7 @@ test "an open list stops using a folder's old name once you've marked its rename
   })
 }
 
-test "or renamed it yourself, though a colleague's later change stays off the screen" {
+test "an open list takes your new name for a folder, but not a colleague's later change" {
   play(() => {
     Office { ann, tom, website, logo, sprint, menu, .. } = office()
     move_to(tom, menu, website)
