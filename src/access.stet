@@ -8,9 +8,9 @@ import ../share/item { Item }
 import ./bookmark { Bookmark }
 import ./marking
 import ./own_edits
+import ./reader { Reader }
 import ./roles { Role }
 import ./state { Profile, State }
-import ./unseen { Reader }
 
 pub fn may_edit(user: User) -> Bool { user.role >= Role.editor.rank() }
 

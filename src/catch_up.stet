@@ -15,8 +15,9 @@ import ./history
 import ./marking
 import ./move_note
 import ./net_effect
+import ./reader { Reader }
 import ./state { Change, State }
-import ./unseen { Reader, Unseen }
+import ./unseen { Unseen }
 
 pub type Effect = net_effect.Effect
 

@@ -3,8 +3,8 @@
 import ../share/snapshot { Crumb, Snapshot }
 import ./history
 import ./own_edits
+import ./reader { Reader }
 import ./state { Change, State }
-import ./unseen { Reader }
 
 // Returns the same folders under their present names, or their last if they've been deleted.
 pub fn as_today(db: State, path: [Crumb]) -> List<Crumb> {

@@ -6,8 +6,8 @@ import ../share/snapshot { Crumb, Snapshot }
 import ./history
 import ./net_effect { Effect }
 import ./own_edits { OwnEdit }
+import ./reader { Reader }
 import ./state { State }
-import ./unseen { Reader }
 
 pub data Known {
   id: Text,

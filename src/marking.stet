@@ -5,9 +5,10 @@ import ./bookmark { Bookmark }
 import ./history
 import ./known { Value }
 import ./net_effect { Effect, is_given_to }
+import ./reader { Reader }
 import ./seen_move { SeenMove }
 import ./state { State }
-import ./unseen { Reader, Unseen }
+import ./unseen { Unseen }
 
 // Marks the entries for `shown`, which were read on a screen that had the project at `revision`.
 pub fn mark(db: State, edit reader: Reader, shown: [Text], revision: Int, now: Moment) {
