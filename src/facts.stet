@@ -1,11 +1,11 @@
 // What an entry tells of its own item, apart from how that's worded. People and folders go by id,
 // so a fact stays the same when one of those is renamed, or a folder above the item is moved.
 import ../share/item { Item }
-import ./known { Value }
 import ./net_effect { Effect }
 import ./own_edits { Action }
 import ./state { State }
 import ./unseen { Unseen }
+import ./value { Value }
 
 pub type Fact =
   | effect(Effect)

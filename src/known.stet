@@ -7,7 +7,9 @@ import ./history
 import ./net_effect { Effect }
 import ./own_edits { OwnEdit }
 import ./reader { Reader }
+import ./reader_specs { has_moved_none_above }
 import ./state { State }
+import ./value { Value }
 
 pub data Known {
   id: Text,
@@ -23,17 +25,6 @@ pub data Known {
 
   // The values with a colleague's change waiting, when their own edit took the item out of sight.
   owed: List<Value> = [],
-}
-
-pub type Value = name | status | assignee | folder
-
-pub fn Value.differs(self, a: Item, b: Item) -> Bool {
-  match self {
-    :name => a.name != b.name
-    :status => a.kind != b.kind
-    :assignee => a.assignee != b.assignee
-    :folder => a.folder_id != b.folder_id
-  }
 }
 
 // This is none if, as far as they know, the item doesn't exist.
@@ -130,20 +121,6 @@ pub fn Known.finish(edit self, db: State, reader: Reader, now: Snapshot, revisio
   was_in_sight = @is_in_sight(reader)
   @settle(db, reader, now, revision)
   if was_in_sight { @keep_waiting(db, reader, revision, was_listed: true) }
-}
-
-// Whether they've put none of an item's folders where it is, since they saw the item.
-pub spec fn has_moved_none_above(
-  db: State,
-  reader: Reader,
-  now: Snapshot,
-  since: Int,
-  until: Int,
-) -> Bool {
-  every folder in now.path {
-    made = history.last_placing(db, folder.id, until)
-    made <= since or not own_edits.has_made(db, reader.id, folder.id, made)
-  }
 }
 
 fn Known.is_in_sight(self, reader: Reader) -> Bool {

@@ -3,12 +3,13 @@ import ../share/choices { Choices, is_watched }
 import ../share/item { Item }
 import ./bookmark { Bookmark }
 import ./history
-import ./known { Value }
 import ./net_effect { Effect, is_given_to }
 import ./reader { Reader }
+import ./reader_specs { is_untouched, last_knew }
 import ./seen_move { SeenMove }
 import ./state { State }
 import ./unseen { Unseen }
+import ./value { Value }
 
 // Marks the entries for `shown`, which were read on a screen that had the project at `revision`.
 pub fn mark(db: State, edit reader: Reader, shown: [Text], revision: Int, now: Moment) {
@@ -92,7 +93,7 @@ pub fn mark(db: State, edit reader: Reader, shown: [Text], revision: Int, now: M
 spec fn is_edited_in_sight(db: State, reader: Reader, id: Text, since: Int) -> Bool {
   (seen, now) = (history.snapshot_at(db, id, since), history.snapshot_at(db, id, db.revision))
   since < db.revision
-    and if unseen.is_untouched(db, reader, id, db.revision) {
+    and if is_untouched(db, reader, id, db.revision) {
       seen?.item != now?.item
         and ((now is some(current) and is_watched(reader.choices, current))
           or is_given_to(seen, reader.always_for)
@@ -100,7 +101,7 @@ spec fn is_edited_in_sight(db: State, reader: Reader, id: Text, since: Int) -> B
     } else {
       now is some(current) and reader.follows(current) and any value: Value {
         any item: Item {
-          unseen.last_knew(db, reader, id, value, item, since, db.revision)
+          last_knew(db, reader, id, value, item, since, db.revision)
             and value.differs(item, current.item)
         }
       }
@@ -201,7 +202,7 @@ fn showed_move(db: State, reader: Reader, id: Str, revision: Int) -> Bool {
   // A folder that they knew has moved if it's in another folder, or has entered or left. A new name
   // isn't enough.
   claim if is_unseen_folder
-      and unseen.is_untouched(db, reader, id, revision)
+      and is_untouched(db, reader, id, revision)
       and history.item_at(db, id, since) is some(seen) {
     result
       == (current?.folder_id != some(seen.folder_id)
