@@ -188,7 +188,7 @@ spec fn tells(db: State, reader: Reader, entry: Entry, news: Unseen) -> Bool {
     and entry.is_yours == news.is_for(reader.id)
     and some(entry.subject) == (news.after else news.before)?.item
     and if news.before is some(seen) and news.after is some(after) {
-      before = folder_names.as_known(db, reader, seen, news.since)
+      before = folder_names.with_known_names(db, reader, seen, news.since)
       own = snapshot.differences(before, after)
       plain = if news.effect is :entered | :left and before.item.folder_id == after.item.folder_id {
         own + [snapshot.move_between(before, after)]
@@ -250,7 +250,7 @@ fn author_names(db: State, user_id: Str, causes: [Change]) -> List<Text> {
 // Also returns where the note is, if there's a move with one among them.
 fn differences_in(db: State, reader: Reader, news: Unseen) -> (List<Difference>, NoteSpan?) {
   (some(seen), some(after)) = (news.before, news.after) else return ([], none)
-  before = folder_names.as_known(db, reader, seen, news.since)
+  before = folder_names.with_known_names(db, reader, seen, news.since)
   var found = snapshot.differences(before, after)
   if news.was_carried() { found.push(snapshot.move_between(before, after)) }
   if found.last() is some(:folder(_, now))

@@ -17,13 +17,14 @@ pub fn as_today(db: State, path: [Crumb]) -> List<Crumb> {
 }
 
 // Returns an item that the reader last saw at `since`, with its folders as they now know them.
-pub fn as_known(db: State, reader: Reader, seen: Snapshot, since: Int) -> Snapshot {
+pub fn with_known_names(db: State, reader: Reader, seen: Snapshot, since: Int) -> Snapshot {
   claim result.id == seen.id and result.item == seen.item
   claim result.path.size == seen.path.size and every i in 0..seen.path.size {
     result.path[i].id == seen.path[i].id and may_call(db, reader, result.path[i])
   }
 
-  path = seen.path.map(folder => named_at(db, folder, last_knew(db, reader, seen, folder, since)))
+  path =
+    seen.path.map(folder => named_at(db, folder, revision_of_name(db, reader, seen, folder, since)))
   Snapshot { id: seen.id, item: seen.item, path }
 }
 
@@ -47,7 +48,7 @@ spec fn is_recent(db: State, reader: Reader, folder_id: Text, revision: Int) -> 
 }
 
 // Returns the revision whose name they know one of an item's folders by.
-fn last_knew(db: State, reader: Reader, seen: Snapshot, folder: Crumb, since: Int) -> Int {
+fn revision_of_name(db: State, reader: Reader, seen: Snapshot, folder: Crumb, since: Int) -> Int {
   claim is_recent(db, reader, folder.id, result)
 
   marked = max(reader.bookmark.caught_up, reader.bookmark.edits_seen_at(folder.id))

@@ -7,7 +7,10 @@ import ./history
 import ./net_effect { Effect }
 import ./own_edits { OwnEdit }
 import ./reader { Reader }
-import ./reader_specs { has_moved_none_above }
+import ./reader_specs {
+  explains_place, follows_marked_moves, has_kept_track, has_left_alone, has_moved_none_above,
+  is_only_marked_move, is_untouched_since, last_knew,
+}
 import ./state { State }
 import ./value { Value }
 
@@ -59,7 +62,119 @@ fn Known.is_owed(self, actual: Item?) -> Bool {
   @owed.any(value => value.differs(known.item, now))
 }
 
-pub fn Known.learn(edit self, db: State, reader: Reader, own: OwnEdit) {
+// Starts from an item as it was at `since`, and takes in their own edits and the moves that they've
+// marked, in the order of their revisions.
+pub fn Known.replay(
+  db: State,
+  reader: Reader,
+  id: Str,
+  since: Int,
+  until: Int,
+  now: Snapshot?,
+) -> Known {
+  spec seen = history.snapshot_at(db, id, since)
+  claim every value: Value {
+    every item: Item {
+      if last_knew(db, reader, id, value, item, since, until) { result.has(value, item) }
+    }
+  }
+
+  claim if is_untouched_since(db, reader, id, since, until)
+      and now == history.snapshot_at(db, id, until) {
+    identical(result, Known {
+      id,
+      since,
+      version: with_marked_moves(db, reader, seen, since, until, now),
+    }) and follows_marked_moves(db, reader, seen, result.version, since, until, now)
+  }
+
+  var known = Known { id, since, version: history.snapshot_at(db, id, since) }, reached = since
+  edits = own_edits.affecting(db, reader.id, id, since, min(until, reader.last_edit))
+  for done, own in edits {
+    invariant if done == 0 {
+      identical(known, Known { id, since, version: seen }) and reached == since
+    }
+
+    invariant every value: Value {
+      if history.item_at(db, id, since) is some(item)
+          and has_left_alone(db, reader, id, value, since, until) {
+        known.has(value, item)
+      }
+    }
+
+    invariant every value: Value {
+      every i in 0..done {
+        if edits[i].action is :set(from, to)
+            and value.differs(from, to)
+            and has_left_alone(db, reader, id, value, edits[i].revision, until) {
+          known.has(value, to)
+        }
+      }
+    }
+
+    known.version = with_marked_moves(db, reader, known.version, reached, own.revision - 1, now)
+    known.learn(db, reader, own)
+    reached = own.revision - 1
+  }
+
+  known.version = with_marked_moves(db, reader, known.version, reached, until, now)
+  if since < reader.last_edit and now is some(actual) {
+    known.cover_own_moves_keeping_news(db, reader, actual, until)
+  }
+
+  known
+}
+
+// ## Rule 5: the moves that they've marked
+
+// Returns an item in the place where the moves that they marked between two revisions take it.
+fn with_marked_moves(
+  db: State,
+  reader: Reader,
+  take version: Snapshot?,
+  since: Int,
+  until: Int,
+  now: Snapshot?,
+) -> Snapshot? {
+  spec seen = old version
+  claim follows_marked_moves(db, reader, seen, result, since, until, now)
+
+  var known = try version
+  for done, move in reader.bookmark.moves {
+    invariant seen is some(was) and known.id == was.id and known.item == was.item
+    invariant if seen is some(was) and has_kept_track(db, reader, was, since) {
+      is_watched(reader.choices, known) == is_watched(reader.choices, was)
+    }
+
+    invariant every at, marked in reader.bookmark.moves {
+      if seen is some(was)
+          and now is some(current)
+          and is_only_marked_move(reader, at, was, current, since)
+          and marked.revision <= until
+          and explains_place(db, reader, marked, was, current) {
+        known.path == if done <= at { was.path } else { current.path }
+      }
+    }
+
+    if since < move.revision <= until and known.is_inside(move.folder_id) {
+      folder = history.snapshot_at(db, move.folder_id, move.revision)
+        else panic("a folder that moved existed")
+      known = move.apply(
+        folder,
+        known,
+        now,
+        reader.choices,
+        () => history.snapshot_at(db, known.id, move.revision),
+      )
+    }
+  }
+
+  known
+}
+
+// ## Rule 17: their own edits
+
+fn Known.learn(edit self, db: State, reader: Reader, own: OwnEdit) {
   // They know the value that they set, and learn nothing of the others.
   claim every value: Value {
     if own.action is :set(from, to) and value.differs(from, to) { @has(value, to) }
@@ -73,7 +188,7 @@ pub fn Known.learn(edit self, db: State, reader: Reader, own: OwnEdit) {
     }
   }
 
-  if own.action is not :add | :restore(_, _) { @come_across(db, reader, own) }
+  if own.action is not :add | :restore(_, _) { @decide_if_new(db, reader, own) }
   was_listed = @is_in_sight(reader)
     or (not @owed.is_empty() and @is_owed(history.item_at(db, @id, own.revision - 1)))
   match own.action {
@@ -91,8 +206,9 @@ pub fn Known.learn(edit self, db: State, reader: Reader, own: OwnEdit) {
   @keep_waiting(db, reader, own.revision, was_listed)
 }
 
-// Finds what to compare an item with, if they edit or carry it without having been told of it.
-fn Known.come_across(edit self, db: State, reader: Reader, own: OwnEdit) {
+// What a colleague added stays New when they edit it. So if they edit or carry an item that they
+// were never told of, this finds whether it's New, and what to compare it with.
+fn Known.decide_if_new(edit self, db: State, reader: Reader, own: OwnEdit) {
   is_unknown = @version is none or @deleted_at is not none
   if not is_unknown and (not @is_new or @is_in_sight(reader)) { return }
 
@@ -111,15 +227,22 @@ fn Known.come_across(edit self, db: State, reader: Reader, own: OwnEdit) {
   }
 }
 
-// Covers any of their own moves that the item missed, once everything else has been taken in.
-pub fn Known.finish(edit self, db: State, reader: Reader, now: Snapshot, revision: Int) {
+// Covers any of their own moves that the item missed, once everything else has been taken in. If
+// that takes it out of sight, a colleague's change to it still waits.
+fn Known.cover_own_moves_keeping_news(
+  edit self,
+  db: State,
+  reader: Reader,
+  now: Snapshot,
+  revision: Int,
+) {
   claim @version?.item == (old @version)?.item and @deleted_at == old @deleted_at
   claim if has_moved_none_above(db, reader, now, old @since, revision) and (old @owed).is_empty() {
     identical(self, old self)
   }
 
   was_in_sight = @is_in_sight(reader)
-  @settle(db, reader, now, revision)
+  @cover_own_moves(db, reader, now, revision)
   if was_in_sight { @keep_waiting(db, reader, revision, was_listed: true) }
 }
 
@@ -127,6 +250,7 @@ fn Known.is_in_sight(self, reader: Reader) -> Bool {
   @version is some(known) and reader.follows(known)
 }
 
+// Their own edit never hides a colleague's change that was listed, even by taking it out of sight.
 fn Known.keep_waiting(edit self, db: State, reader: Reader, revision: Int, was_listed: Bool) {
   if @is_in_sight(reader) {
     @owed = []
@@ -151,14 +275,14 @@ fn Known.carry(edit self, db: State, reader: Reader, revision: Int, from: [Crumb
     if chosen.has(@id) or nearest(chosen, known.path) == nearest(chosen, from) {
       known.path = to
     } else {
-      @settle(db, reader, existing(db, @id, revision), revision)
+      @cover_own_moves(db, reader, existing(db, @id, revision), revision)
     }
   }
 }
 
 // If nothing but their own moves of folders would make the item enter or leave, this covers those.
 // It may have missed them, by being elsewhere or by having an entry for a move that's since undone.
-fn Known.settle(edit self, db: State, reader: Reader, actual: Snapshot, revision: Int) {
+fn Known.cover_own_moves(edit self, db: State, reader: Reader, actual: Snapshot, revision: Int) {
   claim identical(self, Known { ..old self, version: @version })
     and @version?.item == (old @version)?.item
   claim if has_moved_none_above(db, reader, actual, @since, revision) {

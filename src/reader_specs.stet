@@ -1,5 +1,5 @@
-// The terms that the claims in unseen.stet, known.stet and marking.stet use for what a reader has seen, edited
-// and marked. None of this runs, and it mustn't call the code that those claims are about.
+// The spec functions for what a reader has seen, edited and marked. The claims in unseen.stet,
+// known.stet and marking.stet are written in these terms, so these mustn't use those files' code.
 import ../share/choices { is_watched }
 import ../share/item { Item }
 import ../share/snapshot { Snapshot }
@@ -73,7 +73,13 @@ pub spec fn is_untouched(db: State, reader: Reader, id: Text, until: Int) -> Boo
     and is_untouched_since(db, reader, id, max(since, reader.bookmark.caught_up), until)
 }
 
-pub spec fn is_untouched_since(db: State, reader: Reader, id: Text, since: Int, until: Int) -> Bool {
+pub spec fn is_untouched_since(
+  db: State,
+  reader: Reader,
+  id: Text,
+  since: Int,
+  until: Int,
+) -> Bool {
   reader.last_edit <= since
     or (own_edits.affecting(db, reader.id, id, since, min(until, reader.last_edit)).is_empty()
       and if history.snapshot_at(db, id, until) is some(now) {

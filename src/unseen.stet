@@ -7,7 +7,10 @@ import ./known { Known }
 import ./net_effect { Effect, is_given_to }
 import ./own_edits
 import ./reader { Reader }
-import ./reader_specs { explains_place, follows_marked_moves, has_kept_track, has_left_alone, has_no_marked_move, is_only_marked_move, is_untouched, is_untouched_since, last_knew }
+import ./reader_specs {
+  explains_place, has_kept_track, has_no_marked_move, is_only_marked_move, is_untouched,
+  is_untouched_since, last_knew,
+}
 import ./state { State }
 import ./value { Value }
 
@@ -131,12 +134,41 @@ pub fn of_item(db: State, reader: Reader, id: Str, revision: Int) -> Unseen? {
 
   last_seen = reader.last_saw(db, id, revision)
   news = try compare(db, reader, id, last_seen, revision)
+
+  // The item's own mark decides whether there's an entry. But by a later catch-up it may have been
+  // added out of sight, or its folders moved, so an entry that starts from there can read better.
   caught_up = reader.bookmark.caught_up
   if caught_up <= last_seen { return news }
 
   recent = compare(db, reader, id, caught_up, revision) else return news
   if recent.may_replace(news, reader) { recent } else { news }
 }
+
+// Returns the entry that an item has at `until`, for a reader who saw it at `since`.
+fn compare(db: State, reader: Reader, id: Str, since: Int, until: Int) -> Unseen? {
+  if since >= until { return none }
+
+  after = history.snapshot_at(db, id, until)
+  known = Known.replay(db, reader, id, since, until, after)
+  effect = try known.effect(after, reader)
+  Unseen { id, effect, since: known.deleted_at else known.since, before: known.current(), after }
+}
+
+// Whether this entry, which starts from the last catch-up, tells `news` better and loses nothing.
+fn Unseen.may_replace(self, news: Unseen, reader: Reader) -> Bool {
+  match news.effect {
+    // An old task that comes in from an ignored folder, or is given to them there, shouldn't be
+    // called new. One that was already watched or theirs should, since they were never told of it.
+    :added if news.before is some(edited) and @before?.item != some(edited.item) => false
+    :added => @effect is :added | :entered
+      or (@effect is :changed and @before is some(was) and not reader.follows(was))
+    :entered => false
+    // Its folders are then in the places where the reader knows them to be.
+    else => @effect == news.effect and @before?.item == news.before?.item
+  }
+}
+
+// ## Lemmas
 
 // So all that `of_item` claims holds for someone who has made no edits, whatever others have made.
 pub proof fn others_edits_cover_nothing(db: State, reader: Reader, id: Text, revision: Int) {
@@ -167,130 +199,11 @@ proof fn compares_alike(db: State, reader: Reader, off: Reader, id: Text, since:
   require is_untouched_since(db, reader, id, since, until)
 
   spec now = history.snapshot_at(db, id, until)
-  claim if as_known(db, reader, id, since, until, now) returns with_switch {
-    if as_known(db, off, id, since, until, now) returns without { identical(with_switch, without) }
+  claim if Known.replay(db, reader, id, since, until, now) returns with_switch {
+    if Known.replay(db, off, id, since, until, now) returns without {
+      identical(with_switch, without)
+    }
   }
 
   prove is_untouched_since(db, off, id, since, until)
-}
-
-// Whether this entry, which starts from the last catch-up, tells `news` better and loses nothing.
-fn Unseen.may_replace(self, news: Unseen, reader: Reader) -> Bool {
-  match news.effect {
-    // An old task that comes in from an ignored folder, or is given to them there, shouldn't be
-    // called new. One that was already watched or theirs should, since they were never told of it.
-    :added if news.before is some(edited) and @before?.item != some(edited.item) => false
-    :added => @effect is :added | :entered
-      or (@effect is :changed and @before is some(was) and not reader.follows(was))
-    :entered => false
-    // Its folders are then in the places where the reader knows them to be.
-    else => @effect == news.effect and @before?.item == news.before?.item
-  }
-}
-
-fn compare(db: State, reader: Reader, id: Str, since: Int, until: Int) -> Unseen? {
-  if since >= until { return none }
-
-  after = history.snapshot_at(db, id, until)
-  known = as_known(db, reader, id, since, until, after)
-  effect = try known.effect(after, reader)
-  Unseen { id, effect, since: known.deleted_at else known.since, before: known.current(), after }
-}
-
-// Starts from an item as it was at `since`, and takes in their own edits and the moves that they've
-// marked, in the order of their revisions.
-fn as_known(db: State, reader: Reader, id: Str, since: Int, until: Int, now: Snapshot?) -> Known {
-  spec seen = history.snapshot_at(db, id, since)
-  claim every value: Value {
-    every item: Item {
-      if last_knew(db, reader, id, value, item, since, until) { result.has(value, item) }
-    }
-  }
-
-  claim if is_untouched_since(db, reader, id, since, until)
-      and now == history.snapshot_at(db, id, until) {
-    identical(result, Known {
-      id,
-      since,
-      version: with_marked_moves(db, reader, seen, since, until, now),
-    }) and follows_marked_moves(db, reader, seen, result.version, since, until, now)
-  }
-
-  var known = Known { id, since, version: history.snapshot_at(db, id, since) }, reached = since
-  edits = own_edits.affecting(db, reader.id, id, since, min(until, reader.last_edit))
-  for done, own in edits {
-    invariant if done == 0 {
-      identical(known, Known { id, since, version: seen }) and reached == since
-    }
-
-    invariant every value: Value {
-      if history.item_at(db, id, since) is some(item)
-          and has_left_alone(db, reader, id, value, since, until) {
-        known.has(value, item)
-      }
-    }
-
-    invariant every value: Value {
-      every i in 0..done {
-        if edits[i].action is :set(from, to)
-            and value.differs(from, to)
-            and has_left_alone(db, reader, id, value, edits[i].revision, until) {
-          known.has(value, to)
-        }
-      }
-    }
-
-    known.version = with_marked_moves(db, reader, known.version, reached, own.revision - 1, now)
-    known.learn(db, reader, own)
-    reached = own.revision - 1
-  }
-
-  known.version = with_marked_moves(db, reader, known.version, reached, until, now)
-  if since < reader.last_edit and now is some(actual) { known.finish(db, reader, actual, until) }
-  known
-}
-
-// Returns an item in the place where the moves that they marked between two revisions take it.
-fn with_marked_moves(
-  db: State,
-  reader: Reader,
-  take version: Snapshot?,
-  since: Int,
-  until: Int,
-  now: Snapshot?,
-) -> Snapshot? {
-  spec seen = old version
-  claim follows_marked_moves(db, reader, seen, result, since, until, now)
-
-  var known = try version
-  for done, move in reader.bookmark.moves {
-    invariant seen is some(was) and known.id == was.id and known.item == was.item
-    invariant if seen is some(was) and has_kept_track(db, reader, was, since) {
-      is_watched(reader.choices, known) == is_watched(reader.choices, was)
-    }
-
-    invariant every at, marked in reader.bookmark.moves {
-      if seen is some(was)
-          and now is some(current)
-          and is_only_marked_move(reader, at, was, current, since)
-          and marked.revision <= until
-          and explains_place(db, reader, marked, was, current) {
-        known.path == if done <= at { was.path } else { current.path }
-      }
-    }
-
-    if since < move.revision <= until and known.is_inside(move.folder_id) {
-      folder = history.snapshot_at(db, move.folder_id, move.revision)
-        else panic("a folder that moved existed")
-      known = move.apply(
-        folder,
-        known,
-        now,
-        reader.choices,
-        () => history.snapshot_at(db, known.id, move.revision),
-      )
-    }
-  }
-
-  known
 }
