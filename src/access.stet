@@ -6,11 +6,16 @@ import server/private_rows { Private }
 import ../share/choices { Choices }
 import ../share/item { Item }
 import ./bookmark { Bookmark }
+import ./history
 import ./marking
 import ./own_edits
 import ./reader { Reader }
 import ./roles { Role }
+import ./seen_move { SeenMove }
 import ./state { Profile, State }
+import ./unseen
+
+part older_bookmarks
 
 pub fn may_edit(user: User) -> Bool { user.role >= Role.editor.rank() }
 
@@ -98,14 +103,12 @@ pub fn reader(db: State, user: User) -> Reader {
   var found = Reader {
     id: user.id,
     choices: own_choices(db, user),
-    always_for: none,
+    always_for: if own_switch(db, user) { some(user.id) } else { none },
     bookmark: own_bookmark(db, user),
     joined: own_profile(db, user).joined,
     last_edit: own_edits.latest(db, user.id),
   }
 
-  // Such a bookmark is older than assignees, so the switch has no say in what its moves cover.
-  if not found.bookmark.lists_moves { marking.recover_moves(db, edit found) }
-  if own_switch(db, user) { found.always_for = user.id }
+  upgrade_bookmark(db, edit found)
   found
 }

@@ -13,7 +13,8 @@ pub data Bookmark {
   // The folders' moves that they've marked, in the order of their revisions.
   moves: List<SeenMove> = [],
 
-  // This is false in a bookmark that was saved before there was such a list.
+  // This is false in a bookmark that was saved before there was such a list, which
+  // older_bookmarks.stet deals with.
   lists_moves: Bool = false,
 
   // The earlier values of `caught_up` that they made edits under, oldest first.

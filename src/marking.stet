@@ -154,35 +154,6 @@ spec fn leaves_waiting(move: SeenMove, waiting: [Unseen]) -> Bool {
   }
 }
 
-// Fills in the moves of a bookmark that was saved without them, from its folders' marks.
-pub fn recover_moves(db: State, edit reader: Reader) {
-  claim every move in old reader.bookmark.moves {
-    reader.bookmark.has_move(move.folder_id, move.revision)
-  }
-
-  var marked_alone = List<(Text, Int)>()
-  for id, seen_at in copy reader.bookmark.seen {
-    revision = history.last_move(db, id, reader.joined, seen_at) else continue
-    if history.item_at(db, id, revision)?.kind is not some(:folder) { continue }
-
-    if seen_at <= reader.bookmark.caught_up {
-      reader.bookmark.add_move(SeenMove { folder_id: id, revision, unmarked: Map() })
-    } else {
-      marked_alone.push((id, revision))
-    }
-  }
-
-  // Nothing says which entries were left unmarked beside these, so every one that's listed stays.
-  if not marked_alone.is_empty() {
-    waiting = unseen.up_to(db, reader, db.revision)
-    for (id, revision) in marked_alone {
-      reader.bookmark.add_move(move_except(waiting, id, revision, it => it.has_crossed()))
-    }
-  }
-
-  reader.bookmark.lists_moves = true
-}
-
 // Gives each folder the effect of its own entry, which is none if it's now ignored.
 fn moved_folders(db: State, reader: Reader, shown: [Text], revision: Int) -> Map<Text, Effect?> {
   claim every id: Text {
@@ -229,7 +200,8 @@ fn crossed_with(news: Unseen, folder_id: Str, folder_effect: Effect?) -> Bool {
     and (folder_effect == news.effect or after.has_same_place_in(folder_id, before))
 }
 
-fn move_except(
+// Returns a folder's marked move, which leaves unmarked the entries that are waiting inside it.
+pub fn move_except(
   waiting: [Unseen],
   folder_id: Str,
   revision: Int,

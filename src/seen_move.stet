@@ -89,8 +89,7 @@ pub fn SeenMove.apply(
   // For an item that's in its place, an entry would only repeat the move. But if that took it in or
   // out of what they watched, they'd have expected one.
   is_old_news = if @crosses(known, moved, chosen) {
-    // If it had crossed under the choices that weren't saved, it would have had its entry.
-    @choices is none and @has_in_place(then(), known)
+    @overrules_crossing(known, then)
   } else {
     @has_in_place(now, known) or @has_in_place(then(), known)
   }
@@ -122,14 +121,6 @@ pub spec fn would_loop(folder: Snapshot, known: Snapshot, folder_id: Str) -> Boo
   }
 }
 
-// Whether they watched just one of two places when they marked this, or else do today.
-pub fn SeenMove.crosses(self, from: Snapshot, to: Snapshot, today: Choices) -> Bool {
-  claim if @choices is some(saved) { result == (is_watched(saved, from) != is_watched(saved, to)) }
-
-  chosen = @choices else today
-  is_watched(chosen, from) != is_watched(chosen, to)
-}
-
 fn SeenMove.has_in_place(self, version: Snapshot?, known: Snapshot) -> Bool {
   version is some(found) and found.has_same_place_in(@folder_id, known)
 }
@@ -147,4 +138,20 @@ fn SeenMove.took_along(
   is_in = is_watched(chosen, moved)
   actual.is_inside(@folder_id)
     and (is_in == is_watched(chosen, known) or is_in == is_watched(chosen, actual))
+}
+
+// ## The choices that a move was marked under, which earlier builds didn't save
+
+// Whether they watched just one of two places when they marked this, or else do today.
+pub fn SeenMove.crosses(self, from: Snapshot, to: Snapshot, today: Choices) -> Bool {
+  claim if @choices is some(saved) { result == (is_watched(saved, from) != is_watched(saved, to)) }
+
+  chosen = @choices else today
+  is_watched(chosen, from) != is_watched(chosen, to)
+}
+
+// Without the saved choices, `crosses` is only a guess. It's overruled for an item that was in its
+// place on that screen, since that would have had an entry of its own if it had really crossed.
+fn SeenMove.overrules_crossing(self, known: Snapshot, then: fn() -> Snapshot?) -> Bool {
+  @choices is none and @has_in_place(then(), known)
 }
