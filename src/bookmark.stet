@@ -46,7 +46,7 @@ pub fn Bookmark.catch_up(edit self, revision: Int, now: Moment, last_edit: Int) 
 pub fn Bookmark.seen_at(self, id: Str) -> Int { @seen.get(id) else 0 }
 
 // This leaves out the mark of a Deleted entry, which shows none of the edits before the deletion.
-pub fn Bookmark.edits_seen_at(self, id: Str) -> Int { @seen_existing.get(id) else @seen_at(id) }
+pub fn Bookmark.seen_existing_at(self, id: Str) -> Int { @seen_existing.get(id) else @seen_at(id) }
 
 pub spec fn Bookmark.has_move(self, folder_id: Text, revision: Int) -> Bool {
   any move in @moves { move.folder_id == folder_id and move.revision == revision }
@@ -62,37 +62,40 @@ pub fn Bookmark.mark(edit self, shown: [Text], deleted: Set<Text>, revision: Int
   claim every id: Text { @seen_at(id) >= (old self).seen_at(id) }
 
   claim every id: Text {
-    earlier = (old self).edits_seen_at(id)
-    @edits_seen_at(id)
+    earlier = (old self).seen_existing_at(id)
+    @seen_existing_at(id)
       == if shown.has(id) and not deleted.has(id) { max(earlier, revision) } else { earlier }
   }
 
   for id in shown {
     if deleted.has(id) {
-      @seen_existing[id] = @edits_seen_at(id)
+      @seen_existing[id] = @seen_existing_at(id)
     } else if @seen_existing.has(id) {
-      @seen_existing[id] = max(@edits_seen_at(id), revision)
+      @seen_existing[id] = max(@seen_existing_at(id), revision)
     }
 
     if revision > @seen_at(id) { @seen[id] = revision }
   }
 }
 
-// A move has no bearing on an item that's been seen since, so it needn't keep that item's entry.
+// A move has no bearing on an item that's been seen since, so it needn't keep that item's entry. A
+// Deleted entry doesn't count, since its mark is void if they restore the item.
 pub fn Bookmark.trim_moves(edit self) {
   claim @moves.size == old @moves.size
   claim every i, move in @moves {
     earlier = (old @moves)[i]
     move.folder_id == earlier.folder_id and move.revision == earlier.revision and every id: Text {
-      @edits_seen_at(id) >= move.revision or move.unmarked.get(id) == earlier.unmarked.get(id)
+      @seen_existing_at(id) >= move.revision or move.unmarked.get(id) == earlier.unmarked.get(id)
     }
   }
 
-  for edit move in @moves {
-    move.unmarked.retain(
-      (id, _) => (@seen_existing.get(id) else @seen.get(id) else 0) < move.revision
-    )
+  // The list is taken out meanwhile, since a method can't be called while a field is being edited.
+  var moves = replace(edit @moves, [])
+  for edit move in moves {
+    move.unmarked.retain((id, _) => @seen_existing_at(id) < move.revision)
   }
+
+  @moves = moves
 }
 
 pub spec fn Bookmark.has_moves_in_order(self) -> Bool {
@@ -120,12 +123,12 @@ pub fn Bookmark.keeps(self, earlier: Bookmark) -> Bool {
   claim result
     == (earlier.caught_up <= @caught_up
       and every id, revision in earlier.seen { revision <= @seen_at(id) }
-      and every id, _ in earlier.seen { earlier.edits_seen_at(id) <= @edits_seen_at(id) }
+      and every id, _ in earlier.seen { earlier.seen_existing_at(id) <= @seen_existing_at(id) }
       and every move in earlier.moves { @has_move(move.folder_id, move.revision) })
 
   kept = Set.of(@moves.map(move => (move.folder_id, move.revision)))
   earlier.seen.all((id, revision) => revision <= @seen_at(id))
-    and earlier.seen.all((id, _) => earlier.edits_seen_at(id) <= @edits_seen_at(id))
+    and earlier.seen.all((id, _) => earlier.seen_existing_at(id) <= @seen_existing_at(id))
     and earlier.caught_up <= @caught_up
     and earlier.moves.all(move => kept.has((move.folder_id, move.revision)))
 }

@@ -39,7 +39,7 @@ spec fn may_call(db: State, reader: Reader, folder: Crumb) -> Bool {
 
 spec fn is_recent(db: State, reader: Reader, folder_id: Text, revision: Int) -> Bool {
   revision >= reader.bookmark.caught_up
-    and revision >= reader.bookmark.edits_seen_at(folder_id)
+    and revision >= reader.bookmark.seen_existing_at(folder_id)
     and every made: Int {
       if db.changes.row((folder_id, made)) is some(change) and is_rename_by(change, reader.id) {
         made <= revision
@@ -51,7 +51,7 @@ spec fn is_recent(db: State, reader: Reader, folder_id: Text, revision: Int) -> 
 fn revision_of_name(db: State, reader: Reader, seen: Snapshot, folder: Crumb, since: Int) -> Int {
   claim is_recent(db, reader, folder.id, result)
 
-  marked = max(reader.bookmark.caught_up, reader.bookmark.edits_seen_at(folder.id))
+  marked = max(reader.bookmark.caught_up, reader.bookmark.seen_existing_at(folder.id))
   told = last_own_rename(db, reader.id, folder.id, max(since, marked))
   if named_at(db, folder, told) == folder { return told }
 

@@ -27,11 +27,11 @@ pub fn mark(db: State, edit reader: Reader, shown: [Text], revision: Int, now: M
 
   // A Deleted entry doesn't count as showing the edits that came before it.
   claim every id: Text {
-    reader.bookmark.edits_seen_at(id)
+    reader.bookmark.seen_existing_at(id)
       == if shown.has(id) and history.item_at(db, id, revision) is not none {
-        max(earlier.edits_seen_at(id), revision)
+        max(earlier.seen_existing_at(id), revision)
       } else {
-        earlier.edits_seen_at(id)
+        earlier.seen_existing_at(id)
       }
   }
 
@@ -40,7 +40,7 @@ pub fn mark(db: State, edit reader: Reader, shown: [Text], revision: Int, now: M
     every at: Int {
       reader.bookmark.has_move(id, at)
         == (earlier.has_move(id, at)
-          or (at == revision and shown.has(id) and showed_move(db, old reader, id, revision)))
+          or (at == revision and shown.has(id) and counts_as_move(db, old reader, id, revision)))
     }
   }
 
@@ -157,14 +157,15 @@ spec fn leaves_waiting(move: SeenMove, waiting: [Unseen]) -> Bool {
 // Gives each folder the effect of its own entry, which is none if it's now ignored.
 fn moved_folders(db: State, reader: Reader, shown: [Text], revision: Int) -> Map<Text, Effect?> {
   claim every id: Text {
-    result.has(id) == (shown.has(id) and showed_move(db, reader, id, revision))
+    result.has(id) == (shown.has(id) and counts_as_move(db, reader, id, revision))
   }
 
-  moved = shown.filter(id => showed_move(db, reader, id, revision))
+  moved = shown.filter(id => counts_as_move(db, reader, id, revision))
   Map.of(moved, id => (id, unseen.of_item(db, reader, id, revision)?.effect))
 }
 
-fn showed_move(db: State, reader: Reader, id: Str, revision: Int) -> Bool {
+// Whether marking an item marks a folder's move. It may, even if the folder has no entry today.
+fn counts_as_move(db: State, reader: Reader, id: Str, revision: Int) -> Bool {
   spec since = reader.last_saw(db, id, revision)
   spec current = history.item_at(db, id, revision)
   spec is_unseen_folder = since < revision and current?.kind == some(:folder)
@@ -181,11 +182,12 @@ fn showed_move(db: State, reader: Reader, id: Str, revision: Int) -> Bool {
   }
 
   // They may have ignored the folder since its entry was put on the screen.
-  shows_move(db, reader, id, revision)
-    or shows_move(db, Reader { ..reader, choices: Choices() }, id, revision)
+  entry_tells_of_move(db, reader, id, revision)
+    or entry_tells_of_move(db, Reader { ..reader, choices: Choices() }, id, revision)
 }
 
-fn shows_move(db: State, reader: Reader, id: Str, revision: Int) -> Bool {
+// Whether an item is a folder that has an entry under these choices, and that entry has a move.
+fn entry_tells_of_move(db: State, reader: Reader, id: Str, revision: Int) -> Bool {
   news = unseen.of_item(db, reader, id, revision) else return false
   before = news.before else return false
   after = news.after else return false

@@ -28,13 +28,13 @@ pub fn Reader.last_saw(self, db: State, id: Str, until: Int) -> Int {
   claim result == max(
     @joined,
     if own_edits.has_restored(db, @id, id, @bookmark.seen_at(id), until) {
-      @bookmark.edits_seen_at(id)
+      @bookmark.seen_existing_at(id)
     } else {
       @bookmark.seen_at(id)
     },
   )
 
-  (marked, edits_seen) = (@bookmark.seen_at(id), @bookmark.edits_seen_at(id))
-  is_void = edits_seen != marked and own_edits.has_restored(db, @id, id, marked, until)
-  max(@joined, if is_void { edits_seen } else { marked })
+  (marked, marked_existing) = (@bookmark.seen_at(id), @bookmark.seen_existing_at(id))
+  is_void = marked_existing != marked and own_edits.has_restored(db, @id, id, marked, until)
+  max(@joined, if is_void { marked_existing } else { marked })
 }
