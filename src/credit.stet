@@ -4,6 +4,7 @@ import ../share/item { Item, root_id }
 import ./history
 import ./state { Change, State }
 import ./unseen { Unseen }
+import ./value { Value }
 
 // Returns the oldest first.
 pub fn causes(db: State, reader_id: Str, news: Unseen) -> List<Change> {
@@ -30,7 +31,7 @@ pub fn causes(db: State, reader_id: Str, news: Unseen) -> List<Change> {
     for folder in before.path {
       if after.is_inside(folder.id) {
         changes = history.changes_since(db, folder.id, news.since)
-        found.push(last_to_set(changes, some(above), it => it.folder_id))
+        found.push(last_to_set(changes, :folder, above))
       }
 
       above = folder.id
@@ -44,29 +45,24 @@ pub fn causes(db: State, reader_id: Str, news: Unseen) -> List<Change> {
 }
 
 fn last_to_set_each(changes: [Change], original: Item?) -> List<Change?> {
-  [
-    last_to_set(changes, original?.name, it => it.name),
-    last_to_set(changes, original?.kind, it => it.kind),
-    last_to_set(changes, original?.folder_id, it => it.folder_id),
+  var found = Value.all
+    .filter(value => value is not :assignee)
+    .map(value => last_to_set(changes, value, original.map(it => value.text_in(it))))
 
-    // A new task starts with nobody, so adding it isn't an edit of this value.
-    last_to_set(changes, some(original?.assignee), it => it.assignee),
-  ]
+  // A new task starts with nobody, so adding it isn't an edit of this value.
+  found.push(last_to_set(changes, :assignee, original?.assignee else ""))
+  found
 }
 
-// Returns the change that gave a field its final value, or none if that's `original`.
-fn last_to_set<V: Equal + Copy + Owned>(
-  changes: [Change],
-  original: V?,
-  field: fn(Item) -> V,
-) -> Change? {
-  var value = copy original, found: Change? = none
+// Returns the change that gave a value its final text, or none if that's `original`.
+fn last_to_set(changes: [Change], value: Value, original: Text?) -> Change? {
+  var text = copy original, found: Change? = none
   for change in changes {
-    if change.after is some(saved) and value != some(field(saved)) {
-      value = field(saved)
+    if change.after is some(saved) and text != some(value.text_in(saved)) {
+      text = value.text_in(saved)
       found = change
     }
   }
 
-  if value == original { none } else { found }
+  if text == original { none } else { found }
 }

@@ -1,6 +1,5 @@
 // What an entry tells of its own item, apart from how that's worded. People and folders go by id,
 // so a fact stays the same when one of those is renamed, or a folder above the item is moved.
-import ../share/item { Item }
 import ./net_effect { Effect }
 import ./own_edits { Action }
 import ./state { State }
@@ -23,14 +22,14 @@ pub fn of(db: State, reader_id: Str, news: Unseen) -> List<Fact> {
   now = news.after?.item else return found
   if news.before?.item is some(was) {
     for value in Value.all.filter(it => it.differs(was, now)) {
-      found.push(:changed(value, text_of(value, was), text_of(value, now)))
+      found.push(:changed(value, value.text_in(was), value.text_in(now)))
     }
   }
 
   if news.effect is :added {
     edits = own_edits.to_item(db, reader_id, news.id, news.since, db.revision)
     for value in Value.all.filter(value => not edits.any(it => sets(it.action, value))) {
-      found.push(:given(value, text_of(value, now)))
+      found.push(:given(value, value.text_in(now)))
     }
   }
 
@@ -39,13 +38,4 @@ pub fn of(db: State, reader_id: Str, news: Unseen) -> List<Fact> {
 
 fn sets(action: Action, value: Value) -> Bool {
   action is :set(from, to) | :restore(from, to) and value.differs(from, to)
-}
-
-fn text_of(value: Value, item: Item) -> Text {
-  match value {
-    :name => item.name
-    :status => item.status()?.name else ""
-    :assignee => item.assignee else ""
-    :folder => item.folder_id
-  }
 }

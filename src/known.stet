@@ -317,11 +317,10 @@ fn existing(db: State, id: Str, revision: Int) -> Snapshot {
 }
 
 // Returns `known` with just the values that an edit changed.
-fn with_edit(known: Item, from: Item, to: Item) -> Item {
-  Item {
-    name: if from.name == to.name { known.name } else { to.name },
-    folder_id: if from.folder_id == to.folder_id { known.folder_id } else { to.folder_id },
-    kind: if from.kind == to.kind { known.kind } else { to.kind },
-    assignee: if from.assignee == to.assignee { known.assignee } else { to.assignee },
+fn with_edit(take known: Item, from: Item, to: Item) -> Item {
+  for value in Value.all {
+    if value.differs(from, to) { value.copy_over(to, edit known) }
   }
+
+  known
 }
