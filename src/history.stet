@@ -58,7 +58,7 @@ pub fn moves_above(db: State, id: Str, since: Int, until: Int) -> List<Carry> {
 
     if next.find(revision) is some(depth) {
       folder = snapshot_at(db, path[depth].id, revision) else panic("it had something in it")
-      above = folder.path + [Crumb { id: folder.id, name: folder.item.name }]
+      above = folder.full_path()
       next = above.map(it => next_relocation(db, it.id, revision, until)) + next[depth + 1..]
       to = above + path[depth + 1..]
       found.push(Carry { folder_id: folder.id, revision, from: replace(edit path, copy to), to })

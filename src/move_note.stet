@@ -43,5 +43,5 @@ spec fn has_namesake_at(from: [Crumb], to: [Crumb], depth: Int) -> Bool {
 
 fn fate_of(db: State, folder_id: Str) -> Text {
   today = history.snapshot_at(db, folder_id, db.revision) else return "deleted"
-  "now {path_text(today.path + [Crumb { id: folder_id, name: today.item.name }])}"
+  "now {path_text(today.full_path())}"
 }

@@ -1,7 +1,7 @@
 // A folder's move that a member has marked as seen, and what that covers for the items inside.
 // Their own marks stay where they are, since moving those would cover their edits too.
 import ../share/choices { Choices, is_watched }
-import ../share/snapshot { Crumb, Snapshot }
+import ../share/snapshot { Snapshot }
 
 // What an item's own entry told: that it entered or left with this folder, or something else.
 pub type OwnEntry = carried | edited
@@ -26,6 +26,8 @@ pub fn SeenMove.apply(
   chosen: Choices,
   then: fn() -> Snapshot?,
 ) -> Snapshot {
+  proved require folder.id == @folder_id
+
   // It covers only the move, and none of the item's own values.
   claim result.id == known.id and result.item == known.item
 
@@ -81,10 +83,7 @@ pub fn SeenMove.apply(
   // The item, or a folder above it, must have been taken out first if the folder is now inside it.
   if folder.is_inside(known.id) or way_down.any(it => folder.is_inside(it.id)) { return known }
 
-  moved = Snapshot {
-    ..known,
-    path: folder.path + [Crumb { id: @folder_id, name: folder.item.name }] + way_down[1..],
-  }
+  moved = Snapshot { ..known, path: folder.full_path() + way_down[1..] }
 
   // For an item that's in its place, an entry would only repeat the move. But if that took it in or
   // out of what they watched, they'd have expected one.

@@ -93,9 +93,10 @@ view MoveDialog(open: Snapshot, everything: [Snapshot], on.close) {
 fn destinations(moved: Snapshot, everything: [Snapshot]) -> List<combobox.Option> {
   var options = List<combobox.Option>()
   for folder in folders.in_order(everything) {
-    var path = copy folder.path
-    if folder.id != root_id { path.push(Crumb { id: folder.id, name: folder.item.name }) }
-    if folder.id == moved.item.folder_id or path.any(crumb => crumb.id == moved.id) { continue }
+    is_within = folder.id == moved.id or folder.is_inside(moved.id)
+    if is_within or folder.id == moved.item.folder_id { continue }
+
+    path: List<Crumb> = if folder.id == root_id { [] } else { folder.full_path() }
     options.push(combobox.Option { value: folder.id, label: path_text(path) })
   }
 
