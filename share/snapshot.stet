@@ -100,6 +100,12 @@ pub fn differences(before: Snapshot, after: Snapshot) -> List<Difference> {
     }
   }
 
+  var found = differences_but_move(before, after)
+  if before.item.folder_id != after.item.folder_id { found.push(move_between(before, after)) }
+  found
+}
+
+pub fn differences_but_move(before: Snapshot, after: Snapshot) -> List<Difference> {
   var found = List<Difference>()
   if before.item.name != after.item.name { found.push(:name(before.item.name, after.item.name)) }
   if before.item.kind is :task(was) and after.item.kind is :task(now) and was != now {
@@ -110,7 +116,6 @@ pub fn differences(before: Snapshot, after: Snapshot) -> List<Difference> {
     found.push(:assignee(before.item.assignee, after.item.assignee))
   }
 
-  if before.item.folder_id != after.item.folder_id { found.push(move_between(before, after)) }
   found
 }
 

@@ -5,7 +5,7 @@ import server/backend { Tx, User }
 import server/private_rows { Private }
 import ../share/choices { is_watched }
 import ../share/item { Item, root_id }
-import ../share/snapshot { Crumb, Difference, NoteSpan }
+import ../share/snapshot { Crumb, Difference, NoteSpan, path_text }
 import ./access
 import ./account
 import ./credit
@@ -251,15 +251,13 @@ fn author_names(db: State, user_id: Str, causes: [Change]) -> List<Text> {
 fn differences_in(db: State, reader: Reader, news: Unseen) -> (List<Difference>, NoteSpan?) {
   (some(seen), some(after)) = (news.before, news.after) else return ([], none)
   before = folder_names.with_known_names(db, reader, seen, news.since)
-  var found = snapshot.differences(before, after)
-  if news.was_carried() { found.push(snapshot.move_between(before, after)) }
-  if found.last() is some(:folder(_, now))
-      and move_note.old_side(db, before.path, after.path) is some(noted) {
-    found[found.size - 1] = :folder(noted.text, now)
-    return (found, noted.note)
-  }
+  others = snapshot.differences_but_move(before, after)
+  has_move = before.item.folder_id != after.item.folder_id or news.was_carried()
+  if not has_move { return (others, none) }
 
-  (found, none)
+  noted = move_note.old_side(db, before.path, after.path)
+  move: Difference = :folder(noted?.text else path_text(before.path), path_text(after.path))
+  (others + [move], noted?.note)
 }
 
 fn in_reading_order(db: State, waiting: [Unseen], user: User) -> List<Unseen> {
