@@ -7,9 +7,7 @@ pub data Crumb { key id: Text, name: Text }
 pub data Snapshot { id: Text, item: Item, path: List<Crumb> }
 
 // Returns the path that the items in this folder have. It isn't for the root, which no path has.
-pub fn Snapshot.full_path(self) -> List<Crumb> {
-  @path + [Crumb { id: @id, name: @item.name }]
-}
+pub fn Snapshot.full_path(self) -> List<Crumb> { @path + [Crumb { id: @id, name: @item.name }] }
 
 pub fn Snapshot.is_inside(self, folder_id: Str) -> Bool {
   claim result == (@path_from(folder_id) is not none)

@@ -24,7 +24,9 @@ pub fn Value.text_in(self, item: Item) -> Text {
 
 // Gives `to` the value that `from` has.
 pub fn Value.copy_over(self, from: Item, edit to: Item) {
-  claim every value: Value { not value.differs(to, if value == self { from } else { old to }) }
+  claim every value: Value {
+    not value.differs(to, if value == self { from } else { old to })
+  }
 
   match self {
     :name => to.name = from.name

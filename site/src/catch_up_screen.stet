@@ -6,8 +6,9 @@ import ../../src/catch_up { Effect, Entry }
 import ../../src/watching
 import ./double_press
 import ./entry_list { EntryList }
+import ./held_entries { reworded }
 import ./layout { Shell }
-import ./more_notice { MoreNotice, reworded }
+import ./more_notice { MoreNotice }
 
 type Filter = all | yours | effect(Effect)
 
@@ -36,10 +37,7 @@ view CatchUpScreen() at "/" in Shell {
     await Server.catch_up.mark_seen(revision, ids)
     has_folder = @held.entries.any(entry => ids.has(entry.id) and entry.subject.is_folder())
     @held.entries.retain(entry => not ids.has(entry.id))
-    if has_folder {
-      @held.entries = @held.entries.map(it => reworded(it, @latest))
-    }
-
+    if has_folder { @held.entries = reworded(@held.entries, @latest.entries) }
     if @shown.is_empty() { @only = :all }
   }
 
@@ -47,7 +45,7 @@ view CatchUpScreen() at "/" in Shell {
   task follow_own_edits {
     restart on @latest.last_edit
 
-    @held.entries = @held.entries.map(it => reworded(it, @latest))
+    @held.entries = reworded(@held.entries, @latest.entries)
   }
 
   <title>"Catch up"</title>

@@ -26,7 +26,9 @@ fn path_to(by_id: Map<Text, Item>, folder_id: Str) -> List<Crumb> {
 
 // This includes those in its subfolders.
 pub fn tasks_in(everything: [Snapshot], folder_id: Str) -> List<Snapshot> {
-  everything.filter(it => not it.item.is_folder() and (folder_id == root_id or it.is_inside(folder_id)))
+  everything.filter(
+    it => not it.item.is_folder() and (folder_id == root_id or it.is_inside(folder_id))
+  )
 }
 
 // Returns the root and the other folders, each followed by those that are inside it.

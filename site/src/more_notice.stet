@@ -1,6 +1,7 @@
 // Says how the list on the screen differs from the server's, if anything is new or has gone.
 import icons { Icon }
 import ../../src/catch_up { Entry, Report }
+import ./held_entries { find, still_applies, tells_more }
 
 pub view MoreNotice(held: Report, latest: Report, on.show) {
   live unlisted = held.entries.map(it => it.id).filter(id => find(latest.entries, id) is none)
@@ -8,7 +9,7 @@ pub view MoreNotice(held: Report, latest: Report, on.show) {
   if latest.total > latest.entries.size and not @unlisted.is_empty() {
     <CrowdedNotice held={held} latest={latest} unlisted={@unlisted} on.show={on.show()}/>
   } else {
-    <Notice held={held} latest={latest} current={latest.entries} on.show={on.show()}/>
+    <Notice gap={gap_between(held, latest, latest.entries)} on.show={on.show()}/>
   }
 }
 
@@ -17,27 +18,15 @@ view CrowdedNotice(held: Report, latest: Report, unlisted: List<Text>, on.show) 
   live others = Server.catch_up.entries_for(unlisted)
 
   if @others is some(others) {
-    <Notice held={held} latest={latest} current={latest.entries + others} on.show={on.show()}/>
+    <Notice gap={gap_between(held, latest, latest.entries + others)} on.show={on.show()}/>
   }
 }
 
-// `current` has the server's entry for each item on the screen that still has one.
-view Notice(held: Report, latest: Report, current: [Entry], on.show) {
-  live has_edited = latest.last_edit > held.revision
-  live more = latest.total - held.entries.count(shown => {
-    find(current, shown.id) is some(entry) and not is_news(entry, shown, @has_edited)
-  })
-
-  live has_gone =
-    held.entries.any(shown => not still_applies(shown, find(current, shown.id) else return true))
-  live has_news = latest.entries.any(
-    entry => is_news(entry, find(held.entries, entry.id) else return true, @has_edited)
-  )
-
-  if @has_gone or @has_news {
+view Notice(gap: Gap, on.show) {
+  if gap.is_out_of_date {
     <div class="card row">
-      if @more > 0 {
-        <p>"{@more.with_noun("more change is", "more changes are")} waiting."</p>
+      if gap.more > 0 {
+        <p>"{gap.more.with_noun("more change is", "more changes are")} waiting."</p>
       } else {
         <p>"Some of these no longer apply."</p>
       }
@@ -45,29 +34,37 @@ view Notice(held: Report, latest: Report, current: [Entry], on.show) {
         <Icon name={icons.refresh_cw}/>"Update the list"
       </button>
     </div>
-  } else if @more > 0 {
-    <p class="card">"{@more.with_commas()} more will follow once you've seen these."</p>
+  } else if gap.more > 0 {
+    <p class="card">"{gap.more.with_commas()} more will follow once you've seen these."</p>
   }
 }
 
-fn find(entries: [Entry], id: Str) -> read Entry? { entries.first_where(it => it.id == id) }
+// `more` counts the server's entries that the screen doesn't cover. A full list can have some of
+// those without being out of date, since updating it would make no room for them.
+data Gap { more: Int, is_out_of_date: Bool }
 
-// The reader's own edit can change an entry's effect, which is news only if there's a later change
-// too, or they've restored the item.
-fn is_news(entry: Entry, shown: Entry, has_edited: Bool) -> Bool {
+// `current` has the server's entry for each item on the screen that still has one.
+fn gap_between(held: Report, latest: Report, current: [Entry]) -> Gap {
+  has_edited = latest.last_edit > held.revision
+  covered = held.entries.count(shown => covers(shown, find(current, shown.id), has_edited))
+  has_news =
+    latest.entries.any(entry => not covers(find(held.entries, entry.id), entry, has_edited))
+  has_gone = held.entries.any(shown => has_lapsed(shown, find(current, shown.id)))
+  Gap { more: latest.total - covered, is_out_of_date: has_news or has_gone }
+}
+
+// Whether an item has an entry both on the screen and on the server, and the server's has no news.
+fn covers(on_screen: Entry?, on_server: Entry?, has_edited: Bool) -> Bool {
+  (some(shown), some(entry)) = (on_screen, on_server) else return false
+
+  // The reader's own edit can change an entry's effect, which is news only if there's a later
+  // change too, or they've restored the item.
   is_own_doing = has_edited and entry.at <= shown.at and shown.effect is not :deleted
-  not is_own_doing and entry.facts.any(it => not shown.facts.has(it))
+  is_own_doing or not tells_more(entry, shown)
 }
 
-// An item is as new as it was if they set one of its values.
-fn still_applies(shown: Entry, entry: Entry) -> Bool {
-  shown.facts.all(it => it is :given(_, _) or entry.facts.has(it))
-}
-
-// Gives an entry the server's present wording, unless something in it is new or has gone.
-pub fn reworded(shown: Entry, latest: Report) -> Entry {
-  entry = find(latest.entries, shown.id) else return shown
-  if is_news(entry, shown, has_edited: false) or not still_applies(shown, entry) { return shown }
-
-  entry
+// Whether an entry on the screen, or one of its changes, has gone.
+fn has_lapsed(shown: Entry, on_server: Entry?) -> Bool {
+  entry = on_server else return true
+  not still_applies(shown, entry)
 }
