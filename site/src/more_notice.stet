@@ -54,7 +54,7 @@ fn gap_between(held: Report, latest: Report, current: [Entry]) -> Gap {
 }
 
 // Whether an item has an entry both on the screen and on the server, and the server's has no news.
-fn covers(on_screen: Entry?, on_server: Entry?, has_edited: Bool) -> Bool {
+fn covers(on_screen: read Entry?, on_server: read Entry?, has_edited: Bool) -> Bool {
   (some(shown), some(entry)) = (on_screen, on_server) else return false
 
   // The reader's own edit can change an entry's effect, which is news only if there's a later
@@ -64,7 +64,7 @@ fn covers(on_screen: Entry?, on_server: Entry?, has_edited: Bool) -> Bool {
 }
 
 // Whether an entry on the screen, or one of its changes, has gone.
-fn has_lapsed(shown: Entry, on_server: Entry?) -> Bool {
+fn has_lapsed(shown: Entry, on_server: read Entry?) -> Bool {
   entry = on_server else return true
   not still_applies(shown, entry)
 }
