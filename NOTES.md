@@ -34,7 +34,6 @@ There are none.
 ## Other rules
 
 ### What gets an entry
-- A task with no choice above it is reported, and the switch starts on.
 - A newcomer's catch-up starts from when they were invited. Sending the invitation again doesn't change that, unless it was withdrawn. After that, only marking counts as a visit.
 - A folder is reported as a task is, and its own choice is the nearest. Renaming or moving it makes one entry, and what's inside gets entries only if it entered or left.
 - Today's choices judge both ends of a move that you haven't marked. Nothing else enters or leaves because you change a choice or mark something.
@@ -56,13 +55,13 @@ There are none.
 
 ### Your tasks
 - An entry is yours if you're the assignee at either of its ends. With the switch on or off, yours come first, under "Your tasks", and take the first places on a full list. Each has the folder that its task is in, or was in if it's deleted. The filter "Yours" shows just those.
-- Where you ignore both ends, your task is compared as one that enters is, and is New, Deleted or Changed. A move of a folder above it makes no entry there.
+- Where you ignore both ends, your task is compared as one that enters is, and is New, Deleted or Changed. A move of a folder above it makes no entry there, and Entered and Left go by folders alone.
 - Turning the switch on or off marks nothing. A task that was added and given to you while it was off is New when you turn it on, even if you've marked everything since.
 - A task's page says that it's reported if you watch its folder, or if it's yours and the switch is on. Otherwise, if it has an entry, the page says that it's reported until you mark that.
 - My tasks goes by folder and then name, whatever you ignore, and marks nothing.
 
 ### How an entry reads
-- An entry names only the people whose edits lasted, by their present names, and never you for an edit that counted as seen. Whoever moved a folder is named for a task inside only if the task entered or left without moving itself, and was in that folder both before and after.
+- An entry names only the people whose edits lasted, and never you for an edit that counted as seen. Whoever moved a folder is named for a task inside only if the task entered or left without moving itself, and was in that folder both before and after.
 - A task's entry that's yours, or is New, Entered, Left or Deleted, gives its status and any assignee, even if they're unchanged.
 - A heading, and the folder beside one of your tasks, has each folder's present name, or its last if it's deleted.
 - On a move's old side, a folder has the name that it had at the latest of these: when you last saw the task there, last marked everything, last marked the folder's entry other than a Deleted one, or last renamed the folder. The folders above the task's own are where they were when you last marked everything, unless that would change what else the entry says.
@@ -70,8 +69,7 @@ There are none.
 - In any script, an old value is drawn to the left of its arrow and the new one to the right, and a person's icon stays beside their name.
 
 ### An open catch-up
-- The list holds still, and has up to 200 entries. With a filter on, the button marks only those shown.
-- When you mark a folder's entry or make an edit, its entries take their present wording, apart from any in which something is new or has gone.
+- The list holds still. When you mark a folder's entry or make an edit, its entries take their present wording, apart from any in which something is new or has gone.
 - An entry counts as waiting only if it isn't on your screen, or tells of a change that the one there doesn't. Your own edit isn't such a change. Nor is a different note, a new name for a person or a folder above it, or that folder's move, unless that takes it in or out of what you watch. If nothing is waiting, but an entry or one of its changes has gone, the page says "Some of these no longer apply."
 - A double click, tap or Enter marks just what one press would. A second press in the same place is dropped for half a second, and one elsewhere counts.
 
@@ -90,6 +88,7 @@ There are none.
 
 ### People's names
 - People who are invited or disabled hold their names too, until the name is changed or the invitation is withdrawn. You may always keep your name or change its capitals, and an invitation may be sent again under it.
+- Edits are shown under their author's present name.
 - A name that's taken is refused with "Someone already has that name.", and "You" with "Choose another name." Nothing is then saved or mailed.
 - An admin who's added when the server starts takes the first free name of "Admin", "Admin 2", "Admin 3" and so on.
 
