@@ -15,6 +15,7 @@ import ./seen_move { SeenMove }
 import ./state { Profile, State }
 import ./unseen
 
+// It's a part and not a module, since it both reads a member's rows and is called as they're read.
 part older_bookmarks
 
 pub fn may_edit(user: User) -> Bool { user.role >= Role.editor.rank() }

@@ -1,5 +1,6 @@
-// What a member knows of one item: how it was when they last saw it, and what they've done to it
-// since. An edit tells them just what it set, so a colleague's change beside it is still news.
+// What a member knows of one item: how it was when they last saw it, the moves that they've marked
+// since, and what they've done to it. An edit tells them just what it set, so a colleague's change
+// beside it is still news.
 import ../share/choices { is_watched, nearest }
 import ../share/item { Item }
 import ../share/snapshot { Crumb, Snapshot }
